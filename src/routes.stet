@@ -1,0 +1,137 @@
+// The routes by which startup loads modules, and what's still loaded once some imports have moved.
+
+pub type ModuleId = Size
+pub type ImportId = Size
+
+// One module loads another. `by` is the import that does it, if the project's source has one.
+pub data Link { to: ModuleId, by: ImportId? = none }
+
+pub data Routes {
+  roots: List<ModuleId>,    // These are loaded whatever moves.
+  links: List<List<Link>>,  // Each module's links, in the order that it follows them.
+}
+
+pub fn Link.remains(self, moved: Set<ImportId>) -> Bool {
+  claim result == (@by is none or every id in moved { @by != id })
+
+  not (@by is some(id) and moved.has(id))
+}
+
+// Whether startup has a route to the module that uses none of the moved imports.
+pub spec fn Routes.loads(self, module: Int, moved: Set<ImportId>) -> Bool {
+  any length: Size { @has_route(module, length, moved) }
+}
+
+// The same, for a route of exactly `length` links.
+spec fn Routes.has_route(self, module: Int, length: Int, moved: Set<ImportId>) -> Bool {
+  if length <= 0 {
+    return any root in @roots { root == module }
+  }
+
+  any from in 0..@links.size {
+    @has_link(from, module, moved) and @has_route(from, length - 1, moved)
+  }
+}
+
+spec fn Routes.has_link(self, from: Int, to: Int, moved: Set<ImportId>) -> Bool {
+  0 <= from < @links.size and any link in @links[from] { link.to == to and link.remains(moved) }
+}
+
+// Returns the modules that startup loads without the moved imports.
+pub fn Routes.loaded(self, moved: Set<ImportId>) -> List<Bool> {
+  claim result.size == @links.size
+  claim every module in 0..@links.size { result[module] == @loads(module, moved) }
+
+  var is_loaded = List.filled(@links.size, false), queue = copy @roots, next = 0
+  for at, root in @roots {
+    invariant is_loaded.size == @links.size
+    invariant every module in 0..@links.size { is_loaded[module] == @roots[..at].has(module) }
+
+    is_loaded[root] = true
+  }
+
+  spec var lengths = List.filled(queue.size, 0)
+  while next < queue.size {
+    invariant is_loaded.size == @links.size
+      and lengths.size == queue.size
+      and 0 <= next <= queue.size
+    invariant every module in 0..@links.size { is_loaded[module] == queue.has(module) }
+    invariant every root in @roots { queue.has(root) }
+    invariant every at in 0..queue.size {
+      0 <= lengths[at] <= at and @has_route(queue[at], lengths[at], moved)
+    }
+
+    invariant every at in 0..next {
+      queue[at] < @links.size and are_followed(@links[queue[at]], is_loaded, moved)
+    }
+
+    from = queue[next]
+    for done, link in @links[from] {
+      invariant is_loaded.size == @links.size
+        and lengths.size == queue.size
+        and next < queue.size
+        and queue[next] == from
+      invariant every module in 0..@links.size { is_loaded[module] == queue.has(module) }
+      invariant every root in @roots { queue.has(root) }
+      invariant every at in 0..queue.size {
+        0 <= lengths[at] <= at and @has_route(queue[at], lengths[at], moved)
+      }
+
+      invariant every at in 0..next {
+        queue[at] < @links.size and are_followed(@links[queue[at]], is_loaded, moved)
+      }
+
+      invariant are_followed(@links[from][..done], is_loaded, moved)
+
+      if not is_loaded[link.to] and link.remains(moved) {
+        prove @has_link(from, link.to, moved)
+        prove @has_route(link.to, lengths[next] + 1, moved)
+        is_loaded[link.to] = true
+        queue.push(link.to)
+        spec lengths = lengths + [lengths[next] + 1]
+      }
+    }
+
+    next += 1
+  }
+
+  prove @is_closed(is_loaded, moved)
+  prove every length: Size { @flags_route_ends(is_loaded, length, moved) } by {
+    routes_end_inside(self, is_loaded, length, moved)
+  }
+
+  is_loaded
+}
+
+spec fn are_followed(links: [Link], is_loaded: [Bool], moved: Set<ImportId>) -> Bool {
+  every link in links {
+    link.to < is_loaded.size and (is_loaded[link.to] or not link.remains(moved))
+  }
+}
+
+// Whether the flagged modules include the roots, and all that their remaining links lead to.
+spec fn Routes.is_closed(self, is_loaded: [Bool], moved: Set<ImportId>) -> Bool {
+  is_loaded.size == @links.size and every module in 0..@links.size {
+    if is_loaded[module] {
+      are_followed(@links[module], is_loaded, moved)
+    } else {
+      not @roots.has(module)
+    }
+  }
+}
+
+spec fn Routes.flags_route_ends(
+  self,
+  is_loaded: [Bool],
+  length: Int,
+  moved: Set<ImportId>,
+) -> Bool {
+  every module in 0..is_loaded.size { is_loaded[module] or not @has_route(module, length, moved) }
+}
+
+proof fn routes_end_inside(routes: Routes, is_loaded: [Bool], length: Size, moved: Set<ImportId>) {
+  require routes.is_closed(is_loaded, moved)
+  claim routes.flags_route_ends(is_loaded, length, moved)
+
+  if length > 0 { routes_end_inside(routes, is_loaded, length - 1, moved) }
+}

@@ -135,3 +135,27 @@ proof fn routes_end_inside(routes: Routes, is_loaded: [Bool], length: Size, move
 
   if length > 0 { routes_end_inside(routes, is_loaded, length - 1, moved) }
 }
+
+pub proof fn moving_more_loads_less(routes: Routes, fewer: Set<ImportId>, more: Set<ImportId>) {
+  require every id in fewer { more.has(id) }
+  claim every module: ModuleId {
+    if routes.loads(module, more) { routes.loads(module, fewer) }
+  }
+
+  prove every length: Size { routes.keeps_routes(length, fewer, more) } by {
+    routes_are_kept(routes, length, fewer, more)
+  }
+}
+
+spec fn Routes.keeps_routes(self, length: Int, fewer: Set<ImportId>, more: Set<ImportId>) -> Bool {
+  every module: ModuleId {
+    if @has_route(module, length, more) { @has_route(module, length, fewer) }
+  }
+}
+
+proof fn routes_are_kept(routes: Routes, length: Size, fewer: Set<ImportId>, more: Set<ImportId>) {
+  require every id in fewer { more.has(id) }
+  claim routes.keeps_routes(length, fewer, more)
+
+  if length > 0 { routes_are_kept(routes, length - 1, fewer, more) }
+}

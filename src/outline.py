@@ -1,0 +1,297 @@
+"""The Python side of outline.stet. ast says where a name is used, and symtable says whose it is."""
+import ast
+import symtable
+import warnings
+from dataclasses import dataclass, replace
+
+from stet import Form, Import, InvalidSource, Outline, Reference, Role, Scope, ScopeKind
+
+TOP_LEVEL = 0
+
+# Warnings about the source, such as for an invalid escape, aren't this tool's to print.
+warnings.simplefilter("ignore")
+
+
+def outline(source: bytes) -> Outline:
+    try:
+        tree = ast.parse(source)
+        table = symtable.symtable(source, "<source>", "exec")
+    except SyntaxError as error:
+        raise InvalidSource(error.lineno if (error.lineno or 0) > 0 else None, error.msg)
+    except ValueError as error:
+        raise InvalidSource(None, str(error))
+    except (RecursionError, MemoryError):
+        raise InvalidSource(None, "it's nested too deeply for Python's parser")
+
+    reader = Reader()
+    reader.add_scope(ScopeKind.module, "", TOP_LEVEL, 1)
+    reader.walk(tree, Place(TOP_LEVEL, ((table, TOP_LEVEL),)))
+    symbols = table.get_symbols()
+    return Outline(
+        reader.scopes,
+        reader.imports,
+        assigned=[symbol.get_name() for symbol in symbols if symbol.is_assigned()],
+        declared_global=[symbol.get_name() for symbol in symbols if symbol.is_declared_global()],
+        exported=reader.exported,
+    )
+
+
+@dataclass(frozen=True)
+class Place:
+    """Where a node is in its file."""
+
+    scope: int
+    tables: tuple  # The enclosing symbol tables, innermost first, each with its scope.
+    role: Role = Role.statement
+    is_conditional: bool = False
+    shadowed: frozenset = frozenset()  # The names that enclosing lambdas and comprehensions bind.
+    class_name: str = ""
+
+    def mangle(self, name):
+        prefix = self.class_name.lstrip("_")
+        is_private = prefix and name.startswith("__") and not name.endswith("__")
+        return f"_{prefix}{name}" if is_private else name
+
+    def visible_tables(self):
+        """The tables that code nested here can see, which leaves out a class's own."""
+        return tuple(entry for entry in self.tables if not isinstance(entry[0], symtable.Class))
+
+    def in_definition(self, node, scope):
+        table = find_table(self.tables[0][0], node)
+        class_name = node.name if isinstance(node, ast.ClassDef) else self.class_name
+        return Place(scope, ((table, scope), *self.visible_tables()), class_name=class_name)
+
+    def in_expression(self, names):
+        """Enters a lambda or a comprehension, whose tables can't be told apart within a line."""
+        return replace(self, tables=self.visible_tables(), shadowed=self.shadowed | set(names))
+
+    def owner(self, name):
+        """The scope that binds a name, or None for a local that isn't imported."""
+        if name in self.shadowed:
+            return None
+        for table, scope in self.tables:
+            try:
+                symbol = table.lookup(self.mangle(name))
+            except KeyError:
+                continue
+            if symbol.is_declared_global():
+                break
+            # Ask this before is_global, which is true of every local in a function named top.
+            if symbol.is_local():
+                if symbol.is_imported():
+                    return scope
+                # A class body reads the global until it has bound a name of its own.
+                return None if isinstance(table, symtable.Function) else TOP_LEVEL
+            if symbol.is_global():
+                break
+        return TOP_LEVEL
+
+    def reference(self, node):
+        """The Reference for a dotted name, or None for a local or any other expression."""
+        root, attributes = split_attributes(node)
+        if not isinstance(root, ast.Name) or (owner := self.owner(root.id)) is None:
+            return None
+        return Reference(owner, [self.mangle(root.id), *attributes], root.lineno, self.role)
+
+
+def find_table(parent, node):
+    for table in parent.get_children():
+        if (table.get_name(), table.get_lineno()) == (node.name, node.lineno):
+            # From Python 3.12, a generic definition is inside a table for its type parameters.
+            is_definition = table.get_type() in ("function", "class")
+            return table if is_definition else find_table(table, node)
+    raise LookupError(f"symtable has no table for {node.name}")
+
+
+def split_attributes(node):
+    """Splits x.a.b into x and ["a", "b"]."""
+    attributes = []
+    while isinstance(node, ast.Attribute):
+        attributes.append(node.attr)
+        node = node.value
+    return node, attributes[::-1]
+
+
+def last_name(node):
+    match node:
+        case ast.Name(id=name) | ast.Attribute(attr=name):
+            return name
+
+
+def text_of(node):
+    match node:
+        case ast.Constant(value=str(text)):
+            return text
+
+
+def parameters(arguments):
+    named = [*arguments.posonlyargs, *arguments.args, *arguments.kwonlyargs]
+    return named + [each for each in (arguments.vararg, arguments.kwarg) if each]
+
+
+def defaults(arguments):
+    return [each for each in (*arguments.defaults, *arguments.kw_defaults) if each]
+
+
+def is_literal(node):
+    """Whether an expression only gathers values, and so can't call a function that it names."""
+    match node:
+        case ast.Dict(keys=keys, values=values):
+            return all(map(is_literal, keys + values))
+        case ast.List(elts=items) | ast.Tuple(elts=items) | ast.Set(elts=items):
+            return all(map(is_literal, items))
+        case ast.Lambda(args=arguments):
+            return not defaults(arguments)
+    return isinstance(split_attributes(node)[0], (ast.Name, ast.Constant))
+
+
+def is_main_test(test):
+    match test:
+        case ast.Compare(left, [ast.Eq()], [right]):
+            return {last_name(side) or text_of(side) for side in (left, right)} == {"__name__", "__main__"}
+    return False
+
+
+def at(place, nodes):
+    return ((node, place) for node in nodes if node is not None)
+
+
+class Reader:
+    """Each visit_ method yields the nodes to visit next, so that deep source needs no recursion."""
+
+    def __init__(self):
+        self.scopes, self.imports, self.exported = [], [], []
+        self.postpones_annotations = False
+
+    def walk(self, tree, place):
+        stack = [at(place, tree.body)]
+        while stack:
+            if (item := next(stack[-1], None)) is None:
+                stack.pop()
+                continue
+            visit = getattr(self, f"visit_{type(item[0]).__name__}", self.visit_children)
+            stack.append(iter(visit(*item) or ()))
+
+    def add_scope(self, kind, name, parent, line, decorators=(), bases=()):
+        if kind != ScopeKind.module and self.scopes[parent].name:
+            name = f"{self.scopes[parent].name}.{name}"
+        self.scopes.append(Scope(kind, name, parent, line, [], [], list(decorators), list(bases)))
+        return len(self.scopes) - 1
+
+    def add_import(self, place, line, level, module, form, name=None, alias=None):
+        owner = place.owner(alias or name) if name else place.tables[0][1]
+        self.imports.append(Import(place.scope, owner, line, level, module, form, alias, place.is_conditional))
+
+    def visit_children(self, node, place):
+        if isinstance(node, ast.stmt) and not place.is_conditional:
+            place = replace(place, is_conditional=True)
+        return at(place, ast.iter_child_nodes(node))
+
+    def visit_Import(self, node, place):
+        for each in node.names:
+            self.add_import(place, each.lineno, 0, each.name, Form.whole, each.name.split(".")[0], each.asname)
+
+    def visit_ImportFrom(self, node, place):
+        if node.module == "__future__":
+            self.postpones_annotations |= any(each.name == "annotations" for each in node.names)
+            return
+        for each in node.names:
+            form, name = (Form.star, None) if each.name == "*" else (Form.member(each.name), each.name)
+            self.add_import(place, each.lineno, node.level, node.module or "", form, name, each.asname)
+
+    def visit_Attribute(self, node, place):
+        scope = self.scopes[place.scope]
+        root, attributes = split_attributes(node)
+        scope.attributes.extend(attributes)
+        if not isinstance(root, ast.Name):
+            yield root, place
+        elif isinstance(root.ctx, ast.Load):
+            if scope.kind == ScopeKind.class_body:
+                scope.attributes.append(root.id)  # It may be a method, as in `size = property(get_size)`.
+            if reference := place.reference(node):
+                scope.references.append(reference)
+
+    visit_Name = visit_Attribute
+
+    def visit_If(self, node, place):
+        place = replace(place, is_conditional=True)
+        yield node.test, place
+        if place.scope == TOP_LEVEL and is_main_test(node.test):
+            block = self.add_scope(ScopeKind.main_block, "", TOP_LEVEL, node.lineno)
+            yield from at(replace(place, scope=block), node.body)
+        elif last_name(node.test) != "TYPE_CHECKING":
+            yield from at(place, node.body)
+        yield from at(place, node.orelse)
+
+    def visit_Assign(self, node, place):
+        targets = node.targets if isinstance(node, ast.Assign) else [node.target]
+        yield from at(place, targets)
+        if isinstance(node, ast.AnnAssign) and self.scopes[place.scope].kind != ScopeKind.function:
+            yield from self.read_annotation(node.annotation, place)
+        if node.value is None:
+            return
+
+        name = targets[0].id if len(targets) == 1 and isinstance(targets[0], ast.Name) else None
+        if name == "__all__":
+            self.exported += [text for each in ast.walk(node.value) if (text := text_of(each)) and text.isidentifier()]
+        if name and place.scope == TOP_LEVEL and is_literal(node.value):
+            place = replace(place, scope=self.add_scope(ScopeKind.literal, name, TOP_LEVEL, node.lineno))
+        yield node.value, place
+
+    visit_AnnAssign = visit_AugAssign = visit_Assign
+
+    def read_annotation(self, annotation, place):
+        """Visits an annotation that a library may evaluate, even if it's postponed or quoted."""
+        yield annotation, place
+        for node in ast.walk(annotation):
+            if text := text_of(node):
+                try:
+                    quoted = ast.parse(text, mode="eval")
+                except (SyntaxError, ValueError):
+                    continue  # It's plain text, as in Literal["two words"].
+                yield ast.increment_lineno(quoted, node.lineno - 1), place
+
+    def visit_FunctionDef(self, node, place):
+        yield from at(replace(place, role=Role.default_value), defaults(node.args))
+        annotations = [each.annotation for each in parameters(node.args)] + [node.returns]
+        for annotation, where in at(replace(place, role=Role.annotation), annotations):
+            if node.decorator_list:
+                yield from self.read_annotation(annotation, where)
+            elif not self.postpones_annotations:
+                yield annotation, where
+        yield from self.define(ScopeKind.function, node, place)
+
+    visit_AsyncFunctionDef = visit_FunctionDef
+
+    def visit_ClassDef(self, node, place):
+        header, bases = replace(place, role=Role.base_class), []
+        for base in node.bases:
+            if isinstance(base, ast.Subscript):
+                yield base.slice, header
+                base = base.value
+            bases.append(header.reference(base))
+            if bases[-1] is None:
+                yield base, header
+        yield from at(header, node.keywords)
+        yield from self.define(ScopeKind.class_body, node, place, bases)
+
+    def define(self, kind, node, place, bases=()):
+        header = replace(place, role=Role.decorator)
+        yield from at(header, node.decorator_list)
+        called = [each.func if isinstance(each, ast.Call) else each for each in node.decorator_list]
+        scope = self.add_scope(kind, node.name, place.scope, node.lineno, map(header.reference, called), bases)
+        yield from at(place.in_definition(node, scope), node.body)
+
+    def visit_Lambda(self, node, place):
+        yield from at(place, defaults(node.args))
+        yield node.body, place.in_expression(each.arg for each in parameters(node.args))
+
+    def visit_ListComp(self, node, place):
+        targets = [each for generator in node.generators for each in ast.walk(generator.target)]
+        names = [each.id for each in targets if isinstance(each, ast.Name) and isinstance(each.ctx, ast.Store)]
+        first = node.generators[0]
+        yield first.iter, place
+        rest = [child for child in ast.iter_child_nodes(node) if child is not first]
+        yield from at(place.in_expression(names), [first.target, *first.ifs, *rest])
+
+    visit_SetComp = visit_DictComp = visit_GeneratorExp = visit_ListComp

@@ -1,0 +1,63 @@
+// What one Python file imports, defines and mentions. outline.py answers the port, with Python's
+// own ast and symtable modules. It never runs the source.
+
+// A position in an Outline's scopes.
+pub type ScopeId = Size
+pub const top_level = 0
+
+pub type ScopeKind =
+  | module
+  | main_block  // The body of `if __name__ == "__main__":`.
+  | literal     // A top-level assignment that calls nothing, as in `BY_SUFFIX = {".png": convert}`.
+  | class_body
+  | function
+
+pub type Role = statement | decorator | base_class | default_value | annotation
+
+pub type NamePath = List<Text> where it.size > 0
+
+// A read of a global or an imported name, with the attributes after it. `owner` binds that name.
+pub data Reference { owner: ScopeId, path: NamePath, line: Size, role: Role }
+
+pub data Scope {
+  kind: ScopeKind,
+  name: Text,  // As in Window.open.
+  parent: ScopeId,
+  line: Size,
+  references: List<Reference>,  // These include those in its lambdas and comprehensions.
+  attributes: List<Text>,       // The attributes that it names, of any object.
+
+  // An item is none unless a Reference names it. The parent's references leave out these bases.
+  decorators: List<Reference?>,
+  bases: List<Reference?>,
+}
+
+pub type Form =
+  | whole         // import module
+  | member(Text)  // from module import name
+  | star          // from module import *
+
+pub data Import {
+  scope: ScopeId,  // The scope that runs it.
+  owner: ScopeId,  // The scope that it binds a name in.
+  line: Size,
+  level: Size,  // The number of dots before a relative name.
+  module: Text,
+  form: Form,
+  alias: Text?,
+  is_conditional: Bool,  // It's inside another statement, such as an if or a try.
+}
+
+pub data Outline {
+  scopes: List<Scope> = [],
+  imports: List<Import> = [],  // One for each imported name, in order.
+  assigned: List<Text> = [],   // The globals that something other than an import binds or deletes.
+  declared_global: List<Text> = [],
+  exported: List<Text> = [],  // The names in __all__.
+} where every id in 1..scopes.size { scopes[id].parent < id }
+
+pub data InvalidSource { line: Size?, reason: Text }
+
+pub port Python {
+  outline(source: [u8]) readonly -> Outline fails InvalidSource
+}

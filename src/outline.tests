@@ -1,0 +1,110 @@
+// These tests call the real Python.
+
+// Lists each use of `name`, as "scope: path (role)".
+fn uses_of(name: Str, source: Str) -> List<Text> {
+  Python.outline(source).scopes.flat_map(scope => {
+    all = scope.references + scope.bases.filter_map(base => base)
+    all
+      .filter(use => use.path[0] == name)
+      .map(use => "{scope.name}: {use.path.join(".")} ({use.role.name})")
+  })
+}
+
+test "each imported name is listed, with how it's imported" {
+  source = """
+    from __future__ import annotations
+    import a.b as c, d
+    try:
+        from ..e import *
+    finally:
+        pass
+    if TYPE_CHECKING:
+        import unused
+    def f():
+        from . import g
+    """
+
+  plain = Import {
+    scope: 0,
+    owner: 0,
+    line: 2,
+    level: 0,
+    module: "d",
+    form: :whole,
+    alias: none,
+    is_conditional: false,
+  }
+
+  expect Python.outline(source).imports == [
+    Import { ..plain, module: "a.b", alias: "c" },
+    plain,
+    Import { ..plain, line: 4, level: 2, module: "e", form: :star, is_conditional: true },
+    Import { ..plain, scope: 1, owner: 1, line: 10, level: 1, module: "", form: :member("g") },
+  ]
+}
+
+test "a definition's header belongs to the scope around it" {
+  expect uses_of("m", "@m.d(1)\ndef f(x: m.T = m.v):\n  m.body")
+    == [": m.v (default_value)", ": m.T (annotation)", ": m.d (decorator)", "f: m.body (statement)"]
+  expect uses_of("m", "class C(m.B[int], metaclass=m.M):\n  def f(self): m.x().y")
+    == [": m.M (base_class)", "C: m.B (base_class)", "C.f: m.x (statement)"]
+}
+
+test "a local of the same name isn't a use" {
+  source = each(
+    "def f(m): return m.x",
+    "def top():\n  m = 1\n  return m",
+    "def f(m):\n  def g(): return m",
+    "def f(m): return lambda: [m for _ in ()]",
+    "x = [m.x for m in ()]",
+    "x = lambda m: m.x",
+    "def f():\n  x: m.T = 1",
+  )
+
+  expect uses_of("m", source).is_empty()
+}
+
+test "a global is seen past a local that doesn't hide it" {
+  expect uses_of("m", "def f(): return [m for m in m.all], (lambda m: m), (lambda: m.x)")
+    == ["f: m.all (statement)", "f: m.x (statement)"]
+  expect uses_of("m", "class C:\n  m = m\n  def f(self): m.x")
+    == ["C: m (statement)", "C.f: m.x (statement)"]
+  expect uses_of("m", "def f(m):\n  def g():\n    global m\n    m.x") == ["f.g: m.x (statement)"]
+  expect uses_of("_C__m", "class C:\n  def f(self): __m.x") == ["C.f: _C__m.x (statement)"]
+}
+
+test "a postponed annotation is a use only where a library may evaluate it" {
+  future = "from __future__ import annotations\n"
+  expect uses_of("m", future + "def f(x: m.T): pass").is_empty()
+  expect uses_of("m", "def f(x: 'm.T'): pass").is_empty()
+  expect uses_of("m", future + "@command\ndef f(x: m.T): pass") == [": m.T (annotation)"]
+  expect uses_of("m", "class C:\n  x: list['m.T']") == ["C: m.T (statement)"]
+}
+
+test "globals that are bound again, or exported, are listed" {
+  found = Python.outline("import a, b, c, d\na = 1\ndel b\n__all__ = ['d']\ndef f():\n  global c")
+  expect found.assigned == ["a", "b", "__all__", "f"]
+  expect found.declared_global == ["c"] and found.exported == ["d"]
+}
+
+test "a main block and a literal have scopes of their own" {
+  found = Python.outline("A = [f]\nB = [f()]\nif __name__ == '__main__':\n  f()")
+  expect found.scopes.map(scope => "{scope.kind.name} {scope.name}")
+    == ["module ", "literal A", "main_block "]
+}
+
+test "a file's declared encoding is used" {
+  expect Python.outline(concat(["# coding: latin-1\nimport caf", [0xe9]])).imports[0].module
+    == "café"
+}
+
+test "a long expression is read" {
+  expect uses_of("m", "x = m" + " + m".repeat(1500)).size == 1501
+}
+
+test "source that Python refuses is a failure" {
+  expect Python.outline("x = 1\ndef f(:") fails InvalidSource { line: 2, .. }
+  expect Python.outline(each("x\0", "# coding: runes", "nonlocal x")) fails InvalidSource { .. }
+  expect Python.outline([0xff]) fails InvalidSource { .. }
+  expect Python.outline("x = " + "-".repeat(100_000) + "1") fails InvalidSource { .. }
+}

@@ -21,7 +21,11 @@ pub fn is_within(name: Str, outer: Str) -> Bool {
 // Returns the packages that a module is in, outermost first, and then the module.
 pub fn lineage(name: Str) -> List<Text> {
   var names = List<Text>()
-  for part in name.split('.') { names.push(join(names.last() else "", part)) }
+  for at, byte in name.bytes {
+    if byte == '.' { names.push(name[..at]) }
+  }
+
+  names.push(name)
   names
 }
 
@@ -30,3 +34,4 @@ expect last("a.b.c") == "c" and last("a") == "a"
 expect join("a", "b") == "a.b" and join("", "b") == "b" and join("a", "") == "a"
 expect is_within("a.b", "a") and is_within("a", "a") and not is_within("ab", "a")
 expect lineage("a.b.c") == ["a", "a.b", "a.b.c"]
+expect lineage(".a") == ["", ".a"]

@@ -20,16 +20,16 @@ pub type NamePath = List<Text> where it.size > 0
 pub data Reference { owner: ScopeId, path: NamePath, line: Size, role: Role }
 
 pub data Scope {
-  kind: ScopeKind,
-  name: Text,  // As in Window.open.
-  parent: ScopeId,
-  line: Size,
-  references: List<Reference>,  // These include those in its lambdas and comprehensions.
-  attributes: List<Text>,       // The attributes that it names, of any object.
+  kind: ScopeKind = :module,
+  name: Text = "",  // As in Window.open.
+  parent: ScopeId = top_level,
+  line: Size = 1,
+  references: List<Reference> = [],  // These include those in its lambdas and comprehensions.
+  attributes: List<Text> = [],       // The attributes that it names, of any object.
 
   // An item is none unless a Reference names it. The parent's references leave out these bases.
-  decorators: List<Reference?>,
-  bases: List<Reference?>,
+  decorators: List<Reference?> = [],
+  bases: List<Reference?> = [],
 }
 
 pub type Form =
@@ -49,7 +49,7 @@ pub data Import {
 }
 
 pub data Outline {
-  scopes: List<Scope> = [],
+  scopes: List<Scope> = [Scope {}],
   imports: List<Import> = [],  // One for each imported name, in order.
   assigned: List<Text> = [],   // The globals that something other than an import binds or deletes.
   declared_global: List<Text> = [],

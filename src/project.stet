@@ -1,0 +1,166 @@
+// A Python program's modules, and which of them each of its imports loads.
+import ./dotted
+import ./outline { Outline, Python, Scope, ScopeId, top_level }
+import ./plan { Micros }
+import ./routes { ImportId, ModuleId }
+import ./timings { Timings }
+
+// `path` starts at the source folder, as in converters/mesh.py.
+pub data SourceFile { path: Text, contents: List<u8> }
+
+pub data Module {
+  name: Text,
+  path: Text? = none,  // A library or a namespace package has none, and its outline is empty.
+  micros: Micros? = none,
+  outline: Outline = Outline {},
+  problem: Text? = none,  // Why its source can't be used. That only matters if startup loads it.
+  imports: List<ImportId> = [],
+}
+
+pub data Import {
+  module: ModuleId,
+  written: outline.Import,
+  from: Text,  // The full name of the module that it names.
+  loads: List<ModuleId> = [],
+}
+
+// A function, a class body or another scope, anywhere in the project.
+pub data Code { module: ModuleId, scope: ScopeId = top_level }
+
+pub type Project {
+  pub readonly modules: List<Module> = [],
+  pub readonly imports: List<Import> = [],
+  pub readonly entry: ModuleId = 0,
+  pub readonly roots: List<ModuleId> = [],  // What Python itself loads, which ends with the entry.
+  ids: Map<Text, ModuleId> = Map(),
+}
+
+pub data NoEntry {}
+
+pub fn Project.new(files: [SourceFile], timings: Timings, entry: Str) -> Project {
+  var project = Project {}
+
+  // A package hides a file of the same name.
+  for file in files.sorted_by(file => (not is_package(file.path), file.path[..])) {
+    project.add_file(file)
+  }
+
+  for name, micros in timings.micros {
+    id = project.add_module(name)
+    project.modules[id].micros = micros
+  }
+
+  // Only now is it known which names in `from package import name` are modules.
+  for id in 0..project.imports.size {
+    project.imports[id].loads = project.loads_of(project.imports[id])
+  }
+
+  project.entry = project.find_entry(entry) else fail NoEntry {}
+  project.roots = timings.preloaded.filter_map(name => project.find(name))
+    + project.lineage(project.modules[project.entry].name)
+  project
+}
+
+pub fn Project.find(self, name: Str) -> ModuleId? { @ids.get(name) }
+
+pub fn Project.scope(self, code: Code) -> read Scope {
+  @modules[code.module].outline.scopes[code.scope]
+}
+
+// As in app.Window.open.
+pub fn Project.full_name(self, code: Code) -> Text {
+  dotted.join(@modules[code.module].name, @scope(code).name)
+}
+
+pub fn Import.code(self) -> Code { Code { module: @module, scope: @written.scope } }
+
+pub fn Import.bound_name(self) -> Str? {
+  match @written.form {
+    :whole => @written.alias else @from.cut('.').0
+    :member(name) => @written.alias else name
+    :star => none
+  }
+}
+
+// `import a.b` binds a, and so can share that name with `import a.c`.
+pub fn Import.binds_top_package(self) -> Bool { @written.form is :whole and @written.alias is none }
+
+fn is_package(path: Str) -> Bool { path.ends_with("/__init__.py") }
+
+fn module_name(path: Str) -> Text {
+  path.trim_suffix(".py").trim_suffix("/__init__").replace("/", ".")
+}
+
+// The entry is a file, or a module or package as for `python -m`.
+fn Project.find_entry(self, entry: Str) -> ModuleId? {
+  name = module_name(entry)
+  id = try (@find("{name}.__main__") else @find(name))
+  if @modules[id].path is none { none } else { id }
+}
+
+fn Project.lineage(self, name: Str) -> List<ModuleId> {
+  dotted.lineage(name).filter_map(each => @find(each))
+}
+
+// Adds a module and the packages that it's in, unless they're there already.
+fn Project.add_module(edit self, name: Str) -> ModuleId {
+  for each in dotted.lineage(name) {
+    if @ids.has(each) { continue }
+    @ids[each] = @modules.size
+    @modules.push(Module { name: each })
+  }
+
+  @find(name) else panic("a lineage ends with its module")
+}
+
+fn Project.add_file(edit self, file: SourceFile) {
+  name = module_name(file.path)
+  module = @add_module(name)
+  if @modules[module].path is not none { return }
+  @modules[module].path = file.path
+
+  found = Python.outline(file.contents) catch e {
+    place = if e.line is some(line) { "{file.path}:{line}" } else { file.path }
+    @modules[module].problem = "{place}: {e.reason}"
+    return
+  }
+
+  package = if is_package(file.path) { name[..] } else { dotted.parent(name) }
+  for written in found.imports {
+    from = absolute_name(package, written) else {
+      if written.scope == top_level and not written.is_conditional {
+        @modules[module].problem =
+          "{file.path}:{written.line}: a relative import leads out of the source folder"
+      }
+
+      continue
+    }
+
+    _ = @add_module(from)
+    @modules[module].imports.push(@imports.size)
+    @imports.push(Import { module, written, from })
+  }
+
+  @modules[module].outline = found
+}
+
+// Returns none for a relative import that goes above the top package.
+fn absolute_name(package: Str, written: outline.Import) -> Text? {
+  if written.level == 0 { return written.module }
+  var base = package
+  for _ in 1..written.level { base = dotted.parent(base) }
+  if base.is_empty() { none } else { dotted.join(base, written.module) }
+}
+
+fn Project.loads_of(self, site: Import) -> List<ModuleId> {
+  members: List<Text> = match site.written.form {
+    :whole => []
+    :member(name) => [name]
+    :star => if @find(site.from) is some(id) { @modules[id].outline.exported } else { [] }
+  }
+
+  loads = @lineage(site.from) + members.filter_map(member => @find("{site.from}.{member}"))
+
+  // A module's own packages are loaded before it, so its imports never load them.
+  loads.filter(id => not dotted.is_within(@modules[site.module].name, @modules[id].name))
+}

@@ -1,0 +1,129 @@
+// Follows a dotted name through imports, to whatever it may stand for.
+import ./dotted
+import ./outline { Reference, top_level }
+import ./project { Code, Import, Project }
+import ./routes { ImportId, ModuleId }
+
+// Everything that binds one name in one scope.
+data Bindings { definitions: List<Code> = [], imports: List<ImportId> = [] }
+data Namespace { bindings: Map<Text, Bindings> = Map(), star_sources: List<ModuleId> = [] }
+
+pub type Names { pub readonly project: Project, namespaces: List<List<Namespace>> }
+
+pub data Trace {
+  definitions: List<Code> = [],        // The functions, classes and literals that it may stand for.
+  modules: List<ModuleId> = [],        // The modules that it may stand for.
+  own_imports: List<ImportId> = [],    // The imports that bind its first name.
+  other_imports: List<ImportId> = [],  // The imports that it goes through after those.
+}
+
+// A path that's still to be looked up, in a scope's namespace.
+data Lookup { within: Code, path: List<Text> }
+
+pub fn Names.new(take project: Project) -> Names {
+  var namespaces =
+    project.modules.map(module => List.filled(module.outline.scopes.size, Namespace {}))
+  for module, each in project.modules {
+    for scope, definition in each.outline.scopes {
+      if definition.kind is :module | :main_block { continue }
+      is_global = each.outline.scopes[definition.parent].kind is :main_block
+      owner = if is_global { top_level } else { definition.parent }
+      edit bindings = namespaces[module][owner].bindings
+      bindings.get_or_insert(dotted.last(definition.name), Bindings {}).definitions
+        .push(Code { module, scope })
+    }
+
+    // Loading a module makes it an attribute of its package.
+    if project.find(dotted.parent(each.name)) is some(package) {
+      _ = namespaces[package][top_level].bindings.get_or_insert(dotted.last(each.name), Bindings {})
+    }
+  }
+
+  for id, site in project.imports {
+    edit namespace = namespaces[site.module][site.written.owner]
+    if site.bound_name() is some(name) {
+      namespace.bindings.get_or_insert(name, Bindings {}).imports.push(id)
+    } else if site.written.form is :star and project.find(site.from) is some(source) {
+      namespace.star_sources.push(source)
+    }
+  }
+
+  Names { project, namespaces }
+}
+
+pub fn Names.members(self, code: Code) -> List<Text> { @namespace(code).bindings.keys() }
+pub fn Names.star_sources(self, code: Code) -> [ModuleId] { @namespace(code).star_sources }
+
+pub fn Names.resolve(self, module: ModuleId, reference: Reference) -> Trace {
+  @trace(Code { module, scope: reference.owner }, reference.path)
+}
+
+pub fn Names.trace(self, within: Code, path: [Text]) -> Trace {
+  var found = Trace {}, lookups: List<Lookup> = [Lookup { within, path }], next = 0
+  while next < lookups.size {
+    // Imports can form a cycle, so no lookup is made twice.
+    for lookup in @look_up(lookups[next], next == 0, edit found) { lookups.push_unique(lookup) }
+    next += 1
+  }
+
+  found
+}
+
+fn Names.namespace(self, code: Code) -> read Namespace { @namespaces[code.module][code.scope] }
+
+// Looks up a path's first name, and returns the lookups that follow from it.
+fn Names.look_up(self, lookup: Lookup, is_first: Bool, edit found: Trace) -> List<Lookup> {
+  module = lookup.within.module
+  name = lookup.path.first() else {
+    found.modules.push(module)
+    return []
+  }
+
+  rest = lookup.path[1..]
+  namespace = @namespace(lookup.within)
+  var next = namespace.star_sources.map(source => Lookup {
+    within: Code { module: source },
+    path: lookup.path,
+  })
+
+  bindings = namespace.bindings.get(name) else return next
+
+  imports = @imports_used(bindings.imports, lookup.path)
+  if is_first { found.own_imports.extend(imports) } else { found.other_imports.extend(imports) }
+  found.definitions.extend(bindings.definitions)
+  next.append(imports.map(id => @through(@project.imports[id], rest)))
+
+  if lookup.within.scope == top_level
+      and @project.find("{@project.modules[module].name}.{name}") is some(submodule) {
+    next.push(Lookup { within: Code { module: submodule }, path: rest })
+  }
+
+  next
+}
+
+// After `import a.b` and `import a.c`, a.b.f only uses the first, and a.f uses both.
+fn Names.imports_used(self, imports: [ImportId], path: [Text]) -> List<ImportId> {
+  if imports.size < 2 { return imports }
+  certain = imports.filter(id => not @project.imports[id].written.is_conditional)
+  best = certain.map(id => shared_parts(@project.imports[id], path)).max() else 0
+  imports.filter(id => {
+    site = @project.imports[id]
+    not site.binds_top_package() or shared_parts(site, path) >= best
+  })
+}
+
+fn shared_parts(site: Import, path: [Text]) -> Size {
+  name = path.join(".")
+  if site.binds_top_package() {
+    dotted.lineage(site.from).count(outer => dotted.is_within(name, outer))
+  } else {
+    0
+  }
+}
+
+fn Names.through(self, site: Import, rest: [Text]) -> Lookup {
+  source = if site.binds_top_package() { site.from.cut('.').0 } else { site.from[..] }
+  module = @project.find(source) else panic("each module that an import names is in the project")
+  member: List<Text> = if site.written.form is :member(name) { [name] } else { [] }
+  Lookup { within: Code { module }, path: member + rest }
+}

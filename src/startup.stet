@@ -1,0 +1,230 @@
+// Finds the code that may run during startup.
+//
+// It errs toward "may". A function counts as soon as startup code mentions it, since whoever is
+// given a callback may call it at once. A method counts once its class is in use, and startup code
+// names that attribute of any object.
+import glob
+import ./dotted
+import ./names { Names, Trace }
+import ./outline { Reference, Scope, top_level }
+import ./project { Code, Project }
+
+pub type Startup {
+  causes: Map<Code, Code>,  // Each scope that may run, and the first one found to lead to it.
+}
+
+// A pattern for `after_startup` that matches nothing, and so is probably mistyped.
+pub data UnknownFunction { pattern: Text }
+
+// `after_startup` has wildcard patterns for the functions that the user says only run later.
+pub fn Startup.new(names: Names, after_startup: [Text]) -> Startup {
+  var search = Search {
+    excluded: Set.of(after_startup.flat_map(pattern => matching(names.project, pattern))),
+  }
+
+  for module in names.project.roots { search.add(:runs(Code { module }), Code { module }) }
+  while search.queue.pop_front() is some((fact, cause)) { search.follow(names, fact, cause) }
+  Startup { causes: search.causes }
+}
+
+pub fn Startup.runs(self, code: Code) -> Bool { @causes.has(code) }
+
+// Returns how startup reaches some code, beginning at a module's top level.
+pub fn Startup.chain_to(self, code: Code) -> List<Code> {
+  var chain: List<Code> = [code], at = code
+  while at.scope != top_level and @causes.get(at) is some(cause) {
+    chain.push(cause)
+    at = cause
+  }
+
+  chain.reversed()
+}
+
+fn matching(project: Project, pattern: Str) -> List<Code> {
+  var found = List<Code>()
+  for module, each in project.modules {
+    for scope, definition in each.outline.scopes {
+      code = Code { module, scope }
+      if definition.kind is :function | :literal
+          and glob.matches_wildcard(pattern, project.full_name(code)) {
+        found.push(code)
+      }
+    }
+  }
+
+  if found.is_empty() { fail UnknownFunction { pattern } }
+  found
+}
+
+// The standard library's decorators that don't call what they decorate.
+const inert_decorators: List<Text> = [
+  "abstractmethod", "asynccontextmanager", "cache", "cached_property", "classmethod",
+  "contextmanager", "dataclass", "deleter", "final", "getter", "lru_cache", "overload", "override",
+  "property", "runtime_checkable", "setter", "singledispatch", "staticmethod", "total_ordering",
+]
+
+// Its base classes that call none of a subclass's ordinary methods.
+const inert_bases: List<Text> = [
+  "ABC", "Enum", "Exception", "Flag", "Generic", "IntEnum", "IntFlag", "NamedTuple", "Protocol",
+  "StrEnum", "TypedDict", "object",
+]
+
+// These run when a subclass is defined, or a name is looked up in a module.
+const class_hooks: List<Text> = ["__class_getitem__", "__init_subclass__"]
+const module_hooks: List<Text> = ["__dir__", "__getattr__"]
+
+type Fact =
+  | runs(Code)
+  | is_in_use(Code)  // Startup code has this class or module as a value.
+  | is_named(Text)   // Startup code names this attribute.
+
+type Search {
+  excluded: Set<Code>,
+  known: Set<Fact> = Set(),
+  queue: Deque<(Fact, Code)> = Deque(),  // The facts to follow, each with the code that led to it.
+  waiting: Map<Text, List<Code>> = Map(),  // What's in use, under each member that isn't named yet.
+  causes: Map<Code, Code> = Map(),
+}
+
+fn Search.add(edit self, take fact: Fact, cause: Code) {
+  if @known.has(fact) or (fact is :runs(code) and @excluded.has(code)) { return }
+  @known.add(fact)
+  @queue.push_back((fact, cause))
+}
+
+fn Search.follow(edit self, names: Names, fact: Fact, cause: Code) {
+  match fact {
+    :runs(code) => {
+      @causes[code] = cause
+      @run(names, code)
+    }
+    :is_in_use(code) => @use_members(names, code, cause)
+    :is_named(attribute) => for holder in @waiting.swap_remove(attribute) else [] {
+      @mention(names, names.trace(holder, [attribute]), cause)
+    }
+  }
+}
+
+fn Search.run(edit self, names: Names, code: Code) {
+  module = names.project.modules[code.module]
+  for id in module.imports {
+    site = names.project.imports[id]
+    if site.code() != code { continue }
+    for loaded in site.loads { @add(:runs(Code { module: loaded }), code) }
+  }
+
+  scope = names.project.scope(code)
+  for attribute in scope.attributes { @add(:is_named(attribute), code) }
+  for reference in scope.references {
+    var trace = names.resolve(code.module, reference)
+
+    // An annotation doesn't make an instance of the class that it names.
+    if reference.role is :annotation { trace.definitions.retain(each => not is_class(names, each)) }
+    @mention(names, trace, code)
+  }
+
+  for id in code.scope + 1..module.outline.scopes.size {
+    if module.outline.scopes[id].parent == code.scope {
+      @define(names, Code { ..code, scope: id }, code)
+    }
+  }
+}
+
+fn Search.mention(edit self, names: Names, trace: Trace, cause: Code) {
+  for module in trace.modules { @add(:is_in_use(Code { module }), cause) }
+  for code in trace.definitions {
+    @add(if is_class(names, code) { :is_in_use(code) } else { :runs(code) }, cause)
+  }
+}
+
+// Follows what comes of a definition alone, even if nothing mentions it.
+fn Search.define(edit self, names: Names, code: Code, parent: Code) {
+  scope = names.project.scope(code)
+
+  // Locals aren't traced, so what a function defines is taken to be used.
+  is_handed_out = names.project.scope(parent).kind is :function
+    or not scope.decorators.all(decorator => is_among(inert_decorators, names, code, decorator))
+
+  match scope.kind {
+    :module => panic("a module isn't inside another scope")
+    :main_block => if code.module == names.project.entry { @add(:runs(code), parent) }
+
+    // Reading an attribute may run a property.
+    :literal => for attribute in scope.attributes { @add(:is_named(attribute), parent) }
+    :class_body => {
+      @add(:runs(code), parent)
+      if is_handed_out or is_enum(scope) { @add(:is_in_use(code), parent) }
+    }
+    :function => {
+      hooks = if is_class(names, parent) { class_hooks } else { module_hooks }
+      if is_handed_out or hooks.has(dotted.last(scope.name)) { @add(:runs(code), parent) }
+    }
+  }
+}
+
+fn Search.use_members(edit self, names: Names, code: Code, cause: Code) {
+  for module in names.star_sources(code) { @add(:is_in_use(Code { module }), cause) }
+
+  // A library's base class may call any method, as a toolkit calls paintEvent.
+  family = with_bases(names, code)
+  is_open = family.any(each => has_unknown_base(names, each))
+  for holder in family {
+    // This also follows a base that's an alias, as after `Base = Reader`.
+    for base in names.project.scope(holder).bases {
+      if base is some(reference) {
+        @mention(names, names.resolve(holder.module, reference), cause)
+      }
+    }
+
+    for member in names.members(holder) {
+      is_special = member.starts_with("__") and member.ends_with("__")
+      if is_open or is_special or @known.has(:is_named(member)) {
+        @mention(names, names.trace(holder, [member]), cause)
+      } else {
+        @waiting.get_or_insert(member, []).push(holder)
+      }
+    }
+  }
+}
+
+fn is_class(names: Names, code: Code) -> Bool { names.project.scope(code).kind is :class_body }
+
+// An enum's members are made as it's defined.
+fn is_enum(scope: Scope) -> Bool {
+  scope.bases.any(
+    base => base?.path.last() is some(name) and (name.ends_with("Enum") or name.ends_with("Flag"))
+  )
+}
+
+// Whether a reference is to one of these standard names, and not to the project's own.
+fn is_among(standard: [Text], names: Names, code: Code, named: Reference?) -> Bool {
+  reference = named else return false
+  name = reference.path[reference.path.size - 1]
+  standard.has(name) and names.resolve(code.module, reference).definitions.is_empty()
+}
+
+fn base_classes(names: Names, code: Code, base: Reference?) -> List<Code> {
+  reference = base else return []
+  names.resolve(code.module, reference).definitions.filter(each => is_class(names, each))
+}
+
+fn has_unknown_base(names: Names, code: Code) -> Bool {
+  names.project.scope(code).bases.any(base => {
+    base_classes(names, code, base).is_empty() and not is_among(inert_bases, names, code, base)
+  })
+}
+
+// Returns a class, and all of the project's classes that it inherits from.
+fn with_bases(names: Names, code: Code) -> List<Code> {
+  var family: List<Code> = [code], next = 0
+  while next < family.size {
+    class = family[next]
+    for base in names.project.scope(class).bases {
+      for each in base_classes(names, class, base) { family.push_unique(each) }
+    }
+
+    next += 1
+  }
+
+  family
+}

@@ -1,0 +1,93 @@
+import ./samples { project_of }
+
+// The functions that may run during startup.
+fn running(listing: Str, after_startup: [Text] = []) -> List<Text> {
+  names = Names(project_of("# app.py\n{listing}"))
+  functions = Startup(names, after_startup).causes
+    .keys()
+    .filter(code => names.project.scope(code).kind is :function)
+  functions.map(code => names.project.full_name(code)).sorted()
+}
+
+test "calls are followed across modules, and only the entry's main block runs" {
+  listing = """
+    def main():
+        from ui import show
+        show()
+    def unused(): pass
+    if __name__ == "__main__": main()
+    # ui.py
+    def show(): draw()
+    def draw(): show()
+    def demo(): pass
+    if __name__ == "__main__": demo()
+    """
+
+  expect running(listing) == ["app.main", "ui.draw", "ui.show"]
+}
+
+test "a callback may run, unless the user says that it's for later" {
+  listing = "def on_open(): load()\ndef load(): pass\nButton(command=on_open)"
+  expect running(listing) == ["app.load", "app.on_open"]
+  expect running(listing, [each("app.on_open", "*.on_*")]).is_empty()
+  expect running(listing, ["app.on_opne"]) fails UnknownFunction { pattern: "app.on_opne" }
+}
+
+test "a table's functions wait until startup reads the table" {
+  listing = "def png(): pass\ndef obj(): pass\nREADERS = \{'png': png, 'obj': lambda: obj()}\n"
+  expect running(listing).is_empty()
+  expect running(listing + "READERS['png']()") == ["app.obj", "app.png"]
+}
+
+test "a method runs once its class is in use and its name is mentioned" {
+  classes = """
+    class Base:
+        def show(self): pass
+        def save(self): pass
+    Alias = Base
+    class Window(Base):
+        def __init__(self): self.show()
+        def open(self): pass
+    class Other(Alias):
+        def show(self): pass
+    def typed(other: Other): pass
+
+    """
+
+  expect running(classes).is_empty()
+  expect running(classes + "Window()") == ["app.Base.show", "app.Window.__init__"]
+
+  // An alias is followed, but it's also taken for a library's class, which may call Other.show.
+  expect running(classes + "Other().save()") == ["app.Base.save", "app.Other.show"]
+}
+
+test "a library's base class may call any method, even a mixin's" {
+  classes =
+    "import qt\nclass Mixin:\n  def paint(self): pass\nclass Window(Mixin, qt.Widget): pass\n"
+  expect running(classes).is_empty()
+  expect running(classes + "Window()") == ["app.Mixin.paint"]
+}
+
+test "a module that's used as a value is like a class" {
+  listing =
+    "import png\nfor each in [png]: each.probe()\n# png.py\ndef probe(): pass\ndef read(): pass"
+  expect running(listing) == ["png.probe"]
+}
+
+test "a decorator may call its function, unless it's a standard one" {
+  expect running("def cache(f): f()\n@cache\ndef g(): pass") == ["app.cache", "app.g"]
+  expect running("import functools\n@functools.lru_cache(1)\ndef g(): pass").is_empty()
+}
+
+test "some methods run with no mention of their class" {
+  expect running("class A:\n  def __init_subclass__(c): pass") == ["app.A.__init_subclass__"]
+  expect running("import enum\nclass A(enum.Enum):\n  def __init__(s): pass") == ["app.A.__init__"]
+  expect running("def f():\n  class A:\n    def __init__(s): pass\nf()")
+    == ["app.f", "app.f.A.__init__"]
+}
+
+test "a chain says how startup reaches a function" {
+  names = Names(project_of("# app.py\ndef a(): b()\ndef b(): pass\na()"))
+  chain = Startup(names, []).chain_to(Code { module: 0, scope: 2 })
+  expect chain.map(code => names.project.full_name(code)) == ["app", "app.a", "app.b"]
+}

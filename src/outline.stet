@@ -32,6 +32,8 @@ pub data Scope {
   bases: List<Reference?> = [],
 }
 
+pub fn Scope.reads(self) -> List<Reference> { @bases.filter_map(base => base) + @references }
+
 pub type Form =
   | whole         // import module
   | member(Text)  // from module import name

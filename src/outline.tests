@@ -3,8 +3,7 @@
 // Lists each use of `name`, as "scope: path (role)".
 fn uses_of(name: Str, source: Str) -> List<Text> {
   Python.outline(source).scopes.flat_map(scope => {
-    all = scope.references + scope.bases.filter_map(base => base)
-    all
+    scope.reads()
       .filter(use => use.path[0] == name)
       .map(use => "{scope.name}: {use.path.join(".")} ({use.role.name})")
   })

@@ -63,6 +63,10 @@ pub fn Project.new(files: [SourceFile], timings: Timings, entry: Str) -> Project
 
 pub fn Project.find(self, name: Str) -> ModuleId? { @ids.get(name) }
 
+pub fn Project.named_by(self, site: Import) -> ModuleId {
+  @find(site.from) else panic("each module that an import names is in the project")
+}
+
 pub fn Project.scope(self, code: Code) -> read Scope {
   @modules[code.module].outline.scopes[code.scope]
 }
@@ -156,7 +160,7 @@ fn Project.loads_of(self, site: Import) -> List<ModuleId> {
   members: List<Text> = match site.written.form {
     :whole => []
     :member(name) => [name]
-    :star => if @find(site.from) is some(id) { @modules[id].outline.exported } else { [] }
+    :star => @modules[@named_by(site)].outline.exported
   }
 
   loads = @lineage(site.from) + members.filter_map(member => @find("{site.from}.{member}"))

@@ -1,0 +1,130 @@
+// Decides whether each import can move, and into which functions.
+import ./names { Names, Trace }
+import ./outline { Role, top_level }
+import ./project { Code, Import, Project }
+import ./routes { ImportId, ModuleId }
+import ./startup { Startup }
+
+// A place that reads an imported name. It's indirect if it reads it as a module's attribute.
+pub data Use { code: Code, line: Size, role: Role = :statement, is_direct: Bool = false }
+
+// Why an import has to stay where it is.
+pub type Hold = not_top_level | star | bound_again | exported | unused | needed(Use)
+
+pub type Verdict = move_into(List<Code>) | stay(Hold)
+
+// Returns a verdict for each of the project's imports.
+pub fn decide(names: Names, startup: Startup) -> List<Verdict> {
+  uses = find_uses(names)
+  List.filled_by(uses.size, id => {
+    if binding_hold(names.project, id) is some(hold) {
+      :stay(hold)
+    } else {
+      by_uses(names.project, startup, uses[id])
+    }
+  })
+}
+
+fn by_uses(project: Project, startup: Startup, uses: [Use]) -> Verdict {
+  // Nothing that a top-level statement, a decorator, a base class or startup needs can move.
+  claim (result is :move_into(_))
+    == (uses.size > 0 and every use in uses { can_wait(project, startup, use) })
+
+  // No use is left without the import, and no function gets one that it doesn't use.
+  claim if result is :move_into(functions) {
+    every code: Code {
+      functions.has(code) == any use in uses { use.code == code }
+    }
+  }
+
+  if uses.is_empty() { return :stay(:unused) }
+
+  // A use that no option can postpone is the more helpful one to report.
+  fixed = uses.first_where(use => {
+    not use.is_direct
+      or use.role is :decorator | :base_class
+      or project.scope(use.code).kind is not :function
+  })
+
+  if (fixed else uses.first_where(use => startup.runs(use.code))) is some(use) {
+    return :stay(:needed(use))
+  }
+
+  :move_into(Set.of(uses.map(use => use.code)).keys())
+}
+
+pub spec fn can_wait(project: Project, startup: Startup, use: Use) -> Bool {
+  module = project.modules.get(use.code.module) else return false
+  scope = module.outline.scopes.get(use.code.scope) else return false
+  scope.kind == :function
+    and use.role != :decorator
+    and use.role != :base_class
+    and not startup.runs(use.code)
+    and use.is_direct
+}
+
+// Returns a reason that holds however the name is used.
+fn binding_hold(project: Project, id: ImportId) -> Hold? {
+  site = project.imports[id]
+  if site.written.scope != top_level or site.written.is_conditional { return :not_top_level }
+  name = site.bound_name() else return :star
+
+  module = project.modules[site.module]
+  if module.outline.assigned.has(name)
+      or module.outline.declared_global.has(name)
+      or module.imports.any(other => other != id and may_rebind(project.imports[other], site)) {
+    return :bound_again
+  }
+
+  if module.outline.exported.has(name) { :exported } else { none }
+}
+
+fn may_rebind(other: Import, site: Import) -> Bool {
+  if other.written.owner != top_level { return false }
+  if other.written.form is :star { return other.written.line >= site.written.line }
+  other.bound_name() == site.bound_name()
+    and not (other.binds_top_package() and site.binds_top_package())
+}
+
+// Returns the uses of each import, in all the source, whether or not startup loads it.
+pub fn find_uses(names: Names) -> List<List<Use>> {
+  project = names.project
+  var uses = List.filled(project.imports.size, List<Use>())
+  var used_as_values = Map<ModuleId, Use>(), attributes = Set<Text>()
+  for module, each in project.modules {
+    for id, scope in each.outline.scopes {
+      attributes.extend(scope.attributes)
+      for reference in scope.reads() {
+        use = Use { code: Code { module, scope: id }, line: reference.line, role: reference.role }
+        trace = names.resolve(module, reference)
+        for used in trace.own_imports { uses[used].push(Use { ..use, is_direct: true }) }
+        for used in trace.other_imports { uses[used].push(use) }
+        for value in trace.modules { used_as_values[value] = use }
+      }
+    }
+  }
+
+  // Whoever is handed a module may read any attribute that's named anywhere.
+  for module, use in used_as_values {
+    for member in names.members(Code { module }).filter(name => attributes.has(name)) {
+      for used in imports_behind(names, module, member) { uses[used].push(use) }
+    }
+  }
+
+  // `from a import b` needs a's own import of b, even if b is never read.
+  for id, site in project.imports {
+    :member(member) = site.written.form else continue
+    for used in imports_behind(names, project.named_by(site), member) {
+      if used != id {
+        uses[used].push(Use { code: site.code(), line: site.written.line })
+      }
+    }
+  }
+
+  uses
+}
+
+fn imports_behind(names: Names, module: ModuleId, member: Str) -> List<ImportId> {
+  trace = names.trace(Code { module }, [member])
+  trace.own_imports + trace.other_imports
+}

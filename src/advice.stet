@@ -1,24 +1,26 @@
 // Takes a project through each stage, from its names to a plan.
+import ./anchors
 import ./loading
 import ./names { Names }
 import ./plan { Micros, Plan }
 import ./project { Code, Project }
-import ./routes { ImportId }
+import ./routes { ImportId, Routes }
 import ./startup { Startup }
-import ./verdicts { Verdict }
+import ./verdicts { Evidence, Verdict }
 
 // What the user knows, and the source doesn't say.
-pub data Marks { after_startup: List<Text> = [] }
+pub data Marks { after_startup: List<Text> = [], side_effects: List<Text> = [] }
 
 pub type Advice {
-  pub readonly project: Project,
-  pub readonly startup: Startup,
+  pub readonly evidence: Evidence,
   pub readonly verdicts: List<Verdict>,
   pub readonly plan: Plan,
 }
-  // The plan moves no import that has to stay.
+  // The plan moves no import that has to stay, and leaves no use without its import.
   claim every step in @plan.steps {
-    every id in step.moves { @verdicts.get(id) is some(:move_into(_)) }
+    every id in step.moves {
+      @verdicts.get(id) is some(:move_into(functions)) and @evidence.allows(id, functions)
+    }
   }
 
 pub data Refusal { message: Text }
@@ -34,26 +36,30 @@ pub fn Advice.new(project: Project, marks: Marks) -> Advice {
     if each.problem is some(message) and running.runs(Code { module }) { fail Refusal { message } }
   }
 
-  routes = loading.routes_of(project, running)
-  decided = verdicts.decide(names, running)
-
-  // Only measured time is counted.
-  times: List<Micros> = project.modules.map(module => module.micros else 0)
-  Advice {
-    project,
-    startup: running,
-    plan: Plan(routes, times, movable(decided)),
-    verdicts: decided,
+  marked = anchors.marked_modules(project, marks.side_effects) catch e {
+    fail Refusal { message: "--side-effects {e.name} matches no module" }
   }
+
+  routes = loading.routes_of(project, running)
+  uses = verdicts.find_uses(names)
+  anchored = anchors.held_imports(routes, marked)
+  Advice.from_evidence(Evidence { project, startup: running, uses, marked, anchored }, routes)
 }
 
-fn movable(decided: [Verdict]) -> List<ImportId> {
-  claim every id in result { decided.get(id) is some(:move_into(_)) }
+fn Advice.from_evidence(take evidence: Evidence, routes: Routes) -> Advice {
+  var decided = List<Verdict>(), movable = List<ImportId>()
+  for next in 0..evidence.project.imports.size {
+    invariant decided.size == next
+    invariant every id in movable {
+      decided.get(id) is some(:move_into(functions)) and evidence.allows(id, functions)
+    }
 
-  var ids = List<ImportId>()
-  for id, verdict in decided {
-    if verdict is :move_into(_) { ids.push(id) }
+    verdict = evidence.verdict(next)
+    if verdict is :move_into(_) { movable.push(next) }
+    decided.push(verdict)
   }
 
-  ids
+  // Only measured time is counted.
+  times: List<Micros> = evidence.project.modules.map(module => module.micros else 0)
+  Advice { evidence, verdicts: decided, plan: Plan(routes, times, movable) }
 }

@@ -1,6 +1,8 @@
 // Gathers the routes by which a project's startup loads its modules.
+import ./dotted
+import ./outline { top_level }
 import ./project { Project }
-import ./routes { Link, ModuleId, Routes }
+import ./routes { ImportId, Link, ModuleId, Routes }
 import ./startup { Startup }
 
 pub fn routes_of(project: Project, startup: Startup) -> Routes {
@@ -9,7 +11,32 @@ pub fn routes_of(project: Project, startup: Startup) -> Routes {
 }
 
 // An import in a function belongs to the function's module, which has to be loaded for it to run.
+// It may run at any time from then on, so it's put first.
 fn links_of(project: Project, startup: Startup, module: ModuleId) -> List<Link> {
   running = project.modules[module].imports.filter(id => startup.runs(project.imports[id].code()))
-  running.flat_map(id => project.imports[id].loads.map(to => Link { to, by: id }))
+  in_order =
+    running.sorted_by(id => project.scope(project.imports[id].code()).kind is :module | :main_block)
+  links_through_packages(project, startup, module)
+    + in_order.flat_map(id => import_links(project, id))
+}
+
+// A module has no link to its own packages, but it may call their functions, which may import.
+fn links_through_packages(project: Project, startup: Startup, module: ModuleId) -> List<Link> {
+  var links = List<Link>()
+  for package in project.lineage(dotted.parent(project.modules[module].name)) {
+    for id in project.modules[package].imports {
+      site = project.imports[id]
+      if project.scope(site.code()).kind is :function and startup.runs(site.code()) {
+        links.append(site.loads.map(to => Link { to }))
+      }
+    }
+  }
+
+  links
+}
+
+fn import_links(project: Project, id: ImportId) -> List<Link> {
+  site = project.imports[id]
+  is_certain = site.written.scope == top_level and not site.written.is_conditional
+  site.loads.map(to => Link { to, by: id, is_certain })
 }

@@ -16,6 +16,7 @@ data Options {
   source: cli.File,           // the folder that the program's imports start from
   times: cli.File,            // a log of python -X importtime, or a CSV of module,ms
   entry: Text,                // the module or file in SOURCE that starts the program
+  side_effects: List<Text>,   // a module or package that has to stay put
   after_startup: List<Text>,  // a function that only runs later, such as app.Window.on_*
 }
 
@@ -23,6 +24,7 @@ Options is cli.Cli {
   source as "SOURCE",
   times as "TIMES",
   entry as "--entry MODULE",
+  side_effects as "--side-effects MODULE",
   after_startup as "--after-startup FUNCTION"
 }
 
@@ -38,7 +40,8 @@ fn plan_lines(options: Options) -> List<Text> {
     fail Refusal { message: "--entry {options.entry} isn't in {options.source.text()}" }
   }
 
-  report.plan_lines(Advice(program, Marks { after_startup: options.after_startup }))
+  marks = Marks { after_startup: options.after_startup, side_effects: options.side_effects }
+  report.plan_lines(Advice(program, marks))
 }
 
 fn report_error(exit_code: u8, message: Str) -> u8 {

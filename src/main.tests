@@ -107,3 +107,12 @@ test "a file that Python can't parse only stops the plan if startup loads it" wi
     expect run_command("src times --entry app") == refused(1, "old.py:1: invalid syntax")
   })
 }
+
+test "a plan may be empty" with scenarios {
+  stdout =
+    "Startup loads 8 modules in 301.500 ms.\nNo import that can move would save any of that.\n"
+  with_preview(() => {
+    expect run_command("src times --entry app --side-effects converters --side-effects numpy")
+      == CommandResult { stdout }
+  })
+}

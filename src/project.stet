@@ -102,7 +102,7 @@ fn Project.find_entry(self, entry: Str) -> ModuleId? {
   if @modules[id].path is none { none } else { id }
 }
 
-fn Project.lineage(self, name: Str) -> List<ModuleId> {
+pub fn Project.lineage(self, name: Str) -> List<ModuleId> {
   dotted.lineage(name).filter_map(each => @find(each))
 }
 

@@ -47,7 +47,7 @@ fn summary(advice: Advice) -> List<Text> {
 
 fn move_lines(advice: Advice, id: ImportId, number: Int) -> List<Text> {
   :move_into(functions) = advice.verdicts[id] else panic("an Advice only moves what can move")
-  project = advice.project
+  project = advice.evidence.project
   heading = "  [{number}] {locate(project, project.imports[id])}"
   [heading] + functions.map(
     code => "      into {project.scope(code).name} (line {project.scope(code).line})"
@@ -75,12 +75,12 @@ fn saving_lines(advice: Advice, step: Step, numbers: Map<ImportId, Int>) -> List
 
     for row in heaviest_first(
       advice,
-      group.group_by(module => row_name(advice.project, module)).values(),
+      group.group_by(module => row_name(advice.evidence.project, module)).values(),
     ) {
       name = if row.size == 1 {
-        advice.project.modules[row[0]].name
+        advice.evidence.project.modules[row[0]].name
       } else {
-        "{row.size} modules of {row_name(advice.project, row[0])}"
+        "{row.size} modules of {row_name(advice.evidence.project, row[0])}"
       }
 
       lines.push("{ms(time_of(advice, row)).pad_start(16)}  {name}")

@@ -3,8 +3,12 @@
 pub type ModuleId = Size
 pub type ImportId = Size
 
-// One module loads another. `by` is the import that does it, if the project's source has one.
-pub data Link { to: ModuleId, by: ImportId? = none }
+// One module loads another.
+pub data Link {
+  to: ModuleId,
+  by: ImportId? = none,      // The import that does it, if the module's source has one.
+  is_certain: Bool = false,  // It's followed whenever its module loads.
+}
 
 pub data Routes {
   roots: List<ModuleId>,    // These are loaded whatever moves.

@@ -1,5 +1,6 @@
 // Decides whether each import can move, and into which functions.
-import ./names { Names, Trace }
+import ./anchors { Anchor }
+import ./names { Names }
 import ./outline { Role, top_level }
 import ./project { Code, Import, Project }
 import ./routes { ImportId, ModuleId }
@@ -9,20 +10,47 @@ import ./startup { Startup }
 pub data Use { code: Code, line: Size, role: Role = :statement, is_direct: Bool = false }
 
 // Why an import has to stay where it is.
-pub type Hold = not_top_level | star | bound_again | exported | unused | needed(Use)
+pub type Hold =
+  | not_top_level
+  | star
+  | bound_again
+  | exported
+  | unused
+  | needed(Use)
+  | leads_to(Anchor)
 
 pub type Verdict = move_into(List<Code>) | stay(Hold)
 
-// Returns a verdict for each of the project's imports.
-pub fn decide(names: Names, startup: Startup) -> List<Verdict> {
-  uses = find_uses(names)
-  List.filled_by(uses.size, id => {
-    if binding_hold(names.project, id) is some(hold) {
-      :stay(hold)
-    } else {
-      by_uses(names.project, startup, uses[id])
-    }
-  })
+// All that the verdicts rest on.
+pub data Evidence {
+  project: Project,
+  startup: Startup,
+  uses: List<List<Use>>,  // For each import.
+  marked: Set<ModuleId>,  // The modules that have side effects.
+  anchored: Map<ImportId, Anchor>,
+}
+
+// What has to be true of an import that moves into these functions.
+pub spec fn Evidence.allows(self, id: Int, functions: [Code]) -> Bool {
+  site = @project.imports.get(id) else return false
+  uses = @uses.get(id) else return false
+  every use in uses {
+    can_wait(@project, @startup, use) and functions.has(use.code)
+  }
+    and every module in site.loads { not @marked.has(module) }
+    and every held, _ in @anchored { held != id }
+}
+
+pub fn Evidence.verdict(self, id: ImportId) -> Verdict {
+  claim if result is :move_into(functions) { @allows(id, functions) }
+
+  if @project.imports[id].loads.first_where(module => @marked.has(module)) is some(module) {
+    return :stay(:leads_to(Anchor { module, reason: :side_effects }))
+  }
+
+  if @anchored.get(id) is some(anchor) { return :stay(:leads_to(anchor)) }
+  if binding_hold(@project, id) is some(hold) { return :stay(hold) }
+  by_uses(@project, @startup, @uses[id])
 }
 
 fn by_uses(project: Project, startup: Startup, uses: [Use]) -> Verdict {
@@ -53,7 +81,7 @@ fn by_uses(project: Project, startup: Startup, uses: [Use]) -> Verdict {
   :move_into(Set.of(uses.map(use => use.code)).keys())
 }
 
-pub spec fn can_wait(project: Project, startup: Startup, use: Use) -> Bool {
+spec fn can_wait(project: Project, startup: Startup, use: Use) -> Bool {
   module = project.modules.get(use.code.module) else return false
   scope = module.outline.scopes.get(use.code.scope) else return false
   scope.kind == :function

@@ -4,7 +4,15 @@ import ./samples { project_of }
 fn verdict(listing: Str) -> Text {
   names = Names(project_of("# app.py\n{listing}"))
   project = names.project
-  match decide(names, Startup(names, []))[project.modules[project.entry].imports[0]] {
+  evidence = Evidence {
+    project,
+    startup: Startup(names, []),
+    uses: find_uses(names),
+    marked: Set(),
+    anchored: Map(),
+  }
+
+  match evidence.verdict(project.modules[project.entry].imports[0]) {
     :move_into(functions) => "into {functions.map(code => project.scope(code).name).join(", ")}"
     :stay(:needed(use)) => "needed at {project.modules[use.code.module].name}:{use.line}"
     :stay(hold) => "{hold}".trim_prefix(":")

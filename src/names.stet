@@ -1,6 +1,6 @@
 // Follows a dotted name through imports, to whatever it may stand for.
 import ./dotted
-import ./outline { Reference, top_level }
+import ./outline { Reference, any_name, top_level }
 import ./project { Code, Import, Project }
 import ./routes { ImportId, ModuleId }
 
@@ -85,6 +85,10 @@ fn Names.look_up(self, lookup: Lookup, is_first: Bool, edit found: Trace) -> Lis
     within: Code { module: source },
     path: lookup.path,
   })
+
+  if name == any_name {
+    return next + @members(lookup.within).map(member => Lookup { ..lookup, path: [member] })
+  }
 
   bindings = namespace.bindings.get(name) else return next
 

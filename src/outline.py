@@ -1,5 +1,6 @@
 """The Python side of outline.stet. ast says where a name is used, and symtable says whose it is."""
 import ast
+import re
 import symtable
 import warnings
 from dataclasses import dataclass, replace
@@ -7,6 +8,8 @@ from dataclasses import dataclass, replace
 from stet import Form, Import, InvalidSource, Outline, Reference, Role, Scope, ScopeKind
 
 TOP_LEVEL = 0
+ANY_NAME = "*"
+SUBCLASSES = "__subclasses__"
 
 # Warnings about the source, such as for an invalid escape, aren't this tool's to print.
 warnings.simplefilter("ignore")
@@ -107,7 +110,7 @@ def split_attributes(node):
     """Splits x.a.b into x and ["a", "b"]."""
     attributes = []
     while isinstance(node, ast.Attribute):
-        attributes.append(node.attr)
+        attributes.append(ANY_NAME if node.attr == "__dict__" else node.attr)
         node = node.value
     return node, attributes[::-1]
 
@@ -150,6 +153,25 @@ def is_main_test(test):
         case ast.Compare(left, [ast.Eq()], [right]):
             return {last_name(side) or text_of(side) for side in (left, right)} == {"__name__", "__main__"}
     return False
+
+
+def fixed_start(node):
+    """The dotted name that a computed string is sure to begin with."""
+    while True:
+        match node:
+            case ast.JoinedStr([first, *_]) | ast.BinOp(first) | ast.Call(ast.Attribute(first, "format")):
+                node = first
+            case _:
+                return re.match(r"[\w.]*", text_of(node) or "").group()
+
+
+def names_in(node):
+    return [text for each in ast.walk(node) if (text := text_of(each)) and text.isidentifier()]
+
+
+def tracks_subclasses(node):
+    has_metaclass = any(each.arg == "metaclass" and last_name(each.value) != "ABCMeta" for each in node.keywords)
+    return has_metaclass or any(getattr(each, "name", None) == "__init_subclass__" for each in node.body)
 
 
 def at(place, nodes):
@@ -213,6 +235,52 @@ class Reader:
 
     visit_Name = visit_Attribute
 
+    def visit_Call(self, node, place):
+        called = last_name(node.func)
+        arguments = node.args + [keyword.value for keyword in node.keywords]
+        match node.func, node.args:
+            case _ if called in ("import_module", "__import__") and arguments:
+                self.read_import_call(node, arguments, place)
+            case ast.Name("getattr" | "hasattr" | "setattr" | "delattr"), [value, name, *_]:
+                text = text_of(name) or ""
+                self.read_member(value, text if text.isidentifier() else ANY_NAME, place)
+            case (ast.Name("vars") | ast.Name("getmembers") | ast.Attribute(attr="getmembers")), [value, *_]:
+                self.read_member(value, ANY_NAME, place)
+            case (ast.Name("globals"), []) | (ast.Name("eval" | "exec"), [_]):
+                self.read_globals(node, place)
+            case ast.Name("vars" | "locals"), [] if place.tables[0][1] == TOP_LEVEL:
+                self.read_globals(node, place)
+            case ast.Attribute(ast.Name("__all__")), _:
+                self.exported += names_in(node)
+        return self.visit_children(node, place)
+
+    def visit_Subscript(self, node, place):
+        match node:
+            case ast.Subscript(ast.Attribute(attr="modules"), ast.Name("__name__")):
+                self.read_globals(node, place)
+        return self.visit_children(node, place)
+
+    def read_globals(self, node, place):
+        self.scopes[place.scope].references.append(Reference(TOP_LEVEL, [ANY_NAME], node.lineno, place.role))
+
+    def read_member(self, value, name, place):
+        scope = self.scopes[place.scope]
+        scope.attributes.append(name)
+        if reference := place.reference(value):
+            scope.references.append(reference._replace(path=[*reference.path, name]))
+
+    def read_import_call(self, node, arguments, place):
+        name, *rest = arguments
+        start = fixed_start(name)
+        module = start.lstrip(".")
+        level = len(start) - len(module)
+        # __import__'s later arguments can name modules inside the first.
+        is_exact = module and start == text_of(name) and not (rest and last_name(node.func) == "__import__")
+        if level and not (rest and last_name(rest[0]) == "__package__"):
+            module, level, is_exact = "", 0, False
+        form = Form.called if is_exact else Form.computed
+        self.add_import(replace(place, is_conditional=True), node.lineno, level, module, form)
+
     def visit_If(self, node, place):
         place = replace(place, is_conditional=True)
         yield node.test, place
@@ -233,7 +301,7 @@ class Reader:
 
         name = targets[0].id if len(targets) == 1 and isinstance(targets[0], ast.Name) else None
         if name == "__all__":
-            self.exported += [text for each in ast.walk(node.value) if (text := text_of(each)) and text.isidentifier()]
+            self.exported += names_in(node.value)
         if name and place.scope == TOP_LEVEL and is_literal(node.value):
             place = replace(place, scope=self.add_scope(ScopeKind.literal, name, TOP_LEVEL, node.lineno))
         yield node.value, place
@@ -273,6 +341,8 @@ class Reader:
             if bases[-1] is None:
                 yield base, header
         yield from at(header, node.keywords)
+        if tracks_subclasses(node):
+            self.scopes[place.scope].attributes.append(SUBCLASSES)
         yield from self.define(ScopeKind.class_body, node, place, bases)
 
     def define(self, kind, node, place, bases=()):

@@ -14,6 +14,13 @@ pub type ScopeKind =
 
 pub type Role = statement | decorator | base_class | default_value | annotation
 
+// This stands for a name that's computed, as in `getattr(module, name)`.
+pub const any_name = "*"
+
+// Code that names this attribute can find a class's subclasses without naming them. A metaclass or
+// an `__init_subclass__` counts as naming it.
+pub const subclasses = "__subclasses__"
+
 pub type NamePath = List<Text> where it.size > 0
 
 // A read of a global or an imported name, with the attributes after it. `owner` binds that name.
@@ -38,6 +45,8 @@ pub type Form =
   | whole         // import module
   | member(Text)  // from module import name
   | star          // from module import *
+  | called        // import_module("module")
+  | computed      // import_module("module" + rest)
 
 pub data Import {
   scope: ScopeId,  // The scope that runs it.

@@ -20,7 +20,7 @@ pub data Module {
 pub data Import {
   module: ModuleId,
   written: outline.Import,
-  from: Text,  // The full name of the module that it names.
+  from: Text,  // The full name of the module that it names, or the start of a computed one.
   loads: List<ModuleId> = [],
 }
 
@@ -82,7 +82,7 @@ pub fn Import.bound_name(self) -> Str? {
   match @written.form {
     :whole => @written.alias else @from.cut('.').0
     :member(name) => @written.alias else name
-    :star => none
+    :star | :called | :computed => none
   }
 }
 
@@ -140,7 +140,7 @@ fn Project.add_file(edit self, file: SourceFile) {
       continue
     }
 
-    _ = @add_module(from)
+    if written.form is not :computed { _ = @add_module(from) }
     @modules[module].imports.push(@imports.size)
     @imports.push(Import { module, written, from })
   }
@@ -157,14 +157,33 @@ fn absolute_name(package: Str, written: outline.Import) -> Text? {
 }
 
 fn Project.loads_of(self, site: Import) -> List<ModuleId> {
-  members: List<Text> = match site.written.form {
-    :whole => []
-    :member(name) => [name]
-    :star => @modules[@named_by(site)].outline.exported
+  loads = match site.written.form {
+    :whole | :called => @lineage(site.from)
+    :member(name) => @with_members(site.from, [name])
+    :star => @with_members(site.from, @modules[@named_by(site)].outline.exported)
+    :computed => @completions(site.from)
   }
-
-  loads = @lineage(site.from) + members.filter_map(member => @find("{site.from}.{member}"))
 
   // A module's own packages are loaded before it, so its imports never load them.
   loads.filter(id => not dotted.is_within(@modules[site.module].name, @modules[id].name))
+}
+
+fn Project.with_members(self, package: Str, members: [Text]) -> List<ModuleId> {
+  @lineage(package) + members.filter_map(member => @find("{package}.{member}"))
+}
+
+// What an import of a computed name may load. With no fixed start, that's any of the project's own.
+fn Project.completions(self, start: Str) -> List<ModuleId> {
+  var found = Set<ModuleId>()
+  for module in @modules {
+    is_match = if start.is_empty() {
+      module.path is not none
+    } else {
+      module.name.starts_with(start)
+    }
+
+    if is_match { found.extend(@lineage(module.name)) }
+  }
+
+  found.keys()
 }

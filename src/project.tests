@@ -37,3 +37,12 @@ test "a file that can't be used says why" {
   expect project_of("# app.py\nfrom . import a").modules[0].problem
     == "app.py:1: a relative import leads out of the source folder"
 }
+
+test "a call that imports loads whatever its name may be" {
+  expect loaded_by("# app.py\nimportlib.import_module('kit.png')") == ["kit", "kit.png"]
+  expect loaded_by("# app.py\n# kit/a.py\nimport_module('.png', __package__)") == ["kit.png"]
+  name =
+    each("f'kit.mesh.\{x}'", "'kit.mesh.' + x", "'kit.mesh.%s' % x", "'kit.mesh.\{}'.format(x)")
+  expect loaded_by("# app.py\n__import__({name})") == ["kit", "kit.mesh", "kit.mesh.obj"]
+  expect loaded_by("# app.py\nimport_module(x)") == ["kit", "kit.mesh", "kit.mesh.obj", "kit.png"]
+}

@@ -113,6 +113,8 @@ pub fn locate(project: Project, site: Import) -> Text {
     :whole => "import {module}{alias}"
     :member(name) => "from {module} import {name}{alias}"
     :star => "from {module} import *"
+    :called => "import_module(\"{module}\")"
+    :computed => "import_module(\"{module}\" + ...)"
   }
 
   "{place(project, site.module, written.line)}: {statement}"

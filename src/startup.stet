@@ -6,7 +6,7 @@
 import glob
 import ./dotted
 import ./names { Names, Trace }
-import ./outline { Reference, Scope, top_level }
+import ./outline { Reference, Scope, any_name, subclasses, top_level }
 import ./project { Code, Project }
 
 pub type Startup {
@@ -83,6 +83,7 @@ type Search {
   known: Set<Fact> = Set(),
   queue: Deque<(Fact, Code)> = Deque(),  // The facts to follow, each with the code that led to it.
   waiting: Map<Text, List<Code>> = Map(),  // What's in use, under each member that isn't named yet.
+  unfound_subclasses: List<Code> = [],
   causes: Map<Code, Code> = Map(),
 }
 
@@ -99,8 +100,19 @@ fn Search.follow(edit self, names: Names, fact: Fact, cause: Code) {
       @run(names, code)
     }
     :is_in_use(code) => @use_members(names, code, cause)
-    :is_named(attribute) => for holder in @waiting.swap_remove(attribute) else [] {
-      @mention(names, names.trace(holder, [attribute]), cause)
+    :is_named(attribute) => @use_attribute(names, attribute, cause)
+  }
+}
+
+fn Search.use_attribute(edit self, names: Names, attribute: Str, cause: Code) {
+  if attribute == subclasses {
+    for class in @unfound_subclasses.split_off(0) { @add(:is_in_use(class), cause) }
+  }
+
+  members: List<Text> = if attribute == any_name { @waiting.keys() } else { [attribute] }
+  for member in members {
+    for holder in @waiting.swap_remove(member) else [] {
+      @mention(names, names.trace(holder, [member]), cause)
     }
   }
 }
@@ -110,7 +122,12 @@ fn Search.run(edit self, names: Names, code: Code) {
   for id in module.imports {
     site = names.project.imports[id]
     if site.code() != code { continue }
-    for loaded in site.loads { @add(:runs(Code { module: loaded }), code) }
+    for loaded in site.loads {
+      @add(:runs(Code { module: loaded }), code)
+      if site.written.form is :called | :computed {
+        @add(:is_in_use(Code { module: loaded }), code)
+      }
+    }
   }
 
   scope = names.project.scope(code)
@@ -153,7 +170,12 @@ fn Search.define(edit self, names: Names, code: Code, parent: Code) {
     :literal => for attribute in scope.attributes { @add(:is_named(attribute), parent) }
     :class_body => {
       @add(:runs(code), parent)
-      if is_handed_out or is_enum(scope) { @add(:is_in_use(code), parent) }
+      is_subclass = with_bases(names, code).size > 1
+      if is_handed_out or is_enum(scope) or (is_subclass and @known.has(:is_named(subclasses))) {
+        @add(:is_in_use(code), parent)
+      } else if is_subclass {
+        @unfound_subclasses.push(code)
+      }
     }
     :function => {
       hooks = if is_class(names, parent) { class_hooks } else { module_hooks }
@@ -167,7 +189,7 @@ fn Search.use_members(edit self, names: Names, code: Code, cause: Code) {
 
   // A library's base class may call any method, as a toolkit calls paintEvent.
   family = with_bases(names, code)
-  is_open = family.any(each => has_unknown_base(names, each))
+  is_open = @known.has(:is_named(any_name)) or family.any(each => has_unknown_base(names, each))
   for holder in family {
     // This also follows a base that's an alias, as after `Base = Reader`.
     for base in names.project.scope(holder).bases {

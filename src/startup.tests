@@ -91,3 +91,17 @@ test "a chain says how startup reaches a function" {
   chain = Startup(names, []).chain_to(Code { module: 0, scope: 2 })
   expect chain.map(code => names.project.full_name(code)) == ["app", "app.a", "app.b"]
 }
+
+test "a computed name may be any member" {
+  expect running("class A:\n  def f(s): pass\ngetattr(A(), name)()") == ["app.A.f"]
+  expect running("class A:\n  def f(s): pass\ngetattr(A(), 'g')()").is_empty()
+  expect running("def f(): pass\nglobals()[name]()") == ["app.f"]
+  expect running("import_module(name).f()\n# a.py\ndef f(): pass\ndef g(): pass") == ["a.f"]
+}
+
+test "a subclass may be found through its base" {
+  subclass = "\nclass B(A):\n  def __init__(s): pass\n"
+  expect running("class A: pass" + subclass).is_empty()
+  expect running("class A: pass" + subclass + "A.__subclasses__()") == ["app.B.__init__"]
+  expect running("class A(metaclass=Registry): pass" + subclass) == ["app.B.__init__"]
+}

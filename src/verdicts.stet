@@ -132,6 +132,14 @@ pub fn find_uses(names: Names) -> List<List<Use>> {
     }
   }
 
+  for site in project.imports {
+    if site.written.form is :called | :computed {
+      for module in site.loads {
+        used_as_values[module] = Use { code: site.code(), line: site.written.line }
+      }
+    }
+  }
+
   // Whoever is handed a module may read any attribute that's named anywhere.
   for module, use in used_as_values {
     for member in names.members(Code { module }).filter(name => attributes.has(name)) {

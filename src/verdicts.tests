@@ -77,3 +77,11 @@ test "an import stays if it has no plain place to go" {
   expect verdict("from m import *\ndef f(): x") == "star"
   expect verdict("try: import m\nexcept ImportError: pass\ndef f(): m") == "not_top_level"
 }
+
+test "an import stays if it may be read by a computed name" {
+  expect verdict(movable + "def g(x): " + each("globals()[x]", "eval(x)", "sys.modules[__name__]"))
+    == "needed at app:3"
+  other = each("import app; getattr(app, x)", "import app; app.__dict__", "import_module('app').m")
+  expect verdict(movable + "# other.py\n" + other) == "needed at other:1"
+  expect verdict(movable + "__all__.append('m')") == "exported"
+}

@@ -54,3 +54,30 @@ test "a route stays if it may call a function that imports a marked module" {
 }
 
 expect saved("", ["hoks"]) fails Refusal { message: "--side-effects hoks matches no module" }
+
+// Makes a log from indented names.
+fn log(names: [Str]) -> Text { names.map(name => "import time: 1 | 1 | {name}\n").join("") }
+
+test "a log shows what a library loads" {
+  expect saved(uses_a_and_b, measured: log(["  heavy", "a", "b"])) == ["a", "b", "heavy"]
+  expect saved("import heavy\n" + uses_a_and_b, measured: log(["  a", "heavy", "b"])) == ["b"]
+}
+
+test "a library that loads a module keeps that module's package" {
+  expect saved(uses_a_and_b + "import heavy", measured: log(["a", "b", "  a.part", "heavy"]))
+    == ["b"]
+}
+
+test "what Python itself loads is never saved" {
+  expect saved(uses_a_and_b, measured: log(["a", "  b", "site"])).is_empty()
+}
+
+test "a route that only the log shows remains" {
+  listing = "import ui\nui.show()\n{uses_a_and_b}# ui.py\nload_theme()"
+  expect saved(listing, measured: log(["  a", "ui", "b"])) == ["b"]
+}
+
+test "a plugin's imports can move, though the log puts them down to its loader" {
+  listing = "import_module('plugin')\n# plugin.py\n{uses_a_and_b}"
+  expect saved(listing, measured: log(["a", "b"])) == ["a", "b"]
+}

@@ -16,8 +16,13 @@ fn links_of(project: Project, startup: Startup, module: ModuleId) -> List<Link> 
   running = project.modules[module].imports.filter(id => startup.runs(project.imports[id].code()))
   in_order =
     running.sorted_by(id => project.scope(project.imports[id].code()).kind is :module | :main_block)
-  links_through_packages(project, startup, module)
+
+  // What the log shows may load at once, but is only certain to have loaded by the module's end.
+  seen = project.modules[module].seen_loading
+  seen.map(to => Link { to })
+    + links_through_packages(project, startup, module)
     + in_order.flat_map(id => import_links(project, id))
+    + seen.map(to => Link { to, is_certain: true })
 }
 
 // A module has no link to its own packages, but it may call their functions, which may import.

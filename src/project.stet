@@ -15,6 +15,7 @@ pub data Module {
   outline: Outline = Outline {},
   problem: Text? = none,  // Why its source can't be used. That only matters if startup loads it.
   imports: List<ImportId> = [],
+  seen_loading: List<ModuleId> = [],  // What the log shows it loading, beyond its imports.
 }
 
 pub data Import {
@@ -58,6 +59,7 @@ pub fn Project.new(files: [SourceFile], timings: Timings, entry: Str) -> Project
   project.entry = project.find_entry(entry) else fail NoEntry {}
   project.roots = timings.preloaded.filter_map(name => project.find(name))
     + project.lineage(project.modules[project.entry].name)
+  project.add_seen_loads(timings)
   project
 }
 
@@ -146,6 +148,35 @@ fn Project.add_file(edit self, file: SourceFile) {
   }
 
   @modules[module].outline = found
+}
+
+// The log is all that's known of a library's imports. It also shows those that the source hides, as
+// when a library's function imports on the project's behalf.
+fn Project.add_seen_loads(edit self, timings: Timings) {
+  // Python doesn't log a module that import_module loads, and puts its imports down to the caller.
+  loaded_by_call = @imports.flat_map(site => if site.written.form is :called | :computed {
+    site.loads
+  } else {
+    []
+  })
+
+  misplaced = Set.of(Set.of(loaded_by_call).keys().flat_map(module => @top_level_loads(module)))
+
+  for name, seen in timings.seen_loading {
+    module = if name.is_empty() { @entry } else { @add_module(name) }
+    explained = @top_level_loads(module) + @lineage(@modules[module].name)
+    has_source = @modules[module].path is not none
+    for id in Set.of(seen.flat_map(each => @lineage(each))) {
+      if not explained.has(id) and not (has_source and misplaced.has(id)) {
+        @modules[module].seen_loading.push(id)
+      }
+    }
+  }
+}
+
+fn Project.top_level_loads(self, module: ModuleId) -> List<ModuleId> {
+  at_top = @modules[module].imports.filter(id => @imports[id].written.scope == top_level)
+  at_top.flat_map(id => @imports[id].loads)
 }
 
 // Returns none for a relative import that goes above the top package.

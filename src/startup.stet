@@ -130,6 +130,10 @@ fn Search.run(edit self, names: Names, code: Code) {
     }
   }
 
+  if code.scope == top_level {
+    for loaded in module.seen_loading { @add(:runs(Code { module: loaded }), code) }
+  }
+
   scope = names.project.scope(code)
   for attribute in scope.attributes { @add(:is_named(attribute), code) }
   for reference in scope.references {

@@ -18,11 +18,10 @@ fn links_of(project: Project, startup: Startup, module: ModuleId) -> List<Link> 
     running.sorted_by(id => project.scope(project.imports[id].code()).kind is :module | :main_block)
 
   // What the log shows may load at once, but is only certain to have loaded by the module's end.
-  seen = project.modules[module].seen_loading
-  seen.map(to => Link { to })
+  project.modules[module].other_loads().map(to => Link { to })
     + links_through_packages(project, startup, module)
     + in_order.flat_map(id => import_links(project, id))
-    + seen.map(to => Link { to, is_certain: true })
+    + project.modules[module].seen_loading.map(to => Link { to, is_certain: true })
 }
 
 // A module has no link to its own packages, but it may call their functions, which may import.

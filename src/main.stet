@@ -18,6 +18,7 @@ data Options {
   entry: Text,                // the module or file in SOURCE that starts the program
   side_effects: List<Text>,   // a module or package that has to stay put
   after_startup: List<Text>,  // a function that only runs later, such as app.Window.on_*
+  libraries: List<cli.File>,  // a folder such as site-packages, to see what libraries import
 }
 
 Options is cli.Cli {
@@ -25,7 +26,8 @@ Options is cli.Cli {
   times as "TIMES",
   entry as "--entry MODULE",
   side_effects as "--side-effects MODULE",
-  after_startup as "--after-startup FUNCTION"
+  after_startup as "--after-startup FUNCTION",
+  libraries as "--library FOLDER"
 }
 
 fn plan_lines(options: Options) -> List<Text> {
@@ -36,8 +38,14 @@ fn plan_lines(options: Options) -> List<Text> {
     fail Refusal { message: "{options.times.text()}: {e.message}" }
   }
 
-  program = Project(files, measured, options.entry) catch _ {
+  var program = Project(files, measured, options.entry) catch _ {
     fail Refusal { message: "--entry {options.entry} isn't in {options.source.text()}" }
+  }
+
+  for folder in options.libraries {
+    for file in sources.read_library(folder.path(), program.wanted_files()) {
+      program.add_library_file(file)
+    }
   }
 
   marks = Marks { after_startup: options.after_startup, side_effects: options.side_effects }

@@ -116,3 +116,18 @@ test "a plan may be empty" with scenarios {
       == CommandResult { stdout }
   })
 }
+
+test "a library's source shows a route that the times don't" with scenarios {
+  with_preview(() => {
+    write_file("src/window.py", "import plots\ndef show(on_drop): plots.figure()")
+    write_file("times", "{times}\nplots,5\nplots.axes,5")
+    write_file("site/plots/__init__.py", "from . import axes")
+    write_file("site/plots/axes.py", "def later(): import numpy.linalg")
+    expect run_command("src times --entry app --library site").stdout.contains("saves 230.500 ms")
+
+    write_file("site/plots/axes.py", "import numpy.linalg")
+    expect run_command("src times --entry app --library site").stdout.contains("saves 30.000 ms")
+    expect run_command("src times --entry app --library sight")
+      == refused(2, "\"sight\": no such file or folder")
+  })
+}

@@ -67,6 +67,13 @@ pub data Outline {
   exported: List<Text> = [],  // The names in __all__.
 } where every id in 1..scopes.size { scopes[id].parent < id }
 
+// Whether a scope runs as its module is imported, with no call.
+pub fn Outline.runs_on_import(self, scope: ScopeId) -> Bool {
+  var at = scope
+  while @scopes[at].kind is :class_body { at = @scopes[at].parent }
+  at == top_level
+}
+
 pub data InvalidSource { line: Size?, reason: Text }
 
 pub port Python {

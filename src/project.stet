@@ -15,7 +15,8 @@ pub data Module {
   outline: Outline = Outline {},
   problem: Text? = none,  // Why its source can't be used. That only matters if startup loads it.
   imports: List<ImportId> = [],
-  seen_loading: List<ModuleId> = [],  // What the log shows it loading, beyond its imports.
+  library_loads: List<ModuleId>? = none,  // What a library imports, if its source was read.
+  seen_loading: List<ModuleId> = [],      // What the log shows it loading, beyond its imports.
 }
 
 pub data Import {
@@ -62,6 +63,44 @@ pub fn Project.new(files: [SourceFile], timings: Timings, entry: Str) -> Project
   project.add_seen_loads(timings)
   project
 }
+
+// The files that would hold the measured modules which have no source yet, packages first.
+pub fn Project.wanted_files(self) -> List<Text> {
+  unread = @modules.filter_map(module => if module.is_unread() {
+    module.name.replace(".", "/")
+  } else {
+    none
+  })
+
+  unread.flat_map(stem => ["{stem}/__init__.py", "{stem}.py"])
+}
+
+// A log only shows the first module to import another, so a library's source may show more routes.
+// Its imports never move. If Python can't parse it, the module stays unread.
+pub fn Project.add_library_file(edit self, file: SourceFile) {
+  module = @find(module_name(file.path)) else panic("the file is one of wanted_files")
+  if not @modules[module].is_unread() { return }
+  found = Python.outline(file.contents) catch _ { return }
+
+  var loads = Set<ModuleId>()
+  for written in found.imports {
+    if not found.runs_on_import(written.scope) or written.form is :computed { continue }
+    from = absolute_name(file.path, written) else continue
+    _ = @add_module(from)
+    loads.extend(@loads_of(Import { module, written, from }))
+  }
+
+  // A module that wasn't measured is for another platform, or isn't installed.
+  @modules[module].library_loads = loads.keys().filter(id => @modules[id].micros is not none)
+}
+
+// Whether it took time to load, and nothing shows what it imports, except perhaps the log.
+pub fn Module.is_unread(self) -> Bool {
+  @micros is not none and @path is none and @library_loads is none
+}
+
+// What it may load by no import of the project's.
+pub fn Module.other_loads(self) -> List<ModuleId> { @seen_loading + (@library_loads else []) }
 
 pub fn Project.find(self, name: Str) -> ModuleId? { @ids.get(name) }
 
@@ -131,9 +170,8 @@ fn Project.add_file(edit self, file: SourceFile) {
     return
   }
 
-  package = if is_package(file.path) { name[..] } else { dotted.parent(name) }
   for written in found.imports {
-    from = absolute_name(package, written) else {
+    from = absolute_name(file.path, written) else {
       if written.scope == top_level and not written.is_conditional {
         @modules[module].problem =
           "{file.path}:{written.line}: a relative import leads out of the source folder"
@@ -180,9 +218,10 @@ fn Project.top_level_loads(self, module: ModuleId) -> List<ModuleId> {
 }
 
 // Returns none for a relative import that goes above the top package.
-fn absolute_name(package: Str, written: outline.Import) -> Text? {
+fn absolute_name(path: Str, written: outline.Import) -> Text? {
   if written.level == 0 { return written.module }
-  var base = package
+  name = module_name(path)
+  var base = if is_package(path) { name[..] } else { dotted.parent(name) }
   for _ in 1..written.level { base = dotted.parent(base) }
   if base.is_empty() { none } else { dotted.join(base, written.module) }
 }

@@ -20,3 +20,20 @@ pub fn read_project(folder: Path) -> List<SourceFile> {
 
   files
 }
+
+// Returns those of the wanted files that a library's folder has. One that's denied, such as a link
+// out of the folder, is left out too, and the report then says that its module wasn't read.
+pub fn read_library(folder: Path, wanted: [Text]) -> List<SourceFile> {
+  top_names = Set.of(io.list_names(folder))
+  var files = List<SourceFile>()
+  for path in wanted.filter(path => top_names.has(path.cut('/').0)) {
+    file = folder.inside(path) else continue
+    contents = io.read(file) catch io.Error { reason: :missing | :not_folder | :denied, .. } {
+      continue
+    }
+
+    files.push(SourceFile { path, contents })
+  }
+
+  files
+}

@@ -131,7 +131,7 @@ fn Search.run(edit self, names: Names, code: Code) {
   }
 
   if code.scope == top_level {
-    for loaded in module.seen_loading { @add(:runs(Code { module: loaded }), code) }
+    for loaded in module.other_loads() { @add(:runs(Code { module: loaded }), code) }
   }
 
   scope = names.project.scope(code)

@@ -1,5 +1,6 @@
 // Takes a project through each stage, from its names to a plan.
 import ./anchors
+import ./cycles
 import ./loading
 import ./names { Names }
 import ./plan { Micros, Plan }
@@ -42,7 +43,7 @@ pub fn Advice.new(project: Project, marks: Marks) -> Advice {
 
   routes = loading.routes_of(project, running)
   uses = verdicts.find_uses(names)
-  anchored = anchors.held_imports(routes, marked)
+  anchored = anchors.held_imports(names, routes, cycles.fragile(names, running), marked)
   Advice.from_evidence(Evidence { project, startup: running, uses, marked, anchored }, routes)
 }
 

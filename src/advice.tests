@@ -81,3 +81,34 @@ test "a plugin's imports can move, though the log puts them down to its loader" 
   listing = "import_module('plugin')\n# plugin.py\n{uses_a_and_b}"
   expect saved(listing, measured: log(["a", "b"])) == ["a", "b"]
 }
+
+test "a submodule stays if other code reads it without importing it" {
+  listing = uses_a_and_b + "# a.py\nimport kit.part\n# kit/part.py\n# b.py\n"
+  expect saved(listing + "import kit.part\ndef f(): kit.part.f()") == ["a", "b", "kit", "kit.part"]
+  expect saved(listing + "import kit\ndef f(): kit.part.f()") == ["b"]
+}
+
+test "a package that loads its own submodule can still move as a whole" {
+  listing = "import a\ndef later(): a.part.f()\n"
+  measured = log(["  a.part", "a"])
+  expect saved(listing, measured: measured) == ["a", "a.part"]
+
+  package = "# a/__init__.py\nfrom .part import f\ndef g(): f()\n# a/part.py"
+  expect saved(listing + package, measured: measured) == ["a", "a.part"]
+  expect saved(listing + "a.VERSION\n" + package, measured: measured).is_empty()
+}
+
+test "a cycle that only works in one order is still entered in that order" {
+  cycle = "# a.py\nX = 1\nimport b\ndef f(): b.f()\n# b.py\n"
+  expect saved(uses_a_and_b + cycle + "import a\ndef f(): a.X") == ["a", "b"]
+
+  early_read = each("from a import X", "import a\nY = a.X")
+  expect saved(uses_a_and_b + cycle + early_read).is_empty()
+  expect saved("import a\ndef later(): a.f()\n" + cycle + early_read) == ["a", "b"]
+}
+
+test "a submodule isn't loaded late if that would replace a function of its name" {
+  listing = "import a\n# a/read.py\n# a/__init__.py\nfrom .read import parse\n"
+  expect saved(listing + "def load(): parse()", measured: "module,ms\na.read,1") == ["a.read"]
+  expect saved(listing + "def read(): parse()", measured: "module,ms\na.read,1").is_empty()
+}

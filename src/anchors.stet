@@ -1,10 +1,13 @@
 // Finds the modules that have to load just when they do now.
+import graph { Graph }
+import ./cycles { Cycle }
 import ./dotted
 import ./load_order
+import ./names { Names }
 import ./project { Project }
 import ./routes { ImportId, ModuleId, Routes }
 
-pub type Reason = | side_effects
+pub type Reason = side_effects | read_without_import | circular
 pub data Anchor { module: ModuleId, reason: Reason }
 
 pub data UnknownModule { name: Text }
@@ -24,11 +27,27 @@ pub fn marked_modules(project: Project, names: [Text]) -> Set<ModuleId> {
 }
 
 // Returns each import that has to stay for an anchor's sake.
-pub fn held_imports(routes: Routes, marked: Set<ModuleId>) -> Map<ImportId, Anchor> {
-  var reasons = Map<ModuleId, Reason>()
+pub fn held_imports(
+  names: Names,
+  routes: Routes,
+  fragile: [Cycle],
+  marked: Set<ModuleId>,
+) -> Map<ImportId, Anchor> {
+  var reasons = Map<ModuleId, Reason>(), held = Map<ImportId, Anchor>()
+  for cycle in fragile {
+    for id in cycle.imports {
+      held[id] = Anchor { module: names.project.imports[id].module, reason: :circular }
+    }
+
+    // With only one way in, a cycle loads in the same order whenever that happens.
+    if cycle.entrances.size > 1 {
+      for module in cycle.members { reasons[module] = :circular }
+    }
+  }
+
+  for module in read_without_import(names, routes) { reasons[module] = :read_without_import }
   for module in marked { reasons[module] = :side_effects }
 
-  var held = Map<ImportId, Anchor>()
   for id, module in load_order.first_routes(routes, reasons.keys()) {
     held[id] = Anchor {
       module,
@@ -37,4 +56,30 @@ pub fn held_imports(routes: Routes, marked: Set<ModuleId>) -> Map<ImportId, Anch
   }
 
   held
+}
+
+// After a plain `import a`, a.b only works because some other module has imported it.
+fn read_without_import(names: Names, routes: Routes) -> List<ModuleId> {
+  project = names.project
+  var unimported = Set<ModuleId>()
+  for module, each in project.modules {
+    for reference in each.outline.scopes.flat_map(scope => scope.reads()) {
+      for id in names.resolve(module, reference).unimported {
+        if not dotted.is_within(each.name, project.modules[id].name) { unimported.add(id) }
+      }
+    }
+  }
+
+  // A library may load it by itself, as numpy does numpy.linalg, or only pose as a package, as os
+  // does for os.path.
+  fixed = Graph.of_lists(
+    routes.links.map(links => links.filter(link => link.by is none).map(link => Int(link.to)))
+  )
+  unimported.keys().filter(id => {
+    module = project.modules[id]
+    packages = project.lineage(dotted.parent(module.name)).map(package => Int(package))
+
+    // allow(slow-guard): a module is in only a few packages.
+    (module.path is not none or module.micros is not none) and not fixed.reached(packages)[id]
+  })
 }

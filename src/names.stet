@@ -15,7 +15,10 @@ pub data Trace {
   modules: List<ModuleId> = [],        // The modules that it may stand for.
   own_imports: List<ImportId> = [],    // The imports that bind its first name.
   other_imports: List<ImportId> = [],  // The imports that it goes through after those.
+  unimported: List<ModuleId> = [],     // The submodules that it reads, which none of those loads.
 }
+
+pub fn Trace.imports(self) -> List<ImportId> { @own_imports + @other_imports }
 
 // A path that's still to be looked up, in a scope's namespace.
 data Lookup { within: Code, path: List<Text> }
@@ -100,9 +103,20 @@ fn Names.look_up(self, lookup: Lookup, is_first: Bool, edit found: Trace) -> Lis
   if lookup.within.scope == top_level
       and @project.find("{@project.modules[module].name}.{name}") is some(submodule) {
     next.push(Lookup { within: Code { module: submodule }, path: rest })
+    if bindings == Bindings {} and not @loads(found, submodule) {
+      // The package's own import of it may be what makes this work.
+      found.other_imports.extend(
+        @project.top_level_imports(module).filter(id => @project.imports[id].loads.has(submodule))
+      )
+      if not @loads(found, submodule) { found.unimported.push(submodule) }
+    }
   }
 
   next
+}
+
+fn Names.loads(self, trace: Trace, module: ModuleId) -> Bool {
+  trace.imports().any(id => @project.imports[id].loads.has(module))
 }
 
 // After `import a.b` and `import a.c`, a.b.f only uses the first, and a.f uses both.

@@ -212,9 +212,12 @@ fn Project.add_seen_loads(edit self, timings: Timings) {
   }
 }
 
+pub fn Project.top_level_imports(self, module: ModuleId) -> List<ImportId> {
+  @modules[module].imports.filter(id => @imports[id].written.scope == top_level)
+}
+
 fn Project.top_level_loads(self, module: ModuleId) -> List<ModuleId> {
-  at_top = @modules[module].imports.filter(id => @imports[id].written.scope == top_level)
-  at_top.flat_map(id => @imports[id].loads)
+  @top_level_imports(module).flat_map(id => @imports[id].loads)
 }
 
 // Returns none for a relative import that goes above the top package.

@@ -1,5 +1,6 @@
 // Decides whether each import can move, and into which functions.
 import ./anchors { Anchor }
+import ./dotted
 import ./names { Names }
 import ./outline { Role, top_level }
 import ./project { Code, Import, Project }
@@ -104,7 +105,30 @@ fn binding_hold(project: Project, id: ImportId) -> Hold? {
     return :bound_again
   }
 
+  // A later import might get another value.
+  if site.written.form is :member(member)
+      and project.modules[project.named_by(site)].outline.declared_global.has(member) {
+    return :bound_again
+  }
+
+  // Loading a submodule late would replace what its package has since bound to the same name.
+  for loaded in site.loads {
+    full_name = project.modules[loaded].name
+    if dotted.parent(full_name) == module.name
+        and binds_otherwise(project, id, dotted.last(full_name)) {
+      return :bound_again
+    }
+  }
+
   if module.outline.exported.has(name) { :exported } else { none }
+}
+
+// Whether the module of an import binds a name by anything but that import.
+fn binds_otherwise(project: Project, id: ImportId, name: Str) -> Bool {
+  module = project.imports[id].module
+  project.modules[module].outline.assigned.has(name)
+    or project.top_level_imports(module)
+      .any(other => other != id and project.imports[other].bound_name() == name)
 }
 
 fn may_rebind(other: Import, site: Import) -> Bool {
@@ -161,6 +185,5 @@ pub fn find_uses(names: Names) -> List<List<Use>> {
 }
 
 fn imports_behind(names: Names, module: ModuleId, member: Str) -> List<ImportId> {
-  trace = names.trace(Code { module }, [member])
-  trace.own_imports + trace.other_imports
+  names.trace(Code { module }, [member]).imports()
 }

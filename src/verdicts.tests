@@ -66,6 +66,7 @@ test "an import stays if another module reads it, even one that startup doesn't 
 test "an import stays if its name may come to mean something else" {
   line = each("m = 1", "del m", "import n as m", "from n import *", "def g():\n  global m")
   expect verdict(movable + line) == "bound_again"
+  expect verdict("from m import x\ndef f(): x\n# m.py\ndef reset():\n  global x") == "bound_again"
 }
 
 test "imports that share a package's name move apart" {

@@ -1,0 +1,75 @@
+// Finds the circular imports that only work in one order. If a does `from b import x` and b imports
+// a, then loading b first may fail where loading a first didn't, and a move can change which is.
+import graph { Graph }
+import ./names { Names }
+import ./project { Code, Import, Project }
+import ./routes { ImportId, ModuleId }
+import ./startup { Startup }
+
+pub data Cycle {
+  members: List<ModuleId> = [],
+  imports: List<ImportId> = [],      // These form the cycle.
+  entrances: Set<ModuleId> = Set(),  // The members that code outside the cycle imports.
+}
+
+pub fn fragile(names: Names, startup: Startup) -> List<Cycle> {
+  all_cycles(names.project)
+    .filter(cycle => cycle.imports.any(id => is_read_early(names, startup, id)))
+}
+
+fn all_cycles(project: Project) -> List<Cycle> {
+  var successors = List.filled(project.modules.size, List<Int>())
+  for site in project.imports {
+    if runs_on_import(project, site) {
+      successors[site.module].append(site.loads.map(id => Int(id)))
+    }
+  }
+
+  labels = Graph.of_lists(successors).cycles()
+  var cycles = Map<Int, Cycle>()
+  for module, label in labels {
+    cycles.get_or_insert(label else continue, Cycle {}).members.push(module)
+  }
+
+  for id, site in project.imports {
+    for module in site.loads {
+      label = labels[module] else continue
+      edit cycle = cycles.get(label) else panic("each label has a cycle")
+      if labels[site.module] != label {
+        // A package is loaded before its submodule.
+        if site.loads.first_where(first => labels[first] == label) == module {
+          cycle.entrances.add(module)
+        }
+      } else if runs_on_import(project, site) {
+        cycle.imports.push(id)
+      }
+    }
+  }
+
+  cycles.values()
+}
+
+fn runs_on_import(project: Project, site: Import) -> Bool {
+  project.modules[site.module].outline.runs_on_import(site.written.scope)
+}
+
+// Whether something may be read from the imported module while it's only partly loaded.
+fn is_read_early(names: Names, startup: Startup, id: ImportId) -> Bool {
+  site = names.project.imports[id]
+  if site.written.form is :star { return true }
+  if site.written.form is :member(name) and names.project.find("{site.from}.{name}") is none {
+    return true
+  }
+
+  for at, scope in names.project.modules[site.module].outline.scopes {
+    if scope.kind is :function and not startup.runs(Code { module: site.module, scope: at }) {
+      continue
+    }
+
+    if scope.reads().any(reference => names.resolve(site.module, reference).own_imports.has(id)) {
+      return true
+    }
+  }
+
+  false
+}

@@ -6,6 +6,7 @@ import io
 import printf
 import system
 import ./advice { Advice, Marks, Refusal }
+import ./caveats
 import ./project { Project }
 import ./report
 import ./sources
@@ -49,7 +50,8 @@ fn plan_lines(options: Options) -> List<Text> {
   }
 
   marks = Marks { after_startup: options.after_startup, side_effects: options.side_effects }
-  report.plan_lines(Advice(program, marks))
+  found = Advice(program, marks)
+  report.plan_lines(found) + caveats.lines(found)
 }
 
 fn report_error(exit_code: u8, message: Str) -> u8 {

@@ -131,3 +131,25 @@ test "a library's source shows a route that the times don't" with scenarios {
       == refused(2, "\"sight\": no such file or folder")
   })
 }
+
+test "notes say what the planner couldn't see" with scenarios {
+  notes = """
+      - 200.500 ms of the saving is in libraries. It assumes that they aren't also imported by qt, whose source wasn't read (see --library).
+      - No time was measured for theme, so none is counted.
+      - Skipped old.py:1: invalid syntax.
+      - SOURCE has an __init__.py. If it's a package, give the folder above it instead.
+
+    """
+
+  with_preview(() => {
+    write_file("src/window.py", "import qt, theme")
+    write_file("src/old.py", "x = = 1")
+    write_file("src/__init__.py", "")
+    write_file("times", "{times}\nqt,5")
+    expect run_command("src times --entry app").stdout.cut_text("Notes:\n").1 == notes
+
+    write_file("src/old.py", "import_module(name)")
+    expect run_command("src times --entry old").stdout
+      .contains("- old.py:1 imports a computed name.")
+  })
+}

@@ -124,6 +124,6 @@ pub fn place(project: Project, module: ModuleId, line: Size) -> Text {
   "{project.modules[module].path else panic("only a source file has lines")}:{line}"
 }
 
-fn ms(micros: Int) -> Text { "{micros / 1000}.{(micros % 1000).zero_pad(3)} ms" }
+pub fn ms(micros: Int) -> Text { "{micros / 1000}.{(micros % 1000).zero_pad(3)} ms" }
 
 expect ms(0) == "0.000 ms" and ms(12_045) == "12.045 ms"

@@ -7,6 +7,7 @@ import printf
 import system
 import ./advice { Advice, Marks, Refusal }
 import ./caveats
+import ./explain
 import ./project { Project }
 import ./report
 import ./sources
@@ -20,6 +21,7 @@ data Options {
   side_effects: List<Text>,   // a module or package that has to stay put
   after_startup: List<Text>,  // a function that only runs later, such as app.Window.on_*
   libraries: List<cli.File>,  // a folder such as site-packages, to see what libraries import
+  explain: Bool,              // also say why each remaining import stays
 }
 
 Options is cli.Cli {
@@ -51,7 +53,8 @@ fn plan_lines(options: Options) -> List<Text> {
 
   marks = Marks { after_startup: options.after_startup, side_effects: options.side_effects }
   found = Advice(program, marks)
-  report.plan_lines(found) + caveats.lines(found)
+  staying: List<Text> = if options.explain { explain.lines(found) } else { [] }
+  report.plan_lines(found) + staying + caveats.lines(found)
 }
 
 fn report_error(exit_code: u8, message: Str) -> u8 {

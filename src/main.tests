@@ -153,3 +153,37 @@ test "notes say what the planner couldn't see" with scenarios {
       .contains("- old.py:1 imports a computed name.")
   })
 }
+
+test "--explain says why each remaining import stays" with scenarios {
+  app = """
+    import hooks, base, theme, spare, window
+    class App(base.App): pass
+    def main(): paint()
+    def paint(): theme.load()
+    if __name__ == "__main__": main()
+    window.show()
+    """
+
+  staying = """
+      app.py:1: import hooks
+          leads to hooks, which is marked as having side effects
+      app.py:1: import base
+          is needed by a base class, at app.py:2
+      app.py:1: import theme
+          is used at app.py:4, in a function that startup may call: top level of app > app.main > app.paint
+      app.py:1: import spare
+          is never used, so it may be there for its side effects
+      app.py:1: import window
+          is needed by a top-level statement, at app.py:6
+      window.py:1: import theme
+          could move, but app loads theme anyway
+
+    """
+
+  with_preview(() => {
+    write_file("src/app.py", app)
+    write_file("src/window.py", "import theme\ndef restyle(): theme.load()")
+    output = run_command("src times --entry app --side-effects hooks --explain").stdout
+    expect output.cut_text("\nNotes:").0.cut_text("Imports that stay:\n").1 == staying
+  })
+}

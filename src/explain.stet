@@ -1,0 +1,101 @@
+// Says why each import that's left in startup stays there.
+import ./advice { Advice }
+import ./anchors { Reason }
+import ./outline { Role, top_level }
+import ./project { Code }
+import ./report
+import ./routes { ImportId, ModuleId }
+import ./verdicts { Evidence, Hold, Use }
+
+pub fn lines(advice: Advice) -> List<Text> {
+  project = advice.evidence.project
+  is_loaded = advice.plan.routes.loaded(advice.plan.moved)
+  loaders = fixed_loaders(advice, is_loaded)
+  var staying = List<Text>()
+  for id, site in project.imports {
+    is_in_startup = is_loaded[site.module] and advice.evidence.startup.runs(site.code())
+    if not is_in_startup or advice.plan.moved.has(id) { continue }
+    target = site.loads.last() else continue
+    why = match advice.verdicts[id] {
+      :stay(hold) => hold_text(advice.evidence, id, hold)
+      :move_into(_) => match loaders.get(target) {
+        some(loader) => "could move, but {loader} loads {project.modules[target].name} anyway"
+        none => "could move, but that would save no measured time"
+      }
+    }
+
+    staying.append(["  {report.locate(project, site)}", "      {why}"])
+  }
+
+  if staying.is_empty() { [] } else { ["", "Imports that stay:"] + staying }
+}
+
+// For each module, something that loads it by a route that can't move.
+fn fixed_loaders(advice: Advice, is_loaded: [Bool]) -> Map<ModuleId, Text> {
+  var loaders = Map<ModuleId, Text>()
+  for root in advice.plan.routes.roots { loaders[root] = "Python" }
+  for from, links in advice.plan.routes.links {
+    for link in links {
+      can_move = link.by is some(id) and advice.verdicts[id] is :move_into(_)
+      if is_loaded[from] and not can_move and not loaders.has(link.to) {
+        loaders[link.to] = advice.evidence.project.modules[from].name
+      }
+    }
+  }
+
+  loaders
+}
+
+fn hold_text(evidence: Evidence, id: ImportId, hold: Hold) -> Text {
+  code = evidence.project.imports[id].code()
+  match hold {
+    :not_top_level if evidence.project.scope(code).kind is :function =>
+      "is in a function {reached(evidence, code)}"
+    :not_top_level => "is part of another statement"
+    :star => "can't go in a function"
+    :bound_again => "involves a name that may be bound again"
+    :exported => "is listed in __all__"
+    :unused => "is never used, so it may be there for its side effects"
+    :needed(use) => use_text(evidence, use)
+    :leads_to(anchor) =>
+      "leads to {evidence.project.modules[anchor.module].name}, which {reason_text(anchor.reason)}"
+  }
+}
+
+table reason_text(reason: Reason) -> Str {
+  :side_effects        => "is marked as having side effects"
+  :read_without_import => "some code reads without importing it"
+  :circular            => "is in a cycle of imports whose order matters"
+}
+
+fn use_text(evidence: Evidence, use: Use) -> Text {
+  place = report.place(evidence.project, use.code.module, use.line)
+  if not use.is_direct {
+    return "may be read as an attribute of its module, at {place}"
+  }
+
+  match (evidence.project.scope(use.code).kind, use.role) {
+    (:function, :statement | :default_value | :annotation) =>
+      "is used at {place}, in a function {reached(evidence, use.code)}"
+    (:class_body, :statement) => "is needed by a class body, at {place}"
+    else => "is needed by {role_text(use.role)}, at {place}"
+  }
+}
+
+table role_text(role: Role) -> Str {
+  :statement     => "a top-level statement"
+  :decorator     => "a decorator"
+  :base_class    => "a base class"
+  :default_value => "a default value"
+  :annotation    => "an annotation"
+}
+
+fn reached(evidence: Evidence, code: Code) -> Text {
+  scopes = evidence.startup.chain_to(code)
+  chain = scopes.filter(each => evidence.project.scope(each).kind is not :main_block).map(each => {
+    name = evidence.project.full_name(each)
+    if each.scope == top_level { "top level of {name}" } else { name }
+  })
+
+  "that startup may call: {chain.join(" > ")}"
+}

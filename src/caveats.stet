@@ -1,12 +1,32 @@
 // Says where the projected savings rest on something that the planner couldn't see.
-import ./advice { Advice }
+import ./advice { Advice, Marks }
+import ./callbacks
 import ./dotted
 import ./report
 
-pub fn lines(advice: Advice) -> List<Text> {
-  notes =
-    unread_libraries(advice) + unmeasured(advice) + computed_imports(advice) + odd_files(advice)
+pub fn lines(advice: Advice, marks: Marks) -> List<Text> {
+  notes = possible_callbacks(advice, marks)
+    + unread_libraries(advice)
+    + unmeasured(advice)
+    + computed_imports(advice)
+    + odd_files(advice)
   if notes.is_empty() { [] } else { ["", "Notes:"] + notes.map(note => "  - {note}") }
+}
+
+fn possible_callbacks(advice: Advice, marks: Marks) -> List<Text> {
+  functions = callbacks.in_the_way(advice)
+  if functions.is_empty() { return [] }
+  hopeful = Advice(advice.evidence.project, Marks {
+    ..marks,
+    after_startup: marks.after_startup + functions,
+  })
+
+  more = hopeful.plan.saved_micros() - advice.plan.saved_micros()
+  if more <= 0 { return [] }
+  [
+    "Up to {report.ms(more)} more can be saved if these functions only run later: "
+      + "{some_of(functions)}. Name those that do with --after-startup.",
+  ]
 }
 
 fn unread_libraries(advice: Advice) -> List<Text> {
@@ -41,12 +61,20 @@ fn unread_libraries(advice: Advice) -> List<Text> {
   ]
 }
 
+// Python never loads these as modules of their own.
+const built_in: List<Text> = ["builtins", "os.path", "sys"]
+
 fn unmeasured(advice: Advice) -> List<Text> {
   project = advice.evidence.project
   var missing = List<Text>()
   for id, is_loaded in advice.plan.routes.loaded(Set()) {
     module = project.modules[id]
-    if is_loaded and module.micros is none and id != project.entry { missing.push(module.name) }
+    if is_loaded
+        and module.micros is none
+        and id != project.entry
+        and not built_in.has(module.name) {
+      missing.push(module.name)
+    }
   }
 
   if missing.is_empty() {

@@ -54,7 +54,7 @@ fn plan_lines(options: Options) -> List<Text> {
   marks = Marks { after_startup: options.after_startup, side_effects: options.side_effects }
   found = Advice(program, marks)
   staying: List<Text> = if options.explain { explain.lines(found) } else { [] }
-  report.plan_lines(found) + staying + caveats.lines(found)
+  report.plan_lines(found) + staying + caveats.lines(found, marks)
 }
 
 fn report_error(exit_code: u8, message: Str) -> u8 {

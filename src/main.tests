@@ -134,6 +134,7 @@ test "a library's source shows a route that the times don't" with scenarios {
 
 test "notes say what the planner couldn't see" with scenarios {
   notes = """
+      - Up to 31.000 ms more can be saved if these functions only run later: app.open_sound. Name those that do with --after-startup.
       - 200.500 ms of the saving is in libraries. It assumes that they aren't also imported by qt, whose source wasn't read (see --library).
       - No time was measured for theme, so none is counted.
       - Skipped old.py:1: invalid syntax.

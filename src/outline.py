@@ -48,6 +48,7 @@ class Place:
     role: Role = Role.statement
     is_conditional: bool = False
     shadowed: frozenset = frozenset()  # The names that enclosing lambdas and comprehensions bind.
+    is_in_lambda: bool = False
     class_name: str = ""
 
     def mangle(self, name):
@@ -197,7 +198,7 @@ class Reader:
     def add_scope(self, kind, name, parent, line, decorators=(), bases=()):
         if kind != ScopeKind.module and self.scopes[parent].name:
             name = f"{self.scopes[parent].name}.{name}"
-        self.scopes.append(Scope(kind, name, parent, line, [], [], list(decorators), list(bases)))
+        self.scopes.append(Scope(kind, name, parent, line, [], [], [], list(decorators), list(bases)))
         return len(self.scopes) - 1
 
     def add_import(self, place, line, level, module, form, name=None, alias=None):
@@ -237,6 +238,8 @@ class Reader:
 
     def visit_Call(self, node, place):
         called = last_name(node.func)
+        if called and not place.is_in_lambda:
+            self.scopes[place.scope].called.append(called)
         arguments = node.args + [keyword.value for keyword in node.keywords]
         match node.func, node.args:
             case _ if called in ("import_module", "__import__") and arguments:
@@ -354,7 +357,8 @@ class Reader:
 
     def visit_Lambda(self, node, place):
         yield from at(place, defaults(node.args))
-        yield node.body, place.in_expression(each.arg for each in parameters(node.args))
+        inside = place.in_expression(each.arg for each in parameters(node.args))
+        yield node.body, replace(inside, is_in_lambda=True)
 
     def visit_ListComp(self, node, place):
         targets = [each for generator in node.generators for each in ast.walk(generator.target)]

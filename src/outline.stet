@@ -33,6 +33,7 @@ pub data Scope {
   line: Size = 1,
   references: List<Reference> = [],  // These include those in its lambdas and comprehensions.
   attributes: List<Text> = [],       // The attributes that it names, of any object.
+  called: List<Text> = [],           // The last name in each of its calls, outside lambdas.
 
   // An item is none unless a Reference names it. The parent's references leave out these bases.
   decorators: List<Reference?> = [],

@@ -59,6 +59,8 @@ pub fn Plan.new(routes: Routes, times: [Micros], movable: [ImportId]) -> Plan {
   plan
 }
 
+pub fn Plan.saved_micros(self) -> Int { @steps.sum(step => step.micros) }
+
 // The ranking only proposes the moves. What they save is found here, by a search of what remains.
 fn Plan.add_step(edit self, moves: [ImportId]) {
   claim @routes == old @routes and @times == old @times

@@ -35,7 +35,7 @@ fn summary(advice: Advice) -> List<Text> {
     }
   }
 
-  saved = plan.steps.sum(step => step.micros)
+  saved = plan.saved_micros()
   outcome = if plan.steps.is_empty() {
     "No import that can move would save any of that."
   } else {

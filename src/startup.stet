@@ -29,6 +29,8 @@ pub fn Startup.new(names: Names, after_startup: [Text]) -> Startup {
 
 pub fn Startup.runs(self, code: Code) -> Bool { @causes.has(code) }
 
+pub fn Startup.scopes(self) -> List<Code> { @causes.keys() }
+
 // Returns how startup reaches some code, beginning at a module's top level.
 pub fn Startup.chain_to(self, code: Code) -> List<Code> {
   var chain: List<Code> = [code], at = code

@@ -1,0 +1,35 @@
+// Suggests functions for --after-startup. The plan never relies on these guesses.
+import ./advice { Advice }
+import ./dotted
+import ./project { Code, Project }
+
+// The functions that hold an import in place, and that startup code mentions but doesn't call.
+pub fn in_the_way(advice: Advice) -> List<Text> {
+  project = advice.evidence.project
+  startup = advice.evidence.startup
+  called = Set.of(startup.scopes().flat_map(code => project.scope(code).called))
+
+  var found = Set<Text>()
+  for verdict in advice.verdicts {
+    :stay(:needed(use)) = verdict else continue
+    chain = startup.chain_to(use.code)
+    for at in 1..chain.size {
+      if is_callback(project, chain[at], chain[at - 1], called) {
+        found.add(project.full_name(chain[at]))
+        break
+      }
+    }
+  }
+
+  found.keys()
+}
+
+fn is_callback(project: Project, code: Code, cause: Code, called_anywhere: Set<Text>) -> Bool {
+  scope = project.scope(code)
+  name = dotted.last(scope.name)
+  if scope.kind is not :function or name.ends_with("__") { return false }
+
+  // A method's cause may be the code that made the instance, and not its caller.
+  is_method = project.scope(Code { ..code, scope: scope.parent }).kind is :class_body
+  not if is_method { called_anywhere.has(name) } else { project.scope(cause).called.has(name) }
+}

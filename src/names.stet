@@ -15,6 +15,7 @@ pub data Trace {
   modules: List<ModuleId> = [],        // The modules that it may stand for.
   own_imports: List<ImportId> = [],    // The imports that bind its first name.
   other_imports: List<ImportId> = [],  // The imports that it goes through after those.
+  attributes: List<Text> = [],         // Its last names, which aren't a module's members.
   unimported: List<ModuleId> = [],     // The submodules that it reads, which none of those loads.
 }
 
@@ -89,11 +90,18 @@ fn Names.look_up(self, lookup: Lookup, is_first: Bool, edit found: Trace) -> Lis
     path: lookup.path,
   })
 
-  if name == any_name {
+  if name == any_name or name == "__dict__" {
     return next + @members(lookup.within).map(member => Lookup { ..lookup, path: [member] })
   }
 
-  bindings = namespace.bindings.get(name) else return next
+  bindings = namespace.bindings.get(name) else {
+    found.attributes.extend(rest)
+    return next
+  }
+
+  if not bindings.definitions.is_empty() or @project.modules[module].outline.assigned.has(name) {
+    found.attributes.extend(rest)
+  }
 
   imports = @imports_used(bindings.imports, lookup.path)
   if is_first { found.own_imports.extend(imports) } else { found.other_imports.extend(imports) }

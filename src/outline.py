@@ -9,7 +9,6 @@ from stet import Form, Import, InvalidSource, Outline, Reference, Role, Scope, S
 
 TOP_LEVEL = 0
 ANY_NAME = "*"
-SUBCLASSES = "__subclasses__"
 
 # Warnings about the source, such as for an invalid escape, aren't this tool's to print.
 warnings.simplefilter("ignore")
@@ -49,6 +48,7 @@ class Place:
     is_conditional: bool = False
     shadowed: frozenset = frozenset()  # The names that enclosing lambdas and comprehensions bind.
     is_in_lambda: bool = False
+    is_type: bool = False
     class_name: str = ""
 
     def mangle(self, name):
@@ -90,12 +90,17 @@ class Place:
                 break
         return TOP_LEVEL
 
+    def is_class_member(self, name):
+        """Whether this is a class body that binds the name, as in `size = property(get_size)`."""
+        table, name = self.tables[0][0], self.mangle(name)
+        return isinstance(table, symtable.Class) and name in table.get_identifiers() and table.lookup(name).is_local()
+
     def reference(self, node):
         """The Reference for a dotted name, or None for a local or any other expression."""
         root, attributes = split_attributes(node)
         if not isinstance(root, ast.Name) or (owner := self.owner(root.id)) is None:
             return None
-        return Reference(owner, [self.mangle(root.id), *attributes], root.lineno, self.role)
+        return Reference(owner, [self.mangle(root.id), *attributes], root.lineno, self.role, self.is_type)
 
 
 def find_table(parent, node):
@@ -111,7 +116,7 @@ def split_attributes(node):
     """Splits x.a.b into x and ["a", "b"]."""
     attributes = []
     while isinstance(node, ast.Attribute):
-        attributes.append(ANY_NAME if node.attr == "__dict__" else node.attr)
+        attributes.append(node.attr)
         node = node.value
     return node, attributes[::-1]
 
@@ -198,7 +203,7 @@ class Reader:
     def add_scope(self, kind, name, parent, line, decorators=(), bases=()):
         if kind != ScopeKind.module and self.scopes[parent].name:
             name = f"{self.scopes[parent].name}.{name}"
-        self.scopes.append(Scope(kind, name, parent, line, [], [], [], list(decorators), list(bases)))
+        self.scopes.append(Scope(kind, name, parent, line, [], [], [], False, False, list(decorators), list(bases)))
         return len(self.scopes) - 1
 
     def add_import(self, place, line, level, module, form, name=None, alias=None):
@@ -225,14 +230,15 @@ class Reader:
     def visit_Attribute(self, node, place):
         scope = self.scopes[place.scope]
         root, attributes = split_attributes(node)
-        scope.attributes.extend(attributes)
         if not isinstance(root, ast.Name):
+            scope.attributes.extend(attributes)
             yield root, place
-        elif isinstance(root.ctx, ast.Load):
-            if scope.kind == ScopeKind.class_body:
-                scope.attributes.append(root.id)  # It may be a method, as in `size = property(get_size)`.
-            if reference := place.reference(node):
-                scope.references.append(reference)
+        elif isinstance(root.ctx, ast.Load) and (reference := place.reference(node)):
+            scope.references.append(reference)
+            if place.is_class_member(root.id) and attributes not in (["setter"], ["deleter"]):
+                scope.references.append(reference._replace(owner=place.tables[0][1], path=[root.id, *attributes]))
+        else:
+            scope.attributes.extend(attributes)
 
     visit_Name = visit_Attribute
 
@@ -244,9 +250,15 @@ class Reader:
         match node.func, node.args:
             case _ if called in ("import_module", "__import__") and arguments:
                 self.read_import_call(node, arguments, place)
+            case ast.Name("isinstance" | "issubclass"), [value, types]:
+                return [(value, place), (types, replace(place, is_type=True))]
             case ast.Name("getattr" | "hasattr" | "setattr" | "delattr"), [value, name, *_]:
                 text = text_of(name) or ""
                 self.read_member(value, text if text.isidentifier() else ANY_NAME, place)
+                if called == "getattr" and not text:
+                    self.read_dispatch(value, name, place, is_called=False)
+            case ast.Call(ast.Name("getattr"), [value, name, *_]), _ if not text_of(name):
+                self.read_dispatch(value, name, place, is_called=True)
             case (ast.Name("vars") | ast.Name("getmembers") | ast.Attribute(attr="getmembers")), [value, *_]:
                 self.read_member(value, ANY_NAME, place)
             case (ast.Name("globals"), []) | (ast.Name("eval" | "exec"), [_]):
@@ -255,7 +267,7 @@ class Reader:
                 self.read_globals(node, place)
             case ast.Attribute(ast.Name("__all__")), _:
                 self.exported += names_in(node)
-        return self.visit_children(node, place)
+        return self.visit_children(node, replace(place, is_type=False) if place.is_type else place)
 
     def visit_Subscript(self, node, place):
         match node:
@@ -264,13 +276,22 @@ class Reader:
         return self.visit_children(node, place)
 
     def read_globals(self, node, place):
-        self.scopes[place.scope].references.append(Reference(TOP_LEVEL, [ANY_NAME], node.lineno, place.role))
+        self.scopes[place.scope].references.append(Reference(TOP_LEVEL, [ANY_NAME], node.lineno, place.role, False))
 
     def read_member(self, value, name, place):
         scope = self.scopes[place.scope]
-        scope.attributes.append(name)
         if reference := place.reference(value):
             scope.references.append(reference._replace(path=[*reference.path, name]))
+        elif name != ANY_NAME:
+            scope.attributes.append(name)
+
+    def read_dispatch(self, value, name, place, is_called):
+        """Notes a getattr of a computed name if it looks like a choice of method. Most only copy data."""
+        scope, start = self.scopes[place.scope], fixed_start(name)
+        if not start and last_name(value) in ("self", "cls"):
+            self.scopes[place.scope] = scope._replace(reflects_on_self=True)
+        elif start or is_called:
+            scope.attributes.append(start + ANY_NAME)
 
     def read_import_call(self, node, arguments, place):
         name, *rest = arguments
@@ -298,15 +319,16 @@ class Reader:
         targets = node.targets if isinstance(node, ast.Assign) else [node.target]
         yield from at(place, targets)
         if isinstance(node, ast.AnnAssign) and self.scopes[place.scope].kind != ScopeKind.function:
-            yield from self.read_annotation(node.annotation, place)
+            yield from self.read_annotation(node.annotation, replace(place, role=Role.annotation, is_type=True))
         if node.value is None:
             return
 
         name = targets[0].id if len(targets) == 1 and isinstance(targets[0], ast.Name) else None
         if name == "__all__":
             self.exported += names_in(node.value)
-        if name and place.scope == TOP_LEVEL and is_literal(node.value):
-            place = replace(place, scope=self.add_scope(ScopeKind.literal, name, TOP_LEVEL, node.lineno))
+        is_member = self.scopes[place.scope].kind in (ScopeKind.module, ScopeKind.class_body)
+        if name and is_member and is_literal(node.value):
+            place = replace(place, scope=self.add_scope(ScopeKind.literal, name, place.scope, node.lineno))
         yield node.value, place
 
     visit_AnnAssign = visit_AugAssign = visit_Assign
@@ -325,7 +347,7 @@ class Reader:
     def visit_FunctionDef(self, node, place):
         yield from at(replace(place, role=Role.default_value), defaults(node.args))
         annotations = [each.annotation for each in parameters(node.args)] + [node.returns]
-        for annotation, where in at(replace(place, role=Role.annotation), annotations):
+        for annotation, where in at(replace(place, role=Role.annotation, is_type=True), annotations):
             if node.decorator_list:
                 yield from self.read_annotation(annotation, where)
             elif not self.postpones_annotations:
@@ -344,8 +366,6 @@ class Reader:
             if bases[-1] is None:
                 yield base, header
         yield from at(header, node.keywords)
-        if tracks_subclasses(node):
-            self.scopes[place.scope].attributes.append(SUBCLASSES)
         yield from self.define(ScopeKind.class_body, node, place, bases)
 
     def define(self, kind, node, place, bases=()):
@@ -353,6 +373,8 @@ class Reader:
         yield from at(header, node.decorator_list)
         called = [each.func if isinstance(each, ast.Call) else each for each in node.decorator_list]
         scope = self.add_scope(kind, node.name, place.scope, node.lineno, map(header.reference, called), bases)
+        if kind == ScopeKind.class_body and tracks_subclasses(node):
+            self.scopes[scope] = self.scopes[scope]._replace(tracks_subclasses=True)
         yield from at(place.in_definition(node, scope), node.body)
 
     def visit_Lambda(self, node, place):

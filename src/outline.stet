@@ -8,7 +8,7 @@ pub const top_level = 0
 pub type ScopeKind =
   | module
   | main_block  // The body of `if __name__ == "__main__":`.
-  | literal     // A top-level assignment that calls nothing, as in `BY_SUFFIX = {".png": convert}`.
+  | literal     // A global's or a class's assignment with no call, as in `READERS = [png]`.
   | class_body
   | function
 
@@ -17,14 +17,16 @@ pub type Role = statement | decorator | base_class | default_value | annotation
 // This stands for a name that's computed, as in `getattr(module, name)`.
 pub const any_name = "*"
 
-// Code that names this attribute can find a class's subclasses without naming them. A metaclass or
-// an `__init_subclass__` counts as naming it.
-pub const subclasses = "__subclasses__"
-
 pub type NamePath = List<Text> where it.size > 0
 
 // A read of a global or an imported name, with the attributes after it. `owner` binds that name.
-pub data Reference { owner: ScopeId, path: NamePath, line: Size, role: Role }
+pub data Reference {
+  owner: ScopeId,
+  path: NamePath,
+  line: Size,
+  role: Role,
+  is_type: Bool,  // It's used as a type, as by isinstance, so it makes no instance.
+}
 
 pub data Scope {
   kind: ScopeKind = :module,
@@ -32,8 +34,10 @@ pub data Scope {
   parent: ScopeId = top_level,
   line: Size = 1,
   references: List<Reference> = [],  // These include those in its lambdas and comprehensions.
-  attributes: List<Text> = [],       // The attributes that it names, of any object.
-  called: List<Text> = [],           // The last name in each of its calls, outside lambdas.
+  attributes: List<Text> = [],  // Those that it names outside its references. They may end in *.
+  called: List<Text> = [],  // The last name in each of its calls, outside lambdas.
+  reflects_on_self: Bool = false,  // It has a `getattr(self, name)`.
+  tracks_subclasses: Bool = false,  // It has a metaclass or an `__init_subclass__`.
 
   // An item is none unless a Reference names it. The parent's references leave out these bases.
   decorators: List<Reference?> = [],

@@ -66,8 +66,10 @@ test "a local of the same name isn't a use" {
 test "a global is seen past a local that doesn't hide it" {
   expect uses_of("m", "def f(): return [m for m in m.all], (lambda m: m), (lambda: m.x)")
     == ["f: m.all (statement)", "f: m.x (statement)"]
+
+  // The class's m may be the global or its own.
   expect uses_of("m", "class C:\n  m = m\n  def f(self): m.x")
-    == ["C: m (statement)", "C.f: m.x (statement)"]
+    == ["C.m: m (statement)", "C.m: m (statement)", "C.f: m.x (statement)"]
   expect uses_of("m", "def f(m):\n  def g():\n    global m\n    m.x") == ["f.g: m.x (statement)"]
   expect uses_of("_C__m", "class C:\n  def f(self): __m.x") == ["C.f: _C__m.x (statement)"]
 }
@@ -77,7 +79,7 @@ test "a postponed annotation is a use only where a library may evaluate it" {
   expect uses_of("m", future + "def f(x: m.T): pass").is_empty()
   expect uses_of("m", "def f(x: 'm.T'): pass").is_empty()
   expect uses_of("m", future + "@command\ndef f(x: m.T): pass") == [": m.T (annotation)"]
-  expect uses_of("m", "class C:\n  x: list['m.T']") == ["C: m.T (statement)"]
+  expect uses_of("m", "class C:\n  x: list['m.T']") == ["C: m.T (annotation)"]
 }
 
 test "globals that are bound again, or exported, are listed" {

@@ -6,7 +6,7 @@
 import glob
 import ./dotted
 import ./names { Names, Trace }
-import ./outline { Reference, Scope, any_name, subclasses, top_level }
+import ./outline { Reference, Scope, any_name, top_level }
 import ./project { Code, Project }
 
 pub type Startup {
@@ -68,7 +68,8 @@ const inert_decorators: List<Text> = [
 // Its base classes that call none of a subclass's ordinary methods.
 const inert_bases: List<Text> = [
   "ABC", "Enum", "Exception", "Flag", "Generic", "IntEnum", "IntFlag", "NamedTuple", "Protocol",
-  "StrEnum", "TypedDict", "object",
+  "StrEnum", "TypedDict", "*Error", "*Warning", "dict", "int", "list", "object", "set", "str",
+  "tuple",
 ]
 
 // These run when a subclass is defined, or a name is looked up in a module.
@@ -79,12 +80,15 @@ type Fact =
   | runs(Code)
   | is_in_use(Code)  // Startup code has this class or module as a value.
   | is_named(Text)   // Startup code names this attribute.
+  | is_open(Code)    // Any method may be called on an instance of this class.
 
 type Search {
   excluded: Set<Code>,
   known: Set<Fact> = Set(),
   queue: Deque<(Fact, Code)> = Deque(),  // The facts to follow, each with the code that led to it.
   waiting: Map<Text, List<Code>> = Map(),  // What's in use, under each member that isn't named yet.
+  in_use: List<Code> = [],
+  named_starts: List<Text> = [],  // As "visit_" is for `getattr(x, "visit_" + kind)`.
   unfound_subclasses: List<Code> = [],
   causes: Map<Code, Code> = Map(),
 }
@@ -101,17 +105,28 @@ fn Search.follow(edit self, names: Names, fact: Fact, cause: Code) {
       @causes[code] = cause
       @run(names, code)
     }
-    :is_in_use(code) => @use_members(names, code, cause)
+    :is_in_use(code) => {
+      @in_use.push(code)
+      @use_members(names, code, cause)
+    }
+    :is_open(class) => for code in @in_use.filter(each => with_bases(names, each).has(class)) {
+      @use_members(names, code, cause)
+    }
     :is_named(attribute) => @use_attribute(names, attribute, cause)
   }
 }
 
 fn Search.use_attribute(edit self, names: Names, attribute: Str, cause: Code) {
-  if attribute == subclasses {
+  if attribute == "__subclasses__" {
     for class in @unfound_subclasses.split_off(0) { @add(:is_in_use(class), cause) }
   }
 
-  members: List<Text> = if attribute == any_name { @waiting.keys() } else { [attribute] }
+  var members: List<Text> = [attribute]
+  if attribute.strip_suffix(any_name) is some(start) {
+    @named_starts.push(start)
+    members = @waiting.keys().filter(member => member.starts_with(start))
+  }
+
   for member in members {
     for holder in @waiting.swap_remove(member) else [] {
       @mention(names, names.trace(holder, [member]), cause)
@@ -138,11 +153,10 @@ fn Search.run(edit self, names: Names, code: Code) {
 
   scope = names.project.scope(code)
   for attribute in scope.attributes { @add(:is_named(attribute), code) }
+  if scope.reflects_on_self { @add(:is_open(enclosing_class(names, code)), code) }
   for reference in scope.references {
     var trace = names.resolve(code.module, reference)
-
-    // An annotation doesn't make an instance of the class that it names.
-    if reference.role is :annotation { trace.definitions.retain(each => not is_class(names, each)) }
+    if reference.is_type { trace.definitions.retain(each => not is_class(names, each)) }
     @mention(names, trace, code)
   }
 
@@ -153,7 +167,18 @@ fn Search.run(edit self, names: Names, code: Code) {
   }
 }
 
+fn Search.name_attributes(edit self, trace: Trace, cause: Code) {
+  for attribute in trace.attributes {
+    if attribute != any_name { @add(:is_named(attribute), cause) }
+  }
+}
+
+fn Search.is_named(self, member: Str) -> Bool {
+  @known.has(:is_named(member)) or @named_starts.any(start => member.starts_with(start))
+}
+
 fn Search.mention(edit self, names: Names, trace: Trace, cause: Code) {
+  @name_attributes(trace, cause)
   for module in trace.modules { @add(:is_in_use(Code { module }), cause) }
   for code in trace.definitions {
     @add(if is_class(names, code) { :is_in_use(code) } else { :runs(code) }, cause)
@@ -173,11 +198,16 @@ fn Search.define(edit self, names: Names, code: Code, parent: Code) {
     :main_block => if code.module == names.project.entry { @add(:runs(code), parent) }
 
     // Reading an attribute may run a property.
-    :literal => for attribute in scope.attributes { @add(:is_named(attribute), parent) }
+    :literal => for reference in scope.references {
+      @name_attributes(names.resolve(code.module, reference), parent)
+    }
     :class_body => {
       @add(:runs(code), parent)
-      is_subclass = with_bases(names, code).size > 1
-      if is_handed_out or is_enum(scope) or (is_subclass and @known.has(:is_named(subclasses))) {
+      family = with_bases(names, code)
+      is_subclass = family.size > 1
+      is_found = family.any(each => names.project.scope(each).tracks_subclasses)
+        or (is_subclass and @known.has(:is_named("__subclasses__")))
+      if is_handed_out or is_enum(scope) or is_found {
         @add(:is_in_use(code), parent)
       } else if is_subclass {
         @unfound_subclasses.push(code)
@@ -195,7 +225,7 @@ fn Search.use_members(edit self, names: Names, code: Code, cause: Code) {
 
   // A library's base class may call any method, as a toolkit calls paintEvent.
   family = with_bases(names, code)
-  is_open = @known.has(:is_named(any_name)) or family.any(each => has_unknown_base(names, each))
+  is_open = family.any(each => @known.has(:is_open(each)) or has_unknown_base(names, each))
   for holder in family {
     // This also follows a base that's an alias, as after `Base = Reader`.
     for base in names.project.scope(holder).bases {
@@ -206,7 +236,7 @@ fn Search.use_members(edit self, names: Names, code: Code, cause: Code) {
 
     for member in names.members(holder) {
       is_special = member.starts_with("__") and member.ends_with("__")
-      if is_open or is_special or @known.has(:is_named(member)) {
+      if is_open or is_special or @is_named(member) {
         @mention(names, names.trace(holder, [member]), cause)
       } else {
         @waiting.get_or_insert(member, []).push(holder)
@@ -216,6 +246,16 @@ fn Search.use_members(edit self, names: Names, code: Code, cause: Code) {
 }
 
 fn is_class(names: Names, code: Code) -> Bool { names.project.scope(code).kind is :class_body }
+
+// Returns the module's top level if there's no such class.
+fn enclosing_class(names: Names, code: Code) -> Code {
+  var at = code
+  while at.scope != top_level and not is_class(names, at) {
+    at.scope = names.project.scope(at).parent
+  }
+
+  at
+}
 
 // An enum's members are made as it's defined.
 fn is_enum(scope: Scope) -> Bool {
@@ -228,7 +268,8 @@ fn is_enum(scope: Scope) -> Bool {
 fn is_among(standard: [Text], names: Names, code: Code, named: Reference?) -> Bool {
   reference = named else return false
   name = reference.path[reference.path.size - 1]
-  standard.has(name) and names.resolve(code.module, reference).definitions.is_empty()
+  standard.any(pattern => glob.matches_wildcard(pattern, name))
+    and names.resolve(code.module, reference).definitions.is_empty()
 }
 
 fn base_classes(names: Names, code: Code, base: Reference?) -> List<Code> {

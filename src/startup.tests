@@ -105,3 +105,27 @@ test "a subclass may be found through its base" {
   expect running("class A: pass" + subclass + "A.__subclasses__()") == ["app.B.__init__"]
   expect running("class A(metaclass=Registry): pass" + subclass) == ["app.B.__init__"]
 }
+
+test "a computed name only reaches the methods that it could name" {
+  classes = "class A:\n  def on_a(s): pass\n  def save(s): pass\nclass B:\n  def f(s): pass\n"
+  expect running(classes + "x = getattr(A(), 'on_' + name)") == ["app.A.on_a"]
+  expect running(classes + "setattr(A(), name, 1)").is_empty()
+
+  reflecting = "  def __init__(self): x = getattr(self, name)\nclass C(B):\n  def g(s): pass\n"
+  expect running(classes + reflecting + "A(), C()") == ["app.B.__init__", "app.B.f", "app.C.g"]
+}
+
+test "a class isn't in use just because it's named" {
+  line = each("isinstance(x, A)", "x: A = None", "class B:\n  maker = A\nB()")
+  expect running("class A:\n  def __init__(s): pass\n" + line).is_empty()
+}
+
+test "a class's own names are followed" {
+  expect running("class A:\n  def f(s): pass\n  __call__ = f\nA()") == ["app.A.f"]
+  expect running("class A:\n  def f(): pass\n  x = f()") == ["app.A.f"]
+  expect running("def f(): pass\nclass A:\n  make = f\nA.make()") == ["app.f"]
+}
+
+test "a library's function isn't taken for a method" {
+  expect running("import json\nclass A:\n  def load(s): pass\njson.load(A())").is_empty()
+}

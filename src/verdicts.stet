@@ -151,6 +151,7 @@ pub fn find_uses(names: Names) -> List<List<Use>> {
         trace = names.resolve(module, reference)
         for used in trace.own_imports { uses[used].push(Use { ..use, is_direct: true }) }
         for used in trace.other_imports { uses[used].push(use) }
+        attributes.extend(trace.attributes)
         for value in trace.modules { used_as_values[value] = use }
       }
     }

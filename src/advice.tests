@@ -112,3 +112,15 @@ test "a submodule isn't loaded late if that would replace a function of its name
   expect saved(listing + "def load(): parse()", measured: "module,ms\na.read,1") == ["a.read"]
   expect saved(listing + "def read(): parse()", measured: "module,ms\na.read,1").is_empty()
 }
+
+test "a module's own import of a submodule stays if it's read by another name" {
+  listing = "import kit\nfrom kit.part import f\ndef later(): f(), kit.part.g()\n# kit/part.py"
+  expect saved(listing, measured: "module,ms\nkit.part,1").is_empty()
+  expect saved(uses_a_and_b + "# a.py\n" + listing) == ["a", "b", "kit", "kit.part"]
+}
+
+test "a cycle that startup never loaded holds nothing" {
+  cycle = "# a.py\nif debug: import x, y\n# x.py\nV = 1\nimport y\n# y.py\nfrom x import V"
+  expect saved(uses_a_and_b + cycle).has("a")
+  expect saved(uses_a_and_b + cycle, measured: "{times}\nx,1") == ["b"]
+}

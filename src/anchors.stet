@@ -1,5 +1,4 @@
 // Finds the modules that have to load just when they do now.
-import graph { Graph }
 import ./cycles { Cycle }
 import ./dotted
 import ./load_order
@@ -46,6 +45,12 @@ pub fn held_imports(
   }
 
   for module in read_without_import(names, routes) { reasons[module] = :read_without_import }
+
+  // Nothing can depend on the timing of a module that startup didn't really load.
+  is_certain = routes
+    .graph_of(link => link.is_certain)
+    .descendants(List.filled_by(routes.links.size, id => routes.roots.has(id)))
+  reasons.retain((id, _) => is_certain[id] or names.project.modules[id].micros is not none)
   for module in marked { reasons[module] = :side_effects }
 
   for id, module in load_order.first_routes(routes, reasons.keys()) {
@@ -72,9 +77,7 @@ fn read_without_import(names: Names, routes: Routes) -> List<ModuleId> {
 
   // A library may load it by itself, as numpy does numpy.linalg, or only pose as a package, as os
   // does for os.path.
-  fixed = Graph.of_lists(
-    routes.links.map(links => links.filter(link => link.by is none).map(link => Int(link.to)))
-  )
+  fixed = routes.graph_of(link => link.by is none)
   unimported.keys().filter(id => {
     module = project.modules[id]
     packages = project.lineage(dotted.parent(module.name)).map(package => Int(package))

@@ -1,5 +1,4 @@
 // Finds the imports that have to stay so that chosen modules, the anchors, load just as they did.
-import graph { Graph }
 import ./routes { ImportId, Link, ModuleId, Routes }
 
 // Returns each import that may be the first to lead to an anchor, and one such anchor. Any other
@@ -7,7 +6,7 @@ import ./routes { ImportId, Link, ModuleId, Routes }
 pub fn first_routes(routes: Routes, anchors: [ModuleId]) -> Map<ImportId, ModuleId> {
   order = replay(routes)
   latest_first = anchors.sorted_by(anchor => -order.loaded_by[anchor])
-  loads = Graph.of_lists(routes.links.map(links => links.map(link => Int(link.to))))
+  loads = routes.graph_of(_ => true)
 
   // allow(slow-guard): it's checked once.
   latest_reached = loads.first_goal(latest_first.map(anchor => Int(anchor)))

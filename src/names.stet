@@ -70,6 +70,16 @@ pub fn Names.trace(self, within: Code, path: [Text]) -> Trace {
     next += 1
   }
 
+  // A submodule may be there because of another import in this module, or one in its package.
+  for submodule in found.unimported.split_off(0) {
+    if @loads(found, submodule) { continue }
+    package = @project.find(dotted.parent(@project.modules[submodule].name))
+      else panic("a submodule has a package")
+    nearby = @project.top_level_imports(package) + @project.top_level_imports(within.module)
+    found.other_imports.extend(nearby.filter(id => @project.imports[id].loads.has(submodule)))
+    if not @loads(found, submodule) { found.unimported.push(submodule) }
+  }
+
   found
 }
 
@@ -111,13 +121,7 @@ fn Names.look_up(self, lookup: Lookup, is_first: Bool, edit found: Trace) -> Lis
   if lookup.within.scope == top_level
       and @project.find("{@project.modules[module].name}.{name}") is some(submodule) {
     next.push(Lookup { within: Code { module: submodule }, path: rest })
-    if bindings == Bindings {} and not @loads(found, submodule) {
-      // The package's own import of it may be what makes this work.
-      found.other_imports.extend(
-        @project.top_level_imports(module).filter(id => @project.imports[id].loads.has(submodule))
-      )
-      if not @loads(found, submodule) { found.unimported.push(submodule) }
-    }
+    if bindings == Bindings {} { found.unimported.push(submodule) }
   }
 
   next

@@ -1,6 +1,5 @@
 // Chooses the imports to move, and works out what each step saves.
 import bitset { BitSet }
-import graph { Graph }
 import ./ranking { Saving }
 import ./routes { ImportId, ModuleId, Routes }
 
@@ -121,7 +120,7 @@ fn needs_of_each_module(routes: Routes, movable: [ImportId]) -> List<BitSet> {
     }
   }
 
-  loads = Graph.of_lists(routes.links.map(links => links.map(link => Int(link.to))))
+  loads = routes.graph_of(_ => true)
   var needs = List.filled(routes.links.size, BitSet())
   for at, id in movable {
     starts = targets.get(id) else continue

@@ -1,4 +1,5 @@
 // The routes by which startup loads modules, and what's still loaded once some imports have moved.
+import graph { Graph }
 
 pub type ModuleId = Size
 pub type ImportId = Size
@@ -13,6 +14,10 @@ pub data Link {
 pub data Routes {
   roots: List<ModuleId>,    // These are loaded whatever moves.
   links: List<List<Link>>,  // Each module's links, in the order that it follows them.
+}
+
+pub fn Routes.graph_of(self, is_wanted: fn(Link) -> Bool) -> Graph {
+  Graph.of_lists(@links.map(links => links.filter(is_wanted).map(link => Int(link.to))))
 }
 
 pub fn Link.remains(self, moved: Set<ImportId>) -> Bool {

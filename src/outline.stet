@@ -28,6 +28,8 @@ pub data Reference {
   is_type: Bool,  // It's used as a type, as by isinstance, so it makes no instance.
 }
 
+pub fn Reference.last_name(self) -> Str { @path[@path.size - 1] }
+
 pub data Scope {
   kind: ScopeKind = :module,
   name: Text = "",  // As in Window.open.

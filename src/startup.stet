@@ -18,10 +18,8 @@ pub data UnknownFunction { pattern: Text }
 
 // `after_startup` has wildcard patterns for the functions that the user says only run later.
 pub fn Startup.new(names: Names, after_startup: [Text]) -> Startup {
-  var search = Search {
-    excluded: Set.of(after_startup.flat_map(pattern => matching(names.project, pattern))),
-  }
-
+  named = Set.of(after_startup.flat_map(pattern => matching(names.project, pattern)))
+  var search = Search { excluded: named.difference(called_on_import(names)) }
   for module in names.project.roots { search.add(:runs(Code { module }), Code { module }) }
   while search.queue.pop_front() is some((fact, cause)) { search.follow(names, fact, cause) }
   Startup { causes: search.causes }
@@ -56,6 +54,36 @@ fn matching(project: Project, pattern: Str) -> List<Code> {
 
   if found.is_empty() { fail UnknownFunction { pattern } }
   found
+}
+
+// The functions that loading a module plainly calls, which a wide pattern may match by mistake. The
+// entry's own statements are left out, since startup may end partway through them.
+fn called_on_import(names: Names) -> Set<Code> {
+  var callers = List<Code>(), called = Set<Code>()
+  for module, each in names.project.modules {
+    for scope in 0..each.outline.scopes.size {
+      if each.outline.runs_on_import(scope) { callers.push(Code { module, scope }) }
+    }
+  }
+
+  while callers.pop() is some(caller) {
+    scope = names.project.scope(caller)
+    for reference in scope.references {
+      if reference.role is :statement and caller == Code { module: names.project.entry } {
+        continue
+      }
+
+      if reference.role is not :decorator and not scope.called.has(reference.last_name()) {
+        continue
+      }
+
+      for code in names.resolve(caller.module, reference).definitions {
+        if names.project.scope(code).kind is :function and called.add(code) { callers.push(code) }
+      }
+    }
+  }
+
+  called
 }
 
 // The standard library's decorators that don't call what they decorate.
@@ -267,7 +295,7 @@ fn is_enum(scope: Scope) -> Bool {
 // Whether a reference is to one of these standard names, and not to the project's own.
 fn is_among(standard: [Text], names: Names, code: Code, named: Reference?) -> Bool {
   reference = named else return false
-  name = reference.path[reference.path.size - 1]
+  name = reference.last_name()
   standard.any(pattern => glob.matches_wildcard(pattern, name))
     and names.resolve(code.module, reference).definitions.is_empty()
 }

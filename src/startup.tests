@@ -129,3 +129,20 @@ test "a class's own names are followed" {
 test "a library's function isn't taken for a method" {
   expect running("import json\nclass A:\n  def load(s): pass\njson.load(A())").is_empty()
 }
+
+test "a pattern doesn't cover what a decorator or an imported module's top level calls" {
+  listing = """
+    import kit
+    @kit.register
+    def png(): pass
+    kit.event_loop()
+    # kit.py
+    def register(f): pass
+    def event_loop(): pass
+    def read_table(): parse()
+    def parse(): pass
+    TABLE = read_table()
+    """
+
+  expect running(listing, ["*"]) == ["kit.parse", "kit.read_table", "kit.register"]
+}

@@ -25,7 +25,7 @@ fn possible_callbacks(advice: Advice, marks: Marks) -> List<Text> {
   if more <= 0 { return [] }
   [
     "Up to {report.ms(more)} more can be saved if these functions only run later: "
-      + "{some_of(functions)}. Name those that do with --after-startup.",
+      + "{functions.sorted().join(", ")}. Name those that do with --after-startup.",
   ]
 }
 

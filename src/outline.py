@@ -60,8 +60,7 @@ class Place:
         """The tables that code nested here can see, which leaves out a class's own."""
         return tuple(entry for entry in self.tables if not isinstance(entry[0], symtable.Class))
 
-    def in_definition(self, node, scope):
-        table = find_table(self.tables[0][0], node)
+    def in_definition(self, node, table, scope):
         class_name = node.name if isinstance(node, ast.ClassDef) else self.class_name
         return Place(scope, ((table, scope), *self.visible_tables()), class_name=class_name)
 
@@ -101,15 +100,6 @@ class Place:
         if not isinstance(root, ast.Name) or (owner := self.owner(root.id)) is None:
             return None
         return Reference(owner, [self.mangle(root.id), *attributes], root.lineno, self.role, self.is_type)
-
-
-def find_table(parent, node):
-    for table in parent.get_children():
-        if (table.get_name(), table.get_lineno()) == (node.name, node.lineno):
-            # From Python 3.12, a generic definition is inside a table for its type parameters.
-            is_definition = table.get_type() in ("function", "class")
-            return table if is_definition else find_table(table, node)
-    raise LookupError(f"symtable has no table for {node.name}")
 
 
 def split_attributes(node):
@@ -190,6 +180,7 @@ class Reader:
     def __init__(self):
         self.scopes, self.imports, self.exported = [], [], []
         self.postpones_annotations = False
+        self.children = {}  # Each symbol table's own tables, by name and line.
 
     def walk(self, tree, place):
         stack = [at(place, tree.body)]
@@ -375,7 +366,15 @@ class Reader:
         scope = self.add_scope(kind, node.name, place.scope, node.lineno, map(header.reference, called), bases)
         if kind == ScopeKind.class_body and tracks_subclasses(node):
             self.scopes[scope] = self.scopes[scope]._replace(tracks_subclasses=True)
-        yield from at(place.in_definition(node, scope), node.body)
+        table = self.find_table(place.tables[0][0], node)
+        yield from at(place.in_definition(node, table, scope), node.body)
+
+    def find_table(self, parent, node):
+        if parent not in self.children:
+            self.children[parent] = {(each.get_name(), each.get_lineno()): each for each in parent.get_children()}
+        table = self.children[parent][node.name, node.lineno]
+        # From Python 3.12, a generic definition is inside a table for its type parameters.
+        return table if table.get_type() in ("function", "class") else self.find_table(table, node)
 
     def visit_Lambda(self, node, place):
         yield from at(place, defaults(node.args))

@@ -32,10 +32,23 @@ fn still_open(savings: [Saving], moved: BitSet) -> List<Saving> {
 
 // A tie goes to the smaller batch, and then to the earlier saving.
 fn best_batch(open: [Saving]) -> BitSet? {
+  // A batch can only make a saving whose first import it has.
+  var by_first_need = Map<Size, List<Size>>()
+  for at, saving in open {
+    first = saving.needs.first_from(0) else panic("an open saving needs some import")
+    by_first_need.get_or_insert(first, []).push(at)
+  }
+
   var best: Size? = none, best_micros = 0, best_size = 1
   for at, batch in open {
     size = batch.needs.count()
-    micros = open.sum(saving => if batch.needs.has_all(saving.needs) { saving.micros } else { 0 })
+    var micros = 0
+    for first in batch.needs.iter() {
+      for other in by_first_need.get(first) else continue {
+        if batch.needs.has_all(open[other].needs) { micros += open[other].micros }
+      }
+    }
+
     lead = i128(micros) * best_size - i128(best_micros) * size
     if lead > 0 or (lead == 0 and size < best_size) {
       best = at

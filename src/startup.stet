@@ -18,7 +18,7 @@ pub data UnknownFunction { pattern: Text }
 
 // `after_startup` has wildcard patterns for the functions that the user says only run later.
 pub fn Startup.new(names: Names, after_startup: [Text]) -> Startup {
-  named = Set.of(after_startup.flat_map(pattern => matching(names.project, pattern)))
+  named = matching(names.project, after_startup)
   var search = Search { excluded: named.difference(called_on_import(names)) }
   for module in names.project.roots { search.add(:runs(Code { module }), Code { module }) }
   while search.queue.pop_front() is some((fact, cause)) { search.follow(names, fact, cause) }
@@ -40,19 +40,24 @@ pub fn Startup.chain_to(self, code: Code) -> List<Code> {
   chain.reversed()
 }
 
-fn matching(project: Project, pattern: Str) -> List<Code> {
-  var found = List<Code>()
+fn matching(project: Project, patterns: [Text]) -> Set<Code> {
+  var candidates = List<(Text, Code)>()
   for module, each in project.modules {
     for scope, definition in each.outline.scopes {
       code = Code { module, scope }
-      if definition.kind is :function | :literal
-          and glob.matches_wildcard(pattern, project.full_name(code)) {
-        found.push(code)
+      if definition.kind is :function | :literal {
+        candidates.push((project.full_name(code), code))
       }
     }
   }
 
-  if found.is_empty() { fail UnknownFunction { pattern } }
+  var found = Set<Code>()
+  for pattern in patterns {
+    matches = candidates.filter(((name, _)) => glob.matches_wildcard(pattern, name))
+    if matches.is_empty() { fail UnknownFunction { pattern } }
+    found.extend(matches.map(((_, code)) => code))
+  }
+
   found
 }
 

@@ -32,16 +32,20 @@ pub fn Advice.new(project: Project, marks: Marks) -> Advice {
     fail Refusal { message: "--after-startup {e.pattern} matches no function" }
   }
 
+  routes = loading.routes_of(project, running)
+
   // The imports of a module that can't be read might undo any saving.
+  is_loaded = loading.known_to_load(project, routes)
   for module, each in project.modules {
-    if each.problem is some(message) and running.runs(Code { module }) { fail Refusal { message } }
+    if each.problem is some(message) and is_loaded[module] and running.runs(Code { module }) {
+      fail Refusal { message }
+    }
   }
 
   marked = anchors.marked_modules(project, marks.side_effects) catch e {
     fail Refusal { message: "--side-effects {e.name} matches no module" }
   }
 
-  routes = loading.routes_of(project, running)
   uses = verdicts.find_uses(names)
   anchored = anchors.held_imports(names, routes, cycles.fragile(names, running), marked)
   Advice.from_evidence(Evidence { project, startup: running, uses, marked, anchored }, routes)

@@ -2,6 +2,7 @@
 import ./cycles { Cycle }
 import ./dotted
 import ./load_order
+import ./loading
 import ./names { Names }
 import ./project { Project }
 import ./routes { ImportId, ModuleId, Routes }
@@ -47,10 +48,8 @@ pub fn held_imports(
   for module in read_without_import(names, routes) { reasons[module] = :read_without_import }
 
   // Nothing can depend on the timing of a module that startup didn't really load.
-  is_certain = routes
-    .graph_of(link => link.is_certain)
-    .descendants(List.filled_by(routes.links.size, id => routes.roots.has(id)))
-  reasons.retain((id, _) => is_certain[id] or names.project.modules[id].micros is not none)
+  is_loaded = loading.known_to_load(names.project, routes)
+  reasons.retain((id, _) => is_loaded[id])
   for module in marked { reasons[module] = :side_effects }
 
   for id, module in load_order.first_routes(routes, reasons.keys()) {

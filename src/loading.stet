@@ -10,6 +10,13 @@ pub fn routes_of(project: Project, startup: Startup) -> Routes {
   Routes { roots: project.roots, links }
 }
 
+// Flags the modules that were measured, or that have a route with no condition on it.
+pub fn known_to_load(project: Project, routes: Routes) -> List<Bool> {
+  is_root = List.filled_by(routes.links.size, id => routes.roots.has(id))
+  is_certain = routes.graph_of(link => link.is_certain).descendants(is_root)
+  List.filled_by(is_certain.size, id => is_certain[id] or project.modules[id].micros is not none)
+}
+
 // An import in a function belongs to the function's module, which has to be loaded for it to run.
 // It may run at any time from then on, so it's put first.
 fn links_of(project: Project, startup: Startup, module: ModuleId) -> List<Link> {

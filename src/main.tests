@@ -103,6 +103,8 @@ test "a file that Python can't parse only stops the plan if startup loads it" wi
   with_preview(() => {
     write_file("src/old.py", "x = = 1")
     expect run_command("src times --entry app").exit_code == 0
+    write_file("src/window.py", "import_module(name)")
+    expect run_command("src times --entry app").stdout.contains("Skipped old.py:1")
     write_file("src/window.py", "import old")
     expect run_command("src times --entry app") == refused(1, "old.py:1: invalid syntax")
   })

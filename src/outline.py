@@ -331,7 +331,7 @@ class Reader:
             if text := text_of(node):
                 try:
                     quoted = ast.parse(text, mode="eval")
-                except (SyntaxError, ValueError):
+                except (SyntaxError, ValueError, RecursionError, MemoryError):
                     continue  # It's plain text, as in Literal["two words"].
                 yield ast.increment_lineno(quoted, node.lineno - 1), place
 

@@ -109,3 +109,7 @@ test "source that Python refuses is a failure" {
   expect Python.outline([0xff]) fails InvalidSource { .. }
   expect Python.outline("x = " + "-".repeat(100_000) + "1") fails InvalidSource { .. }
 }
+
+test "text in an annotation needn't be an expression" {
+  expect uses_of("m", "x: m['{"-".repeat(100_000)}1', 'two words']") == [": m (annotation)"]
+}

@@ -138,7 +138,7 @@ fn module_name(path: Str) -> Text {
 
 // The entry is a file, or a module or package as for `python -m`.
 fn Project.find_entry(self, entry: Str) -> ModuleId? {
-  name = module_name(entry)
+  name = module_name(entry.trim_prefix("./"))
   id = try (@find("{name}.__main__") else @find(name))
   if @modules[id].path is none { none } else { id }
 }

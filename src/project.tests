@@ -27,7 +27,7 @@ test "a library's member is a module if it was measured" {
 
 test "the entry is a module, a file or a package" {
   files = files_of("# app.py\n# kit.py\n# kit/__init__.py\n# kit/__main__.py\nimport os")
-  project = Project(files, Timings {}, each("kit", "kit.__main__", "kit/__main__.py"))
+  project = Project(files, Timings {}, each("kit", "kit.__main__", "kit/__main__.py", "./kit"))
   expect project.roots.map(id => project.modules[id].path) == ["kit/__init__.py", "kit/__main__.py"]
   expect Project(files, Timings {}, each("os", "missing", "")) fails NoEntry {}
 }

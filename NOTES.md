@@ -13,3 +13,20 @@
 4. A module that I marked as having side effects still loads during startup, in the same order among the marked ones.
 5. My program still works after I follow the plan: every function that uses a moved import is listed.
 6. A saving isn't missed just because several imports have to move together.
+
+## Other rules
+- An import stays if it's inside another statement, is a star import, is never used, is in `__all__`, or is read by another module, even one that startup doesn't load.
+- It stays if its name is bound again or declared `global`, or if its module calls `globals()`, `eval` or `exec`.
+- It stays if a default value, a class body, an evaluated annotation or any main block needs it. A postponed or quoted annotation counts too, except on an undecorated function.
+- A decorator or a base class holds an import even inside a function that runs later.
+- The first route stays to a submodule that's read without being imported, and to circular imports that only work in one order.
+- Marking a package marks every module in it.
+- A method may run once startup code has its class and names that attribute of anything. If the class has a library's base class, any of its methods may.
+- Functions that are only listed in a literal, such as `READERS = [png]`, don't run until startup code reads it. `--after-startup` can name the literal.
+- `--after-startup` doesn't cover a function that a decorator, a class body or an imported module's top level plainly calls.
+- `import_module("a." + x)` may load any known module that begins so. With no fixed start, it may load any of the project's own.
+- The imports chosen are those in modules that stay loaded. Imports inside a saved module are left alone.
+- A module with no measured time counts as 0, and one that a log lists twice has its longer time. A CSV may not list one twice.
+- A file that Python can't parse is an error if startup is known to load it, and otherwise a note.
+- An option that matches no module or function is an error.
+- Folders with a dot in their name, site-packages, and links to folders aren't read as source.

@@ -35,3 +35,9 @@ expect_text err 'no such file or folder'
 
 expect_exit 0 "$PROGRAM" --help
 expect_text out usage
+
+# README.md shows the whole plan for the example.
+top=$(dirname "$0")/..
+expect_exit 0 "$PROGRAM" "$top/example" "$top/example/times.csv" --entry preview.py \
+  --side-effects crash_reports --after-startup preview.on_drop
+sed -n '/^```$/,/^```$/p' "$top/README.md" | grep -v '^```$' | diff - out

@@ -70,7 +70,7 @@ For any routes, times and uses that were found:
 - That marked modules which are reached through other modules still load, in the same order.
 - That the plan saves all the time that its movable imports can, its ranking, and its printing.
 
-test/follow_plans.py checks these against Python: it generates programs, edits them as each step says, and runs them. test/large.py plans 6,000 modules, in about a second.
+test/follow_plans.py also checks plans against Python: it generates programs, edits them as each step says, and runs them. test/large.py plans 6,000 modules, in about a second.
 
 ## What it can't see
 

@@ -49,7 +49,6 @@ pub fn Plan.new(routes: Routes, times: [Micros], movable: [ImportId]) -> Plan {
   savings = List.filled_by(times.size, id => Saving { needs: needs[id], micros: times[id] })
   var plan = Plan { routes, times, needs: needs.map(set => set.list().map(at => movable[at])) }
   for batch in ranking.batches(savings) {
-    invariant plan.routes == routes and plan.times == times
     invariant every id in plan.moved { movable.has(id) }
 
     plan.add_step(batch.map(at => movable[at]))
@@ -92,12 +91,7 @@ fn dropped(before: [Bool], after: [Bool]) -> List<ModuleId> {
 
   var modules = List<ModuleId>()
   for next in 0..before.size {
-    invariant every module in 0..next {
-      modules.has(module) == (before[module] and not after[module])
-    }
-
     invariant every module in modules { module < next }
-    invariant every at in 1..modules.size { modules[at - 1] < modules[at] }
 
     if before[next] and not after[next] { modules.push(next) }
   }

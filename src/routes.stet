@@ -52,24 +52,23 @@ pub fn Routes.loaded(self, moved: Set<ImportId>) -> List<Bool> {
   claim every module in 0..@links.size { result[module] == @loads(module, moved) }
 
   var is_loaded = List.filled(@links.size, false), queue = copy @roots, next = 0
-  for at, root in @roots {
+  for root in @roots {
     invariant is_loaded.size == @links.size
-    invariant every module in 0..@links.size { is_loaded[module] == @roots[..at].has(module) }
 
     is_loaded[root] = true
   }
 
-  spec var lengths = List.filled(queue.size, 0)
+  spec var lengths = List.filled(queue.size, 0)  // The length of a route to each queued module.
   while next < queue.size {
     invariant is_loaded.size == @links.size
       and lengths.size == queue.size
       and 0 <= next <= queue.size
     invariant every module in 0..@links.size { is_loaded[module] == queue.has(module) }
-    invariant every root in @roots { queue.has(root) }
     invariant every at in 0..queue.size {
       0 <= lengths[at] <= at and @has_route(queue[at], lengths[at], moved)
     }
 
+    // The modules before `next` have had all their links followed.
     invariant every at in 0..next {
       queue[at] < @links.size and are_followed(@links[queue[at]], is_loaded, moved)
     }
@@ -80,11 +79,6 @@ pub fn Routes.loaded(self, moved: Set<ImportId>) -> List<Bool> {
         and lengths.size == queue.size
         and next < queue.size
         and queue[next] == from
-      invariant every module in 0..@links.size { is_loaded[module] == queue.has(module) }
-      invariant every root in @roots { queue.has(root) }
-      invariant every at in 0..queue.size {
-        0 <= lengths[at] <= at and @has_route(queue[at], lengths[at], moved)
-      }
 
       invariant every at in 0..next {
         queue[at] < @links.size and are_followed(@links[queue[at]], is_loaded, moved)
@@ -93,8 +87,6 @@ pub fn Routes.loaded(self, moved: Set<ImportId>) -> List<Bool> {
       invariant are_followed(@links[from][..done], is_loaded, moved)
 
       if not is_loaded[link.to] and link.remains(moved) {
-        prove @has_link(from, link.to, moved)
-        prove @has_route(link.to, lengths[next] + 1, moved)
         is_loaded[link.to] = true
         queue.push(link.to)
         spec lengths = lengths + [lengths[next] + 1]
@@ -104,6 +96,7 @@ pub fn Routes.loaded(self, moved: Set<ImportId>) -> List<Bool> {
     next += 1
   }
 
+  // No remaining link leaves the flagged modules, so no route does.
   prove @is_closed(is_loaded, moved)
   prove every length: Size { @flags_route_ends(is_loaded, length, moved) } by {
     routes_end_inside(self, is_loaded, length, moved)

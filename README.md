@@ -41,7 +41,8 @@ Each step saves the most for each import moved, given the steps above it. Put a 
 The example's CSV is made up. It has each module's own time, without what it imports. A log from Python is better, since it also shows what libraries load. End that run as soon as the window is up.
 
     python3 -X importtime example/preview.py 2> startup.log
-    out/defer-imports example startup.log --entry preview.py --after-startup preview.on_drop --explain
+    out/defer-imports example startup.log --entry preview.py --explain \
+      --side-effects crash_reports --after-startup preview.on_drop
 
 | Argument | Meaning |
 |-|-|

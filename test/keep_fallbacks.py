@@ -1,0 +1,114 @@
+#!/usr/bin/env python3
+"""Checks that following a plan keeps a program's fallbacks, on generated programs.
+
+Each is planned with all its libraries installed, and run without each of them in turn. Wherever it
+started and fell back, it has to do so again after the plan's moves.
+"""
+import ast
+import os
+import random
+from pathlib import Path
+from textwrap import indent
+
+from programs import follow, import_of, python, run
+
+PROGRAM_COUNT = int(os.environ.get("PROGRAM_COUNT", 100))
+MODULES = ["app", "ui", "kit", "kit.png", "tools", "kit.fbx", "codec", "maths"]
+LIBRARIES = [f"sdk{number}" for number in range(6)]
+
+# Ways to run BODY, and to carry on if it fails. The name of each definition ends with #.
+GUARDS = [
+    "try:\n    BODY\nexcept ImportError:\n    pass",
+    "try:\n    BODY\nexcept KeyError:\n    raise\nexcept (OSError, ModuleNotFoundError):\n    pass",
+    "try:\n    try:\n        BODY\n    except ImportError:\n        raise\nexcept Exception:\n    pass",
+    "try:\n    class C#:\n        BODY\nexcept BaseException:\n    pass",
+    "try:\n    def load#():\n        BODY\n    load#()\nexcept ImportError:\n    pass",
+    "def probe#():\n    try:\n        BODY\n    except:\n        return\nprobe#()",
+    "with contextlib.suppress(KeyError, ImportError):\n    BODY",
+]
+
+# Ways to run it that let a failure through.
+CONDITIONS = [
+    "if sys.argv:\n    BODY",
+    "def load#():\n    BODY\nload#()",
+    "try:\n    BODY\nexcept ImportError:\n    raise",
+]
+
+# For each library that the program can start without, prints the guards that fell back. Every
+# module is imported after startup, so that a guard is still tried if the plan has postponed it.
+OBSERVE = """
+import sys, contextlib, importlib
+sys.path.append("../libraries")
+standard, found = set(sys.modules), {}
+for missing in %r:
+    for name in set(sys.modules) - standard:
+        del sys.modules[name]
+    sys.modules[missing], sys.tried, sys.passed = None, set(), set()
+    with contextlib.suppress(ImportError):
+        import app
+        for name in %r:
+            with contextlib.suppress(ImportError):
+                __import__(name)
+        found[missing] = sorted(sys.tried - sys.passed)
+print(found)
+""" % (LIBRARIES, MODULES)
+
+
+def wrap(template, number, *statements):
+    before, after = template.replace("#", str(number)).split("BODY")
+    start = before.rstrip(" ")
+    return start + indent("\n".join(statements), before[len(start) :]) + after
+
+
+def source_of(name, rng):
+    lines = ["import sys, contextlib, importlib", "sys, contextlib, importlib", "def work():\n    pass"]
+    later = MODULES[MODULES.index(name) + 1 :]
+    targets = [each for each in later if rng.random() < (0.5 if name == "app" else 0.25)]
+    targets += rng.sample(LIBRARIES, 1)
+    rng.shuffle(targets)
+    for number, target in enumerate(targets):
+        statement, call = import_of(target, number, rng)
+        kind = rng.choice(["plain"] if target in LIBRARIES else ["guarded", "guarded", "conditional", "plain", "plain"])
+        if kind == "plain":
+            lines += [statement, f"def later{number}():\n    return {call}"]
+            continue
+        statement = rng.choice([statement, statement, f"importlib.import_module({target!r})"])
+        if kind == "conditional":
+            lines.append(wrap(rng.choice(CONDITIONS), number, statement))
+        else:
+            guard = f"{name}:{number}"
+            lines.append(wrap(rng.choice(GUARDS), number, f"sys.tried.add({guard!r})", statement, f"sys.passed.add({guard!r})"))
+    return "\n".join(lines) + "\n"
+
+
+def observe(folder):
+    return ast.literal_eval(python("-c", OBSERVE, folder=folder).stdout)
+
+
+def check(seed):
+    """Returns whether the program had both a fallback to keep and an import to move."""
+    rng, folder = random.Random(seed), Path(f"seed{seed}")
+    (folder / "kit").mkdir(parents=True)
+    for name in MODULES:
+        stem = "kit/__init__" if name == "kit" else name.replace(".", "/")
+        (folder / f"{stem}.py").write_text(source_of(name, rng))
+    plan = run(os.environ["PROGRAM"], ".", "../times", "--entry", "app", folder=folder).stdout
+
+    before, sources = observe(folder), {}
+    for step in [part for part in plan.split("\n\n") if part.startswith("Step")]:
+        follow(step, folder, sources)
+        after = observe(folder)
+        for missing, guards in before.items():
+            assert missing in after, f"seed {seed} no longer starts without {missing}:\n{plan}"
+            skipped = sorted(set(guards) - set(after[missing]))
+            assert not skipped, f"seed {seed} no longer falls back at {skipped} without {missing}:\n{plan}"
+    return bool(sources) and any(before.values())
+
+
+Path("libraries").mkdir()
+for library in LIBRARIES:
+    Path(f"libraries/{library}.py").write_text("def work():\n    pass\n")
+Path("times").write_text("module,ms\n" + "".join(f"{name},1\n" for name in MODULES + LIBRARIES))
+checked = sum(check(seed) for seed in range(PROGRAM_COUNT))
+assert checked >= PROGRAM_COUNT / 4, "too few programs had a fallback and a plan"
+print(f"kept the fallbacks of {checked} programs")

@@ -1,0 +1,37 @@
+"""Helps the scripts that generate Python programs, edit them as a plan says, and run them."""
+import re
+import subprocess
+import sys
+
+
+def import_of(module, number, rng):
+    """Returns a statement that imports the module, and a call through it."""
+    package, _, last = module.rpartition(".")
+    forms = [
+        (f"import {module}", f"{module}.work()"),
+        (f"import {module} as m{number}", f"m{number}.work()"),
+        (f"from {module} import work as w{number}", f"w{number}()"),
+    ]
+    return rng.choice(forms + [(f"from {package} import {last}", f"{last}.work()")] * bool(package))
+
+
+def run(*command, folder):
+    result = subprocess.run(command, cwd=folder, capture_output=True, text=True)
+    assert result.returncode == 0, f"{folder}: {result.stderr}"
+    return result
+
+
+def python(*arguments, folder):
+    return run(sys.executable, "-B", "-S", *arguments, folder=folder)
+
+
+def follow(step, folder, sources):
+    """Makes a step's moves. `sources` keeps each file's lines under their first numbers."""
+    for path, line, statement, targets in re.findall(r"\[\d+\] (\S+):(\d+): (.*)((?:\n +into .*)+)", step):
+        lines = sources.setdefault(path, (folder / path).read_text().splitlines())
+        assert lines[int(line) - 1] == statement
+        lines[int(line) - 1] = ""
+        for number in re.findall(r"line (\d+)", targets):
+            indent = re.match(" *", lines[int(number) - 1]).group()
+            lines[int(number) - 1] += f"\n{indent}    {statement}"
+        (folder / path).write_text("\n".join(lines) + "\n")

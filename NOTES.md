@@ -1,10 +1,7 @@
 # Notes
 
 ## Open questions
-- **Where does startup end?** The source doesn't say when the window appears. So startup is the entry module's top level and every function that it may reach, callbacks and decorated functions included. That can understate the savings. `--after-startup` names the functions that only run later, and is taken at its word.
-- **How are load times given?** As the log of `python -X importtime`, or as a CSV of each module's own time.
-- **How is a module marked as having side effects?** By `--side-effects MODULE`. "Stays put" is taken to mean that no import of it moves, and nor does an import that may be the first to lead to it. Its own imports may move.
-- **What is the plan ranked by?** By the time saved for each import moved, given the steps above.
+None.
 
 ## Rules that must always hold
 1. A module is only counted as saved if nothing that's left in startup still loads it.
@@ -13,8 +10,12 @@
 4. A module that I marked as having side effects still loads during startup, in the same order among the marked ones.
 5. My program still works after I follow the plan: every function that uses a moved import is listed.
 6. A saving isn't missed just because several imports have to move together.
+7. If a guarded import failed because a module was missing, and my program fell back, it still falls back after I follow the plan.
+8. The rule for guarded imports changes nothing in the plan for a program that has none.
 
 ## Other rules
+- Startup is the entry module's top level and every function that it may reach, callbacks and decorated functions included. `--after-startup` is taken at its word.
+- A module that's marked by `--side-effects` "stays put": no import of it moves, and nor does an import that may be the first to lead to it. Its own imports may move.
 - An import stays if it's inside another statement, is a star import, is never used, is in `__all__`, or is read by another module, even one that startup doesn't load.
 - It stays if its name is bound again or declared `global`, or if its module calls `globals()`, `eval` or `exec`.
 - It stays if a default value, a class body, an evaluated annotation or any main block needs it. A postponed or quoted annotation counts too, except on an undecorated function.

@@ -56,6 +56,34 @@ The example's CSV is made up. It has each module's own time, without what it imp
 
 `--side-effects`, `--after-startup` and `--library` can be repeated. It exits with 1 for a mistake in its inputs, 2 for a bad command line or an unreadable file, and 3 if output was lost.
 
+## Optional modules
+
+A program may find out whether a module works by trying to import it:
+
+    try:
+        import fbx
+    except ImportError:
+        fbx = None
+
+If fbx's own `import sdk` moved into a function, that would succeed without the SDK. Source can't tell which modules may be missing, so there's one rule:
+
+- An import, or an `import_module` call, is *guarded* if startup may run it and it's written in the body of a `try` that has a fallback.
+- A *fallback* is a handler that's bare or names ImportError, ModuleNotFoundError, Exception or BaseException, alone or in a tuple, and whose last statement isn't `raise` or `sys.exit(...)`. A `with suppress(...)` of one of those four guards too.
+- No import moves out of a module that a guarded import may load, directly or through other modules.
+- The exceptions are the entry, and any module that it also loads through unconditional top-level imports alone, since the program can't start without those.
+
+For an import that only this rule keeps from moving, `--explain` says `is tested by the guarded import at app.py:2`. If several lead there, that's the first by path, and then by line.
+
+The rule has limits. In these cases a plan can still lose a fallback, or change when a missing module is noticed:
+
+- The `try` only calls a function, and the import is written elsewhere, as in `try: load_fbx()`.
+- The import is in a function that only runs after startup, or in a library.
+- The handler names its errors by a variable or an alias, or `suppress` or `import_module` has been renamed.
+- The handler ends with `raise` or `sys.exit(...)`. The error then comes at first use, without that handler's message.
+- The fallback makes a later unconditional import of the same module work, as by adding to `sys.path`, or never gets that far.
+
+It can also keep an import that was safe to move, since it holds modules that are always installed too. `except Exception` around all of `main` guards each import that's written there.
+
 ## What's proved
 
 For any routes, times and uses that were found:
@@ -64,14 +92,16 @@ For any routes, times and uses that were found:
 - No module is counted twice, and a step's saving is the sum of its modules' times.
 - An import moves only if each of its uses is inside a function that wasn't found to run during startup, and isn't a decorator or a base class. Each of those functions is in the plan.
 - No import that itself loads a marked module moves.
+- No import moves out of a module that a guarded import was found to test. If no import has a fallback, no module is found to be tested.
 
 ## What's only tested
 
 - Finding those routes, times and uses, and the code that runs during startup.
 - That marked modules which are reached through other modules still load, in the same order.
+- Finding the guarded imports, the modules that they test and the exceptions, and so that a fallback still happens.
 - That the plan saves all the time that its movable imports can, its ranking, and its printing.
 
-test/follow_plans.py also checks plans against Python: it generates programs, edits them as each step says, and runs them. test/large.py plans 6,000 modules, in about a second.
+test/follow_plans.py also checks plans against Python: it generates programs, edits them as each step says, and runs them. test/keep_fallbacks.py does so with each library missing in turn. test/large.py plans 6,000 modules, in about a second.
 
 ## What it can't see
 

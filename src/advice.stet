@@ -1,6 +1,7 @@
 // Takes a project through each stage, from its names to a plan.
 import ./anchors
 import ./cycles
+import ./guards
 import ./loading
 import ./names { Names }
 import ./plan { Micros, Plan }
@@ -48,7 +49,9 @@ pub fn Advice.new(project: Project, marks: Marks) -> Advice {
 
   uses = verdicts.find_uses(names)
   anchored = anchors.held_imports(names, routes, cycles.fragile(names, running), marked)
-  Advice.from_evidence(Evidence { project, startup: running, uses, marked, anchored }, routes)
+  tested = guards.tested_modules(project, running, routes)
+  evidence = Evidence { project, startup: running, uses, marked, anchored, tested }
+  Advice.from_evidence(evidence, routes)
 }
 
 fn Advice.from_evidence(take evidence: Evidence, routes: Routes) -> Advice {

@@ -124,3 +124,18 @@ test "a cycle that startup never loaded holds nothing" {
   expect saved(uses_a_and_b + cycle).has("a")
   expect saved(uses_a_and_b + cycle, measured: "{times}\nx,1") == ["b"]
 }
+
+test "a guarded import is only the reason for an import that could otherwise move" {
+  program = project_of(
+    "# app.py\ntry: import a\nexcept: pass\n# a.py\nimport b, heavy, hooks\nb.f()\ndef f(): heavy"
+  )
+
+  // Imports are numbered in order of path, so a.py's come first.
+  [:stay(:needed(_)), for_heavy, :stay(:unused), :stay(:not_top_level)] =
+    Advice(program, Marks {}).verdicts else panic("each of the others has its own reason")
+  expect for_heavy == :stay(:tested_by(3))
+}
+
+test "a module with a guarded import can itself be postponed" {
+  expect saved(uses_a_and_b + "# a.py\ntry: import heavy\nexcept: pass") == ["a", "b", "heavy"]
+}

@@ -59,6 +59,11 @@ fn hold_text(evidence: Evidence, id: ImportId, hold: Hold) -> Text {
     :needed(use) => use_text(evidence, use)
     :leads_to(anchor) =>
       "leads to {evidence.project.modules[anchor.module].name}, which {reason_text(anchor.reason)}"
+    :tested_by(guard) => {
+      site = evidence.project.imports[guard]
+      place = report.place(evidence.project, site.module, site.written.line)
+      "is tested by the guarded import at {place}"
+    }
   }
 }
 

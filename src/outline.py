@@ -9,6 +9,7 @@ from stet import Form, Import, InvalidSource, Outline, Reference, Role, Scope, S
 
 TOP_LEVEL = 0
 ANY_NAME = "*"
+IMPORT_ERRORS = ("ImportError", "ModuleNotFoundError", "Exception", "BaseException")
 
 # Warnings about the source, such as for an invalid escape, aren't this tool's to print.
 warnings.simplefilter("ignore")
@@ -46,6 +47,7 @@ class Place:
     tables: tuple  # The enclosing symbol tables, innermost first, each with its scope.
     role: Role = Role.statement
     is_conditional: bool = False
+    has_fallback: bool = False
     shadowed: frozenset = frozenset()  # The names that enclosing lambdas and comprehensions bind.
     is_in_lambda: bool = False
     is_type: bool = False
@@ -62,7 +64,8 @@ class Place:
 
     def in_definition(self, node, table, scope):
         class_name = node.name if isinstance(node, ast.ClassDef) else self.class_name
-        return Place(scope, ((table, scope), *self.visible_tables()), class_name=class_name)
+        tables = ((table, scope), *self.visible_tables())
+        return Place(scope, tables, has_fallback=self.has_fallback, class_name=class_name)
 
     def in_expression(self, names):
         """Enters a lambda or a comprehension, whose tables can't be told apart within a line."""
@@ -151,6 +154,23 @@ def is_main_test(test):
     return False
 
 
+def catches_import_error(types):
+    if isinstance(types, ast.Tuple):
+        return any(map(catches_import_error, types.elts))
+    return last_name(types) in IMPORT_ERRORS
+
+
+def is_fallback(handler):
+    match handler.body[-1]:
+        case ast.Raise() | ast.Expr(ast.Call(ast.Attribute(ast.Name("sys"), "exit"))):
+            return False
+    return handler.type is None or catches_import_error(handler.type)
+
+
+def suppresses_import_error(node):
+    return isinstance(node, ast.Call) and last_name(node.func) == "suppress" and any(map(catches_import_error, node.args))
+
+
 def fixed_start(node):
     """The dotted name that a computed string is sure to begin with."""
     while True:
@@ -199,7 +219,9 @@ class Reader:
 
     def add_import(self, place, line, level, module, form, name=None, alias=None):
         owner = place.owner(alias or name) if name else place.tables[0][1]
-        self.imports.append(Import(place.scope, owner, line, level, module, form, alias, place.is_conditional))
+        self.imports.append(
+            Import(place.scope, owner, line, level, module, form, alias, place.is_conditional, place.has_fallback)
+        )
 
     def visit_children(self, node, place):
         if isinstance(node, ast.stmt) and not place.is_conditional:
@@ -305,6 +327,21 @@ class Reader:
         elif last_name(node.test) != "TYPE_CHECKING":
             yield from at(place, node.body)
         yield from at(place, node.orelse)
+
+    def visit_Try(self, node, place):
+        place = replace(place, is_conditional=True)
+        yield from at(replace(place, has_fallback=True) if any(map(is_fallback, node.handlers)) else place, node.body)
+        yield from at(place, node.handlers + node.orelse + node.finalbody)
+
+    visit_TryStar = visit_Try
+
+    def visit_With(self, node, place):
+        place = replace(place, is_conditional=True)
+        for item in node.items:
+            yield item, place
+            if suppresses_import_error(item.context_expr):
+                place = replace(place, has_fallback=True)
+        yield from at(place, node.body)
 
     def visit_Assign(self, node, place):
         targets = node.targets if isinstance(node, ast.Assign) else [node.target]

@@ -64,6 +64,8 @@ pub data Import {
   form: Form,
   alias: Text?,
   is_conditional: Bool,  // It's inside another statement, such as an if or a try.
+  // It's in a try or a suppress that carries on if a module is missing.
+  has_fallback: Bool,
 }
 
 pub data Outline {

@@ -32,6 +32,7 @@ test "each imported name is listed, with how it's imported" {
     form: :whole,
     alias: none,
     is_conditional: false,
+    has_fallback: false,
   }
 
   expect Python.outline(source).imports == [
@@ -40,6 +41,67 @@ test "each imported name is listed, with how it's imported" {
     Import { ..plain, line: 4, level: 2, module: "e", form: :star, is_conditional: true },
     Import { ..plain, scope: 1, owner: 1, line: 10, level: 1, module: "", form: :member("g") },
   ]
+}
+
+// The modules whose imports have a fallback.
+fn with_fallback(source: Str) -> List<Text> {
+  Python.outline(source).imports.filter(site => site.has_fallback).map(site => site.module)
+}
+
+test "a handler is a fallback if it catches a missing module and carries on" {
+  handler = each(
+    "except: pass",
+    "except ImportError as e: a = None",
+    "except ModuleNotFoundError: pass",
+    "except builtins.Exception: pass",
+    "except (OSError, BaseException): pass",
+    "except* ImportError: pass",
+    "except OSError: raise\nexcept ImportError: pass",
+    "except ImportError:\n  if strict: raise",
+    "except ImportError: dialog.exit()",
+  )
+
+  expect with_fallback("try: import a\n{handler}") == ["a"]
+}
+
+test "any other handler isn't a fallback" {
+  handler = each(
+    "finally: pass",
+    "except (OSError, KeyError): pass",
+    "except (): pass",
+    "except: raise",
+    "except ImportError as e: log(e); raise Missing() from e",
+    "except Exception: log(); sys.exit(1)",
+    "except ImportError: raise\nexcept OSError: pass",
+  )
+
+  expect with_fallback("try: import a\n{handler}").is_empty()
+}
+
+test "a fallback covers all that's written in its try's body, and nothing else" {
+  source = """
+    try:
+        if x: from a import *
+        class C: import b
+        def f(): import_module("c")
+        try: import d
+        except ImportError:
+            import e
+            raise
+    except ImportError: import in_handler
+    else: import in_else
+    finally: import in_finally
+    import after
+    """
+
+  expect with_fallback(source) == ["a", "b", "c", "d", "e"]
+}
+
+test "suppress is a fallback if it names one of the same errors" {
+  guard = each("suppress(ImportError)", "lock, contextlib.suppress(OSError, Exception)")
+  expect with_fallback("with {guard}: import a\nimport b") == ["a"]
+  other = each("suppress(OSError)", "suppress()", "raises(ImportError)", "suppress")
+  expect with_fallback("with {other}: import a").is_empty()
 }
 
 test "a definition's header belongs to the scope around it" {

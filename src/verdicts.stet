@@ -19,6 +19,7 @@ pub type Hold =
   | unused
   | needed(Use)
   | leads_to(Anchor)
+  | tested_by(ImportId)  // That guarded import may load its module.
 
 pub type Verdict = move_into(List<Code>) | stay(Hold)
 
@@ -29,6 +30,7 @@ pub data Evidence {
   uses: List<List<Use>>,  // For each import.
   marked: Set<ModuleId>,  // The modules that have side effects.
   anchored: Map<ImportId, Anchor>,
+  tested: Map<ModuleId, ImportId>,  // The modules that a fallback depends on, by guarded import.
 }
 
 // What has to be true of an import that moves into these functions.
@@ -40,6 +42,7 @@ pub spec fn Evidence.allows(self, id: Int, functions: [Code]) -> Bool {
   }
     and every module in site.loads { not @marked.has(module) }
     and every held, _ in @anchored { held != id }
+    and every module, _ in @tested { module != site.module }
 }
 
 pub fn Evidence.verdict(self, id: ImportId) -> Verdict {
@@ -51,7 +54,14 @@ pub fn Evidence.verdict(self, id: ImportId) -> Verdict {
 
   if @anchored.get(id) is some(anchor) { return :stay(:leads_to(anchor)) }
   if binding_hold(@project, id) is some(hold) { return :stay(hold) }
-  by_uses(@project, @startup, @uses[id])
+  verdict = by_uses(@project, @startup, @uses[id])
+
+  // This comes last, so that it's only given as the reason when there's no other.
+  if verdict is :move_into(_) and @tested.get(@project.imports[id].module) is some(guard) {
+    return :stay(:tested_by(guard))
+  }
+
+  verdict
 }
 
 fn by_uses(project: Project, startup: Startup, uses: [Use]) -> Verdict {

@@ -10,6 +10,7 @@ fn verdict(listing: Str) -> Text {
     uses: find_uses(names),
     marked: Set(),
     anchored: Map(),
+    tested: Map(),
   }
 
   match evidence.verdict(project.modules[project.entry].imports[0]) {

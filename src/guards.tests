@@ -1,0 +1,82 @@
+import ./loading
+import ./names { Names }
+import ./report
+import ./samples { files_of }
+import ./timings { Timings }
+
+// Lists each tested module that has a file, with the place of its guarded import.
+fn tested(
+  listing: Str,
+  measured: Timings = Timings {},
+  entry: Str = "app",
+  after_startup: [Text] = [],
+) -> List<Text> {
+  project = Project(files_of("# app.py\n{listing}"), measured, entry)
+  startup = Startup(Names(project), after_startup)
+  tested_modules(project, startup, loading.routes_of(project, startup))
+    .filter_map((id, guard) => {
+      site = project.imports[guard]
+      "{try project.modules[id].path} by {report.place(project, site.module, site.written.line)}"
+    })
+    .sorted()
+}
+
+fn guarded(statement: Str) -> Text { "with suppress(ImportError): {statement}\n" }
+
+test "a guarded import tests all that it may load" {
+  route = each("import b", "if x: import b", "def f(): import b\nf()", "import_module('b')")
+  expect tested(guarded("import kit.a") + "# kit/__init__.py\n# b.py\n# kit/a.py\n" + route)
+    == ["b.py by app.py:1", "kit/__init__.py by app.py:1", "kit/a.py by app.py:1"]
+  expect tested(guarded("import a") + "# b.py\n# a.py\ndef later(): import b")
+    == ["a.py by app.py:1"]
+}
+
+test "an import is only guarded if startup may run it" {
+  listing = "def probe():\n  {guarded("import a")}"
+  expect tested(listing + "# a.py").is_empty()
+  expect tested(listing + "on_click(probe)\n# a.py") == ["a.py by app.py:2"]
+  expect tested(listing + "on_click(probe)\n# a.py", after_startup: ["app.probe"]).is_empty()
+  expect tested("# a.py\n# unused.py\n" + guarded("import a")).is_empty()
+}
+
+test "the guarded import that's named is the first by path, and then by line" {
+  guard = guarded("import a")
+  expect tested("import ui\n{guard}# a.py\n# ui/__init__.py\n{guard}") == ["a.py by app.py:2"]
+  expect tested("import ui, zip\n# a.py\n# zip/__init__.py\n{guard}# ui.py\n\n{guard}{guard}")
+    == ["a.py by ui.py:2"]
+}
+
+test "what the entry loads unconditionally isn't tested, whichever import comes first" {
+  files = "# a.py\nimport app, c\n# b.py\nimport c\n# c.py"
+  expect tested("{guarded("import a")}import b\n{files}") == ["a.py by app.py:1"]
+  expect tested("import b\n{guarded("import a")}{files}") == ["a.py by app.py:2"]
+}
+
+test "a module is still tested if its other import has any condition" {
+  other = each(
+    "if x: import a",
+    "if __name__ == '__main__': import a",
+    "def main(): import a\nmain()",
+    "class C: import a",
+    "import_module('a')",
+    "try: import a\nfinally: pass",
+  )
+
+  expect tested("{guarded("import a")}{other}\n# a.py") == ["a.py by app.py:1"]
+}
+
+test "a guarded import tests what lies beyond a module that the entry needs" {
+  expect tested("{guarded("import a")}import a\n# a.py\nif x: import b\n# b.py")
+    == ["b.py by app.py:1"]
+}
+
+test "the entry's own package isn't tested" {
+  listing = "# kit/__init__.py\n# kit/__main__.py\n{guarded("import a")}# a.py\nimport kit"
+  expect tested(listing, entry: "kit") == ["a.py by kit/__main__.py:1"]
+}
+
+test "a route that only the log shows can test a module, and can't excuse one" {
+  log = timings.parse("import time: 1 | 1 |   a\nimport time: 1 | 1 | vendor")
+  expect tested(guarded("import vendor") + "# a.py", log) == ["a.py by app.py:1"]
+  expect tested(guarded("import a") + "import vendor\n# a.py", log) == ["a.py by app.py:1"]
+}

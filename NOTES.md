@@ -21,6 +21,7 @@ None.
 - It stays if a default value, a class body, an evaluated annotation or any main block needs it. A postponed or quoted annotation counts too, except on an undecorated function.
 - A decorator or a base class holds an import even inside a function that runs later.
 - The first route stays to a submodule that's read without being imported, and to circular imports that only work in one order.
+- `from package import name` doesn't make that submodule an exception to the rule for guarded imports if the package may bind the name to something else, as with `fbx = None`. Nor does a star import, if `__all__` is computed or conditional.
 - Marking a package marks every module in it.
 - A method may run once startup code has its class and names that attribute of anything. If the class has a library's base class, any of its methods may.
 - Functions that are only listed in a literal, such as `READERS = [png]`, don't run until startup code reads it. `--after-startup` can name the literal.

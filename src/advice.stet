@@ -49,7 +49,7 @@ pub fn Advice.new(project: Project, marks: Marks) -> Advice {
 
   uses = verdicts.find_uses(names)
   anchored = anchors.held_imports(names, routes, cycles.fragile(names, running), marked)
-  tested = guards.tested_modules(project, running, routes)
+  tested = guards.tested_modules(names, running, routes)
   evidence = Evidence { project, startup: running, uses, marked, anchored, tested }
   Advice.from_evidence(evidence, routes)
 }

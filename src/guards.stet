@@ -1,18 +1,18 @@
 // Finds the modules that a guarded import tests. If an import moved out of one, the guarded import
 // might succeed where a module is missing, and the program would skip its fallback.
 import graph
-import ./project { Project }
+import ./dotted
+import ./names { Names }
+import ./outline { any_name }
+import ./project { Code, Import, Project }
 import ./routes { ImportId, ModuleId, Routes }
 import ./startup { Startup }
 
 // Returns each module that has to keep its imports, with the first guarded import that may load it.
-pub fn tested_modules(
-  project: Project,
-  startup: Startup,
-  routes: Routes,
-) -> Map<ModuleId, ImportId> {
-  claim if project.imports.all(site => not site.written.has_fallback) { result.is_empty() }
+pub fn tested_modules(names: Names, startup: Startup, routes: Routes) -> Map<ModuleId, ImportId> {
+  claim if names.project.imports.all(site => not site.written.has_fallback) { result.is_empty() }
 
+  project = names.project
   guards = guarded_imports(project, startup)
   if guards.is_empty() { return Map() }
 
@@ -26,7 +26,7 @@ pub fn tested_modules(
     }
   }
 
-  required = required_modules(project)
+  required = required_modules(names)
   tested.retain((module, _) => not required.has(module))
   tested
 }
@@ -46,10 +46,38 @@ fn guarded_imports(project: Project, startup: Startup) -> List<ImportId> {
 
 // The entry, and what it loads by unconditional top-level imports alone. The program can't start
 // if one of them fails. A certain Link won't do, since it may only be something that the log saw.
-fn required_modules(project: Project) -> Set<ModuleId> {
+fn required_modules(names: Names) -> Set<ModuleId> {
+  project = names.project
   graph.reachable(project.lineage(project.modules[project.entry].name), module => {
-    project.top_level_imports(module)
-      .filter(id => not project.imports[id].written.is_conditional)
-      .flat_map(id => project.imports[id].loads)
+    project.top_level_imports(module).flat_map(id => required_by(names, project.imports[id]))
+  })
+}
+
+// The modules that a top-level import can't succeed without.
+fn required_by(names: Names, site: Import) -> List<ModuleId> {
+  if site.written.is_conditional { return [] }
+  project = names.project
+  package = project.named_by(site)
+  may_omit = site.written.form is :star and project.modules[package].outline.exports_vary
+  site.loads.filter(module => {
+    is_member = not dotted.is_within(site.from, project.modules[module].name)
+    not is_member or not (may_omit or has_stand_in(names, package, module))
+  })
+}
+
+// After `except ImportError: fbx = None` in a package, `from package import fbx` loads no module.
+fn has_stand_in(names: Names, package: ModuleId, submodule: ModuleId) -> Bool {
+  project = names.project
+  name = dotted.last(project.modules[submodule].name)
+  sources = graph.reachable([package], module => copy names.star_sources(Code { module }))
+  sources.any(source => {
+    found = project.modules[source].outline
+    found.assigned.has(name)
+      or found.declared_global.has(name)
+      or found.assigned.has("__getattr__")
+      or found.scopes.any(scope => scope.references.any(reference => reference.path == [any_name]))
+      or project.top_level_imports(source).any(id => {
+        project.imports[id].bound_name() == name and not project.imports[id].loads.has(submodule)
+      })
   })
 }

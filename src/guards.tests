@@ -12,8 +12,9 @@ fn tested(
   after_startup: [Text] = [],
 ) -> List<Text> {
   project = Project(files_of("# app.py\n{listing}"), measured, entry)
-  startup = Startup(Names(project), after_startup)
-  tested_modules(project, startup, loading.routes_of(project, startup))
+  names = Names(project)
+  startup = Startup(names, after_startup)
+  tested_modules(names, startup, loading.routes_of(project, startup))
     .filter_map((id, guard) => {
       site = project.imports[guard]
       "{try project.modules[id].path} by {report.place(project, site.module, site.written.line)}"
@@ -79,4 +80,37 @@ test "a route that only the log shows can test a module, and can't excuse one" {
   log = timings.parse("import time: 1 | 1 |   a\nimport time: 1 | 1 | vendor")
   expect tested(guarded("import vendor") + "# a.py", log) == ["a.py by app.py:1"]
   expect tested(guarded("import a") + "import vendor\n# a.py", log) == ["a.py by app.py:1"]
+}
+
+// The entry has an unconditional import from a package, which tries its own submodule.
+fn tested_in_kit(statement: Str, fallback: Str, rest: Str = "") -> List<Text> {
+  kit = "try: from . import fbx\nexcept ImportError: {fallback}\n{rest}"
+  tested("{statement}\n# kit/fbx.py\n# kit/__init__.py\n{kit}")
+}
+
+test "importing a name that a package may have replaced doesn't require its submodule" {
+  fallback = each(
+    "fbx = None",
+    "import plain as fbx",
+    "globals()['fbx'] = None",
+    "from stubs import *\n# stubs.py\nfbx = Stub()",
+    "pass\ndef __getattr__(name): pass",
+    "disable()\ndef disable():\n  global fbx\n  fbx = None",
+  )
+
+  expect tested_in_kit("from kit import fbx", fallback) == ["kit/fbx.py by kit/__init__.py:1"]
+  expect tested_in_kit(each("import kit.fbx", "from kit.fbx import f"), fallback).is_empty()
+  expect tested_in_kit("from kit import fbx", "pass").is_empty()
+}
+
+test "a star import only requires the submodules that are sure to be in __all__" {
+  varying = each(
+    "else: __all__ += ['fbx']",
+    "else: __all__.append('fbx')",
+    "__all__ = ['fbx'] if found else []",
+    "__all__ = ['fbx']\nif not found: __all__.remove('fbx')",
+  )
+
+  expect tested_in_kit("from kit import *", "pass", varying) == ["kit/fbx.py by kit/__init__.py:1"]
+  expect tested_in_kit("from kit import *", "pass", "__all__ = ['fbx']").is_empty()
 }

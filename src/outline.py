@@ -36,6 +36,7 @@ def outline(source: bytes) -> Outline:
         assigned=[symbol.get_name() for symbol in symbols if symbol.is_assigned()],
         declared_global=[symbol.get_name() for symbol in symbols if symbol.is_declared_global()],
         exported=reader.exported,
+        exports_vary=reader.exports_vary,
     )
 
 
@@ -199,7 +200,7 @@ class Reader:
 
     def __init__(self):
         self.scopes, self.imports, self.exported = [], [], []
-        self.postpones_annotations = False
+        self.postpones_annotations = self.exports_vary = False
         self.children = {}  # Each symbol table's own tables, by name and line.
 
     def walk(self, tree, place):
@@ -279,7 +280,7 @@ class Reader:
             case ast.Name("vars" | "locals"), [] if place.tables[0][1] == TOP_LEVEL:
                 self.read_globals(node, place)
             case ast.Attribute(ast.Name("__all__")), _:
-                self.exported += names_in(node)
+                self.read_exports(node, place)
         return self.visit_children(node, replace(place, is_type=False) if place.is_type else place)
 
     def visit_Subscript(self, node, place):
@@ -287,6 +288,10 @@ class Reader:
             case ast.Subscript(ast.Attribute(attr="modules"), ast.Name("__name__")):
                 self.read_globals(node, place)
         return self.visit_children(node, place)
+
+    def read_exports(self, node, place):
+        self.exported += names_in(node)
+        self.exports_vary |= place.is_conditional or place.scope != TOP_LEVEL or not is_literal(node)
 
     def read_globals(self, node, place):
         self.scopes[place.scope].references.append(Reference(TOP_LEVEL, [ANY_NAME], node.lineno, place.role, False))
@@ -353,7 +358,7 @@ class Reader:
 
         name = targets[0].id if len(targets) == 1 and isinstance(targets[0], ast.Name) else None
         if name == "__all__":
-            self.exported += names_in(node.value)
+            self.read_exports(node.value, place)
         is_member = self.scopes[place.scope].kind in (ScopeKind.module, ScopeKind.class_body)
         if name and is_member and is_literal(node.value):
             place = replace(place, scope=self.add_scope(ScopeKind.literal, name, place.scope, node.lineno))

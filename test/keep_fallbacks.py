@@ -38,17 +38,22 @@ CONDITIONS = [
 # module is imported after startup, so that a guard is still tried if the plan has postponed it.
 OBSERVE = """
 import sys, contextlib, importlib
+def keep_only(names):
+    for name in set(sys.modules) - names:
+        del sys.modules[name]
 sys.path.append("../libraries")
 standard, found = set(sys.modules), {}
 for missing in %r:
-    for name in set(sys.modules) - standard:
-        del sys.modules[name]
+    keep_only(standard)
     sys.modules[missing], sys.tried, sys.passed = None, set(), set()
     with contextlib.suppress(ImportError):
         import app
         for name in %r:
-            with contextlib.suppress(ImportError):
+            loaded = set(sys.modules)
+            try:
                 __import__(name)
+            except ImportError:
+                keep_only(loaded)  # What this leaves behind is no doing of the program's.
         found[missing] = sorted(sys.tried - sys.passed)
 print(found)
 """ % (LIBRARIES, MODULES)
@@ -63,11 +68,14 @@ def wrap(template, number, *statements):
 def source_of(name, rng):
     lines = ["import sys, contextlib, importlib", "sys, contextlib, importlib", "def work():\n    pass"]
     later = MODULES[MODULES.index(name) + 1 :]
-    targets = [each for each in later if rng.random() < (0.5 if name == "app" else 0.25)]
+    targets = [each for each in later if rng.random() < (0.5 if name == "app" or each.startswith(name) else 0.25)]
     targets += rng.sample(LIBRARIES, 1)
     rng.shuffle(targets)
     for number, target in enumerate(targets):
         statement, call = import_of(target, number, rng)
+        last = target.removeprefix("kit.")
+        if last != target and name != "kit" and rng.random() < 0.5:
+            statement, call = f"from kit import {last}", f"{last}.work()"
         kind = rng.choice(["plain"] if target in LIBRARIES else ["guarded", "guarded", "conditional", "plain", "plain"])
         if kind == "plain":
             lines += [statement, f"def later{number}():\n    return {call}"]
@@ -77,7 +85,12 @@ def source_of(name, rng):
             lines.append(wrap(rng.choice(CONDITIONS), number, statement))
         else:
             guard = f"{name}:{number}"
-            lines.append(wrap(rng.choice(GUARDS), number, f"sys.tried.add({guard!r})", statement, f"sys.passed.add({guard!r})"))
+            body = [f"sys.tried.add({guard!r})", statement, f"sys.passed.add({guard!r})"]
+            if last != target and name == "kit" and rng.random() < 0.7:
+                body[1] = f"from . import {last}"
+                lines.append(wrap(f"try:\n    BODY\nexcept ImportError:\n    {last} = None", number, *body))
+            else:
+                lines.append(wrap(rng.choice(GUARDS), number, *body))
     return "\n".join(lines) + "\n"
 
 

@@ -3,7 +3,7 @@
 import graph
 import ./dotted
 import ./names { Names }
-import ./outline { any_name }
+import ./outline { any_name, top_level }
 import ./project { Code, Import, Project }
 import ./routes { ImportId, ModuleId, Routes }
 import ./startup { Startup }
@@ -16,13 +16,13 @@ pub fn tested_modules(names: Names, startup: Startup, routes: Routes) -> Map<Mod
   guards = guarded_imports(project, startup)
   if guards.is_empty() { return Map() }
 
-  var tested = Map<ModuleId, ImportId>()
+  var tested = Map<ModuleId, ImportId>(), seen = Set<Code>()
   for guard in guards {
-    var stack = copy project.imports[guard].loads
-    while stack.pop() is some(module) {
-      if tested.has(module) { continue }
-      tested[module] = guard
-      stack.append(routes.links[module].map(link => link.to))
+    var stack = project.imports[guard].loads.map(module => Code { module })
+    while stack.pop() is some(code) {
+      if not startup.runs(code) or not seen.add(code) { continue }
+      if code.scope == top_level { tested[code.module] = guard }
+      stack.append(may_run_next(names, routes, code))
     }
   }
 
@@ -42,6 +42,31 @@ fn guarded_imports(project: Project, startup: Startup) -> List<ImportId> {
     site = project.imports[id]
     (project.modules[site.module].path else panic("only a file has imports"), site.written.line)
   })
+}
+
+// Routes alone would miss some, since a module has no link to its own package, and may call a
+// function that the package got from anywhere.
+fn may_run_next(names: Names, routes: Routes, code: Code) -> List<Code> {
+  project = names.project
+  module = project.modules[code.module]
+  loads = if code.scope == top_level {
+    routes.links[code.module].map(link => link.to)
+  } else {
+    module.imports
+      .filter(id => project.imports[id].code() == code)
+      .flat_map(id => project.imports[id].loads)
+  }
+
+  var next = loads.map(loaded => Code { module: loaded })
+  for reference in project.scope(code).reads() {
+    next.extend(names.resolve(code.module, reference).definitions)
+  }
+
+  for scope, inner in module.outline.scopes {
+    if inner.parent == code.scope { next.push(Code { ..code, scope }) }
+  }
+
+  next
 }
 
 // The entry, and what it loads by unconditional top-level imports alone. The program can't start

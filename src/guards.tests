@@ -114,3 +114,25 @@ test "a star import only requires the submodules that are sure to be in __all__"
   expect tested_in_kit("from kit import *", "pass", varying) == ["kit/fbx.py by kit/__init__.py:1"]
   expect tested_in_kit("from kit import *", "pass", "__all__ = ['fbx']").is_empty()
 }
+
+test "a guarded import tests what its module loads by calling its own package's code" {
+  listing = """
+    import kit
+    # a.py
+    # b.py
+    # loaders.py
+    def load(): import a
+    class Loader:
+        def run(self): load()
+    def other(): import b
+    # kit/__init__.py
+    from loaders import Loader, load, other
+    with suppress(ImportError): from . import fbx
+    other()
+    # kit/fbx.py
+
+    """
+
+  call = each("from . import load\nload()", "import kit\nkit.Loader().run()")
+  expect tested(listing + call) == ["a.py by kit/__init__.py:2", "kit/fbx.py by kit/__init__.py:2"]
+}

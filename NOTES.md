@@ -1,7 +1,8 @@
 # Notes
 
 ## Open questions
-None.
+- **Should the exception for unconditional imports give way where it would lose a fallback?** For now it does, since rule 7 comes first. If a imports b and then the SDK, and b imports a, then after a guarded `import a` has failed, `import b` succeeds without a. So an import doesn't make an exception where a guarded one may have got into its cycle first, by another way. The same goes for `from a.b import c`, if a loads a.b. That can keep a few imports that were safe to move.
+- **Should a guarded import of circular imports keep its place in the order of loading?** For now it doesn't, since the rule only holds imports in the modules that it tests. So rule 7 can fail for a program that depends on which of two imports enters a cycle or a package first. README.md lists that limit, and `--side-effects` covers it.
 
 ## Rules that must always hold
 1. A module is only counted as saved if nothing that's left in startup still loads it.
@@ -22,6 +23,7 @@ None.
 - A decorator or a base class holds an import even inside a function that runs later.
 - The first route stays to a submodule that's read without being imported, and to circular imports that only work in one order.
 - `from package import name` doesn't make that submodule an exception to the rule for guarded imports if the package may bind the name to something else, as with `fbx = None`. Nor does a star import, if `__all__` is computed or conditional.
+- An import in a class or a function that's defined in the body of a `try` is written in that body, wherever it's called from.
 - Marking a package marks every module in it.
 - A method may run once startup code has its class and names that attribute of anything. If the class has a library's base class, any of its methods may.
 - Functions that are only listed in a literal, such as `READERS = [png]`, don't run until startup code reads it. `--after-startup` can name the literal.

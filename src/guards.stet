@@ -2,6 +2,7 @@
 // might succeed where a module is missing, and the program would skip its fallback.
 import graph
 import ./dotted
+import ./leftovers { Leftovers }
 import ./names { Names }
 import ./outline { any_name, top_level }
 import ./project { Code, Import, Project }
@@ -26,7 +27,7 @@ pub fn tested_modules(names: Names, startup: Startup, routes: Routes) -> Map<Mod
     }
   }
 
-  required = required_modules(names)
+  required = required_modules(names, Leftovers(project, routes, guards))
   tested.retain((module, _) => not required.has(module))
   tested
 }
@@ -71,23 +72,31 @@ fn may_run_next(names: Names, routes: Routes, code: Code) -> List<Code> {
 
 // The entry, and what it loads by unconditional top-level imports alone. The program can't start
 // if one of them fails. A certain Link won't do, since it may only be something that the log saw.
-fn required_modules(names: Names) -> Set<ModuleId> {
+fn required_modules(names: Names, leftovers: Leftovers) -> Set<ModuleId> {
   project = names.project
   graph.reachable(project.lineage(project.modules[project.entry].name), module => {
-    project.top_level_imports(module).flat_map(id => required_by(names, project.imports[id]))
+    project.top_level_imports(module).flat_map(id => {
+      site = project.imports[id]
+      site.loads.filter(loaded => needs(names, leftovers, site, loaded))
+    })
   })
 }
 
-// The modules that a top-level import can't succeed without.
-fn required_by(names: Names, site: Import) -> List<ModuleId> {
-  if site.written.is_conditional { return [] }
+// Whether a top-level import is sure to fail along with one of the modules that it may load.
+fn needs(names: Names, leftovers: Leftovers, site: Import, module: ModuleId) -> Bool {
+  if site.written.is_conditional or leftovers.may_lack_import(site.module, module) { return false }
   project = names.project
-  package = project.named_by(site)
-  may_omit = site.written.form is :star and project.modules[package].outline.exports_vary
-  site.loads.filter(module => {
-    is_member = not dotted.is_within(site.from, project.modules[module].name)
-    not is_member or not (may_omit or has_stand_in(names, package, module))
-  })
+  named = project.named_by(site)
+  name = project.modules[module].name
+
+  // `import a.b.c` always looks for a as well, but `from a.b import c` is content with a.b.
+  if dotted.is_within(site.from, name) {
+    return (site.written.form is :whole and not name.has('.'))
+      or not leftovers.may_lack_package(named, module)
+  }
+
+  may_omit = site.written.form is :star and project.modules[named].outline.exports_vary
+  not may_omit and not has_stand_in(names, named, module)
 }
 
 // After `except ImportError: fbx = None` in a package, `from package import fbx` loads no module.

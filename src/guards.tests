@@ -136,3 +136,29 @@ test "a guarded import tests what its module loads by calling its own package's 
   call = each("from . import load\nload()", "import kit\nkit.Loader().run()")
   expect tested(listing + call) == ["a.py by kit/__init__.py:2", "kit/fbx.py by kit/__init__.py:2"]
 }
+
+test "an import that a failed guard may have left done is no exception" {
+  cycle = "# a.py\nimport b, c\n# b.py\nimport a\n# c.py"
+  expect tested("{guarded("import a")}import b\n{cycle}")
+    == ["a.py by app.py:1", "c.py by app.py:1"]
+
+  // In these the program can't start without a.
+  app = each(
+    "import b\n{guarded("import a")}",
+    "import b\ndef probe():\n  {guarded("import a")}probe()\n",
+    "{guarded("import b")}import b\n",
+    "{guarded("import a")}import a\n",
+  )
+
+  expect tested(app + cycle).is_empty()
+}
+
+test "a submodule that a failed guard may have left behind doesn't need its package" {
+  guard = guarded("import kit")
+  kit = "# kit/util.py\n# kit/__init__.py\n"
+  loads_util = kit + "from . import util"
+  expect tested("{guard}from kit.util import f\n{loads_util}") == ["kit/__init__.py by app.py:1"]
+  expect tested("{guard}from kit.util import f\n{kit}").is_empty()
+  expect tested("from kit.util import f\n{guard}{loads_util}").is_empty()
+  expect tested("{guard}import kit.util\n{loads_util}").is_empty()
+}

@@ -24,6 +24,25 @@ pub fn first_routes(routes: Routes, anchors: [ModuleId]) -> Map<ImportId, Module
   held
 }
 
+// Flags the modules that one of these imports may be the first to load.
+pub fn first_loads(routes: Routes, imports: Set<ImportId>) -> List<Bool> {
+  order = replay(routes)
+  starts = routes.links.flat_map(links => links.filter_map(link => {
+    id = try link.by
+    if imports.has(id) { (try order.may_run_at.get(id), link.to) } else { none }
+  }))
+
+  // A later import gets no further through a module than an earlier one did.
+  loads = routes.graph_of(_ => true)
+  var is_first = List.filled(routes.links.size, false)
+  for (time, start) in starts.sorted() {
+    if order.loaded_by[start] <= time { continue }
+    _ = loads.mark_reached(edit is_first, [start], (_, to) => order.loaded_by[to] > time)
+  }
+
+  is_first
+}
+
 // Time is the number of modules that are certain to have begun loading.
 data Order {
   loaded_by: List<Int>,  // For each module. It's the largest Int if the module may never load.

@@ -65,11 +65,11 @@ def wrap(template, number, *statements):
     return start + indent("\n".join(statements), before[len(start) :]) + after
 
 
-def source_of(name, rng):
+def source_of(name, cycle_chance, rng):
     lines = ["import sys, contextlib, importlib", "sys, contextlib, importlib", "def work():\n    pass"]
-    later = MODULES[MODULES.index(name) + 1 :]
+    earlier, later = MODULES[1 : MODULES.index(name)], MODULES[MODULES.index(name) + 1 :]
     targets = [each for each in later if rng.random() < (0.5 if name == "app" or each.startswith(name) else 0.25)]
-    targets += rng.sample(LIBRARIES, 1)
+    targets += [each for each in earlier if rng.random() < cycle_chance] + rng.sample(LIBRARIES, 1)
     rng.shuffle(targets)
     for number, target in enumerate(targets):
         statement, call = import_of(target, number, rng)
@@ -100,12 +100,15 @@ def observe(folder):
 
 def check(seed):
     """Returns whether the program had both a fallback to keep and an import to move."""
-    rng, folder = random.Random(seed), Path(f"seed{seed}")
+    rng, folder, has_cycles = random.Random(seed), Path(f"seed{seed}"), seed % 2 == 1
     (folder / "kit").mkdir(parents=True)
     for name in MODULES:
         stem = "kit/__init__" if name == "kit" else name.replace(".", "/")
-        (folder / f"{stem}.py").write_text(source_of(name, rng))
-    plan = run(os.environ["PROGRAM"], ".", "../times", "--entry", "app", folder=folder).stdout
+        (folder / f"{stem}.py").write_text(source_of(name, 0.2 if has_cycles else 0, rng))
+
+    # In a cycle, whether a guard fails depends on which module loads first. README.md says to mark those.
+    options = [f"--side-effects={name}" for name in MODULES[1:] if has_cycles]
+    plan = run(os.environ["PROGRAM"], ".", "../times", "--entry", "app", *options, folder=folder).stdout
 
     before, sources = observe(folder), {}
     for step in [part for part in plan.split("\n\n") if part.startswith("Step")]:

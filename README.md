@@ -36,7 +36,9 @@ Step 2: move 1 import to save 46.000 ms (276.000 ms so far)
         1.000 ms  converters
 ```
 
-Each step saves the most for each import moved, given the steps above it. Put a moved import at the top of every function listed.
+Put a moved import at the top of every function listed.
+
+A step is the best of the groups of imports that some one module needs: of those, it saves the most for each import moved, given the steps above it. It isn't the best of all groups when three converters share libraries in pairs. No library needs all three to move, so that group isn't tried, though it may save more for each import. That affects the order of the steps, and not the total.
 
 The example's CSV is made up. It has each module's own time, without what it imports. A log from Python is better, since it also shows what libraries load. End that run as soon as the window is up.
 

@@ -17,6 +17,7 @@ from programs import follow, import_of, python, run
 
 PROGRAM_COUNT = int(os.environ.get("PROGRAM_COUNT", 40))
 MODULES = ["app", "ui", "kit.png", "tools", "kit.mesh", "kit.deep.obj", "codec", "maths", "hooks"]
+LIBRARIES = ["plots", "sdk.io", "sdk.core", "arrays"]
 
 # Ways to use an import, where USE calls it. The name of each function that's defined ends with N.
 LATER_USES = [
@@ -34,6 +35,12 @@ STARTUP_USES = [
     "def keyN(_):\n    return USE\nsorted('a', key=keyN)",
     "class CN:\n    def __init__(self):\n        self.setN()\n    def setN(self):\n        USE\nCN()",
     "def nowN(f):\n    return f()\n@nowN\ndef valueN():\n    return USE",
+]
+# These only run later too, but it takes --after-startup to say so.
+CALLBACK_USES = [
+    "def laterN():\n    return USE\n[].append(laterN)",
+    "def keepN(f):\n    return f\n@keepN\ndef laterN():\n    return USE",
+    "def helperN():\n    return USE\ndef laterN():\n    return helperN()\ndict(on_click=laterN)",
 ]
 
 # Importing app is all of startup. This then calls each function of the modules that it's given.
@@ -61,30 +68,44 @@ def path_of(module):
     return f"{module.replace('.', '/')}.py"
 
 
+def write(folder, module, lines):
+    file = folder / path_of(module)
+    file.parent.mkdir(parents=True, exist_ok=True)
+    for package in Path(path_of(module)).parents[:-1]:
+        (folder / package / "__init__.py").touch()
+    file.write_text("\n".join(lines) + "\n")
+
+
+def generate_libraries(folder, rng):
+    """Writes libraries that import each other, which a log only shows for the first to do so."""
+    for index, name in enumerate(LIBRARIES):
+        statements = [import_of(each, 0, rng)[0] for each in LIBRARIES[index + 1 :] if rng.random() < 0.5]
+        write(folder / "site-packages", name, [*statements, "def work():\n    pass"])
+
+
 def generate(folder, rng):
-    """Writes a program, and returns its imports."""
-    (folder / "kit/deep").mkdir(parents=True)
-    (folder / "kit/__init__.py").touch()
-    (folder / "kit/deep/__init__.py").touch()
-    imports = []
+    """Writes a program, and returns its imports and the callbacks to name with --after-startup."""
+    imports, callbacks = [], []
     for index, name in enumerate(MODULES):
         uses, work = [], ["def work():", f"    sys.worked.add({name!r})"]
         targets = [each for each in MODULES[index + 1 :] if rng.random() < (0.6 if name == "app" else 0.25)]
+        targets += [each for each in LIBRARIES if rng.random() < 0.15]
         rng.shuffle(targets)
         for target in targets:
             number = len(imports)
             statement, call = import_of(target, number, rng)
-            is_in_work, is_at_startup = rng.random() < 0.2, rng.random() < 0.25
-            imports.append(Import(name, target, statement, is_in_work, is_held=is_at_startup))
+            (kind,) = rng.choices([LATER_USES, STARTUP_USES, CALLBACK_USES], [12, 5, 3])
+            is_in_work = rng.random() < 0.2
+            imports.append(Import(name, target, statement, is_in_work, is_held=kind is STARTUP_USES))
+            if kind is CALLBACK_USES:
+                callbacks.append(f"{name}.later{number}")
             if is_in_work:
                 work.append(f"    {call}")
-            use = rng.choice(STARTUP_USES if is_at_startup else LATER_USES)
-            uses.append(use.replace("N", str(number)).replace("USE", call))
+            uses.append(rng.choice(kind).replace("N", str(number)).replace("USE", call))
         statements = [each.statement for each in imports if each.module == name]
-        start = ["sys.effects, sys.worked = [], set()"] * (name == "app")
-        lines = ["import sys", *start, *statements, f"sys.effects.append({name!r})", *work, *uses]
-        (folder / path_of(name)).write_text("\n".join(lines) + "\n")
-    return imports
+        start = ["sys.effects, sys.worked = [], set()", "sys.path.append('site-packages')"] * (name == "app")
+        write(folder, name, ["import sys", *start, *statements, f"sys.effects.append({name!r})", *work, *uses])
+    return imports, callbacks
 
 
 def observe(folder, marked, modules_to_try):
@@ -110,14 +131,32 @@ def least_loaded(folder, imports, anchors, worked):
     return observe(stripped, [], [])[0]
 
 
-def check(seed):
-    rng, folder = random.Random(seed), Path(f"seed{seed}")
-    imports = generate(folder, rng)
+def row_of(module):
+    """A library's modules share a row."""
+    top = module.split(".")[0]
+    return top if any(each.split(".")[0] == top for each in LIBRARIES) else module
+
+
+def listed_rows(step):
+    rows = re.findall(r" ms  (?:(\d+) modules of )?(\S+)", step)
+    return sorted(row_of(name) for count, name in rows for _ in range(int(count or 1)))
+
+
+def measure(folder):
     log = python("-X", "importtime", "app.py", folder=folder).stderr
     (folder / "times").write_text(log)
-    micros = {name: int(own) for own, name in re.findall(r"(\d+) \| +\d+ \| +(\S+)", log)}
+    times = sorted((int(own), name) for own, name in re.findall(r"(\d+) \| +\d+ \| +(\S+)", log))
+    return {name: own for own, name in times}  # A module that's listed twice has its longer time.
+
+
+def check(seed):
+    rng, folder = random.Random(seed), Path(f"seed{seed}")
+    generate_libraries(folder, rng)
+    imports, callbacks = generate(folder, rng)
+    micros = measure(folder)
     marked = rng.sample(MODULES[1:], rng.choice([0, 0, 1, 2]))
-    options = [f"--side-effects={name}" for name in marked]
+    options = ["--library=site-packages"] + [f"--side-effects={name}" for name in marked]
+    options += [f"--after-startup={name}" for name in callbacks]
     plan = run(os.environ["PROGRAM"], ".", "times", "--entry", "app", *options, folder=folder).stdout
 
     loaded, effects, worked = observe(folder, marked, MODULES)
@@ -125,11 +164,12 @@ def check(seed):
     steps, sources = [part for part in plan.split("\n\n") if part.startswith("Step")], {}
     for step in steps:
         follow(step, folder, sources)
-        saved = re.findall(r" ms  (\S+)", step)
+        still_loaded, new_effects, _ = observe(folder, marked, MODULES)
+        assert still_loaded <= loaded and new_effects == effects, (seed, plan)
+        saved, loaded = loaded - still_loaded, still_loaded
         claimed = int(re.search(r"to save ([\d.]+) ms", step).group(1).replace(".", ""))
-        assert loaded.issuperset(saved) and claimed == sum(micros[name] for name in set(saved)), (seed, plan)
-        loaded -= set(saved)
-        assert observe(folder, marked, MODULES)[:2] == (loaded, effects), (seed, plan)
+        assert listed_rows(step) == sorted(map(row_of, saved)), (seed, plan)
+        assert claimed == sum(micros[name] for name in saved), (seed, plan)
     assert loaded <= least, f"seed {seed} could also have saved {loaded - least}:\n{plan}"
     return steps
 

@@ -50,7 +50,7 @@ print((list(sys.modules), sys.effects, list(sys.worked)))
 for name in sys.argv[1:]:
     __import__(name)
     for key, value in list(vars(sys.modules[name]).items()):
-        if key.startswith("later") or key == "work":
+        if key.startswith(("later", "work")):
             value()
 """
 
@@ -60,12 +60,21 @@ class Import:
     module: str
     target: str
     statement: str
-    is_in_work: bool  # The module's work() uses it, which startup may or may not call.
-    is_held: bool  # Something else keeps it where it is.
+    call: str  # A call through the name that it binds.
+    is_in_work: bool = False  # Its module's work function uses it, which startup may or may not call.
+    is_held: bool = False  # Something else keeps it where it is.
+
+    def name(self):
+        return re.match(r"\w+", self.call).group()
 
 
 def path_of(module):
     return f"{module.replace('.', '/')}.py"
+
+
+def work_of(module):
+    """Each module's function has its own name, so that a star import doesn't replace it."""
+    return f"work_{module.replace('.', '_')}"
 
 
 def write(folder, module, lines):
@@ -79,37 +88,59 @@ def write(folder, module, lines):
 def generate_libraries(folder, rng):
     """Writes libraries that import each other, which a log only shows for the first to do so."""
     for index, name in enumerate(LIBRARIES):
-        statements = [import_of(each, 0, rng)[0] for each in LIBRARIES[index + 1 :] if rng.random() < 0.5]
-        write(folder / "site-packages", name, [*statements, "def work():\n    pass"])
+        statements = [import_of(each, 0, rng, work_of(each))[0] for each in LIBRARIES[index + 1 :] if rng.random() < 0.5]
+        write(folder / "site-packages", name, [*statements, f"def {work_of(name)}():\n    pass"])
+
+
+def draw_import(module, target, imports, rng):
+    """Returns an import of the target's own function, or of a name that the target imported."""
+    number, offered = len(imports), [each for each in imports if each.module == target]
+    if not offered or rng.random() < 0.7:
+        star = (f"from {target} import *", f"{work_of(target)}()")
+        statement, call = star if rng.random() < 0.1 else import_of(target, number, rng, work_of(target))
+    else:
+        source = rng.choice(offered)
+        for each in offered:
+            each.is_held |= each.name() == source.name()
+        statement, call = rng.choice([
+            (f"import {target} as m{number}", f"m{number}.{source.call}"),
+            (f"from {target} import {source.name()} as r{number}", source.call.replace(source.name(), f"r{number}", 1)),
+            (f"from {target} import *", source.call),
+        ])
+
+    # A star import stays. It may replace the names above it, or be where a plain module's name comes from.
+    is_star = statement.endswith("*")
+    for each in imports if is_star else []:
+        each.is_held |= each.module == module or (each.module == target and " as " not in each.statement)
+    return Import(module, target, statement, call, is_in_work=rng.random() < 0.2, is_held=is_star)
 
 
 def generate(folder, rng):
     """Writes a program, and returns its imports and the callbacks to name with --after-startup."""
     imports, callbacks = [], []
-    for index, name in enumerate(MODULES):
-        uses, work = [], ["def work():", f"    sys.worked.add({name!r})"]
+    for index, name in reversed(list(enumerate(MODULES))):
+        statements, uses, work = [], [], [f"def {work_of(name)}():", f"    sys.worked.add({name!r})"]
         targets = [each for each in MODULES[index + 1 :] if rng.random() < (0.6 if name == "app" else 0.25)]
         targets += [each for each in LIBRARIES if rng.random() < 0.15]
         rng.shuffle(targets)
         for target in targets:
-            number = len(imports)
-            statement, call = import_of(target, number, rng)
+            number, drawn = len(imports), draw_import(name, target, imports, rng)
             (kind,) = rng.choices([LATER_USES, STARTUP_USES, CALLBACK_USES], [12, 5, 3])
-            is_in_work = rng.random() < 0.2
-            imports.append(Import(name, target, statement, is_in_work, is_held=kind is STARTUP_USES))
+            drawn.is_held |= kind is STARTUP_USES
+            imports.append(drawn)
+            statements.append(drawn.statement)
+            uses.append(rng.choice(kind).replace("N", str(number)).replace("USE", drawn.call))
             if kind is CALLBACK_USES:
                 callbacks.append(f"{name}.later{number}")
-            if is_in_work:
-                work.append(f"    {call}")
-            uses.append(rng.choice(kind).replace("N", str(number)).replace("USE", call))
-        statements = [each.statement for each in imports if each.module == name]
+            if drawn.is_in_work:
+                work.append(f"    {drawn.call}")
         start = ["sys.effects, sys.worked = [], set()", "sys.path.append('site-packages')"] * (name == "app")
         write(folder, name, ["import sys", *start, *statements, f"sys.effects.append({name!r})", *work, *uses])
     return imports, callbacks
 
 
 def observe(folder, marked, modules_to_try):
-    """Returns what startup loads, the marked modules in order, and those whose work() it calls."""
+    """Returns what startup loads, the marked modules in order, and those whose work function it calls."""
     loaded, effects, worked = ast.literal_eval(python("-c", OBSERVE, *modules_to_try, folder=folder).stdout)
     return set(loaded), [name for name in effects if name in marked], set(worked)
 

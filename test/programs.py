@@ -4,15 +4,15 @@ import subprocess
 import sys
 
 
-def import_of(module, number, rng):
+def import_of(module, number, rng, function="work"):
     """Returns a statement that imports the module, and a call through it."""
     package, _, last = module.rpartition(".")
     forms = [
-        (f"import {module}", f"{module}.work()"),
-        (f"import {module} as m{number}", f"m{number}.work()"),
-        (f"from {module} import work as w{number}", f"w{number}()"),
+        (f"import {module}", f"{module}.{function}()"),
+        (f"import {module} as m{number}", f"m{number}.{function}()"),
+        (f"from {module} import {function} as w{number}", f"w{number}()"),
     ]
-    return rng.choice(forms + [(f"from {package} import {last}", f"{last}.work()")] * bool(package))
+    return rng.choice(forms + [(f"from {package} import {last}", f"{last}.{function}()")] * bool(package))
 
 
 def run(*command, folder):

@@ -119,6 +119,12 @@ test "a module's own import of a submodule stays if it's read by another name" {
   expect saved(uses_a_and_b + "# a.py\n" + listing) == ["a", "b", "kit", "kit.part"]
 }
 
+test "a package's import of its submodule moves together with 'from package import submodule'" {
+  kit = "# kit/part.py\n# kit/__init__.py\nfrom .part import f\ndef g(): f()"
+  app = "import kit\nkit.VERSION\nfrom kit import part\ndef later(): part.f()\n"
+  expect saved(app + kit, measured: "module,ms\nkit.part,1") == ["kit.part"]
+}
+
 test "a cycle that startup never loaded holds nothing" {
   cycle = "# a.py\nif debug: import x, y\n# x.py\nV = 1\nimport y\n# y.py\nfrom x import V"
   expect saved(uses_a_and_b + cycle).has("a")

@@ -62,7 +62,8 @@ pub fn Names.resolve(self, module: ModuleId, reference: Reference) -> Trace {
   @trace(Code { module, scope: reference.owner }, reference.path)
 }
 
-pub fn Names.trace(self, within: Code, path: [Text]) -> Trace {
+// `loaded` has any modules that the reader loads for itself.
+pub fn Names.trace(self, within: Code, path: [Text], loaded: [ModuleId] = []) -> Trace {
   var found = Trace {}, lookups: List<Lookup> = [Lookup { within, path }], next = 0
   while next < lookups.size {
     // Imports can form a cycle, so no lookup is made twice.
@@ -72,7 +73,7 @@ pub fn Names.trace(self, within: Code, path: [Text]) -> Trace {
 
   // A submodule may be there because of another import in this module, or one in its package.
   for submodule in found.unimported.split_off(0) {
-    if @loads(found, submodule) { continue }
+    if loaded.has(submodule) or @loads(found, submodule) { continue }
     package = @project.find(dotted.parent(@project.modules[submodule].name))
       else panic("a submodule has a package")
     nearby = @project.top_level_imports(package) + @project.top_level_imports(within.module)

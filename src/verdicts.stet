@@ -178,14 +178,15 @@ pub fn find_uses(names: Names) -> List<List<Use>> {
   // Whoever is handed a module may read any attribute that's named anywhere.
   for module, use in used_as_values {
     for member in names.members(Code { module }).filter(name => attributes.has(name)) {
-      for used in imports_behind(names, module, member) { uses[used].push(use) }
+      for used in names.trace(Code { module }, [member]).imports() { uses[used].push(use) }
     }
   }
 
   // `from a import b` needs a's own import of b, even if b is never read.
   for id, site in project.imports {
     :member(member) = site.written.form else continue
-    for used in imports_behind(names, project.named_by(site), member) {
+    for used in names.trace(Code { module: project.named_by(site) }, [member], site.loads)
+        .imports() {
       if used != id {
         uses[used].push(Use { code: site.code(), line: site.written.line })
       }
@@ -193,8 +194,4 @@ pub fn find_uses(names: Names) -> List<List<Use>> {
   }
 
   uses
-}
-
-fn imports_behind(names: Names, module: ModuleId, member: Str) -> List<ImportId> {
-  names.trace(Code { module }, [member]).imports()
 }

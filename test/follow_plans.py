@@ -4,6 +4,7 @@
 Each is measured and planned, and then edited as the plan says, a step at a time. After each step,
 just the listed modules have to stay out, the marked ones have to load in the same order, and
 every function has to work. At the end, nothing may be left that could plainly have been saved.
+The programs with odd seeds may have circular imports.
 """
 import ast
 import os
@@ -15,8 +16,8 @@ from pathlib import Path
 
 from programs import follow, import_of, python, run
 
-PROGRAM_COUNT = int(os.environ.get("PROGRAM_COUNT", 40))
-MODULES = ["app", "ui", "kit.png", "tools", "kit.mesh", "kit.deep.obj", "codec", "maths", "hooks"]
+PROGRAM_COUNT = int(os.environ.get("PROGRAM_COUNT", 60))
+MODULES = ["app", "ui", "kit", "kit.png", "tools", "kit.mesh", "kit.deep.obj", "codec", "maths", "hooks"]
 LIBRARIES = ["plots", "sdk.io", "sdk.core", "arrays"]
 
 # Ways to use an import, where USE calls it. The name of each function that's defined ends with N.
@@ -43,16 +44,30 @@ CALLBACK_USES = [
     "def helperN():\n    return USE\ndef laterN():\n    return helperN()\ndict(on_click=laterN)",
 ]
 
-# Importing app is all of startup. This then calls each function of the modules that it's given.
+# Importing app is all of startup. Whichever function is called first after that decides the order in
+# which the rest is loaded, so each gets a turn, in a process of its own.
 OBSERVE = """
 import sys, app
-print((list(sys.modules), sys.effects, list(sys.worked)))
+print((list(sys.modules), sys.effects, list(sys.worked)), flush=True)
+import os
+def functions():
+    spaces = [vars(sys.modules[name]) for name in %r if name in sys.modules]
+    return list({value: 0 for space in spaces for key, value in space.items() if key.startswith(("later", "work"))})
+def call_the_rest(called):
+    while rest := [each for each in functions() if each not in called]:
+        called += rest
+        for each in rest:
+            each()
+for first in functions():
+    if os.fork() == 0:
+        first()
+        call_the_rest([])
+        os._exit(0)
+    assert os.wait()[1] == 0, first
 for name in sys.argv[1:]:
     __import__(name)
-    for key, value in list(vars(sys.modules[name]).items()):
-        if key.startswith(("later", "work")):
-            value()
-"""
+call_the_rest([])
+""" % MODULES
 
 
 @dataclass
@@ -69,7 +84,7 @@ class Import:
 
 
 def path_of(module):
-    return f"{module.replace('.', '/')}.py"
+    return "kit/__init__.py" if module == "kit" else f"{module.replace('.', '/')}.py"
 
 
 def work_of(module):
@@ -88,7 +103,8 @@ def write(folder, module, lines):
 def generate_libraries(folder, rng):
     """Writes libraries that import each other, which a log only shows for the first to do so."""
     for index, name in enumerate(LIBRARIES):
-        statements = [import_of(each, 0, rng, work_of(each))[0] for each in LIBRARIES[index + 1 :] if rng.random() < 0.5]
+        targets = [each for each in LIBRARIES[index + 1 :] if rng.random() < 0.5]
+        statements = [import_of(each, f"_{LIBRARIES.index(each)}", rng, work_of(each))[0] for each in targets]
         write(folder / "site-packages", name, [*statements, f"def {work_of(name)}():\n    pass"])
 
 
@@ -107,23 +123,37 @@ def draw_import(module, target, imports, rng):
             (f"from {target} import {source.name()} as r{number}", source.call.replace(source.name(), f"r{number}", 1)),
             (f"from {target} import *", source.call),
         ])
-
-    # A star import stays. It may replace the names above it, or be where a plain module's name comes from.
-    is_star = statement.endswith("*")
-    for each in imports if is_star else []:
-        each.is_held |= each.module == module or (each.module == target and " as " not in each.statement)
-    return Import(module, target, statement, call, is_in_work=rng.random() < 0.2, is_held=is_star)
+    return Import(module, target, statement, call, is_in_work=rng.random() < 0.2)
 
 
-def generate(folder, rng):
+def may_share_name(imports, one, other):
+    """Whether `other` may replace or read the name that `one` binds, so that the planner won't move it."""
+    if one.module == other.module and one.name() == "kit" and re.match(r"kit\.(?!png|mesh|deep)", other.call):
+        return True
+    if other.statement.endswith("*"):
+        is_above = one.module == other.module and imports.index(one) <= imports.index(other)
+        return is_above or (one.module == other.target and " as " not in one.statement)
+    return one.module == "kit" and one.statement.startswith("from kit import") and other is not one and other.target == one.target
+
+
+def targets_of(module, has_cycles, rng):
+    index = MODULES.index(module)
+    targets = [each for each in MODULES[index + 1 :] if rng.random() < (0.6 if module == "app" else 0.25)]
+    if has_cycles:
+        targets += [each for each in MODULES[1:index] if rng.random() < 0.12]
+    elif module == "kit":
+        targets = [each for each in targets if MODULES.index(each) >= MODULES.index("kit.mesh")]
+    targets += [each for each in LIBRARIES if rng.random() < 0.15]
+    rng.shuffle(targets)
+    return targets
+
+
+def generate(folder, has_cycles, rng):
     """Writes a program, and returns its imports and the callbacks to name with --after-startup."""
     imports, callbacks = [], []
-    for index, name in reversed(list(enumerate(MODULES))):
+    for name in reversed(MODULES):
         statements, uses, work = [], [], [f"def {work_of(name)}():", f"    sys.worked.add({name!r})"]
-        targets = [each for each in MODULES[index + 1 :] if rng.random() < (0.6 if name == "app" else 0.25)]
-        targets += [each for each in LIBRARIES if rng.random() < 0.15]
-        rng.shuffle(targets)
-        for target in targets:
+        for target in targets_of(name, has_cycles, rng):
             number, drawn = len(imports), draw_import(name, target, imports, rng)
             (kind,) = rng.choices([LATER_USES, STARTUP_USES, CALLBACK_USES], [12, 5, 3])
             drawn.is_held |= kind is STARTUP_USES
@@ -132,10 +162,16 @@ def generate(folder, rng):
             uses.append(rng.choice(kind).replace("N", str(number)).replace("USE", drawn.call))
             if kind is CALLBACK_USES:
                 callbacks.append(f"{name}.later{number}")
+            drawn.is_in_work &= target not in MODULES[: MODULES.index(name)]  # That might never return.
             if drawn.is_in_work:
                 work.append(f"    {drawn.call}")
         start = ["sys.effects, sys.worked = [], set()", "sys.path.append('site-packages')"] * (name == "app")
-        write(folder, name, ["import sys", *start, *statements, f"sys.effects.append({name!r})", *work, *uses])
+        # In a cycle, it matters how much of a module is defined before it imports the next.
+        at = rng.randint(0, len(statements))
+        body = [*statements[:at], *work, *statements[at:], f"sys.effects.append({name!r})", *uses]
+        write(folder, name, ["import sys", *start, *body])
+    for each in imports:
+        each.is_held |= any(may_share_name(imports, each, other) for other in imports)
     return imports, callbacks
 
 
@@ -145,21 +181,34 @@ def observe(folder, marked, modules_to_try):
     return set(loaded), [name for name in effects if name in marked], set(worked)
 
 
-def leading_to(goals, imports):
-    found = set(goals)
+def with_package(module):
+    return {module, module.split(".")[0]}
+
+
+def loaded_by(target, imports):
+    found = with_package(target)
     for _ in MODULES:
-        found |= {each.module for each in imports if each.target in found}
+        found = found.union(*(with_package(each.target) for each in imports if each.module in found))
     return found
+
+
+def in_cycles(imports):
+    """A package that imports its own submodule is no cycle, unless the submodule imports it too."""
+    return {
+        each.module
+        for each in imports
+        if each.module in loaded_by(each.target, imports) and not each.target.startswith(f"{each.module}.")
+    }
 
 
 def least_loaded(folder, imports, anchors, worked):
     """What startup loads in a copy that lacks each import that nothing holds or calls, and that leads to no anchor."""
-    stripped, anchored = shutil.copytree(folder, f"{folder}-stripped"), leading_to(anchors, imports)
+    stripped = shutil.copytree(folder, f"{folder}-stripped")
     for each in imports:
-        if not (each.is_held or (each.is_in_work and each.module in worked) or each.target in anchored):
+        if not (each.is_held or (each.is_in_work and each.module in worked) or loaded_by(each.target, imports) & anchors):
             file = Path(stripped, path_of(each.module))
             file.write_text(file.read_text().replace(f"\n{each.statement}\n", "\n", 1))
-    return observe(stripped, [], [])[0]
+    return set(ast.literal_eval(python("-c", "import sys, app; print(list(sys.modules))", folder=stripped).stdout))
 
 
 def row_of(module):
@@ -183,19 +232,30 @@ def measure(folder):
 def check(seed):
     rng, folder = random.Random(seed), Path(f"seed{seed}")
     generate_libraries(folder, rng)
-    imports, callbacks = generate(folder, rng)
+    named = rng.sample(MODULES[1:], rng.choice([0, 0, 1, 2]))
+    marked = {name for name in MODULES if with_package(name) & set(named)}
+    while True:
+        imports, callbacks = generate(folder, seed % 2 == 1, rng)
+        cycles = in_cycles(imports)
+
+        # Importing a module out of the blue may enter a cycle in a way that the program never would.
+        to_try = [name for name in MODULES if not loaded_by(name, imports) & cycles]
+        try:
+            loaded, effects, worked = observe(folder, marked, to_try)
+            break
+        except AssertionError:
+            assert cycles, f"seed {seed} doesn't work as it's written"
+
     micros = measure(folder)
-    marked = rng.sample(MODULES[1:], rng.choice([0, 0, 1, 2]))
-    options = ["--library=site-packages"] + [f"--side-effects={name}" for name in marked]
+    options = ["--library=site-packages"] + [f"--side-effects={name}" for name in named]
     options += [f"--after-startup={name}" for name in callbacks]
     plan = run(os.environ["PROGRAM"], ".", "times", "--entry", "app", *options, folder=folder).stdout
 
-    loaded, effects, worked = observe(folder, marked, MODULES)
-    least = least_loaded(folder, imports, marked, worked)
+    least = least_loaded(folder, imports, marked | cycles, worked)
     steps, sources = [part for part in plan.split("\n\n") if part.startswith("Step")], {}
     for step in steps:
         follow(step, folder, sources)
-        still_loaded, new_effects, _ = observe(folder, marked, MODULES)
+        still_loaded, new_effects, _ = observe(folder, marked, to_try)
         assert still_loaded <= loaded and new_effects == effects, (seed, plan)
         saved, loaded = loaded - still_loaded, still_loaded
         claimed = int(re.search(r"to save ([\d.]+) ms", step).group(1).replace(".", ""))

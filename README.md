@@ -73,6 +73,7 @@ If fbx's own `import sdk` moved into a function, that would succeed without the 
 - A *fallback* is a handler that's bare or names ImportError, ModuleNotFoundError, Exception or BaseException, alone or in a tuple, and whose last statement isn't `raise` or `sys.exit(...)`. A `with suppress(...)` of one of those four guards too.
 - No import moves out of a module that a guarded import may load, directly or through other modules.
 - The exceptions are the entry, and any module that it also loads through unconditional top-level imports alone, since the program can't start without those. Where it may, as after a package's own `fbx = None` or a failure partway around a cycle, the module is no exception. NOTES.md has those cases.
+- If a module that's held so is in a cycle of your own imports, and there are several ways in to it, the imports that lead there stay too. Whether a guarded import fails can then depend on which way comes first.
 
 For an import that only this rule keeps from moving, `--explain` says `is tested by the guarded import at app.py:2`. If several lead there, that's the first by path, and then by line.
 
@@ -83,7 +84,7 @@ The rule has limits. In these cases a plan can still lose a fallback, or change 
 - The handler names its errors by a variable or an alias, or `suppress` or `import_module` has been renamed.
 - The handler ends with `raise` or `sys.exit(...)`. The error then comes at first use, without that handler's message.
 - The fallback makes a later unconditional import of the same module work, as by adding to `sys.path`, or never gets that far.
-- Two imports lead into the same circular imports or the same package, and the plan changes which comes first. A guarded one may then fail differently, or no longer leave behind what the other needs. Mark those modules with `--side-effects`.
+- Two imports lead into a library's circular imports or its package, and the plan changes which comes first. A guarded one may then fail differently, or no longer leave behind what the other needs. Mark that library with `--side-effects`.
 
 It can also keep an import that was safe to move, since it holds modules that are always installed too. `except Exception` around all of `main` guards each import that's written there.
 

@@ -2,12 +2,14 @@
 import ./anchors
 import ./cycles
 import ./guards
+import ./load_order
 import ./loading
 import ./names { Names }
 import ./plan { Micros, Plan }
 import ./project { Code, Project }
 import ./routes { ImportId, Routes }
 import ./startup { Startup }
+import ./tested_cycles
 import ./verdicts { Evidence, Verdict }
 
 // What the user knows, and the source doesn't say.
@@ -50,7 +52,9 @@ pub fn Advice.new(project: Project, marks: Marks) -> Advice {
   uses = verdicts.find_uses(names)
   anchored = anchors.held_imports(names, routes, cycles.fragile(names, running), marked)
   tested = guards.tested_modules(names, running, routes)
-  evidence = Evidence { project, startup: running, uses, marked, anchored, tested }
+  in_cycles = tested_cycles.order_dependent(project, running, routes, tested)
+  ways_in = load_order.first_routes(routes, in_cycles)
+  evidence = Evidence { project, startup: running, uses, marked, anchored, tested, ways_in }
   Advice.from_evidence(evidence, routes)
 }
 

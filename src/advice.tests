@@ -145,3 +145,34 @@ test "a guarded import is only the reason for an import that could otherwise mov
 test "a module with a guarded import can itself be postponed" {
   expect saved(uses_a_and_b + "# a.py\ntry: import heavy\nexcept: pass") == ["a", "b", "heavy"]
 }
+
+const uses_b = "import b\ndef later(): b.f()\n"
+
+test "a plan doesn't change which way a tested cycle is entered" {
+  files = """
+    # b.py
+    try: import menu
+    except ImportError: pass
+    # menu.py
+    try: import fbx
+    except ImportError: fbx = None
+    # fbx.py
+    import menu, sdk
+    """
+
+  expect saved(uses_b + "try: import fbx\nexcept ImportError: pass\n" + files).is_empty()
+  expect saved(uses_b + files) == ["b", "fbx", "menu", "sdk"]
+  expect saved(uses_b + "try: import menu\nexcept ImportError: pass\n" + files) == ["b"]
+}
+
+test "a guarded import stays ahead of an import that needs what it leaves behind" {
+  files = "# b.py\ntry: import kit\nexcept ImportError: pass\n# kit/util.py\n# kit/__init__.py\n"
+  app = uses_b + "from kit.util import f\nf()\n"
+  expect saved(app + files + "from . import util\nimport sdk").is_empty()
+  expect saved(app + files + "import sdk") == ["b"]
+}
+
+test "a package's optional submodule doesn't hold the imports that lead to the package" {
+  kit = "# kit/fbx.py\nimport kit\n# kit/__init__.py\ntry: from . import fbx\nexcept: pass\n"
+  expect saved(uses_b + "import kit\nkit.f()\n{kit}# b.py\nimport kit.fbx") == ["b"]
+}

@@ -59,12 +59,19 @@ fn hold_text(evidence: Evidence, id: ImportId, hold: Hold) -> Text {
     :needed(use) => use_text(evidence, use)
     :leads_to(anchor) =>
       "leads to {evidence.project.modules[anchor.module].name}, which {reason_text(anchor.reason)}"
-    :tested_by(guard) => {
-      site = evidence.project.imports[guard]
-      place = report.place(evidence.project, site.module, site.written.line)
-      "is tested by the guarded import at {place}"
+    :tested_by(guard) => tested_text(evidence, guard)
+    :leads_to_tested(module) => {
+      guard = evidence.tested.get(module) else panic("only a tested module holds an import so")
+      name = evidence.project.modules[module].name
+      "leads to {name}, which is in a cycle of imports and {tested_text(evidence, guard)}"
     }
   }
+}
+
+fn tested_text(evidence: Evidence, guard: ImportId) -> Text {
+  site = evidence.project.imports[guard]
+  place = report.place(evidence.project, site.module, site.written.line)
+  "is tested by the guarded import at {place}"
 }
 
 table reason_text(reason: Reason) -> Str {

@@ -242,6 +242,39 @@ test "--explain names the guarded import, even through another module" with scen
   expect_plan(listing, ["fbx,5", "reader,7", "sdk,200"], stdout, "--explain")
 }
 
+test "--explain says when an import decides how a tested cycle is entered" with scenarios {
+  listing = """
+    # app.py
+    import menu
+    try: import fbx
+    except ImportError: pass
+    def later(): menu.show()
+    # menu.py
+    try: import fbx
+    except ImportError: fbx = None
+    # fbx.py
+    import menu
+    """
+
+  stdout = """
+    Startup loads 3 modules in 12.000 ms.
+    No import that can move would save any of that.
+
+    Imports that stay:
+      app.py:1: import menu
+          leads to fbx, which is in a cycle of imports and is tested by the guarded import at app.py:2
+      app.py:2: import fbx
+          is part of another statement
+      fbx.py:1: import menu
+          is never used, so it may be there for its side effects
+      menu.py:1: import fbx
+          is part of another statement
+
+    """
+
+  expect_plan(listing, ["fbx,5", "menu,7"], stdout, "--explain")
+}
+
 test "a module that the entry always loads is planned in spite of a guard" with scenarios {
   listing = """
     # app.py

@@ -19,7 +19,8 @@ pub type Hold =
   | unused
   | needed(Use)
   | leads_to(Anchor)
-  | tested_by(ImportId)  // That guarded import may load its module.
+  | tested_by(ImportId)        // That guarded import may load its module.
+  | leads_to_tested(ModuleId)  // That module is tested, and it matters how its cycle is entered.
 
 pub type Verdict = move_into(List<Code>) | stay(Hold)
 
@@ -30,7 +31,8 @@ pub data Evidence {
   uses: List<List<Use>>,  // For each import.
   marked: Set<ModuleId>,  // The modules that have side effects.
   anchored: Map<ImportId, Anchor>,
-  tested: Map<ModuleId, ImportId>,  // The modules that a fallback depends on, by guarded import.
+  tested: Map<ModuleId, ImportId>,   // The modules that a fallback depends on, by guarded import.
+  ways_in: Map<ImportId, ModuleId>,  // The imports that may decide how a tested cycle is entered.
 }
 
 // What has to be true of an import that moves into these functions.
@@ -43,6 +45,7 @@ pub spec fn Evidence.allows(self, id: Int, functions: [Code]) -> Bool {
     and every module in site.loads { not @marked.has(module) }
     and every held, _ in @anchored { held != id }
     and every module, _ in @tested { module != site.module }
+    and every held, _ in @ways_in { held != id }
 }
 
 pub fn Evidence.verdict(self, id: ImportId) -> Verdict {
@@ -56,9 +59,10 @@ pub fn Evidence.verdict(self, id: ImportId) -> Verdict {
   if binding_hold(@project, id) is some(hold) { return :stay(hold) }
   verdict = by_uses(@project, @startup, @uses[id])
 
-  // This comes last, so that it's only given as the reason when there's no other.
-  if verdict is :move_into(_) and @tested.get(@project.imports[id].module) is some(guard) {
-    return :stay(:tested_by(guard))
+  // These come last, so that they're only given as the reason when there's no other.
+  if verdict is :move_into(_) {
+    if @tested.get(@project.imports[id].module) is some(guard) { return :stay(:tested_by(guard)) }
+    if @ways_in.get(id) is some(module) { return :stay(:leads_to_tested(module)) }
   }
 
   verdict

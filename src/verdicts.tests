@@ -11,6 +11,7 @@ fn verdict(listing: Str) -> Text {
     marked: Set(),
     anchored: Map(),
     tested: Map(),
+    ways_in: Map(),
   }
 
   match evidence.verdict(project.modules[project.entry].imports[0]) {

@@ -2,7 +2,7 @@
 """Checks that following a plan keeps a program's fallbacks, on generated programs.
 
 Each is planned with all its libraries installed, and run without each of them in turn. Wherever it
-started and fell back, it has to do so again after the plan's moves.
+started and fell back, it has to do so again after the plan's moves, and no function may stop working.
 """
 import ast
 import os
@@ -34,29 +34,42 @@ CONDITIONS = [
     "try:\n    BODY\nexcept ImportError:\n    raise",
 ]
 
-# For each library that the program can start without, prints the guards that fell back. Every
-# module is imported after startup, so that a guard is still tried if the plan has postponed it.
+# For each library that the program can start without, prints the guards that fell back and the
+# functions that failed. After startup it calls each function, last first, so that a guard is still tried
+# if the plan has postponed it. Only then is every module imported, since that may enter a cycle in a
+# way that the program never would.
 OBSERVE = """
 import sys, contextlib, importlib
 def keep_only(names):
     for name in set(sys.modules) - names:
         del sys.modules[name]
+def call_functions(called):
+    spaces = [vars(sys.modules[name]) for name in modules if name in sys.modules]
+    rest = [value for space in spaces for key, value in space.items() if key.startswith("later") and value not in called]
+    for function in reversed(rest):
+        try:
+            function()
+        except (ImportError, AttributeError):
+            yield f"{function.__module__}.{function.__name__}"
+    if rest:
+        yield from call_functions(called + rest)
 sys.path.append("../libraries")
-standard, found = set(sys.modules), {}
+modules, standard, found = %r, set(sys.modules), {}
 for missing in %r:
     keep_only(standard)
     sys.modules[missing], sys.tried, sys.passed = None, set(), set()
     with contextlib.suppress(ImportError):
         import app
-        for name in %r:
+        broken = list(call_functions([]))
+        for name in modules:
             loaded = set(sys.modules)
             try:
                 __import__(name)
             except ImportError:
                 keep_only(loaded)  # What this leaves behind is no doing of the program's.
-        found[missing] = sorted(sys.tried - sys.passed)
+        found[missing] = sorted(sys.tried - sys.passed), broken
 print(found)
-""" % (LIBRARIES, MODULES)
+""" % (MODULES, LIBRARIES)
 
 
 def wrap(template, number, *statements):
@@ -98,27 +111,28 @@ def observe(folder):
     return ast.literal_eval(python("-c", OBSERVE, folder=folder).stdout)
 
 
-def check(seed):
+def check(seed, is_marked=False):
     """Returns whether the program had both a fallback to keep and an import to move."""
-    rng, folder, has_cycles = random.Random(seed), Path(f"seed{seed}"), seed % 2 == 1
+    rng, folder, has_cycles = random.Random(seed), Path(f"seed{seed}{'-marked' * is_marked}"), seed % 2 == 1
     (folder / "kit").mkdir(parents=True)
     for name in MODULES:
         stem = "kit/__init__" if name == "kit" else name.replace(".", "/")
         (folder / f"{stem}.py").write_text(source_of(name, 0.2 if has_cycles else 0, rng))
 
-    # In a cycle, whether a guard fails depends on which module loads first. README.md says to mark those.
-    options = [f"--side-effects={name}" for name in MODULES[1:] if has_cycles]
+    options = [f"--side-effects={name}" for name in MODULES[1:] if is_marked]
     plan = run(os.environ["PROGRAM"], ".", "../times", "--entry", "app", *options, folder=folder).stdout
 
     before, sources = observe(folder), {}
     for step in [part for part in plan.split("\n\n") if part.startswith("Step")]:
         follow(step, folder, sources)
         after = observe(folder)
-        for missing, guards in before.items():
+        for missing, (guards, broken) in before.items():
             assert missing in after, f"seed {seed} no longer starts without {missing}:\n{plan}"
-            skipped = sorted(set(guards) - set(after[missing]))
+            skipped = sorted(set(guards) - set(after[missing][0]))
             assert not skipped, f"seed {seed} no longer falls back at {skipped} without {missing}:\n{plan}"
-    return bool(sources) and any(before.values())
+            failing = sorted(set(after[missing][1]) - set(broken))
+            assert not failing, f"seed {seed} now fails in {failing} without {missing}:\n{plan}"
+    return bool(sources) and any(guards for guards, _ in before.values())
 
 
 Path("libraries").mkdir()
@@ -126,5 +140,12 @@ for library in LIBRARIES:
     Path(f"libraries/{library}.py").write_text("def work():\n    pass\n")
 Path("times").write_text("module,ms\n" + "".join(f"{name},1\n" for name in MODULES + LIBRARIES))
 checked = sum(check(seed) for seed in range(PROGRAM_COUNT))
+for seed in range(1, PROGRAM_COUNT, 2):
+    check(seed, is_marked=True)
+
+# These lost a fallback when a plan changed how a cycle or a package was entered, which is rare.
+for seed in [1299, 2935, 3435, 6973]:
+    if seed >= PROGRAM_COUNT:
+        check(seed)
 assert checked >= PROGRAM_COUNT / 4, "too few programs had a fallback and a plan"
 print(f"kept the fallbacks of {checked} programs")

@@ -22,7 +22,7 @@
 - It stays if a default value, a class body, an evaluated annotation or any main block needs it. A postponed or quoted annotation counts too, except on an undecorated function.
 - After `import a.b` and `import a.c`, reading `a.f` counts as a use of both.
 - A decorator or a base class holds an import even inside a function that runs later.
-- The first route stays to a submodule that's read without being imported, and to circular imports that only work in one order.
+- The first route stays to a submodule that's read without being imported, and to circular imports that only work in one order. That includes a cycle with `from package import name` if the package may bind the name to something other than its submodule.
 - `from package import name` doesn't make that submodule an exception to the rule for guarded imports if the package may bind the name to something else, as with `fbx = None`. Nor does a star import, if `__all__` is computed or conditional.
 - An import in a class or a function that's defined in the body of a `try` is written in that body, wherever it's called from.
 - Marking a package marks every module in it.

@@ -107,6 +107,30 @@ test "a cycle that only works in one order is still entered in that order" {
   expect saved("import a\ndef later(): a.f()\n" + cycle + early_read) == ["a", "b"]
 }
 
+test "a cycle's order matters if its package replaces the submodule that it's asked for" {
+  listing = """
+    import a, kit
+    def later(): a.f(), kit.X
+    # kit/read.py
+    def read(): pass
+    # a.py
+    from kit import read
+    def f(): read()
+    # kit/__init__.py
+    import a
+
+    """
+
+  replacement = each(
+    "from .read import read",
+    "from .read import *",
+    "try: from . import read\nexcept ImportError: read = None",
+  )
+
+  expect saved(listing + replacement).is_empty()
+  expect saved(listing + each("", "from . import read")) == ["a", "kit", "kit.read"]
+}
+
 test "a submodule isn't loaded late if that would replace a function of its name" {
   listing = "import a\n# a/read.py\n# a/__init__.py\nfrom .read import parse\n"
   expect saved(listing + "def load(): parse()", measured: "module,ms\na.read,1") == ["a.read"]

@@ -57,7 +57,7 @@ fn runs_on_import(project: Project, site: Import) -> Bool {
 fn is_read_early(names: Names, startup: Startup, id: ImportId) -> Bool {
   site = names.project.imports[id]
   if site.written.form is :star { return true }
-  if site.written.form is :member(name) and names.project.find("{site.from}.{name}") is none {
+  if site.written.form is :member(name) and not is_always_submodule(names, site, name) {
     return true
   }
 
@@ -72,4 +72,19 @@ fn is_read_early(names: Names, startup: Startup, id: ImportId) -> Bool {
   }
 
   false
+}
+
+// Whether `from package import name` gets a submodule, however much of the package has loaded.
+fn is_always_submodule(names: Names, site: Import, name: Str) -> Bool {
+  project = names.project
+  submodule = project.find("{site.from}.{name}") else return false
+  package = project.named_by(site)
+
+  // As with `from .read import read`.
+  is_replaced = project.top_level_imports(package).any(id => {
+    other = project.imports[id]
+    other.bound_name() == name and other.written.form is :member(_) and other.from != site.from
+  })
+
+  not is_replaced and not names.has_stand_in(package, submodule)
 }

@@ -4,7 +4,7 @@ import graph
 import ./dotted
 import ./leftovers { Leftovers }
 import ./names { Names }
-import ./outline { any_name, top_level }
+import ./outline { top_level }
 import ./project { Code, Import, Project }
 import ./routes { ImportId, ModuleId, Routes }
 import ./startup { Startup }
@@ -96,22 +96,5 @@ fn needs(names: Names, leftovers: Leftovers, site: Import, module: ModuleId) -> 
   }
 
   may_omit = site.written.form is :star and project.modules[named].outline.exports_vary
-  not may_omit and not has_stand_in(names, named, module)
-}
-
-// After `except ImportError: fbx = None` in a package, `from package import fbx` loads no module.
-fn has_stand_in(names: Names, package: ModuleId, submodule: ModuleId) -> Bool {
-  project = names.project
-  name = dotted.last(project.modules[submodule].name)
-  sources = graph.reachable([package], module => copy names.star_sources(Code { module }))
-  sources.any(source => {
-    found = project.modules[source].outline
-    found.assigned.has(name)
-      or found.declared_global.has(name)
-      or found.assigned.has("__getattr__")
-      or found.scopes.any(scope => scope.references.any(reference => reference.path == [any_name]))
-      or project.top_level_imports(source).any(id => {
-        project.imports[id].bound_name() == name and not project.imports[id].loads.has(submodule)
-      })
-  })
+  not may_omit and not names.has_stand_in(named, module)
 }

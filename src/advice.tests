@@ -196,6 +196,13 @@ test "a guarded import stays ahead of an import that needs what it leaves behind
   expect saved(app + files + "import sdk") == ["b"]
 }
 
+test "the first of two guarded imports of a submodule stays first, since only that one may fail" {
+  guard = "try: import kit.png\nexcept ImportError: pass\n"
+  files = "# b.py\n{guard}# kit/png.py\n# kit/__init__.py\n"
+  expect saved(uses_b + guard + files + "import kit.png, sdk").is_empty()
+  expect saved(uses_b + guard + files + "import sdk") == ["b"]
+}
+
 test "a package's optional submodule doesn't hold the imports that lead to the package" {
   kit = "# kit/fbx.py\nimport kit\n# kit/__init__.py\ntry: from . import fbx\nexcept: pass\n"
   expect saved(uses_b + "import kit\nkit.f()\n{kit}# b.py\nimport kit.fbx") == ["b"]

@@ -6,8 +6,7 @@ import ./project { Project }
 import ./routes { ImportId, ModuleId, Routes }
 import ./startup { Startup }
 
-// The modules of a cycle that an import loads. If that import is in the cycle too, it also
-// matters which module it's in, since that one has begun loading.
+// The modules of a cycle that an import loads, and the module that it's in if that matters.
 data WayIn { loads: List<ModuleId>, from: ModuleId? }
 
 // Returns the tested modules of each cycle that has several ways in to them. With only one, they
@@ -26,8 +25,11 @@ pub fn order_dependent(
     for cycle, loads in in_cycles.group_by(id => labels[id] else panic("it's in a cycle")) {
       is_inside = labels[site.module] == cycle
       if (is_inside and tested.has(site.module)) or not loads.any(id => tested.has(id)) { continue }
-      ways.get_or_insert(cycle, Set())
-        .add(WayIn { loads, from: if is_inside { site.module } else { none } })
+
+      // A module in the cycle has begun loading by then. And a second `import a.b` may succeed
+      // where the first failed, if a loads a.b before it fails.
+      from: ModuleId? = if is_inside or loads.size > 1 { site.module } else { none }
+      ways.get_or_insert(cycle, Set()).add(WayIn { loads, from })
     }
   }
 

@@ -94,6 +94,7 @@ For any routes, times and uses that were found:
 
 - A module is counted as saved only if startup had a route to it, and has none after the plan's moves.
 - No module is counted twice, and a step's saving is the sum of its modules' times.
+- No saving is missed among the imports that can move. If any group of them would keep out a module that takes time, the plan keeps it out and counts it.
 - An import moves only if each of its uses is inside a function that wasn't found to run during startup, and isn't a decorator or a base class. Each of those functions is in the plan.
 - No import that itself loads a marked module moves.
 - No import moves out of a module that a guarded import was found to test. If no import has a fallback, no module is found to be tested.
@@ -103,7 +104,7 @@ For any routes, times and uses that were found:
 - Finding those routes, times and uses, and the code that runs during startup.
 - That marked modules which are reached through other modules still load, in the same order.
 - Finding the guarded imports, the modules that they test and the exceptions, and so that a fallback still happens.
-- That the plan saves all the time that its movable imports can, its ranking, and its printing.
+- The plan's ranking, and its printing.
 
 test/follow_plans.py also checks plans against Python: it generates programs, edits them as each step says, and runs them. test/keep_fallbacks.py does so with each library missing in turn. test/large.py plans 6,000 modules, in about a second.
 

@@ -7,7 +7,7 @@ import ./loading
 import ./names { Names }
 import ./plan { Micros, Plan }
 import ./project { Code, Project }
-import ./routes { ImportId, Routes }
+import ./routes { ImportId, ModuleId, Routes, moving_more_loads_less }
 import ./startup { Startup }
 import ./tested_cycles
 import ./verdicts { Evidence, Verdict }
@@ -24,6 +24,18 @@ pub type Advice {
   claim every step in @plan.steps {
     every id in step.moves {
       @verdicts.get(id) is some(:move_into(functions)) and @evidence.allows(id, functions)
+    }
+  }
+
+  // No other choice among the imports that can move keeps out a measured module that the plan
+  // leaves.
+  claim every moves: Set<ImportId> {
+    if every id in moves { @verdicts.get(id) is some(:move_into(_)) } {
+      every module in 0..@plan.times.size {
+        if @plan.times[module] > 0 and @plan.routes.loads(module, @plan.moved) {
+          @plan.routes.loads(module, moves)
+        }
+      }
     }
   }
 
@@ -62,6 +74,7 @@ fn Advice.from_evidence(take evidence: Evidence, routes: Routes) -> Advice {
   var decided = List<Verdict>(), movable = List<ImportId>()
   for next in 0..evidence.project.imports.size {
     invariant decided.size == next
+    invariant every id in 0..next { movable.has(id) or decided[id] is :stay(_) }
     invariant every id in movable {
       decided.get(id) is some(:move_into(functions)) and evidence.allows(id, functions)
     }
@@ -73,5 +86,16 @@ fn Advice.from_evidence(take evidence: Evidence, routes: Routes) -> Advice {
 
   // Only measured time is counted.
   times: List<Micros> = evidence.project.modules.map(module => module.micros else 0)
-  Advice { evidence, verdicts: decided, plan: Plan(routes, times, movable) }
+  plan = Plan(routes, times, movable)
+  prove every moves: Set<ImportId> {
+    if every id in moves { Set.of(movable).has(id) } {
+      every module: ModuleId {
+        if routes.loads(module, Set.of(movable)) { routes.loads(module, moves) }
+      }
+    }
+  } by {
+    moving_more_loads_less(routes, moves, Set.of(movable))
+  }
+
+  Advice { evidence, verdicts: decided, plan }
 }

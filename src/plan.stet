@@ -1,7 +1,7 @@
 // Chooses the imports to move, and works out what each step saves.
 import bitset { BitSet }
 import ./ranking { Saving }
-import ./routes { ImportId, ModuleId, Routes }
+import ./routes { ImportId, Link, ModuleId, Routes, is_flagged, loads_only_flagged }
 
 // A module's own load time, without the modules that it imports.
 pub type Micros = Int where it >= 0
@@ -27,6 +27,13 @@ pub type Plan {
     }
   }
 
+  // Each module that the moves keep out is counted.
+  claim every module in 0..@times.size {
+    if @routes.loads(module, Set()) and not @routes.loads(module, @moved) {
+      any step in @steps { step.saved.has(module) }
+    }
+  }
+
   // A step saves the time of its modules, and no module is counted twice.
   claim every step in @steps { step.adds_up(@times) }
   claim every later in 0..@steps.size {
@@ -45,15 +52,28 @@ pub fn Plan.new(routes: Routes, times: [Micros], movable: [ImportId]) -> Plan {
   claim result.routes == routes and result.times == times
   claim every id in result.moved { movable.has(id) }
 
-  needs = needs_of_each_module(routes, movable)
+  // If moving every movable import would keep out a module that takes time, the plan keeps it out.
+  claim every module in 0..times.size {
+    if times[module] > 0 and routes.loads(module, result.moved) {
+      routes.loads(module, Set.of(movable))
+    }
+  }
+
+  always_loaded = routes.loaded(Set.of(movable))
+  needs = needs_of_each_module(routes, always_loaded, movable)
   savings = List.filled_by(times.size, id => Saving { needs: needs[id], micros: times[id] })
   var plan = Plan { routes, times, needs: needs.map(set => set.list().map(at => movable[at])) }
-  for batch in ranking.batches(savings) {
+  batches = ranking.batches(savings)
+  for next, batch in batches {
     invariant every id in plan.moved { movable.has(id) }
+    invariant every done in batches[..next] {
+      every at in done { at < movable.size and plan.moved.has(movable[at]) }
+    }
 
     plan.add_step(batch.map(at => movable[at]))
   }
 
+  proof kept_out_once_needs_move(routes, always_loaded, movable, needs, plan.moved)
   plan
 }
 
@@ -102,27 +122,144 @@ fn dropped(before: [Bool], after: [Bool]) -> List<ModuleId> {
 // Some modules load even if every movable import moves, and the imports worth moving are those that
 // lead from them to the rest. This returns the ones that lead to each module, by their positions in
 // `movable`.
-fn needs_of_each_module(routes: Routes, movable: [ImportId]) -> List<BitSet> {
-  always_loaded = routes.loaded(Set.of(movable))
-  var targets = Map<ImportId, List<Int>>()
+fn needs_of_each_module(
+  routes: Routes,
+  always_loaded: [Bool],
+  movable: [ImportId],
+) -> List<BitSet> {
+  require always_loaded.size == routes.links.size
+  claim covers_every_route(result, routes, always_loaded, movable)
+
+  targets = targets_beyond(routes, always_loaded)
+  var needs = List.filled(routes.links.size, BitSet())
+  for at, id in movable {
+    invariant needs.size == routes.links.size
+    invariant every done in 0..at { is_spread(needs, done, movable[done], routes, always_loaded) }
+    invariant every set in needs {
+      every n: Int {
+        if set.has(n) { 0 <= n < at }
+      }
+    }
+
+    starts = targets.get(id) else continue
+    var is_seen = copy always_loaded
+    reached = routes.mark_reached(edit is_seen, starts)
+    spec before = needs
+    for next, module in reached {
+      invariant needs.size == before.size
+      invariant every other in 0..needs.size {
+        every n: Int {
+          needs[other].has(n) == (before[other].has(n) or (n == at and reached[..next].has(other)))
+        }
+      }
+
+      needs[module].add(at)
+    }
+  }
+
+  needs
+}
+
+// For each import in a module that always loads, the other modules that it leads straight to.
+fn targets_beyond(routes: Routes, always_loaded: [Bool]) -> Map<ImportId, List<ModuleId>> {
+  require always_loaded.size == routes.links.size
+  claim every from in 0..routes.links.size {
+    if always_loaded[from] { lists_targets(result, routes.links[from], always_loaded) }
+  }
+
+  var targets = Map<ImportId, List<ModuleId>>()
   for from, links in routes.links {
+    invariant every done in 0..from {
+      if always_loaded[done] { lists_targets(targets, routes.links[done], always_loaded) }
+    }
+
     if not always_loaded[from] { continue }
-    for link in links {
+    for at, link in links {
+      invariant every done in 0..from {
+        if always_loaded[done] { lists_targets(targets, routes.links[done], always_loaded) }
+      }
+
+      invariant lists_targets(targets, links[..at], always_loaded)
+
       if link.by is some(id) and not always_loaded[link.to] {
         targets.get_or_insert(id, []).push(link.to)
       }
     }
   }
 
-  loads = routes.graph_of(_ => true)
-  var needs = List.filled(routes.links.size, BitSet())
-  for at, id in movable {
-    starts = targets.get(id) else continue
-    var is_seen = copy always_loaded
+  targets
+}
 
-    // allow(slow-guard): an import has only a few targets.
-    for module in loads.mark_reached(edit is_seen, starts, (_, _) => true) { needs[module].add(at) }
+spec fn lists_targets(
+  targets: Map<ImportId, List<ModuleId>>,
+  links: [Link],
+  always_loaded: [Bool],
+) -> Bool {
+  every link in links {
+    if link.by is some(id) and not is_flagged(always_loaded, link.to) {
+      targets.get(id) is some(listed) and listed.has(link.to)
+    }
+  }
+}
+
+// Whether the import `id`, at position `at`, is needed by all that it leads to beyond the modules
+// that always load.
+spec fn is_spread(
+  needs: [BitSet],
+  at: Int,
+  id: Int,
+  routes: Routes,
+  always_loaded: [Bool],
+) -> Bool {
+  every from in 0..routes.links.size {
+    every link in routes.links[from] {
+      if is_needed(needs, from, at)
+          or (is_flagged(always_loaded, from) and link.by is some(by) and by == id) {
+        is_flagged(always_loaded, link.to) or is_needed(needs, link.to, at)
+      }
+    }
+  }
+}
+
+spec fn is_needed(needs: [BitSet], module: Int, at: Int) -> Bool {
+  0 <= module < needs.size and needs[module].has(at)
+}
+
+spec fn covers_every_route(
+  needs: [BitSet],
+  routes: Routes,
+  always_loaded: [Bool],
+  movable: [ImportId],
+) -> Bool {
+  needs.size == routes.links.size
+    and every at in 0..movable.size { is_spread(needs, at, movable[at], routes, always_loaded) }
+}
+
+spec fn still_needs(
+  needs: [BitSet],
+  module: Int,
+  movable: [ImportId],
+  moved: Set<ImportId>,
+) -> Bool {
+  any at in 0..movable.size { is_needed(needs, module, at) and not moved.has(movable[at]) }
+}
+
+proof fn kept_out_once_needs_move(
+  routes: Routes,
+  always_loaded: [Bool],
+  movable: [ImportId],
+  needs: [BitSet],
+  moved: Set<ImportId>,
+) {
+  require routes.is_closed(always_loaded, Set.of(movable))
+  require covers_every_route(needs, routes, always_loaded, movable)
+  claim every module in 0..needs.size {
+    if routes.loads(module, moved) {
+      always_loaded[module] or still_needs(needs, module, movable, moved)
+    }
   }
 
-  needs
+  may_load = range_list(0, needs.size)
+    .map(module => is_flagged(always_loaded, module) or still_needs(needs, module, movable, moved))
+  loads_only_flagged(routes, may_load, moved)
 }

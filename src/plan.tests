@@ -1,5 +1,3 @@
-import ./routes { Link }
-
 // Module 0 is the entry, and each pair is an import, numbered in order.
 fn routes_of(module_count: Size, imports: [(ModuleId, ModuleId)]) -> Routes {
   var links = List.filled(module_count, List<Link>())

@@ -48,7 +48,7 @@ spec fn Routes.has_link(self, from: Int, to: Int, moved: Set<ImportId>) -> Bool 
 
 // Returns the modules that startup loads without the moved imports.
 pub fn Routes.loaded(self, moved: Set<ImportId>) -> List<Bool> {
-  claim result.size == @links.size
+  claim @is_closed(result, moved)
   claim every module in 0..@links.size { result[module] == @loads(module, moved) }
 
   var is_loaded = List.filled(@links.size, false), queue = copy @roots, next = 0
@@ -98,12 +98,50 @@ pub fn Routes.loaded(self, moved: Set<ImportId>) -> List<Bool> {
 
   // No remaining link leaves the flagged modules, so no route does.
   prove @is_closed(is_loaded, moved)
-  prove every length: Size { @flags_route_ends(is_loaded, length, moved) } by {
-    routes_end_inside(self, is_loaded, length, moved)
-  }
+  proof loads_only_flagged(self, is_loaded, moved)
 
   is_loaded
 }
+
+// Marks `starts` and all that they lead to, without going through a module that's marked already.
+// It returns the modules that it marked.
+pub fn Routes.mark_reached(self, edit is_marked: List<Bool>, starts: [ModuleId]) -> List<ModuleId> {
+  claim is_marked.size == (old is_marked).size
+  claim every module in 0..is_marked.size {
+    is_marked[module] == ((old is_marked)[module] or result.has(module))
+  }
+
+  claim every start in starts { is_flagged(is_marked, start) }
+  claim every module in result {
+    module < is_marked.size
+      and module < @links.size
+      and every link in @links[module] { is_flagged(is_marked, link.to) }
+  }
+
+  var found = List<ModuleId>(), stack = copy starts
+  while stack.pop() is some(next) {
+    invariant is_marked.size == (old is_marked).size
+    invariant every module in 0..is_marked.size {
+      is_marked[module] == ((old is_marked)[module] or found.has(module))
+    }
+
+    invariant every start in starts { is_flagged(is_marked, start) or stack.has(start) }
+    invariant every module in found {
+      module < is_marked.size
+        and module < @links.size
+        and every link in @links[module] { is_flagged(is_marked, link.to) or stack.has(link.to) }
+    }
+
+    if is_marked[next] { continue }
+    is_marked[next] = true
+    found.push(next)
+    stack.append(@links[next].map(link => link.to))
+  }
+
+  found
+}
+
+pub spec fn is_flagged(flags: [Bool], at: Int) -> Bool { 0 <= at < flags.size and flags[at] }
 
 spec fn are_followed(links: [Link], is_loaded: [Bool], moved: Set<ImportId>) -> Bool {
   every link in links {
@@ -112,7 +150,7 @@ spec fn are_followed(links: [Link], is_loaded: [Bool], moved: Set<ImportId>) -> 
 }
 
 // Whether the flagged modules include the roots, and all that their remaining links lead to.
-spec fn Routes.is_closed(self, is_loaded: [Bool], moved: Set<ImportId>) -> Bool {
+pub spec fn Routes.is_closed(self, is_loaded: [Bool], moved: Set<ImportId>) -> Bool {
   is_loaded.size == @links.size and every module in 0..@links.size {
     if is_loaded[module] {
       are_followed(@links[module], is_loaded, moved)
@@ -136,6 +174,15 @@ proof fn routes_end_inside(routes: Routes, is_loaded: [Bool], length: Size, move
   claim routes.flags_route_ends(is_loaded, length, moved)
 
   if length > 0 { routes_end_inside(routes, is_loaded, length - 1, moved) }
+}
+
+pub proof fn loads_only_flagged(routes: Routes, is_loaded: [Bool], moved: Set<ImportId>) {
+  require routes.is_closed(is_loaded, moved)
+  claim every module in 0..is_loaded.size { is_loaded[module] or not routes.loads(module, moved) }
+
+  prove every length: Size { routes.flags_route_ends(is_loaded, length, moved) } by {
+    routes_end_inside(routes, is_loaded, length, moved)
+  }
 }
 
 pub proof fn moving_more_loads_less(routes: Routes, fewer: Set<ImportId>, more: Set<ImportId>) {

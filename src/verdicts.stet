@@ -51,6 +51,13 @@ pub spec fn Evidence.allows(self, id: Int, functions: [Code]) -> Bool {
 pub fn Evidence.verdict(self, id: ImportId) -> Verdict {
   claim if result is :move_into(functions) { @allows(id, functions) }
 
+  // An import only stays for a reason.
+  claim every functions: List<Code> {
+    if @allows(id, functions) and @uses[id].size > 0 and binding_hold(@project, id) is none {
+      result is :move_into(_)
+    }
+  }
+
   if @project.imports[id].loads.first_where(module => @marked.has(module)) is some(module) {
     return :stay(:leads_to(Anchor { module, reason: :side_effects }))
   }

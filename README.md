@@ -96,13 +96,13 @@ For any routes, times and uses that were found:
 - No module is counted twice, and a step's saving is the sum of its modules' times.
 - No saving is missed among the imports that can move. If any group of them would keep out a module that takes time, the plan keeps it out and counts it.
 - An import moves only if each of its uses is inside a function that wasn't found to run during startup, and isn't a decorator or a base class. Each of those functions is in the plan.
-- No import that itself loads a marked module moves.
+- No import that itself loads a marked module moves. Whichever conditional imports are taken, the same marked modules load during startup after the plan's moves, and they begin to load in the same order. That includes those that are reached through other modules.
 - No import moves out of a module that a guarded import was found to test. If no import has a fallback, no module is found to be tested.
 
 ## What's only tested
 
 - Finding those routes, times and uses, and the code that runs during startup.
-- That marked modules which are reached through other modules still load, in the same order.
+- That marked modules also finish loading in the same order.
 - Finding the guarded imports, the modules that they test and the exceptions, and so that a fallback still happens.
 - The plan's ranking, and its printing.
 

@@ -8,6 +8,7 @@ import ./names { Names }
 import ./plan { Micros, Plan }
 import ./project { Code, Project }
 import ./routes { ImportId, ModuleId, Routes, moving_more_loads_less }
+import ./runs
 import ./startup { Startup }
 import ./tested_cycles
 import ./verdicts { Evidence, Verdict }
@@ -26,6 +27,10 @@ pub type Advice {
       @verdicts.get(id) is some(:move_into(functions)) and @evidence.allows(id, functions)
     }
   }
+
+  // The marked modules that startup loads are the same after the plan's moves, and in the same
+  // order.
+  claim runs.keeps_order(@plan.routes, @evidence.marked, @plan.moved)
 
   // No other choice among the imports that can move keeps out a measured module that the plan
   // leaves.
@@ -71,6 +76,8 @@ pub fn Advice.new(project: Project, marks: Marks) -> Advice {
 }
 
 fn Advice.from_evidence(take evidence: Evidence, routes: Routes) -> Advice {
+  proved require anchors.keeps_marked(routes, evidence.marked, evidence.anchored)
+
   var decided = List<Verdict>(), movable = List<ImportId>()
   for next in 0..evidence.project.imports.size {
     invariant decided.size == next

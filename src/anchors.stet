@@ -6,6 +6,7 @@ import ./loading
 import ./names { Names }
 import ./project { Project }
 import ./routes { ImportId, ModuleId, Routes }
+import ./runs
 
 pub type Reason = side_effects | read_without_import | circular
 pub data Anchor { module: ModuleId, reason: Reason }
@@ -14,6 +15,12 @@ pub data UnknownModule { name: Text }
 
 // Marking a package marks everything in it.
 pub fn marked_modules(project: Project, names: [Text]) -> Set<ModuleId> {
+  claim if succeeds {
+    every id in 0..project.modules.size {
+      result.has(id) == any name in names { dotted.is_within(project.modules[id].name, name) }
+    }
+  }
+
   for name in names {
     if project.find(name) is none { fail UnknownModule { name } }
   }
@@ -26,6 +33,17 @@ pub fn marked_modules(project: Project, names: [Text]) -> Set<ModuleId> {
   marked
 }
 
+// Whether the marked modules load as they did, whichever imports move that aren't held.
+pub spec fn keeps_marked(
+  routes: Routes,
+  marked: Set<ModuleId>,
+  held: Map<ImportId, Anchor>,
+) -> Bool {
+  every moved: Set<ImportId> {
+    if every id in moved { not held.has(id) } { runs.keeps_order(routes, marked, moved) }
+  }
+}
+
 // Returns each import that has to stay for an anchor's sake.
 pub fn held_imports(
   names: Names,
@@ -33,6 +51,8 @@ pub fn held_imports(
   fragile: [Cycle],
   marked: Set<ModuleId>,
 ) -> Map<ImportId, Anchor> {
+  claim keeps_marked(routes, marked, result)
+
   var reasons = Map<ModuleId, Reason>(), held = Map<ImportId, Anchor>()
   for cycle in fragile {
     for id in cycle.imports {
@@ -52,11 +72,19 @@ pub fn held_imports(
   reasons.retain((id, _) => is_loaded[id])
   for module in marked { reasons[module] = :side_effects }
 
-  for id, module in load_order.first_routes(routes, reasons.keys()) {
+  prove every module in marked { reasons.keys().has(module) }
+  first = load_order.first_routes(routes, reasons.keys())
+  for id, module in first {
+    invariant every done, _ in first { _rest.has(done) or held.has(done) }
+
     held[id] = Anchor {
       module,
       reason: reasons.get(module) else panic("only anchors hold imports"),
     }
+  }
+
+  prove every moved: Set<ImportId> {
+    if every id in moved { not held.has(id) } { load_order.spares(moved, first) }
   }
 
   held

@@ -111,6 +111,7 @@ pub fn Routes.mark_reached(self, edit is_marked: List<Bool>, starts: [ModuleId])
     is_marked[module] == ((old is_marked)[module] or result.has(module))
   }
 
+  claim every module in result { not is_flagged(old is_marked, module) }
   claim every start in starts { is_flagged(is_marked, start) }
   claim every module in result {
     module < is_marked.size
@@ -125,6 +126,7 @@ pub fn Routes.mark_reached(self, edit is_marked: List<Bool>, starts: [ModuleId])
       is_marked[module] == ((old is_marked)[module] or found.has(module))
     }
 
+    invariant every module in found { not is_flagged(old is_marked, module) }
     invariant every start in starts { is_flagged(is_marked, start) or stack.has(start) }
     invariant every module in found {
       module < is_marked.size
@@ -139,6 +141,34 @@ pub fn Routes.mark_reached(self, edit is_marked: List<Bool>, starts: [ModuleId])
   }
 
   found
+}
+
+// Returns routes with no roots, in which each link leads the other way.
+pub fn Routes.backward(self) -> Routes {
+  claim result.links.size == @links.size
+  claim every from in 0..@links.size { lead_back(result.links, from, @links[from]) }
+
+  var back = List.filled(@links.size, List<Link>())
+  for from, links in @links {
+    invariant back.size == @links.size
+    invariant every done in 0..from { lead_back(back, done, @links[done]) }
+
+    for at, link in links {
+      invariant back.size == @links.size
+      invariant every done in 0..from { lead_back(back, done, @links[done]) }
+      invariant lead_back(back, from, links[..at])
+
+      back[link.to].push(Link { to: from })
+    }
+  }
+
+  Routes { roots: [], links: back }
+}
+
+spec fn lead_back(back: [List<Link>], from: Int, links: [Link]) -> Bool {
+  every link in links {
+    link.to < back.size and any other in back[link.to] { other.to == from }
+  }
 }
 
 pub spec fn is_flagged(flags: [Bool], at: Int) -> Bool { 0 <= at < flags.size and flags[at] }

@@ -97,13 +97,13 @@ For any routes, times and uses that were found:
 - No saving is missed among the imports that can move. If any group of them would keep out a module that takes time, the plan keeps it out and counts it.
 - An import moves only if each of its uses is inside a function that wasn't found to run during startup, and isn't a decorator or a base class. Each of those functions is in the plan.
 - No import that itself loads a marked module moves. Whichever conditional imports are taken, the same marked modules load during startup after the plan's moves, and they begin to load in the same order. That includes those that are reached through other modules.
-- No import moves out of a module that a guarded import was found to test. If no import has a fallback, no module is found to be tested.
+- No import moves out of a module that a guarded import has a route to, unless the entry also loads it through unconditional top-level imports alone. If no import has a fallback, the rule for guarded imports holds no import.
 
 ## What's only tested
 
 - Finding those routes, times and uses, and the code that runs during startup.
 - That marked modules also finish loading in the same order.
-- Finding the guarded imports, the modules that they test and the exceptions, and so that a fallback still happens.
+- That a fallback still happens. It also takes finding which imports have one, what a tested module loads by calling its package's functions, which exceptions have to give way, and the ways in to a cycle.
 - The plan's ranking, and its printing.
 
 test/follow_plans.py also checks plans against Python: it generates programs, edits them as each step says, and runs them. test/keep_fallbacks.py does so with each library missing in turn. test/large.py plans 6,000 modules, in about a second.

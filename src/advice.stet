@@ -1,6 +1,7 @@
 // Takes a project through each stage, from its names to a plan.
 import ./anchors
 import ./cycles
+import ./dotted
 import ./guards
 import ./load_order
 import ./loading
@@ -32,6 +33,9 @@ pub type Advice {
   // order.
   claim runs.keeps_order(@plan.routes, @evidence.marked, @plan.moved)
 
+  // What a guarded import may load keeps its imports, unless the entry can't start without it.
+  claim guards.covers_guards(@evidence.tested, @evidence.project, @evidence.startup, @plan.routes)
+
   // No other choice among the imports that can move keeps out a measured module that the plan
   // leaves.
   claim every moves: Set<ImportId> {
@@ -47,6 +51,21 @@ pub type Advice {
 pub data Refusal { message: Text }
 
 pub fn Advice.new(project: Project, marks: Marks) -> Advice {
+  claim if succeeds { identical(result.evidence.project, project) }
+
+  // Each module that's named with --side-effects is marked, along with all that's in it.
+  claim if succeeds {
+    every id in 0..project.modules.size {
+      result.evidence.marked.has(id)
+        == any name in marks.side_effects { dotted.is_within(project.modules[id].name, name) }
+    }
+  }
+
+  // The rule for guarded imports holds nothing in a program that has none.
+  claim if succeeds and project.imports.all(site => not site.written.has_fallback) {
+    result.evidence.tested.is_empty() and result.evidence.ways_in.is_empty()
+  }
+
   names = Names(project)
   running = Startup(names, marks.after_startup) catch e {
     fail Refusal { message: "--after-startup {e.pattern} matches no function" }
@@ -77,6 +96,8 @@ pub fn Advice.new(project: Project, marks: Marks) -> Advice {
 
 fn Advice.from_evidence(take evidence: Evidence, routes: Routes) -> Advice {
   proved require anchors.keeps_marked(routes, evidence.marked, evidence.anchored)
+  proved require guards.covers_guards(evidence.tested, evidence.project, evidence.startup, routes)
+  claim identical(result.evidence, evidence)
 
   var decided = List<Verdict>(), movable = List<ImportId>()
   for next in 0..evidence.project.imports.size {

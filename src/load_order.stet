@@ -7,6 +7,8 @@ import ./runs { Run, keeps_order }
 // Returns each import that may be the first to lead to an anchor, and one such anchor. Any other
 // import only leads to anchors that are certain to be loaded by then.
 pub fn first_routes(routes: Routes, anchors: [ModuleId]) -> Map<ImportId, ModuleId> {
+  claim every _, anchor in result { anchors.has(anchor) }
+
   // Whichever other imports move, any of the anchors load as they did.
   claim every watched: Set<ModuleId> {
     every moved: Set<ImportId> {
@@ -23,6 +25,7 @@ pub fn first_routes(routes: Routes, anchors: [ModuleId]) -> Map<ImportId, Module
   loop {
     invariant walk.is_sound(routes) and walk.is_in_step(routes, pending)
     invariant every anchor in anchors { walk.anchors.has(anchor) }
+    invariant every anchor in walk.anchors { anchors.has(anchor) }
 
     spec before = walk
     spec waiting = pending
@@ -72,6 +75,7 @@ fn Walk.hold(edit self, link: Link) {
   claim identical(self, Walk { ..old self, held: @held })
   claim every id, _ in old @held { @held.has(id) }
   claim @holds(link)
+  claim if (old self).names_anchors() { @names_anchors() }
 
   if @leads_to_awaited(link.to) and link.by is some(id) {
     @held[id] = @anchors[@first_reached[link.to]]
@@ -107,6 +111,7 @@ fn Walk.hold_beyond(edit self, routes: Routes, start: ModuleId) {
   for at, link in links {
     invariant identical(self, Walk { ..marked, held: @held })
     invariant every id, _ in marked.held { @held.has(id) }
+    invariant @names_anchors()
     invariant every done in links[..at] { @holds(done) }
 
     @hold(link)

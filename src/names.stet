@@ -26,6 +26,8 @@ pub fn Trace.imports(self) -> List<ImportId> { @own_imports + @other_imports }
 data Lookup { within: Code, path: List<Text> }
 
 pub fn Names.new(take project: Project) -> Names {
+  claim identical(result.project, project)
+
   var namespaces =
     project.modules.map(module => List.filled(module.outline.scopes.size, Namespace {}))
   for module, each in project.modules {

@@ -17,6 +17,8 @@ pub fn order_dependent(
   routes: Routes,
   tested: Map<ModuleId, ImportId>,
 ) -> List<ModuleId> {
+  claim every module in result { tested.has(module) }
+
   labels = cycles(project, routes, tested)
   var ways = Map<Int, Set<WayIn>>()
   for site in project.imports {

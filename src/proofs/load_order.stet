@@ -28,8 +28,13 @@ spec fn Walk.covers(self, link: Link) -> Bool {
   @holds(link) and (@is_spent(link.to) or is_flagged(@is_seen, link.to))
 }
 
+spec fn Walk.names_anchors(self) -> Bool {
+  every _, anchor in @held { @anchors.has(anchor) }
+}
+
 spec fn Walk.is_sound(self, routes: Routes) -> Bool {
   is_first_reached(@first_reached, routes, @anchors)
+    and @names_anchors()
     and @is_certain.size == routes.links.size
     and @is_seen.size == routes.links.size
     and @awaited <= @anchors.size

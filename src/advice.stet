@@ -53,6 +53,12 @@ pub data Refusal { message: Text }
 pub fn Advice.new(project: Project, marks: Marks) -> Advice {
   claim if succeeds { identical(result.evidence.project, project) }
 
+  // What startup code imports, mentions or runs as it's defined is startup code too.
+  claim if succeeds { result.evidence.startup.is_complete(Names(project)) }
+  claim if succeeds and marks.after_startup.is_empty() {
+    result.evidence.startup.postponed.is_empty()
+  }
+
   // Each module that's named with --side-effects is marked, along with all that's in it.
   claim if succeeds {
     every id in 0..project.modules.size {

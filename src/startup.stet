@@ -3,14 +3,18 @@
 // It errs toward "may". A function counts as soon as startup code mentions it, since whoever is
 // given a callback may call it at once. A method counts once its class is in use, and startup code
 // names that attribute of any object.
+part startup_rules, proofs/startup
+
 import glob
 import ./dotted
 import ./names { Names, Trace }
 import ./outline { Reference, Scope, any_name, top_level }
 import ./project { Code, Project }
+import ./routes { ImportId }
 
 pub type Startup {
   causes: Map<Code, Code>,  // Each scope that may run, and the first one found to lead to it.
+  pub readonly postponed: Set<Code>,  // What --after-startup rules out.
 }
 
 // A pattern for `after_startup` that matches nothing, and so is probably mistyped.
@@ -18,11 +22,32 @@ pub data UnknownFunction { pattern: Text }
 
 // `after_startup` has wildcard patterns for the functions that the user says only run later.
 pub fn Startup.new(names: Names, after_startup: [Text]) -> Startup {
+  claim if succeeds { result.is_complete(names) }
+
+  // Only a function or a literal that the user named is left out.
+  claim if succeeds {
+    every code in result.postponed { is_named_by(after_startup, names.project, code) }
+  }
+
   named = matching(names.project, after_startup)
   var search = Search { excluded: named.difference(called_on_import(names)) }
-  for module in names.project.roots { search.add(:runs(Code { module }), Code { module }) }
-  while search.queue.pop_front() is some((fact, cause)) { search.follow(names, fact, cause) }
-  Startup { causes: search.causes }
+  spec excluded = search.excluded
+  for at, module in names.project.roots {
+    invariant identical(search.excluded, excluded) and search.causes.is_empty()
+    invariant every root in names.project.roots[..at] { search.will_run(Code { module: root }) }
+
+    search.add(:runs(Code { module }), Code { module })
+  }
+
+  while not search.queue.is_empty() {
+    invariant identical(search.excluded, excluded)
+    invariant every root in names.project.roots { search.will_run(Code { module: root }) }
+    invariant search.has_followed_all(names)
+
+    search.follow_next(names)
+  }
+
+  Startup { causes: search.causes, postponed: search.excluded }
 }
 
 pub fn Startup.runs(self, code: Code) -> Bool { @causes.has(code) }
@@ -41,9 +66,17 @@ pub fn Startup.chain_to(self, code: Code) -> List<Code> {
 }
 
 fn matching(project: Project, patterns: [Text]) -> Set<Code> {
+  claim if succeeds {
+    every code in result { is_named_by(patterns, project, code) }
+  }
+
   var candidates = List<(Text, Code)>()
   for module, each in project.modules {
+    invariant are_callables(project, candidates)
+
     for scope, definition in each.outline.scopes {
+      invariant are_callables(project, candidates)
+
       code = Code { module, scope }
       if definition.kind is :function | :literal {
         candidates.push((project.full_name(code), code))
@@ -53,6 +86,8 @@ fn matching(project: Project, patterns: [Text]) -> Set<Code> {
 
   var found = Set<Code>()
   for pattern in patterns {
+    invariant every code in found { is_named_by(patterns, project, code) }
+
     matches = candidates.filter(((name, _)) => glob.matches_wildcard(pattern, name))
     if matches.is_empty() { fail UnknownFunction { pattern } }
     found.extend(matches.map(((_, code)) => code))
@@ -125,14 +160,28 @@ type Search {
   unfound_subclasses: List<Code> = [],
   causes: Map<Code, Code> = Map(),
 }
+  // Code that's known to run has been followed, or is in the queue.
+  claim every code: Code {
+    if @known.has(:runs(code)) {
+      @causes.has(code) or any item in @queue.items() { item.0 == :runs(code) }
+    }
+  }
 
 fn Search.add(edit self, take fact: Fact, cause: Code) {
+  claim @adds_to(old self)
+  claim if fact is :runs(code) { @will_run(code) }
+
   if @known.has(fact) or (fact is :runs(code) and @excluded.has(code)) { return }
   @known.add(fact)
   @queue.push_back((fact, cause))
 }
 
-fn Search.follow(edit self, names: Names, fact: Fact, cause: Code) {
+fn Search.follow_next(edit self, names: Names) {
+  proved require @has_followed_all(names)
+  claim @has_followed_all(names) and identical(@excluded, old @excluded)
+  claim every fact in old @known { @known.has(fact) }
+
+  (fact, cause) = @queue.pop_front() else return
   match fact {
     :runs(code) => {
       @causes[code] = cause
@@ -150,6 +199,8 @@ fn Search.follow(edit self, names: Names, fact: Fact, cause: Code) {
 }
 
 fn Search.use_attribute(edit self, names: Names, attribute: Str, cause: Code) {
+  claim @adds_to(old self)
+
   if attribute == "__subclasses__" {
     for class in @unfound_subclasses.split_off(0) { @add(:is_in_use(class), cause) }
   }
@@ -168,11 +219,36 @@ fn Search.use_attribute(edit self, names: Names, attribute: Str, cause: Code) {
 }
 
 fn Search.run(edit self, names: Names, code: Code) {
-  module = names.project.modules[code.module]
-  for id in module.imports {
-    site = names.project.imports[id]
+  claim @adds_to(old self)
+  claim @has_followed(names, code)
+
+  @run_imports(names.project, code)
+  @run_references(names, code)
+  @run_definitions(names, code)
+}
+
+fn Search.run_imports(edit self, project: Project, code: Code) {
+  claim @adds_to(old self)
+  claim every next: Code {
+    if imports(project, code, next) { @will_run(next) }
+  }
+
+  module = project.modules[code.module]
+  for at, id in module.imports {
+    invariant @adds_to(old self)
+    invariant every done in module.imports[..at] {
+      every next: Code {
+        if is_import_of(project, done, code, next) { @will_run(next) }
+      }
+    }
+
+    site = project.imports[id]
     if site.code() != code { continue }
-    for loaded in site.loads {
+    spec before = self
+    for count, loaded in site.loads {
+      invariant @adds_to(before)
+      invariant every done in site.loads[..count] { @will_run(Code { module: done }) }
+
       @add(:runs(Code { module: loaded }), code)
       if site.written.form is :called | :computed {
         @add(:is_in_use(Code { module: loaded }), code)
@@ -180,27 +256,59 @@ fn Search.run(edit self, names: Names, code: Code) {
     }
   }
 
+  spec imported = self
   if code.scope == top_level {
-    for loaded in module.other_loads() { @add(:runs(Code { module: loaded }), code) }
+    for loaded in module.other_loads() {
+      invariant @adds_to(imported)
+
+      @add(:runs(Code { module: loaded }), code)
+    }
+  }
+}
+
+fn Search.run_references(edit self, names: Names, code: Code) {
+  claim @adds_to(old self)
+  claim every next: Code {
+    if mentions(names, code, next) { @will_run(next) }
   }
 
   scope = names.project.scope(code)
   for attribute in scope.attributes { @add(:is_named(attribute), code) }
   if scope.reflects_on_self { @add(:is_open(enclosing_class(names, code)), code) }
-  for reference in scope.references {
+  for at, reference in scope.references {
+    invariant @adds_to(old self)
+    invariant every done in scope.references[..at] {
+      every next: Code {
+        if stands_for(names, code, done, next) { @will_run(next) }
+      }
+    }
+
     var trace = names.resolve(code.module, reference)
     if reference.is_type { trace.definitions.retain(each => not is_class(names, each)) }
     @mention(names, trace, code)
   }
+}
 
-  for id in code.scope + 1..module.outline.scopes.size {
-    if module.outline.scopes[id].parent == code.scope {
-      @define(names, Code { ..code, scope: id }, code)
+fn Search.run_definitions(edit self, names: Names, code: Code) {
+  claim @adds_to(old self)
+  claim every next: Code {
+    if defines_and_runs(names.project, code, next) { @will_run(next) }
+  }
+
+  scopes = names.project.modules[code.module].outline.scopes
+  for id in code.scope + 1..scopes.size {
+    invariant @adds_to(old self)
+    invariant every next: Code {
+      if next.scope < id and defines_and_runs(names.project, code, next) { @will_run(next) }
     }
+
+    if scopes[id].parent == code.scope { @define(names, Code { ..code, scope: id }, code) }
   }
 }
 
 fn Search.name_attributes(edit self, trace: Trace, cause: Code) {
+  claim @adds_to(old self)
+
   for attribute in trace.attributes {
     if attribute != any_name { @add(:is_named(attribute), cause) }
   }
@@ -211,6 +319,11 @@ fn Search.is_named(self, member: Str) -> Bool {
 }
 
 fn Search.mention(edit self, names: Names, trace: Trace, cause: Code) {
+  claim @adds_to(old self)
+  claim every code in trace.definitions {
+    if is_callable(names.project, code) { @will_run(code) }
+  }
+
   @name_attributes(trace, cause)
   for module in trace.modules { @add(:is_in_use(Code { module }), cause) }
   for code in trace.definitions {
@@ -220,6 +333,9 @@ fn Search.mention(edit self, names: Names, trace: Trace, cause: Code) {
 
 // Follows what comes of a definition alone, even if nothing mentions it.
 fn Search.define(edit self, names: Names, code: Code, parent: Code) {
+  claim @adds_to(old self)
+  claim if defines_and_runs(names.project, parent, code) { @will_run(code) }
+
   scope = names.project.scope(code)
 
   // Locals aren't traced, so what a function defines is taken to be used.
@@ -254,6 +370,8 @@ fn Search.define(edit self, names: Names, code: Code, parent: Code) {
 }
 
 fn Search.use_members(edit self, names: Names, code: Code, cause: Code) {
+  claim @adds_to(old self)
+
   for module in names.star_sources(code) { @add(:is_in_use(Code { module }), cause) }
 
   // A library's base class may call any method, as a toolkit calls paintEvent.

@@ -97,12 +97,13 @@ For any routes, times and uses that were found:
 - No saving is missed among the imports that can move. If any group of them would keep out a module that takes time, the plan keeps it out and counts it.
 - An import moves only if each of its uses is inside a function that wasn't found to run during startup, and isn't a decorator or a base class. Each of those functions is in the plan.
 - Startup has the entry, and whatever startup code imports, and each function that it calls or mentions by a name that was traced to it. It also has the entry's main block, and the class bodies and inner functions that startup code defines. Only what `--after-startup` names is left out.
+- If startup code mentions a class, other than as a type, startup also has its special methods such as `__init__`, and each method whose name startup code reads as an attribute of anything.
 - No import that itself loads a marked module moves. Whichever conditional imports are taken, the same marked modules load during startup after the plan's moves, and they begin to load in the same order. That includes those that are reached through other modules.
 - No import moves out of a module that a guarded import has a route to, unless the entry also loads it through unconditional top-level imports alone. If no import has a fallback, the rule for guarded imports holds no import.
 
 ## What's only tested
 
-- Finding those routes, times and uses, tracing names, and finding the methods and decorated functions that run during startup.
+- Finding those routes, times and uses, and tracing names and base classes. So is finding the other code that may run during startup, such as a decorated function, or a method that's called by a computed name or by a library's base class.
 - That marked modules also finish loading in the same order.
 - That a fallback still happens. It also takes finding which imports have one, what a tested module loads by calling its package's functions, which exceptions have to give way, and the ways in to a cycle.
 - The plan's ranking, and its printing.

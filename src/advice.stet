@@ -55,6 +55,7 @@ pub fn Advice.new(project: Project, marks: Marks) -> Advice {
 
   // What startup code imports, mentions or runs as it's defined is startup code too.
   claim if succeeds { result.evidence.startup.is_complete(Names(project)) }
+  claim if succeeds { result.evidence.startup.has_methods(Names(project)) }
   claim if succeeds and marks.after_startup.is_empty() {
     result.evidence.startup.postponed.is_empty()
   }

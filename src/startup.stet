@@ -22,7 +22,7 @@ pub data UnknownFunction { pattern: Text }
 
 // `after_startup` has wildcard patterns for the functions that the user says only run later.
 pub fn Startup.new(names: Names, after_startup: [Text]) -> Startup {
-  claim if succeeds { result.is_complete(names) }
+  claim if succeeds { result.is_complete(names) and result.has_methods(names) }
 
   // Only a function or a literal that the user named is left out.
   claim if succeeds {
@@ -34,6 +34,7 @@ pub fn Startup.new(names: Names, after_startup: [Text]) -> Startup {
   spec excluded = search.excluded
   for at, module in names.project.roots {
     invariant identical(search.excluded, excluded) and search.causes.is_empty()
+    invariant every fact: Fact { search.is_pending(fact) }
     invariant every root in names.project.roots[..at] { search.will_run(Code { module: root }) }
 
     search.add(:runs(Code { module }), Code { module })
@@ -47,7 +48,10 @@ pub fn Startup.new(names: Names, after_startup: [Text]) -> Startup {
     search.follow_next(names)
   }
 
-  Startup { causes: search.causes, postponed: search.excluded }
+  spec finished = search
+  startup = Startup { causes: search.causes, postponed: search.excluded }
+  proof finds_all(names, finished, startup)
+  startup
 }
 
 pub fn Startup.runs(self, code: Code) -> Bool { @causes.has(code) }
@@ -160,16 +164,10 @@ type Search {
   unfound_subclasses: List<Code> = [],
   causes: Map<Code, Code> = Map(),
 }
-  // Code that's known to run has been followed, or is in the queue.
-  claim every code: Code {
-    if @known.has(:runs(code)) {
-      @causes.has(code) or any item in @queue.items() { item.0 == :runs(code) }
-    }
-  }
 
 fn Search.add(edit self, take fact: Fact, cause: Code) {
   claim @adds_to(old self)
-  claim if fact is :runs(code) { @will_run(code) }
+  claim if fact is :runs(code) { @will_run(code) } else { @known.has(fact) }
 
   if @known.has(fact) or (fact is :runs(code) and @excluded.has(code)) { return }
   @known.add(fact)
@@ -182,39 +180,70 @@ fn Search.follow_next(edit self, names: Names) {
   claim every fact in old @known { @known.has(fact) }
 
   (fact, cause) = @queue.pop_front() else return
+  if fact is :runs(code) { @causes[code] = cause }
+  spec taken = self
+  @follow(names, fact, cause)
+  prove every other: Fact {
+    other == fact or taken.is_pending(other) or taken.is_settled(names, other)
+  }
+
+  prove every code, _ in taken.causes { fact == :runs(code) or taken.has_followed(names, code) }
+  proof keeps_its_ground(names, taken, self)
+}
+
+fn Search.follow(edit self, names: Names, fact: Fact, cause: Code) {
+  claim @advances(names, old self)
+  claim if fact is :runs(code) { @has_followed(names, code) } else { @is_settled(names, fact) }
+
   match fact {
-    :runs(code) => {
-      @causes[code] = cause
-      @run(names, code)
-    }
+    :runs(code) => @run(names, code)
     :is_in_use(code) => {
       @in_use.push(code)
       @use_members(names, code, cause)
     }
     :is_open(class) => for code in @in_use.filter(each => with_bases(names, each).has(class)) {
+      invariant @advances(names, old self)
+
+      spec before = self
       @use_members(names, code, cause)
+      proof advances_twice(names, old self, before, self)
     }
     :is_named(attribute) => @use_attribute(names, attribute, cause)
   }
 }
 
-fn Search.use_attribute(edit self, names: Names, attribute: Str, cause: Code) {
-  claim @adds_to(old self)
+fn Search.use_attribute(edit self, names: Names, attribute: Text, cause: Code) {
+  claim @advances(names, old self) and @is_settled(names, :is_named(attribute))
 
   if attribute == "__subclasses__" {
-    for class in @unfound_subclasses.split_off(0) { @add(:is_in_use(class), cause) }
-  }
+    for class in @unfound_subclasses.split_off(0) {
+      invariant @adds_to(old self)
 
-  var members: List<Text> = [attribute]
-  if attribute.strip_suffix(any_name) is some(start) {
-    @named_starts.push(start)
-    members = @waiting.keys().filter(member => member.starts_with(start))
-  }
-
-  for member in members {
-    for holder in @waiting.swap_remove(member) else [] {
-      @mention(names, names.trace(holder, [member]), cause)
+      @add(:is_in_use(class), cause)
     }
+  }
+
+  start = attribute.strip_suffix(any_name) else return @stop_waiting(names, attribute, cause)
+  @named_starts.push(start)
+  for member in @waiting.keys().filter(member => member.starts_with(start)) {
+    invariant @advances(names, old self)
+
+    spec before = self
+    @stop_waiting(names, member, cause)
+    proof advances_twice(names, old self, before, self)
+  }
+}
+
+fn Search.stop_waiting(edit self, names: Names, member: Text, cause: Code) {
+  claim @advances(names, old self) and not @waiting.has(member)
+
+  holders = @waiting.swap_remove(member) else return
+  spec removed = self
+  for at, holder in holders {
+    invariant @adds_to(removed)
+    invariant every done in holders[..at] { @has_mentioned(names, done, member) }
+
+    @mention(names, names.trace(holder, [member]), cause)
   }
 }
 
@@ -268,19 +297,20 @@ fn Search.run_imports(edit self, project: Project, code: Code) {
 
 fn Search.run_references(edit self, names: Names, code: Code) {
   claim @adds_to(old self)
-  claim every next: Code {
-    if mentions(names, code, next) { @will_run(next) }
-  }
+  claim @has_followed_references(names, code)
 
   scope = names.project.scope(code)
-  for attribute in scope.attributes { @add(:is_named(attribute), code) }
+  for at, attribute in scope.attributes {
+    invariant @adds_to(old self) and @has_named(scope.attributes[..at])
+
+    @add(:is_named(attribute), code)
+  }
+
   if scope.reflects_on_self { @add(:is_open(enclosing_class(names, code)), code) }
   for at, reference in scope.references {
-    invariant @adds_to(old self)
+    invariant @adds_to(old self) and @has_named(scope.attributes)
     invariant every done in scope.references[..at] {
-      every next: Code {
-        if stands_for(names, code, done, next) { @will_run(next) }
-      }
+      @has_followed_trace(names, names.resolve(code.module, done), done.is_type)
     }
 
     var trace = names.resolve(code.module, reference)
@@ -307,9 +337,11 @@ fn Search.run_definitions(edit self, names: Names, code: Code) {
 }
 
 fn Search.name_attributes(edit self, trace: Trace, cause: Code) {
-  claim @adds_to(old self)
+  claim @adds_to(old self) and @has_named(trace.attributes)
 
-  for attribute in trace.attributes {
+  for at, attribute in trace.attributes {
+    invariant @adds_to(old self) and @has_named(trace.attributes[..at])
+
     if attribute != any_name { @add(:is_named(attribute), cause) }
   }
 }
@@ -320,13 +352,26 @@ fn Search.is_named(self, member: Str) -> Bool {
 
 fn Search.mention(edit self, names: Names, trace: Trace, cause: Code) {
   claim @adds_to(old self)
-  claim every code in trace.definitions {
-    if is_callable(names.project, code) { @will_run(code) }
-  }
+  claim @has_followed_trace(names, trace, false)
 
   @name_attributes(trace, cause)
-  for module in trace.modules { @add(:is_in_use(Code { module }), cause) }
-  for code in trace.definitions {
+  spec named = self
+  for module in trace.modules {
+    invariant @adds_to(named)
+
+    @add(:is_in_use(Code { module }), cause)
+  }
+
+  for at, code in trace.definitions {
+    invariant @adds_to(named)
+    invariant every done in trace.definitions[..at] {
+      if is_class_body(names.project, done) {
+        @known.has(:is_in_use(done))
+      } else {
+        @will_run(done)
+      }
+    }
+
     @add(if is_class(names, code) { :is_in_use(code) } else { :runs(code) }, cause)
   }
 }
@@ -370,29 +415,60 @@ fn Search.define(edit self, names: Names, code: Code, parent: Code) {
 }
 
 fn Search.use_members(edit self, names: Names, code: Code, cause: Code) {
-  claim @adds_to(old self)
+  claim @advances(names, old self) and @is_settled(names, :is_in_use(code))
 
-  for module in names.star_sources(code) { @add(:is_in_use(Code { module }), cause) }
+  for module in names.star_sources(code) {
+    invariant @adds_to(old self)
+
+    @add(:is_in_use(Code { module }), cause)
+  }
 
   // A library's base class may call any method, as a toolkit calls paintEvent.
   family = with_bases(names, code)
   is_open = family.any(each => @known.has(:is_open(each)) or has_unknown_base(names, each))
-  for holder in family {
-    // This also follows a base that's an alias, as after `Base = Reader`.
-    for base in names.project.scope(holder).bases {
-      if base is some(reference) {
-        @mention(names, names.resolve(holder.module, reference), cause)
-      }
+  for at, holder in family {
+    invariant @advances(names, old self)
+    invariant every done in family[..at] { @tracks_members(names, done) }
+
+    spec before = self
+    @use_own_members(names, holder, is_open, cause)
+    proof advances_twice(names, old self, before, self)
+  }
+}
+
+fn Search.use_own_members(edit self, names: Names, holder: Code, is_open: Bool, cause: Code) {
+  claim @advances(names, old self) and @tracks_members(names, holder)
+
+  // This also follows a base that's an alias, as after `Base = Reader`.
+  for base in names.project.scope(holder).bases {
+    invariant @adds_to(old self)
+
+    if base is some(reference) {
+      @mention(names, names.resolve(holder.module, reference), cause)
+    }
+  }
+
+  members = names.members(holder)
+  for at, member in members {
+    invariant @advances(names, old self)
+    invariant every done in members[..at] { @tracks(names, holder, done) }
+
+    spec before = self
+    is_special = member.starts_with("__") and member.ends_with("__")
+    if is_open or is_special or @is_named(member) {
+      @mention(names, names.trace(holder, [member]), cause)
+    } else {
+      @waiting.get_or_insert(member, []).push(holder)
+      prove @waits(holder, member)
     }
 
-    for member in names.members(holder) {
-      is_special = member.starts_with("__") and member.ends_with("__")
-      if is_open or is_special or @is_named(member) {
-        @mention(names, names.trace(holder, [member]), cause)
-      } else {
-        @waiting.get_or_insert(member, []).push(holder)
-      }
+    prove @tracks(names, holder, member)
+    prove @advances(names, before)
+    prove every done in members[..at] { @tracks(names, holder, done) } by {
+      still_tracks(names, before, self, holder, done)
     }
+
+    proof advances_twice(names, old self, before, self)
   }
 }
 
@@ -436,6 +512,8 @@ fn has_unknown_base(names: Names, code: Code) -> Bool {
 
 // Returns a class, and all of the project's classes that it inherits from.
 fn with_bases(names: Names, code: Code) -> List<Code> {
+  claim result.has(code)
+
   var family: List<Code> = [code], next = 0
   while next < family.size {
     class = family[next]

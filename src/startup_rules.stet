@@ -12,6 +12,58 @@ pub spec fn Startup.is_complete(self, names: Names) -> Bool {
   }
 }
 
+// Whether it has each method of a class that startup code mentions, if the method is a special one
+// such as __init__, or if startup code names that attribute of anything.
+pub spec fn Startup.has_methods(self, names: Names) -> Bool {
+  every holder: Code {
+    every member: Text {
+      if @may_call(names, holder, member) {
+        every next in names.trace(holder, [member]).definitions {
+          if is_callable(names.project, next) { @covers(next) }
+        }
+      }
+    }
+  }
+}
+
+spec fn Startup.may_call(self, names: Names, holder: Code, member: Text) -> Bool {
+  (any class: Code {
+    @uses_class(names, class) and with_bases(names, class).has(holder)
+  })
+    and names.members(holder).has(member)
+    and (is_dunder(member)
+      or any code: Code { @runs(code) and names_attribute(names, code, member) })
+}
+
+spec fn Startup.uses_class(self, names: Names, class: Code) -> Bool {
+  any code: Code { @runs(code) and mentions_class(names, code, class) }
+}
+
+spec fn is_dunder(member: Str) -> Bool { member.starts_with("__") and member.ends_with("__") }
+
+spec fn mentions_class(names: Names, code: Code, class: Code) -> Bool {
+  scope_of(names.project, code) is some(scope)
+    and any reference in scope.references { stands_for_class(names, code, reference, class) }
+}
+
+spec fn stands_for_class(names: Names, code: Code, reference: Reference, class: Code) -> Bool {
+  not reference.is_type
+    and names.resolve(code.module, reference).definitions.has(class)
+    and is_class_body(names.project, class)
+}
+
+spec fn is_class_body(project: Project, code: Code) -> Bool {
+  scope_of(project, code) is some(scope) and scope.kind is :class_body
+}
+
+spec fn names_attribute(names: Names, code: Code, member: Text) -> Bool {
+  not member.ends_with(any_name)
+    and scope_of(names.project, code) is some(scope)
+    and (scope.attributes.has(member) or any reference in scope.references {
+      names.resolve(code.module, reference).attributes.has(member)
+    })
+}
+
 spec fn Startup.covers(self, code: Code) -> Bool { @runs(code) or @postponed.has(code) }
 
 spec fn leads_to(names: Names, code: Code, next: Code) -> Bool {

@@ -95,7 +95,7 @@ For any routes, times and uses that were found:
 - A module is counted as saved only if startup had a route to it, and has none after the plan's moves.
 - No module is counted twice, and a step's saving is the sum of its modules' times.
 - No saving is missed among the imports that can move. If any group of them would keep out a module that takes time, the plan keeps it out and counts it.
-- An import moves only if each of its uses is inside a function that wasn't found to run during startup, and isn't a decorator or a base class. Each of those functions is in the plan.
+- An import moves only if each of its uses is inside a function that wasn't found to run during startup, and isn't a decorator or a base class. Each of those functions is in the plan. Every read that was traced to an import counts as a use.
 - Startup has the entry, and whatever startup code imports, and each function that it calls or mentions by a name that was traced to it. It also has the entry's main block, and the class bodies and inner functions that startup code defines. Only what `--after-startup` names is left out.
 - If startup code mentions a class, other than as a type, startup also has its special methods such as `__init__`, and each method whose name startup code reads as an attribute of anything.
 - No import that itself loads a marked module moves. Whichever conditional imports are taken, the same marked modules load during startup after the plan's moves, and they begin to load in the same order. That includes those that are reached through other modules.

@@ -8,6 +8,7 @@ import ./loading
 import ./names { Names }
 import ./plan { Micros, Plan }
 import ./project { Code, Project }
+import ./reads
 import ./routes { ImportId, ModuleId, Routes, moving_more_loads_less }
 import ./runs
 import ./startup { Startup }
@@ -56,9 +57,14 @@ pub fn Advice.new(project: Project, marks: Marks) -> Advice {
   // What startup code imports, mentions or runs as it's defined is startup code too.
   claim if succeeds { result.evidence.startup.is_complete(Names(project)) }
   claim if succeeds { result.evidence.startup.has_methods(Names(project)) }
-  claim if succeeds and marks.after_startup.is_empty() {
-    result.evidence.startup.postponed.is_empty()
+  claim if succeeds {
+    every code in result.evidence.startup.postponed {
+      startup.is_named_by(marks.after_startup, project, code)
+    }
   }
+
+  // Each place that reads an imported name is among the uses of that import.
+  claim if succeeds { reads.has_every_use(result.evidence.uses, Names(project)) }
 
   // Each module that's named with --side-effects is marked, along with all that's in it.
   claim if succeeds {
@@ -92,7 +98,7 @@ pub fn Advice.new(project: Project, marks: Marks) -> Advice {
     fail Refusal { message: "--side-effects {e.name} matches no module" }
   }
 
-  uses = verdicts.find_uses(names)
+  uses = reads.find_uses(names)
   anchored = anchors.held_imports(names, routes, cycles.fragile(names, running), marked)
   tested = guards.tested_modules(names, running, routes)
   in_cycles = tested_cycles.order_dependent(project, running, routes, tested)

@@ -3,9 +3,10 @@ import ./advice { Advice }
 import ./anchors { Reason }
 import ./outline { Role, top_level }
 import ./project { Code }
+import ./reads { Use }
 import ./report
 import ./routes { ImportId, ModuleId }
-import ./verdicts { Evidence, Hold, Use }
+import ./verdicts { Evidence, Hold }
 
 pub fn lines(advice: Advice) -> List<Text> {
   project = advice.evidence.project

@@ -46,7 +46,14 @@ pub data Scope {
   bases: List<Reference?> = [],
 }
 
-pub fn Scope.reads(self) -> List<Reference> { @bases.filter_map(base => base) + @references }
+pub fn Scope.reads(self) -> List<Reference> {
+  claim every reference in @references { result.has(reference) }
+  claim every base in @bases {
+    if base is some(reference) { result.has(reference) }
+  }
+
+  @bases.filter_map(base => base) + @references
+}
 
 pub type Form =
   | whole         // import module

@@ -119,7 +119,7 @@ spec fn defines_and_runs(project: Project, code: Code, next: Code) -> Bool {
     }
 }
 
-spec fn is_named_by(patterns: [Text], project: Project, code: Code) -> Bool {
+pub spec fn is_named_by(patterns: [Text], project: Project, code: Code) -> Bool {
   is_callable(project, code)
     and any pattern in patterns { glob.matches_wildcard(pattern, project.full_name(code)) }
 }

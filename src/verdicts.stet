@@ -1,14 +1,11 @@
 // Decides whether each import can move, and into which functions.
 import ./anchors { Anchor }
 import ./dotted
-import ./names { Names }
-import ./outline { Role, top_level }
+import ./outline { top_level }
 import ./project { Code, Import, Project }
+import ./reads { Use }
 import ./routes { ImportId, ModuleId }
 import ./startup { Startup }
-
-// A place that reads an imported name. It's indirect if it reads it as a module's attribute.
-pub data Use { code: Code, line: Size, role: Role = :statement, is_direct: Bool = false }
 
 // Why an import has to stay where it is.
 pub type Hold =
@@ -157,52 +154,4 @@ fn may_rebind(other: Import, site: Import) -> Bool {
   if other.written.form is :star { return other.written.line >= site.written.line }
   other.bound_name() == site.bound_name()
     and not (other.binds_top_package() and site.binds_top_package())
-}
-
-// Returns the uses of each import, in all the source, whether or not startup loads it.
-pub fn find_uses(names: Names) -> List<List<Use>> {
-  project = names.project
-  var uses = List.filled(project.imports.size, List<Use>())
-  var used_as_values = Map<ModuleId, Use>(), attributes = Set<Text>()
-  for module, each in project.modules {
-    for id, scope in each.outline.scopes {
-      attributes.extend(scope.attributes)
-      for reference in scope.reads() {
-        use = Use { code: Code { module, scope: id }, line: reference.line, role: reference.role }
-        trace = names.resolve(module, reference)
-        for used in trace.own_imports { uses[used].push(Use { ..use, is_direct: true }) }
-        for used in trace.other_imports { uses[used].push(use) }
-        attributes.extend(trace.attributes)
-        for value in trace.modules { used_as_values[value] = use }
-      }
-    }
-  }
-
-  for site in project.imports {
-    if site.written.form is :called | :computed {
-      for module in site.loads {
-        used_as_values[module] = Use { code: site.code(), line: site.written.line }
-      }
-    }
-  }
-
-  // Whoever is handed a module may read any attribute that's named anywhere.
-  for module, use in used_as_values {
-    for member in names.members(Code { module }).filter(name => attributes.has(name)) {
-      for used in names.trace(Code { module }, [member]).imports() { uses[used].push(use) }
-    }
-  }
-
-  // `from a import b` needs a's own import of b, even if b is never read.
-  for id, site in project.imports {
-    :member(member) = site.written.form else continue
-    for used in names.trace(Code { module: project.named_by(site) }, [member], site.loads)
-        .imports() {
-      if used != id {
-        uses[used].push(Use { code: site.code(), line: site.written.line })
-      }
-    }
-  }
-
-  uses
 }

@@ -1,3 +1,4 @@
+import ./names { Names }
 import ./samples { project_of }
 
 // The verdict on the first import in app.py.
@@ -7,7 +8,7 @@ fn verdict(listing: Str) -> Text {
   evidence = Evidence {
     project,
     startup: Startup(names, []),
-    uses: find_uses(names),
+    uses: reads.find_uses(names),
     marked: Set(),
     anchored: Map(),
     tested: Map(),

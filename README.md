@@ -92,6 +92,7 @@ It can also keep an import that was safe to move, since it holds modules that ar
 
 For any routes, times and uses that were found:
 
+- Each import that startup may run is a route to all that it loads, and so is each load that was found in the log or in a library. The plan uses the measured times.
 - A module is counted as saved only if startup had a route to it, and has none after the plan's moves.
 - No module is counted twice, and a step's saving is the sum of its modules' times.
 - No saving is missed among the imports that can move. If any group of them would keep out a module that takes time, the plan keeps it out and counts it.

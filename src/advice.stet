@@ -30,6 +30,10 @@ pub type Advice {
     }
   }
 
+  // The plan is for all of the project's routes, and its measured times.
+  claim loading.has_every_route(@plan.routes, @evidence.project, @evidence.startup)
+  claim @plan.times == @evidence.project.modules.map(module => module.micros else 0)
+
   // The marked modules that startup loads are the same after the plan's moves, and in the same
   // order.
   claim runs.keeps_order(@plan.routes, @evidence.marked, @plan.moved)
@@ -108,6 +112,7 @@ pub fn Advice.new(project: Project, marks: Marks) -> Advice {
 }
 
 fn Advice.from_evidence(take evidence: Evidence, routes: Routes) -> Advice {
+  proved require loading.has_every_route(routes, evidence.project, evidence.startup)
   proved require anchors.keeps_marked(routes, evidence.marked, evidence.anchored)
   proved require guards.covers_guards(evidence.tested, evidence.project, evidence.startup, routes)
   claim identical(result.evidence, evidence)

@@ -1,13 +1,46 @@
 // Gathers the routes by which a project's startup loads its modules.
 import ./dotted
 import ./outline { top_level }
-import ./project { Project }
+import ./project { Code, Module, Project }
 import ./routes { ImportId, Link, ModuleId, Routes }
 import ./startup { Startup }
 
 pub fn routes_of(project: Project, startup: Startup) -> Routes {
-  links = List.filled_by(project.modules.size, module => links_of(project, startup, module))
+  claim has_every_route(result, project, startup)
+
+  var links = List<List<Link>>()
+  for module in 0..project.modules.size {
+    invariant links.size == module
+    invariant every done in 0..module {
+      has_every_link(links[done], project, startup, project.modules[done])
+    }
+
+    links.push(links_of(project, startup, module))
+  }
+
   Routes { roots: project.roots, links }
+}
+
+// Whether there's a link for each import that startup may run, and for each load that was seen in
+// the log or in a library's source. No move takes away one of those last two.
+pub spec fn has_every_route(routes: Routes, project: Project, startup: Startup) -> Bool {
+  routes.roots == project.roots
+    and routes.links.size == project.modules.size
+    and every id, module in project.modules {
+      has_every_link(routes.links[id], project, startup, module)
+    }
+}
+
+spec fn has_every_link(links: [Link], project: Project, startup: Startup, module: Module) -> Bool {
+  (every to in module.seen_loading + (module.library_loads else []) { links.has(Link { to }) })
+    and every id in module.imports { has_links_by(links, project, startup, id) }
+}
+
+spec fn has_links_by(links: [Link], project: Project, startup: Startup, id: ImportId) -> Bool {
+  site = project.imports.get(id) else return true
+  is_certain = site.written.scope == top_level and not site.written.is_conditional
+  not startup.runs(Code { module: site.module, scope: site.written.scope })
+    or every to in site.loads { links.has(Link { to, by: id, is_certain }) }
 }
 
 // Flags the modules that were measured, or that have a route with no condition on it.
@@ -17,18 +50,34 @@ pub fn known_to_load(project: Project, routes: Routes) -> List<Bool> {
   List.filled_by(is_certain.size, id => is_certain[id] or project.modules[id].micros is not none)
 }
 
-// An import in a function belongs to the function's module, which has to be loaded for it to run.
-// It may run at any time from then on, so it's put first.
 fn links_of(project: Project, startup: Startup, module: ModuleId) -> List<Link> {
-  running = project.modules[module].imports.filter(id => startup.runs(project.imports[id].code()))
-  in_order =
-    running.sorted_by(id => project.scope(project.imports[id].code()).kind is :module | :main_block)
+  claim module < project.modules.size
+    and has_every_link(result, project, startup, project.modules[module])
 
   // What the log shows may load at once, but is only certain to have loaded by the module's end.
   project.modules[module].other_loads().map(to => Link { to })
     + links_through_packages(project, startup, module)
-    + in_order.flat_map(id => import_links(project, id))
+    + written_links(project, startup, project.modules[module])
     + project.modules[module].seen_loading.map(to => Link { to, is_certain: true })
+}
+
+// An import in a function belongs to the function's module, which has to be loaded for it to run.
+// It may run at any time from then on, so it's put first.
+fn written_links(project: Project, startup: Startup, module: Module) -> List<Link> {
+  claim every id in module.imports { has_links_by(result, project, startup, id) }
+
+  running = module.imports.filter(id => startup.runs(project.imports[id].code()))
+  in_order =
+    running.sorted_by(id => project.scope(project.imports[id].code()).kind is :module | :main_block)
+
+  var links = List<Link>()
+  for at, id in in_order {
+    invariant every done in in_order[..at] { has_links_by(links, project, startup, done) }
+
+    links.append(import_links(project, id))
+  }
+
+  links
 }
 
 // A module has no link to its own packages, but it may call their functions, which may import.

@@ -3,6 +3,7 @@
 ## Open questions
 - **Should the exception for unconditional imports give way where it would lose a fallback?** For now it does, since rule 7 comes first. If a imports b and then the SDK, and b imports a, then after a guarded `import a` has failed, `import b` succeeds without a. So an import doesn't make an exception where a guarded one may have got into its cycle first, by another way. The same goes for `from a.b import c`, if a loads a.b. That can keep a few imports that were safe to move.
 - **Should a guarded import of circular imports keep its place in the order of loading?** For now it does, since rule 7 comes first, though that holds imports in the entry too. If menu tries `import fbx` and fbx imports menu, then menu only falls back if it's loaded first. So where there are several ways in to the tested modules of a cycle, every import that may lead to them stays. A tested package that imports its own submodule is such a cycle. That can keep imports that were safe to move. A library's cycles are left out, or an optional library that's imported in two ways could never be postponed, and README.md lists that limit.
+- **Should an import move if startup only needs it for a module that the plan itself postpones?** For now it stays, since rule 3 comes before rule 6. If a's top level calls `b.f()`, which uses heavy, then a plan can postpone a but leaves b's `import heavy`. Planning again after following the plan finds that saving.
 
 ## Rules that must always hold
 1. A module is only counted as saved if nothing that's left in startup still loads it.

@@ -40,6 +40,8 @@ Put a moved import at the top of every function listed.
 
 A step is the best of the groups of imports that some one module needs: of those, it saves the most for each import moved, given the steps above it. It isn't the best of all groups when three converters share libraries in pairs. No library needs all three to move, so that group isn't tried, though it may save more for each import. That affects the order of the steps, and not the total.
 
+Plan again once you've followed a plan. An import that was only needed while a postponed module loaded can then move too.
+
 The example's CSV is made up. It has each module's own time, without what it imports. A log from Python is better, since it also shows what libraries load. End that run as soon as the window is up.
 
     python3 -X importtime example/preview.py 2> startup.log
@@ -90,26 +92,40 @@ It can also keep an import that was safe to move, since it holds modules that ar
 
 ## What's proved
 
-For any routes, times and uses that were found:
+The proofs start from what was found in the source and the times: each import and what it loads, and what each name was traced to. They end at the plan, before it's printed. They're about the runs that give a plan, and don't rule out a refusal or a crash.
 
-- Each import that startup may run is a route to all that it loads, and so is each load that was found in the log or in a library. The plan uses the measured times.
+Savings:
+
+- Each import that startup may run is a route to all that it loads, and so is each load that was found in the log or in a library.
 - A module is counted as saved only if startup had a route to it, and has none after the plan's moves.
-- No module is counted twice, and a step's saving is the sum of its modules' times.
-- No saving is missed among the imports that can move. If any group of them would keep out a module that takes time, the plan keeps it out and counts it.
-- An import moves only if each of its uses is inside a function that wasn't found to run during startup, and isn't a decorator or a base class. Each of those functions is in the plan. Every read that was traced to an import counts as a use.
-- Startup has the entry, and whatever startup code imports, and each function that it calls or mentions by a name that was traced to it. It also has the entry's main block, and the class bodies and inner functions that startup code defines. Only what `--after-startup` names is left out.
-- If startup code mentions a class, other than as a type, startup also has its special methods such as `__init__`, and each method whose name startup code reads as an attribute of anything.
-- No import that itself loads a marked module moves. Whichever conditional imports are taken, the same marked modules load during startup after the plan's moves, and they begin to load in the same order. That includes those that are reached through other modules.
-- No import moves out of a module that a guarded import has a route to, unless the entry also loads it through unconditional top-level imports alone. If no import has a fallback, the rule for guarded imports holds no import.
+- No module is counted twice, and a step's saving is the sum of its modules' measured times.
+- No saving is missed among the imports that were found able to move. If any group of them would leave no route to a module that takes time, the plan keeps it out and counts it.
+
+What moves:
+
+- An import moves only if each of its uses is inside a function that isn't startup code, and isn't a decorator or a base class. Each of those functions is in the plan. Every read that was traced to an import counts as a use.
+- Startup code includes the entry and its main block. It includes each module that startup code imports, each function that it calls or mentions by a name that was traced to it, and each class body that it defines.
+- If startup code mentions a class, other than as a type, that class's special methods such as `__init__` are startup code. So is each of its methods whose name startup code reads as an attribute of anything.
+- The only exceptions to those two are the functions and literals that `--after-startup` names.
+
+Marked modules and fallbacks:
+
+- No import that itself loads a marked module moves.
+- Along the routes, the same marked modules load during startup after the plan's moves, and they begin to load in the same order, whichever conditional imports are taken. That includes those that are reached through other modules.
+- No import moves out of a module that a guarded import has a route to, unless it's the entry or one of its packages, or those load it through unconditional top-level imports alone.
+- If no import has a fallback, the rule for guarded imports holds no import.
 
 ## What's only tested
 
-- Finding those routes, times and uses, and tracing names and base classes. So is finding the other code that may run during startup, such as a decorated function, or a method that's called by a computed name or by a library's base class.
-- That marked modules also finish loading in the same order.
-- That a fallback still happens. It also takes finding which imports have one, what a tested module loads by calling its package's functions, which exceptions have to give way, and the ways in to a cycle.
+- Reading the source and the times, finding what each import loads, and tracing names and base classes.
+- Finding the rest of the startup code, such as a decorated function, or a method that's called by a computed name or by a library's base class. Likewise the uses that no dotted name spells out.
+- That there are no needless routes, uses or startup code, and that no import is held without need.
+- That a module's routes are in the order that Python follows them, and that marked modules also finish loading in the same order. An import in a function is taken to run as its module begins to load, if it runs at all.
+- That the program still works where a name is bound again, a submodule is read without being imported, or imports are circular.
+- That a fallback still happens. That also takes finding the imports that have one, what a tested module loads by calling its package's functions, the exceptions that have to give way, and the ways in to a cycle.
 - The plan's ranking, and its printing.
 
-test/follow_plans.py also checks plans against Python: it generates programs, edits them as each step says, and runs them. test/keep_fallbacks.py does so with each library missing in turn. test/large.py plans 6,000 modules, in about a second.
+test/follow_plans.py also checks plans against Python: it generates programs, edits them as each step says, and runs them. They have cycles, re-exports, star imports, libraries and callbacks, and it also asks whether more could plainly have been saved. test/keep_fallbacks.py follows plans with each library missing in turn. test/large.py plans 6,000 modules, in about a second.
 
 ## What it can't see
 

@@ -30,6 +30,10 @@ pub type Advice {
     }
   }
 
+  // Each import has the verdict that the evidence gives, so none stays without a reason.
+  claim @verdicts.size == @evidence.project.imports.size
+  claim every id in 0..@verdicts.size { @verdicts[id] == @evidence.verdict(id) }
+
   // The plan is for all of the project's routes, and its measured times.
   claim loading.has_every_route(@plan.routes, @evidence.project, @evidence.startup)
   claim @plan.times == @evidence.project.modules.map(module => module.micros else 0)
@@ -120,6 +124,7 @@ fn Advice.from_evidence(take evidence: Evidence, routes: Routes) -> Advice {
   var decided = List<Verdict>(), movable = List<ImportId>()
   for next in 0..evidence.project.imports.size {
     invariant decided.size == next
+    invariant every id in 0..next { decided[id] == evidence.verdict(id) }
     invariant every id in 0..next { movable.has(id) or decided[id] is :stay(_) }
     invariant every id in movable {
       decided.get(id) is some(:move_into(functions)) and evidence.allows(id, functions)

@@ -23,6 +23,12 @@ test "an import in a function is a route if startup may call the function" {
   expect saved(listing + "main()") == ["b"]
 }
 
+test "an import stays if a postponed module needs it as it loads, until the next plan" {
+  b = "# b.py\nimport heavy\ndef f(): heavy.f()\n# a.py\nimport b\nb.f()"
+  expect saved("import a, b\nb.X\ndef later(): a.f()\n{b}") == ["a"]
+  expect saved("import b\nb.X\ndef later():\n  import a\n{b}") == ["heavy"]
+}
+
 test "a marked module stays, along with the first route to it" {
   listing = uses_a_and_b + "# a.py\nimport hooks\n# b.py\nimport hooks"
   expect saved(listing) == ["a", "b", "hooks"]

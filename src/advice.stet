@@ -111,6 +111,11 @@ pub fn Advice.new(project: Project, marks: Marks) -> Advice {
   tested = guards.tested_modules(names, running, routes)
   in_cycles = tested_cycles.order_dependent(project, running, routes, tested)
   ways_in = load_order.first_routes(routes, in_cycles)
+
+  // With no tested module, there's no way in to hold.
+  prove every _, module in ways_in { tested.has(module) }
+  prove if tested.is_empty() { ways_in.is_empty() }
+
   evidence = Evidence { project, startup: running, uses, marked, anchored, tested, ways_in }
   Advice.from_evidence(evidence, routes)
 }

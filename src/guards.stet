@@ -192,7 +192,6 @@ fn required_modules(names: Names, leftovers: Leftovers) -> Set<ModuleId> {
   }
 
   while stack.pop() is some(module) {
-    invariant every other in required { is_required(project, other) }
     invariant every other in stack { is_required(project, other) }
 
     if not required.add(module) { continue }

@@ -90,12 +90,7 @@ fn Walk.enter(edit self, routes: Routes, module: ModuleId) {
 
   @is_certain[module] = true
   @is_seen[module] = true
-  while @awaited > 0 and @is_certain[@anchors[@awaited - 1]] {
-    invariant @awaited <= old @awaited
-    invariant every at in @awaited..@anchors.size { is_flagged(@is_certain, @anchors[at]) }
-
-    @awaited -= 1
-  }
+  while @awaited > 0 and @is_certain[@anchors[@awaited - 1]] { @awaited -= 1 }
 }
 
 // A link that isn't certain may load all that it leads to, and nothing is any more certain after
@@ -109,16 +104,10 @@ fn Walk.hold_beyond(edit self, routes: Routes, start: ModuleId) {
   links = reached.flat_map(module => routes.links[module])
   spec marked = self
   for at, link in links {
-    invariant identical(self, Walk { ..marked, held: @held })
     invariant every id, _ in marked.held { @held.has(id) }
-    invariant @names_anchors()
     invariant every done in links[..at] { @holds(done) }
 
     @hold(link)
-  }
-
-  prove every module in reached {
-    every link in routes.links[module] { links.has(link) }
   }
 }
 
@@ -130,18 +119,16 @@ fn first_goals(routes: Routes, goals: [ModuleId]) -> List<Size> {
   var first = List.filled(routes.links.size, Size(goals.size))
   var is_seen = List.filled(routes.links.size, false)
   for at, goal in goals {
-    invariant first.size == routes.links.size and is_seen.size == first.size
     invariant every module in 0..first.size {
       if is_seen[module] { first[module] < at } else { first[module] == goals.size }
     }
 
-    invariant every done in 0..at { goals[done] < first.size and first[goals[done]] <= done }
+    // A module leads to every goal that its links do, so its first goal is no later than theirs.
     invariant only_rises(first, routes)
 
     reached = backward.mark_reached(edit is_seen, [goal])
     spec before = first
     for next, module in reached {
-      invariant first.size == before.size
       invariant every other in 0..first.size {
         first[other] == if reached[..next].has(other) { at } else { before[other] }
       }

@@ -9,14 +9,7 @@ pub fn routes_of(project: Project, startup: Startup) -> Routes {
   claim has_every_route(result, project, startup)
 
   var links = List<List<Link>>()
-  for module in 0..project.modules.size {
-    invariant links.size == module
-    invariant every done in 0..module {
-      has_every_link(links[done], project, startup, project.modules[done])
-    }
-
-    links.push(links_of(project, startup, module))
-  }
+  for module in 0..project.modules.size { links.push(links_of(project, startup, module)) }
 
   Routes { roots: project.roots, links }
 }

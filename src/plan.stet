@@ -111,8 +111,6 @@ fn dropped(before: [Bool], after: [Bool]) -> List<ModuleId> {
 
   var modules = List<ModuleId>()
   for next in 0..before.size {
-    invariant every module in modules { module < next }
-
     if before[next] and not after[next] { modules.push(next) }
   }
 
@@ -133,7 +131,6 @@ fn needs_of_each_module(
   targets = targets_beyond(routes, always_loaded)
   var needs = List.filled(routes.links.size, BitSet())
   for at, id in movable {
-    invariant needs.size == routes.links.size
     invariant every done in 0..at { is_spread(needs, done, movable[done], routes, always_loaded) }
     invariant every set in needs {
       every n: Int {
@@ -169,10 +166,6 @@ fn targets_beyond(routes: Routes, always_loaded: [Bool]) -> Map<ImportId, List<M
 
   var targets = Map<ImportId, List<ModuleId>>()
   for from, links in routes.links {
-    invariant every done in 0..from {
-      if always_loaded[done] { lists_targets(targets, routes.links[done], always_loaded) }
-    }
-
     if not always_loaded[from] { continue }
     for at, link in links {
       invariant every done in 0..from {

@@ -72,12 +72,7 @@ spec fn has_more(uses: [List<Use>], earlier: [List<Use>]) -> Bool {
 fn add_use(edit uses: List<List<Use>>, imports: [ImportId], use: Use) {
   claim has_more(uses, old uses) and every id in imports { is_listed(uses, id, use) }
 
-  for at, id in imports {
-    invariant has_more(uses, old uses)
-      and every done in imports[..at] { is_listed(uses, done, use) }
-
-    uses[id].push(use)
-  }
+  for id in imports { uses[id].push(use) }
 }
 
 fn add_reads(
@@ -92,7 +87,6 @@ fn add_reads(
   loose.attributes.extend(scope.attributes)
   reads = scope.reads()
   for at, reference in reads {
-    invariant has_more(uses, old uses)
     invariant every done in reads[..at] { has_uses_by(uses, names, code, done) }
 
     use = Use { code, line: reference.line, role: reference.role }
@@ -123,16 +117,12 @@ fn add_unwritten_reads(edit uses: List<List<Use>>, take loose: LooseEnds, names:
     invariant has_more(uses, old uses)
 
     for member in names.members(Code { module }).filter(name => loose.attributes.has(name)) {
-      invariant has_more(uses, old uses)
-
       add_use(edit uses, names.trace(Code { module }, [member]).imports(), use)
     }
   }
 
   // `from a import b` needs a's own import of b, even if b is never read.
   for id, site in project.imports {
-    invariant has_more(uses, old uses)
-
     :member(member) = site.written.form else continue
     behind = names.trace(Code { module: project.named_by(site) }, [member], site.loads).imports()
     use = Use { code: site.code(), line: site.written.line }

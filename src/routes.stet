@@ -75,15 +75,6 @@ pub fn Routes.loaded(self, moved: Set<ImportId>) -> List<Bool> {
 
     from = queue[next]
     for done, link in @links[from] {
-      invariant is_loaded.size == @links.size
-        and lengths.size == queue.size
-        and next < queue.size
-        and queue[next] == from
-
-      invariant every at in 0..next {
-        queue[at] < @links.size and are_followed(@links[queue[at]], is_loaded, moved)
-      }
-
       invariant are_followed(@links[from][..done], is_loaded, moved)
 
       if not is_loaded[link.to] and link.remains(moved) {
@@ -121,12 +112,6 @@ pub fn Routes.mark_reached(self, edit is_marked: List<Bool>, starts: [ModuleId])
 
   var found = List<ModuleId>(), stack = copy starts
   while stack.pop() is some(next) {
-    invariant is_marked.size == (old is_marked).size
-    invariant every module in 0..is_marked.size {
-      is_marked[module] == ((old is_marked)[module] or found.has(module))
-    }
-
-    invariant every module in found { not is_flagged(old is_marked, module) }
     invariant every start in starts { is_flagged(is_marked, start) or stack.has(start) }
     invariant every module in found {
       module < is_marked.size
@@ -150,16 +135,7 @@ pub fn Routes.backward(self) -> Routes {
 
   var back = List.filled(@links.size, List<Link>())
   for from, links in @links {
-    invariant back.size == @links.size
-    invariant every done in 0..from { lead_back(back, done, @links[done]) }
-
-    for at, link in links {
-      invariant back.size == @links.size
-      invariant every done in 0..from { lead_back(back, done, @links[done]) }
-      invariant lead_back(back, from, links[..at])
-
-      back[link.to].push(Link { to: from })
-    }
+    for link in links { back[link.to].push(Link { to: from }) }
   }
 
   Routes { roots: [], links: back }

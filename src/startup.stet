@@ -31,22 +31,14 @@ pub fn Startup.new(names: Names, after_startup: [Text]) -> Startup {
 
   named = matching(names.project, after_startup)
   var search = Search { excluded: named.difference(called_on_import(names)) }
-  spec excluded = search.excluded
   for at, module in names.project.roots {
-    invariant identical(search.excluded, excluded) and search.causes.is_empty()
     invariant every fact: Fact { search.is_pending(fact) }
     invariant every root in names.project.roots[..at] { search.will_run(Code { module: root }) }
 
     search.add(:runs(Code { module }), Code { module })
   }
 
-  while not search.queue.is_empty() {
-    invariant identical(search.excluded, excluded)
-    invariant every root in names.project.roots { search.will_run(Code { module: root }) }
-    invariant search.has_followed_all(names)
-
-    search.follow_next(names)
-  }
+  while not search.queue.is_empty() { search.follow_next(names) }
 
   spec finished = search
   startup = Startup { causes: search.causes, postponed: search.excluded }
@@ -76,8 +68,6 @@ fn matching(project: Project, patterns: [Text]) -> Set<Code> {
 
   var candidates = List<(Text, Code)>()
   for module, each in project.modules {
-    invariant are_callables(project, candidates)
-
     for scope, definition in each.outline.scopes {
       invariant are_callables(project, candidates)
 
@@ -202,8 +192,6 @@ fn Search.follow(edit self, names: Names, fact: Fact, cause: Code) {
       @use_members(names, code, cause)
     }
     :is_open(class) => for code in @in_use.filter(each => with_bases(names, each).has(class)) {
-      invariant @advances(names, old self)
-
       spec before = self
       @use_members(names, code, cause)
       proof advances_twice(names, old self, before, self)
@@ -216,18 +204,12 @@ fn Search.use_attribute(edit self, names: Names, attribute: Text, cause: Code) {
   claim @advances(names, old self) and @is_settled(names, :is_named(attribute))
 
   if attribute == "__subclasses__" {
-    for class in @unfound_subclasses.split_off(0) {
-      invariant @adds_to(old self)
-
-      @add(:is_in_use(class), cause)
-    }
+    for class in @unfound_subclasses.split_off(0) { @add(:is_in_use(class), cause) }
   }
 
   start = attribute.strip_suffix(any_name) else return @stop_waiting(names, attribute, cause)
   @named_starts.push(start)
   for member in @waiting.keys().filter(member => member.starts_with(start)) {
-    invariant @advances(names, old self)
-
     spec before = self
     @stop_waiting(names, member, cause)
     proof advances_twice(names, old self, before, self)
@@ -264,7 +246,6 @@ fn Search.run_imports(edit self, project: Project, code: Code) {
 
   module = project.modules[code.module]
   for at, id in module.imports {
-    invariant @adds_to(old self)
     invariant every done in module.imports[..at] {
       every next: Code {
         if is_import_of(project, done, code, next) { @will_run(next) }
@@ -327,7 +308,6 @@ fn Search.run_definitions(edit self, names: Names, code: Code) {
 
   scopes = names.project.modules[code.module].outline.scopes
   for id in code.scope + 1..scopes.size {
-    invariant @adds_to(old self)
     invariant every next: Code {
       if next.scope < id and defines_and_runs(names.project, code, next) { @will_run(next) }
     }
@@ -339,9 +319,7 @@ fn Search.run_definitions(edit self, names: Names, code: Code) {
 fn Search.name_attributes(edit self, trace: Trace, cause: Code) {
   claim @adds_to(old self) and @has_named(trace.attributes)
 
-  for at, attribute in trace.attributes {
-    invariant @adds_to(old self) and @has_named(trace.attributes[..at])
-
+  for attribute in trace.attributes {
     if attribute != any_name { @add(:is_named(attribute), cause) }
   }
 }
@@ -356,11 +334,7 @@ fn Search.mention(edit self, names: Names, trace: Trace, cause: Code) {
 
   @name_attributes(trace, cause)
   spec named = self
-  for module in trace.modules {
-    invariant @adds_to(named)
-
-    @add(:is_in_use(Code { module }), cause)
-  }
+  for module in trace.modules { @add(:is_in_use(Code { module }), cause) }
 
   for at, code in trace.definitions {
     invariant @adds_to(named)
@@ -417,17 +391,12 @@ fn Search.define(edit self, names: Names, code: Code, parent: Code) {
 fn Search.use_members(edit self, names: Names, code: Code, cause: Code) {
   claim @advances(names, old self) and @is_settled(names, :is_in_use(code))
 
-  for module in names.star_sources(code) {
-    invariant @adds_to(old self)
-
-    @add(:is_in_use(Code { module }), cause)
-  }
+  for module in names.star_sources(code) { @add(:is_in_use(Code { module }), cause) }
 
   // A library's base class may call any method, as a toolkit calls paintEvent.
   family = with_bases(names, code)
   is_open = family.any(each => @known.has(:is_open(each)) or has_unknown_base(names, each))
   for at, holder in family {
-    invariant @advances(names, old self)
     invariant every done in family[..at] { @tracks_members(names, done) }
 
     spec before = self
@@ -450,7 +419,6 @@ fn Search.use_own_members(edit self, names: Names, holder: Code, is_open: Bool, 
 
   members = names.members(holder)
   for at, member in members {
-    invariant @advances(names, old self)
     invariant every done in members[..at] { @tracks(names, holder, done) }
 
     spec before = self
@@ -462,7 +430,6 @@ fn Search.use_own_members(edit self, names: Names, holder: Code, is_open: Bool, 
       prove @waits(holder, member)
     }
 
-    prove @tracks(names, holder, member)
     prove @advances(names, before)
     prove every done in members[..at] { @tracks(names, holder, done) } by {
       still_tracks(names, before, self, holder, done)

@@ -153,7 +153,6 @@ proof fn ends_alike(routes: Routes, walk: Walk, watched: Set<ModuleId>, moved: S
       == runs.only(watched, Run { moved: Set(), skipped }.order(routes))
   } by {
     prove walk.allows(Case { watched, moved, skipped })
-    prove walk.tracks(routes, [], Case { watched, moved, skipped })
   }
 }
 
@@ -197,10 +196,6 @@ proof fn spent_link_agrees(routes: Routes, walk: Walk, case: Case, link: Link, b
   require walk.is_sound(routes), walk.allows(case), walk.agrees(case, begun), walk.is_spent(link.to)
   claim walk.agrees(case, begun.after(routes, case, [link]))
 
-  prove every module in case.watched {
-    is_flagged(walk.is_certain, module) or not walk.is_spent(module)
-  }
-
   loads_only_spent(routes, walk, case.with_moves(), case.watched, [link], begun.with_moves)
   loads_only_spent(routes, walk, case.without_moves(), case.watched, [link], begun.without_moves)
 }
@@ -219,20 +214,13 @@ proof fn covered_links_agree(
 
   link = pending.last() else return
   rest = pending[..pending.size - 1]
-  prove walk.covers(link)
   if walk.is_spent(link.to) {
     next = begun.after(routes, case, [link])
     spent_link_agrees(routes, walk, case, link, begun)
-    runs.fewer_are_left(begun.with_moves, next.with_moves, routes.links.size)
     covered_links_agree(routes, walk, case, rest, next)
-    prove pending == rest + [link]
-    runs.loads_in_turn(case.with_moves(), routes, rest, [link], begun.with_moves)
     runs.loads_in_turn(case.without_moves(), routes, rest, [link], begun.without_moves)
-    prove begun.after(routes, case, pending) == next.after(routes, case, rest)
   } else if case.with_moves().passes_over(routes, link, begun.with_moves) {
-    prove case.without_moves().passes_over(routes, link, begun.without_moves)
     covered_links_agree(routes, walk, case, rest, begun)
-    prove begun.after(routes, case, pending) == begun.after(routes, case, rest)
   } else {
     prove not case.without_moves().passes_over(routes, link, begun.without_moves)
     next = Begun {
@@ -241,11 +229,8 @@ proof fn covered_links_agree(
     }
 
     more = rest + routes.links[link.to].reversed()
-    prove walk.agrees(case, next)
-    prove every other in routes.links[link.to] { walk.covers(other) }
     runs.fewer_are_left(begun.with_moves, next.with_moves, routes.links.size)
     covered_links_agree(routes, walk, case, more, next)
-    prove begun.after(routes, case, pending) == next.after(routes, case, more)
   }
 }
 
@@ -271,19 +256,15 @@ proof fn passes_in_step(routes: Routes, before: Walk, walk: Walk, pending: [Link
   claim walk.is_in_step(routes, pending[..pending.size - 1])
 
   rest = pending[..pending.size - 1]
-  prove pending == rest + [link]
   prove every case: Case {
     if walk.allows(case) { walk.tracks(routes, rest, case) }
   } by {
-    prove before.allows(case)
     prove every begun: Begun {
       if before.matches(routes, pending, case, begun) { walk.tracks(routes, rest, case) }
     } by {
-      prove walk.matches(routes, pending, case, begun)
       covered_links_agree(routes, walk, case, [link], begun)
       passes_on_course(routes, walk, case.with_moves(), rest, link, begun.with_moves)
       passes_on_course(routes, walk, case.without_moves(), rest, link, begun.without_moves)
-      prove walk.matches(routes, rest, case, begun.after(routes, case, [link]))
     }
   }
 }
@@ -331,11 +312,9 @@ proof fn enters_in_step(routes: Routes, before: Walk, walk: Walk, pending: [Link
 
   rest = pending[..pending.size - 1]
   more = rest + routes.links[link.to].reversed()
-  prove pending == rest + [link]
   prove every case: Case {
     if walk.allows(case) { walk.tracks(routes, more, case) }
   } by {
-    prove before.allows(case)
     prove every begun: Begun {
       if before.matches(routes, pending, case, begun) { walk.tracks(routes, more, case) }
     } by {
@@ -347,7 +326,6 @@ proof fn enters_in_step(routes: Routes, before: Walk, walk: Walk, pending: [Link
       enters_on_course(routes, before, walk, case.with_moves(), rest, link, begun.with_moves)
       enters_on_course(routes, before, walk, case.without_moves(), rest, link, begun.without_moves)
       prove walk.agrees(case, next)
-      prove walk.matches(routes, more, case, next)
     }
   }
 }

@@ -34,14 +34,12 @@ pub proof fn loads_in_turn(
 
   link = sooner.last() else return
   rest = sooner[..sooner.size - 1]
-  prove (later + sooner)[..later.size + rest.size] == later + rest
   if run.passes_over(routes, link, begun) {
     loads_in_turn(run, routes, later, rest, begun)
   } else {
     next = routes.links[link.to].reversed()
     fewer_are_left(begun, begun + [link.to], routes.links.size)
     loads_in_turn(run, routes, later, rest + next, begun + [link.to])
-    prove later + rest + next == later + (rest + next)
   }
 }
 
@@ -77,10 +75,5 @@ pub proof fn finishes(run: Run, routes: Routes, pending: [Link], begun: [ModuleI
     next = routes.links[link.to].reversed()
     fewer_are_left(begun, begun + [link.to], routes.links.size)
     finishes(run, routes, rest + next, begun + [link.to])
-    end = run.load(routes, rest + next, begun + [link.to])
-    prove end == run.load(routes, pending, begun)
-    prove run.passes_over_all(routes, rest, end)
-    prove run.passes_over_all(routes, next, end)
-    prove run.passes_over_all(routes, routes.links[link.to], end)
   }
 }

@@ -152,8 +152,6 @@ proof fn finds_all(names: Names, search: Search, startup: Startup) {
 
   prove every code: Code {
     if search.will_run(code) { startup.covers(code) }
-  } by {
-    prove search.is_pending(:runs(code)) or search.is_settled(names, :runs(code))
   }
 
   prove every holder: Code {

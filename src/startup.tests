@@ -146,3 +146,20 @@ test "a pattern doesn't cover what a decorator or an imported module's top level
 
   expect running(listing, ["*"]) == ["kit.parse", "kit.read_table", "kit.register"]
 }
+
+test "a call is followed through an import that binds a nonlocal name" {
+  listing = """
+    def main():
+        ui = None
+        def load():
+            nonlocal ui
+            import ui
+        load()
+        ui.show()
+    main()
+    # ui.py
+    def show(): pass
+    """
+
+  expect running(listing) == ["app.main", "app.main.load", "ui.show"]
+}

@@ -175,3 +175,23 @@ test "source that Python refuses is a failure" {
 test "text in an annotation needn't be an expression" {
   expect uses_of("m", "x: m['{"-".repeat(100_000)}1', 'two words']") == [": m (annotation)"]
 }
+
+test "a name is read from the scope that its import binds it in, however they're nested" {
+  outer = each("def f():", "def f(m):", "class A:\n def f(m):", "def top(m):")
+  (binding, declaration) = each(
+    ("pass", "pass"),
+    ("pass", "global m"),
+    ("m = 1", "pass"),
+    ("m = 1", "global m"),
+    ("m = 1", "nonlocal m"),
+    ("import m", "nonlocal m"),
+    ("for m in (): pass", "nonlocal m"),
+  )
+
+  inner = each("def g():", "async def g():", "class B:")
+  statement = each("import m", "import m.a", "import a as m", "from a import m")
+  found =
+    Python.outline("{outer}\n  {binding}\n  {inner}\n   {declaration}\n   {statement}\n   m.x")
+  site = found.imports.last() else panic("m is imported")
+  expect found.scopes.any(scope => scope.references.any(use => use.owner == site.owner))
+}

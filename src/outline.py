@@ -28,7 +28,7 @@ def outline(source: bytes) -> Outline:
 
     reader = Reader()
     reader.add_scope(ScopeKind.module, "", TOP_LEVEL, 1)
-    reader.walk(tree, Place(TOP_LEVEL, ((table, TOP_LEVEL),)))
+    reader.walk(tree, Place(TOP_LEVEL, ((table, TOP_LEVEL),), nonlocal_imports(table)))
     symbols = table.get_symbols()
     return Outline(
         reader.scopes,
@@ -40,12 +40,23 @@ def outline(source: bytes) -> Outline:
     )
 
 
+def nonlocal_imports(table):
+    """The names that some function imports on behalf of one around it."""
+    names, tables = set(), table.get_children()
+    while tables:
+        inner = tables.pop()
+        tables += inner.get_children()
+        names.update(each.get_name() for each in inner.get_symbols() if each.is_nonlocal() and each.is_imported())
+    return frozenset(names)
+
+
 @dataclass(frozen=True)
 class Place:
     """Where a node is in its file."""
 
     scope: int
     tables: tuple  # The enclosing symbol tables, innermost first, each with its scope.
+    nonlocal_imports: frozenset
     role: Role = Role.statement
     is_conditional: bool = False
     has_fallback: bool = False
@@ -66,7 +77,7 @@ class Place:
     def in_definition(self, node, table, scope):
         class_name = node.name if isinstance(node, ast.ClassDef) else self.class_name
         tables = ((table, scope), *self.visible_tables())
-        return Place(scope, tables, has_fallback=self.has_fallback, class_name=class_name)
+        return Place(scope, tables, self.nonlocal_imports, has_fallback=self.has_fallback, class_name=class_name)
 
     def in_expression(self, names):
         """Enters a lambda or a comprehension, whose tables can't be told apart within a line."""
@@ -85,7 +96,7 @@ class Place:
                 break
             # Ask this before is_global, which is true of every local in a function named top.
             if symbol.is_local():
-                if symbol.is_imported():
+                if symbol.is_imported() or symbol.get_name() in self.nonlocal_imports:
                     return scope
                 # A class body reads the global until it has bound a name of its own.
                 return None if isinstance(table, symtable.Function) else TOP_LEVEL

@@ -213,3 +213,8 @@ test "a package's optional submodule doesn't hold the imports that lead to the p
   kit = "# kit/fbx.py\nimport kit\n# kit/__init__.py\ntry: from . import fbx\nexcept: pass\n"
   expect saved(uses_b + "import kit\nkit.f()\n{kit}# b.py\nimport kit.fbx") == ["b"]
 }
+
+test "the entry can be imported as __main__" {
+  reader = each("from __main__ import a", "import __main__\n__main__.later()")
+  expect not saved("{uses_a_and_b}import ui\n# ui.py\n{reader}").has("a")
+}

@@ -444,3 +444,19 @@ test "an import in the fallback itself isn't guarded" with scenarios {
 
   expect_plan(listing + fbx_file, ["fbx,5", "sdk,200", "plain,3", "tables,40"], stdout)
 }
+
+test "the entry is the file that's named, even if a package has the same name" with scenarios {
+  listing = """
+    # preview.py
+    import heavy, preview
+    preview.show(heavy.load())
+    # preview/__init__.py
+    import heavy
+    def later(): heavy.load()
+    """
+
+  scenarios.run(main, autostart: false, files: [("times", "module,ms\nheavy,9")], () => {
+    for file in files_of(listing) { write_file("src/{file.path}", file.contents) }
+    expect run_command("src times --entry preview.py").stdout.contains(no_saving)
+  })
+}

@@ -1,0 +1,105 @@
+#!/usr/bin/env python3
+"""Checks the planner against Python itself, on small programs that combine Python's idioms.
+
+Each family crosses the ways to write the parts of one situation. A program is run, planned, edited
+as the plan says, and run again. Whatever was planned, it has to print the same, during startup, in
+its function `later` and as it exits, and no module that's counted as saved may load during startup.
+"""
+import ast
+import os
+import re
+import subprocess
+import sys
+from concurrent.futures import ThreadPoolExecutor
+from dataclasses import dataclass
+from itertools import product
+from pathlib import Path
+
+from programs import follow, run
+
+# Every program has these. The entry ends by importing control, which always has a saving to plan.
+COMMON = """
+# heavy.py
+def work():
+    return "worked"
+# control.py
+import spare
+def use():
+    spare.work()
+# spare.py
+"""
+
+OBSERVE = """
+import sys
+sys.path.append("../libraries")
+exec(open(sys.argv[1]).read())
+print(sorted(sys.modules), file=open("../loaded", "w", buffering=1))
+if "later" in globals():
+    print("later:", later())
+"""
+
+
+@dataclass
+class Program:
+    source: str  # The entry's source, and then each other file after a line such as "# ui.py".
+    entry: str = "app.py"
+
+
+def write(folder, program):
+    """Returns the names of the modules."""
+    _, *parts = re.split(r"(?m)^# (\S+\.py)\n", f"# {program.entry}\n{program.source}\n{COMMON}")
+    for path, source in zip(parts[::2], parts[1::2]):
+        file = folder / path
+        file.parent.mkdir(parents=True, exist_ok=True)
+        file.write_text(source + "import control\n" * (path == program.entry))
+    return {re.sub(r"^\.\./libraries/|(/__init__)?\.py$", "", path).replace("/", ".") for path in parts[::2]}
+
+
+def observe(folder, program):
+    """Returns all that the program prints, and the modules that startup loads."""
+    command = [sys.executable, "-B", "-S", "-c", OBSERVE, program.entry]
+    result = subprocess.run(command, cwd=folder, capture_output=True, text=True)
+    assert not result.stderr, result.stderr.splitlines()[-1]
+    return result.stdout, set(ast.literal_eval((folder / "../loaded").read_text()))
+
+
+def check(folder, program):
+    modules = write(folder, program)
+    printed, _ = observe(folder, program)
+    (folder / "../times").write_text("module,ms\n" + "".join(f"{name},1\n" for name in modules))
+    plan = run(os.environ["PROGRAM"], ".", "../times", "--entry", program.entry, folder=folder).stdout
+
+    follow(plan, folder, {})
+    now_printed, loaded = observe(folder, program)
+    saved = set(re.findall(r"\d ms  (?:\d+ modules of )?(\S+)", plan))
+    assert now_printed == printed, f"the plan changes {printed!r} to {now_printed!r}"
+    assert not saved & loaded, f"startup still loads {saved & loaded}"
+    assert "spare" in saved, "the plan misses a plain saving"
+
+
+def entries():
+    """The entry runs, and not its namesake, and other modules can reach it."""
+    start = "import heavy\ndef go():\n    return heavy.work()\nimport ui\n"
+    readers = ["from __main__ import heavy", "from __main__ import *\ngo()", "import __main__\n__main__.go()"]
+    for entry, reader in product(["app.py", "tools/app.py", "__main__.py", "app/__main__.py"], readers):
+        yield Program(f"{start}# ui.py\n{reader}", entry)
+    for namesake in ["app/__init__.py", "app/__main__.py", "__main__.py"]:
+        yield Program(f"{start}go()\n# ui.py\n# {namesake}\nimport heavy\ndef go():\n    heavy.work()")
+    yield Program(f"{start}go()\n# ui.py\n# app/__main__.py", "app/__init__.py")
+
+
+FAMILIES = [entries]
+
+
+def problem_in(case):
+    folder, program = case
+    try:
+        check(folder, program)
+    except AssertionError as error:
+        return f"{folder.parent}: {error}\n{program}"
+
+
+cases = [(Path(f"{each.__name__}{at}/src"), program) for each in FAMILIES for at, program in enumerate(each())]
+problems = list(filter(None, ThreadPoolExecutor(4).map(problem_in, cases)))
+assert not problems, "\n".join([*problems, f"{len(problems)} of {len(cases)} programs went wrong"])
+print(f"followed the plans for {len(cases)} programs")

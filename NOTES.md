@@ -17,6 +17,7 @@
 
 ## Other rules
 - Startup is the entry module's top level and every function that it may reach, callbacks and decorated functions included. `--after-startup` is taken at its word.
+- Other modules may reach the entry as `__main__`. If a package hides the entry's file, that's also its name in `--after-startup`.
 - A module that's marked by `--side-effects` "stays put": no import of it moves, and nor does an import that may be the first to lead to it. Its own imports may move.
 - An import stays if it's inside another statement, is a star import, is never used, is in `__all__`, or is read by another module, even one that startup doesn't load.
 - It stays if its name is bound again or declared `global`, or if its module calls `globals()`, `eval` or `exec`.

@@ -217,4 +217,5 @@ test "a package's optional submodule doesn't hold the imports that lead to the p
 test "the entry can be imported as __main__" {
   reader = each("from __main__ import a", "import __main__\n__main__.later()")
   expect not saved("{uses_a_and_b}import ui\n# ui.py\n{reader}").has("a")
+  expect saved(uses_a_and_b + "# a.py\nimport __main__\n__main__.__file__") == ["a", "b"]
 }

@@ -39,13 +39,19 @@ pub type Project {
 
 pub data NoEntry {}
 
+// Python gives the entry this name, whatever its file is called.
+const main_name = "__main__"
+
 pub fn Project.new(files: [SourceFile], timings: Timings, entry: Str) -> Project {
   var project = Project {}
 
   // A package hides a file of the same name.
   for file in files.sorted_by(file => (not is_package(file.path), file.path[..])) {
-    project.add_file(file)
+    project.add_file(module_name(file.path), file)
   }
+
+  project.entry = project.add_entry(files, entry.trim_prefix("./")) else fail NoEntry {}
+  project.ids[main_name] = project.entry
 
   for name, micros in timings.micros {
     id = project.add_module(name)
@@ -57,7 +63,6 @@ pub fn Project.new(files: [SourceFile], timings: Timings, entry: Str) -> Project
     project.imports[id].loads = project.loads_of(project.imports[id])
   }
 
-  project.entry = project.find_entry(entry) else fail NoEntry {}
   project.roots = timings.preloaded.filter_map(name => project.find(name))
     + project.lineage(project.modules[project.entry].name)
   project.add_seen_loads(timings)
@@ -137,9 +142,20 @@ fn module_name(path: Str) -> Text {
 }
 
 // The entry is a file, or a module or package as for `python -m`.
-fn Project.find_entry(self, entry: Str) -> ModuleId? {
-  name = module_name(entry.trim_prefix("./"))
-  id = try (@find("{name}.__main__") else @find(name))
+fn Project.add_entry(edit self, files: [SourceFile], entry: Str) -> ModuleId? {
+  name = module_name(entry)
+  if files.first_where(file => file.path == entry) is some(file) {
+    if @find(name) is some(id) and @modules[id].path == entry { return id }
+
+    // A package hides it, so it has no other name.
+    _ = @ids.swap_remove(main_name)
+    @add_file(main_name, file)
+    return @find(main_name)
+  }
+
+  named = try @find(name)
+  is_plain = @modules[named].path is some(path) and not is_package(path)
+  id = if is_plain { named } else { @find("{name}.{main_name}") else named }
   if @modules[id].path is none { none } else { id }
 }
 
@@ -158,8 +174,7 @@ fn Project.add_module(edit self, name: Str) -> ModuleId {
   @find(name) else panic("a lineage ends with its module")
 }
 
-fn Project.add_file(edit self, file: SourceFile) {
-  name = module_name(file.path)
+fn Project.add_file(edit self, name: Str, file: SourceFile) {
   module = @add_module(name)
   if @modules[module].path is not none { return }
   @modules[module].path = file.path
@@ -230,7 +245,8 @@ fn absolute_name(path: Str, written: outline.Import) -> Text? {
 }
 
 fn Project.loads_of(self, site: Import) -> List<ModuleId> {
-  loads = match site.written.form {
+  loads: List<ModuleId> = match site.written.form {
+    :whole | :member(_) | :star if site.from == main_name => []  // It's running already.
     :whole | :called => @lineage(site.from)
     :member(name) => @with_members(site.from, [name])
     :star => @with_members(site.from, @modules[@named_by(site)].outline.exported)

@@ -46,3 +46,8 @@ test "a call that imports loads whatever its name may be" {
   expect loaded_by("# app.py\n__import__({name})") == ["kit", "kit.mesh", "kit.mesh.obj"]
   expect loaded_by("# app.py\nimport_module(x)") == ["kit", "kit.mesh", "kit.mesh.obj", "kit.png"]
 }
+
+test "a file is the entry in place of a plain folder of its name" {
+  project = Project(files_of("# app.py\n# app/__main__.py"), Timings {}, each("app", "app.py"))
+  expect project.roots.map(id => project.modules[id].path) == ["app.py"]
+}

@@ -219,3 +219,14 @@ test "the entry can be imported as __main__" {
   expect not saved("{uses_a_and_b}import ui\n# ui.py\n{reader}").has("a")
   expect saved(uses_a_and_b + "# a.py\nimport __main__\n__main__.__file__") == ["a", "b"]
 }
+
+test "a star import may need any name in a computed __all__" {
+  kit = "# kit.py\nfrom heavy import f\ndef g(): f()\nNAMES = ['f']\n__all__ = NAMES"
+  expect saved("from kit import *\n{kit}").is_empty()
+  expect saved("import kit\n{kit}") == ["heavy"]
+}
+
+test "a star import may load any submodule in a computed __all__" {
+  kit = "# kit/mesh.py\nimport a\n# kit/__init__.py\n__all__ = find_converters()"
+  expect saved("from kit import *\n{uses_a_and_b}{kit}") == ["b"]
+}

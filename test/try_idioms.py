@@ -88,7 +88,33 @@ def entries():
     yield Program(f"{start}go()\n# ui.py\n# app/__main__.py", "app/__init__.py")
 
 
-FAMILIES = [entries]
+def exports():
+    """A star import needs and loads all that's in __all__, however that's written."""
+    lists = [
+        "__all__ = ['NAME']",
+        "listed = ['NAME']\n__all__ = listed",
+        "import listed\n__all__ = listed.__all__ + []",
+        "from listed import __all__",
+        "__all__ = 'NAME '.split()",
+        "__all__ = []\nfor each in ['NAME']:\n    __all__.append(each)",
+        "__all__ = []\n__all__ += [each.lower() for each in ['NAME'.upper()]]",
+        "__all__ = []\ndef export(name):\n    __all__.extend([name])\nexport('NAME')",
+        "__all__ = ['old']\n__all__[:] = ['NAME']",
+        "__all__, VERSION = ['NAME'], 1",
+        "__all__ = VERSION = ['NAME']",
+    ]
+    packages = [
+        ("work", "from heavy import work\ndef use():\n    work()\nALL"),
+        ("work", "from .core import *\nALL\n# kit/core.py\nfrom heavy import work\ndef use():\n    work()"),
+        ("mesh", "ALL\n# kit/mesh.py\nimport heavy"),
+    ]
+    for written, (name, package) in product(lists, packages):
+        app = "from kit import *\nimport heavy\ndef later():\n    return heavy.work()"
+        files = f"# listed.py\n__all__ = ['NAME']\n# kit/__init__.py\n{package.replace('ALL', written)}"
+        yield Program(f"{app}\n{files.replace('NAME', name)}")
+
+
+FAMILIES = [entries, exports]
 
 
 def problem_in(case):

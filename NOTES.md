@@ -22,6 +22,7 @@
 - An import stays if it's inside another statement, is a star import, is never used, is in `__all__`, or is read by another module, even one that startup doesn't load.
 - It stays if its name is bound again or declared `global`, or if its module calls `globals()`, `eval` or `exec`.
 - It stays if a default value, a class body, an evaluated annotation or any main block needs it. A postponed or quoted annotation counts too, except on an undecorated function.
+- A star import of a module whose `__all__` is computed may read any of its names, and load any of its submodules.
 - After `import a.b` and `import a.c`, reading `a.f` counts as a use of both.
 - A decorator or a base class holds an import even inside a function that runs later.
 - The first route stays to a submodule that's read without being imported, and to circular imports that only work in one order. That includes a cycle with `from package import name` if the package may bind the name to something other than its submodule.

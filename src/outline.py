@@ -36,7 +36,8 @@ def outline(source: bytes) -> Outline:
         assigned=[symbol.get_name() for symbol in symbols if symbol.is_assigned()],
         declared_global=[symbol.get_name() for symbol in symbols if symbol.is_declared_global()],
         exported=reader.exported,
-        exports_vary=reader.exports_vary,
+        exports_vary=reader.exports_vary or reader.exports_are_computed,
+        exports_are_computed=reader.exports_are_computed,
     )
 
 
@@ -197,6 +198,11 @@ def names_in(node):
     return [text for each in ast.walk(node) if (text := text_of(each)) and text.isidentifier()]
 
 
+def spells_out_names(node):
+    items = node.elts if isinstance(node, (ast.List, ast.Tuple)) else [node]
+    return all(text_of(each) is not None for each in items)
+
+
 def tracks_subclasses(node):
     has_metaclass = any(each.arg == "metaclass" and last_name(each.value) != "ABCMeta" for each in node.keywords)
     return has_metaclass or any(getattr(each, "name", None) == "__init_subclass__" for each in node.body)
@@ -211,7 +217,7 @@ class Reader:
 
     def __init__(self):
         self.scopes, self.imports, self.exported = [], [], []
-        self.postpones_annotations = self.exports_vary = False
+        self.postpones_annotations = self.exports_vary = self.exports_are_computed = False
         self.children = {}  # Each symbol table's own tables, by name and line.
 
     def walk(self, tree, place):
@@ -231,6 +237,7 @@ class Reader:
 
     def add_import(self, place, line, level, module, form, name=None, alias=None):
         owner = place.owner(alias or name) if name else place.tables[0][1]
+        self.exports_are_computed |= (alias or name) == "__all__"
         self.imports.append(
             Import(place.scope, owner, line, level, module, form, alias, place.is_conditional, place.has_fallback)
         )
@@ -291,7 +298,7 @@ class Reader:
             case ast.Name("vars" | "locals"), [] if place.tables[0][1] == TOP_LEVEL:
                 self.read_globals(node, place)
             case ast.Attribute(ast.Name("__all__")), _:
-                self.read_exports(node, place)
+                self.read_exports(node, arguments, place)
         return self.visit_children(node, replace(place, is_type=False) if place.is_type else place)
 
     def visit_Subscript(self, node, place):
@@ -300,8 +307,9 @@ class Reader:
                 self.read_globals(node, place)
         return self.visit_children(node, place)
 
-    def read_exports(self, node, place):
+    def read_exports(self, node, values, place):
         self.exported += names_in(node)
+        self.exports_are_computed |= not all(map(spells_out_names, values))
         self.exports_vary |= place.is_conditional or place.scope != TOP_LEVEL or not is_literal(node)
 
     def read_globals(self, node, place):
@@ -369,7 +377,9 @@ class Reader:
 
         name = targets[0].id if len(targets) == 1 and isinstance(targets[0], ast.Name) else None
         if name == "__all__":
-            self.read_exports(node.value, place)
+            self.read_exports(node.value, [node.value], place)
+        elif any(last_name(each) == "__all__" for target in targets for each in ast.walk(target)):
+            self.exports_are_computed = True
         is_member = self.scopes[place.scope].kind in (ScopeKind.module, ScopeKind.class_body)
         if name and is_member and is_literal(node.value):
             place = replace(place, scope=self.add_scope(ScopeKind.literal, name, place.scope, node.lineno))

@@ -80,8 +80,9 @@ pub data Outline {
   imports: List<Import> = [],  // One for each imported name, in order.
   assigned: List<Text> = [],   // The globals that something other than an import binds or deletes.
   declared_global: List<Text> = [],
-  exported: List<Text> = [],   // The names in __all__.
-  exports_vary: Bool = false,  // It may have only some of them.
+  exported: List<Text> = [],           // The names in __all__.
+  exports_vary: Bool = false,          // It may have only some of them.
+  exports_are_computed: Bool = false,  // It may have others too.
 } where every id in 1..scopes.size { scopes[id].parent < id }
 
 // Whether a scope runs as its module is imported, with no call.

@@ -249,12 +249,21 @@ fn Project.loads_of(self, site: Import) -> List<ModuleId> {
     :whole | :member(_) | :star if site.from == main_name => []  // It's running already.
     :whole | :called => @lineage(site.from)
     :member(name) => @with_members(site.from, [name])
-    :star => @with_members(site.from, @modules[@named_by(site)].outline.exported)
+    :star => @with_members(site.from, @exported_submodules(@named_by(site)))
     :computed => @completions(site.from)
   }
 
   // A module's own packages are loaded before it, so its imports never load them.
   loads.filter(id => not dotted.is_within(@modules[site.module].name, @modules[id].name))
+}
+
+// The names that a star import of a package may take for submodules.
+fn Project.exported_submodules(self, package: ModuleId) -> List<Text> {
+  found = @modules[package]
+  if not found.outline.exports_are_computed { return found.outline.exported }
+  @modules.filter_map(module => {
+    if dotted.parent(module.name) == found.name { copy dotted.last(module.name) } else { none }
+  })
 }
 
 fn Project.with_members(self, package: Str, members: [Text]) -> List<ModuleId> {

@@ -1,7 +1,7 @@
 // Finds the places that read each imported name.
 import ./names { Names }
-import ./outline { Reference, Role, Scope }
-import ./project { Code }
+import ./outline { Reference, Role, Scope, any_name }
+import ./project { Code, Import, Project }
 import ./routes { ImportId, ModuleId }
 
 // A place that reads an imported name. It's indirect if it reads it as a module's attribute.
@@ -123,9 +123,23 @@ fn add_unwritten_reads(edit uses: List<List<Use>>, take loose: LooseEnds, names:
 
   // `from a import b` needs a's own import of b, even if b is never read.
   for id, site in project.imports {
-    :member(member) = site.written.form else continue
-    behind = names.trace(Code { module: project.named_by(site) }, [member], site.loads).imports()
+    behind = required_members(project, site).flat_map(member => {
+      names.trace(Code { module: project.named_by(site) }, [member], site.loads).imports()
+    })
+
     use = Use { code: site.code(), line: site.written.line }
     add_use(edit uses, behind.filter(used => used != id), use)
+  }
+}
+
+// The names that an import fails without.
+fn required_members(project: Project, site: Import) -> List<Text> {
+  match site.written.form {
+    :member(member) => [member]
+    :star => {
+      source = project.modules[project.named_by(site)].outline
+      if source.exports_are_computed { [any_name] } else { source.exported }
+    }
+    :whole | :called | :computed => []
   }
 }

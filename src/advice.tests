@@ -230,3 +230,14 @@ test "a star import may load any submodule in a computed __all__" {
   kit = "# kit/mesh.py\nimport a\n# kit/__init__.py\n__all__ = find_converters()"
   expect saved("from kit import *\n{uses_a_and_b}{kit}") == ["b"]
 }
+
+test "an import that may not load a marked submodule isn't taken for its first route" {
+  (statement, package) = each(
+    ("from kit import hooks", "hooks = []"),
+    ("from kit import *", "__all__ = []\nif debug: __all__.append('hooks')"),
+  )
+
+  files = "# a.py\nimport kit.hooks\n# kit/hooks.py\n# kit/__init__.py\n"
+  expect saved("{statement}\n{uses_a_and_b}{files}{package}", ["kit.hooks"]) == ["b"]
+  expect saved("{statement}\n{uses_a_and_b}{files}__all__ = ['hooks']", ["kit.hooks"]) == ["a", "b"]
+}

@@ -34,6 +34,7 @@ import sys
 sys.path.append("../libraries")
 exec(open(sys.argv[1]).read())
 print(sorted(sys.modules), file=open("../loaded", "w", buffering=1))
+print("started")
 if "later" in globals():
     print("later:", later())
 """
@@ -43,6 +44,7 @@ if "later" in globals():
 class Program:
     source: str  # The entry's source, and then each other file after a line such as "# ui.py".
     entry: str = "app.py"
+    marked: tuple = ()  # These modules print as they load.
 
 
 def write(folder, program):
@@ -67,7 +69,8 @@ def check(folder, program):
     modules = write(folder, program)
     printed, _ = observe(folder, program)
     (folder / "../times").write_text("module,ms\n" + "".join(f"{name},1\n" for name in modules))
-    plan = run(os.environ["PROGRAM"], ".", "../times", "--entry", program.entry, folder=folder).stdout
+    options = [f"--entry={program.entry}", *(f"--side-effects={name}" for name in program.marked)]
+    plan = run(os.environ["PROGRAM"], ".", "../times", *options, folder=folder).stdout
 
     follow(plan, folder, {})
     now_printed, loaded = observe(folder, program)
@@ -114,7 +117,26 @@ def exports():
         yield Program(f"{app}\n{files.replace('NAME', name)}")
 
 
-FAMILIES = [entries, exports]
+def submodule_imports():
+    """A marked submodule loads during startup, whether or not an earlier import of its name loads it."""
+    statements = ["from kit import hooks", "from kit import *", "import kit", "import kit.hooks"]
+    bindings = [
+        "",
+        "hooks = []",
+        "def hooks():\n    pass",
+        "import heavy as hooks",
+        "from stubs import *\n# stubs.py\nhooks = None",
+        "globals()['hooks'] = None",
+        "def __getattr__(name):\n    return None",
+    ]
+    lists = ["__all__ = ['hooks']", "__all__ = []\nif not __debug__:\n    __all__.append('hooks')", "__all__ = list()"]
+    for statement, binding, written in product(statements, bindings, lists):
+        app = f"{statement}\nimport ui\ndef later():\n    ui\n# ui.py\nimport kit.hooks"
+        kit = f"# kit/hooks.py\nprint('hooks')\n# kit/__init__.py\n{written}\n{binding}"
+        yield Program(f"{app}\n{kit}", marked=("kit.hooks",))
+
+
+FAMILIES = [entries, exports, submodule_imports]
 
 
 def problem_in(case):

@@ -86,5 +86,5 @@ fn is_always_submodule(names: Names, site: Import, name: Str) -> Bool {
     other.bound_name() == name and other.written.form is :member(_) and other.from != site.from
   })
 
-  not is_replaced and not names.has_stand_in(package, submodule)
+  not is_replaced and not project.has_stand_in(package, submodule)
 }

@@ -235,6 +235,5 @@ fn needs(names: Names, leftovers: Leftovers, site: Import, module: ModuleId) -> 
       or not leftovers.may_lack_package(named, module)
   }
 
-  may_omit = site.written.form is :star and project.modules[named].outline.exports_vary
-  not may_omit and not names.has_stand_in(named, module)
+  not site.may_skip.has(module)
 }

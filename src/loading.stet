@@ -31,9 +31,11 @@ spec fn has_every_link(links: [Link], project: Project, startup: Startup, module
 
 spec fn has_links_by(links: [Link], project: Project, startup: Startup, id: ImportId) -> Bool {
   site = project.imports.get(id) else return true
-  is_certain = site.written.scope == top_level and not site.written.is_conditional
+  always_runs = site.written.scope == top_level and not site.written.is_conditional
   not startup.runs(Code { module: site.module, scope: site.written.scope })
-    or every to in site.loads { links.has(Link { to, by: id, is_certain }) }
+    or every to in site.loads {
+      links.has(Link { to, by: id, is_certain: always_runs and not site.may_skip.has(to) })
+    }
 }
 
 // Flags the modules that were measured, or that have a route with no condition on it.
@@ -90,6 +92,6 @@ fn links_through_packages(project: Project, startup: Startup, module: ModuleId) 
 
 fn import_links(project: Project, id: ImportId) -> List<Link> {
   site = project.imports[id]
-  is_certain = site.written.scope == top_level and not site.written.is_conditional
-  site.loads.map(to => Link { to, by: id, is_certain })
+  always_runs = site.written.scope == top_level and not site.written.is_conditional
+  site.loads.map(to => Link { to, by: id, is_certain: always_runs and not site.may_skip.has(to) })
 }

@@ -1,5 +1,4 @@
 // Follows a dotted name through imports, to whatever it may stand for.
-import graph
 import ./dotted
 import ./outline { Reference, any_name, top_level }
 import ./project { Code, Import, Project }
@@ -85,22 +84,6 @@ pub fn Names.trace(self, within: Code, path: [Text], loaded: [ModuleId] = []) ->
   }
 
   found
-}
-
-// After `except ImportError: fbx = None` in a package, `from package import fbx` loads no module.
-pub fn Names.has_stand_in(self, package: ModuleId, submodule: ModuleId) -> Bool {
-  name = dotted.last(@project.modules[submodule].name)
-  sources = graph.reachable([package], module => copy @star_sources(Code { module }))
-  sources.any(source => {
-    found = @project.modules[source].outline
-    found.assigned.has(name)
-      or found.declared_global.has(name)
-      or found.assigned.has("__getattr__")
-      or found.scopes.any(scope => scope.references.any(reference => reference.path == [any_name]))
-      or @project.top_level_imports(source).any(id => {
-        @project.imports[id].bound_name() == name and not @project.imports[id].loads.has(submodule)
-      })
-  })
 }
 
 fn Names.namespace(self, code: Code) -> read Namespace { @namespaces[code.module][code.scope] }

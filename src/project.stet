@@ -1,6 +1,7 @@
 // A Python program's modules, and which of them each of its imports loads.
+import graph
 import ./dotted
-import ./outline { Outline, Python, Scope, ScopeId, top_level }
+import ./outline { Outline, Python, Scope, ScopeId, any_name, top_level }
 import ./plan { Micros }
 import ./routes { ImportId, ModuleId }
 import ./timings { Timings }
@@ -24,6 +25,7 @@ pub data Import {
   written: outline.Import,
   from: Text,  // The full name of the module that it names, or the start of a computed one.
   loads: List<ModuleId> = [],
+  may_skip: List<ModuleId> = [],  // Those of its loads that it can succeed without.
 }
 
 // A function, a class body or another scope, anywhere in the project.
@@ -61,6 +63,10 @@ pub fn Project.new(files: [SourceFile], timings: Timings, entry: Str) -> Project
   // Only now is it known which names in `from package import name` are modules.
   for id in 0..project.imports.size {
     project.imports[id].loads = project.loads_of(project.imports[id])
+  }
+
+  for id in 0..project.imports.size {
+    project.imports[id].may_skip = project.skippable_loads(project.imports[id])
   }
 
   project.roots = timings.preloaded.filter_map(name => project.find(name))
@@ -255,6 +261,38 @@ fn Project.loads_of(self, site: Import) -> List<ModuleId> {
 
   // A module's own packages are loaded before it, so its imports never load them.
   loads.filter(id => not dotted.is_within(@modules[site.module].name, @modules[id].name))
+}
+
+// `from package import name` only loads a submodule if the package has nothing else of that name.
+fn Project.skippable_loads(self, site: Import) -> List<ModuleId> {
+  if site.written.form is not :member(_) | :star { return [] }
+  package = @named_by(site)
+  may_omit = site.written.form is :star and @modules[package].outline.exports_vary
+  site.loads.filter(id => {
+    not dotted.is_within(site.from, @modules[id].name) and (may_omit or @has_stand_in(package, id))
+  })
+}
+
+// After `except ImportError: fbx = None` in a package, `from package import fbx` loads no module.
+pub fn Project.has_stand_in(self, package: ModuleId, submodule: ModuleId) -> Bool {
+  name = dotted.last(@modules[submodule].name)
+  sources = graph.reachable([package], module => @star_sources(module))
+  sources.any(source => {
+    found = @modules[source].outline
+    found.assigned.has(name)
+      or found.declared_global.has(name)
+      or found.assigned.has("__getattr__")
+      or found.scopes.any(scope => scope.references.any(reference => reference.path == [any_name]))
+      or @top_level_imports(source).any(id => {
+        @imports[id].bound_name() == name and not @imports[id].loads.has(submodule)
+      })
+  })
+}
+
+fn Project.star_sources(self, module: ModuleId) -> List<ModuleId> {
+  @modules[module].imports
+    .filter(id => @imports[id].written.form is :star)
+    .map(id => @named_by(@imports[id]))
 }
 
 // The names that a star import of a package may take for submodules.

@@ -241,3 +241,21 @@ test "an import that may not load a marked submodule isn't taken for its first r
   expect saved("{statement}\n{uses_a_and_b}{files}{package}", ["kit.hooks"]) == ["b"]
   expect saved("{statement}\n{uses_a_and_b}{files}__all__ = ['hooks']", ["kit.hooks"]) == ["a", "b"]
 }
+
+// The entry needs kit at once, and b is the first to lead to maths.
+const enters_by_b = "import b, kit\nkit.X\ndef later(): b.f()\n# b.py\nimport maths\n"
+
+test "a cycle's order matters if a call closes it as a module loads" {
+  files = enters_by_b + "# kit.py\nfrom maths import PI\nX = 1\n# maths.py\nPI = 3\n"
+  call = each("def setup(): from kit import X\nsetup()", "import_module('kit').X")
+  expect saved(files + call).is_empty()
+
+  // By the time that the entry calls it, the whole cycle has loaded.
+  expect saved("import maths\nmaths.setup()\n{files}def setup(): from kit import X") == ["b"]
+}
+
+test "a cycle's order matters if a submodule reads from its partly loaded package" {
+  files = "# maths.py\nimport kit.part\n# kit/__init__.py\nimport maths\nX = 1\n# kit/part.py\n"
+  expect saved(enters_by_b + files + "from kit import X").is_empty()
+  expect saved(enters_by_b + files) == ["b"]
+}

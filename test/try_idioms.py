@@ -14,6 +14,7 @@ from concurrent.futures import ThreadPoolExecutor
 from dataclasses import dataclass
 from itertools import product
 from pathlib import Path
+from textwrap import indent
 
 from programs import follow, run
 
@@ -136,7 +137,40 @@ def submodule_imports():
         yield Program(f"{app}\n{kit}", marked=("kit.hooks",))
 
 
-FAMILIES = [entries, exports, submodule_imports]
+# Ways for a module to run BODY as it loads.
+ON_LOADING = [
+    "BODY",
+    "if __debug__:\n    BODY",
+    "class Settings:\n    BODY",
+    "def setup():\n    BODY\nsetup()",
+    "class Setup:\n    def __init__(self):\n        BODY\nSetup()",
+    "def now(f):\n    f()\n@now\ndef setup():\n    BODY",
+    "import helper\nhelper.setup()\n# helper.py\ndef setup():\n    BODY",
+]
+
+
+def wrap(template, body):
+    before, after = template.split("BODY")
+    start = before.rstrip(" ")
+    return start + indent(body, before[len(start) :]) + after
+
+
+def cycles():
+    """Circular imports that only work if maths is loaded first are still entered that way."""
+    reads = [
+        "from kit import X",
+        "import kit\nkit.X",
+        "import importlib\nimportlib.import_module('kit').X",
+        "__import__('ki' + 't').X",
+    ]
+    app = "import ui\nimport kit\nkit.X\ndef later():\n    ui\n# ui.py\nimport maths"
+    for template, read in product(ON_LOADING, reads):
+        files = f"{app}\n# kit/__init__.py\nimport maths\nX = 1\n# maths.py\n"
+        yield Program(files + wrap(template, read))
+        yield Program(f"{files}import kit.part\n# kit/part.py\n{wrap(template, read)}")
+
+
+FAMILIES = [entries, exports, submodule_imports, cycles]
 
 
 def problem_in(case):

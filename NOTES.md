@@ -25,7 +25,7 @@
 - A star import of a module whose `__all__` is computed may read any of its names, and load any of its submodules.
 - After `import a.b` and `import a.c`, reading `a.f` counts as a use of both.
 - A decorator or a base class holds an import even inside a function that runs later.
-- The first route stays to a submodule that's read without being imported, and to circular imports that only work in one order. That includes a cycle with `from package import name` if the package may bind the name to something other than its submodule.
+- The first route stays to a submodule that's read without being imported, and to circular imports that only work in one order. That includes a cycle that's closed by a function which may be called as a module loads, and one with `from package import name` if the package may bind the name to something other than its submodule.
 - `from package import name` doesn't make that submodule an exception to the rule for guarded imports if the package may bind the name to something else, as with `fbx = None`. Nor does a star import, if `__all__` is computed or conditional.
 - An import in a class or a function that's defined in the body of a `try` is written in that body, wherever it's called from.
 - Marking a package marks every module in it.

@@ -1,6 +1,7 @@
 // Finds the circular imports that only work in one order. If a does `from b import x` and b imports
 // a, then loading b first may fail where loading a first didn't, and a move can change which is.
 import graph { Graph }
+import ./dotted
 import ./names { Names }
 import ./project { Code, Import, Project }
 import ./routes { ImportId, ModuleId }
@@ -13,15 +14,41 @@ pub data Cycle {
 }
 
 pub fn fragile(names: Names, startup: Startup) -> List<Cycle> {
-  all_cycles(names.project)
-    .filter(cycle => cycle.imports.any(id => is_read_early(names, startup, id)))
+  project = names.project
+  called = startup.while_loading(names)
+  is_early = project.imports.map(site => runs_on_import(project, site) or called.has(site.code()))
+
+  // A module's imports never load its own packages, but they can still read from them.
+  var inside_reads = List.filled(project.modules.size, List<ImportId>())
+  for id, site in project.imports {
+    if not is_early[id] { continue }
+    for package in own_packages_reached(project, site) { inside_reads[package].push(id) }
+  }
+
+  all_cycles(project, is_early).filter(cycle => {
+    reads = cycle.imports + cycle.members.flat_map(module => inside_reads[module])
+    reads.any(id => is_read_early(names, startup, id))
+  })
 }
 
-fn all_cycles(project: Project) -> List<Cycle> {
+// The packages around an import's module that it takes a name from, or gives the module a hold of.
+fn own_packages_reached(project: Project, site: Import) -> List<ModuleId> {
+  project.lineage(dotted.parent(project.modules[site.module].name)).filter(id => {
+    package = project.modules[id].name
+    match site.written.form {
+      :member(_) | :star => site.from == package
+      :whole | :called => dotted.is_within(site.from, package)
+      :computed => package.starts_with(site.from)
+    }
+  })
+}
+
+// `is_early` flags the imports that may run as a module loads.
+fn all_cycles(project: Project, is_early: [Bool]) -> List<Cycle> {
   var successors = List.filled(project.modules.size, List<Int>())
-  for site in project.imports {
-    if runs_on_import(project, site) {
-      successors[site.module].append(site.loads.map(id => Int(id)))
+  for id, site in project.imports {
+    if is_early[id] {
+      successors[site.module].append(site.loads.map(to => Int(to)))
     }
   }
 
@@ -40,7 +67,7 @@ fn all_cycles(project: Project) -> List<Cycle> {
         if site.loads.first_where(first => labels[first] == label) == module {
           cycle.entrances.add(module)
         }
-      } else if runs_on_import(project, site) {
+      } else if is_early[id] {
         cycle.imports.push(id)
       }
     }
@@ -56,7 +83,7 @@ fn runs_on_import(project: Project, site: Import) -> Bool {
 // Whether something may be read from the imported module while it's only partly loaded.
 fn is_read_early(names: Names, startup: Startup, id: ImportId) -> Bool {
   site = names.project.imports[id]
-  if site.written.form is :star { return true }
+  if site.written.form is :star | :called | :computed { return true }
   if site.written.form is :member(name) and not is_always_submodule(names, site, name) {
     return true
   }

@@ -50,6 +50,26 @@ pub fn Startup.runs(self, code: Code) -> Bool { @causes.has(code) }
 
 pub fn Startup.scopes(self) -> List<Code> { @causes.keys() }
 
+// The part of startup that may run while a module other than the entry is only partly loaded.
+pub fn Startup.while_loading(self, names: Names) -> Set<Code> {
+  entry = Code { module: names.project.entry }
+  top_levels = @scopes().filter(code => code.scope == top_level and code != entry)
+  explore(names, top_levels.map(code => (Fact.runs(code), code)), @postponed.union(Set.of([entry])))
+}
+
+// Returns all the code that these facts lead to.
+fn explore(names: Names, facts: [(Fact, Code)], take excluded: Set<Code>) -> Set<Code> {
+  var search = Search { excluded }
+  for (fact, cause) in facts {
+    invariant every other: Fact { search.is_pending(other) }
+
+    search.add(fact, cause)
+  }
+
+  while not search.queue.is_empty() { search.follow_next(names) }
+  Set.of(search.causes.keys())
+}
+
 // Returns how startup reaches some code, beginning at a module's top level.
 pub fn Startup.chain_to(self, code: Code) -> List<Code> {
   var chain: List<Code> = [code], at = code

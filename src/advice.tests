@@ -259,3 +259,28 @@ test "a cycle's order matters if a submodule reads from its partly loaded packag
   expect saved(enters_by_b + files + "from kit import X").is_empty()
   expect saved(enters_by_b + files) == ["b"]
 }
+
+test "a route stays if it may call a function that its package got from elsewhere" {
+  listing = """
+    import kit.ui
+    # loaders.py
+    def install(): import hooks
+    # kit/__init__.py
+    from loaders import install
+    # kit/ui.py
+    from .late import f
+    def later(): f()
+    # kit/late.py
+    from . import install
+    install()
+    """
+
+  expect saved(listing, ["hooks"], "module,ms\nkit.late,1").is_empty()
+  expect saved(listing, [], "module,ms\nkit.late,1") == ["kit.late"]
+}
+
+test "a route stays if it's the first when the entry is imported, and so runs again" {
+  listing = "import ui\n{uses_a_and_b}# a.py\nimport hooks\n# ui.py\n"
+  expect saved(listing + "import app, heavy, hooks", ["heavy", "hooks"]) == ["b"]
+  expect saved(listing + "import heavy, hooks", ["heavy", "hooks"]) == ["a", "b"]
+}

@@ -12,7 +12,7 @@ import subprocess
 import sys
 from concurrent.futures import ThreadPoolExecutor
 from dataclasses import dataclass
-from itertools import product
+from itertools import permutations, product
 from pathlib import Path
 from textwrap import indent
 
@@ -170,7 +170,36 @@ def cycles():
         yield Program(f"{files}import kit.part\n# kit/part.py\n{wrap(template, read)}")
 
 
-FAMILIES = [entries, exports, submodule_imports, cycles]
+MARKED = "# first.py\nprint('first')\n# second.py\nprint('second')"
+
+
+def package_calls():
+    """A marked module loads during startup if a submodule imports it by calling its package's code."""
+    offers = [
+        "def install():\n    import first",
+        "from loaders import install",
+        "from loaders import *",
+        "import loaders\ndef install():\n    loaders.install()",
+        "import loaders\ninstall = loaders.Loader().install",
+    ]
+    calls = ["from . import install\ninstall()", "import kit\nkit.install()", "from kit import *\ninstall()"]
+    loaders = "def install():\n    import first\nclass Loader:\n    def install(self):\n        import first"
+    for offer, call in product(offers, calls):
+        ui = "# kit/ui.py\nfrom . import late\ndef use():\n    late"
+        files = f"# kit/__init__.py\n{offer}\n{ui}\n# kit/late.py\n{call}\n# loaders.py\n{loaders}"
+        yield Program(f"import kit.ui\n{files}\n{MARKED}", marked=("first",))
+
+
+def second_runs():
+    """Marked modules keep their order if the entry is imported by name, and so runs again."""
+    lines = ["import app", "import first", "import second"]
+    for order, template in product(permutations(lines), ON_LOADING[:4]):
+        ui = "\n".join(order).replace("import app", wrap(template, "import app"))
+        app = "import ui\nimport tools\ndef later():\n    tools\n# tools.py\nimport second"
+        yield Program(f"{app}\n# ui.py\n{ui}\n{MARKED}", marked=("first", "second"))
+
+
+FAMILIES = [entries, exports, submodule_imports, cycles, package_calls, second_runs]
 
 
 def problem_in(case):

@@ -1,6 +1,5 @@
 // Takes a project through each stage, from its names to a plan.
 import ./anchors
-import ./cycles
 import ./dotted
 import ./guards
 import ./load_order
@@ -107,7 +106,7 @@ pub fn Advice.new(project: Project, marks: Marks) -> Advice {
   }
 
   uses = reads.find_uses(names)
-  anchored = anchors.held_imports(names, routes, cycles.fragile(names, running), marked)
+  anchored = anchors.held_imports(names, running, routes, marked)
   tested = guards.tested_modules(names, running, routes)
   in_cycles = tested_cycles.order_dependent(project, running, routes, tested)
   ways_in = load_order.first_routes(routes, in_cycles)

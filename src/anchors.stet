@@ -1,5 +1,6 @@
 // Finds the modules that have to load just when they do now.
-import ./cycles { Cycle }
+import ./cycles
+import ./detours
 import ./dotted
 import ./load_order
 import ./loading
@@ -7,6 +8,7 @@ import ./names { Names }
 import ./project { Project }
 import ./routes { ImportId, ModuleId, Routes }
 import ./runs
+import ./startup { Startup }
 
 pub type Reason = side_effects | read_without_import | circular
 pub data Anchor { module: ModuleId, reason: Reason }
@@ -47,14 +49,14 @@ pub spec fn keeps_marked(
 // Returns each import that has to stay for an anchor's sake.
 pub fn held_imports(
   names: Names,
+  startup: Startup,
   routes: Routes,
-  fragile: [Cycle],
   marked: Set<ModuleId>,
 ) -> Map<ImportId, Anchor> {
   claim keeps_marked(routes, marked, result)
 
   var reasons = Map<ModuleId, Reason>(), held = Map<ImportId, Anchor>()
-  for cycle in fragile {
+  for cycle in cycles.fragile(names, startup) {
     for id in cycle.imports {
       held[id] = Anchor { module: names.project.imports[id].module, reason: :circular }
     }
@@ -72,15 +74,17 @@ pub fn held_imports(
   reasons.retain((id, _) => is_loaded[id])
   for module in marked { reasons[module] = :side_effects }
 
+  roundabout = detours.added_to(routes, names.project, startup, reasons.keys())
+  for id, module in load_order.first_routes(roundabout, reasons.keys()) {
+    held[id] = anchor_at(reasons, module)
+  }
+
   prove every module in marked { reasons.keys().has(module) }
   first = load_order.first_routes(routes, reasons.keys())
   for id, module in first {
     invariant every done, _ in first { _rest.has(done) or held.has(done) }
 
-    held[id] = Anchor {
-      module,
-      reason: reasons.get(module) else panic("only anchors hold imports"),
-    }
+    held[id] = anchor_at(reasons, module)
   }
 
   prove every moved: Set<ImportId> {
@@ -88,6 +92,10 @@ pub fn held_imports(
   }
 
   held
+}
+
+fn anchor_at(reasons: Map<ModuleId, Reason>, module: ModuleId) -> Anchor {
+  Anchor { module, reason: reasons.get(module) else panic("only anchors hold imports") }
 }
 
 // After a plain `import a`, a.b only works because some other module has imported it.

@@ -1,7 +1,6 @@
 // Finds the circular imports that only work in one order. If a does `from b import x` and b imports
 // a, then loading b first may fail where loading a first didn't, and a move can change which is.
 import graph { Graph }
-import ./dotted
 import ./names { Names }
 import ./project { Code, Import, Project }
 import ./routes { ImportId, ModuleId }
@@ -22,24 +21,12 @@ pub fn fragile(names: Names, startup: Startup) -> List<Cycle> {
   var inside_reads = List.filled(project.modules.size, List<ImportId>())
   for id, site in project.imports {
     if not is_early[id] { continue }
-    for package in own_packages_reached(project, site) { inside_reads[package].push(id) }
+    for package in project.own_packages_reached(site) { inside_reads[package].push(id) }
   }
 
   all_cycles(project, is_early).filter(cycle => {
     reads = cycle.imports + cycle.members.flat_map(module => inside_reads[module])
     reads.any(id => is_read_early(names, startup, id))
-  })
-}
-
-// The packages around an import's module that it takes a name from, or gives the module a hold of.
-fn own_packages_reached(project: Project, site: Import) -> List<ModuleId> {
-  project.lineage(dotted.parent(project.modules[site.module].name)).filter(id => {
-    package = project.modules[id].name
-    match site.written.form {
-      :member(_) | :star => site.from == package
-      :whole | :called => dotted.is_within(site.from, package)
-      :computed => package.starts_with(site.from)
-    }
   })
 }
 

@@ -233,6 +233,18 @@ fn Project.add_seen_loads(edit self, timings: Timings) {
   }
 }
 
+// The packages around an import's module that it takes a name from, or gives the module a hold of.
+pub fn Project.own_packages_reached(self, site: Import) -> List<ModuleId> {
+  @lineage(dotted.parent(@modules[site.module].name)).filter(id => {
+    package = @modules[id].name
+    match site.written.form {
+      :member(_) | :star => site.from == package
+      :whole | :called => dotted.is_within(site.from, package)
+      :computed => package.starts_with(site.from)
+    }
+  })
+}
+
 pub fn Project.top_level_imports(self, module: ModuleId) -> List<ImportId> {
   @modules[module].imports.filter(id => @imports[id].written.scope == top_level)
 }

@@ -284,3 +284,23 @@ test "a route stays if it's the first when the entry is imported, and so runs ag
   expect saved(listing + "import app, heavy, hooks", ["heavy", "hooks"]) == ["b"]
   expect saved(listing + "import heavy, hooks", ["heavy", "hooks"]) == ["a", "b"]
 }
+
+test "a submodule that's read without an import stays, though it has no measured time" {
+  listing = "import kit\nkit.part.f()\n{uses_a_and_b}# a.py\n"
+  expect saved(listing + "import kit.part") == ["b"]
+
+  // Python doesn't log a module that import_module loads.
+  by_call = "import_module('kit.part')\n# kit/part.py"
+  expect saved(listing + by_call, measured: log(["  kit", "a", "b"])) == ["b"]
+}
+
+test "a cycle is entered as it was, though it has no measured time" {
+  cycle = "# x.py\nV = 1\nfrom y import W\n# y.py\nfrom x import V\nW = 1"
+  expect saved(
+    "{uses_a_and_b}if __name__ == '__main__': import y\n# a.py\nif ok: import x\n{cycle}"
+  ) == ["b"]
+}
+
+test "an import of a computed name loads its package, though no submodule was measured" {
+  expect saved("{uses_a_and_b}import_module('a.' + name)") == ["b"]
+}

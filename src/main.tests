@@ -134,6 +134,24 @@ test "a library's source shows a route that the times don't" with scenarios {
   })
 }
 
+test "a library's source is followed through modules that have no measured time" with scenarios {
+  with_preview(() => {
+    write_file("src/window.py", "import plots\ndef show(on_drop): plots.figure()")
+    write_file("times", "{times}\nplots,5")
+    write_file("site/plots/__init__.py", "from . import axes")
+    write_file("site/plots/axes.py", "import numpy.linalg")
+    expect run_command("src times --entry app --library site").stdout.contains("saves 30.000 ms")
+  })
+}
+
+test "a row of times that names a library's file isn't taken for its module" with scenarios {
+  with_preview(() => {
+    write_file("times", "{times}\nplots/axes,5")
+    write_file("site/plots/axes.py", "")
+    expect run_command("src times --entry app --library site").stdout.contains("saves 230.500 ms")
+  })
+}
+
 test "notes say what the planner couldn't see" with scenarios {
   notes = """
       - Up to 31.000 ms more can be saved if these functions only run later: app.open_sound. Name those that do with --after-startup.

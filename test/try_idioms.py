@@ -20,7 +20,7 @@ from programs import follow, run
 
 # Every program has these. The entry ends by importing control, which always has a saving to plan.
 COMMON = """
-# heavy.py
+# ../libraries/heavy.py
 def work():
     return "worked"
 # control.py
@@ -46,6 +46,7 @@ class Program:
     source: str  # The entry's source, and then each other file after a line such as "# ui.py".
     entry: str = "app.py"
     marked: tuple = ()  # These modules print as they load.
+    times: str = "full"  # A CSV of every module, a "sparse" one of the slow modules, or a "log".
 
 
 def write(folder, program):
@@ -58,10 +59,20 @@ def write(folder, program):
     return {re.sub(r"^\.\./libraries/|(/__init__)?\.py$", "", path).replace("/", ".") for path in parts[::2]}
 
 
+def start(folder, program, *options):
+    command = [sys.executable, "-B", "-S", *options, "-c", OBSERVE, program.entry]
+    return subprocess.run(command, cwd=folder, capture_output=True, text=True)
+
+
+def measure(folder, program, modules):
+    if program.times == "log":
+        return start(folder, program, "-X", "importtime").stderr
+    return "module,ms\n" + "".join(f"{name},1\n" for name in (modules if program.times == "full" else ["heavy", "spare"]))
+
+
 def observe(folder, program):
     """Returns all that the program prints, and the modules that startup loads."""
-    command = [sys.executable, "-B", "-S", "-c", OBSERVE, program.entry]
-    result = subprocess.run(command, cwd=folder, capture_output=True, text=True)
+    result = start(folder, program)
     assert not result.stderr, result.stderr.splitlines()[-1]
     return result.stdout, set(ast.literal_eval((folder / "../loaded").read_text()))
 
@@ -69,8 +80,9 @@ def observe(folder, program):
 def check(folder, program):
     modules = write(folder, program)
     printed, _ = observe(folder, program)
-    (folder / "../times").write_text("module,ms\n" + "".join(f"{name},1\n" for name in modules))
-    options = [f"--entry={program.entry}", *(f"--side-effects={name}" for name in program.marked)]
+    (folder / "../times").write_text(measure(folder, program, modules))
+    options = [f"--entry={program.entry}", "--library=../libraries"]
+    options += [f"--side-effects={name}" for name in program.marked]
     plan = run(os.environ["PROGRAM"], ".", "../times", *options, folder=folder).stdout
 
     follow(plan, folder, {})
@@ -83,13 +95,13 @@ def check(folder, program):
 
 def entries():
     """The entry runs, and not its namesake, and other modules can reach it."""
-    start = "import heavy\ndef go():\n    return heavy.work()\nimport ui\n"
+    app = "import heavy\ndef go():\n    return heavy.work()\nimport ui\n"
     readers = ["from __main__ import heavy", "from __main__ import *\ngo()", "import __main__\n__main__.go()"]
     for entry, reader in product(["app.py", "tools/app.py", "__main__.py", "app/__main__.py"], readers):
-        yield Program(f"{start}# ui.py\n{reader}", entry)
+        yield Program(f"{app}# ui.py\n{reader}", entry)
     for namesake in ["app/__init__.py", "app/__main__.py", "__main__.py"]:
-        yield Program(f"{start}go()\n# ui.py\n# {namesake}\nimport heavy\ndef go():\n    heavy.work()")
-    yield Program(f"{start}go()\n# ui.py\n# app/__main__.py", "app/__init__.py")
+        yield Program(f"{app}go()\n# ui.py\n# {namesake}\nimport heavy\ndef go():\n    heavy.work()")
+    yield Program(f"{app}go()\n# ui.py\n# app/__main__.py", "app/__init__.py")
 
 
 def exports():
@@ -151,8 +163,8 @@ ON_LOADING = [
 
 def wrap(template, body):
     before, after = template.split("BODY")
-    start = before.rstrip(" ")
-    return start + indent(body, before[len(start) :]) + after
+    above = before.rstrip(" ")
+    return above + indent(body, before[len(above) :]) + after
 
 
 def cycles():
@@ -199,7 +211,26 @@ def second_runs():
         yield Program(f"{app}\n# ui.py\n{ui}\n{MARKED}", marked=("first", "second"))
 
 
-FAMILIES = [entries, exports, submodule_imports, cycles, package_calls, second_runs]
+def measurements():
+    """However little was measured, the same modules load, and depend on each other."""
+    loads = ["import NAME", "if __debug__:\n    import NAME", "import importlib\nimportlib.import_module('NAME')"]
+    for times, load in product(["full", "sparse", "log"], loads):
+        app = "import ui\nREST\ndef later():\n    ui\n# ui.py\nimport heavy\n"
+        for folder in ["", "../libraries/"]:
+            reader = app.replace("REST", "import kit\nkit.part") + load.replace("NAME", "kit.part")
+            yield Program(f"{reader}\n# {folder}kit/__init__.py\n# {folder}kit/part.py", times=times)
+
+        cycle = "# maths.py\nPI = 3\nfrom kit import X\n# kit.py\nfrom maths import PI\nX = 1"
+        ways_in = app.replace("REST", load.replace("NAME", "kit")) + load.replace("NAME", "maths")
+        yield Program(f"{ways_in}\n{cycle}", times=times)
+
+        for inner in [load.replace("NAME", "plots.axes"), "from . import axes", "from .axes import *"]:
+            plots = f"# ../libraries/plots/__init__.py\n{inner}\n# ../libraries/plots/axes.py\nimport heavy"
+            first = "import heavy\ndef later():\n    heavy.work()"
+            yield Program(f"{first}\n{load.replace('NAME', 'plots')}\n{plots}", times=times)
+
+
+FAMILIES = [entries, exports, submodule_imports, cycles, package_calls, second_runs, measurements]
 
 
 def problem_in(case):

@@ -34,7 +34,8 @@
 - `--after-startup` doesn't cover a function that a decorator, a class body or an imported module's top level plainly calls.
 - `import_module("a." + x)` may load any known module that begins so. With no fixed start, it may load any of the project's own.
 - The imports chosen are those in modules that stay loaded. Imports inside a saved module are left alone.
-- A module with no measured time counts as 0, and one that a log lists twice has its longer time. A CSV may not list one twice.
+- A module with no measured time counts as 0, but may still load. Only a log shows that it didn't, unless `import_module` may load it. `--library` then doesn't read it, and no route stays for its cycle or its readers.
+- A module that a log lists twice has its longer time. A CSV may not list one twice.
 - A file that Python can't parse is an error if startup is known to load it, and otherwise a note.
 - An option that matches no module or function is an error.
 - Folders with a dot in their name, site-packages, and links to folders aren't read as source.

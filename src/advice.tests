@@ -155,9 +155,10 @@ test "a package's import of its submodule moves together with 'from package impo
   expect saved(app + kit, measured: "module,ms\nkit.part,1") == ["kit.part"]
 }
 
-test "a cycle that startup never loaded holds nothing" {
+test "a cycle that a log shows startup never loaded holds nothing" {
   cycle = "# a.py\nif debug: import x, y\n# x.py\nV = 1\nimport y\n# y.py\nfrom x import V"
-  expect saved(uses_a_and_b + cycle).has("a")
+  expect saved(uses_a_and_b + cycle, measured: log(["a", "b"])).has("a")
+  expect saved(uses_a_and_b + cycle) == ["b"]
   expect saved(uses_a_and_b + cycle, measured: "{times}\nx,1") == ["b"]
 }
 
@@ -303,4 +304,8 @@ test "a cycle is entered as it was, though it has no measured time" {
 
 test "an import of a computed name loads its package, though no submodule was measured" {
   expect saved("{uses_a_and_b}import_module('a.' + name)") == ["b"]
+}
+
+test "os.path is there without an import" {
+  expect saved("import os\nos.path.sep\n{uses_a_and_b}# a.py\nimport os.path").has("a")
 }

@@ -69,9 +69,9 @@ pub fn held_imports(
 
   for module in read_without_import(names, routes) { reasons[module] = :read_without_import }
 
-  // Nothing can depend on the timing of a module that startup didn't really load.
-  is_loaded = loading.known_to_load(names.project, routes)
-  reasons.retain((id, _) => is_loaded[id])
+  // Nothing can depend on the timing of a module that a log shows startup didn't load.
+  may_have_loaded = loading.may_have_loaded(names.project, startup, routes)
+  reasons.retain((id, _) => may_have_loaded[id])
   for module in marked { reasons[module] = :side_effects }
 
   roundabout = detours.added_to(routes, names.project, startup, reasons.keys())
@@ -110,14 +110,13 @@ fn read_without_import(names: Names, routes: Routes) -> List<ModuleId> {
     }
   }
 
-  // A library may load it by itself, as numpy does numpy.linalg, or only pose as a package, as os
-  // does for os.path.
+  // A library may load it by itself, as numpy does numpy.linalg. And os only poses as a package.
   fixed = routes.graph_of(link => link.by is none)
   unimported.keys().filter(id => {
     module = project.modules[id]
     packages = project.lineage(dotted.parent(module.name)).map(package => Int(package))
 
     // allow(slow-guard): a module is in only a few packages.
-    (module.path is not none or module.micros is not none) and not fixed.reached(packages)[id]
+    module.name != "os.path" and not fixed.reached(packages)[id]
   })
 }

@@ -45,6 +45,18 @@ pub fn known_to_load(project: Project, routes: Routes) -> List<Bool> {
   List.filled_by(is_certain.size, id => is_certain[id] or project.modules[id].micros is not none)
 }
 
+// Flags those, and the modules that startup may load without the times listing them.
+pub fn may_have_loaded(project: Project, startup: Startup, routes: Routes) -> List<Bool> {
+  var flags = known_to_load(project, routes)
+  for site in project.imports {
+    if project.may_be_unlisted(site) and startup.runs(site.code()) {
+      for id in site.loads { flags[id] = true }
+    }
+  }
+
+  flags
+}
+
 fn links_of(project: Project, startup: Startup, module: ModuleId) -> List<Link> {
   claim module < project.modules.size
     and has_every_link(result, project, startup, project.modules[module])

@@ -45,11 +45,8 @@ fn plan_lines(options: Options) -> List<Text> {
     fail Refusal { message: "--entry {options.entry} isn't in {options.source.text()}" }
   }
 
-  for folder in options.libraries {
-    for file in sources.read_library(folder.path(), program.wanted_files()) {
-      program.add_library_file(file)
-    }
-  }
+  libraries = options.libraries.map(folder => sources.Library(folder.path()))
+  program.read_libraries(name => sources.find_module(libraries, name))
 
   marks = Marks { after_startup: options.after_startup, side_effects: options.side_effects }
   found = Advice(program, marks)

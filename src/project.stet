@@ -1,4 +1,6 @@
 // A Python program's modules, and which of them each of its imports loads.
+part libraries
+
 import graph
 import ./dotted
 import ./outline { Outline, Python, Scope, ScopeId, any_name, top_level }
@@ -36,6 +38,7 @@ pub type Project {
   pub readonly imports: List<Import> = [],
   pub readonly entry: ModuleId = 0,
   pub readonly roots: List<ModuleId> = [],  // What Python itself loads, which ends with the entry.
+  has_log: Bool,
   ids: Map<Text, ModuleId> = Map(),
 }
 
@@ -45,7 +48,7 @@ pub data NoEntry {}
 const main_name = "__main__"
 
 pub fn Project.new(files: [SourceFile], timings: Timings, entry: Str) -> Project {
-  var project = Project {}
+  var project = Project { has_log: timings.is_log }
 
   // A package hides a file of the same name.
   for file in files.sorted_by(file => (not is_package(file.path), file.path[..])) {
@@ -60,49 +63,17 @@ pub fn Project.new(files: [SourceFile], timings: Timings, entry: Str) -> Project
     project.modules[id].micros = micros
   }
 
-  // Only now is it known which names in `from package import name` are modules.
-  for id in 0..project.imports.size {
-    project.imports[id].loads = project.loads_of(project.imports[id])
-  }
-
-  for id in 0..project.imports.size {
-    project.imports[id].may_skip = project.skippable_loads(project.imports[id])
-  }
-
+  project.find_loads()
   project.roots = timings.preloaded.filter_map(name => project.find(name))
     + project.lineage(project.modules[project.entry].name)
   project.add_seen_loads(timings)
   project
 }
 
-// The files that would hold the measured modules which have no source yet, packages first.
-pub fn Project.wanted_files(self) -> List<Text> {
-  unread = @modules.filter_map(module => if module.is_unread() {
-    module.name.replace(".", "/")
-  } else {
-    none
-  })
-
-  unread.flat_map(stem => ["{stem}/__init__.py", "{stem}.py"])
-}
-
-// A log only shows the first module to import another, so a library's source may show more routes.
-// Its imports never move. If Python can't parse it, the module stays unread.
-pub fn Project.add_library_file(edit self, file: SourceFile) {
-  module = @find(module_name(file.path)) else panic("the file is one of wanted_files")
-  if not @modules[module].is_unread() { return }
-  found = Python.outline(file.contents) catch _ { return }
-
-  var loads = Set<ModuleId>()
-  for written in found.imports {
-    if not found.runs_on_import(written.scope) or written.form is :computed { continue }
-    from = absolute_name(file.path, written) else continue
-    _ = @add_module(from)
-    loads.extend(@loads_of(Import { module, written, from }))
-  }
-
-  // A module that wasn't measured is for another platform, or isn't installed.
-  @modules[module].library_loads = loads.keys().filter(id => @modules[id].micros is not none)
+// A CSV may leave out any module. A log only leaves out one that import_module loads, so any other
+// is for another platform, or isn't installed.
+pub fn Project.may_be_unlisted(self, site: Import) -> Bool {
+  not @has_log or site.written.form is :called | :computed
 }
 
 // Whether it took time to load, and nothing shows what it imports, except perhaps the log.
@@ -201,7 +172,8 @@ fn Project.add_file(edit self, name: Str, file: SourceFile) {
       continue
     }
 
-    if written.form is not :computed { _ = @add_module(from) }
+    known = if written.form is :computed { dotted.parent(from) } else { from[..] }
+    if not known.is_empty() { _ = @add_module(known) }
     @modules[module].imports.push(@imports.size)
     @imports.push(Import { module, written, from })
   }
@@ -260,6 +232,12 @@ fn absolute_name(path: Str, written: outline.Import) -> Text? {
   var base = if is_package(path) { name[..] } else { dotted.parent(name) }
   for _ in 1..written.level { base = dotted.parent(base) }
   if base.is_empty() { none } else { dotted.join(base, written.module) }
+}
+
+// This has to wait until it's known which names in `from package import name` are modules.
+fn Project.find_loads(edit self) {
+  for id in 0..@imports.size { @imports[id].loads = @loads_of(@imports[id]) }
+  for id in 0..@imports.size { @imports[id].may_skip = @skippable_loads(@imports[id]) }
 }
 
 fn Project.loads_of(self, site: Import) -> List<ModuleId> {
@@ -322,7 +300,7 @@ fn Project.with_members(self, package: Str, members: [Text]) -> List<ModuleId> {
 
 // What an import of a computed name may load. With no fixed start, that's any of the project's own.
 fn Project.completions(self, start: Str) -> List<ModuleId> {
-  var found = Set<ModuleId>()
+  var found = Set.of(@lineage(dotted.parent(start)))
   for module in @modules {
     is_match = if start.is_empty() {
       module.path is not none

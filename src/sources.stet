@@ -21,19 +21,29 @@ pub fn read_project(folder: Path) -> List<SourceFile> {
   files
 }
 
-// Returns those of the wanted files that a library's folder has. One that's denied, such as a link
-// out of the folder, is left out too, and the report then says that its module wasn't read.
-pub fn read_library(folder: Path, wanted: [Text]) -> List<SourceFile> {
-  top_names = Set.of(io.list_names(folder))
-  var files = List<SourceFile>()
-  for path in wanted.filter(path => top_names.has(path.cut('/').0)) {
-    file = folder.inside(path) else continue
-    contents = io.read(file) catch io.Error { reason: :missing | :not_folder | :denied, .. } {
-      continue
-    }
+// A folder such as site-packages.
+pub type Library { folder: Path, top_names: Set<Text> }
 
-    files.push(SourceFile { path, contents })
+pub fn Library.new(folder: Path) -> Library {
+  Library { folder, top_names: Set.of(io.list_names(folder)) }
+}
+
+// Returns a module's file from the first library that has one, where a package hides a file of the
+// same name. One that's denied, such as a link out of the folder, is left out, and the report then
+// says that its module wasn't read.
+pub fn find_module(libraries: [Library], name: Str) -> SourceFile? {
+  stem = name.replace(".", "/")
+  for library in libraries {
+    for path in ["{stem}/__init__.py", "{stem}.py"] {
+      if not library.top_names.has(path.cut('/').0) { continue }
+      file = library.folder.inside(path) else continue
+      contents = io.read(file) catch io.Error { reason: :missing | :not_folder | :denied, .. } {
+        continue
+      }
+
+      return SourceFile { path, contents }
+    }
   }
 
-  files
+  none
 }

@@ -5,6 +5,7 @@ import ./plan { Micros }
 
 pub data Timings {
   micros: Map<Text, Micros> = Map(),
+  is_log: Bool = false,
 
   // Only a log has these two. What the entry module loaded is listed under "".
   seen_loading: Map<Text, List<Text>> = Map(),
@@ -33,7 +34,7 @@ data LogEntry { module: Text, micros: Micros, indent: Size }
 
 // A module's line comes after those of the modules that it loaded, which are indented further.
 fn parse_log(text: Str) -> Timings {
-  var timings = Timings {}, unclaimed = List<LogEntry>()
+  var timings = Timings { is_log: true }, unclaimed = List<LogEntry>()
   for index, line in text.lines() {
     // The program's own messages go to the same stream, and may not end their lines.
     (_, some(cells)) = line.cut_text(log_prefix) else continue

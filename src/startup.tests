@@ -163,3 +163,46 @@ test "a call is followed through an import that binds a nonlocal name" {
 
   expect running(listing) == ["app.main", "app.main.load", "ui.show"]
 }
+
+test "a function may run if += adds it to a list that has other names" {
+  listing =
+    "from formats import READERS\ndef png(): pass\nREADERS += [png]\n# formats.py\nREADERS = []"
+  expect running(listing) == ["app.png"]
+}
+
+test "an enum's or a named tuple's values can be reached without their names" {
+  base = each("enum.Enum", "Kind", "typing.NamedTuple")
+  classes = "class Kind(enum.Enum): pass\nclass A({base}):\n  reader: list = [png]\n"
+  expect running("def png(): pass\n{classes}list(A())") == ["app.png"]
+  expect running("class A(Enum):\n  def _missing_(c, v): pass\n  def f(s): pass")
+    == ["app.A._missing_"]
+}
+
+test "a class pattern names the attributes that it matches" {
+  listing = "class A:\n  @property\n  def size(s): pass\nmatch A():\n  case A(size=0): pass"
+  expect running(listing) == ["app.A.size"]
+}
+
+test "a name is followed through a package's __getattr__" {
+  listing = """
+    from kit import show
+    show()
+    # kit/__init__.py
+    def __getattr__(name): return getattr(import_module("kit.ui"), name)
+    # kit/ui.py
+    def show(): pass
+    def hide(): pass
+    """
+
+  expect running(listing) == ["kit.__getattr__", "kit.ui.show"]
+}
+
+test "a subclass may be found through an alias of its base" {
+  classes = "class A(metaclass=Registry): pass\nBase = A\nclass B(Base):\n  def __init__(s): pass"
+  expect running(classes) == ["app.B.__init__"]
+}
+
+test "a test of another module's name isn't a main block" {
+  expect running("import ui\n# ui.py\ndef f(): pass\nif entry.__name__ == '__main__': f()")
+    == ["ui.f"]
+}

@@ -230,7 +230,48 @@ def measurements():
             yield Program(f"{first}\n{load.replace('NAME', 'plots')}\n{plots}", times=times)
 
 
-FAMILIES = [entries, exports, submodule_imports, cycles, package_calls, second_runs, measurements]
+def startup_calls():
+    """However startup comes to call CODE, what that uses isn't counted as saved."""
+    definitions = [
+        "def CODE():\n    return heavy.work()",
+        "class CODE:\n    def __init__(self):\n        heavy.work()",
+        "class Reader:\n    def read(self):\n        return heavy.work()\nCODE = Reader().read",
+    ]
+    registry = "# formats.py\nREADERS = []\ndef probe():\n    READERS[0]()"
+    additions = ["READERS += [CODE]", "READERS.append(CODE)", "READERS[:] = [CODE]", "class Setup:\n    READERS += [CODE]"]
+    calls = [f"from formats import READERS, probe\n{each}\nprobe()\n{registry}" for each in additions] + [
+        "import enum\nclass Kind(enum.Enum):\n    A = (CODE,)\n[each.value[0]() for each in Kind]",
+        "import enum\nclass Base(enum.Enum):\n    pass\nclass Kind(Base):\n    A = (CODE,)\n[*Kind][0].value[0]()",
+        "import enum\nclass Kind(enum.Enum):\n    A = 1\n    @classmethod\n    def _missing_(cls, _):\n"
+        "        return CODE() and cls.A\nKind(2)",
+        "import typing\nclass Row(typing.NamedTuple):\n    reader: object = CODE\nRow()[0]()",
+        "class A:\n    @property\n    def size(self):\n        CODE()\nmatch A():\n    case A(size=0):\n        pass",
+        "class A:\n    def __init_subclass__(cls):\n        cls()\nBase = A\nOther = Base\n"
+        "class B(Other):\n    def __init__(self):\n        CODE()",
+        "import sys\nif sys.modules['__main__'].__name__ == '__main__':\n    CODE()",
+        *(wrap(template, "CODE()") for template in ON_LOADING[:-1]),
+    ]
+    hooks = [
+        "import importlib\ndef __getattr__(name):\n    return getattr(importlib.import_module('ui'), name)",
+        "def __getattr__(name):\n    import ui\n    return getattr(ui, name)",
+    ]
+    for definition in definitions:
+        ui = f"# ui.py\nimport heavy\n{definition}"
+        yield from (Program(f"import ui\n{ui}\n{call}") for call in calls)
+        for hook, call in product(hooks, ["from lazy import CODE\nCODE()", "import lazy\nlazy.CODE()"]):
+            yield Program(f"{call}\n# lazy.py\n{hook}\n{ui}")
+
+
+FAMILIES = [
+    entries,
+    exports,
+    submodule_imports,
+    cycles,
+    package_calls,
+    second_runs,
+    measurements,
+    startup_calls,
+]
 
 
 def problem_in(case):

@@ -31,7 +31,8 @@
 - Marking a package marks every module in it.
 - A method may run once startup code has its class and names that attribute of anything. If the class has a library's base class, any of its methods may.
 - Functions that are only listed in a literal, such as `READERS = [png]`, don't run until startup code reads it. `--after-startup` can name the literal.
-- `--after-startup` doesn't cover a function that a decorator, a class body or an imported module's top level plainly calls.
+- A list that's added with `+=`, and an enum's or a named tuple's values, count as read at once.
+- `--after-startup` doesn't cover a function that a decorator, a class body or an imported module's top level plainly calls. It does cover a constructor or a method that they call on an object.
 - `import_module("a." + x)` may load any known module that begins so. With no fixed start, it may load any of the project's own.
 - The imports chosen are those in modules that stay loaded. Imports inside a saved module are left alone.
 - A module with no measured time counts as 0, but may still load. Only a log shows that it didn't, unless `import_module` may load it. `--library` then doesn't read it, and no route stays for its cycle or its readers.

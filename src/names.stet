@@ -108,7 +108,10 @@ fn Names.look_up(self, lookup: Lookup, is_first: Bool, edit found: Trace) -> Lis
   }
 
   bindings = namespace.bindings.get(name) else {
-    found.attributes.extend(rest)
+    // A module's __getattr__ may fetch the name from any object.
+    found.attributes.extend(
+      if namespace.bindings.has("__getattr__") { lookup.path[..] } else { rest }
+    )
     return next
   }
 

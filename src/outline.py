@@ -162,8 +162,8 @@ def is_literal(node):
 
 def is_main_test(test):
     match test:
-        case ast.Compare(left, [ast.Eq()], [right]):
-            return {last_name(side) or text_of(side) for side in (left, right)} == {"__name__", "__main__"}
+        case ast.Compare(ast.Name("__name__"), [ast.Eq()], [other]) | ast.Compare(other, [ast.Eq()], [ast.Name("__name__")]):
+            return text_of(other) == "__main__"
     return False
 
 
@@ -301,6 +301,10 @@ class Reader:
                 self.read_exports(node, arguments, place)
         return self.visit_children(node, replace(place, is_type=False) if place.is_type else place)
 
+    def visit_MatchClass(self, node, place):
+        self.scopes[place.scope].attributes.extend(node.kwd_attrs)
+        return self.visit_children(node, place)
+
     def visit_Subscript(self, node, place):
         match node:
             case ast.Subscript(ast.Attribute(attr="modules"), ast.Name("__name__")):
@@ -381,7 +385,8 @@ class Reader:
         elif any(last_name(each) == "__all__" for target in targets for each in ast.walk(target)):
             self.exports_are_computed = True
         is_member = self.scopes[place.scope].kind in (ScopeKind.module, ScopeKind.class_body)
-        if name and is_member and is_literal(node.value):
+        # `+=` changes a list that may have other names.
+        if name and is_member and is_literal(node.value) and not isinstance(node, ast.AugAssign):
             place = replace(place, scope=self.add_scope(ScopeKind.literal, name, place.scope, node.lineno))
         yield node.value, place
 

@@ -6,6 +6,7 @@
 part startup_rules, proofs/startup
 
 import glob
+import graph
 import ./dotted
 import ./names { Names, Trace }
 import ./outline { Reference, Scope, any_name, top_level }
@@ -157,6 +158,9 @@ const inert_bases: List<Text> = [
 // These run when a subclass is defined, or a name is looked up in a module.
 const class_hooks: List<Text> = ["__class_getitem__", "__init_subclass__"]
 const module_hooks: List<Text> = ["__dir__", "__getattr__"]
+
+const enum_bases: List<Text> = ["Enum", "Flag"]
+const enum_hooks: List<Text> = ["_generate_next_value_", "_missing_"]
 
 type Fact =
   | runs(Code)
@@ -385,17 +389,24 @@ fn Search.define(edit self, names: Names, code: Code, parent: Code) {
     :module => panic("a module isn't inside another scope")
     :main_block => if code.module == names.project.entry { @add(:runs(code), parent) }
 
-    // Reading an attribute may run a property.
-    :literal => for reference in scope.references {
-      @name_attributes(names.resolve(code.module, reference), parent)
+    :literal => {
+      // Reading an attribute may run a property.
+      for reference in scope.references {
+        @name_attributes(names.resolve(code.module, reference), parent)
+      }
+
+      // These hand out their values by position.
+      if inherits_from(enum_bases + ["NamedTuple"], names, parent) { @add(:runs(code), parent) }
     }
     :class_body => {
       @add(:runs(code), parent)
-      family = with_bases(names, code)
+      family = with_aliased_bases(names, code)
       is_subclass = family.size > 1
       is_found = family.any(each => names.project.scope(each).tracks_subclasses)
         or (is_subclass and @known.has(:is_named("__subclasses__")))
-      if is_handed_out or is_enum(scope) or is_found {
+
+      // An enum's members are made as it's defined.
+      if is_handed_out or inherits_from(enum_bases, names, code) or is_found {
         @add(:is_in_use(code), parent)
       } else if is_subclass {
         @unfound_subclasses.push(code)
@@ -403,7 +414,10 @@ fn Search.define(edit self, names: Names, code: Code, parent: Code) {
     }
     :function => {
       hooks = if is_class(names, parent) { class_hooks } else { module_hooks }
-      if is_handed_out or hooks.has(dotted.last(scope.name)) { @add(:runs(code), parent) }
+      name = dotted.last(scope.name)
+      is_hook =
+        hooks.has(name) or (enum_hooks.has(name) and inherits_from(enum_bases, names, parent))
+      if is_handed_out or is_hook { @add(:runs(code), parent) }
     }
   }
 }
@@ -471,11 +485,11 @@ fn enclosing_class(names: Names, code: Code) -> Code {
   at
 }
 
-// An enum's members are made as it's defined.
-fn is_enum(scope: Scope) -> Bool {
-  scope.bases.any(
-    base => base?.path.last() is some(name) and (name.ends_with("Enum") or name.ends_with("Flag"))
-  )
+// Whether a class has a base whose name ends so, even by way of the project's own classes.
+fn inherits_from(endings: [Text], names: Names, code: Code) -> Bool {
+  with_bases(names, code).flat_map(class => names.project.scope(class).bases).any(base => {
+    base is some(reference) and endings.any(ending => reference.last_name().ends_with(ending))
+  })
 }
 
 // Whether a reference is to one of these standard names, and not to the project's own.
@@ -512,4 +526,20 @@ fn with_bases(names: Names, code: Code) -> List<Code> {
   }
 
   family
+}
+
+// Returns those, and what a base stands for if it's an alias, as after `Base = Reader`.
+fn with_aliased_bases(names: Names, code: Code) -> List<Code> {
+  graph
+    .reachable([code], each => {
+      scope = names.project.scope(each)
+      bases = if scope.kind is :literal {
+        scope.references
+      } else {
+        scope.bases.filter_map(base => base)
+      }
+
+      bases.flat_map(base => names.resolve(each.module, base).definitions)
+    })
+    .keys()
 }

@@ -89,3 +89,17 @@ test "an import stays if it may be read by a computed name" {
   expect verdict(movable + "# other.py\n" + other) == "needed at other:1"
   expect verdict(movable + "__all__.append('m')") == "exported"
 }
+
+test "+= reads its name" {
+  expect verdict(movable + "class C: m += 1") == "needed at app:3"
+  expect verdict(movable + "# other.py\nfrom app import *\nm += 1") == "needed at other:2"
+}
+
+test "eval reads the globals unless it's given others" {
+  expect verdict(movable + "def g(x): eval(x, None, \{})") == "needed at app:3"
+  expect verdict(movable + "def g(x): eval(x, \{})") == "into f"
+}
+
+test "a package's name is needed until a later import binds it too" {
+  expect verdict("import p.a\np.b.x()\nimport p.b\ndef f(): p.a.x()") == "needed at app:2"
+}

@@ -262,6 +262,33 @@ def startup_calls():
             yield Program(f"{call}\n# lazy.py\n{hook}\n{ui}")
 
 
+def reads():
+    """A name stays bound for each way to read it, wherever that is."""
+    statements = [
+        "ITEMS += [1]",
+        "ITEMS[:] = [1]",
+        "del ITEMS[:]",
+        "f'{ITEMS}'",
+        "[ITEMS for _ in 'a']",
+        "eval('ITEMS')",
+        "eval('ITEMS', None, {})",
+        "exec('ITEMS', None)",
+        "globals()['ITEMS']",
+    ]
+    places = [*ON_LOADING[:-1], "def later():\n    global ITEMS\n    BODY"]
+    for statement, template in product(statements, places):
+        if statement.startswith("ITEMS +=") and "def " in template and "global" not in template:
+            continue  # That would be a local.
+        store = "from store import ITEMS\ndef use():\n    ITEMS"
+        yield Program(f"{store}\n{wrap(template, statement)}\n# store.py\nITEMS = []")
+        yield Program(f"from ui import *\n{wrap(template, statement)}\n# ui.py\n{store}\n# store.py\nITEMS = []")
+
+    kit = "# kit/__init__.py\nfrom . import png\n# kit/png.py\n# kit/mesh.py"
+    for template, rest in product(ON_LOADING[:-1], permutations(["import kit.png", "READ"])):
+        lines = "\n".join(rest).replace("READ", wrap(template, "kit.png"))
+        yield Program(f"import kit.mesh\n{lines}\ndef later():\n    kit.mesh\n{kit}")
+
+
 FAMILIES = [
     entries,
     exports,
@@ -271,6 +298,7 @@ FAMILIES = [
     second_runs,
     measurements,
     startup_calls,
+    reads,
 ]
 
 

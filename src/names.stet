@@ -22,7 +22,7 @@ pub data Trace {
 pub fn Trace.imports(self) -> List<ImportId> { @own_imports + @other_imports }
 
 // A path that's still to be looked up, in a scope's namespace.
-data Lookup { within: Code, path: List<Text> }
+data Lookup { within: Code, path: List<Text>, line: Size? = none }
 
 pub fn Names.new(take project: Project) -> Names {
   claim identical(result.project, project)
@@ -61,12 +61,18 @@ pub fn Names.members(self, code: Code) -> List<Text> { @namespace(code).bindings
 pub fn Names.star_sources(self, code: Code) -> [ModuleId] { @namespace(code).star_sources }
 
 pub fn Names.resolve(self, module: ModuleId, reference: Reference) -> Trace {
-  @trace(Code { module, scope: reference.owner }, reference.path)
+  @trace(Code { module, scope: reference.owner }, reference.path, line: reference.line)
 }
 
-// `loaded` has any modules that the reader loads for itself.
-pub fn Names.trace(self, within: Code, path: [Text], loaded: [ModuleId] = []) -> Trace {
-  var found = Trace {}, lookups: List<Lookup> = [Lookup { within, path }], next = 0
+// `loaded` has any modules that the reader loads for itself, and `line` is where it reads the name.
+pub fn Names.trace(
+  self,
+  within: Code,
+  path: [Text],
+  loaded: [ModuleId] = [],
+  line: Size? = none,
+) -> Trace {
+  var found = Trace {}, lookups: List<Lookup> = [Lookup { within, path, line }], next = 0
   while next < lookups.size {
     // Imports can form a cycle, so no lookup is made twice.
     for lookup in @look_up(lookups[next], next == 0, edit found) { lookups.push_unique(lookup) }
@@ -119,7 +125,7 @@ fn Names.look_up(self, lookup: Lookup, is_first: Bool, edit found: Trace) -> Lis
     found.attributes.extend(rest)
   }
 
-  imports = @imports_used(bindings.imports, lookup.path)
+  imports = @imports_used(bindings.imports, lookup)
   if is_first { found.own_imports.extend(imports) } else { found.other_imports.extend(imports) }
   found.definitions.extend(bindings.definitions)
   next.append(imports.map(id => @through(@project.imports[id], rest)))
@@ -138,9 +144,14 @@ fn Names.loads(self, trace: Trace, module: ModuleId) -> Bool {
 }
 
 // After `import a.b` and `import a.c`, a.b.f only uses the first, and a.f uses both.
-fn Names.imports_used(self, imports: [ImportId], path: [Text]) -> List<ImportId> {
+fn Names.imports_used(self, imports: [ImportId], lookup: Lookup) -> List<ImportId> {
   if imports.size < 2 { return imports }
-  certain = imports.filter(id => not @project.imports[id].written.is_conditional)
+  path = lookup.path
+  certain = imports.filter(id => {
+    written = @project.imports[id].written
+    not written.is_conditional and not (lookup.line is some(line) and line <= written.line)
+  })
+
   best = certain.map(id => shared_parts(@project.imports[id], path)).max() else 0
   imports.filter(id => {
     site = @project.imports[id]

@@ -293,7 +293,7 @@ class Reader:
                 self.read_dispatch(value, name, place, is_called=True)
             case (ast.Name("vars") | ast.Name("getmembers") | ast.Attribute(attr="getmembers")), [value, *_]:
                 self.read_member(value, ANY_NAME, place)
-            case (ast.Name("globals"), []) | (ast.Name("eval" | "exec"), [_]):
+            case (ast.Name("globals"), []) | (ast.Name("eval" | "exec"), [_] | [_, ast.Constant(None), *_]):
                 self.read_globals(node, place)
             case ast.Name("vars" | "locals"), [] if place.tables[0][1] == TOP_LEVEL:
                 self.read_globals(node, place)
@@ -374,6 +374,8 @@ class Reader:
     def visit_Assign(self, node, place):
         targets = node.targets if isinstance(node, ast.Assign) else [node.target]
         yield from at(place, targets)
+        if isinstance(node, ast.AugAssign) and isinstance(node.target, ast.Name):
+            yield ast.copy_location(ast.Name(node.target.id, ast.Load()), node.target), place
         if isinstance(node, ast.AnnAssign) and self.scopes[place.scope].kind != ScopeKind.function:
             yield from self.read_annotation(node.annotation, replace(place, role=Role.annotation, is_type=True))
         if node.value is None:

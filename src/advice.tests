@@ -309,3 +309,18 @@ test "an import of a computed name loads its package, though no submodule was me
 test "os.path is there without an import" {
   expect saved("import os\nos.path.sep\n{uses_a_and_b}# a.py\nimport os.path").has("a")
 }
+
+test "an import doesn't move into a function that reads its own locals" {
+  expect saved("{uses_a_and_b}def render(x): a.f(**{each("locals", "vars")}())") == ["b"]
+}
+
+test "an import doesn't move into code that may run as Python exits" {
+  cleanup = each("def __del__(s): a.f()", "def __del__(s): s.close()\n  def close(s): a.f()")
+  expect saved("{uses_a_and_b}class Scratch:\n  def read(s): b.f()\n  {cleanup}") == ["b"]
+}
+
+test "an import doesn't move into a class that would mangle its name" {
+  expect saved("from a import __f as f\nclass C:\n  def m(s): f()").is_empty()
+  expect saved("from a import __f as f\ndef m(): f()") == ["a"]
+  expect saved("from a import __f__ as f\nclass C:\n  def m(s): f()") == ["a"]
+}

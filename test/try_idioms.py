@@ -289,6 +289,28 @@ def reads():
         yield Program(f"import kit.mesh\n{lines}\ndef later():\n    kit.mesh\n{kit}")
 
 
+def destinations():
+    """A function behaves as it did once it has taken an import."""
+    imports = [("import heavy", "heavy.work()"), ("from tools import __work as work", "work()"), ("import __tools as t", "t")]
+    scratch = "def later():\n    global kept\n    kept = Scratch()\n"
+    functions = [
+        "def later(size=1):\n    USE\n    return sorted(locals())",
+        "def later(size=1):\n    USE\n    return sorted(vars())",
+        "def later(size=1):\n    USE\n    return dir()",
+        "def each():\n    yield USE\ndef later():\n    return len([*each()])",
+        "class A:\n    def go(self):\n        USE\ndef later():\n    A().go()",
+        "class A:\n    def go(self):\n        def inner():\n            USE\n        inner()\ndef later():\n    A().go()",
+        scratch + "class Scratch:\n    def __del__(self):\n        USE\n        print('clean')",
+        scratch + "def clean():\n    USE\nclass Scratch:\n    def __del__(self):\n        clean()",
+        scratch + "class Base:\n    def __del__(self):\n        self.close()\n"
+        "class Scratch(Base):\n    def close(self):\n        USE",
+        scratch + "class File:\n    def close(self):\n        USE\nclass Scratch:\n    def __init__(self):\n"
+        "        self.file = File()\n    def __del__(self):\n        self.file.close()",
+    ]
+    for (statement, use), function in product(imports, functions):
+        yield Program(f"{statement}\n{function.replace('USE', use)}\n# tools.py\n__work = int\n# __tools.py")
+
+
 FAMILIES = [
     entries,
     exports,
@@ -299,6 +321,7 @@ FAMILIES = [
     measurements,
     startup_calls,
     reads,
+    destinations,
 ]
 
 

@@ -2,6 +2,7 @@
 import ./anchors
 import ./dotted
 import ./guards
+import ./hazards
 import ./load_order
 import ./loading
 import ./names { Names }
@@ -107,6 +108,7 @@ pub fn Advice.new(project: Project, marks: Marks) -> Advice {
 
   uses = reads.find_uses(names)
   anchored = anchors.held_imports(names, running, routes, marked)
+  risky = hazards.find(names, uses)
   tested = guards.tested_modules(names, running, routes)
   in_cycles = tested_cycles.order_dependent(project, running, routes, tested)
   ways_in = load_order.first_routes(routes, in_cycles)
@@ -115,7 +117,17 @@ pub fn Advice.new(project: Project, marks: Marks) -> Advice {
   prove every _, module in ways_in { tested.has(module) }
   prove if tested.is_empty() { ways_in.is_empty() }
 
-  evidence = Evidence { project, startup: running, uses, marked, anchored, tested, ways_in }
+  evidence = Evidence {
+    project,
+    startup: running,
+    uses,
+    marked,
+    anchored,
+    hazards: risky,
+    tested,
+    ways_in,
+  }
+
   Advice.from_evidence(evidence, routes)
 }
 

@@ -1,8 +1,9 @@
 // Says why each import that's left in startup stays there.
 import ./advice { Advice }
 import ./anchors { Reason }
+import ./hazards { Hazard }
 import ./outline { Role, top_level }
-import ./project { Code }
+import ./project { Code, Project }
 import ./reads { Use }
 import ./report
 import ./routes { ImportId, ModuleId }
@@ -60,12 +61,21 @@ fn hold_text(evidence: Evidence, id: ImportId, hold: Hold) -> Text {
     :needed(use) => use_text(evidence, use)
     :leads_to(anchor) =>
       "leads to {evidence.project.modules[anchor.module].name}, which {reason_text(anchor.reason)}"
+    :risks(hazard) => hazard_text(evidence.project, hazard)
     :tested_by(guard) => tested_text(evidence, guard)
     :leads_to_tested(module) => {
       guard = evidence.tested.get(module) else panic("only a tested module holds an import so")
       name = evidence.project.modules[module].name
       "leads to {name}, which is in a cycle of imports and {tested_text(evidence, guard)}"
     }
+  }
+}
+
+fn hazard_text(project: Project, hazard: Hazard) -> Text {
+  match hazard {
+    :reads_locals(code) => "is used in {project.full_name(code)}, which reads its own locals"
+    :runs_at_exit(code) => "is used in {project.full_name(code)}, which may run as Python exits"
+    :mangles(code) => "is used in {project.full_name(code)}, whose class would mangle its name"
   }
 }
 

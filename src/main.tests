@@ -293,6 +293,34 @@ test "--explain says when an import decides how a tested cycle is entered" with 
   expect_plan(listing, ["fbx,5", "menu,7"], stdout, "--explain")
 }
 
+test "--explain says when a function can't take an import" with scenarios {
+  listing = """
+    # app.py
+    import a, b
+    from c import __f as f
+    def render(): a.f(**locals())
+    class Scratch:
+        def __del__(self): b.f()
+        def read(self): f()
+    """
+
+  stdout = """
+    Startup loads 4 modules in 3.000 ms.
+    No import that can move would save any of that.
+
+    Imports that stay:
+      app.py:1: import a
+          is used in app.render, which reads its own locals
+      app.py:1: import b
+          is used in app.Scratch.__del__, which may run as Python exits
+      app.py:2: from c import __f as f
+          is used in app.Scratch.read, whose class would mangle its name
+
+    """
+
+  expect_plan(listing, ["a,1", "b,1", "c,1"], stdout, "--explain")
+}
+
 test "a module that the entry always loads is planned in spite of a guard" with scenarios {
   listing = """
     # app.py

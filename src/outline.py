@@ -232,7 +232,7 @@ class Reader:
     def add_scope(self, kind, name, parent, line, decorators=(), bases=()):
         if kind != ScopeKind.module and self.scopes[parent].name:
             name = f"{self.scopes[parent].name}.{name}"
-        self.scopes.append(Scope(kind, name, parent, line, [], [], [], False, False, list(decorators), list(bases)))
+        self.scopes.append(Scope(kind, name, parent, line, [], [], [], False, False, False, list(decorators), list(bases)))
         return len(self.scopes) - 1
 
     def add_import(self, place, line, level, module, form, name=None, alias=None):
@@ -297,6 +297,8 @@ class Reader:
                 self.read_globals(node, place)
             case ast.Name("vars" | "locals"), [] if place.tables[0][1] == TOP_LEVEL:
                 self.read_globals(node, place)
+            case ast.Name("vars" | "locals" | "dir"), [] if self.scopes[place.scope].kind == ScopeKind.function:
+                self.scopes[place.scope] = self.scopes[place.scope]._replace(reads_locals=True)
             case ast.Attribute(ast.Name("__all__")), _:
                 self.read_exports(node, arguments, place)
         return self.visit_children(node, replace(place, is_type=False) if place.is_type else place)

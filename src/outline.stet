@@ -39,6 +39,7 @@ pub data Scope {
   attributes: List<Text> = [],  // Those that it names outside its references. They may end in *.
   called: List<Text> = [],  // The last name in each of its calls, outside lambdas.
   reflects_on_self: Bool = false,  // It has a `getattr(self, name)`.
+  reads_locals: Bool = false,  // It's a function that calls `locals()`, or the like.
   tracks_subclasses: Bool = false,  // It has a metaclass or an `__init_subclass__`.
 
   // An item is none unless a Reference names it. The parent's references leave out these bases.

@@ -94,6 +94,16 @@ pub fn Project.scope(self, code: Code) -> read Scope {
   @modules[code.module].outline.scopes[code.scope]
 }
 
+// Returns the module's top level if there's no such class.
+pub fn Project.enclosing_class(self, code: Code) -> Code {
+  var at = code
+  while at.scope != top_level and @scope(at).kind is not :class_body {
+    at.scope = @scope(at).parent
+  }
+
+  at
+}
+
 // As in app.Window.open.
 pub fn Project.full_name(self, code: Code) -> Text {
   dotted.join(@modules[code.module].name, @scope(code).name)

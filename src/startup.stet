@@ -58,6 +58,21 @@ pub fn Startup.while_loading(self, names: Names) -> Set<Code> {
   explore(names, top_levels.map(code => (Fact.runs(code), code)), @postponed.union(Set.of([entry])))
 }
 
+// The code that may run as Python exits, which is all that a class with a __del__ leads to.
+pub fn at_exit(names: Names) -> Set<Code> {
+  var facts = List<(Fact, Code)>()
+  for module, each in names.project.modules {
+    for scope in 0..each.outline.scopes.size {
+      code = Code { module, scope }
+      if with_bases(names, code).any(class => names.members(class).has("__del__")) {
+        facts.push((:is_in_use(code), code))
+      }
+    }
+  }
+
+  explore(names, facts, Set())
+}
+
 // Returns all the code that these facts lead to.
 fn explore(names: Names, facts: [(Fact, Code)], take excluded: Set<Code>) -> Set<Code> {
   var search = Search { excluded }
@@ -311,7 +326,7 @@ fn Search.run_references(edit self, names: Names, code: Code) {
     @add(:is_named(attribute), code)
   }
 
-  if scope.reflects_on_self { @add(:is_open(enclosing_class(names, code)), code) }
+  if scope.reflects_on_self { @add(:is_open(names.project.enclosing_class(code)), code) }
   for at, reference in scope.references {
     invariant @adds_to(old self) and @has_named(scope.attributes)
     invariant every done in scope.references[..at] {
@@ -474,16 +489,6 @@ fn Search.use_own_members(edit self, names: Names, holder: Code, is_open: Bool, 
 }
 
 fn is_class(names: Names, code: Code) -> Bool { names.project.scope(code).kind is :class_body }
-
-// Returns the module's top level if there's no such class.
-fn enclosing_class(names: Names, code: Code) -> Code {
-  var at = code
-  while at.scope != top_level and not is_class(names, at) {
-    at.scope = names.project.scope(at).parent
-  }
-
-  at
-}
 
 // Whether a class has a base whose name ends so, even by way of the project's own classes.
 fn inherits_from(endings: [Text], names: Names, code: Code) -> Bool {

@@ -1,6 +1,7 @@
 // Decides whether each import can move, and into which functions.
 import ./anchors { Anchor }
 import ./dotted
+import ./hazards { Hazard }
 import ./outline { top_level }
 import ./project { Code, Import, Project }
 import ./reads { Use }
@@ -16,6 +17,7 @@ pub type Hold =
   | unused
   | needed(Use)
   | leads_to(Anchor)
+  | risks(Hazard)
   | tested_by(ImportId)        // That guarded import may load its module.
   | leads_to_tested(ModuleId)  // That module is tested, and it matters how its cycle is entered.
 
@@ -28,6 +30,7 @@ pub data Evidence {
   uses: List<List<Use>>,  // For each import.
   marked: Set<ModuleId>,  // The modules that have side effects.
   anchored: Map<ImportId, Anchor>,
+  hazards: Map<ImportId, Hazard>,
   tested: Map<ModuleId, ImportId>,   // The modules that a fallback depends on, by guarded import.
   ways_in: Map<ImportId, ModuleId>,  // The imports that may decide how a tested cycle is entered.
 }
@@ -41,6 +44,7 @@ pub spec fn Evidence.allows(self, id: Int, functions: [Code]) -> Bool {
   }
     and every module in site.loads { not @marked.has(module) }
     and every held, _ in @anchored { held != id }
+    and every held, _ in @hazards { held != id }
     and every module, _ in @tested { module != site.module }
     and every held, _ in @ways_in { held != id }
 }
@@ -65,6 +69,7 @@ pub fn Evidence.verdict(self, id: ImportId) -> Verdict {
 
   // These come last, so that they're only given as the reason when there's no other.
   if verdict is :move_into(_) {
+    if @hazards.get(id) is some(hazard) { return :stay(:risks(hazard)) }
     if @tested.get(@project.imports[id].module) is some(guard) { return :stay(:tested_by(guard)) }
     if @ways_in.get(id) is some(module) { return :stay(:leads_to_tested(module)) }
   }

@@ -11,6 +11,7 @@ fn verdict(listing: Str) -> Text {
     uses: reads.find_uses(names),
     marked: Set(),
     anchored: Map(),
+    hazards: Map(),
     tested: Map(),
     ways_in: Map(),
   }

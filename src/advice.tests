@@ -324,3 +324,16 @@ test "an import doesn't move into a class that would mangle its name" {
   expect saved("from a import __f as f\ndef m(): f()") == ["a"]
   expect saved("from a import __f__ as f\nclass C:\n  def m(s): f()") == ["a"]
 }
+
+test "an import stays if the name that it copies may be assigned in its module" {
+  listing = "from a import SCALE\ndef reset(): SCALE\ndef zoom():\n  import a\n  "
+  expect saved(listing + each("a.SCALE = 2", "a.SCALE *= 2", "setattr(a, name, 2)")).is_empty()
+  expect saved(listing + each("a.OTHER = 2", "a.SCALE.x = 2", "other.SCALE = 2")) == ["a"]
+}
+
+test "a submodule isn't loaded late by another if that would replace its package's variable" {
+  files = "import a\n# a/core.py\nfrom .version import V\n# a/version.py\n# a/__init__.py\n"
+  package = "from .core import run\ndef go(): run()\n"
+  expect saved(files + package + "version = 1", measured: "module,ms\na.core,1").is_empty()
+  expect saved(files + package, measured: "module,ms\na.core,1") == ["a.core", "a.version"]
+}

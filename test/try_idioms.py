@@ -311,6 +311,33 @@ def destinations():
         yield Program(f"{statement}\n{function.replace('USE', use)}\n# tools.py\n__work = int\n# __tools.py")
 
 
+def values():
+    """A name has the value that it had, however it's changed after startup."""
+    changes = [
+        "import units\nunits.SCALE = 2",
+        "import units as u\nu.SCALE += 1",
+        "import units\nunits.SCALE, _ = 2, 3",
+        "import units\ndel units.SCALE",
+        "import units\nsetattr(units, 'SCALE', 2)",
+        "import units\nsetattr(units, 'scale'.upper(), 2)",
+        "from units import zoom\nzoom()",
+    ]
+    for change in changes:
+        units = "# units.py\nSCALE = 1" + "\ndef zoom():\n    global SCALE\n    SCALE = 2" * ("zoom" in change)
+        app = "from units import SCALE\ndef scale():\n    return SCALE\ndef later():\n    BODY\n    return scale()"
+        yield Program(f"{wrap(app, change)}\n{units}")
+        yield Program(f"{wrap(app, 'import ui')}\n# ui.py\n{change}\n{units}")
+
+    bindings = ["version = 1", "def version():\n    pass", "from heavy import work as version", "from stubs import *"]
+    routes = ["from .version import V as core", "from . import core", "from .core import V as core", "import ui as core"]
+    files = "# stubs.py\nversion = 1\n# ui.py\nimport kit.core\n# kit/version.py\nV = 1\n# kit/core.py\n"
+    for binding, route, use in product(bindings, routes, ["V", "def use():\n    V"]):
+        app = "import kit\nkit.version\ndef later():\n    kit.go()\n    return type(kit.version)"
+        core = f"from .version import V\n{use}"
+        go = "def go():\n    getattr(core, 'use', int)()"
+        yield Program(f"{app}\n{files}{core}\n# kit/__init__.py\n{route}\n{binding}\n{go}")
+
+
 FAMILIES = [
     entries,
     exports,
@@ -322,6 +349,7 @@ FAMILIES = [
     startup_calls,
     reads,
     destinations,
+    values,
 ]
 
 

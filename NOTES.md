@@ -23,6 +23,7 @@
 - It stays if its name is bound again or declared `global`, or if its module calls `globals()`, `eval` or `exec`.
 - It stays if a default value, a class body, an evaluated annotation or any main block needs it. A postponed or quoted annotation counts too, except on an undecorated function.
 - It stays if a function that uses it calls `locals()`, `vars()` or `dir()`, or is in a class that would mangle a `__name` in it. It stays if a class with a `__del__` may lead to a use of it, even from its constructor, since imports fail once Python is exiting.
+- `from a import x` stays if any code assigns `a.x`. The first route from a package to a submodule stays if the package binds that name to something else.
 - A star import of a module whose `__all__` is computed may read any of its names, and load any of its submodules.
 - After `import a.b` and `import a.c`, reading `a.f` counts as a use of both.
 - A decorator or a base class holds an import even inside a function that runs later.

@@ -76,6 +76,8 @@ fn hazard_text(project: Project, hazard: Hazard) -> Text {
     :reads_locals(code) => "is used in {project.full_name(code)}, which reads its own locals"
     :runs_at_exit(code) => "is used in {project.full_name(code)}, which may run as Python exits"
     :mangles(code) => "is used in {project.full_name(code)}, whose class would mangle its name"
+    :is_assigned(code) => "copies a name that's assigned in {project.full_name(code)}"
+    :replaces(id) => "leads to {project.modules[id].name}, whose name its package binds too"
   }
 }
 

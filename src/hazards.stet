@@ -1,22 +1,34 @@
 // Finds the imports that wouldn't do the same in the functions that use them.
+import ./dotted
+import ./load_order
 import ./names { Names }
-import ./outline { top_level }
-import ./project { Code, Import }
+import ./outline { any_name, top_level }
+import ./project { Code, Import, Project }
 import ./reads { Use }
-import ./routes { ImportId }
+import ./routes { ImportId, ModuleId, Routes }
 import ./startup
 
 pub type Hazard =
   | reads_locals(Code)  // That function would find the name among its locals.
   | runs_at_exit(Code)  // Imports no longer work by then.
   | mangles(Code)       // In that function's class, __x means _Class__x.
+  | is_assigned(Code)   // That code assigns the name that it copies.
+  | replaces(ModuleId)  // Loading that submodule replaces its package's name for something else.
 
 // `uses` has the uses of each import.
-pub fn find(names: Names, uses: [List<Use>]) -> Map<ImportId, Hazard> {
+pub fn find(names: Names, routes: Routes, uses: [List<Use>]) -> Map<ImportId, Hazard> {
   project = names.project
   at_exit = startup.at_exit(names)
-  var hazards = Map<ImportId, Hazard>()
+  assigned = assigned_members(names)
+  var hazards = ways_to_namesakes(project, routes)
   for id, site in project.imports {
+    if site.written.form is :member(name) {
+      source = project.named_by(site)
+      if (assigned.get((source, name)) else assigned.get((source, any_name))) is some(code) {
+        hazards[id] = :is_assigned(code)
+      }
+    }
+
     for use in uses[id] {
       if project.scope(use.code).reads_locals {
         hazards[id] = :reads_locals(use.code)
@@ -25,6 +37,43 @@ pub fn find(names: Names, uses: [List<Use>]) -> Map<ImportId, Hazard> {
       } else if has_private_name(site) and project.enclosing_class(use.code).scope != top_level {
         hazards[id] = :mangles(use.code)
       }
+    }
+  }
+
+  hazards
+}
+
+// The modules' names that are assigned from outside, as by `units.SCALE = 2`, and a place that
+// does.
+fn assigned_members(names: Names) -> Map<(ModuleId, Text), Code> {
+  var assigned = Map<(ModuleId, Text), Code>()
+  for module, each in names.project.modules {
+    for scope, found in each.outline.scopes {
+      for reference in found.references.filter(reference => reference.is_stored) {
+        holder = reference.path[..reference.path.size - 1]
+        for target in names.trace(Code { module, scope: reference.owner }, holder).modules {
+          assigned[(target, copy reference.last_name())] = Code { module, scope }
+        }
+      }
+    }
+  }
+
+  assigned
+}
+
+// If a package loads a submodule and binds its name too, whichever comes last has the name.
+fn ways_to_namesakes(project: Project, routes: Routes) -> Map<ImportId, Hazard> {
+  var namesakes = Map<ModuleId, List<ModuleId>>(), hazards = Map<ImportId, Hazard>()
+  for id, module in project.modules {
+    package = project.find(dotted.parent(module.name)) else continue
+    if project.has_namesake(package, id) { namesakes.get_or_insert(package, []).push(id) }
+  }
+
+  var from_package = copy routes
+  for package, submodules in namesakes {
+    from_package.roots = [package]
+    for id, submodule in load_order.first_routes(from_package, submodules) {
+      hazards[id] = :replaces(submodule)
     }
   }
 

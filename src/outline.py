@@ -115,7 +115,8 @@ class Place:
         root, attributes = split_attributes(node)
         if not isinstance(root, ast.Name) or (owner := self.owner(root.id)) is None:
             return None
-        return Reference(owner, [self.mangle(root.id), *attributes], root.lineno, self.role, self.is_type)
+        is_stored = not isinstance(node.ctx, ast.Load)
+        return Reference(owner, [self.mangle(root.id), *attributes], root.lineno, self.role, self.is_type, is_stored)
 
 
 def split_attributes(node):
@@ -286,7 +287,7 @@ class Reader:
                 return [(value, place), (types, replace(place, is_type=True))]
             case ast.Name("getattr" | "hasattr" | "setattr" | "delattr"), [value, name, *_]:
                 text = text_of(name) or ""
-                self.read_member(value, text if text.isidentifier() else ANY_NAME, place)
+                self.read_member(value, text if text.isidentifier() else ANY_NAME, place, called in ("setattr", "delattr"))
                 if called == "getattr" and not text:
                     self.read_dispatch(value, name, place, is_called=False)
             case ast.Call(ast.Name("getattr"), [value, name, *_]), _ if not text_of(name):
@@ -319,12 +320,12 @@ class Reader:
         self.exports_vary |= place.is_conditional or place.scope != TOP_LEVEL or not is_literal(node)
 
     def read_globals(self, node, place):
-        self.scopes[place.scope].references.append(Reference(TOP_LEVEL, [ANY_NAME], node.lineno, place.role, False))
+        self.scopes[place.scope].references.append(Reference(TOP_LEVEL, [ANY_NAME], node.lineno, place.role, False, False))
 
-    def read_member(self, value, name, place):
+    def read_member(self, value, name, place, is_stored=False):
         scope = self.scopes[place.scope]
         if reference := place.reference(value):
-            scope.references.append(reference._replace(path=[*reference.path, name]))
+            scope.references.append(reference._replace(path=[*reference.path, name], is_stored=is_stored))
         elif name != ANY_NAME:
             scope.attributes.append(name)
 

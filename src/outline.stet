@@ -25,7 +25,8 @@ pub data Reference {
   path: NamePath,
   line: Size,
   role: Role,
-  is_type: Bool,  // It's used as a type, as by isinstance, so it makes no instance.
+  is_type: Bool,    // It's used as a type, as by isinstance, so it makes no instance.
+  is_stored: Bool,  // Its last attribute is assigned or deleted.
 }
 
 pub fn Reference.last_name(self) -> Str { @path[@path.size - 1] }

@@ -275,24 +275,32 @@ fn Project.skippable_loads(self, site: Import) -> List<ModuleId> {
 
 // After `except ImportError: fbx = None` in a package, `from package import fbx` loads no module.
 pub fn Project.has_stand_in(self, package: ModuleId, submodule: ModuleId) -> Bool {
+  @has_namesake(package, submodule) or @with_star_sources(package).any(source => {
+    found = @modules[source].outline
+    found.assigned.has("__getattr__")
+      or found.scopes.any(scope => scope.references.any(reference => reference.path == [any_name]))
+  })
+}
+
+// Whether a package's source binds a submodule's name to something else.
+pub fn Project.has_namesake(self, package: ModuleId, submodule: ModuleId) -> Bool {
   name = dotted.last(@modules[submodule].name)
-  sources = graph.reachable([package], module => @star_sources(module))
-  sources.any(source => {
+  @with_star_sources(package).any(source => {
     found = @modules[source].outline
     found.assigned.has(name)
       or found.declared_global.has(name)
-      or found.assigned.has("__getattr__")
-      or found.scopes.any(scope => scope.references.any(reference => reference.path == [any_name]))
       or @top_level_imports(source).any(id => {
         @imports[id].bound_name() == name and not @imports[id].loads.has(submodule)
       })
   })
 }
 
-fn Project.star_sources(self, module: ModuleId) -> List<ModuleId> {
-  @modules[module].imports
-    .filter(id => @imports[id].written.form is :star)
-    .map(id => @named_by(@imports[id]))
+fn Project.with_star_sources(self, start: ModuleId) -> Set<ModuleId> {
+  graph.reachable([start], module => {
+    @modules[module].imports
+      .filter(id => @imports[id].written.form is :star)
+      .map(id => @named_by(@imports[id]))
+  })
 }
 
 // The names that a star import of a package may take for submodules.

@@ -337,3 +337,8 @@ test "a submodule isn't loaded late by another if that would replace its package
   expect saved(files + package + "version = 1", measured: "module,ms\na.core,1").is_empty()
   expect saved(files + package, measured: "module,ms\na.core,1") == ["a.core", "a.version"]
 }
+
+test "a log may have the start of a second Python in it" {
+  python = log(["io", "site"])
+  expect saved(uses_a_and_b, measured: python + log(["a", "b"]) + python) == ["a", "b"]
+}

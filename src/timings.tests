@@ -56,3 +56,15 @@ test "a damaged log is read or refused" (position: u16, replacement: Ascii) {
   bytes[Int(position) % bytes.size] = replacement
   _ = parse(bytes.utf8_lossy()) catch _ {}
 }
+
+type Logged = site | runpy | io | mesh
+
+test "nothing that's logged after the program's first import is Python's own" (
+  rest: List<(Logged, Bool)>,
+) {
+  lines = rest.map(((module, is_nested)) => {
+    "import time: 1 | 1 | {if is_nested { "  " } else { "" }}{module.name}"
+  })
+
+  expect parse("{log}\n{lines.join("\n")}").preloaded == ["io", "site"]
+}

@@ -53,9 +53,11 @@ fn parse_log(text: Str) -> Timings {
 
     unclaimed.push(entry)
 
-    // Python's own startup ends with site, and then runpy if it was given -m.
-    if entry.indent == 1
-        and (entry.module == "site" or (entry.module == "runpy" and unclaimed.size == 1)) {
+    // Python's own startup ends with site, and then runpy if it was given -m. A later site is from
+    // another process, such as a worker.
+    is_first_site = entry.module == "site" and timings.preloaded.is_empty()
+    is_runner = entry.module == "runpy" and unclaimed.size == 1
+    if entry.indent == 1 and (is_first_site or is_runner) {
       timings.preloaded.append(unclaimed.split_off(0).map(each => each.module))
     }
   }

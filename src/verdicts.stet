@@ -42,6 +42,10 @@ pub spec fn Evidence.allows(self, id: Int, functions: [Code]) -> Bool {
   every use in uses {
     can_wait(@project, @startup, use) and functions.has(use.code)
   }
+    and site.written.scope == top_level
+    and not site.written.is_conditional
+    and site.written.form is :whole | :member(_)
+    and binding_hold(@project, id) is none
     and every module in site.loads { not @marked.has(module) }
     and every held, _ in @anchored { held != id }
     and every held, _ in @hazards { held != id }
@@ -54,9 +58,7 @@ pub fn Evidence.verdict(self, id: ImportId) -> Verdict {
 
   // An import only stays for a reason.
   claim every functions: List<Code> {
-    if @allows(id, functions) and @uses[id].size > 0 and binding_hold(@project, id) is none {
-      result is :move_into(_)
-    }
+    if @allows(id, functions) and @uses[id].size > 0 { result is :move_into(_) }
   }
 
   if @project.imports[id].loads.first_where(module => @marked.has(module)) is some(module) {
@@ -117,6 +119,13 @@ spec fn can_wait(project: Project, startup: Startup, use: Use) -> Bool {
 
 // Returns a reason that holds however the name is used.
 fn binding_hold(project: Project, id: ImportId) -> Hold? {
+  claim if result is none {
+    project.imports.get(id) is some(moving)
+      and moving.written.scope == top_level
+      and not moving.written.is_conditional
+      and moving.written.form is :whole | :member(_)
+  }
+
   site = project.imports[id]
   if site.written.scope != top_level or site.written.is_conditional { return :not_top_level }
   name = site.bound_name() else return :star

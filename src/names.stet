@@ -22,7 +22,7 @@ pub data Trace {
 pub fn Trace.imports(self) -> List<ImportId> { @own_imports + @other_imports }
 
 // A path that's still to be looked up, in a scope's namespace.
-data Lookup { within: Code, path: List<Text>, line: Size? = none }
+data Lookup { within: Code, path: List<Text> }
 
 pub fn Names.new(take project: Project) -> Names {
   claim identical(result.project, project)
@@ -72,10 +72,13 @@ pub fn Names.trace(
   loaded: [ModuleId] = [],
   line: Size? = none,
 ) -> Trace {
-  var found = Trace {}, lookups: List<Lookup> = [Lookup { within, path, line }], next = 0
+  var found = Trace {}, lookups: List<Lookup> = [Lookup { within, path }], next = 0
   while next < lookups.size {
     // Imports can form a cycle, so no lookup is made twice.
-    for lookup in @look_up(lookups[next], next == 0, edit found) { lookups.push_unique(lookup) }
+    for lookup in @look_up(lookups[next], next == 0, line, edit found) {
+      lookups.push_unique(lookup)
+    }
+
     next += 1
   }
 
@@ -95,7 +98,13 @@ pub fn Names.trace(
 fn Names.namespace(self, code: Code) -> read Namespace { @namespaces[code.module][code.scope] }
 
 // Looks up a path's first name, and returns the lookups that follow from it.
-fn Names.look_up(self, lookup: Lookup, is_first: Bool, edit found: Trace) -> List<Lookup> {
+fn Names.look_up(
+  self,
+  lookup: Lookup,
+  is_first: Bool,
+  line: Size?,
+  edit found: Trace,
+) -> List<Lookup> {
   module = lookup.within.module
   name = lookup.path.first() else {
     found.modules.push(module)
@@ -125,7 +134,7 @@ fn Names.look_up(self, lookup: Lookup, is_first: Bool, edit found: Trace) -> Lis
     found.attributes.extend(rest)
   }
 
-  imports = @imports_used(bindings.imports, lookup)
+  imports = @imports_used(bindings.imports, lookup.path, if is_first { line } else { none })
   if is_first { found.own_imports.extend(imports) } else { found.other_imports.extend(imports) }
   found.definitions.extend(bindings.definitions)
   next.append(imports.map(id => @through(@project.imports[id], rest)))
@@ -143,13 +152,13 @@ fn Names.loads(self, trace: Trace, module: ModuleId) -> Bool {
   trace.imports().any(id => @project.imports[id].loads.has(module))
 }
 
-// After `import a.b` and `import a.c`, a.b.f only uses the first, and a.f uses both.
-fn Names.imports_used(self, imports: [ImportId], lookup: Lookup) -> List<ImportId> {
+// After `import a.b` and `import a.c`, a.b.f only uses the first, and a.f uses both. An import
+// only stands in for another if it comes before the line that reads the name.
+fn Names.imports_used(self, imports: [ImportId], path: [Text], line: Size?) -> List<ImportId> {
   if imports.size < 2 { return imports }
-  path = lookup.path
   certain = imports.filter(id => {
     written = @project.imports[id].written
-    not written.is_conditional and not (lookup.line is some(line) and line <= written.line)
+    not written.is_conditional and not (line is some(read_at) and read_at <= written.line)
   })
 
   best = certain.map(id => shared_parts(@project.imports[id], path)).max() else 0

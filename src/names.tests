@@ -46,3 +46,10 @@ test "imports that share a package's name are told apart by the attribute" {
 test "a function that's defined in the main block is a global" {
   expect meaning("if __name__ == '__main__':\n  def f(): pass", "f") == "app.f [] []"
 }
+
+test "a cycle of star imports doesn't make a module's own read an indirect one" {
+  names =
+    Names(project_of("# app.py\nfrom kit import *\nimport m\nm.x\n# kit.py\nfrom app import *"))
+  found = names.resolve(names.project.entry, names.project.scope(Code { module: 0 }).references[0])
+  expect found.own_imports.size == 1 and found.other_imports.is_empty()
+}

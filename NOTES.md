@@ -4,6 +4,9 @@
 - **Should the exception for unconditional imports give way where it would lose a fallback?** For now it does, since rule 7 comes first. If a imports b and then the SDK, and b imports a, then after a guarded `import a` has failed, `import b` succeeds without a. So an import doesn't make an exception where a guarded one may have got into its cycle first, by another way. The same goes for `from a.b import c`, if a loads a.b. That can keep a few imports that were safe to move.
 - **Should a guarded import of circular imports keep its place in the order of loading?** For now it does, since rule 7 comes first, though that holds imports in the entry too. If menu tries `import fbx` and fbx imports menu, then menu only falls back if it's loaded first. So where there are several ways in to the tested modules of a cycle, every import that may lead to them stays. A tested package that imports its own submodule is such a cycle. That can keep imports that were safe to move. A library's cycles are left out, or an optional library that's imported in two ways could never be postponed, and README.md lists that limit.
 - **Should an import move if startup only needs it for a module that the plan itself postpones?** For now it stays, since rule 3 comes before rule 6. If a's top level calls `b.f()`, which uses heavy, then a plan can postpone a but leaves b's `import heavy`. Planning again after following the plan finds that saving.
+- **Should the planner refuse when it finds no route to a marked module that was measured?** For now it plans, since a CSV may list modules that startup never loads. But if only a library imports that module, and `--library` isn't given, the plan can postpone it with the library and break rule 4.
+- **Should every module that makes a call as it loads stay, if some function imports a marked module?** For now only those with a route to that function stay. A module that calls it through a list of callbacks can be postponed, which breaks rule 4. Holding them all would lose most of the savings in such a program.
+- **Is one log enough to say that a module never loads?** For now it is, so nothing stays for a cycle or a submodule that the logged run didn't load. A plan can then break a run that does load it, as on another platform. Holding those too took four fifths of the saving in one real package.
 
 ## Rules that must always hold
 1. A module is only counted as saved if nothing that's left in startup still loads it.
@@ -41,4 +44,4 @@
 - A module that a log lists twice has its longer time. A CSV may not list one twice.
 - A file that Python can't parse is an error if startup is known to load it, and otherwise a note.
 - An option that matches no module or function is an error.
-- Folders with a dot in their name, site-packages, and links to folders aren't read as source.
+- Folders with a dot in their name, site-packages, and links to folders aren't read as source. A link named *.py is an error unless it leads to a file inside SOURCE.

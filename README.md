@@ -103,6 +103,7 @@ Savings:
 
 What moves:
 
+- Only an unconditional top-level import that binds one name moves.
 - An import moves only if each of its uses is inside a function that isn't startup code, and isn't a decorator or a base class. Each of those functions is in the plan. Every read that was traced to an import counts as a use.
 - Startup code includes the entry and its main block. It includes each module that startup code imports, each function that it calls or mentions by a name that was traced to it, and each class body that it defines.
 - If startup code mentions a class, other than as a type, that class's special methods such as `__init__` are startup code. So is each of its methods whose name startup code reads as an attribute of anything.
@@ -117,18 +118,30 @@ Marked modules and fallbacks:
 
 ## What's only tested
 
-- Reading the source and the times, finding what each import loads, and tracing names and base classes.
+- Reading the source and the times, finding the entry and what each import loads, and tracing names and base classes.
 - Finding the rest of the startup code, such as a decorated function, or a method that's called by a computed name or by a library's base class. Likewise the uses that no dotted name spells out.
 - That there are no needless routes, uses or startup code, and that no import is held without need.
-- That a module's routes are in the order that Python follows them, and that marked modules also finish loading in the same order. An import in a function is taken to run as its module begins to load, if it runs at all.
-- That the program still works where a name is bound again, a submodule is read without being imported, or imports are circular.
+- That a module's routes are in the order that Python follows them, which of them are sure to be followed, and that marked modules also finish loading in the same order. Likewise their order where a submodule calls its package's code, or the entry is imported and so runs again. An import in a function is taken to run as its module begins to load, if it runs at all.
+- That the program still works where a name is bound again, a submodule is read without being imported, or imports are circular. Likewise that an import does the same in the function that takes it, as it may not in a `__del__`.
 - That a fallback still happens. That also takes finding the imports that have one, what a tested module loads by calling its package's functions, the exceptions that have to give way, and the ways in to a cycle.
 - The plan's ranking, and its printing.
 
-test/follow_plans.py also checks plans against Python: it generates programs, edits them as each step says, and runs them. They have cycles, re-exports, star imports, libraries and callbacks, and it also asks whether more could plainly have been saved. test/keep_fallbacks.py follows plans with each library missing in turn. test/large.py plans 6,000 modules, in about a second.
+test/follow_plans.py also checks plans against Python: it generates programs, edits them as each step says, and runs them. They have cycles, re-exports, star imports, libraries and callbacks, and it also asks whether more could plainly have been saved. test/try_idioms.py does the same with small programs that combine Python's idioms, such as each way to write `__all__`. test/keep_fallbacks.py follows plans with each library missing in turn. test/large.py plans 6,000 modules, in about a second.
 
 ## What it can't see
 
-Reading source can miss a call: one that a library makes on a plain object that it's handed, or one through a `getattr` that doesn't look like a choice of method. It can also miss an import made by a library's function or by a compiled module. A saving may then be overstated, so measure again afterward.
+A saving may be overstated, so measure again afterward. Reading source can miss:
 
-Run your tests too. Code can depend on an import unseen, as with `mock.patch("app.numpy")`, `get_type_hints` on an undecorated function with postponed annotations, or side effects that you didn't mark.
+- A call that a library makes on a plain object, or a metaclass on a subclass of a computed base. Likewise one through `sys.modules`, a mangled name such as `_Reader__load`, or a `getattr` that doesn't look like a choice of method.
+- An import that's made by a library's function, by a compiled module, or by `import_module` under another name.
+
+A marked module may be postponed, or load out of order:
+
+- If a library imports it and the times are a CSV, unless `--library` is given.
+- If a function imports it, and a module calls that function as it loads without importing its module, as through a list of callbacks. Mark the calling module too.
+
+Run your tests too. Code can depend on an import unseen:
+
+- By a name in a string, as with `mock.patch("app.numpy")`, `sys.modules["app"].numpy`, or `get_type_hints` on a quoted alias or on an undecorated function with postponed annotations.
+- By reading a submodule that only some other module imports, if the read goes through a variable, or the package has a conditional import of it that isn't taken.
+- By side effects that you didn't mark, or by state that has changed before the import runs, such as `sys.path`.

@@ -52,11 +52,7 @@ pub fn Routes.loaded(self, moved: Set<ImportId>) -> List<Bool> {
   claim every module in 0..@links.size { result[module] == @loads(module, moved) }
 
   var is_loaded = List.filled(@links.size, false), queue = copy @roots, next = 0
-  for root in @roots {
-    invariant is_loaded.size == @links.size
-
-    is_loaded[root] = true
-  }
+  for root in @roots { is_loaded[root] = true }
 
   spec var lengths = List.filled(queue.size, 0)  // The length of a route to each queued module.
   while next < queue.size {

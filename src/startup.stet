@@ -116,8 +116,6 @@ fn matching(project: Project, patterns: [Text]) -> Set<Code> {
 
   var found = Set<Code>()
   for pattern in patterns {
-    invariant every code in found { is_named_by(patterns, project, code) }
-
     matches = candidates.filter(((name, _)) => glob.matches_wildcard(pattern, name))
     if matches.is_empty() { fail UnknownFunction { pattern } }
     found.extend(matches.map(((_, code)) => code))
@@ -305,13 +303,8 @@ fn Search.run_imports(edit self, project: Project, code: Code) {
     }
   }
 
-  spec imported = self
   if code.scope == top_level {
-    for loaded in module.other_loads() {
-      invariant @adds_to(imported)
-
-      @add(:runs(Code { module: loaded }), code)
-    }
+    for loaded in module.other_loads() { @add(:runs(Code { module: loaded }), code) }
   }
 }
 

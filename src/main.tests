@@ -506,3 +506,58 @@ test "the entry is the file that's named, even if a package has the same name" w
     expect run_command("src times --entry preview.py").stdout.contains(no_saving)
   })
 }
+
+fn run_on(listing: Str, measured: Str, options: Str) -> CommandResult {
+  var outcome = CommandResult {}
+  scenarios.run(main, autostart: false, files: [("times", measured)], () => {
+    for file in files_of(listing) { write_file("src/{file.path}", file.contents) }
+    outcome = run_command("src times --entry app {options}")
+  })
+
+  outcome
+}
+
+fn no_route_to(name: Str) -> CommandResult {
+  refused(
+    1,
+    "--side-effects {name} is in the CSV, but no startup route to it was found. "
+      + "Give a log of -X importtime, or --library, to show what loads it",
+  )
+}
+
+const uses_viewer = "# app.py\nimport viewer\ndef open_model():\n    return viewer.show()\n"
+
+test "a marked library that the CSV lists is refused if it has no route" with scenarios {
+  expect run_on(uses_viewer, "module,ms\nviewer,40\ncrashhook,5\n", "--side-effects crashhook")
+    == no_route_to("crashhook")
+}
+
+test "a marked package's submodule needs no route, and nor does a module in SOURCE" with scenarios {
+  listing = """
+    # app.py
+    import telemetry
+    import viewer
+    def open_model():
+        return viewer.show()
+    # viewer.py
+    def show():
+        return 1
+    # late_plugin.py
+    print('registered')
+    """
+
+  stdout = """
+    Startup loads 3 modules in 43.000 ms.
+    Moving 1 import saves 40.000 ms, which leaves 3.000 ms.
+
+    Step 1: move 1 import to save 40.000 ms (40.000 ms so far)
+      [1] app.py:2: import viewer
+          into open_model (line 3)
+      Kept out by [1]:
+           40.000 ms  viewer
+
+    """
+
+  rows = ["telemetry,3", "telemetry.upload,9", "viewer,40", "late_plugin,5"]
+  expect_plan(listing, rows, stdout, "--side-effects telemetry --side-effects late_plugin")
+}

@@ -131,6 +131,20 @@ pub fn Advice.new(project: Project, marks: Marks) -> Advice {
   Advice.from_evidence(evidence, routes)
 }
 
+// Whether a name is a library's that a CSV lists, though startup has no route to it. Something that
+// wasn't read may load it then, and any move might postpone it.
+pub spec fn Advice.may_drop(self, name: Str) -> Bool {
+  project = @evidence.project
+  not project.has_log
+    and (every module in project.modules {
+      if dotted.is_within(module.name, name) { module.path is none }
+    })
+    and (any module in project.modules {
+      dotted.is_within(module.name, name) and module.micros is not none
+    })
+    and not (project.find(name) is some(id) and @plan.routes.loads(id, Set()))
+}
+
 fn Advice.from_evidence(take evidence: Evidence, routes: Routes) -> Advice {
   proved require loading.has_every_route(routes, evidence.project, evidence.startup)
   proved require anchors.keeps_marked(routes, evidence.marked, evidence.anchored)

@@ -34,6 +34,11 @@ Options is cli.Cli {
 }
 
 fn plan_lines(options: Options) -> List<Text> {
+  // If I mark a library that my CSV lists, I only get a plan if startup has a route to it.
+  claim before report.plan_lines(shown) {
+    every name in options.side_effects { not shown.may_drop(name) }
+  }
+
   files = sources.read_project(options.source.path())
 
   // A log may have the program's own messages in it, in any encoding.

@@ -38,7 +38,7 @@ pub type Project {
   pub readonly imports: List<Import> = [],
   pub readonly entry: ModuleId = 0,
   pub readonly roots: List<ModuleId> = [],  // What Python itself loads, which ends with the entry.
-  has_log: Bool,
+  pub readonly has_log: Bool,
   ids: Map<Text, ModuleId> = Map(),
 }
 

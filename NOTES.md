@@ -4,7 +4,6 @@
 - **Should the exception for unconditional imports give way where it would lose a fallback?** For now it does, since rule 7 comes first. If a imports b and then the SDK, and b imports a, then after a guarded `import a` has failed, `import b` succeeds without a. So an import doesn't make an exception where a guarded one may have got into its cycle first, by another way. The same goes for `from a.b import c`, if a loads a.b. That can keep a few imports that were safe to move.
 - **Should a guarded import of circular imports keep its place in the order of loading?** For now it does, since rule 7 comes first, though that holds imports in the entry too. If menu tries `import fbx` and fbx imports menu, then menu only falls back if it's loaded first. So where there are several ways in to the tested modules of a cycle, every import that may lead to them stays. A tested package that imports its own submodule is such a cycle. That can keep imports that were safe to move. A library's cycles are left out, or an optional library that's imported in two ways could never be postponed, and README.md lists that limit.
 - **Should an import move if startup only needs it for a module that the plan itself postpones?** For now it stays, since rule 3 comes before rule 6. If a's top level calls `b.f()`, which uses heavy, then a plan can postpone a but leaves b's `import heavy`. Planning again after following the plan finds that saving.
-- **Should the planner refuse when it finds no route to a marked module that was measured?** For now it plans, since a CSV may list modules that startup never loads. But if only a library imports that module, and `--library` isn't given, the plan can postpone it with the library and break rule 4.
 - **Should every module that makes a call as it loads stay, if some function imports a marked module?** For now only those with a route to that function stay. A module that calls it through a list of callbacks can be postponed, which breaks rule 4. Holding them all would lose most of the savings in such a program.
 - **Is one log enough to say that a module never loads?** For now it is, so nothing stays for a cycle or a submodule that the logged run didn't load. A plan can then break a run that does load it, as on another platform. Holding those too took four fifths of the saving in one real package.
 
@@ -17,6 +16,7 @@
 6. A saving isn't missed just because several imports have to move together.
 7. If a guarded import failed because a module was missing, and my program fell back, it still falls back after I follow the plan.
 8. The rule for guarded imports changes nothing in the plan for a program that has none.
+9. If I mark a library that my CSV lists, I only get a plan if startup has a route to it.
 
 ## Other rules
 - Startup is the entry module's top level and every function that it may reach, callbacks and decorated functions included. `--after-startup` is taken at its word.
@@ -34,6 +34,7 @@
 - `from package import name` doesn't make that submodule an exception to the rule for guarded imports if the package may bind the name to something else, as with `fbx = None`. Nor does a star import, if `__all__` is computed or conditional.
 - An import in a class or a function that's defined in the body of a `try` is written in that body, wherever it's called from.
 - Marking a package marks every module in it.
+- A marked name is outside SOURCE unless SOURCE has a .py file for it or for a module in it, so a compiled module counts as a library. If several are refused for having no route, the message names the first given.
 - A method may run once startup code has its class and names that attribute of anything. If the class has a library's base class, any of its methods may.
 - Functions that are only listed in a literal, such as `READERS = [png]`, don't run until startup code reads it. `--after-startup` can name the literal.
 - A list that's added with `+=`, and an enum's or a named tuple's values, count as read at once.

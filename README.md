@@ -60,6 +60,8 @@ The example's CSV is made up. It has each module's own time, without what it imp
 
 `--side-effects`, `--after-startup` and `--library` can be repeated. It exits with 1 for a mistake in its inputs, 2 for a bad command line or an unreadable file, and 3 if output was lost.
 
+A CSV can't show that one library imports another. So if you mark a name outside SOURCE, the CSV lists it or a module in it, and no startup route to that name is found, there's no plan, and it exits with 1. Give a log or `--library`.
+
 ## Optional modules
 
 A program may find out whether a module works by trying to import it:
@@ -111,6 +113,7 @@ What moves:
 
 Marked modules and fallbacks:
 
+- If you mark a library that your CSV lists, you only get a plan if startup has a route to it.
 - No import that itself loads a marked module moves.
 - Along the routes, the same marked modules load during startup after the plan's moves, and they begin to load in the same order, whichever conditional imports are taken. That includes those that are reached through other modules.
 - No import moves out of a module that a guarded import has a route to, unless it's the entry or one of its packages, or those load it through unconditional top-level imports alone.
@@ -137,7 +140,7 @@ A saving may be overstated, so measure again afterward. Reading source can miss:
 
 A marked module may be postponed, or load out of order:
 
-- If a library imports it and the times are a CSV, unless `--library` is given.
+- If a library imports it, the times are a CSV, and `--library` doesn't show that import. The planner only refuses a listed library that has no route at all. It still plans for one of SOURCE's own modules, a submodule of a marked package that has a route, a module that the CSV leaves out, and one that has another route.
 - If a function imports it, and a module calls that function as it loads without importing its module, as through a list of callbacks. Mark the calling module too.
 
 Run your tests too. Code can depend on an import unseen:

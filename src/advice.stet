@@ -145,6 +145,21 @@ pub spec fn Advice.may_drop(self, name: Str) -> Bool {
     and not (project.find(name) is some(id) and @plan.routes.loads(id, Set()))
 }
 
+// Returns the first of the marked names that the plan might postpone unseen.
+pub fn Advice.first_unrouted(self, side_effects: [Text]) -> Text? {
+  claim result == side_effects.first_where(name => @may_drop(name))
+
+  project = @evidence.project
+  if project.has_log { return none }
+  is_loaded = @plan.routes.loaded(Set())
+  side_effects.first_where(name => {
+    inside = project.modules.filter(module => dotted.is_within(module.name, name))
+    inside.all(module => module.path is none)
+      and inside.any(module => module.micros is not none)
+      and not (project.find(name) is some(id) and is_loaded[id])
+  })
+}
+
 fn Advice.from_evidence(take evidence: Evidence, routes: Routes) -> Advice {
   proved require loading.has_every_route(routes, evidence.project, evidence.startup)
   proved require anchors.keeps_marked(routes, evidence.marked, evidence.anchored)

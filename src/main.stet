@@ -55,6 +55,13 @@ fn plan_lines(options: Options) -> List<Text> {
 
   marks = Marks { after_startup: options.after_startup, side_effects: options.side_effects }
   found = Advice(program, marks)
+  if found.first_unrouted(marks.side_effects) is some(name) {
+    fail Refusal {
+      message: "--side-effects {name} is in the CSV, but no startup route to it was found. "
+        + "Give a log of -X importtime, or --library, to show what loads it",
+    }
+  }
+
   staying: List<Text> = if options.explain { explain.lines(found) } else { [] }
   report.plan_lines(found) + staying + caveats.lines(found, marks)
 }

@@ -532,6 +532,40 @@ test "a marked library that the CSV lists is refused if it has no route" with sc
     == no_route_to("crashhook")
 }
 
+test "the first name that has no route is refused, even if only a module in it is listed"
+    with scenarios {
+  rows = "module,ms\nviewer,40\nviewer.gl,1\naudit,5\ncrash.hook,5\n"
+  for name in ["crash", "crash.hook", "viewer.gl"] {
+    options = "--side-effects viewer --side-effects {name} --side-effects audit"
+    expect run_on(uses_viewer, rows, options) == no_route_to(name)
+  }
+}
+
+test "a log or --library shows the route to a marked library" with scenarios {
+  listing = uses_viewer + "# site-packages/viewer.py\nimport crashhook"
+  (measured, option) = each(
+    ("import time: 5 | 5 |   crashhook\nimport time: 40 | 45 | viewer\n", ""),
+    ("module,ms\nviewer,40\ncrashhook,5\n", "--library src/site-packages"),
+  )
+
+  expect run_on(listing, measured, "--side-effects crashhook {option}").stdout.contains(no_saving)
+}
+
+test "a marked module needs no route if it isn't listed, or is a folder in SOURCE" with scenarios {
+  listing = uses_viewer + "def report(): import crashhook\n# plugins/late.py"
+  option = "--side-effects {each("crashhook", "plugins")}"
+  expect run_on(listing, "module,ms\nviewer,40\nplugins.late,5\n", option).stdout
+    .contains("saves 40.000 ms")
+}
+
+test "a plan isn't refused for a route that only a note's suggestion would remove" with scenarios {
+  listing = uses_viewer + "def on_open():\n  import crashhook\n  viewer.show()\nButton(on_open)"
+  rows = "module,ms\nviewer,40\ncrashhook,5\n"
+  expect run_on(listing, rows, "--side-effects crashhook").stdout.contains("Up to 40.000 ms more")
+  expect run_on(listing, rows, "--side-effects crashhook --after-startup app.on_open")
+    == no_route_to("crashhook")
+}
+
 test "a marked package's submodule needs no route, and nor does a module in SOURCE" with scenarios {
   listing = """
     # app.py

@@ -595,3 +595,68 @@ test "a marked package's submodule needs no route, and nor does a module in SOUR
   rows = ["telemetry,3", "telemetry.upload,9", "viewer,40", "late_plugin,5"]
   expect_plan(listing, rows, stdout, "--side-effects telemetry --side-effects late_plugin")
 }
+
+test "a constructor that a top level calls keeps its imports, in spite of a pattern"
+    with scenarios {
+  own = """
+    class Window:
+        def __init__(self):
+            self.colors = theme.DARK
+            self.build()
+            self.handler = self.on_drop
+        def build(self):
+            self.font = fonts.SANS
+        def on_drop(self, path):
+            return fbx.read(path)
+    MAIN = Window()
+    """
+
+  inherited = """
+    class Panel:
+        def __init__(self):
+            self.colors = theme.DARK
+            self.build()
+    class Window(Panel):
+        def build(self):
+            self.font = fonts.SANS
+        def on_drop(self, path):
+            return fbx.read(path)
+    def make():
+        return Window()
+    MAIN = make()
+    """
+
+  (classes, pattern) = each((own, "ui.Window.*"), (inherited, "ui.*"))
+  listing = """
+    # app.py
+    import ui
+    print(ui.MAIN)
+    # theme.py
+    DARK = 1
+    # fonts.py
+    SANS = 2
+    # fbx.py
+    def read(path):
+        return path
+    # ui.py
+    import theme
+    import fonts
+    import fbx
+    {classes}
+    """
+
+  stdout = """
+    Startup loads 5 modules in 101.000 ms.
+    Moving 1 import saves 50.000 ms, which leaves 51.000 ms.
+
+    Step 1: move 1 import to save 50.000 ms (50.000 ms so far)
+      [1] ui.py:3: import fbx
+          into Window.on_drop (line 11)
+      Kept out by [1]:
+           50.000 ms  fbx
+
+    """
+
+  rows = ["ui,1", "theme,30", "fonts,20", "fbx,50"]
+  expect_plan(listing, rows, stdout, "--after-startup {pattern}")
+}

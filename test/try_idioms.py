@@ -47,6 +47,8 @@ class Program:
     entry: str = "app.py"
     marked: tuple = ()  # These modules print as they load.
     times: str = "full"  # A CSV of every module, a "sparse" one of the slow modules, or a "log".
+    after_startup: tuple = ()
+    saves: tuple = ("spare",)  # The plan has to save at least these.
 
 
 def write(folder, program):
@@ -83,6 +85,7 @@ def check(folder, program):
     (folder / "../times").write_text(measure(folder, program, modules))
     options = [f"--entry={program.entry}", "--library=../libraries"]
     options += [f"--side-effects={name}" for name in program.marked]
+    options += [f"--after-startup={name}" for name in program.after_startup]
     plan = run(os.environ["PROGRAM"], ".", "../times", *options, folder=folder).stdout
 
     follow(plan, folder, {})
@@ -90,7 +93,7 @@ def check(folder, program):
     saved = set(re.findall(r"\d ms  (?:\d+ modules of )?(\S+)", plan))
     assert now_printed == printed, f"the plan changes {printed!r} to {now_printed!r}"
     assert not saved & loaded, f"startup still loads {saved & loaded}"
-    assert "spare" in saved, "the plan misses a plain saving"
+    assert saved >= set(program.saves), "the plan misses a plain saving"
 
 
 def entries():
@@ -262,6 +265,51 @@ def startup_calls():
             yield Program(f"{call}\n# lazy.py\n{hook}\n{ui}")
 
 
+def constructors():
+    """What a constructor uses isn't counted as saved, however wide the pattern. What it doesn't call still is."""
+    method = "    def NAME(self):\n        USE\n"
+    init, build = method.replace("NAME", "__init__"), method.replace("NAME", "build")
+    idle_init, idle_build = init.replace("USE", "fbx"), build.replace("USE", "fbx")
+
+    def calling(statement):
+        return wrap("    def __init__(self):\n        BODY\n", statement)
+
+    builds, chains, inner_init = calling("self.build()"), calling("super().__init__()"), indent(init, "    ")
+    classes = [
+        f"class Window:\n{init}",
+        "class Window:\n    def __new__(cls):\n        USE\n        return super().__new__(cls)\n",
+        f"class Window:\n    def __new__(cls):\n        self = object.__new__(cls)\n        self.build()\n{build}",
+        f"import dataclasses\n@dataclasses.dataclass\nclass Window:\n{method.replace('NAME', '__post_init__')}",
+        f"class Window:\n{build}    __init__ = build\n",
+        f"class Window:\n{builds.replace('self', 'this')}{build}",
+        f"def style():\n    USE\nclass Window:\n{calling('style()')}",
+        f"def style(self):\n    self.build()\nclass Window:\n{calling('style(self)')}{build}",
+        "class Window:\n" + calling("def fill():\n    self.build()\ndef drop():\n    fbx\nfill()") + build,
+        f"class A:\n{builds}{build}class Window:\n{calling('A()')}{idle_build}",
+        f"class Window:\n    class A:\n{inner_init}{calling('self.A()')}",
+        f"class A:\n    class B:\n{inner_init}{idle_init}class Window:\n{calling('A.B()')}",
+        f"class A:\n{init}class B(A):\n    pass\nclass Window(B):\n    pass\n",
+        f"class A:\n{init}Base = A\nclass Window(Base):\n    pass\n",
+        f"class A:\n{idle_init}class Window(A):\n{init}",
+        f"class A:\n{builds}{idle_build}class Window(A):\n{build}class B(A):\n{idle_build}",
+        f"class A:\n{build}class B:\n{builds}{idle_build}class Window(A, B):\n    pass\n",
+        f"class A:\n{build}class Window(A):\n{builds}    if not __debug__:\n        def build(self):\n            pass\n",
+        f"class A:\n{builds}{build}class Window(A):\n{idle_build}".replace("build", "__build"),
+        f"class A:\n{idle_init}class B(A):\n{init}class Window(B):\n{chains}",
+        f"class A:\n{chains}class B:\n{init}class Window(A, B):\n{chains}",
+        f"class A:\n{init}class B(A):\n{idle_init}class Window(B):\n{calling('super(B, self).__init__()')}",
+        f"class A:\n{builds}{idle_build}class Window(A):\n{calling('A.__init__(self)')}{build}",
+    ]
+    calls = [wrap(template, "Window()") for template in ON_LOADING[:-1]] + [
+        "def show(window=Window()):\n    pass",
+        "import helper\n# helper.py\nfrom ui import Window as Main\nMain()",
+    ]
+    later = "    def on_drop(self):\n        fbx\n"
+    for definition, call in product(classes, calls):
+        ui = f"import heavy\nimport fbx\n{definition.replace('USE', 'heavy.work()')}{later}{call}"
+        yield Program(f"import ui\n# fbx.py\n# ui.py\n{ui}", after_startup=("ui.*",), saves=("spare", "fbx"))
+
+
 def reads():
     """A name stays bound for each way to read it, wherever that is."""
     statements = [
@@ -347,6 +395,7 @@ FAMILIES = [
     second_runs,
     measurements,
     startup_calls,
+    constructors,
     reads,
     destinations,
     values,

@@ -17,6 +17,7 @@
 7. If a guarded import failed because a module was missing, and my program fell back, it still falls back after I follow the plan.
 8. The rule for guarded imports changes nothing in the plan for a program that has none.
 9. If I mark a library that my CSV lists, I only get a plan if startup has a route to it.
+10. If an imported module's top level plainly calls a class, no import that its constructor uses is deferred.
 
 ## Other rules
 - Startup is the entry module's top level and every function that it may reach, callbacks and decorated functions included. `--after-startup` is taken at its word.
@@ -38,7 +39,8 @@
 - A method may run once startup code has its class and names that attribute of anything. If the class has a library's base class, any of its methods may.
 - Functions that are only listed in a literal, such as `READERS = [png]`, don't run until startup code reads it. `--after-startup` can name the literal.
 - A list that's added with `+=`, and an enum's or a named tuple's values, count as read at once.
-- `--after-startup` doesn't cover a function that a decorator, a class body or an imported module's top level plainly calls. It does cover a constructor or a method that they call on an object.
+- `--after-startup` doesn't cover a function that a decorator, a class body or an imported module's top level plainly calls. Nor does it cover the `__new__`, `__init__` and `__post_init__` of a class that they plainly call, its own or inherited, or what those plainly call in turn, even on `self`. It does cover a method that's called on any other object.
+- A method's `self` is its first parameter, whatever that's named. `super().build()` and `Panel.build(self)` are calls on it too. A method that's overridden doesn't count, though with several bases it may.
 - `import_module("a." + x)` may load any known module that begins so. With no fixed start, it may load any of the project's own.
 - The imports chosen are those in modules that stay loaded. Imports inside a saved module are left alone.
 - A module with no measured time counts as 0, but may still load. Only a log shows that it didn't, unless `import_module` may load it. `--library` then doesn't read it, and no route stays for its cycle or its readers.

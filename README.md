@@ -60,6 +60,8 @@ The example's CSV is made up. It has each module's own time, without what it imp
 
 `--side-effects`, `--after-startup` and `--library` can be repeated. It exits with 1 for a mistake in its inputs, 2 for a bad command line or an unreadable file, and 3 if output was lost.
 
+A pattern that's too wide doesn't cover what an imported module's top level, a class body or a decorator plainly calls. If that's a class, as in `MAIN = Window()`, its `__new__`, `__init__` and `__post_init__` run during startup, and so does what they plainly call, including methods on `self`. For a method that's called on any other object, as in `MAIN.show()` or `self.menu.fill()`, and for a property, `--after-startup` is taken at its word.
+
 A CSV can't show that one library imports another. So if you mark a name outside SOURCE, the CSV lists it or a module in it, and no startup route to that name is found, there's no plan, and it exits with 1. Give a log or `--library`.
 
 ## Optional modules
@@ -122,7 +124,7 @@ Marked modules and fallbacks:
 ## What's only tested
 
 - Reading the source and the times, finding the entry and what each import loads, and tracing names and base classes.
-- Finding the rest of the startup code, such as a decorated function, or a method that's called by a computed name or by a library's base class. Likewise the uses that no dotted name spells out.
+- Finding the rest of the startup code, such as a decorated function, or a method that's called by a computed name or by a library's base class. Likewise the plain calls that `--after-startup` doesn't cover, such as a constructor's, and the uses that no dotted name spells out.
 - That there are no needless routes, uses or startup code, and that no import is held without need.
 - That a module's routes are in the order that Python follows them, which of them are sure to be followed, and that marked modules also finish loading in the same order. Likewise their order where a submodule calls its package's code, or the entry is imported and so runs again. An import in a function is taken to run as its module begins to load, if it runs at all.
 - That the program still works where a name is bound again, a submodule is read without being imported, or imports are circular. Likewise that an import does the same in the function that takes it, as it may not in a `__del__`.

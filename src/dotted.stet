@@ -18,6 +18,9 @@ pub fn is_within(name: Str, outer: Str) -> Bool {
   name.strip_prefix(outer) is some(rest) and (rest.is_empty() or rest.starts_with("."))
 }
 
+// Whether a class would mangle it.
+pub fn is_private(name: Str) -> Bool { name.starts_with("__") and not name.ends_with("__") }
+
 // Returns the packages that a module is in, outermost first, and then the module.
 pub fn lineage(name: Str) -> List<Text> {
   var names = List<Text>()

@@ -81,7 +81,6 @@ fn ways_to_namesakes(project: Project, routes: Routes) -> Map<ImportId, Hazard> 
 }
 
 fn has_private_name(site: Import) -> Bool {
-  is_private(site.written.module) or (site.written.form is :member(name) and is_private(name))
+  dotted.is_private(site.written.module)
+    or (site.written.form is :member(name) and dotted.is_private(name))
 }
-
-fn is_private(name: Str) -> Bool { name.starts_with("__") and not name.ends_with("__") }

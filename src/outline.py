@@ -5,7 +5,7 @@ import symtable
 import warnings
 from dataclasses import dataclass, replace
 
-from stet import Form, Import, InvalidSource, Outline, Reference, Role, Scope, ScopeKind
+from stet import Form, Import, InvalidSource, Outline, Reference, Role, Scope, ScopeKind, SelfCall
 
 TOP_LEVEL = 0
 ANY_NAME = "*"
@@ -65,6 +65,7 @@ class Place:
     is_in_lambda: bool = False
     is_type: bool = False
     class_name: str = ""
+    self_name: str = "self"  # The first parameter of the method that it's in.
 
     def mangle(self, name):
         prefix = self.class_name.lstrip("_")
@@ -78,7 +79,13 @@ class Place:
     def in_definition(self, node, table, scope):
         class_name = node.name if isinstance(node, ast.ClassDef) else self.class_name
         tables = ((table, scope), *self.visible_tables())
-        return Place(scope, tables, self.nonlocal_imports, has_fallback=self.has_fallback, class_name=class_name)
+        self_name = receiver(node) if isinstance(self.tables[0][0], symtable.Class) else self.self_name
+        return Place(
+            scope, tables, self.nonlocal_imports, has_fallback=self.has_fallback, class_name=class_name, self_name=self_name
+        )
+
+    def is_self(self, node):
+        return isinstance(node, ast.Name) and node.id in ("self", self.self_name)
 
     def in_expression(self, names):
         """Enters a lambda or a comprehension, whose tables can't be told apart within a line."""
@@ -110,13 +117,14 @@ class Place:
         table, name = self.tables[0][0], self.mangle(name)
         return isinstance(table, symtable.Class) and name in table.get_identifiers() and table.lookup(name).is_local()
 
-    def reference(self, node):
+    def reference(self, node, is_called=False):
         """The Reference for a dotted name, or None for a local or any other expression."""
         root, attributes = split_attributes(node)
         if not isinstance(root, ast.Name) or (owner := self.owner(root.id)) is None:
             return None
         is_stored = not isinstance(node.ctx, ast.Load)
-        return Reference(owner, [self.mangle(root.id), *attributes], root.lineno, self.role, self.is_type, is_stored)
+        path = [self.mangle(root.id), *attributes]
+        return Reference(owner, path, root.lineno, self.role, self.is_type, is_stored, is_called)
 
 
 def split_attributes(node):
@@ -143,6 +151,13 @@ def text_of(node):
 def parameters(arguments):
     named = [*arguments.posonlyargs, *arguments.args, *arguments.kwonlyargs]
     return named + [each for each in (arguments.vararg, arguments.kwarg) if each]
+
+
+def receiver(member):
+    """The name that a class's member has for its instance, or its class."""
+    if isinstance(member, ast.ClassDef) or "staticmethod" in map(last_name, member.decorator_list):
+        return "self"
+    return next((each.arg for each in (*member.args.posonlyargs, *member.args.args)), "self")
 
 
 def defaults(arguments):
@@ -220,6 +235,7 @@ class Reader:
         self.scopes, self.imports, self.exported = [], [], []
         self.postpones_annotations = self.exports_vary = self.exports_are_computed = False
         self.children = {}  # Each symbol table's own tables, by name and line.
+        self.callees = set()  # The nodes that are called, outside lambdas.
 
     def walk(self, tree, place):
         stack = [at(place, tree.body)]
@@ -230,10 +246,12 @@ class Reader:
             visit = getattr(self, f"visit_{type(item[0]).__name__}", self.visit_children)
             stack.append(iter(visit(*item) or ()))
 
-    def add_scope(self, kind, name, parent, line, decorators=(), bases=()):
+    def add_scope(self, kind, name, parent, line, is_conditional=False, decorators=(), bases=()):
         if kind != ScopeKind.module and self.scopes[parent].name:
             name = f"{self.scopes[parent].name}.{name}"
-        self.scopes.append(Scope(kind, name, parent, line, [], [], [], False, False, False, list(decorators), list(bases)))
+        self.scopes.append(
+            Scope(kind, name, parent, line, is_conditional, [], [], [], [], [], False, False, False, [*decorators], [*bases])
+        )
         return len(self.scopes) - 1
 
     def add_import(self, place, line, level, module, form, name=None, alias=None):
@@ -266,7 +284,7 @@ class Reader:
         if not isinstance(root, ast.Name):
             scope.attributes.extend(attributes)
             yield root, place
-        elif isinstance(root.ctx, ast.Load) and (reference := place.reference(node)):
+        elif isinstance(root.ctx, ast.Load) and (reference := place.reference(node, node in self.callees)):
             scope.references.append(reference)
             if place.is_class_member(root.id) and attributes not in (["setter"], ["deleter"]):
                 scope.references.append(reference._replace(owner=place.tables[0][1], path=[root.id, *attributes]))
@@ -277,8 +295,8 @@ class Reader:
 
     def visit_Call(self, node, place):
         called = last_name(node.func)
-        if called and not place.is_in_lambda:
-            self.scopes[place.scope].called.append(called)
+        if not place.is_in_lambda:
+            self.read_callee(node, place)
         arguments = node.args + [keyword.value for keyword in node.keywords]
         match node.func, node.args:
             case _ if called in ("import_module", "__import__") and arguments:
@@ -314,13 +332,30 @@ class Reader:
                 self.read_globals(node, place)
         return self.visit_children(node, place)
 
+    def read_callee(self, call, place):
+        scope = self.scopes[place.scope]
+        if called := last_name(call.func):
+            scope.called.append(called)
+        # A generic class may be given its types, as in Window[int]().
+        self.callees.add(call.func.value if isinstance(call.func, ast.Subscript) else call.func)
+        match call.func, call.args:
+            case ast.Name(name), _ if place.owner(name) is None:
+                scope.called_locals.append(name)
+            case ast.Attribute(value, name), _ if place.is_self(value):
+                scope.self_calls.append(SelfCall.on_self(name))
+            case ast.Attribute(ast.Call(ast.Name("super"), given), name), _:
+                scope.self_calls.append(SelfCall.on_super(name, place.reference(given[0]) if given else None))
+            case function, [first, *_] if place.is_self(first) and (reference := place.reference(function)):
+                scope.self_calls.append(SelfCall.with_self(reference))
+
     def read_exports(self, node, values, place):
         self.exported += names_in(node)
         self.exports_are_computed |= not all(map(spells_out_names, values))
         self.exports_vary |= place.is_conditional or place.scope != TOP_LEVEL or not is_literal(node)
 
     def read_globals(self, node, place):
-        self.scopes[place.scope].references.append(Reference(TOP_LEVEL, [ANY_NAME], node.lineno, place.role, False, False))
+        reference = Reference(TOP_LEVEL, [ANY_NAME], node.lineno, place.role, False, False, False)
+        self.scopes[place.scope].references.append(reference)
 
     def read_member(self, value, name, place, is_stored=False):
         scope = self.scopes[place.scope]
@@ -392,7 +427,8 @@ class Reader:
         is_member = self.scopes[place.scope].kind in (ScopeKind.module, ScopeKind.class_body)
         # `+=` changes a list that may have other names.
         if name and is_member and is_literal(node.value) and not isinstance(node, ast.AugAssign):
-            place = replace(place, scope=self.add_scope(ScopeKind.literal, name, place.scope, node.lineno))
+            literal = self.add_scope(ScopeKind.literal, name, place.scope, node.lineno, place.is_conditional)
+            place = replace(place, scope=literal)
         yield node.value, place
 
     visit_AnnAssign = visit_AugAssign = visit_Assign
@@ -434,9 +470,11 @@ class Reader:
 
     def define(self, kind, node, place, bases=()):
         header = replace(place, role=Role.decorator)
+        self.callees.update(node.decorator_list)
         yield from at(header, node.decorator_list)
         called = [each.func if isinstance(each, ast.Call) else each for each in node.decorator_list]
-        scope = self.add_scope(kind, node.name, place.scope, node.lineno, map(header.reference, called), bases)
+        decorators = map(header.reference, called)
+        scope = self.add_scope(kind, node.name, place.scope, node.lineno, place.is_conditional, decorators, bases)
         if kind == ScopeKind.class_body and tracks_subclasses(node):
             self.scopes[scope] = self.scopes[scope]._replace(tracks_subclasses=True)
         table = self.find_table(place.tables[0][0], node)

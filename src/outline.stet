@@ -27,20 +27,30 @@ pub data Reference {
   role: Role,
   is_type: Bool,    // It's used as a type, as by isinstance, so it makes no instance.
   is_stored: Bool,  // Its last attribute is assigned or deleted.
+  is_called: Bool,  // It's called outside a lambda, or is a decorator.
 }
 
 pub fn Reference.last_name(self) -> Str { @path[@path.size - 1] }
+
+// A call that's made on `self`, whatever a method names it.
+pub type SelfCall =
+  | on_self(Text)                            // self.build()
+  | on_super(name: Text, class: Reference?)  // super().build(), or super(Window, self).build()
+  | with_self(Reference)                     // Panel.build(self)
 
 pub data Scope {
   kind: ScopeKind = :module,
   name: Text = "",  // As in Window.open.
   parent: ScopeId = top_level,
   line: Size = 1,
+  is_conditional: Bool = false,  // It's defined inside another statement, such as an if.
   references: List<Reference> = [],  // These include those in its lambdas and comprehensions.
   attributes: List<Text> = [],  // Those that it names outside its references. They may end in *.
   called: List<Text> = [],  // The last name in each of its calls, outside lambdas.
-  reflects_on_self: Bool = false,  // It has a `getattr(self, name)`.
-  reads_locals: Bool = false,  // It's a function that calls `locals()`, or the like.
+  called_locals: List<Text> = [],  // Those of them that are local names, and so have no Reference.
+  self_calls: List<SelfCall> = [],
+  reflects_on_self: Bool = false,   // It has a `getattr(self, name)`.
+  reads_locals: Bool = false,       // It's a function that calls `locals()`, or the like.
   tracks_subclasses: Bool = false,  // It has a metaclass or an `__init_subclass__`.
 
   // An item is none unless a Reference names it. The parent's references leave out these bases.

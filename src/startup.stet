@@ -7,6 +7,7 @@ part startup_rules, proofs/startup
 
 import glob
 import graph
+import ./constructors
 import ./dotted
 import ./names { Names, Trace }
 import ./outline { Reference, Scope, any_name, top_level }
@@ -31,7 +32,8 @@ pub fn Startup.new(names: Names, after_startup: [Text]) -> Startup {
   }
 
   named = matching(names.project, after_startup)
-  var search = Search { excluded: named.difference(called_on_import(names)) }
+  excluded = if named.is_empty() { named } else { named.difference(called_on_import(names)) }
+  var search = Search { excluded }
   for at, module in names.project.roots {
     invariant every fact: Fact { search.is_pending(fact) }
     invariant every root in names.project.roots[..at] { search.will_run(Code { module: root }) }
@@ -124,10 +126,11 @@ fn matching(project: Project, patterns: [Text]) -> Set<Code> {
   found
 }
 
-// The functions that loading a module plainly calls, which a wide pattern may match by mistake. The
-// entry's own statements are left out, since startup may end partway through them.
+// The functions and constructors that loading a module plainly calls, which a wide pattern may
+// match by mistake. The entry's own statements are left out, since startup may end partway through
+// them.
 fn called_on_import(names: Names) -> Set<Code> {
-  var callers = List<Code>(), called = Set<Code>()
+  var callers = List<Code>(), called = Set<Code>(), classes = List<Code>()
   for module, each in names.project.modules {
     for scope in 0..each.outline.scopes.size {
       if each.outline.runs_on_import(scope) { callers.push(Code { module, scope }) }
@@ -141,6 +144,7 @@ fn called_on_import(names: Names) -> Set<Code> {
         continue
       }
 
+      classes.append(constructors.classes_called(names, caller.module, reference))
       if reference.role is not :decorator and not scope.called.has(reference.last_name()) {
         continue
       }
@@ -151,6 +155,7 @@ fn called_on_import(names: Names) -> Set<Code> {
     }
   }
 
+  called.extend(constructors.run_by(names, classes))
   called
 }
 

@@ -300,7 +300,9 @@ def constructors():
         f"class A:\n{init}class B(A):\n{idle_init}class Window(B):\n{calling('super(B, self).__init__()')}",
         f"class A:\n{builds}{idle_build}class Window(A):\n{calling('A.__init__(self)')}{build}",
     ]
-    calls = [wrap(template, "Window()") for template in ON_LOADING[:-1]] + [
+    # The pattern is taken at its word for a function that's only handed to a decorator.
+    calls = [wrap(template, "Window()") for template in ON_LOADING[:-2]] + [
+        "def now(f):\n    Window()\n@now\ndef setup():\n    pass",
         "def show(window=Window()):\n    pass",
         "import helper\n# helper.py\nfrom ui import Window as Main\nMain()",
     ]

@@ -58,7 +58,7 @@ def write(folder, program):
         file = folder / path
         file.parent.mkdir(parents=True, exist_ok=True)
         file.write_text(source + "import control\n" * (path == program.entry))
-    return {re.sub(r"^\.\./libraries/|(/__init__)?\.py$", "", path).replace("/", ".") for path in parts[::2]}
+    return {re.sub(r"^\.\./\w+/|(/__init__)?\.py$", "", path).replace("/", ".") for path in parts[::2]}
 
 
 def start(folder, program, *options):
@@ -388,6 +388,33 @@ def values():
         yield Program(f"{app}\n{files}{core}\n# kit/__init__.py\n{route}\n{binding}\n{go}")
 
 
+def search_paths():
+    """An import still works if its folder is only on the path around it. The imports outside can move."""
+    names = [
+        ("import sys", "sys.path"),
+        ("import sys as system", "system.path"),
+        ("from sys import path", "path"),
+        ("from sys import argv, path as search", "search"),
+        ("from sys import *", "path"),
+        ("import os", "os.sys.path"),
+    ]
+    changes = [
+        ("PATH.insert(0, '../vendor')", "PATH.pop(0)"),
+        ("PATH += ['../vendor']", "del PATH[-1]"),
+        ("saved = [*PATH]\nPATH[:0] = ['../vendor']", "PATH[:] = saved"),
+        ("if __debug__:\n    PATH.append('../vendor')", "try:\n    pass\nfinally:\n    PATH.remove('../vendor')"),
+        ("class Before:\n    PATH.append('../vendor')", "def after(_=PATH.pop()):\n    pass"),
+        ("FOLDERS = PATH\nFOLDERS.append('../vendor')", "PATH.pop()"),
+    ]
+    layouts = ["{}\nimport sdk\n{}", "{}\nimport os.path as p\nsize = 1\nfrom sdk import work as sdk\n{}"]
+    cases = [(name, layout.format(*change)) for name, change, layout in product(names, changes, layouts)]
+    cases += [(name, "PATH.append('../vendor'); import sdk; PATH.pop()") for name in names]
+    for (statement, path), lines in cases:
+        app = f"{statement}\nimport first\n{lines}\nimport last\ndef later():\n    first, sdk, last, PATH"
+        files = "# first.py\n# last.py\n# ../vendor/sdk.py\ndef work():\n    pass"
+        yield Program(f"{app.replace('PATH', path)}\n{files}", saves=("first", "last"))
+
+
 FAMILIES = [
     entries,
     exports,
@@ -401,6 +428,7 @@ FAMILIES = [
     reads,
     destinations,
     values,
+    search_paths,
 ]
 
 

@@ -18,6 +18,7 @@
 8. The rule for guarded imports changes nothing in the plan for a program that has none.
 9. If I mark a library that my CSV lists, I only get a plan if startup has a route to it.
 10. If an imported module's top level plainly calls a class, no import that its constructor uses is deferred.
+11. If I change `sys.path` just above an import and restore it just below, that import still works after the plan.
 
 ## Other rules
 - Startup is the entry module's top level and every function that it may reach, callbacks and decorated functions included. `--after-startup` is taken at its word.
@@ -27,6 +28,7 @@
 - It stays if its name is bound again or declared `global`, or if its module calls `globals()`, `eval` or `exec`.
 - It stays if a default value, a class body, an evaluated annotation or any main block needs it. A postponed or quoted annotation counts too, except on an undecorated function.
 - It stays if a function that uses it calls `locals()`, `vars()` or `dir()`, or is in a class that would mangle a `__name` in it. It stays if a class with a `__del__` may lead to a use of it, even from its constructor, since imports fail once Python is exiting.
+- For the rule on `sys.path`, any read or change is a mention, even in a class body, in a main block or on the import's own line. `from sys import path` itself isn't one, and a lambda's body is a function body.
 - `from a import x` stays if any code assigns `a.x`. The first route from a package to a submodule stays if the package binds that name to something else.
 - A star import of a module whose `__all__` is computed may read any of its names, and load any of its submodules.
 - After `import a.b` and `import a.c`, reading `a.f` counts as a use of both.

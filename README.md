@@ -62,6 +62,8 @@ The example's CSV is made up. It has each module's own time, without what it imp
 
 A pattern that's too wide doesn't cover what an imported module's top level, a class body or a decorator plainly calls. If that's a class, as in `MAIN = Window()`, its `__new__`, `__init__` and `__post_init__` run during startup, and so does what they plainly call, including methods on `self`. For a method that's called on any other object, as in `MAIN.show()` or `self.menu.fill()`, and for a property, `--after-startup` is taken at its word.
 
+An import stays if its own file mentions `sys.path` both above it and below it, outside function bodies, by any name that the file imports it under. A folder may be on the path just for that import. If nothing else holds it, `--explain` says `comes between the uses of sys.path at app.py:3 and app.py:5`, with the nearest on each side.
+
 A CSV can't show that one library imports another. So if you mark a name outside SOURCE, the CSV lists it or a module in it, and no startup route to that name is found, there's no plan, and it exits with 1. Give a log or `--library`.
 
 ## Optional modules
@@ -109,6 +111,7 @@ What moves:
 
 - Only an unconditional top-level import that binds one name moves.
 - An import moves only if each of its uses is inside a function that isn't startup code, and isn't a decorator or a base class. Each of those functions is in the plan. Every read that was traced to an import counts as a use.
+- No import moves if its file has a mention of `sys.path` on each side of it. Finding the mentions is only tested.
 - Startup code includes the entry and its main block. It includes each module that startup code imports, each function that it calls or mentions by a name that was traced to it, and each class body that it defines.
 - If startup code mentions a class, other than as a type, that class's special methods such as `__init__` are startup code. So is each of its methods whose name startup code reads as an attribute of anything.
 - The only exceptions to those two are the functions and literals that `--after-startup` names.
@@ -149,4 +152,5 @@ Run your tests too. Code can depend on an import unseen:
 
 - By a name in a string, as with `mock.patch("app.numpy")`, `sys.modules["app"].numpy`, or `get_type_hints` on a quoted alias or on an undecorated function with postponed annotations.
 - By reading a submodule that only some other module imports, if the read goes through a variable, or the package has a conditional import of it that isn't taken.
-- By side effects that you didn't mark, or by state that has changed before the import runs, such as `sys.path`.
+- By side effects that you didn't mark, or by state that has changed before the import runs.
+- By any other change to `sys.path`: one that a function or another file makes, or that's made through a variable. So if an import between two changes loads a module of yours, that module's own imports can still move.

@@ -342,3 +342,18 @@ test "a log may have the start of a second Python in it" {
   python = log(["io", "site"])
   expect saved(uses_a_and_b, measured: python + log(["a", "b"]) + python) == ["a", "b"]
 }
+
+test "the nearest uses of sys.path are the reason, and only if there's no other" {
+  app = "sys.path\nsys.path\nimport a, b\nsys.path\nsys.path\ndef later(): a.f()"
+  expect Advice(project_of("# app.py\n{app}"), Marks {}).verdicts
+    == [:stay(:between_path_uses(2, 4)), :stay(:unused)]
+
+  guarded = project_of("# app.py\ntry: import ui\nexcept: pass\n# ui.py\n{app}")
+  expect Advice(guarded, Marks {}).verdicts[1] == :stay(:tested_by(0))
+}
+
+test "an import moves if sys.path is only used on one side of it, even on its own line" {
+  line = each("sys.path; import a; import b", "import a; import b; sys.path\nsys.path")
+  expect saved("{line}\ndef later(): a.f(), b.f()") == ["a", "b"]
+  expect saved("import a; sys.path; import b; sys.path\ndef later(): a.f(), b.f()") == ["a"]
+}

@@ -68,6 +68,10 @@ fn hold_text(evidence: Evidence, id: ImportId, hold: Hold) -> Text {
       name = evidence.project.modules[module].name
       "leads to {name}, which is in a cycle of imports and {tested_text(evidence, guard)}"
     }
+    :between_path_uses(above, below) => {
+      places = [above, below].map(line => report.place(evidence.project, code.module, line))
+      "comes between the uses of sys.path at {places.join(" and ")}"
+    }
   }
 }
 

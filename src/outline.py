@@ -5,11 +5,12 @@ import symtable
 import warnings
 from dataclasses import dataclass, replace
 
-from stet import Form, Import, InvalidSource, Outline, Reference, Role, Scope, ScopeKind, SelfCall
+from stet import Form, Import, InvalidSource, Outline, Position, Reference, Role, Scope, ScopeKind, SelfCall
 
 TOP_LEVEL = 0
 ANY_NAME = "*"
 IMPORT_ERRORS = ("ImportError", "ModuleNotFoundError", "Exception", "BaseException")
+SYS_PATH = re.compile(r"(os\.)?sys\.path(\.|$)")
 
 # Warnings about the source, such as for an invalid escape, aren't this tool's to print.
 warnings.simplefilter("ignore")
@@ -38,6 +39,7 @@ def outline(source: bytes) -> Outline:
         exported=reader.exported,
         exports_vary=reader.exports_vary or reader.exports_are_computed,
         exports_are_computed=reader.exports_are_computed,
+        path_uses=reader.path_uses,
     )
 
 
@@ -83,6 +85,9 @@ class Place:
         return Place(
             scope, tables, self.nonlocal_imports, has_fallback=self.has_fallback, class_name=class_name, self_name=self_name
         )
+
+    def is_in_function(self):
+        return self.is_in_lambda or any(isinstance(table, symtable.Function) for table, _ in self.tables)
 
     def is_self(self, node):
         return isinstance(node, ast.Name) and node.id in ("self", self.self_name)
@@ -232,10 +237,11 @@ class Reader:
     """Each visit_ method yields the nodes to visit next, so that deep source needs no recursion."""
 
     def __init__(self):
-        self.scopes, self.imports, self.exported = [], [], []
+        self.scopes, self.imports, self.exported, self.path_uses = [], [], [], []
         self.postpones_annotations = self.exports_vary = self.exports_are_computed = False
         self.children = {}  # Each symbol table's own tables, by name and line.
         self.callees = set()  # The nodes that are called, outside lambdas.
+        self.origins = {}  # The dotted names that each imported name may stand for, by owner and name.
 
     def walk(self, tree, place):
         stack = [at(place, tree.body)]
@@ -254,12 +260,23 @@ class Reader:
         )
         return len(self.scopes) - 1
 
-    def add_import(self, place, line, level, module, form, name=None, alias=None):
+    def add_import(self, place, node, level, module, form, name=None, alias=None):
         owner = place.owner(alias or name) if name else place.tables[0][1]
         self.exports_are_computed |= (alias or name) == "__all__"
-        self.imports.append(
-            Import(place.scope, owner, line, level, module, form, alias, place.is_conditional, place.has_fallback)
-        )
+        where = (place.scope, owner, node.lineno, node.col_offset)
+        self.imports.append(Import(*where, level, module, form, alias, place.is_conditional, place.has_fallback))
+
+    def add_origin(self, place, name, origin):
+        self.origins.setdefault((place.owner(name), name), set()).add(origin)
+
+    def add_reference(self, reference, node, place):
+        self.scopes[place.scope].references.append(reference)
+        if place.is_in_function():
+            return
+        root, *attributes = reference.path
+        origins = (root, *self.origins.get((reference.owner, root), ()))
+        if any(SYS_PATH.match(".".join([each, *attributes])) for each in origins):
+            self.path_uses.append(Position(node.lineno, node.col_offset))
 
     def visit_children(self, node, place):
         if isinstance(node, ast.stmt) and not place.is_conditional:
@@ -268,7 +285,9 @@ class Reader:
 
     def visit_Import(self, node, place):
         for each in node.names:
-            self.add_import(place, each.lineno, 0, each.name, Form.whole, each.name.split(".")[0], each.asname)
+            self.add_import(place, each, 0, each.name, Form.whole, each.name.split(".")[0], each.asname)
+            if each.asname:
+                self.add_origin(place, each.asname, each.name)
 
     def visit_ImportFrom(self, node, place):
         if node.module == "__future__":
@@ -276,7 +295,12 @@ class Reader:
             return
         for each in node.names:
             form, name = (Form.star, None) if each.name == "*" else (Form.member(each.name), each.name)
-            self.add_import(place, each.lineno, node.level, node.module or "", form, name, each.asname)
+            self.add_import(place, each, node.level, node.module or "", form, name, each.asname)
+            source = "." * node.level + (node.module or "")
+            if name:
+                self.add_origin(place, each.asname or name, f"{source}.{name}")
+            elif source == "sys":
+                self.add_origin(place, "path", "sys.path")
 
     def visit_Attribute(self, node, place):
         scope = self.scopes[place.scope]
@@ -285,7 +309,7 @@ class Reader:
             scope.attributes.extend(attributes)
             yield root, place
         elif isinstance(root.ctx, ast.Load) and (reference := place.reference(node, node in self.callees)):
-            scope.references.append(reference)
+            self.add_reference(reference, node, place)
             if place.is_class_member(root.id) and attributes not in (["setter"], ["deleter"]):
                 scope.references.append(reference._replace(owner=place.tables[0][1], path=[root.id, *attributes]))
         else:
@@ -360,7 +384,7 @@ class Reader:
     def read_member(self, value, name, place, is_stored=False):
         scope = self.scopes[place.scope]
         if reference := place.reference(value):
-            scope.references.append(reference._replace(path=[*reference.path, name], is_stored=is_stored))
+            self.add_reference(reference._replace(path=[*reference.path, name], is_stored=is_stored), value, place)
         elif name != ANY_NAME:
             scope.attributes.append(name)
 
@@ -382,7 +406,7 @@ class Reader:
         if level and not (rest and last_name(rest[0]) == "__package__"):
             module, level, is_exact = "", 0, False
         form = Form.called if is_exact else Form.computed
-        self.add_import(replace(place, is_conditional=True), node.lineno, level, module, form)
+        self.add_import(replace(place, is_conditional=True), node, level, module, form)
 
     def visit_If(self, node, place):
         place = replace(place, is_conditional=True)

@@ -78,6 +78,7 @@ pub data Import {
   scope: ScopeId,  // The scope that runs it.
   owner: ScopeId,  // The scope that it binds a name in.
   line: Size,
+  column: Size,
   level: Size,  // The number of dots before a relative name.
   module: Text,
   form: Form,
@@ -87,6 +88,8 @@ pub data Import {
   has_fallback: Bool,
 }
 
+pub data Position { line: Size, column: Size }
+
 pub data Outline {
   scopes: List<Scope> = [Scope {}],
   imports: List<Import> = [],  // One for each imported name, in order.
@@ -95,6 +98,7 @@ pub data Outline {
   exported: List<Text> = [],           // The names in __all__.
   exports_vary: Bool = false,          // It may have only some of them.
   exports_are_computed: Bool = false,  // It may have others too.
+  path_uses: List<Position> = [],      // Its mentions of sys.path, outside function bodies.
 } where every id in 1..scopes.size { scopes[id].parent < id }
 
 // Whether a scope runs as its module is imported, with no call.

@@ -27,6 +27,7 @@ test "each imported name is listed, with how it's imported" {
     scope: 0,
     owner: 0,
     line: 2,
+    column: 17,
     level: 0,
     module: "d",
     form: :whole,
@@ -36,10 +37,27 @@ test "each imported name is listed, with how it's imported" {
   }
 
   expect Python.outline(source).imports == [
-    Import { ..plain, module: "a.b", alias: "c" },
+    Import { ..plain, column: 7, module: "a.b", alias: "c" },
     plain,
-    Import { ..plain, line: 4, level: 2, module: "e", form: :star, is_conditional: true },
-    Import { ..plain, scope: 1, owner: 1, line: 10, level: 1, module: "", form: :member("g") },
+    Import {
+      ..plain,
+      line: 4,
+      column: 20,
+      level: 2,
+      module: "e",
+      form: :star,
+      is_conditional: true,
+    },
+    Import {
+      ..plain,
+      scope: 1,
+      owner: 1,
+      line: 10,
+      column: 18,
+      level: 1,
+      module: "",
+      form: :member("g"),
+    },
   ]
 }
 
@@ -194,4 +212,35 @@ test "a name is read from the scope that its import binds it in, however they're
     Python.outline("{outer}\n  {binding}\n  {inner}\n   {declaration}\n   {statement}\n   m.x")
   site = found.imports.last() else panic("m is imported")
   expect found.scopes.any(scope => scope.references.any(use => use.owner == site.owner))
+}
+
+fn path_lines(source: Str) -> List<Size> { Python.outline(source).path_uses.map(use => use.line) }
+
+test "sys.path is mentioned by any statement outside a function's body" {
+  line = each(
+    "sys.path = saved",
+    "setattr(sys, 'path', saved)",
+    "[sys.path.remove(each) for each in added]",
+    "@needs(sys.path)\ndef f(): pass",
+    "class C: from sys import path as p; p.pop()",
+    "if __name__ == '__main__': print(sys.path)",
+  )
+
+  expect path_lines("import sys\n{line}") == [2]
+}
+
+test "a function's body, an import or another path is no mention of sys.path" {
+  source = each(
+    "def f(): sys.path.pop()",
+    "def f():\n  class C: sys.path.pop()",
+    "f = lambda: sys.path.pop()",
+    "from sys import path",
+    "sys.path_hooks, sys.argv, os.path, config.sys.path",
+    "from os import path\npath.join()",
+    "from .sys import path\npath.pop()",
+    "def f(): from sys import path\npath.pop()",
+    "from sys import path\n[path for path in found]",
+  )
+
+  expect path_lines("import sys\n{source}").is_empty()
 }

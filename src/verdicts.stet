@@ -18,8 +18,9 @@ pub type Hold =
   | needed(Use)
   | leads_to(Anchor)
   | risks(Hazard)
-  | tested_by(ImportId)        // That guarded import may load its module.
+  | tested_by(ImportId)  // That guarded import may load its module.
   | leads_to_tested(ModuleId)  // That module is tested, and it matters how its cycle is entered.
+  | between_path_uses(above: Size, below: Size)  // The nearest lines that use sys.path.
 
 pub type Verdict = move_into(List<Code>) | stay(Hold)
 
@@ -51,6 +52,14 @@ pub spec fn Evidence.allows(self, id: Int, functions: [Code]) -> Bool {
     and every held, _ in @hazards { held != id }
     and every module, _ in @tested { module != site.module }
     and every held, _ in @ways_in { held != id }
+    and not is_between_path_uses(@project, site)
+}
+
+spec fn is_between_path_uses(project: Project, site: Import) -> Bool {
+  module = project.modules.get(site.module) else return false
+  at = (site.written.line, site.written.column)
+  (any use in module.outline.path_uses { (use.line, use.column) < at })
+    and any use in module.outline.path_uses { (use.line, use.column) > at }
 }
 
 pub fn Evidence.verdict(self, id: ImportId) -> Verdict {
@@ -74,6 +83,7 @@ pub fn Evidence.verdict(self, id: ImportId) -> Verdict {
     if @hazards.get(id) is some(hazard) { return :stay(:risks(hazard)) }
     if @tested.get(@project.imports[id].module) is some(guard) { return :stay(:tested_by(guard)) }
     if @ways_in.get(id) is some(module) { return :stay(:leads_to_tested(module)) }
+    if path_hold(@project, @project.imports[id]) is some(hold) { return :stay(hold) }
   }
 
   verdict
@@ -153,6 +163,15 @@ fn binding_hold(project: Project, id: ImportId) -> Hold? {
   }
 
   if module.outline.exported.has(name) { :exported } else { none }
+}
+
+// The file may have put a folder on sys.path just for this import.
+fn path_hold(project: Project, site: Import) -> Hold? {
+  uses = project.modules[site.module].outline.path_uses
+  at = (site.written.line, site.written.column)
+  above = try uses.filter(use => (use.line, use.column) < at).max_by(use => use.line)?.line
+  below = try uses.filter(use => (use.line, use.column) > at).min_by(use => use.line)?.line
+  :between_path_uses(above, below)
 }
 
 // Whether the module of an import binds a name by anything but that import.

@@ -730,3 +730,34 @@ test "sys.path may have another name, and a function's use of it doesn't count" 
 
   expect_plan(listing, ["fbxsdk,200", "wave_reader,15"], stdout)
 }
+
+test "a module isn't saved if import_module loads it under another name" with scenarios {
+  listing = """
+    # app.py
+    from importlib import import_module as load
+    import mesh
+    load("tables")
+    def open_model(path):
+        return mesh.read(path)
+    # mesh.py
+    import tables
+    def read(path):
+        return tables.ALL[path]
+    # tables.py
+    ALL = \{}
+    """
+
+  stdout = """
+    Startup loads 4 modules in 51.000 ms.
+    Moving 1 import saves 10.000 ms, which leaves 41.000 ms.
+
+    Step 1: move 1 import to save 10.000 ms (10.000 ms so far)
+      [1] app.py:2: import mesh
+          into open_model (line 4)
+      Kept out by [1]:
+           10.000 ms  mesh
+
+    """
+
+  expect_plan(listing, ["importlib,1", "mesh,10", "tables,40"], stdout)
+}

@@ -244,3 +244,47 @@ test "a function's body, an import or another path is no mention of sys.path" {
 
   expect path_lines("import sys\n{source}").is_empty()
 }
+
+// All of an outline's imports, but for how they're named and where they are in their lines.
+fn imports_in(source: Str) -> List<Import> {
+  Python.outline(source).imports.map(site => Import { ..site, alias: none, column: 0 })
+}
+
+// Every rule learns of an import from the outline, so they all treat the two alike.
+test "a function that imports does just the same under another name" {
+  function = each("import_module", "__import__")
+  call = each(
+    "LOAD('a.b')",
+    "LOAD(name='a')",
+    "LOAD('a.' + name)",
+    "LOAD(name)",
+    "LOAD('.a', __package__)",
+    "LOAD('a', fromlist=['b'])",
+  )
+
+  place = each(
+    "IMPORT\nCALL\nimport last",
+    "IMPORT\ntry: CALL\nexcept ImportError: pass",
+    "IMPORT\nclass C: x = [CALL for name in names]",
+    "def f(): CALL\nIMPORT",
+    "def f():\n  def g(): CALL\n  IMPORT",
+    "def f():\n  global LOAD\n  IMPORT\nf()\nCALL",
+    "class C:\n  IMPORT\n  CALL",
+    "try: IMPORT\nexcept ImportError: from stubs import other as LOAD\nCALL",
+  )
+
+  source = place.replace("IMPORT", "from importlib import {function} as LOAD").replace("CALL", call)
+  expect imports_in(source.replace("LOAD", "load")) == imports_in(source.replace("LOAD", function))
+}
+
+test "another function of that name imports nothing" {
+  source = each(
+    "from importlib import import_module as load\njson.load('a')",
+    "from importlib import import_module as load\ndef f(load): load('a')",
+    "from importlib import import_module as load\n[load('a') for load in readers]",
+    "def f(): from importlib import import_module as load\nload('a')",
+    "from importlib import reload as load\nload('a')",
+  )
+
+  expect imports_in(source).size == 1
+}

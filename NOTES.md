@@ -44,6 +44,7 @@
 - `--after-startup` doesn't cover a function that a decorator, a class body or an imported module's top level plainly calls. Nor does it cover the `__new__`, `__init__` and `__post_init__` of a class that they plainly call, its own or inherited, or what those plainly call in turn, even on `self`. It does cover a method that's called on any other object.
 - A method's `self` is its first parameter, whatever that's named. `super().build()` and `Panel.build(self)` are calls on it too. A method that's overridden doesn't count, though with several bases it may.
 - `import_module("a." + x)` may load any known module that begins so. With no fixed start, it may load any of the project's own.
+- A name that a file imports `import_module` or `__import__` under counts as that function, in every rule.
 - The imports chosen are those in modules that stay loaded. Imports inside a saved module are left alone.
 - A module with no measured time counts as 0, but may still load. Only a log shows that it didn't, unless `import_module` may load it. `--library` then doesn't read it, and no route stays for its cycle or its readers.
 - A module that a log lists twice has its longer time. A CSV may not list one twice.

@@ -89,7 +89,7 @@ The rule has limits. In these cases a plan can still lose a fallback, or change 
 
 - The `try` only calls a function, and the import is written elsewhere, as in `try: load_fbx()`.
 - The import is in a function that only runs after startup, or in a library.
-- The handler names its errors by a variable or an alias, or `suppress` or `import_module` has been renamed.
+- The handler names its errors by a variable or an alias, or `suppress` has been renamed, or `import_module` has by an assignment or in another file.
 - The handler ends with `raise` or `sys.exit(...)`. The error then comes at first use, without that handler's message.
 - The fallback makes a later unconditional import of the same module work, as by adding to `sys.path`, or never gets that far.
 - Two imports lead into a library's circular imports or its package, and the plan changes which comes first. A guarded one may then fail differently, or no longer leave behind what the other needs. Mark that library with `--side-effects`.
@@ -141,7 +141,7 @@ test/follow_plans.py also checks plans against Python: it generates programs, ed
 A saving may be overstated, so measure again afterward. Reading source can miss:
 
 - A call that a library makes on a plain object, or a metaclass on a subclass of a computed base. Likewise one through `sys.modules`, a mangled name such as `_Reader__load`, or a `getattr` that doesn't look like a choice of method.
-- An import that's made by a library's function, by a compiled module, or by `import_module` under another name.
+- An import that's made by a library's function, by a compiled module, or by `import_module` under a name that an assignment or another file gave it.
 
 A marked module may be postponed, or load out of order:
 

@@ -10,6 +10,7 @@ from stet import Form, Import, InvalidSource, Outline, Position, Reference, Role
 TOP_LEVEL = 0
 ANY_NAME = "*"
 IMPORT_ERRORS = ("ImportError", "ModuleNotFoundError", "Exception", "BaseException")
+IMPORTERS = ("import_module", "__import__")
 SYS_PATH = re.compile(r"(os\.)?sys\.path(\.|$)")
 
 # Warnings about the source, such as for an invalid escape, aren't this tool's to print.
@@ -27,9 +28,10 @@ def outline(source: bytes) -> Outline:
     except (RecursionError, MemoryError):
         raise InvalidSource(None, "it's nested too deeply for Python's parser")
 
-    reader = Reader()
-    reader.add_scope(ScopeKind.module, "", TOP_LEVEL, 1)
-    reader.walk(tree, Place(TOP_LEVEL, ((table, TOP_LEVEL),), nonlocal_imports(table)))
+    reader = read(tree, table, {})
+    # A function may call import_module by a name that's only imported further down.
+    if renamed := reader.renamed_importers():
+        reader = read(tree, table, renamed)
     symbols = table.get_symbols()
     return Outline(
         reader.scopes,
@@ -41,6 +43,13 @@ def outline(source: bytes) -> Outline:
         exports_are_computed=reader.exports_are_computed,
         path_uses=reader.path_uses,
     )
+
+
+def read(tree, table, importers):
+    reader = Reader(importers)
+    reader.add_scope(ScopeKind.module, "", TOP_LEVEL, 1)
+    reader.walk(tree, Place(TOP_LEVEL, ((table, TOP_LEVEL),), nonlocal_imports(table)))
+    return reader
 
 
 def nonlocal_imports(table):
@@ -236,7 +245,8 @@ def at(place, nodes):
 class Reader:
     """Each visit_ method yields the nodes to visit next, so that deep source needs no recursion."""
 
-    def __init__(self):
+    def __init__(self, importers):
+        self.importers = importers  # Which of IMPORTERS a name stands for, by owner and name.
         self.scopes, self.imports, self.exported, self.path_uses = [], [], [], []
         self.postpones_annotations = self.exports_vary = self.exports_are_computed = False
         self.children = {}  # Each symbol table's own tables, by name and line.
@@ -251,6 +261,14 @@ class Reader:
                 continue
             visit = getattr(self, f"visit_{type(item[0]).__name__}", self.visit_children)
             stack.append(iter(visit(*item) or ()))
+
+    def renamed_importers(self):
+        return {
+            (site.owner, site.alias): name
+            for site in self.imports
+            for name in IMPORTERS
+            if site.alias and site.form == Form.member(name)
+        }
 
     def add_scope(self, kind, name, parent, line, is_conditional=False, decorators=(), bases=()):
         if kind != ScopeKind.module and self.scopes[parent].name:
@@ -319,12 +337,14 @@ class Reader:
 
     def visit_Call(self, node, place):
         called = last_name(node.func)
+        if self.importers and isinstance(node.func, ast.Name):
+            called = self.importers.get((place.owner(called), called), called)
         if not place.is_in_lambda:
             self.read_callee(node, place)
         arguments = node.args + [keyword.value for keyword in node.keywords]
         match node.func, node.args:
-            case _ if called in ("import_module", "__import__") and arguments:
-                self.read_import_call(node, arguments, place)
+            case _ if called in IMPORTERS and arguments:
+                self.read_import_call(node, called, arguments, place)
             case ast.Name("isinstance" | "issubclass"), [value, types]:
                 return [(value, place), (types, replace(place, is_type=True))]
             case ast.Name("getattr" | "hasattr" | "setattr" | "delattr"), [value, name, *_]:
@@ -396,13 +416,13 @@ class Reader:
         elif start or is_called:
             scope.attributes.append(start + ANY_NAME)
 
-    def read_import_call(self, node, arguments, place):
+    def read_import_call(self, node, importer, arguments, place):
         name, *rest = arguments
         start = fixed_start(name)
         module = start.lstrip(".")
         level = len(start) - len(module)
         # __import__'s later arguments can name modules inside the first.
-        is_exact = module and start == text_of(name) and not (rest and last_name(node.func) == "__import__")
+        is_exact = module and start == text_of(name) and not (rest and importer == "__import__")
         if level and not (rest and last_name(rest[0]) == "__package__"):
             module, level, is_exact = "", 0, False
         form = Form.called if is_exact else Form.computed

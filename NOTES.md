@@ -1,20 +1,16 @@
 # Notes
 
 ## Open questions
-- **Should the exception for unconditional imports give way where it would lose a fallback?** For now it does, since rule 7 comes first. If a imports b and then the SDK, and b imports a, then after a guarded `import a` has failed, `import b` succeeds without a. So an import doesn't make an exception where a guarded one may have got into its cycle first, by another way. The same goes for `from a.b import c`, if a loads a.b. That can keep a few imports that were safe to move.
-- **Should a guarded import of circular imports keep its place in the order of loading?** For now it does, since rule 7 comes first, though that holds imports in the entry too. If menu tries `import fbx` and fbx imports menu, then menu only falls back if it's loaded first. So where there are several ways in to the tested modules of a cycle, every import that may lead to them stays. A tested package that imports its own submodule is such a cycle. That can keep imports that were safe to move. A library's cycles are left out, or an optional library that's imported in two ways could never be postponed, and README.md lists that limit.
-- **Should an import move if startup only needs it for a module that the plan itself postpones?** For now it stays, since rule 3 comes before rule 6. If a's top level calls `b.f()`, which uses heavy, then a plan can postpone a but leaves b's `import heavy`. Planning again after following the plan finds that saving.
-- **Should every module that makes a call as it loads stay, if some function imports a marked module?** For now only those with a route to that function stay. A module that calls it through a list of callbacks can be postponed, which breaks rule 4. Holding them all would lose most of the savings in such a program.
-- **Is one log enough to say that a module never loads?** For now it is, so nothing stays for a cycle or a submodule that the logged run didn't load. A plan can then break a run that does load it, as on another platform. Holding those too took four fifths of the saving in one real package.
+None.
 
 ## Rules that must always hold
 1. A module is only counted as saved if nothing that's left in startup still loads it.
 2. No module's time is counted twice, and a step saves exactly the time of the modules that it lists.
 3. An import that a top-level statement, a decorator or a base class needs is never deferred.
-4. A module that I marked as having side effects still loads during startup, in the same order among the marked ones.
+4. A module that I marked as having side effects still loads during startup, in the same order among the marked ones. This has the limits that README.md gives under "What it can't see".
 5. My program still works after I follow the plan: every function that uses a moved import is listed.
 6. A saving isn't missed just because several imports have to move together.
-7. If a guarded import failed because a module was missing, and my program fell back, it still falls back after I follow the plan.
+7. If a guarded import failed because a module was missing, and my program fell back, it still falls back after I follow the plan. This has the limits that README.md gives under "Optional modules", such as a call inside a `try`, and computed error types.
 8. The rule for guarded imports changes nothing in the plan for a program that has none.
 9. If I mark a library that my CSV lists, I only get a plan if startup has a route to it.
 10. If an imported module's top level plainly calls a class, no import that its constructor uses is deferred.
@@ -24,6 +20,7 @@
 - Startup is the entry module's top level and every function that it may reach, callbacks and decorated functions included. `--after-startup` is taken at its word.
 - Other modules may reach the entry as `__main__`. If a package hides the entry's file, that's also its name in `--after-startup`.
 - A module that's marked by `--side-effects` "stays put": no import of it moves, and nor does an import that may be the first to lead to it. Its own imports may move.
+- A module isn't held for a call that it may make through a list of callbacks, even if the function imports a marked module. Only those with a route to that function stay.
 - An import stays if it's inside another statement, is a star import, is never used, is in `__all__`, or is read by another module, even one that startup doesn't load.
 - It stays if its name is bound again or declared `global`, or if its module calls `globals()`, `eval` or `exec`.
 - It stays if a default value, a class body, an evaluated annotation or any main block needs it. A postponed or quoted annotation counts too, except on an undecorated function.
@@ -35,6 +32,8 @@
 - A decorator or a base class holds an import even inside a function that runs later.
 - The first route stays to a submodule that's read without being imported, and to circular imports that only work in one order. That includes a cycle that's closed by a function which may be called as a module loads, and one with `from package import name` if the package may bind the name to something other than its submodule.
 - `from package import name` doesn't make that submodule an exception to the rule for guarded imports if the package may bind the name to something else, as with `fbx = None`. Nor does a star import, if `__all__` is computed or conditional.
+- The exception for unconditional imports gives way where it would lose a fallback. If a imports b and then the SDK, and b imports a, then after a guarded `import a` has failed, `import b` succeeds without a. So an import makes no exception where a guarded one may have got into its cycle first, by another way. The same goes for `from a.b import c`, if a loads a.b.
+- A guarded cycle keeps its ways in. Where there are several ways in to the tested modules of a cycle, every import that may lead to them stays, even in the entry. A tested package that imports its own submodule is such a cycle. A library's cycles are left out.
 - An import in a class or a function that's defined in the body of a `try` is written in that body, wherever it's called from.
 - Marking a package marks every module in it.
 - A marked name is outside SOURCE unless SOURCE has a .py file for it or for a module in it, so a compiled module counts as a library. If several are refused for having no route, the message names the first given.
@@ -46,6 +45,8 @@
 - `import_module("a." + x)` may load any known module that begins so. With no fixed start, it may load any of the project's own.
 - A name that a file imports `import_module` or `__import__` under counts as that function, in every rule.
 - The imports chosen are those in modules that stay loaded. Imports inside a saved module are left alone.
+- An import stays if startup only needs it for a module that the plan postpones, since rule 3 comes before rule 6. Planning again after following the plan finds that saving.
+- One log is enough to say that a module never loads, though a run on another platform may load it.
 - A module with no measured time counts as 0, but may still load. Only a log shows that it didn't, unless `import_module` may load it. `--library` then doesn't read it, and no route stays for its cycle or its readers.
 - A module that a log lists twice has its longer time. A CSV may not list one twice.
 - A file that Python can't parse is an error if startup is known to load it, and otherwise a note.

@@ -89,7 +89,8 @@ The rule has limits. In these cases a plan can still lose a fallback, or change 
 
 - The `try` only calls a function, and the import is written elsewhere, as in `try: load_fbx()`.
 - The import is in a function that only runs after startup, or in a library.
-- The handler names its errors by a variable or an alias, or `suppress` has been renamed, or `import_module` has by an assignment or in another file.
+- The handler's error types are computed, as by a variable or an alias.
+- `suppress` has been renamed, or `import_module` has been renamed by an assignment or in another file.
 - The handler ends with `raise` or `sys.exit(...)`. The error then comes at first use, without that handler's message.
 - The fallback makes a later unconditional import of the same module work, as by adding to `sys.path`, or never gets that far.
 - Two imports lead into a library's circular imports or its package, and the plan changes which comes first. A guarded one may then fail differently, or no longer leave behind what the other needs. Mark that library with `--side-effects`.

@@ -1,7 +1,7 @@
 // Finds what a call of a class plainly runs: its constructor, and in turn what that calls.
 import graph
 import ./dotted
-import ./names { Names }
+import ./names { Names, is_class }
 import ./outline { Reference, SelfCall, top_level }
 import ./project { Code }
 import ./routes { ModuleId }
@@ -167,5 +167,3 @@ fn bases(names: Names, class: Code) -> List<List<Code>> {
 
   written.map(base => named_by(names, class.module, base))
 }
-
-fn is_class(names: Names, code: Code) -> Bool { names.project.scope(code).kind is :class_body }

@@ -60,6 +60,8 @@ pub fn Names.new(take project: Project) -> Names {
 pub fn Names.members(self, code: Code) -> List<Text> { @namespace(code).bindings.keys() }
 pub fn Names.star_sources(self, code: Code) -> [ModuleId] { @namespace(code).star_sources }
 
+pub fn is_class(names: Names, code: Code) -> Bool { names.project.scope(code).kind is :class_body }
+
 pub fn Names.resolve(self, module: ModuleId, reference: Reference) -> Trace {
   @trace(Code { module, scope: reference.owner }, reference.path, line: reference.line)
 }

@@ -9,7 +9,7 @@ import glob
 import graph
 import ./constructors
 import ./dotted
-import ./names { Names, Trace }
+import ./names { Names, Trace, is_class }
 import ./outline { Reference, Scope, any_name, top_level }
 import ./project { Code, Project }
 import ./routes { ImportId }
@@ -485,8 +485,6 @@ fn Search.use_own_members(edit self, names: Names, holder: Code, is_open: Bool, 
     proof advances_twice(names, old self, before, self)
   }
 }
-
-fn is_class(names: Names, code: Code) -> Bool { names.project.scope(code).kind is :class_body }
 
 // Whether a class has a base whose name ends so, even by way of the project's own classes.
 fn inherits_from(endings: [Text], names: Names, code: Code) -> Bool {

@@ -60,7 +60,7 @@ The example's CSV is made up. It has each module's own time, without what it imp
 
 `--side-effects`, `--after-startup` and `--library` can be repeated. It exits with 1 for a mistake in its inputs, 2 for a bad command line or an unreadable file, and 3 if output was lost.
 
-A pattern that's too wide doesn't cover what an imported module's top level, a class body or a decorator plainly calls. If that's a class, as in `MAIN = Window()`, its `__new__`, `__init__` and `__post_init__` run during startup, and so does what they plainly call, including methods on `self`. For a method that's called on any other object, as in `MAIN.show()` or `self.menu.fill()`, and for a property, `--after-startup` is taken at its word.
+A pattern that's too wide doesn't cover what an imported module's top level, a class body or a decorator plainly calls. If that's a class, as in `MAIN = Window()`, its `__new__`, `__init__` and `__post_init__` run during startup, and so does what they plainly call, including methods on `self`. For a method that's called on any other object, as in `MAIN.show()` or `self.menu.fill()`, for a property, and for a call through a variable, `--after-startup` is taken at its word.
 
 An import stays if its own file mentions `sys.path` both above it and below it, outside function bodies, by any name that the file imports it under. A folder may be on the path just for that import. If nothing else holds it, `--explain` says `comes between the uses of sys.path at app.py:3 and app.py:5`, with the nearest on each side.
 

@@ -1,7 +1,7 @@
 # Notes
 
 ## Open questions
-None.
+1. A record shows a plugin loading, and also a helper that only the plugin imports. Does the helper stay loaded whatever moves? I took the plugin's import as a route to it, since a plugin's "own imports follow the usual rules", so the helper can be saved. If the loader also loads that helper directly, the saving is overstated.
 
 ## Rules that must always hold
 1. A module is only counted as saved if nothing that's left in startup still loads it.
@@ -15,9 +15,16 @@ None.
 9. If I mark a library that my CSV lists, I only get a plan if startup has a route to it.
 10. If an imported module's top level plainly calls a class, no import that its constructor uses is deferred.
 11. If I change `sys.path` just above an import and restore it just below, that import still works after the plan.
+12. No import moves into a function that my record lists, whatever else I ask for.
+13. Without `--ran`, the rules for records change no answer.
 
 ## Other rules
-- Startup is the entry module's top level and every function that it may reach, callbacks and decorated functions included. `--after-startup` is taken at its word.
+- Startup is the entry module's top level and every function that it may reach, callbacks and decorated functions included. `--after-startup` is taken at its word, unless a record lists the function.
+- In a file that a record shows loading, a function that it doesn't list counts as named by `--after-startup`. A literal doesn't, since no record can list one.
+- A file that's shown loading with no route to it is a plugin. It and its packages stay loaded. If such files import each other in a cycle that no other one leads to, they all stay.
+- A plugin may load at any point in startup, so none of its imports that lead to a marked module move, and it's one more way in to a cycle. Its import also stays if any code names that attribute of an unknown object, since the loader may read it.
+- A listed function doesn't show that its file loaded, and doesn't keep that file from being saved. If the file has no route, what its startup code imports stays loaded.
+- If the source shows no call of a listed function, it may run while any module is loading, and a chain in `--explain` begins with it.
 - Other modules may reach the entry as `__main__`. If a package hides the entry's file, that's also its name in `--after-startup`.
 - A module that's marked by `--side-effects` "stays put": no import of it moves, and nor does an import that may be the first to lead to it. Its own imports may move.
 - A module isn't held for a call that it may make through a list of callbacks, even if the function imports a marked module. Only those with a route to that function stay.
@@ -47,8 +54,8 @@ None.
 - The imports chosen are those in modules that stay loaded. Imports inside a saved module are left alone.
 - An import stays if startup only needs it for a module that the plan postpones, since rule 3 comes before rule 6. Planning again after following the plan finds that saving.
 - One log is enough to say that a module never loads, though a run on another platform may load it.
-- A module with no measured time counts as 0, but may still load. Only a log shows that it didn't, unless `import_module` may load it. `--library` then doesn't read it, and no route stays for its cycle or its readers.
+- A module with no measured time counts as 0, but may still load. Only a log shows that it didn't, unless `import_module` may load it. `--library` then doesn't read it, and no route stays for its cycle or its readers. A record that shows it loading outranks the log.
 - A module that a log lists twice has its longer time. A CSV may not list one twice.
-- A file that Python can't parse is an error if startup is known to load it, and otherwise a note.
+- A file that Python can't parse is an error if startup is known to load it, as when a record shows that, and otherwise a note.
 - An option that matches no module or function is an error.
 - Folders with a dot in their name, site-packages, and links to folders aren't read as source. A link named *.py is an error unless it leads to a file inside SOURCE.

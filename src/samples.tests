@@ -20,3 +20,13 @@ pub fn files_of(listing: Str) -> List<SourceFile> {
 pub fn project_of(listing: Str, timings: Timings = Timings {}) -> Project {
   Project(files_of(listing), timings, "app")
 }
+
+// Makes a record's text from entries such as "ui.py Window.show". A path alone shows it loading.
+pub fn trace_of(entries: [Str]) -> Text {
+  lines = entries.map(entry => {
+    (path, funcname) = entry.cut(' ')
+    "filename: {path}, modulename: any, funcname: {funcname else "<module>"}\n"
+  })
+
+  lines.join("")
+}

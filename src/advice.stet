@@ -9,6 +9,7 @@ import ./names { Names }
 import ./plan { Micros, Plan }
 import ./project { Code, Project }
 import ./reads
+import ./record { Record }
 import ./routes { ImportId, ModuleId, Routes, moving_more_loads_less }
 import ./runs
 import ./startup { Startup }
@@ -16,7 +17,11 @@ import ./tested_cycles
 import ./verdicts { Evidence, Verdict }
 
 // What the user knows, and the source doesn't say.
-pub data Marks { after_startup: List<Text> = [], side_effects: List<Text> = [] }
+pub data Marks {
+  after_startup: List<Text> = [],
+  side_effects: List<Text> = [],
+  record: Record = Record {},
+}
 
 pub type Advice {
   pub readonly evidence: Evidence,
@@ -68,6 +73,16 @@ pub fn Advice.new(project: Project, marks: Marks) -> Advice {
   claim if succeeds {
     every code in result.evidence.startup.postponed {
       startup.is_named_by(marks.after_startup, project, code)
+        or marks.record.rules_out(project, code)
+    }
+  }
+
+  // No import moves into a function that the record lists, whatever else is asked for.
+  claim if succeeds {
+    every verdict in result.verdicts {
+      if verdict is :move_into(functions) {
+        every code in functions { not marks.record.listed.has(code) }
+      }
     }
   }
 
@@ -88,7 +103,7 @@ pub fn Advice.new(project: Project, marks: Marks) -> Advice {
   }
 
   names = Names(project)
-  running = Startup(names, marks.after_startup) catch e {
+  running = Startup(names, marks.after_startup, marks.record) catch e {
     fail Refusal { message: "--after-startup {e.pattern} matches no function" }
   }
 

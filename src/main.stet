@@ -9,6 +9,7 @@ import ./advice { Advice, Marks, Refusal }
 import ./caveats
 import ./explain
 import ./project { Project }
+import ./record { Record }
 import ./report
 import ./sources
 import ./timings
@@ -20,6 +21,7 @@ data Options {
   entry: Text,                // the module or file in SOURCE that starts the program
   side_effects: List<Text>,   // a module or package that has to stay put
   after_startup: List<Text>,  // a function that only runs later, such as app.Window.on_*
+  records: List<cli.File>,    // what python -m trace --listfuncs printed for a run of startup
   libraries: List<cli.File>,  // a folder such as site-packages, to see what libraries import
   explain: Bool,              // also say why each remaining import stays
 }
@@ -30,6 +32,7 @@ Options is cli.Cli {
   entry as "--entry MODULE",
   side_effects as "--side-effects MODULE",
   after_startup as "--after-startup FUNCTION",
+  records as "--ran FILE",
   libraries as "--library FOLDER"
 }
 
@@ -53,7 +56,12 @@ fn plan_lines(options: Options) -> List<Text> {
   libraries = options.libraries.map(folder => sources.Library(folder.path()))
   program.read_libraries(name => sources.find_module(libraries, name))
 
-  marks = Marks { after_startup: options.after_startup, side_effects: options.side_effects }
+  marks = Marks {
+    after_startup: options.after_startup,
+    side_effects: options.side_effects,
+    record: read_records(program, options.records),
+  }
+
   found = Advice(program, marks)
   if found.first_unrouted(marks.side_effects) is some(name) {
     fail Refusal {
@@ -64,6 +72,25 @@ fn plan_lines(options: Options) -> List<Text> {
 
   staying: List<Text> = if options.explain { explain.lines(found) } else { [] }
   report.plan_lines(found) + staying + caveats.lines(found, marks)
+}
+
+fn read_records(program: Project, files: [cli.File]) -> Record {
+  var merged = Record {}
+  for file in files {
+    // A record has the program's own output in it too.
+    found = Record(program, io.read(file.path()).utf8_lossy())
+    if not found.loaded.has(program.entry) {
+      entry = program.modules[program.entry].path else panic("the entry has a file")
+      fail Refusal {
+        message: "{file.text()}: it doesn't show {entry} loading. "
+          + "Give the output of python -m trace --listfuncs",
+      }
+    }
+
+    merged.add(found)
+  }
+
+  merged
 }
 
 fn report_error(exit_code: u8, message: Str) -> u8 {

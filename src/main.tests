@@ -1,6 +1,6 @@
 // These tests run the real main, and the real Python, on a simulated machine.
 import server/scenarios { CommandResult, run_command, write_file }
-import ./samples { files_of }
+import ./samples { files_of, trace_of }
 
 const preview = """
   # app.py
@@ -760,4 +760,195 @@ test "a module isn't saved if import_module loads it under another name" with sc
     """
 
   expect_plan(listing, ["importlib,1", "mesh,10", "tables,40"], stdout)
+}
+
+// The records are saved as ran0, ran1 and so on.
+fn run_with_records(
+  listing: Str,
+  rows: [Str],
+  records: [Text],
+  options: Str = "",
+) -> CommandResult {
+  var result = CommandResult {}
+  scenarios.run(main, autostart: false, files: [("times", "module,ms\n{rows.join("\n")}")], () => {
+    for file in files_of(listing) { write_file("src/{file.path}", file.contents) }
+    var command = "src times --entry app {options}"
+    for at, text in records {
+      write_file("ran{at}", text)
+      command.add(" --ran ran{at}")
+    }
+
+    result = run_command(command)
+  })
+
+  result
+}
+
+test "a record tells methods of the same name apart, where it gives their class" with scenarios {
+  listing = """
+    # app.py
+    import layout
+    import fbx
+    import fonts
+    import labels
+    import timing
+    def timed(method):
+        def wrapper(self):
+            timing.go()
+            return method(self)
+        return wrapper
+    class Window:
+        def load(self):
+            layout.go()
+        @property
+        def title(self):
+            return fonts.go()
+        @timed
+        def paint(self):
+            pass
+    class Exporter:
+        def load(self):
+            fbx.go()
+        def title(self):
+            return labels.go()
+    window, exporter = Window(), Exporter()
+    window.load()
+    window.paint()
+    window.title
+    # layout.py
+    def go():
+        pass
+    # fbx.py
+    def go():
+        pass
+    # fonts.py
+    def go():
+        pass
+    # labels.py
+    def go():
+        pass
+    # timing.py
+    def go():
+        pass
+    """
+
+  ran = trace_of([
+    "/build/preview/app.py",
+    "/build/preview/app.py Exporter",
+    "/build/preview/app.py Window",
+    "/build/preview/app.py Window.load",
+    "/build/preview/app.py Window.wrapper",
+    "/build/preview/app.py paint",
+    "/build/preview/app.py timed",
+    "/build/preview/app.py title",
+    "/build/preview/fbx.py",
+    "/build/preview/fonts.py",
+    "/build/preview/fonts.py go",
+    "/build/preview/labels.py",
+    "/build/preview/layout.py",
+    "/build/preview/layout.py go",
+    "/build/preview/timing.py",
+    "/build/preview/timing.py go",
+    "/python/lib/zipapp.py Exporter.load",
+  ])
+
+  stdout = """
+    Startup loads 6 modules in 116.000 ms.
+    Moving 1 import saves 80.000 ms, which leaves 36.000 ms.
+
+    Step 1: move 1 import to save 80.000 ms (80.000 ms so far)
+      [1] app.py:2: import fbx
+          into Exporter.load (line 21)
+      Kept out by [1]:
+           80.000 ms  fbx
+
+    """
+
+  expect run_with_records(
+    listing,
+    ["layout,10", "fbx,80", "fonts,20", "labels,4", "timing,2"],
+    [ran],
+  ) == CommandResult { stdout }
+}
+
+test "several records count as one" with scenarios {
+  listing = """
+    # app.py
+    import audio
+    import mesh
+    import wizard
+    def welcome():
+        wizard.go()
+    def open_model():
+        mesh.go()
+    def open_sound():
+        audio.go()
+    def main(last):
+        if not last:
+            welcome()
+        elif last.endswith(".wav"):
+            open_sound()
+        else:
+            open_model()
+    main(input())
+    # audio.py
+    def go():
+        pass
+    # mesh.py
+    def go():
+        pass
+    # wizard.py
+    def go():
+        pass
+    """
+
+  first_use = trace_of([
+    "/build/preview/app.py",
+    "/build/preview/app.py main",
+    "/build/preview/app.py welcome",
+    "/build/preview/audio.py",
+    "/build/preview/mesh.py",
+    "/build/preview/wizard.py",
+    "/build/preview/wizard.py go",
+  ])
+
+  reopen = trace_of([
+    "/build/preview/app.py",
+    "/build/preview/app.py main",
+    "/build/preview/app.py open_model",
+    "/build/preview/audio.py",
+    "/build/preview/mesh.py",
+    "/build/preview/mesh.py go",
+    "/build/preview/wizard.py",
+  ])
+
+  stdout = """
+    Startup loads 4 modules in 100.000 ms.
+    Moving 1 import saves 30.000 ms, which leaves 70.000 ms.
+
+    Step 1: move 1 import to save 30.000 ms (30.000 ms so far)
+      [1] app.py:1: import audio
+          into open_sound (line 8)
+      Kept out by [1]:
+           30.000 ms  audio
+
+    """
+
+  expect run_with_records(listing, ["audio,30", "mesh,50", "wizard,20"], [first_use, reopen])
+    == CommandResult { stdout }
+}
+
+test "each record has to be readable, and to show the entry loading" with scenarios {
+  message = "other: it doesn't show app.py loading. Give the output of python -m trace --listfuncs"
+  with_preview(() => {
+    write_file("ran", trace_of(["src/app.py"]))
+    write_file("other", trace_of([
+      each("/build/bake_app.py", "app.py open_model", ""),
+      "window.py",
+    ]))
+    expect run_command("src times --entry app --ran ran --ran other") == refused(1, message)
+    expect run_command("src times --entry app --ran other --ran ran") == refused(1, message)
+    expect run_command("src times --entry app --ran ran --ran lost")
+      == refused(2, "\"lost\": no such file or folder")
+  })
 }

@@ -24,6 +24,23 @@ pub fn Record.add(edit self, other: Record) {
   @listed.add_all(other.listed)
 }
 
+// Whether it's a function that didn't run, though its file loaded.
+pub spec fn Record.rules_out(self, project: Project, code: Code) -> Bool {
+  @loaded.has(code.module) and is_function(project, code) and not @listed.has(code)
+}
+
+spec fn is_function(project: Project, code: Code) -> Bool {
+  project.modules.get(code.module) is some(module)
+    and module.outline.scopes.get(code.scope) is some(scope)
+    and scope.kind is :function
+}
+
+pub fn Record.unlisted(self, project: Project) -> List<Code> {
+  claim every code in result { @rules_out(project, code) }
+
+  @loaded.keys().flat_map(id => functions_in(project, id)).filter(code => not @listed.has(code))
+}
+
 fn funcnames_by_module(project: Project, text: Str) -> Map<ModuleId, Set<Text>> {
   var modules = Map<Text, ModuleId>(), funcnames = Map<ModuleId, Set<Text>>()
   for id, module in project.modules { modules[module.path else continue] = id }
@@ -67,6 +84,8 @@ fn functions_listed(project: Project, module: ModuleId, funcnames: Set<Text>) ->
 }
 
 fn functions_in(project: Project, module: ModuleId) -> List<Code> {
+  claim every code in result { code.module == module and is_function(project, code) }
+
   var functions = List<Code>()
   for scope, definition in project.modules[module].outline.scopes {
     if definition.kind is :function { functions.push(Code { module, scope }) }

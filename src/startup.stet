@@ -2,7 +2,7 @@
 //
 // It errs toward "may". A function counts as soon as startup code mentions it, since whoever is
 // given a callback may call it at once. A method counts once its class is in use, and startup code
-// names that attribute of any object.
+// names that attribute of any object. A record of a real run corrects those guesses.
 part startup_rules, proofs/startup
 
 import glob
@@ -12,39 +12,45 @@ import ./dotted
 import ./names { Names, Trace, is_class }
 import ./outline { Reference, Scope, any_name, top_level }
 import ./project { Code, Project }
+import ./record { Record }
 import ./routes { ImportId }
 
 pub type Startup {
   causes: Map<Code, Code>,  // Each scope that may run, and the first one found to lead to it.
-  pub readonly postponed: Set<Code>,  // What --after-startup rules out.
+  pub readonly postponed: Set<Code>,  // What --after-startup or the record rules out.
+  pub readonly record: Record,
 }
 
 // A pattern for `after_startup` that matches nothing, and so is probably mistyped.
 pub data UnknownFunction { pattern: Text }
 
 // `after_startup` has wildcard patterns for the functions that the user says only run later.
-pub fn Startup.new(names: Names, after_startup: [Text]) -> Startup {
+pub fn Startup.new(names: Names, after_startup: [Text], record: Record = Record {}) -> Startup {
   claim if succeeds { result.is_complete(names) and result.has_methods(names) }
 
-  // Only a function or a literal that the user named is left out.
+  // Only a function or a literal that the user named, or that the record rules out, is left out.
   claim if succeeds {
-    every code in result.postponed { is_named_by(after_startup, names.project, code) }
+    every code in result.postponed {
+      is_named_by(after_startup, names.project, code) or record.rules_out(names.project, code)
+    }
+  }
+
+  // A listed function is startup code, whatever the patterns are.
+  claim if succeeds {
+    identical(result.record, record) and every code in record.listed { result.runs(code) }
   }
 
   named = matching(names.project, after_startup)
-  excluded = if named.is_empty() { named } else { named.difference(called_on_import(names)) }
+  later = named.difference(record.listed).union(Set.of(record.unlisted(names.project)))
+  excluded = if later.is_empty() { later } else { later.difference(called_on_import(names)) }
   var search = Search { excluded }
-  for at, module in names.project.roots {
-    invariant every fact: Fact { search.is_pending(fact) }
-    invariant every root in names.project.roots[..at] { search.will_run(Code { module: root }) }
+  search.start_from(names, names.project.roots.map(module => Code { module }))
 
-    search.add(:runs(Code { module }), Code { module })
-  }
-
-  while not search.queue.is_empty() { search.follow_next(names) }
+  // The record comes last, so that a chain follows the source's calls wherever there are any.
+  search.start_from(names, record.listed.keys())
 
   spec finished = search
-  startup = Startup { causes: search.causes, postponed: search.excluded }
+  startup = Startup { causes: search.causes, postponed: search.excluded, record }
   proof finds_all(names, finished, startup)
   startup
 }
@@ -88,10 +94,11 @@ fn explore(names: Names, facts: [(Fact, Code)], take excluded: Set<Code>) -> Set
   Set.of(search.causes.keys())
 }
 
-// Returns how startup reaches some code, beginning at a module's top level.
+// Returns how startup reaches some code, beginning at a module's top level, or at a listed function
+// that the source shows no call of.
 pub fn Startup.chain_to(self, code: Code) -> List<Code> {
   var chain: List<Code> = [code], at = code
-  while at.scope != top_level and @causes.get(at) is some(cause) {
+  while at.scope != top_level and @causes.get(at) is some(cause) and cause != at {
     chain.push(cause)
     at = cause
   }
@@ -204,6 +211,24 @@ fn Search.add(edit self, take fact: Fact, cause: Code) {
   if @known.has(fact) or (fact is :runs(code) and @excluded.has(code)) { return }
   @known.add(fact)
   @queue.push_back((fact, cause))
+}
+
+// Follows all that this code leads to. If nothing has led to it yet, it's its own cause.
+fn Search.start_from(edit self, names: Names, starts: [Code]) {
+  proved require @has_followed_all(names)
+  claim @has_followed_all(names) and identical(@excluded, old @excluded) and @queue.is_empty()
+  claim every fact in old @known { @known.has(fact) }
+  claim every code in starts { @will_run(code) }
+
+  for at, code in starts {
+    invariant @adds_to(old self)
+    invariant every done in starts[..at] { @will_run(done) }
+
+    @add(:runs(code), code)
+  }
+
+  proof keeps_its_ground(names, old self, self)
+  while not @queue.is_empty() { @follow_next(names) }
 }
 
 fn Search.follow_next(edit self, names: Names) {

@@ -1,9 +1,9 @@
-import ./samples { project_of }
+import ./samples { project_of, trace_of }
 
 // The functions that may run during startup.
-fn running(listing: Str, after_startup: [Text] = []) -> List<Text> {
+fn running(listing: Str, after_startup: [Text] = [], ran: [Str] = []) -> List<Text> {
   names = Names(project_of("# app.py\n{listing}"))
-  functions = Startup(names, after_startup).causes
+  functions = Startup(names, after_startup, Record(names.project, trace_of(ran))).causes
     .keys()
     .filter(code => names.project.scope(code).kind is :function)
   functions.map(code => names.project.full_name(code)).sorted()
@@ -266,4 +266,47 @@ test "a subclass may be found through an alias of its base" {
 test "a test of another module's name isn't a main block" {
   expect running("import ui\n# ui.py\ndef f(): pass\nif entry.__name__ == '__main__': f()")
     == ["ui.f"]
+}
+
+test "a listed function runs, with no call in the source and whatever the patterns say" {
+  listing = "def paint(): pass\ndef drop(): pass"
+  expect running(listing, ran: ["app.py", "app.py paint"]) == ["app.paint"]
+  expect running(listing, ["app.*"], ["app.py", "app.py paint"]) == ["app.paint"]
+}
+
+test "a function that isn't listed is only guessed if its file isn't shown loading" {
+  listing =
+    "import ui\ndef drop(): pass\nui.show(drop)\n# ui.py\ndef show(_): draw()\ndef draw(): pass"
+  expect running(listing, ran: ["app.py"]) == ["ui.draw", "ui.show"]
+  expect running(listing, ran: ["app.py", "ui.py show"]) == ["ui.draw", "ui.show"]
+  expect running(listing, ran: ["app.py", "ui.py", "ui.py show"]) == ["ui.show"]
+}
+
+test "the plain calls that outrank a pattern outrank a record too" {
+  listing = """
+    import ui
+    # ui.py
+    def find(): pass
+    def unpack(): pass
+    class Tray:
+        def __init__(self): self.build()
+        def build(self): pass
+    if ON_WINDOWS: find(), Tray(), dict(zip=unpack)
+    """
+
+  expect running(listing, ran: ["app.py", "ui.py"])
+    == ["ui.Tray.__init__", "ui.Tray.build", "ui.find"]
+}
+
+test "a record doesn't rule out a literal" {
+  listing = "import ui\nREADERS = [ui.png]\nREADERS[0]()\n# ui.py\ndef png(): pass"
+  expect running(listing, ran: ["app.py"]) == ["ui.png"]
+}
+
+test "a chain begins at a listed function if the source shows no call of it" {
+  (call, expected) = each(("", "app.a > app.b"), ("a()", "app > app.a > app.b"))
+  names = Names(project_of("# app.py\ndef a(): b()\ndef b(): pass\n{call}"))
+  startup = Startup(names, [], Record(names.project, trace_of(["app.py a"])))
+  chain = startup.chain_to(Code { module: 0, scope: 2 }).map(code => names.project.full_name(code))
+  expect chain.join(" > ") == expected
 }

@@ -65,6 +65,11 @@ spec fn is_between_path_uses(project: Project, site: Import) -> Bool {
 pub fn Evidence.verdict(self, id: ImportId) -> Verdict {
   claim if result is :move_into(functions) { @allows(id, functions) }
 
+  // It never moves into startup code.
+  claim if result is :move_into(functions) {
+    every code in functions { not @startup.runs(code) }
+  }
+
   // An import only stays for a reason.
   claim every functions: List<Code> {
     if @allows(id, functions) and @uses[id].size > 0 { result is :move_into(_) }

@@ -52,7 +52,7 @@ fn hold_text(evidence: Evidence, id: ImportId, hold: Hold) -> Text {
   code = evidence.project.imports[id].code()
   match hold {
     :not_top_level if evidence.project.scope(code).kind is :function =>
-      "is in a function {reached(evidence, code)}"
+      "is in {running_function(evidence, code)}"
     :not_top_level => "is part of another statement"
     :star => "can't go in a function"
     :bound_again => "involves a name that may be bound again"
@@ -105,7 +105,7 @@ fn use_text(evidence: Evidence, use: Use) -> Text {
 
   match (evidence.project.scope(use.code).kind, use.role) {
     (:function, :statement | :default_value | :annotation) =>
-      "is used at {place}, in a function {reached(evidence, use.code)}"
+      "is used at {place}, in {running_function(evidence, use.code)}"
     (:class_body, :statement) => "is needed by a class body, at {place}"
     else => "is needed by {role_text(use.role)}, at {place}"
   }
@@ -119,12 +119,16 @@ table role_text(role: Role) -> Str {
   :annotation    => "an annotation"
 }
 
-fn reached(evidence: Evidence, code: Code) -> Text {
+fn running_function(evidence: Evidence, code: Code) -> Text {
+  if evidence.startup.record.listed.has(code) {
+    return "{evidence.project.full_name(code)}, which ran during startup"
+  }
+
   scopes = evidence.startup.chain_to(code)
   chain = scopes.filter(each => evidence.project.scope(each).kind is not :main_block).map(each => {
     name = evidence.project.full_name(each)
     if each.scope == top_level { "top level of {name}" } else { name }
   })
 
-  "that startup may call: {chain.join(" > ")}"
+  "a function that startup may call: {chain.join(" > ")}"
 }

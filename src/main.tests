@@ -952,3 +952,125 @@ test "each record has to be readable, and to show the entry loading" with scenar
       == refused(2, "\"lost\": no such file or folder")
   })
 }
+
+test "a callback that didn't run takes an import, and one that ran holds its own" with scenarios {
+  listing = """
+    # app.py
+    import mesh
+    import theme
+    import ui
+    def on_drop(path):
+        return mesh.convert(path)
+    def on_paint():
+        return theme.colors()
+    ui.run(on_drop, on_paint)
+    # ui.py
+    def run(drop, paint):
+        paint()
+        print("window is up")
+    # mesh.py
+    def convert(path):
+        return path
+    # theme.py
+    def colors():
+        return []
+    """
+
+  ran = """
+    window is up
+
+    functions called:
+    filename: /build/preview/mesh.py, modulename: mesh, funcname: <module>
+    filename: /build/preview/theme.py, modulename: theme, funcname: <module>
+    filename: /build/preview/theme.py, modulename: theme, funcname: colors
+    filename: /build/preview/ui.py, modulename: ui, funcname: <module>
+    filename: /build/preview/ui.py, modulename: ui, funcname: run
+    filename: <frozen importlib._bootstrap>, modulename: <frozen importlib._bootstrap>, funcname: _find_and_load
+    filename: src/app.py, modulename: app, funcname: <module>
+    filename: src/app.py, modulename: app, funcname: on_paint
+
+    """
+
+  stdout = """
+    Startup loads 4 modules in 85.000 ms.
+    Moving 1 import saves 50.000 ms, which leaves 35.000 ms.
+
+    Step 1: move 1 import to save 50.000 ms (50.000 ms so far)
+      [1] app.py:1: import mesh
+          into on_drop (line 4)
+      Kept out by [1]:
+           50.000 ms  mesh
+
+    Imports that stay:
+      app.py:2: import theme
+          is used at app.py:7, in app.on_paint, which ran during startup
+      app.py:3: import ui
+          is needed by a top-level statement, at app.py:8
+
+    """
+
+  expect run_with_records(listing, ["ui,5", "mesh,50", "theme,30"], [ran], "--explain")
+    == CommandResult { stdout }
+}
+
+test "a record from Windows lists methods that the source shows no call of" with scenarios {
+  listing = """
+    # app.py
+    import ui.console
+    print("ready", file=ui.console.Console(), flush=True)
+    # ui/__init__.py
+    # ui/console.py
+    import fonts
+    import tables
+    class Console:
+        def write(self, text):
+            fonts.draw(text)
+        def flush(self):
+            import tables
+    def look_up(key):
+        return tables.ROWS[key]
+    # fonts.py
+    def draw(text):
+        pass
+    # tables.py
+    ROWS = \{}
+    """
+
+  ran = """
+
+    functions called:
+    filename: C:\\preview\\app.py, modulename: app, funcname: <module>
+    filename: C:\\preview\\fonts.py, modulename: fonts, funcname: <module>
+    filename: C:\\preview\\fonts.py, modulename: fonts, funcname: draw
+    filename: C:\\preview\\tables.py, modulename: tables, funcname: <module>
+    filename: C:\\preview\\ui\\__init__.py, modulename: __init__, funcname: <module>
+    filename: C:\\preview\\ui\\console.py, modulename: console, funcname: <module>
+    filename: C:\\preview\\ui\\console.py, modulename: console, funcname: Console
+    filename: C:\\preview\\ui\\console.py, modulename: console, funcname: Console.flush
+    filename: C:\\preview\\ui\\console.py, modulename: console, funcname: Console.write
+
+    """.replace("\n", "\r\n")
+
+  stdout = """
+    Startup loads 5 modules in 68.000 ms.
+    No import that can move would save any of that.
+
+    Imports that stay:
+      app.py:1: import ui.console
+          is needed by a top-level statement, at app.py:2
+      ui/console.py:1: import fonts
+          is used at ui/console.py:5, in ui.console.Console.write, which ran during startup
+      ui/console.py:2: import tables
+          could move, but ui.console loads tables anyway
+      ui/console.py:7: import tables
+          is in ui.console.Console.flush, which ran during startup
+
+    """
+
+  expect run_with_records(
+    listing,
+    ["ui,1", "ui.console,2", "fonts,40", "tables,25"],
+    [ran],
+    "--explain",
+  ) == CommandResult { stdout }
+}

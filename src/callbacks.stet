@@ -13,7 +13,10 @@ pub fn in_the_way(advice: Advice) -> List<Text> {
   for verdict in advice.verdicts {
     :stay(:needed(use)) = verdict else continue
     chain = startup.chain_to(use.code)
-    for at in 1..chain.size {
+
+    // A listed function runs whatever is named, so only what comes after it could help.
+    last_listed = chain.find_last_where(code => startup.record.listed.has(code)) else 0
+    for at in last_listed + 1..chain.size {
       if is_callback(project, chain[at], chain[at - 1], called) {
         found.add(project.full_name(chain[at]))
         break

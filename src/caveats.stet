@@ -5,12 +5,35 @@ import ./dotted
 import ./report
 
 pub fn lines(advice: Advice, marks: Marks) -> List<Text> {
-  notes = possible_callbacks(advice, marks)
+  notes = overruled(advice)
+    + unrecorded(advice)
+    + possible_callbacks(advice, marks)
     + unread_libraries(advice)
     + unmeasured(advice)
     + computed_imports(advice)
     + odd_files(advice)
   if notes.is_empty() { [] } else { ["", "Notes:"] + notes.map(note => "  - {note}") }
+}
+
+fn overruled(advice: Advice) -> List<Text> {
+  // A property's getter and setter share a name.
+  names =
+    Set.of(advice.evidence.startup.overruled.map(code => advice.evidence.project.full_name(code)))
+  if names.is_empty() { return [] }
+  ["These ran during startup, though --after-startup names them: {some_of(names.keys())}."]
+}
+
+fn unrecorded(advice: Advice) -> List<Text> {
+  shown = advice.evidence.startup.record.loaded
+  if shown.is_empty() { return [] }
+  var guessed = List<Text>()
+  for id, is_loaded in advice.plan.routes.loaded(Set()) {
+    module = advice.evidence.project.modules[id]
+    if is_loaded and module.path is not none and not shown.has(id) { guessed.push(module.name) }
+  }
+
+  if guessed.is_empty() { return [] }
+  ["The record doesn't show these loading, so their functions are guessed: {some_of(guessed)}."]
 }
 
 fn possible_callbacks(advice: Advice, marks: Marks) -> List<Text> {

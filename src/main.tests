@@ -1074,3 +1074,168 @@ test "a record from Windows lists methods that the source shows no call of" with
     "--explain",
   ) == CommandResult { stdout }
 }
+
+test "a record outranks --after-startup, and a note says so" with scenarios {
+  listing = """
+    # app.py
+    import ui
+    def main():
+        ui.Window().show()
+    if __name__ == "__main__":
+        main()
+    # ui.py
+    import theme
+    import fonts
+    import fbx
+    class Window:
+        def __init__(self):
+            theme.go()
+        def show(self):
+            fonts.go()
+        def on_drop(self):
+            fbx.go()
+    # theme.py
+    def go():
+        pass
+    # fonts.py
+    def go():
+        pass
+    # fbx.py
+    def go():
+        pass
+    """
+
+  ran = trace_of([
+    "/build/preview/app.py",
+    "/build/preview/app.py main",
+    "/build/preview/fbx.py",
+    "/build/preview/fonts.py",
+    "/build/preview/fonts.py go",
+    "/build/preview/theme.py",
+    "/build/preview/theme.py go",
+    "/build/preview/ui.py",
+    "/build/preview/ui.py Window",
+    "/build/preview/ui.py Window.__init__",
+    "/build/preview/ui.py Window.show",
+  ])
+
+  stdout = """
+    Startup loads 5 modules in 101.000 ms.
+    Moving 1 import saves 50.000 ms, which leaves 51.000 ms.
+
+    Step 1: move 1 import to save 50.000 ms (50.000 ms so far)
+      [1] ui.py:3: import fbx
+          into Window.on_drop (line 9)
+      Kept out by [1]:
+           50.000 ms  fbx
+
+    Notes:
+      - These ran during startup, though --after-startup names them: ui.Window.__init__, ui.Window.show.
+
+    """
+
+  expect run_with_records(
+    listing,
+    ["ui,1", "theme,30", "fonts,20", "fbx,50"],
+    [ran],
+    "--after-startup ui.Window.*",
+  ) == CommandResult { stdout }
+}
+
+test "a note names the files whose functions are still guessed" with scenarios {
+  listing = """
+    # app.py
+    import paths
+    if paths.ON_WINDOWS:
+        import tray
+    # paths.py
+    import registry
+    import archive
+    ON_WINDOWS = False
+    def find_sdk():
+        registry.go()
+    def unpack():
+        archive.go()
+    if ON_WINDOWS:
+        find_sdk()
+    hooks = dict(zip=unpack)
+    # tray.py
+    import icons
+    def on_click():
+        icons.go()
+    hooks = dict(click=on_click)
+    # registry.py
+    def go():
+        pass
+    # archive.py
+    def go():
+        pass
+    # icons.py
+    def go():
+        pass
+    """
+
+  ran = trace_of([
+    "/build/preview/app.py", "/build/preview/archive.py", "/build/preview/paths.py",
+    "/build/preview/registry.py",
+  ])
+
+  stdout = """
+    Startup loads 6 modules in 58.000 ms.
+    Moving 1 import saves 35.000 ms, which leaves 23.000 ms.
+
+    Step 1: move 1 import to save 35.000 ms (35.000 ms so far)
+      [1] paths.py:2: import archive
+          into unpack (line 6)
+      Kept out by [1]:
+           35.000 ms  archive
+
+    Notes:
+      - The record doesn't show these loading, so their functions are guessed: icons, tray.
+      - Up to 8.000 ms more can be saved if these functions only run later: tray.on_click. Name those that do with --after-startup.
+
+    """
+
+  expect run_with_records(
+    listing,
+    ["paths,1", "registry,12", "archive,35", "tray,2", "icons,8"],
+    [ran],
+  ) == CommandResult { stdout }
+}
+
+fn notes_of(result: CommandResult) -> Text { result.stdout.cut_text("Notes:\n").1 else "" }
+
+test "the notes on a record come first, and give up to eight names" with scenarios {
+  letters = ["i", "h", "g", "f", "e", "d", "c", "b", "a"]
+  app = letters.map(name => "import {name}\ndef on_{name}(): {name}\n").join("")
+  listing = "# app.py\n{app}def on_a(): pass\n" + letters.map(name => "# {name}.py\n").join("")
+  ran = trace_of(["app.py"]) + letters.map(name => trace_of(["app.py on_{name}"])).join("")
+  notes = """
+      - These ran during startup, though --after-startup names them: app.on_a, app.on_b, app.on_c, app.on_d, app.on_e, app.on_f, app.on_g, app.on_h and 1 more.
+      - The record doesn't show these loading, so their functions are guessed: a, b, c, d, e, f, g, h and 1 more.
+      - No time was measured for b, c, d, e, f, g, h, i, so none is counted.
+
+    """
+
+  expect notes_of(run_with_records(listing, ["a,1"], [ran], "--after-startup app.*")) == notes
+}
+
+test "a callback is only suggested if it isn't listed, and naming it could help" with scenarios {
+  listing = """
+    # app.py
+    import tray
+    # tray.py
+    import fonts, icons, menus
+    def on_paint(): fonts.go(), dict(click=on_click)
+    def on_click(): icons.go()
+    def on_open(): fill()
+    def fill(): menus.go()
+    dict(paint=on_paint, open=on_open)
+    """
+
+  ran = trace_of(["app.py", "tray.py on_paint", "tray.py fill"])
+  result = run_with_records(listing, ["tray,1", "fonts,2", "icons,4", "menus,8"], [ran])
+  expect result.stdout.contains(
+    "Up to 4.000 ms more can be saved if these functions only run later: tray.on_click. Name"
+  )
+}

@@ -18,6 +18,7 @@ import ./routes { ImportId }
 pub type Startup {
   causes: Map<Code, Code>,  // Each scope that may run, and the first one found to lead to it.
   pub readonly postponed: Set<Code>,  // What --after-startup or the record rules out.
+  pub readonly overruled: Set<Code>,  // What --after-startup names, though the record lists it.
   pub readonly record: Record,
 }
 
@@ -50,7 +51,8 @@ pub fn Startup.new(names: Names, after_startup: [Text], record: Record = Record 
   search.start_from(names, record.listed.keys())
 
   spec finished = search
-  startup = Startup { causes: search.causes, postponed: search.excluded, record }
+  overruled = named.intersection(record.listed)
+  startup = Startup { causes: search.causes, postponed: search.excluded, overruled, record }
   proof finds_all(names, finished, startup)
   startup
 }

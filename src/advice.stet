@@ -110,7 +110,7 @@ pub fn Advice.new(project: Project, marks: Marks) -> Advice {
   routes = loading.routes_of(project, running)
 
   // The imports of a module that can't be read might undo any saving.
-  is_loaded = loading.known_to_load(project, routes)
+  is_loaded = loading.known_to_load(project, running, routes)
   for module, each in project.modules {
     if each.problem is some(message) and is_loaded[module] and running.runs(Code { module }) {
       fail Refusal { message }

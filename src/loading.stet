@@ -15,18 +15,23 @@ pub fn routes_of(project: Project, startup: Startup) -> Routes {
 }
 
 // Whether there's a link for each import that startup may run, and for each load that was seen in
-// the log or in a library's source. No move takes away one of those last two.
+// the log, in a library's source or as a plugin. No move takes away one of those last three.
 pub spec fn has_every_route(routes: Routes, project: Project, startup: Startup) -> Bool {
   routes.roots == project.roots
     and routes.links.size == project.modules.size
     and every id, module in project.modules {
       has_every_link(routes.links[id], project, startup, module)
+        and (id != project.entry or has_plugins(routes.links[id], startup))
     }
 }
 
 spec fn has_every_link(links: [Link], project: Project, startup: Startup, module: Module) -> Bool {
   (every to in module.seen_loading + (module.library_loads else []) { links.has(Link { to }) })
     and every id in module.imports { has_links_by(links, project, startup, id) }
+}
+
+spec fn has_plugins(links: [Link], startup: Startup) -> Bool {
+  every to in startup.plugins { links.has(Link { to }) }
 }
 
 spec fn has_links_by(links: [Link], project: Project, startup: Startup, id: ImportId) -> Bool {
@@ -38,16 +43,18 @@ spec fn has_links_by(links: [Link], project: Project, startup: Startup, id: Impo
     }
 }
 
-// Flags the modules that were measured, or that have a route with no condition on it.
-pub fn known_to_load(project: Project, routes: Routes) -> List<Bool> {
+// Flags the modules that were measured or recorded, or that have a route with no condition on it.
+pub fn known_to_load(project: Project, startup: Startup, routes: Routes) -> List<Bool> {
   is_root = List.filled_by(routes.links.size, id => routes.roots.has(id))
   is_certain = routes.graph_of(link => link.is_certain).descendants(is_root)
-  List.filled_by(is_certain.size, id => is_certain[id] or project.modules[id].micros is not none)
+  List.filled_by(is_certain.size, id => {
+    is_certain[id] or project.modules[id].micros is not none or startup.record.loaded.has(id)
+  })
 }
 
 // Flags those, and the modules that startup may load without the times listing them.
 pub fn may_have_loaded(project: Project, startup: Startup, routes: Routes) -> List<Bool> {
-  var flags = known_to_load(project, routes)
+  var flags = known_to_load(project, startup, routes)
   for site in project.imports {
     if project.may_be_unlisted(site) and startup.runs(site.code()) {
       for id in site.loads { flags[id] = true }
@@ -60,12 +67,21 @@ pub fn may_have_loaded(project: Project, startup: Startup, routes: Routes) -> Li
 fn links_of(project: Project, startup: Startup, module: ModuleId) -> List<Link> {
   claim module < project.modules.size
     and has_every_link(result, project, startup, project.modules[module])
+  claim module != project.entry or has_plugins(result, startup)
 
   // What the log shows may load at once, but is only certain to have loaded by the module's end.
   project.modules[module].other_loads().map(to => Link { to })
+    + plugin_links(project, startup, module)
     + links_through_packages(project, startup, module)
     + written_links(project, startup, project.modules[module])
     + project.modules[module].seen_loading.map(to => Link { to, is_certain: true })
+}
+
+// A plugin may load as soon as any of the project's code runs, and is never certain to have yet.
+fn plugin_links(project: Project, startup: Startup, module: ModuleId) -> List<Link> {
+  runs_first = module == project.entry
+    or (project.modules[module].path is not none and project.roots.has(module))
+  if runs_first { startup.plugins.map(to => Link { to }) } else { [] }
 }
 
 // An import in a function belongs to the function's module, which has to be loaded for it to run.

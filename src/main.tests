@@ -1239,3 +1239,45 @@ test "a callback is only suggested if it isn't listed, and naming it could help"
     "Up to 4.000 ms more can be saved if these functions only run later: tray.on_click. Name"
   )
 }
+
+test "a plugin stays loaded, along with what it needs" with scenarios {
+  listing = """
+    # app.py
+    import pkgutil
+    import tables
+    import audio
+    def look_up(key):
+        return tables.ROWS[key]
+    def open_sound():
+        audio.go()
+    pkgutil.resolve_name("plugin")
+    # plugin.py
+    import tables
+    COUNT = len(tables.ROWS)
+    # tables.py
+    ROWS = \{}
+    # audio.py
+    def go():
+        pass
+    """
+
+  ran = trace_of([
+    "/build/preview/app.py", "/build/preview/audio.py", "/build/preview/plugin.py",
+    "/build/preview/tables.py",
+  ])
+
+  stdout = """
+    Startup loads 5 modules in 59.000 ms.
+    Moving 1 import saves 30.000 ms, which leaves 29.000 ms.
+
+    Step 1: move 1 import to save 30.000 ms (30.000 ms so far)
+      [1] app.py:3: import audio
+          into open_sound (line 6)
+      Kept out by [1]:
+           30.000 ms  audio
+
+    """
+
+  expect run_with_records(listing, ["pkgutil,1", "plugin,3", "tables,25", "audio,30"], [ran])
+    == CommandResult { stdout }
+}

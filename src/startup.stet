@@ -11,15 +11,17 @@ import ./constructors
 import ./dotted
 import ./names { Names, Trace, is_class }
 import ./outline { Reference, Scope, any_name, top_level }
+import ./plugins
 import ./project { Code, Project }
 import ./record { Record }
-import ./routes { ImportId }
+import ./routes { ImportId, ModuleId }
 
 pub type Startup {
   causes: Map<Code, Code>,  // Each scope that may run, and the first one found to lead to it.
   pub readonly postponed: Set<Code>,  // What --after-startup or the record rules out.
   pub readonly overruled: Set<Code>,  // What --after-startup names, though the record lists it.
   pub readonly record: Record,
+  pub readonly plugins: List<ModuleId>,  // These load at some point, by no route in the source.
 }
 
 // A pattern for `after_startup` that matches nothing, and so is probably mistyped.
@@ -48,11 +50,20 @@ pub fn Startup.new(names: Names, after_startup: [Text], record: Record = Record 
   search.start_from(names, names.project.roots.map(module => Code { module }))
 
   // The record comes last, so that a chain follows the source's calls wherever there are any.
+  shown = record.loaded.keys().flat_map(module => plugins.with_packages(names.project, module))
+  search.start_from(names, shown.map(module => Code { module }))
   search.start_from(names, record.listed.keys())
 
   spec finished = search
-  overruled = named.intersection(record.listed)
-  startup = Startup { causes: search.causes, postponed: search.excluded, overruled, record }
+  unrouted = plugins.find(names.project, record, Set.of(search.causes.keys()))
+  startup = Startup {
+    causes: search.causes,
+    postponed: search.excluded,
+    overruled: named.intersection(record.listed),
+    record,
+    plugins: unrouted,
+  }
+
   proof finds_all(names, finished, startup)
   startup
 }

@@ -4,7 +4,8 @@
 Each is measured and planned, and then edited as the plan says, a step at a time. After each step,
 just the listed modules have to stay out, the marked ones have to load in the same order, and
 every function has to work. At the end, nothing may be left that could plainly have been saved.
-The programs with odd seeds may have circular imports.
+The programs with odd seeds may have circular imports. Some are planned again, from a record of a run
+in place of --after-startup.
 """
 import ast
 import os
@@ -229,8 +230,8 @@ def measure(folder):
     return {name: own for own, name in times}  # A module that's listed twice has its longer time.
 
 
-def check(seed):
-    rng, folder = random.Random(seed), Path(f"seed{seed}")
+def check(seed, is_recorded=False):
+    rng, folder = random.Random(seed), Path(f"seed{seed}{'-recorded' * is_recorded}")
     generate_libraries(folder, rng)
     named = rng.sample(MODULES[1:], rng.choice([0, 0, 1, 2]))
     marked = {name for name in MODULES if with_package(name) & set(named)}
@@ -248,7 +249,9 @@ def check(seed):
 
     micros = measure(folder)
     options = ["--library=site-packages"] + [f"--side-effects={name}" for name in named]
-    options += [f"--after-startup={name}" for name in callbacks]
+    if is_recorded:
+        (folder / "ran").write_text(python("-m", "trace", "--listfuncs", "app.py", folder=folder).stdout)
+    options += ["--ran=ran"] if is_recorded else [f"--after-startup={name}" for name in callbacks]
     plan = run(os.environ["PROGRAM"], ".", "times", "--entry", "app", *options, folder=folder).stdout
 
     least = least_loaded(folder, imports, marked | cycles, worked)
@@ -267,4 +270,6 @@ def check(seed):
 
 steps = [step for seed in range(PROGRAM_COUNT) for step in check(seed)]
 assert len(steps) >= PROGRAM_COUNT and any("imports together" in step for step in steps), "too little was planned"
-print(f"followed {len(steps)} steps")
+recorded = [step for seed in range(PROGRAM_COUNT // 3) for step in check(seed, is_recorded=True)]
+assert len(recorded) >= PROGRAM_COUNT // 3, "too little was planned from records"
+print(f"followed {len(steps) + len(recorded)} steps")

@@ -11,12 +11,12 @@ import re
 import subprocess
 import sys
 from concurrent.futures import ThreadPoolExecutor
-from dataclasses import dataclass
+from dataclasses import dataclass, replace
 from itertools import permutations, product
 from pathlib import Path
 from textwrap import indent
 
-from programs import follow, run
+from programs import follow, python, run
 
 # Every program has these. The entry ends by importing control, which always has a saving to plan.
 COMMON = """
@@ -40,6 +40,15 @@ if "later" in globals():
     print("later:", later())
 """
 
+# This is what `python -m trace --listfuncs` does, but the entry runs as it does above.
+RECORD = """
+import sys, trace
+sys.path.append("../libraries")
+tracer = trace.Trace(countfuncs=True)
+tracer.run(compile(open(sys.argv[1]).read(), sys.argv[1], "exec"))
+tracer.results().write_results()
+"""
+
 
 @dataclass
 class Program:
@@ -48,6 +57,7 @@ class Program:
     marked: tuple = ()  # These modules print as they load.
     times: str = "full"  # A CSV of every module, a "sparse" one of the slow modules, or a "log".
     after_startup: tuple = ()
+    is_recorded: bool = False  # It's planned with --ran.
     saves: tuple = ("spare",)  # The plan has to save at least these.
 
 
@@ -86,6 +96,9 @@ def check(folder, program):
     options = [f"--entry={program.entry}", "--library=../libraries"]
     options += [f"--side-effects={name}" for name in program.marked]
     options += [f"--after-startup={name}" for name in program.after_startup]
+    if program.is_recorded:
+        (folder / "../ran").write_text(python("-c", RECORD, program.entry, folder=folder).stdout)
+        options.append("--ran=../ran")
     plan = run(os.environ["PROGRAM"], ".", "../times", *options, folder=folder).stdout
 
     follow(plan, folder, {})
@@ -415,6 +428,30 @@ def search_paths():
         yield Program(f"{app.replace('PATH', path)}\n{files}", saves=("first", "last"))
 
 
+def unseen_calls():
+    """What a recorded call uses isn't counted as saved, even if the source doesn't show the call."""
+    calls = [
+        ("class Out:\n    def write(self, _):\n        USE", "print(file=ui.Out())"),
+        ("class Out:\n    def __go(self):\n        USE", "ui.Out()._Out__go()"),
+        ("class Out:\n    @staticmethod\n    def go():\n        USE", "vars(ui.Out)['go']()"),
+        ("class Out:\n    @property\n    def go(self):\n        USE", "operator.attrgetter('go')(ui.Out())"),
+        ("def go():\n    USE", "sys.modules['ui'].go()"),
+        ("def go():\n    yield USE", "[*sys.modules['ui'].go()]"),
+        ("def wrap(f):\n    def go(*_):\n        USE\n    return go\nclass Out:\n    write = wrap(0)", "print(file=ui.Out())"),
+    ]
+    uses = ["heavy.work()", "__import__('heavy').work()"]
+    for (definition, call), use, patterns in product(calls, uses, [(), ("ui.*",)]):
+        ui = f"import heavy\nimport fbx\ndef on_drop():\n    heavy, fbx\ndict(drop=on_drop)\n{definition.replace('USE', use)}"
+        app = f"import operator, sys\nimport ui\n{call}"
+        yield Program(f"{app}\n# fbx.py\n# ui.py\n{ui}", after_startup=patterns, is_recorded=True, saves=("spare", "fbx"))
+
+
+def recorded():
+    """Every eighth program of the other families is planned from a record too."""
+    programs = [program for family in FAMILIES if family is not recorded for program in family()]
+    return [replace(program, is_recorded=True) for program in programs if not program.is_recorded][::8]
+
+
 FAMILIES = [
     entries,
     exports,
@@ -429,6 +466,8 @@ FAMILIES = [
     destinations,
     values,
     search_paths,
+    unseen_calls,
+    recorded,
 ]
 
 

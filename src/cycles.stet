@@ -24,14 +24,14 @@ pub fn fragile(names: Names, startup: Startup) -> List<Cycle> {
     for package in project.own_packages_reached(site) { inside_reads[package].push(id) }
   }
 
-  all_cycles(project, is_early).filter(cycle => {
+  all_cycles(project, is_early, startup.plugins).filter(cycle => {
     reads = cycle.imports + cycle.members.flat_map(module => inside_reads[module])
     reads.any(id => is_read_early(names, startup, id))
   })
 }
 
 // `is_early` flags the imports that may run as a module loads.
-fn all_cycles(project: Project, is_early: [Bool]) -> List<Cycle> {
+fn all_cycles(project: Project, is_early: [Bool], plugins: [ModuleId]) -> List<Cycle> {
   var successors = List.filled(project.modules.size, List<Int>())
   for id, site in project.imports {
     if is_early[id] {
@@ -58,6 +58,11 @@ fn all_cycles(project: Project, is_early: [Bool]) -> List<Cycle> {
         cycle.imports.push(id)
       }
     }
+  }
+
+  for module in plugins {
+    edit cycle = cycles.get(labels[module] else continue) else panic("each label has a cycle")
+    cycle.entrances.add(module)
   }
 
   cycles.values()

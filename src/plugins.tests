@@ -72,3 +72,19 @@ test "a plugin may also load before the entry's package has finished" {
   expect Advice(program, Marks { record }).plan.moved.size == 1
   expect Advice(program, Marks { record, side_effects: ["heavy"] }).plan.moved.is_empty()
 }
+
+test "a plugin's package is one more way in to a cycle that a guarded import tests" {
+  guard = "try: import b\nexcept ImportError: pass"
+  listing =
+    "{defers("a")}# a.py\n{guard}\n# b.py\nimport kit\n# kit/__init__.py\nimport b\n# kit/fbx.py"
+  expect saved(listing, []) == ["a", "b", "kit"]
+  expect saved(listing, ["kit/fbx.py"]).is_empty()
+}
+
+test "a cycle's first route stays if a record shows it loading, though the log doesn't" {
+  cycle = "# b.py\nX = 1\nfrom kit import Y\n# kit.py\nfrom b import X\nY = 2"
+  listing = "{defers("a")}if x: import kit\n# a.py\nif x: import b\n{cycle}"
+  log = "import time: 1 | 1 | a"
+  expect saved(listing, [], measured: log).has("a")
+  expect saved(listing, ["b.py", "kit.py"], measured: log).is_empty()
+}

@@ -75,8 +75,13 @@ pub fn Startup.scopes(self) -> List<Code> { @causes.keys() }
 // The part of startup that may run while a module other than the entry is only partly loaded.
 pub fn Startup.while_loading(self, names: Names) -> Set<Code> {
   entry = Code { module: names.project.entry }
-  top_levels = @scopes().filter(code => code.scope == top_level and code != entry)
-  explore(names, top_levels.map(code => (Fact.runs(code), code)), @postponed.union(Set.of([entry])))
+
+  // A listed function that the source shows no call of may have been called at any time.
+  starts = @scopes().filter(code => {
+    (code.scope == top_level or @causes.get(code) == code) and code != entry
+  })
+
+  explore(names, starts.map(code => (Fact.runs(code), code)), @postponed.union(Set.of([entry])))
 }
 
 // The code that may run as Python exits, which is all that a class with a __del__ leads to.

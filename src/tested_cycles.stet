@@ -35,6 +35,10 @@ pub fn order_dependent(
     }
   }
 
+  for id in startup.plugins.filter(id => tested.has(id)) {
+    ways.get_or_insert(labels[id] else continue, Set()).add(WayIn { loads: [id], from: none })
+  }
+
   tested.keys().filter(id => labels[id] is some(cycle) and (ways.get(cycle)?.size else 0) > 1)
 }
 

@@ -445,6 +445,31 @@ def unseen_calls():
         app = f"import operator, sys\nimport ui\n{call}"
         yield Program(f"{app}\n# fbx.py\n# ui.py\n{ui}", after_startup=patterns, is_recorded=True, saves=("spare", "fbx"))
 
+    # Such a call may close a cycle, which only works if maths is loaded first.
+    app = "import ui\nimport kit\nkit.X\ndef later():\n    ui\n# ui.py\nimport maths\n# kit.py\nimport maths\nX = 1"
+    maths = "class Out:\n    def write(self, _):\n        from kit import X\nprint(file=Out())"
+    yield Program(f"{app}\n# maths.py\n{maths}", is_recorded=True)
+
+
+def plugins():
+    """A program still works, whenever it loads a plugin by a way that the source doesn't show."""
+    def planned(lines, files, **options):
+        app = "\n".join(["import pkgutil", *lines, "def later():\n    ui"])
+        return Program(f"{app}\n{files}", is_recorded=True, **options)
+
+    def defers(name):
+        return f"import {name}\ndef use():\n    {name}"
+
+    load = "plugin = pkgutil.resolve_name('kit.plugin')"
+    for lines in permutations(["import ui", "import second", load]):
+        for ui, tools in product(["", "import first"], ["import first", "import second\nimport first"]):
+            files = f"# ui.py\n{ui}\n# kit/plugin.py\n{defers('tools')}\n# tools.py\n{tools}\n{MARKED}"
+            yield planned(lines, files, marked=("first", "second"))
+
+    # These circular imports only work if maths is loaded first.
+    cycle = "# maths.py\nX = 1\nfrom kit import Y\n# kit/__init__.py\nfrom maths import X\nY = 2"
+    yield planned(["import ui", load], f"# ui.py\nimport maths\n# kit/plugin.py\n{cycle}")
+
 
 def recorded():
     """Every eighth program of the other families is planned from a record too."""
@@ -467,6 +492,7 @@ FAMILIES = [
     values,
     search_paths,
     unseen_calls,
+    plugins,
     recorded,
 ]
 

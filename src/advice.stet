@@ -123,7 +123,7 @@ pub fn Advice.new(project: Project, marks: Marks) -> Advice {
 
   uses = reads.find_uses(names)
   anchored = anchors.held_imports(names, running, routes, marked)
-  risky = hazards.find(names, routes, uses)
+  risky = hazards.find(names, routes, uses, running.plugins)
   tested = guards.tested_modules(names, running, routes)
   in_cycles = tested_cycles.order_dependent(project, running, routes, tested)
   ways_in = load_order.first_routes(routes, in_cycles)

@@ -82,6 +82,8 @@ fn hazard_text(project: Project, hazard: Hazard) -> Text {
     :mangles(code) => "is used in {project.full_name(code)}, whose class would mangle its name"
     :is_assigned(code) => "copies a name that's assigned in {project.full_name(code)}"
     :replaces(id) => "leads to {project.modules[id].name}, whose name its package binds too"
+    :offered_by(id) =>
+      "may be read as an attribute of {project.modules[id].name}, by whatever loads it"
   }
 }
 

@@ -9,18 +9,25 @@ import ./routes { ImportId, ModuleId, Routes }
 import ./startup
 
 pub type Hazard =
-  | reads_locals(Code)  // That function would find the name among its locals.
-  | runs_at_exit(Code)  // Imports no longer work by then.
-  | mangles(Code)       // In that function's class, __x means _Class__x.
-  | is_assigned(Code)   // That code assigns the name that it copies.
-  | replaces(ModuleId)  // Loading that submodule replaces its package's name for something else.
+  | reads_locals(Code)    // That function would find the name among its locals.
+  | runs_at_exit(Code)    // Imports no longer work by then.
+  | mangles(Code)         // In that function's class, __x means _Class__x.
+  | is_assigned(Code)     // That code assigns the name that it copies.
+  | replaces(ModuleId)    // Loading that submodule replaces its package's name for something else.
+  | offered_by(ModuleId)  // Whatever loads that plugin may read the name from it.
 
 // `uses` has the uses of each import.
-pub fn find(names: Names, routes: Routes, uses: [List<Use>]) -> Map<ImportId, Hazard> {
+pub fn find(
+  names: Names,
+  routes: Routes,
+  uses: [List<Use>],
+  plugins: [ModuleId],
+) -> Map<ImportId, Hazard> {
   project = names.project
   at_exit = startup.at_exit(names)
   assigned = assigned_members(names)
   var hazards = ways_to_namesakes(project, routes)
+  for (id, plugin) in read_by_loaders(names, plugins) { hazards[id] = :offered_by(plugin) }
   for id, site in project.imports {
     if site.written.form is :member(name) {
       source = project.named_by(site)
@@ -41,6 +48,27 @@ pub fn find(names: Names, routes: Routes, uses: [List<Use>]) -> Map<ImportId, Ha
   }
 
   hazards
+}
+
+// As after import_module, whoever is handed a plugin may read any attribute that's named anywhere.
+fn read_by_loaders(names: Names, plugins: [ModuleId]) -> List<(ImportId, ModuleId)> {
+  if plugins.is_empty() { return [] }
+  var attributes = Set<Text>()
+  for module, each in names.project.modules {
+    for scope in each.outline.scopes {
+      attributes.extend(scope.attributes)
+      for reference in scope.reads() {
+        attributes.extend(names.resolve(module, reference).attributes)
+      }
+    }
+  }
+
+  plugins.flat_map(module => {
+    names.trace(Code { module }, [any_name])
+      .imports()
+      .filter(id => names.project.imports[id].bound_name() is some(name) and attributes.has(name))
+      .map(id => (id, module))
+  })
 }
 
 // The modules' names that are assigned from outside, as by `units.SCALE = 2`, and a place that

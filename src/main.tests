@@ -1281,3 +1281,18 @@ test "a plugin stays loaded, along with what it needs" with scenarios {
   expect run_with_records(listing, ["pkgutil,1", "plugin,3", "tables,25", "audio,30"], [ran])
     == CommandResult { stdout }
 }
+
+test "a plugin keeps an import that its loader may read" with scenarios {
+  listing = """
+    # app.py
+    find_plugin().convert
+    # plugin.py
+    from fbx import convert
+    def check(): convert()
+    """
+
+  result = run_with_records(listing, ["fbx,5"], [trace_of(["app.py", "plugin.py"])], "--explain")
+  expect result.stdout.contains(
+    "import convert\n      may be read as an attribute of plugin, by whatever loads it\n"
+  )
+}

@@ -470,6 +470,12 @@ def plugins():
     cycle = "# maths.py\nX = 1\nfrom kit import Y\n# kit/__init__.py\nfrom maths import X\nY = 2"
     yield planned(["import ui", load], f"# ui.py\nimport maths\n# kit/plugin.py\n{cycle}")
 
+    # The loader reads a name that the plugin imported.
+    uses_work = "from heavy import work\ndef go():\n    work()"
+    for offer, read in product([uses_work, "from tools import *"], ["plugin.work", "getattr(plugin, 'work')"]):
+        files = f"# ui.py\n# kit/plugin.py\n{offer}\n{defers('fbx')}\n# fbx.py\n"
+        yield planned(["import ui", load, read], f"{files}# tools.py\n{uses_work}", saves=("ui", "fbx"))
+
 
 def recorded():
     """Every eighth program of the other families is planned from a record too."""

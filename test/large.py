@@ -36,3 +36,18 @@ for n in range(COUNT):
 output = plan("--explain")
 assert output.splitlines()[1] == "No import that can move would save any of that.", output[:200]
 assert output.count("is tested by the guarded import at app.py:1\n") == COUNT
+
+# Now a record shows every converter loading as a plugin, and only the even ones running. So the odd ones'
+# helpers are saved, and so is all of the chain but its first module.
+(source / "app.py").write_text("")
+(source / f"chain{COUNT - 1}.py").write_text("")
+ran = [("app", "<module>")] + [(f"{kind}{n}", "<module>") for kind in ("converter", "chain") for n in range(COUNT)]
+ran += [(f"converter{n}", "Reader.run") for n in range(0, COUNT, 2)]
+ran += [(f"library{n % 500}", f"work{n}") for n in range(100_000)]
+Path("ran").write_text("".join(f"filename: /build/{name}.py, modulename: {name}, funcname: {function}\n" for name, function in ran))
+for n in range(COUNT):
+    (source / f"converter{n}.py").write_text(f"import chain0\nimport helper{n}\nclass Reader:\n    def run(self): helper{n}.run()\n")
+output = plan("--ran=ran", "--explain")
+summary, saved = output.splitlines()[1], COUNT // 2 + COUNT - 1
+assert summary == f"Moving {COUNT // 2 + 1:,} imports saves {saved}.000 ms, which leaves {3 * COUNT - saved}.000 ms.", summary
+assert output.count("which ran during startup\n") == COUNT // 2

@@ -43,17 +43,11 @@ pub fn Startup.new(names: Names, after_startup: [Text], record: Record = Record 
     identical(result.record, record) and every code in record.listed { result.runs(code) }
   }
 
+  // Only a record adds a plugin.
+  claim if succeeds and record.loaded.is_empty() { result.plugins.is_empty() }
+
   named = matching(names.project, after_startup)
-  later = named.difference(record.listed).union(Set.of(record.unlisted(names.project)))
-  excluded = if later.is_empty() { later } else { later.difference(called_on_import(names)) }
-  var search = Search { excluded }
-  search.start_from(names, names.project.roots.map(module => Code { module }))
-
-  // The record comes last, so that a chain follows the source's calls wherever there are any.
-  shown = record.loaded.keys().flat_map(module => plugins.with_packages(names.project, module))
-  search.start_from(names, shown.map(module => Code { module }))
-  search.start_from(names, record.listed.keys())
-
+  search = Search.complete(names, record, left_out(names, named, record))
   spec finished = search
   unrouted = plugins.find(names.project, record, Set.of(search.causes.keys()))
   startup = Startup {
@@ -66,6 +60,15 @@ pub fn Startup.new(names: Names, after_startup: [Text], record: Record = Record 
 
   proof finds_all(names, finished, startup)
   startup
+}
+
+// What's named or ruled out, except for what the record lists, or a module plainly calls.
+fn left_out(names: Names, named: Set<Code>, record: Record) -> Set<Code> {
+  claim every code in result { named.has(code) or record.rules_out(names.project, code) }
+  claim every code in record.listed { not result.has(code) }
+
+  later = named.difference(record.listed).union(Set.of(record.unlisted(names.project)))
+  if later.is_empty() { later } else { later.difference(called_on_import(names)) }
 }
 
 pub fn Startup.runs(self, code: Code) -> Bool { @causes.has(code) }
@@ -231,6 +234,29 @@ fn Search.add(edit self, take fact: Fact, cause: Code) {
   @queue.push_back((fact, cause))
 }
 
+// Searches from all that Python itself loads, and all that the record shows.
+fn Search.complete(names: Names, record: Record, excluded: Set<Code>) -> Search {
+  claim result.has_followed_all(names) and result.queue.is_empty()
+  claim identical(result.excluded, excluded)
+  claim every root in names.project.roots { result.will_run(Code { module: root }) }
+  claim every code in record.listed { result.causes.has(code) or excluded.has(code) }
+
+  var search = Search { excluded }
+  search.start_from(names, names.project.roots.map(module => Code { module }))
+  prove every root in names.project.roots { search.will_run(Code { module: root }) }
+
+  // The record comes last, so that a chain follows the source's calls wherever there are any.
+  shown = record.loaded.keys().flat_map(module => plugins.with_packages(names.project, module))
+  search.start_from(names, shown.map(module => Code { module }))
+  search.start_from(names, record.listed.keys())
+  prove every code in record.listed { search.causes.has(code) or excluded.has(code) } by {
+    prove search.will_run(code)
+    prove excluded.has(code) or search.is_settled(names, :runs(code))
+  }
+
+  search
+}
+
 // Follows all that this code leads to. If nothing has led to it yet, it's its own cause.
 fn Search.start_from(edit self, names: Names, starts: [Code]) {
   proved require @has_followed_all(names)
@@ -246,7 +272,13 @@ fn Search.start_from(edit self, names: Names, starts: [Code]) {
   }
 
   proof keeps_its_ground(names, old self, self)
-  while not @queue.is_empty() { @follow_next(names) }
+  while not @queue.is_empty() {
+    invariant @has_followed_all(names) and identical(@excluded, old @excluded)
+    invariant every fact in old @known { @known.has(fact) }
+    invariant every code in starts { @will_run(code) }
+
+    @follow_next(names)
+  }
 }
 
 fn Search.follow_next(edit self, names: Names) {

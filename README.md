@@ -55,16 +55,48 @@ The example's CSV is made up. It has each module's own time, without what it imp
 | `--entry MODULE` | The file, module or package in SOURCE that starts the program. |
 | `--side-effects MODULE` | A module or package that has to stay put. |
 | `--after-startup FUNCTION` | A function that only runs later, such as `'app.Window.on_*'`. Otherwise any callback or decorated function is taken to run during startup. A note suggests some. |
+| `--ran FILE` | A record of what startup really ran, to use in place of those guesses. See below. |
 | `--library FOLDER` | A folder such as site-packages. A log only shows the first module to import numpy, so without this, another library's import of it is missed. A note says how much is at stake. |
 | `--explain` | Also say why each remaining import stays. |
 
-`--side-effects`, `--after-startup` and `--library` can be repeated. It exits with 1 for a mistake in its inputs, 2 for a bad command line or an unreadable file, and 3 if output was lost.
+`--side-effects`, `--after-startup`, `--ran` and `--library` can be repeated. It exits with 1 for a mistake in its inputs, 2 for a bad command line or an unreadable file, and 3 if output was lost.
 
-A pattern that's too wide doesn't cover what an imported module's top level, a class body or a decorator plainly calls. If that's a class, as in `MAIN = Window()`, its `__new__`, `__init__` and `__post_init__` run during startup, and so does what they plainly call, including methods on `self`. For a method that's called on any other object, as in `MAIN.show()` or `self.menu.fill()`, for a property, and for a call through a variable, `--after-startup` is taken at its word.
+A pattern that's too wide doesn't cover what an imported module's top level, a class body or a decorator plainly calls. If that's a class, as in `MAIN = Window()`, its `__new__`, `__init__` and `__post_init__` run during startup, and so does what they plainly call, including methods on `self`. For a method that's called on any other object, as in `MAIN.show()` or `self.menu.fill()`, for a property, and for a call through a variable, `--after-startup` is taken at its word, unless a record lists the function.
 
 An import stays if its own file mentions `sys.path` both above it and below it, outside function bodies, by any name that the file imports it under. A folder may be on the path just for that import. If nothing else holds it, `--explain` says `comes between the uses of sys.path at app.py:3 and app.py:5`, with the nearest on each side.
 
 A CSV can't show that one library imports another. So if you mark a name outside SOURCE, the CSV lists it or a module in it, and no startup route to that name is found, there's no plan, and it exits with 1. Give a log or `--library`.
+
+## Planning from a record
+
+Source only shows what startup may call. Python can record what it did call, in a run that ends once the window is up. This gives the plan above, with no need to name `on_drop`:
+
+    python3 -m trace --listfuncs example/preview.py > ran.log
+    out/defer-imports example example/times.csv --entry preview.py \
+      --side-effects crash_reports --ran ran.log
+
+The run has to end by returning or by `sys.exit`, or Python prints no record. Several records count as one. Each has to show the entry's file loading, or there's no plan, and it exits with 1.
+
+Only lines of this form are read. They may come from another machine, with `\` or `/`, and either line ending.
+
+    filename: C:\preview\ui.py, modulename: ui, funcname: Window.show
+
+The filename stands for each file in SOURCE whose path it ends with, in whole parts. The funcname `<module>` shows that the file loaded. `Window.show` lists that method of each class named Window in the file. If there's no such method, or no class is given, it lists every function named show there.
+
+- A listed function is startup code, even if the source shows no call of it, or `--after-startup` names it. `--explain` says that it `ran during startup`, and a note gives any that the option names.
+- In a file that's shown loading, each other function counts as if `--after-startup` named it. The plain calls that outrank that option outrank this too.
+- In any other file, those functions are still guessed. A note names the modules.
+- A file that's shown loading with no route to it, such as a plugin, stays loaded whatever moves. Its own imports follow the usual rules, so a file that only it imports can be saved.
+- Every other reason for an import to stay still applies.
+
+A record has limits:
+
+- It shows one run. If startup can go another way, as on first use or on another platform, record that too. A function that only runs then may otherwise take an import, and the saving is overstated.
+- It must be made again when the code changes, since a new or renamed function is taken not to run.
+- A library's file with the same name as yours may hold an import needlessly. `json/decoder.py` stands for your `decoder.py` too, which then counts as loaded.
+- It doesn't show what loaded a plugin. If the plan postpones the loader, the plugin is postponed too, even if it's marked, so mark the loader. If startup also has a route to a plugin, even from another plugin, moving that import is taken to save it. If the loader falls back when a plugin fails, the plugin's imports aren't guarded.
+- A log of `-X importtime` puts a plugin's imports down to its loader, so they may count as loaded anyway.
+- It's read as UTF-8. If your names aren't all ASCII, record with `python -X utf8` on Windows.
 
 ## Optional modules
 
@@ -99,11 +131,11 @@ It can also keep an import that was safe to move, since it holds modules that ar
 
 ## What's proved
 
-The proofs start from what was found in the source and the times: each import and what it loads, and what each name was traced to. They end at the plan, before it's printed. They're about the runs that give a plan, and don't rule out a refusal or a crash.
+The proofs start from what was found in the source and the times: each import and what it loads, and what each name was traced to. They also start from what was read from the records. They end at the plan, before it's printed. They're about the runs that give a plan, and don't rule out a refusal or a crash.
 
 Savings:
 
-- Each import that startup may run is a route to all that it loads, and so is each load that was found in the log or in a library.
+- Each import that startup may run is a route to all that it loads, and so is each load that was found in the log or in a library. The entry has a route to each plugin that was found, which no move takes away.
 - A module is counted as saved only if startup had a route to it, and has none after the plan's moves.
 - No module is counted twice, and a step's saving is the sum of its modules' measured times.
 - No saving is missed among the imports that were found able to move. If any group of them would leave no route to a module that takes time, the plan keeps it out and counts it.
@@ -115,7 +147,8 @@ What moves:
 - No import moves if its file has a mention of `sys.path` on each side of it. Finding the mentions is only tested.
 - Startup code includes the entry and its main block. It includes each module that startup code imports, each function that it calls or mentions by a name that was traced to it, and each class body that it defines.
 - If startup code mentions a class, other than as a type, that class's special methods such as `__init__` are startup code. So is each of its methods whose name startup code reads as an attribute of anything.
-- The only exceptions to those two are the functions and literals that `--after-startup` names.
+- The only exceptions to those two are the functions and literals that `--after-startup` names, and the functions that a record doesn't list in a file that it shows loading.
+- Each function that a record lists is startup code, and no import moves into it, whatever the other options are.
 
 Marked modules and fallbacks:
 
@@ -128,6 +161,7 @@ Marked modules and fallbacks:
 ## What's only tested
 
 - Reading the source and the times, finding the entry and what each import loads, and tracing names and base classes.
+- Reading and joining records, and matching their lines to files and functions. Likewise finding the plugins, that a function which isn't listed can take an import, and that no answer changes without `--ran`.
 - Finding the rest of the startup code, such as a decorated function, or a method that's called by a computed name or by a library's base class. Likewise the plain calls that `--after-startup` doesn't cover, such as a constructor's, and the uses that no dotted name spells out.
 - That there are no needless routes, uses or startup code, and that no import is held without need.
 - That a module's routes are in the order that Python follows them, which of them are sure to be followed, and that marked modules also finish loading in the same order. Likewise their order where a submodule calls its package's code, or the entry is imported and so runs again. An import in a function is taken to run as its module begins to load, if it runs at all.
@@ -135,7 +169,7 @@ Marked modules and fallbacks:
 - That a fallback still happens. That also takes finding the imports that have one, what a tested module loads by calling its package's functions, the exceptions that have to give way, and the ways in to a cycle.
 - The plan's ranking, and its printing.
 
-test/follow_plans.py also checks plans against Python: it generates programs, edits them as each step says, and runs them. They have cycles, re-exports, star imports, libraries and callbacks, and it also asks whether more could plainly have been saved. test/try_idioms.py does the same with small programs that combine Python's idioms, such as each way to write `__all__`. test/keep_fallbacks.py follows plans with each library missing in turn. test/large.py plans 6,000 modules, in about a second.
+test/follow_plans.py also checks plans against Python: it generates programs, edits them as each step says, and runs them. They have cycles, re-exports, star imports, libraries and callbacks, and it also asks whether more could plainly have been saved. test/try_idioms.py does the same with small programs that combine Python's idioms, such as each way to write `__all__`. Both also plan from records of real runs. test/keep_fallbacks.py follows plans with each library missing in turn. test/large.py plans 6,000 modules, in about a second.
 
 ## What it can't see
 

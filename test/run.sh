@@ -41,3 +41,11 @@ top=$(dirname "$0")/..
 expect_exit 0 "$PROGRAM" "$top/example" "$top/example/times.csv" --entry preview.py \
   --side-effects crash_reports --after-startup preview.on_drop
 sed -n '/^```$/,/^```$/p' "$top/README.md" | grep -v '^```$' | diff - out
+
+# Its commands for a record run as they're shown, and give the same plan.
+mv out plan
+mkdir out
+printf '#!/bin/sh\nexec "$PROGRAM" "$@"\n' > out/defer-imports
+chmod +x out/defer-imports
+cp -R "$top/example" example
+sed -n '/^    python3 -m trace/,/^$/p' "$top/README.md" | sh -e | diff plan -

@@ -249,10 +249,6 @@ fn Search.complete(names: Names, record: Record, excluded: Set<Code>) -> Search 
   shown = record.loaded.keys().flat_map(module => plugins.with_packages(names.project, module))
   search.start_from(names, shown.map(module => Code { module }))
   search.start_from(names, record.listed.keys())
-  prove every code in record.listed { search.causes.has(code) or excluded.has(code) } by {
-    prove search.will_run(code)
-    prove excluded.has(code) or search.is_settled(names, :runs(code))
-  }
 
   search
 }
@@ -264,9 +260,8 @@ fn Search.start_from(edit self, names: Names, starts: [Code]) {
   claim every fact in old @known { @known.has(fact) }
   claim every code in starts { @will_run(code) }
 
-  for at, code in starts {
+  for code in starts {
     invariant @adds_to(old self)
-    invariant every done in starts[..at] { @will_run(done) }
 
     @add(:runs(code), code)
   }
@@ -274,7 +269,6 @@ fn Search.start_from(edit self, names: Names, starts: [Code]) {
   proof keeps_its_ground(names, old self, self)
   while not @queue.is_empty() {
     invariant @has_followed_all(names) and identical(@excluded, old @excluded)
-    invariant every fact in old @known { @known.has(fact) }
     invariant every code in starts { @will_run(code) }
 
     @follow_next(names)

@@ -129,8 +129,7 @@ pub fn Advice.new(project: Project, marks: Marks) -> Advice {
   ways_in = load_order.first_routes(routes, in_cycles)
 
   // With no tested module, there's no way in to hold.
-  prove every _, module in ways_in { tested.has(module) }
-  prove if tested.is_empty() { ways_in.is_empty() }
+  proof no_way_in_to_nothing(ways_in, tested)
 
   evidence = Evidence {
     project,
@@ -144,6 +143,11 @@ pub fn Advice.new(project: Project, marks: Marks) -> Advice {
   }
 
   Advice.from_evidence(evidence, routes)
+}
+
+proof fn no_way_in_to_nothing(ways_in: Map<ImportId, ModuleId>, tested: Map<ModuleId, ImportId>) {
+  require every _, module in ways_in { tested.has(module) }
+  claim if tested.is_empty() { ways_in.is_empty() }
 }
 
 // Whether a name is a library's that a CSV lists, though startup has no route to it. Something that

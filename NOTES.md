@@ -1,7 +1,7 @@
 # Notes
 
 ## Open questions
-1. A record shows a plugin loading, and also a helper that only the plugin imports. Does the helper stay loaded whatever moves? I took the plugin's import as a route to it, since a plugin's "own imports follow the usual rules", so the helper can be saved. If the loader also loads that helper directly, the saving is overstated.
+1. With `--min-saving 5`, a step of 4 ms is too small, but a later step of 7 ms only saves that once the first has moved. Should both go? I took rule 6 to come first, so the small step's imports join the later one, which then saves 11 ms. The plan has no step below the minimum, but it moves an import that you may have expected to be left out.
 
 ## Rules that must always hold
 1. A module is only counted as saved if nothing that's left in startup still loads it.
@@ -9,7 +9,7 @@
 3. An import that a top-level statement, a decorator or a base class needs is never deferred.
 4. A module that I marked as having side effects still loads during startup, in the same order among the marked ones. This has the limits that README.md gives under "What it can't see".
 5. My program still works after I follow the plan: every function that uses a moved import is listed.
-6. A saving isn't missed just because several imports have to move together.
+6. A saving isn't missed just because several imports have to move together. With `--min-saving`, that goes for a saving of at least the minimum.
 7. If a guarded import failed because a module was missing, and my program fell back, it still falls back after I follow the plan. This has the limits that README.md gives under "Optional modules", such as a call inside a `try`, and computed error types.
 8. The rule for guarded imports changes nothing in the plan for a program that has none.
 9. If I mark a library that my CSV lists, I only get a plan if startup has a route to it.
@@ -17,11 +17,13 @@
 11. If I change `sys.path` just above an import and restore it just below, that import still works after the plan.
 12. No import moves into a function that my record lists, whatever else I ask for.
 13. Without `--ran`, the rules for records change no answer.
+14. No step in my plan saves less than the minimum that I gave.
+15. Without `--min-saving`, or with 0, the rules for a minimum change no answer.
 
 ## Other rules
 - Startup is the entry module's top level and every function that it may reach, callbacks and decorated functions included. `--after-startup` is taken at its word, unless a record lists the function.
 - In a file that a record shows loading, a function that it doesn't list counts as named by `--after-startup`. A literal doesn't, since no record can list one.
-- A file that's shown loading with no route to it is a plugin. It and its packages stay loaded. If such files import each other in a cycle that no other one leads to, they all stay.
+- A file that's shown loading with no route to it is a plugin. It and its packages stay loaded. If such files import each other in a cycle that no other one leads to, they all stay. A file that only a plugin imports has a route, so it can be saved.
 - A plugin may load at any point in startup, so none of its imports that lead to a marked module move, and it's one more way in to a cycle. Its import also stays if any code names that attribute of an unknown object, since the loader may read it.
 - A listed function doesn't show that its file loaded, and doesn't keep that file from being saved. If the file has no route, what its startup code imports stays loaded.
 - If the source shows no call of a listed function, it may run while any module is loading, and a chain in `--explain` begins with it.
@@ -53,6 +55,11 @@
 - A name that a file imports `import_module` or `__import__` under counts as that function, in every rule.
 - The imports chosen are those in modules that stay loaded. Imports inside a saved module are left alone.
 - An import stays if startup only needs it for a module that the plan postpones, since rule 3 comes before rule 6. Planning again after following the plan finds that saving.
+- `--min-saving` judges each step by what it saves in the plan without the option. Small steps aren't added together to reach the minimum.
+- A small step is only left out if that costs the plan less than the minimum, and takes no larger step below it. The last is tried first. One that can't be left out joins the first later step that needs it.
+- A step that stays doesn't count a module that a left-out import still loads, and doesn't move an import that only such a module needed.
+- With `--min-saving`, callbacks are only suggested if the plan would save at least that much more, with the same minimum for its steps.
+- MS is digits with an optional point, so `.5` is accepted, and `+5`, `1e3` and `5.0000` aren't. Nor is one of 2^63 microseconds or more, which no times may add up to.
 - One log is enough to say that a module never loads, though a run on another platform may load it.
 - A module with no measured time counts as 0, but may still load. Only a log shows that it didn't, unless `import_module` may load it. `--library` then doesn't read it, and no route stays for its cycle or its readers. A record that shows it loading outranks the log.
 - A module that a log lists twice has its longer time. A CSV may not list one twice.

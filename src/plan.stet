@@ -2,6 +2,7 @@
 import bitset { BitSet }
 import ./ranking { Saving }
 import ./routes { ImportId, Link, ModuleId, Routes, is_flagged, loads_only_flagged }
+import ./trimming
 
 // A module's own load time, without the modules that it imports.
 pub type Micros = Int where it >= 0
@@ -12,6 +13,7 @@ pub type Plan {
   pub readonly routes: Routes,
   pub readonly times: List<Micros>,
   pub readonly needs: List<List<ImportId>>,  // For each module, the moves that keep it out.
+  pub readonly min_saving: Micros,
   pub readonly steps: List<Step> = [],
   pub readonly moved: Set<ImportId> = Set(),
 } where times.size == routes.links.size
@@ -42,19 +44,28 @@ pub type Plan {
     }
   }
 
+  // No step saves less than the minimum.
+  claim every step in @steps { step.micros >= @min_saving }
+
 spec fn Step.adds_up(self, times: [Micros]) -> Bool {
   @micros == @saved.sum(module => times.get(module) else 0)
     and every module in @saved { module < times.size }
     and every at in 1..@saved.size { @saved[at - 1] < @saved[at] }
 }
 
-pub fn Plan.new(routes: Routes, times: [Micros], movable: [ImportId]) -> Plan {
-  claim result.routes == routes and result.times == times
+pub fn Plan.new(
+  routes: Routes,
+  times: [Micros],
+  movable: [ImportId],
+  min_saving: Micros = 0,
+) -> Plan {
+  claim result.routes == routes and result.times == times and result.min_saving == min_saving
   claim every id in result.moved { movable.has(id) }
 
-  // If moving every movable import would keep out a module that takes time, the plan keeps it out.
+  // If moving every movable import would keep out a module that takes time, and at least the
+  // minimum, the plan keeps it out.
   claim every module in 0..times.size {
-    if times[module] > 0 and routes.loads(module, result.moved) {
+    if times[module] >= max(min_saving, 1) and routes.loads(module, result.moved) {
       routes.loads(module, Set.of(movable))
     }
   }
@@ -62,15 +73,18 @@ pub fn Plan.new(routes: Routes, times: [Micros], movable: [ImportId]) -> Plan {
   always_loaded = routes.loaded(Set.of(movable))
   needs = needs_of_each_module(routes, always_loaded, movable)
   savings = List.filled_by(times.size, id => Saving { needs: needs[id], micros: times[id] })
-  var plan = Plan { routes, times, needs: needs.map(set => set.list().map(at => movable[at])) }
-  batches = ranking.batches(savings)
-  for next, batch in batches {
-    invariant every id in plan.moved { movable.has(id) }
-    invariant every done in batches[..next] {
-      every at in done { at < movable.size and plan.moved.has(movable[at]) }
-    }
+  var plan = Plan {
+    routes,
+    times,
+    needs: needs.map(set => set.list().map(at => movable[at])),
+    min_saving,
+  }
 
-    plan.add_step(batch.map(at => movable[at]))
+  batches = trimming.trim(savings, ranking.batches(savings), min_saving)
+  for batch in batches {
+    invariant every id in plan.moved { movable.has(id) }
+
+    plan.add_step(batch.list().map(at => movable[at]).filter(id => not plan.moved.has(id)))
   }
 
   proof kept_out_once_needs_move(routes, always_loaded, movable, needs, plan.moved)
@@ -80,6 +94,7 @@ pub fn Plan.new(routes: Routes, times: [Micros], movable: [ImportId]) -> Plan {
 pub fn Plan.saved_micros(self) -> Int { @steps.sum(step => step.micros) }
 
 // The ranking only proposes the moves. What they save is found here, by a search of what remains.
+// If that's below the minimum, they make no step.
 fn Plan.add_step(edit self, moves: [ImportId]) {
   claim @routes == old @routes and @times == old @times
   claim every id: ImportId { @moved.has(id) == ((old @moved).has(id) or moves.has(id)) }
@@ -96,7 +111,9 @@ fn Plan.add_step(edit self, moves: [ImportId]) {
   proof routes.moving_more_loads_less(@routes, Set(), @moved)
   proof routes.moving_more_loads_less(@routes, @moved, moved)
 
-  @steps.push(Step { moves, micros: saved.sum(module => @times[module]), saved })
+  micros = saved.sum(module => @times[module])
+  if micros < @min_saving { return }
+  @steps.push(Step { moves, micros, saved })
   @moved = moved
 }
 

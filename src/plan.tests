@@ -40,6 +40,66 @@ test "a tie goes to the smaller step" {
   expect plan.steps.map(step => step.moves) == [[2], [0, 1]]
 }
 
+// Import n loads module n + 1, which takes `own[n]`. Each of the other modules takes some time, and
+// is shared by some imports. This gives each step's moves and saving.
+fn steps_with(min_saving: Micros, own: [Micros], shared: [(Micros, List<ImportId>)]) -> Text {
+  movable = List.filled_by(own.size, id => ImportId(id))
+  var imports = movable.map(id => (ModuleId(0), ModuleId(id + 1))), times: List<Micros> = [0]
+  times.extend(own)
+  for (micros, users) in shared {
+    for id in users { imports.push((id + 1, times.size)) }
+    times.push(micros)
+  }
+
+  plan = Plan(routes_of(times.size, imports), times, movable, min_saving)
+  plan.steps.map(step => "{step.moves} {step.micros}").join(", ")
+}
+
+test "a step stays if the whole of it saves the minimum, wherever it's ranked" {
+  expect steps_with(0, [40, 5, 2, 90], [(60, [1, 2])]) == "[3] 90, [0] 40, [1, 2] 67"
+  expect steps_with(67, [40, 5, 2, 90], [(60, [1, 2])]) == "[3] 90, [1, 2] 67"
+  expect steps_with(68, [40, 5, 2, 90], [(60, [1, 2])]) == "[3] 90"
+}
+
+test "small steps aren't added together to reach the minimum" {
+  expect steps_with(0, [40, 10], [(25, [0, 1])]) == "[0] 40, [1] 35"
+  expect steps_with(50, [40, 10], [(25, [0, 1])]) == ""
+}
+
+test "a step doesn't count what a left-out import still loads" {
+  expect steps_with(0, [40, 0, 0], [(60, [1, 2]), (9, [0, 1, 2])]) == "[0] 40, [1, 2] 69"
+  expect steps_with(50, [40, 0, 0], [(60, [1, 2]), (9, [0, 1, 2])]) == "[1, 2] 60"
+}
+
+test "a step doesn't move an import that only a lost saving needed" {
+  shared: List<(Micros, List<ImportId>)> = [(50, [1, 2, 3, 4]), (15, [0, 1, 2, 3, 4, 5])]
+  expect steps_with(0, [20, 0, 0, 0, 0, 0], shared) == "[0] 20, [1, 2, 3, 4, 5] 65"
+  expect steps_with(50, [20, 0, 0, 0, 0, 0], shared) == "[1, 2, 3, 4] 50"
+}
+
+test "a small step joins the first later one that needs it" {
+  shared: List<(Micros, List<ImportId>)> = [(76, [1, 2]), (70, [0, 3, 4]), (60, [0, 5, 6])]
+  own: List<Micros> = [40, 0, 0, 0, 0, 0, 0]
+  expect steps_with(0, own, shared) == "[0] 40, [1, 2] 76, [3, 4] 70, [5, 6] 60"
+  expect steps_with(50, own, shared) == "[1, 2] 76, [0, 3, 4] 110, [5, 6] 60"
+}
+
+test "a small step joins one that would fall below the minimum, or lose enough, without it" {
+  expect steps_with(50, [40, 0, 0], [(49, [1, 2]), (1, [0, 1, 2])]) == "[0, 1, 2] 90"
+  expect steps_with(50, [40, 0, 0], [(60, [1, 2]), (10, [0, 1, 2])]) == "[0, 1, 2] 110"
+}
+
+test "a small step is left out once the saving that needed it is lost" {
+  shared: List<(Micros, List<ImportId>)> = [
+    (40, [1, 2]),
+    (50, [3, 4, 5, 6]),
+    (15, [0, 1, 3, 4, 5, 6]),
+  ]
+  own: List<Micros> = [30, 0, 0, 0, 0, 0, 0]
+  expect steps_with(0, own, shared) == "[0] 30, [1, 2] 40, [3, 4, 5, 6] 65"
+  expect steps_with(50, own, shared) == "[3, 4, 5, 6] 50"
+}
+
 type Small = Int where 0 <= it < 6
 data Drawn { from: Small, to: Small, is_movable: Bool }
 
@@ -78,4 +138,51 @@ test "a plan saves all that can be saved, and needs each of its moves" (
   for id in moved {
     expect startup_time(imports, times, moved.filter(other => other != id)) > best
   }
+}
+
+// Few of the drawn graphs above have steps that count on each other, so these share more.
+data Shared { micros: u8, users: [Small; 4] }
+
+test "a minimum leaves out only small steps, and every saving is real" (
+  own: [u8; 6],
+  shared: [Shared; 5],
+) {
+  var imports = List.filled_by(6, id => (ModuleId(0), ModuleId(id + 1)))
+  var times: List<Micros> = [0] + own.map(micros => Micros(micros / 4))
+  for each in shared {
+    for id in each.users { imports.push((id + 1, times.size)) }
+    times.push(each.micros)
+  }
+
+  routes = routes_of(times.size, imports)
+  movable: List<ImportId> = [0, 1, 2, 3, 4, 5]
+  full = Plan(routes, times, movable)
+  for minimum in full.steps.flat_map(step => [step.micros, step.micros + 1]) {
+    steps = Plan(routes, times, movable, minimum).steps
+    large = full.steps.filter(step => step.micros >= minimum)
+    expect steps.size == large.size
+
+    var moved = List<ImportId>()
+    for at, step in steps {
+      expect step.moves.any(id => large[at].moves.has(id))
+      before = saving_of(own, shared, moved)
+      moved.extend(step.moves)
+      expect step.micros >= minimum and step.micros == saving_of(own, shared, moved) - before
+    }
+
+    // Each move saves something, and no import that stays would save the minimum.
+    saved = saving_of(own, shared, moved)
+    for id in movable {
+      if moved.has(id) {
+        expect saving_of(own, shared, moved.filter(other => other != id)) < saved
+      } else {
+        expect saving_of(own, shared, moved + [id]) - saved < minimum
+      }
+    }
+  }
+}
+
+fn saving_of(own: [u8], shared: [Shared], moved: [ImportId]) -> Int {
+  moved.sum(id => Int(own[id] / 4))
+    + shared.sum(each => if each.users.all(id => moved.has(id)) { Int(each.micros) } else { 0 })
 }

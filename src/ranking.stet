@@ -6,6 +6,10 @@ pub data Saving { needs: BitSet, micros: Int } where micros >= 0
 
 pub spec fn Saving.waits_for(self, id: Int) -> Bool { @micros > 0 and @needs.has(id) }
 
+pub fn Saving.counts_on(self, batch: [Size]) -> Bool {
+  @micros > 0 and batch.any(id => @needs.has(id))
+}
+
 // Returns batches of imports, which between them make every saving. Each batch is what some saving
 // still needs, and of those it saves the most for each import, given the batches before it.
 pub fn batches(savings: [Saving]) -> List<List<Size>> {

@@ -51,11 +51,12 @@ pub type Advice {
   claim guards.covers_guards(@evidence.tested, @evidence.project, @evidence.startup, @plan.routes)
 
   // No other choice among the imports that can move keeps out a measured module that the plan
-  // leaves.
+  // leaves, unless it takes less than the minimum.
   claim every moves: Set<ImportId> {
     if every id in moves { @verdicts.get(id) is some(:move_into(_)) } {
       every module in 0..@plan.times.size {
-        if @plan.times[module] > 0 and @plan.routes.loads(module, @plan.moved) {
+        if @plan.times[module] >= max(@plan.min_saving, 1)
+            and @plan.routes.loads(module, @plan.moved) {
           @plan.routes.loads(module, moves)
         }
       }
@@ -64,8 +65,9 @@ pub type Advice {
 
 pub data Refusal { message: Text }
 
-pub fn Advice.new(project: Project, marks: Marks) -> Advice {
+pub fn Advice.new(project: Project, marks: Marks, min_saving: Micros = 0) -> Advice {
   claim if succeeds { identical(result.evidence.project, project) }
+  claim if succeeds { result.plan.min_saving == min_saving }
 
   // What startup code imports, mentions or runs as it's defined is startup code too.
   claim if succeeds { result.evidence.startup.is_complete(Names(project)) }
@@ -142,7 +144,7 @@ pub fn Advice.new(project: Project, marks: Marks) -> Advice {
     ways_in,
   }
 
-  Advice.from_evidence(evidence, routes)
+  Advice.from_evidence(evidence, routes, min_saving)
 }
 
 proof fn no_way_in_to_nothing(ways_in: Map<ImportId, ModuleId>, tested: Map<ModuleId, ImportId>) {
@@ -179,11 +181,11 @@ pub fn Advice.first_unrouted(self, side_effects: [Text]) -> Text? {
   })
 }
 
-fn Advice.from_evidence(take evidence: Evidence, routes: Routes) -> Advice {
+fn Advice.from_evidence(take evidence: Evidence, routes: Routes, min_saving: Micros) -> Advice {
   proved require loading.has_every_route(routes, evidence.project, evidence.startup)
   proved require anchors.keeps_marked(routes, evidence.marked, evidence.anchored)
   proved require guards.covers_guards(evidence.tested, evidence.project, evidence.startup, routes)
-  claim identical(result.evidence, evidence)
+  claim identical(result.evidence, evidence) and result.plan.min_saving == min_saving
 
   var decided = List<Verdict>(), movable = List<ImportId>()
   for next in 0..evidence.project.imports.size {
@@ -201,7 +203,7 @@ fn Advice.from_evidence(take evidence: Evidence, routes: Routes) -> Advice {
 
   // Only measured time is counted.
   times: List<Micros> = evidence.project.modules.map(module => module.micros else 0)
-  plan = Plan(routes, times, movable)
+  plan = Plan(routes, times, movable, min_saving)
   prove every moves: Set<ImportId> {
     if every id in moves { Set.of(movable).has(id) } {
       every module: ModuleId {

@@ -12,6 +12,7 @@ pub fn lines(advice: Advice, marks: Marks) -> List<Text> {
     + unmeasured(advice)
     + computed_imports(advice)
     + odd_files(advice)
+    + left_out(advice)
   if notes.is_empty() { [] } else { ["", "Notes:"] + notes.map(note => "  - {note}") }
 }
 
@@ -129,6 +130,14 @@ fn odd_files(advice: Advice) -> List<Text> {
   }
 
   notes
+}
+
+fn left_out(advice: Advice) -> List<Text> {
+  plan = advice.plan
+  more = plan.untrimmed.micros - plan.saved_micros()
+  if more == 0 { return [] }
+  imports = (plan.untrimmed.moves - plan.moved.size).with_noun("more import", "more imports")
+  ["Without --min-saving, {imports} would move, and save {report.ms(more)} more."]
 }
 
 const max_names_shown = 8

@@ -8,6 +8,7 @@ import system
 import ./advice { Advice, Marks, Refusal }
 import ./caveats
 import ./explain
+import ./minimum { Minimum }
 import ./project { Project }
 import ./record { Record }
 import ./report
@@ -16,14 +17,15 @@ import ./timings
 
 // Plans which of a Python program's imports to postpone until first use.
 data Options {
-  source: cli.File,           // the folder that the program's imports start from
-  times: cli.File,            // a log of python -X importtime, or a CSV of module,ms
-  entry: Text,                // the module or file in SOURCE that starts the program
-  side_effects: List<Text>,   // a module or package that has to stay put
+  source: cli.File,  // the folder that the program's imports start from
+  times: cli.File,  // a log of python -X importtime, or a CSV of module,ms
+  entry: Text,  // the module or file in SOURCE that starts the program
+  side_effects: List<Text>,  // a module or package that has to stay put
   after_startup: List<Text>,  // a function that only runs later, such as app.Window.on_*
-  records: List<cli.File>,    // what python -m trace --listfuncs printed for a run of startup
+  records: List<cli.File>,  // what python -m trace --listfuncs printed for a run of startup
   libraries: List<cli.File>,  // a folder such as site-packages, to see what libraries import
-  explain: Bool,              // also say why each remaining import stays
+  min_saving: Minimum = Minimum {},  // leave out the steps that save fewer milliseconds
+  explain: Bool,  // also say why each remaining import stays
 }
 
 Options is cli.Cli {
@@ -33,13 +35,19 @@ Options is cli.Cli {
   side_effects as "--side-effects MODULE",
   after_startup as "--after-startup FUNCTION",
   records as "--ran FILE",
-  libraries as "--library FOLDER"
+  libraries as "--library FOLDER",
+  min_saving as "--min-saving MS"
 }
 
 fn plan_lines(options: Options) -> List<Text> {
   // If I mark a library that my CSV lists, I only get a plan if startup has a route to it.
   claim before report.plan_lines(shown) {
     every name in options.side_effects { not shown.may_drop(name) }
+  }
+
+  // No step in my plan saves less than the minimum that I gave.
+  claim before report.plan_lines(shown) {
+    every step in shown.plan.steps { step.micros >= options.min_saving.micros }
   }
 
   files = sources.read_project(options.source.path())
@@ -62,7 +70,7 @@ fn plan_lines(options: Options) -> List<Text> {
     record: read_records(program, options.records),
   }
 
-  found = Advice(program, marks)
+  found = Advice(program, marks, options.min_saving.micros)
   if found.first_unrouted(marks.side_effects) is some(name) {
     fail Refusal {
       message: "--side-effects {name} is in the CSV, but no startup route to it was found. "

@@ -9,11 +9,14 @@ pub type Micros = Int where it >= 0
 
 pub data Step { moves: List<ImportId>, saved: List<ModuleId>, micros: Int }
 
+pub data Totals { moves: Int, micros: Int }
+
 pub type Plan {
   pub readonly routes: Routes,
   pub readonly times: List<Micros>,
   pub readonly needs: List<List<ImportId>>,  // For each module, the moves that keep it out.
   pub readonly min_saving: Micros,
+  pub readonly untrimmed: Totals,  // What the plan would move and save with no minimum.
   pub readonly steps: List<Step> = [],
   pub readonly moved: Set<ImportId> = Set(),
 } where times.size == routes.links.size
@@ -73,14 +76,21 @@ pub fn Plan.new(
   always_loaded = routes.loaded(Set.of(movable))
   needs = needs_of_each_module(routes, always_loaded, movable)
   savings = List.filled_by(times.size, id => Saving { needs: needs[id], micros: times[id] })
+  ranked = ranking.batches(savings)
+  untrimmed = Totals {
+    moves: ranked.sum(batch => batch.size),
+    micros: savings.sum(saving => if saving.needs.is_empty() { 0 } else { saving.micros }),
+  }
+
   var plan = Plan {
     routes,
     times,
     needs: needs.map(set => set.list().map(at => movable[at])),
     min_saving,
+    untrimmed,
   }
 
-  batches = trimming.trim(savings, ranking.batches(savings), min_saving)
+  batches = trimming.trim(savings, ranked, min_saving)
   for batch in batches {
     invariant every id in plan.moved { movable.has(id) }
 

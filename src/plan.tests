@@ -134,6 +134,8 @@ test "a plan saves all that can be saved, and needs each of its moves" (
   }
 
   best = startup_time(imports, times, movable)
+  expect Plan(routes, times, movable).untrimmed
+    == Totals { moves: moved.size, micros: startup_time(imports, times, []) - best }
   expect startup_time(imports, times, moved) == best
   for id in moved {
     expect startup_time(imports, times, moved.filter(other => other != id)) > best
@@ -158,7 +160,9 @@ test "a minimum leaves out only small steps, and every saving is real" (
   movable: List<ImportId> = [0, 1, 2, 3, 4, 5]
   full = Plan(routes, times, movable)
   for minimum in full.steps.flat_map(step => [step.micros, step.micros + 1]) {
-    steps = Plan(routes, times, movable, minimum).steps
+    plan = Plan(routes, times, movable, minimum)
+    expect plan.untrimmed == Totals { moves: full.moved.size, micros: full.saved_micros() }
+    steps = plan.steps
     large = full.steps.filter(step => step.micros >= minimum)
     expect steps.size == large.size
 

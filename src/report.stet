@@ -36,8 +36,10 @@ fn summary(advice: Advice) -> List<Text> {
   }
 
   saved = plan.saved_micros()
-  outcome = if plan.steps.is_empty() {
+  outcome = if plan.untrimmed.moves == 0 {
     "No import that can move would save any of that."
+  } else if plan.steps.is_empty() {
+    "No step would save {ms(plan.min_saving)} or more."
   } else {
     "Moving {plan.moved.size.with_noun("import", "imports")} saves {ms(saved)}, which leaves {ms(total - saved)}."
   }

@@ -40,13 +40,10 @@ fn unrecorded(advice: Advice) -> List<Text> {
 fn possible_callbacks(advice: Advice, marks: Marks) -> List<Text> {
   functions = callbacks.in_the_way(advice)
   if functions.is_empty() { return [] }
-  hopeful = Advice(advice.evidence.project, Marks {
-    ..marks,
-    after_startup: marks.after_startup + functions,
-  })
-
+  named = Marks { ..marks, after_startup: marks.after_startup + functions }
+  hopeful = Advice(advice.evidence.project, named, advice.plan.min_saving)
   more = hopeful.plan.saved_micros() - advice.plan.saved_micros()
-  if more <= 0 { return [] }
+  if more <= 0 or more < advice.plan.min_saving { return [] }
   [
     "Up to {report.ms(more)} more can be saved if these functions only run later: "
       + "{functions.sorted().join(", ")}. Name those that do with --after-startup.",

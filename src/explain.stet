@@ -13,6 +13,7 @@ pub fn lines(advice: Advice) -> List<Text> {
   project = advice.evidence.project
   is_loaded = advice.plan.routes.loaded(advice.plan.moved)
   loaders = fixed_loaders(advice, is_loaded)
+  min_saving = advice.plan.min_saving
   var staying = List<Text>()
   for id, site in project.imports {
     is_in_startup = is_loaded[site.module] and advice.evidence.startup.runs(site.code())
@@ -22,6 +23,8 @@ pub fn lines(advice: Advice) -> List<Text> {
       :stay(hold) => hold_text(advice.evidence, id, hold)
       :move_into(_) => match loaders.get(target) {
         some(loader) => "could move, but {loader} loads {project.modules[target].name} anyway"
+        none if min_saving > 0 =>
+          "could move, but that would save less than {report.ms(min_saving)}"
         none => "could move, but that would save no measured time"
       }
     }

@@ -1553,3 +1553,121 @@ test "the note on libraries speaks of the steps that are printed" with scenarios
   expect notes_of(run_with_records(listing, ["gui,9", "mesh,50", "icons,2"], [], "--min-saving 5"))
     == notes
 }
+
+test "--explain lists the imports that a minimum leaves out" with scenarios {
+  stdout = """
+    Startup loads 4 modules in 65.400 ms.
+    Moving 1 import saves 50.000 ms, which leaves 15.400 ms.
+
+    Step 1: move 1 import to save 50.000 ms (50.000 ms so far)
+      [1] app.py:1: import mesh
+          into open_model (line 5)
+      Kept out by [1]:
+           50.000 ms  mesh
+
+    Imports that stay:
+      app.py:2: import audio
+          could move, but that would save less than 5.001 ms
+      app.py:3: import icons
+          could move, but that would save less than 5.001 ms
+
+    Notes:
+      - Without --min-saving, 2 more imports would move, and save 5.400 ms more.
+
+    """
+
+  expect run_with_tail("--min-saving 5.001 --explain") == CommandResult { stdout }
+}
+
+test "a plan with no step anyway doesn't mention the minimum, or a smaller callback"
+    with scenarios {
+  listing = """
+    # app.py
+    import icons
+
+    def on_about():
+        return icons.go()
+
+    print(on_about)
+    # icons.py
+    def go():
+        return 1
+    """
+
+  stdout = """
+    Startup loads 2 modules in 12.000 ms.
+    No import that can move would save any of that.
+
+    """
+
+  expect run_with_records(listing, ["app,10", "icons,2"], [], "--min-saving 5")
+    == CommandResult { stdout }
+}
+
+test "a minimum only changes the reason of an import that would save too little" with scenarios {
+  listing = """
+    # app.py
+    import free, ui, fonts
+    ui.show()
+    def later(): free.go(), fonts.go()
+    # ui.py
+    import fonts
+    fonts.go()
+    """
+
+  (minimum, amount) = each(("0", "no measured time"), ("5", "less than 5.000 ms"))
+  stdout = """
+    Startup loads 4 modules in 10.000 ms.
+    No import that can move would save any of that.
+
+    Imports that stay:
+      app.py:1: import free
+          could move, but that would save {amount}
+      app.py:1: import ui
+          is needed by a top-level statement, at app.py:2
+      app.py:1: import fonts
+          could move, but ui loads fonts anyway
+      ui.py:1: import fonts
+          is needed by a top-level statement, at ui.py:2
+
+    """
+
+  options = "--explain --min-saving {minimum}"
+  expect run_with_records(listing, ["free,0", "ui,1", "fonts,9"], [], options)
+    == CommandResult { stdout }
+}
+
+test "the note on callbacks only counts the steps that would meet the minimum" with scenarios {
+  listing = """
+    # app.py
+    import icons, fonts
+    def on_about(): icons.go(), fonts.go()
+    print(on_about)
+    """
+
+  (minimum, more) = each(("3", "7.000"), ("4", "4.000"), ("5", ""))
+  notes = notes_of(run_with_records(listing, ["icons,3", "fonts,4"], [], "--min-saving {minimum}"))
+  expect if more == "" { notes == "" } else { notes.starts_with("  - Up to {more} ms more") }
+}
+
+test "a callback isn't suggested for adding less than the minimum to a step" with scenarios {
+  listing = """
+    # app.py
+    import mesh, scene, icons
+    def open_model(): mesh.go(), scene.go()
+    def on_about(): icons.go()
+    print(on_about)
+    # mesh.py
+    import geometry, fonts
+    # scene.py
+    import geometry, fonts
+    # icons.py
+    import fonts
+    # geometry.py
+    # fonts.py
+    """
+
+  rows = ["mesh,0", "scene,0", "icons,0", "geometry,6", "fonts,4"]
+  expect notes_of(run_with_records(listing, rows, [], "--min-saving 4")).contains("Up to 4.000 ms")
+  expect notes_of(run_with_records(listing, rows, [], "--min-saving 5")) == ""
+}

@@ -5,7 +5,7 @@ Each is measured and planned, and then edited as the plan says, a step at a time
 just the listed modules have to stay out, the marked ones have to load in the same order, and
 every function has to work. At the end, nothing may be left that could plainly have been saved.
 The programs with odd seeds may have circular imports. Some are planned again, from a record of a run
-in place of --after-startup.
+in place of --after-startup, and some with one of their steps' savings as --min-saving.
 """
 import ast
 import os
@@ -230,8 +230,16 @@ def measure(folder):
     return {name: own for own, name in times}  # A module that's listed twice has its longer time.
 
 
-def check(seed, is_recorded=False):
-    rng, folder = random.Random(seed), Path(f"seed{seed}{'-recorded' * is_recorded}")
+def steps_of(plan):
+    return [part for part in plan.split("\n\n") if part.startswith("Step")]
+
+
+def saving_of(step):
+    return int(re.search(r"to save ([\d.]+) ms", step).group(1).replace(".", ""))
+
+
+def check(seed, is_recorded=False, is_trimmed=False):
+    rng, folder = random.Random(seed), Path(f"seed{seed}{'-recorded' * is_recorded}{'-trimmed' * is_trimmed}")
     generate_libraries(folder, rng)
     named = rng.sample(MODULES[1:], rng.choice([0, 0, 1, 2]))
     marked = {name for name in MODULES if with_package(name) & set(named)}
@@ -252,19 +260,25 @@ def check(seed, is_recorded=False):
     if is_recorded:
         (folder / "ran").write_text(python("-m", "trace", "--listfuncs", "app.py", folder=folder).stdout)
     options += ["--ran=ran"] if is_recorded else [f"--after-startup={name}" for name in callbacks]
-    plan = run(os.environ["PROGRAM"], ".", "times", "--entry", "app", *options, folder=folder).stdout
+    command = [os.environ["PROGRAM"], ".", "times", "--entry", "app", *options]
+    plan = run(*command, folder=folder).stdout
+    savings, minimum = [saving_of(step) for step in steps_of(plan)], 0
+    if is_trimmed and savings:
+        minimum = rng.choice(savings)
+        plan = run(*command, f"--min-saving={minimum / 1000:.3f}", folder=folder).stdout
 
     least = least_loaded(folder, imports, marked | cycles, worked)
-    steps, sources = [part for part in plan.split("\n\n") if part.startswith("Step")], {}
+    steps, sources = steps_of(plan), {}
+    assert len(steps) == sum(saving >= minimum for saving in savings), (seed, plan)
     for step in steps:
         follow(step, folder, sources)
         still_loaded, new_effects, _ = observe(folder, marked, to_try)
         assert still_loaded <= loaded and new_effects == effects, (seed, plan)
         saved, loaded = loaded - still_loaded, still_loaded
-        claimed = int(re.search(r"to save ([\d.]+) ms", step).group(1).replace(".", ""))
         assert listed_rows(step) == sorted(map(row_of, saved)), (seed, plan)
-        assert claimed == sum(micros[name] for name in saved), (seed, plan)
-    assert loaded <= least, f"seed {seed} could also have saved {loaded - least}:\n{plan}"
+        assert saving_of(step) == sum(micros[name] for name in saved) >= minimum, (seed, plan)
+    missed = {name for name in loaded - least if minimum == 0 or micros[name] >= minimum}
+    assert not missed, f"seed {seed} could also have saved {missed}:\n{plan}"
     return steps
 
 
@@ -272,4 +286,6 @@ steps = [step for seed in range(PROGRAM_COUNT) for step in check(seed)]
 assert len(steps) >= PROGRAM_COUNT and any("imports together" in step for step in steps), "too little was planned"
 recorded = [step for seed in range(PROGRAM_COUNT // 3) for step in check(seed, is_recorded=True)]
 assert len(recorded) >= PROGRAM_COUNT // 3, "too little was planned from records"
-print(f"followed {len(steps) + len(recorded)} steps")
+trimmed = [step for seed in range(PROGRAM_COUNT // 3) for step in check(seed, is_trimmed=True)]
+assert len(trimmed) >= PROGRAM_COUNT // 6, "too little was planned with a minimum"
+print(f"followed {len(steps) + len(recorded) + len(trimmed)} steps")

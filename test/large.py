@@ -2,6 +2,7 @@
 """Plans a program with thousands of modules, whose converters share helpers at random."""
 import os
 import random
+import re
 import subprocess
 from pathlib import Path
 
@@ -28,6 +29,19 @@ def plan(*options):
 
 summary = plan().splitlines()[1]
 assert summary == f"Moving {COUNT:,} imports saves {2 * COUNT + len(used)}.000 ms, which leaves 0.000 ms.", summary
+
+# The chain needs every import to move, so each small step has to join a larger one.
+output = plan("--min-saving=4")
+assert output.splitlines()[1] == summary, output[:200]
+assert min(map(float, re.findall(r"to save ([\d.]+) ms", output))) >= 4
+
+# Here only the helpers and every other converter take time, so some small steps can be left out.
+Path("times.csv").write_text("module,ms\n" + "".join(rows[:COUNT:2] + rows[COUNT : 2 * COUNT]))
+output = plan("--min-saving=4")
+savings = list(map(float, re.findall(r"to save ([\d.]+) ms", output)))
+more = float(re.search(r"would move, and save ([\d.]+) ms more", output).group(1))
+assert min(savings) >= 4 and sum(savings) + more == COUNT // 2 + len(used), output[:200]
+Path("times.csv").write_text("module,ms\n" + "".join(rows))
 
 # Now every converter is optional, and the chain is one long cycle of imports that could otherwise move.
 (source / "app.py").write_text("".join(f"try: import converter{n}\nexcept ImportError: pass\n" for n in range(COUNT)))

@@ -1,7 +1,9 @@
 // Chooses the imports to move, and works out what each step saves.
 import bitset { BitSet }
 import ./ranking { Saving }
-import ./routes { ImportId, Link, ModuleId, Routes, is_flagged, loads_only_flagged }
+import ./routes {
+  ImportId, Link, ModuleId, Routes, is_flagged, loads_only_flagged, moving_more_loads_less,
+}
 import ./trimming
 
 // A module's own load time, without the modules that it imports.
@@ -64,6 +66,7 @@ pub fn Plan.new(
 ) -> Plan {
   claim result.routes == routes and result.times == times and result.min_saving == min_saving
   claim every id in result.moved { movable.has(id) }
+  claim Set.of(movable) returns _
 
   // If moving every movable import would keep out a module that takes time, and at least the
   // minimum, the plan keeps it out.
@@ -91,10 +94,28 @@ pub fn Plan.new(
   }
 
   batches = trimming.trim(savings, ranked, min_saving)
-  for batch in batches {
+  for next, batch in batches {
     invariant every id in plan.moved { movable.has(id) }
+    invariant plan.routes == routes and plan.times == times and plan.min_saving == min_saving
+    invariant every done in batches[..next] {
+      every module in 0..times.size {
+        if times[module] >= min_saving and done.has_all(needs[module]) {
+          always_loaded[module] or not routes.loads(module, plan.moved)
+        }
+      }
+    }
 
-    plan.add_step(batch.list().map(at => movable[at]).filter(id => not plan.moved.has(id)))
+    moves = batch.list().map(at => movable[at]).filter(id => not plan.moved.has(id))
+    spec before = plan.moved
+    plan.add_step(moves)
+
+    // Whether or not they were made, the moves would keep out each module that the batch covers.
+    spec tried = with_moves(before, moves)
+    prove every at in 0..movable.size {
+      if batch.has(at) { tried.has(movable[at]) }
+    }
+
+    proof kept_out_once_needs_move(routes, always_loaded, movable, needs, tried)
   }
 
   proof kept_out_once_needs_move(routes, always_loaded, movable, needs, plan.moved)
@@ -106,25 +127,40 @@ pub fn Plan.saved_micros(self) -> Int { @steps.sum(step => step.micros) }
 // The ranking only proposes the moves. What they save is found here, by a search of what remains.
 // If that's below the minimum, they make no step.
 fn Plan.add_step(edit self, moves: [ImportId]) {
-  claim @routes == old @routes and @times == old @times
-  claim every id: ImportId { @moved.has(id) == ((old @moved).has(id) or moves.has(id)) }
+  claim @routes == old @routes and @times == old @times and @min_saving == old @min_saving
+  claim identical(self, old self)
+    or every id: ImportId { @moved.has(id) == ((old @moved).has(id) or moves.has(id)) }
 
   // The step saves just the modules that had a route before it, and have none after it.
-  claim @steps.last() is some(step) and step.moves == moves and every module in 0..@times.size {
-    step.saved.has(module)
-      == (@routes.loads(module, old @moved) and not @routes.loads(module, @moved))
+  claim identical(self, old self)
+    or (@steps.last() is some(step) and step.moves == moves and every module in 0..@times.size {
+      step.saved.has(module)
+        == (@routes.loads(module, old @moved) and not @routes.loads(module, @moved))
+    })
+
+  // No module that's out comes back, and the moves are made if they'd keep out a large enough one.
+  claim with_moves(old @moved, moves) returns _
+  claim every module in 0..@times.size {
+    if @routes.loads(module, @moved) {
+      @routes.loads(module, old @moved)
+        and (@times[module] < @min_saving or @routes.loads(module, with_moves(old @moved, moves)))
+    }
   }
 
-  var moved = copy @moved
-  moved.extend(moves)
+  moved = with_moves(@moved, moves)
   saved = dropped(@routes.loaded(@moved), @routes.loaded(moved))
-  proof routes.moving_more_loads_less(@routes, Set(), @moved)
-  proof routes.moving_more_loads_less(@routes, @moved, moved)
+  proof moving_more_loads_less(@routes, Set(), @moved)
+  proof moving_more_loads_less(@routes, @moved, moved)
 
   micros = saved.sum(module => @times[module])
   if micros < @min_saving { return }
   @steps.push(Step { moves, micros, saved })
   @moved = moved
+}
+
+fn with_moves(take moved: Set<ImportId>, moves: [ImportId]) -> Set<ImportId> {
+  moved.extend(moves)
+  moved
 }
 
 fn dropped(before: [Bool], after: [Bool]) -> List<ModuleId> {

@@ -57,6 +57,7 @@ The example's CSV is made up. It has each module's own time, without what it imp
 | `--after-startup FUNCTION` | A function that only runs later, such as `'app.Window.on_*'`. Otherwise any callback or decorated function is taken to run during startup. A note suggests some. |
 | `--ran FILE` | A record of what startup really ran, to use in place of those guesses. See below. |
 | `--library FOLDER` | A folder such as site-packages. A log only shows the first module to import numpy, so without this, another library's import of it is missed. A note says how much is at stake. |
+| `--min-saving MS` | Leave out the steps that save less than this many milliseconds, such as `5` or `0.25`. It may have three decimals. See below. |
 | `--explain` | Also say why each remaining import stays. |
 
 `--side-effects`, `--after-startup`, `--ran` and `--library` can be repeated. It exits with 1 for a mistake in its inputs, 2 for a bad command line or an unreadable file, and 3 if output was lost.
@@ -66,6 +67,17 @@ A pattern that's too wide doesn't cover what an imported module's top level, a c
 An import stays if its own file mentions `sys.path` both above it and below it, outside function bodies, by any name that the file imports it under. A folder may be on the path just for that import. If nothing else holds it, `--explain` says `comes between the uses of sys.path at app.py:3 and app.py:5`, with the nearest on each side.
 
 A CSV can't show that one library imports another. So if you mark a name outside SOURCE, the CSV lists it or a module in it, and no startup route to that name is found, there's no plan, and it exits with 1. Give a log or `--library`.
+
+## Leaving out small steps
+
+With `--min-saving 5`, each step saves at least 5 ms, however many imports it moves. The steps keep their order, and a last note says what the rest would add. The other notes are about the plan that's printed, and `--explain` lists the imports that were left out among those that stay.
+
+A later step may count on a small one, if both have to move to keep some module out:
+
+- If that matters little, the small step is left out, and the later one saves less than it did, since that module still loads.
+- If the plan would lose 5 ms or more, or the later step would fall below 5 ms, the small step's imports move as part of the later one.
+
+So there's still a step for each one that saved 5 ms without the option.
 
 ## Planning from a record
 
@@ -138,7 +150,8 @@ Savings:
 - Each import that startup may run is a route to all that it loads, and so is each load that was found in the log or in a library. The entry has a route to each plugin that was found, which no move takes away.
 - A module is counted as saved only if startup had a route to it, and has none after the plan's moves.
 - No module is counted twice, and a step's saving is the sum of its modules' measured times.
-- No saving is missed among the imports that were found able to move. If any group of them would leave no route to a module that takes time, the plan keeps it out and counts it.
+- No saving is missed among the imports that were found able to move. If any group of them would leave no route to a module that takes time, the plan keeps it out and counts it. With `--min-saving`, that goes for each module that takes at least the minimum.
+- No step saves less than the minimum that was read from `--min-saving`.
 
 What moves:
 
@@ -167,9 +180,10 @@ Marked modules and fallbacks:
 - That a module's routes are in the order that Python follows them, which of them are sure to be followed, and that marked modules also finish loading in the same order. Likewise their order where a submodule calls its package's code, or the entry is imported and so runs again. An import in a function is taken to run as its module begins to load, if it runs at all.
 - That the program still works where a name is bound again, a submodule is read without being imported, or imports are circular. Likewise that an import does the same in the function that takes it, as it may not in a `__del__`.
 - That a fallback still happens. That also takes finding the imports that have one, what a tested module loads by calling its package's functions, the exceptions that have to give way, and the ways in to a cycle.
+- Reading `--min-saving`, which steps it leaves out or joins, the note on what that costs, and that no answer changes without it.
 - The plan's ranking, and its printing.
 
-test/follow_plans.py also checks plans against Python: it generates programs, edits them as each step says, and runs them. They have cycles, re-exports, star imports, libraries and callbacks, and it also asks whether more could plainly have been saved. test/try_idioms.py does the same with small programs that combine Python's idioms, such as each way to write `__all__`. Both also plan from records of real runs. test/keep_fallbacks.py follows plans with each library missing in turn. test/large.py plans 6,000 modules, in about a second.
+test/follow_plans.py also checks plans against Python: it generates programs, edits them as each step says, and runs them. They have cycles, re-exports, star imports, libraries and callbacks, and it also asks whether more could plainly have been saved. test/try_idioms.py does the same with small programs that combine Python's idioms, such as each way to write `__all__`. Both also plan from records of real runs, and the first with `--min-saving`. test/keep_fallbacks.py follows plans with each library missing in turn. test/large.py plans 6,000 modules, in about a second.
 
 ## What it can't see
 

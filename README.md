@@ -143,21 +143,24 @@ It can also keep an import that was safe to move, since it holds modules that ar
 
 ## What's proved
 
-The proofs start from what was found in the source and the times: each import and what it loads, and what each name was traced to. They also start from what was read from the records. They end at the plan, before it's printed. They're about the runs that give a plan, and don't rule out a refusal or a crash.
+The rules below are proved of what the planner found in your source, times, records and options. Finding it is only tested. If an import, a call or a read of a name was missed, a saving can be too high or too low, a marked module can be postponed, and following the plan can break your program. "What it can't see", below, and REVIEWS.md give the known cases.
+
+The proofs end at the plan, before it's printed, and don't rule out a refusal or a crash. A *route* is a chain of imports that was found, by which startup may load a module.
 
 Savings:
 
-- Each import that startup may run is a route to all that it loads, and so is each load that was found in the log or in a library. The entry has a route to each plugin that was found, which no move takes away.
+- The routes include each import in startup code, and each load that was found in the log or in a library. Each plugin that was found has a route that no move takes away.
 - A module is counted as saved only if startup had a route to it, and has none after the plan's moves.
 - No module is counted twice, and a step's saving is the sum of its modules' measured times.
-- No saving is missed among the imports that were found able to move. If any group of them would leave no route to a module that takes time, the plan keeps it out and counts it. With `--min-saving`, that goes for each module that takes at least the minimum.
-- No step saves less than the minimum that was read from `--min-saving`.
+- No saving is missed because several imports have to move together. If some group of the imports that were found able to move would leave no route to a module that takes time, the plan saves that module.
+- With `--min-saving`, that's only proved for a module whose own time is at least the minimum. It's only tested that a step is kept when its saving adds up from smaller modules, as a library's often does.
+- No step saves less than the minimum.
 
 What moves:
 
-- Only an unconditional top-level import that binds one name moves.
-- An import moves only if each of its uses is inside a function that isn't startup code, and isn't a decorator or a base class. Each of those functions is in the plan. Every read that was traced to an import counts as a use.
-- No import moves if its file has a mention of `sys.path` on each side of it. Finding the mentions is only tested.
+- Only an unconditional top-level import moves, and never a star import.
+- An import moves only if each read that was traced to it is inside a function that isn't startup code, and none is a decorator or a base class. The plan lists each of those functions.
+- No import moves if `sys.path` is mentioned both above and below it in its file, outside function bodies.
 - Startup code includes the entry and its main block. It includes each module that startup code imports, each function that it calls or mentions by a name that was traced to it, and each class body that it defines.
 - If startup code mentions a class, other than as a type, that class's special methods such as `__init__` are startup code. So is each of its methods whose name startup code reads as an attribute of anything.
 - The only exceptions to those two are the functions and literals that `--after-startup` names, and the functions that a record doesn't list in a file that it shows loading.
@@ -167,13 +170,13 @@ Marked modules and fallbacks:
 
 - If you mark a library that your CSV lists, you only get a plan if startup has a route to it.
 - No import that itself loads a marked module moves.
-- Along the routes, the same marked modules load during startup after the plan's moves, and they begin to load in the same order, whichever conditional imports are taken. That includes those that are reached through other modules.
-- No import moves out of a module that a guarded import has a route to, unless it's the entry or one of its packages, or those load it through unconditional top-level imports alone.
-- If no import has a fallback, the rule for guarded imports holds no import.
+- If startup loads modules only by the routes, it loads the same marked modules after the plan's moves, and they begin to load in the same order. That holds whichever conditional imports are taken, and for a marked module that's reached through others.
+- No import moves out of a module that a guarded import has a route to, with two exceptions: the entry and its packages, and what they load through unconditional top-level imports alone.
+- If no import has a fallback, the rule for guarded imports makes none stay.
 
 ## What's only tested
 
-- Reading the source and the times, finding the entry and what each import loads, and tracing names and base classes.
+- Reading the source and the times, finding the entry and what each import loads, tracing names and base classes, and finding the mentions of `sys.path`.
 - Reading and joining records, and matching their lines to files and functions. Likewise finding the plugins, that a function which isn't listed can take an import, and that no answer changes without `--ran`.
 - Finding the rest of the startup code, such as a decorated function, or a method that's called by a computed name or by a library's base class. Likewise the plain calls that `--after-startup` doesn't cover, such as a constructor's, and the uses that no dotted name spells out.
 - That there are no needless routes, uses or startup code, and that no import is held without need.

@@ -352,6 +352,41 @@ def reads():
         yield Program(f"import kit.mesh\n{lines}\ndef later():\n    kit.mesh\n{kit}")
 
 
+def whole_modules():
+    """Code that gets hold of a module finds the same names in it, however it looks. A plain import still moves."""
+    holders = [
+        "import kit.mesh\nshow(kit.mesh)",
+        "import kit.mesh as m\nfor each in [m]:\n    show(each)",
+        "from kit import mesh\nALL = {'mesh': mesh}\nshow(ALL['mesh'])",
+        "from kit import mesh\nalias = mesh\nshow(module=alias)",
+        "import kit.mesh\ndef later():\n    from kit import mesh as m\n    show(m)",
+        "import ui\nshow(ui.find())\n# ui.py\nfrom kit import mesh\ndef find():\n    return mesh",
+        "import ui\nshow(ui.mesh)\n# ui.py\nfrom kit import mesh",
+        "import importlib\nshow(importlib.import_module('kit.mesh'))",
+        "import importlib\nshow(importlib.import_module('kit.' + 'MESH'.lower()))",
+        "import importlib\nshow(importlib.import_module('KIT.MESH'.lower()))",
+        "from importlib import import_module as load\nimport kit.mesh\ndef later():\n    show(load('kit.mesh'))",
+        "show(__import__('kit.mesh', fromlist=['_']))",
+    ]
+    readers = [
+        "import inspect\nBODY dict(inspect.getmembers(module))",
+        "from inspect import getmembers as members\nBODY dict(members(module))",
+        "BODY vars(module)",
+        "BODY next(map(vars, [module]))",
+        "BODY dir(module)",
+        "import builtins\nBODY builtins.dir(module)",
+        "BODY module.__dict__",
+        "BODY getattr(module, '__dict__')",
+        "BODY [name for name in ['work'] if getattr(module, name, None)]",
+    ]
+    uses_work = "from heavy import work\ndef go():\n    work()"
+    offers = [uses_work, f"from tools import *\n# tools.py\nfrom base import *\n# base.py\n{uses_work}"]
+    for holder, reader, offer in product(holders, readers, offers):
+        show = reader.replace("BODY", "def show(module):\n    names =") + "\n    print('work' in names)"
+        mesh = f"# kit/mesh.py\nimport fbx\ndef convert():\n    fbx\n{offer}"
+        yield Program(f"{show}\n{holder}\n{mesh}\n# ../libraries/fbx.py\n", saves=("fbx",))
+
+
 def destinations():
     """A function behaves as it did once it has taken an import."""
     imports = [("import heavy", "heavy.work()"), ("from tools import __work as work", "work()"), ("import __tools as t", "t")]
@@ -494,6 +529,7 @@ FAMILIES = [
     startup_calls,
     constructors,
     reads,
+    whole_modules,
     destinations,
     values,
     search_paths,

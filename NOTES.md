@@ -19,6 +19,7 @@
 13. Without `--ran`, the rules for records change no answer.
 14. No step in my plan saves less than the minimum that I gave.
 15. Without `--min-saving`, or with 0, the rules for a minimum change no answer.
+16. No `from` import moves out of a module that's read whole.
 
 ## Other rules
 - Startup is the entry module's top level and every function that it may reach, callbacks and decorated functions included. `--after-startup` is taken at its word, unless a record lists the function.
@@ -35,6 +36,9 @@
 - It stays if a default value, a class body, an evaluated annotation or any main block needs it. A postponed or quoted annotation counts too, except on an undecorated function.
 - It stays if a function that uses it calls `locals()`, `vars()` or `dir()`, or is in a class that would mangle a `__name` in it. It stays if a class with a `__del__` may lead to a use of it, even from its constructor, since imports fail once Python is exiting.
 - For the rule on `sys.path`, any read or change is a mention, even in a class body, in a main block or on the import's own line. `from sys import path` itself isn't one, and a lambda's body is a function body.
+- A module that's the argument of `getattr` or `hasattr` is read whole, even if the name is spelled out. So is one that's only tested, as in `if fbx:`. `vars(kit)` and `globals()` don't mention the modules that they'd find.
+- A module that's read whole passes that on to each one that it star-imports, unless that one has a fixed `__all__`.
+- For the rule on reading whole, `import_module` may load the packages on the way to its module, and the calling module if the name fits. An import statement counts wherever it is, even in a file that startup doesn't load. `getmembers_static` counts as `getmembers`.
 - `from a import x` stays if any code assigns `a.x`. The first route from a package to a submodule stays if the package binds that name to something else.
 - A star import of a module whose `__all__` is computed may read any of its names, and load any of its submodules.
 - After `import a.b` and `import a.c`, reading `a.f` counts as a use of both.

@@ -141,6 +141,24 @@ The rule has limits. In these cases a plan can still lose a fallback, or change 
 
 It can also keep an import that was safe to move, since it holds modules that are always installed too. `except Exception` around all of `main` guards each import that's written there.
 
+## Modules that are read whole
+
+Source can't tell which names `inspect.getmembers(mesh)` or `config.from_object(settings)` reads. So no `from` import moves out of a module that's *read whole*, which it is if either holds:
+
+- Any code mentions it other than to name an attribute of it, as in an argument or a list.
+- `import_module` may load it, from a file that uses `getmembers`, `vars`, `dir`, `__dict__`, or `getattr` with a computed name. If its name has no fixed start, only modules that no import statement loads count, and never the entry.
+
+If nothing else holds the import, `--explain` says `may be needed where its module is read whole, at app.py:4`. If several places read it, that's the first by path, and then by line.
+
+The rule may keep an import that nothing reads. In these cases a name can still go missing:
+
+- It's bound by a plain `import heavy`, or it's a submodule of the module that's read.
+- One file calls `import_module`, and another file or a library lists the names.
+- The name has no fixed start, and an import statement loads the module too, even one in your tests. A relative name only has a fixed start with `__package__`.
+- The module comes from `sys.modules`, `pkgutil`, or another module's names, as by `getattr(kit, name)`.
+
+List such a name in its module's `__all__`, and its import stays.
+
 ## What's proved
 
 The rules below are proved of what the planner found in your source, times, records and options. Finding it is only tested. If an import, a call or a read of a name was missed, a saving can be too high or too low, a marked module can be postponed, and following the plan can break your program. "What it can't see", below, and REVIEWS.md give the known cases.
@@ -161,6 +179,7 @@ What moves:
 - Only an unconditional top-level import moves, and never a star import.
 - An import moves only if each read that was traced to it is inside a function that isn't startup code, and none is a decorator or a base class. The plan lists each of those functions.
 - No import moves if `sys.path` is mentioned both above and below it in its file, outside function bodies.
+- No `from` import moves out of a module that was found to be read whole.
 - Startup code includes the entry and its main block. It includes each module that startup code imports, each function that it calls or mentions by a name that was traced to it, and each class body that it defines.
 - If startup code mentions a class, other than as a type, that class's special methods such as `__init__` are startup code. So is each of its methods whose name startup code reads as an attribute of anything.
 - The only exceptions to those two are the functions and literals that `--after-startup` names, and the functions that a record doesn't list in a file that it shows loading.
@@ -176,7 +195,7 @@ Marked modules and fallbacks:
 
 ## What's only tested
 
-- Reading the source and the times, finding the entry and what each import loads, tracing names and base classes, and finding the mentions of `sys.path`.
+- Reading the source and the times, finding the entry and what each import loads, tracing names and base classes, and finding the mentions of `sys.path` and the modules that are read whole.
 - Reading and joining records, and matching their lines to files and functions. Likewise finding the plugins, that a function which isn't listed can take an import, and that no answer changes without `--ran`.
 - Finding the rest of the startup code, such as a decorated function, or a method that's called by a computed name or by a library's base class. Likewise the plain calls that `--after-startup` doesn't cover, such as a constructor's, and the uses that no dotted name spells out.
 - That there are no needless routes, uses or startup code, and that no import is held without need.

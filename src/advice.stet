@@ -8,6 +8,7 @@ import ./loading
 import ./names { Names }
 import ./plan { Micros, Plan }
 import ./project { Code, Project }
+import ./read_whole
 import ./reads
 import ./record { Record }
 import ./routes { ImportId, ModuleId, Routes, moving_more_loads_less }
@@ -142,6 +143,7 @@ pub fn Advice.new(project: Project, marks: Marks, min_saving: Micros = 0) -> Adv
     hazards: risky,
     tested,
     ways_in,
+    read_whole: read_whole.find(names),
   }
 
   Advice.from_evidence(evidence, routes, min_saving)

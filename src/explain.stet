@@ -4,6 +4,7 @@ import ./anchors { Reason }
 import ./hazards { Hazard }
 import ./outline { Role, top_level }
 import ./project { Code, Project }
+import ./read_whole { Reading }
 import ./reads { Use }
 import ./report
 import ./routes { ImportId, ModuleId }
@@ -75,6 +76,7 @@ fn hold_text(evidence: Evidence, id: ImportId, hold: Hold) -> Text {
       places = [above, below].map(line => report.place(evidence.project, code.module, line))
       "comes between the uses of sys.path at {places.join(" and ")}"
     }
+    :read_whole(reading) => reading_text(evidence.project, reading)
   }
 }
 
@@ -88,6 +90,13 @@ fn hazard_text(project: Project, hazard: Hazard) -> Text {
     :offered_by(id) =>
       "may be read as an attribute of {project.modules[id].name}, by whatever loads it"
   }
+}
+
+fn reading_text(project: Project, reading: Reading) -> Text {
+  text = "may be needed where its module is read whole, at "
+    + report.place(project, reading.reader, reading.line)
+  line = reading.loaded_at else return text
+  "{text}, once it's loaded at {report.place(project, reading.reader, line)}"
 }
 
 fn tested_text(evidence: Evidence, guard: ImportId) -> Text {

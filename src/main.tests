@@ -1788,3 +1788,29 @@ test "a name with no fixed start only holds the modules that no statement loads"
 
   expect_plan(listing, ["importlib,1", "mesh,5", "meshlib,100", "ui,4", "sdk,20"], stdout)
 }
+
+test "--explain gives the place where a module is read whole" with scenarios {
+  listing = """
+    # app.py
+    import settings
+    plugin = import_module("mesh")
+    print(dir(plugin))
+    configure(settings)
+    # mesh.py
+    from a import Reader
+    def default(): Reader()
+    # settings.py
+    from b import TARGET
+    def describe(): TARGET
+    """
+
+  staying = """
+      mesh.py:1: from a import Reader
+          may be needed where its module is read whole, at app.py:3, once it's loaded at app.py:2
+      settings.py:1: from b import TARGET
+          may be needed where its module is read whole, at app.py:4
+
+    """
+
+  expect run_on(listing, "module,ms\na,1\nb,1", "--explain").stdout.contains(staying)
+}

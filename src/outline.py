@@ -11,6 +11,8 @@ TOP_LEVEL = 0
 ANY_NAME = "*"
 IMPORT_ERRORS = ("ImportError", "ModuleNotFoundError", "Exception", "BaseException")
 IMPORTERS = ("import_module", "__import__")
+MEMBER_LISTERS = frozenset(["getmembers", "getmembers_static", "__dict__"])
+REFLECTING_BUILTINS = frozenset(["vars", "dir", "getattr"])
 SYS_PATH = re.compile(r"(os\.)?sys\.path(\.|$)")
 
 # Warnings about the source, such as for an invalid escape, aren't this tool's to print.
@@ -42,6 +44,7 @@ def outline(source: bytes) -> Outline:
         exports_vary=reader.exports_vary or reader.exports_are_computed,
         exports_are_computed=reader.exports_are_computed,
         path_uses=reader.path_uses,
+        reflects_at=min(reader.reflections, default=None),
     )
 
 
@@ -130,6 +133,10 @@ class Place:
         """Whether this is a class body that binds the name, as in `size = property(get_size)`."""
         table, name = self.tables[0][0], self.mangle(name)
         return isinstance(table, symtable.Class) and name in table.get_identifiers() and table.lookup(name).is_local()
+
+    def binds_global(self, name):
+        table = self.tables[-1][0]
+        return name in table.get_identifiers() and (table.lookup(name).is_assigned() or table.lookup(name).is_imported())
 
     def reference(self, node, is_called=False):
         """The Reference for a dotted name, or None for a local or any other expression."""
@@ -251,6 +258,8 @@ class Reader:
         self.postpones_annotations = self.exports_vary = self.exports_are_computed = False
         self.children = {}  # Each symbol table's own tables, by name and line.
         self.callees = set()  # The nodes that are called, outside lambdas.
+        self.reflections = []  # The lines that may read names that they don't spell out.
+        self.plain_getattrs = set()  # The getattr of each call that does spell its name out.
         self.origins = {}  # The dotted names that each imported name may stand for, by owner and name.
 
     def walk(self, tree, place):
@@ -315,6 +324,8 @@ class Reader:
             form, name = (Form.star, None) if each.name == "*" else (Form.member(each.name), each.name)
             self.add_import(place, each, node.level, node.module or "", form, name, each.asname)
             source = "." * node.level + (node.module or "")
+            if each.asname and (name in MEMBER_LISTERS or (source == "builtins" and name in REFLECTING_BUILTINS)):
+                self.reflections.append(each.lineno)
             if name:
                 self.add_origin(place, each.asname or name, f"{source}.{name}")
             elif source == "sys":
@@ -323,6 +334,8 @@ class Reader:
     def visit_Attribute(self, node, place):
         scope = self.scopes[place.scope]
         root, attributes = split_attributes(node)
+        if self.is_reflection(node, attributes or [root.id], place):
+            self.reflections.append(node.lineno)
         if not isinstance(root, ast.Name):
             scope.attributes.extend(attributes)
             yield root, place
@@ -335,12 +348,24 @@ class Reader:
 
     visit_Name = visit_Attribute
 
+    def is_reflection(self, node, names, place):
+        if names[-1] not in REFLECTING_BUILTINS:
+            return not MEMBER_LISTERS.isdisjoint(names)
+        if node in self.plain_getattrs or place.is_type or not isinstance(node.ctx, ast.Load):
+            return False
+        if isinstance(node, ast.Attribute):
+            return last_name(node.value) == "builtins"
+        # `dir` is often a variable.
+        return place.owner(node.id) is not None and (node in self.callees or not place.binds_global(node.id))
+
     def visit_Call(self, node, place):
         called = last_name(node.func)
         if self.importers and isinstance(node.func, ast.Name):
             called = self.importers.get((place.owner(called), called), called)
         if not place.is_in_lambda:
             self.read_callee(node, place)
+        if called == "getattr" and len(node.args) > 1 and text_of(node.args[1]) not in (None, "__dict__"):
+            self.plain_getattrs.add(node.func)
         arguments = node.args + [keyword.value for keyword in node.keywords]
         match node.func, node.args:
             case _ if called in IMPORTERS and arguments:

@@ -99,6 +99,8 @@ pub data Outline {
   exports_vary: Bool = false,          // It may have only some of them.
   exports_are_computed: Bool = false,  // It may have others too.
   path_uses: List<Position> = [],      // Its mentions of sys.path, outside function bodies.
+  // The first line that uses getmembers, vars, dir, __dict__, or getattr with a computed name.
+  reflects_at: Size? = none,
 } where every id in 1..scopes.size { scopes[id].parent < id }
 
 // Whether a scope runs as its module is imported, with no call.

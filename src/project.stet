@@ -72,9 +72,7 @@ pub fn Project.new(files: [SourceFile], timings: Timings, entry: Str) -> Project
 
 // A CSV may leave out any module. A log only leaves out one that import_module loads, so any other
 // is for another platform, or isn't installed.
-pub fn Project.may_be_unlisted(self, site: Import) -> Bool {
-  not @has_log or site.written.form is :called | :computed
-}
+pub fn Project.may_be_unlisted(self, site: Import) -> Bool { not @has_log or site.is_call() }
 
 // Whether it took time to load, and nothing shows what it imports, except perhaps the log.
 pub fn Module.is_unread(self) -> Bool {
@@ -110,6 +108,9 @@ pub fn Project.full_name(self, code: Code) -> Text {
 }
 
 pub fn Import.code(self) -> Code { Code { module: @module, scope: @written.scope } }
+
+// Whether it's a call of import_module or __import__, and not a statement.
+pub fn Import.is_call(self) -> Bool { @written.form is :called | :computed }
 
 pub fn Import.bound_name(self) -> Str? {
   match @written.form {
@@ -195,11 +196,7 @@ fn Project.add_file(edit self, name: Str, file: SourceFile) {
 // when a library's function imports on the project's behalf.
 fn Project.add_seen_loads(edit self, timings: Timings) {
   // Python doesn't log a module that import_module loads, and puts its imports down to the caller.
-  loaded_by_call = @imports.flat_map(site => if site.written.form is :called | :computed {
-    site.loads
-  } else {
-    []
-  })
+  loaded_by_call = @imports.flat_map(site => if site.is_call() { site.loads } else { [] })
 
   misplaced = Set.of(Set.of(loaded_by_call).keys().flat_map(module => @top_level_loads(module)))
 

@@ -4,6 +4,7 @@ import ./dotted
 import ./hazards { Hazard }
 import ./outline { top_level }
 import ./project { Code, Import, Project }
+import ./read_whole { Reading }
 import ./reads { Use }
 import ./routes { ImportId, ModuleId }
 import ./startup { Startup }
@@ -21,6 +22,7 @@ pub type Hold =
   | tested_by(ImportId)  // That guarded import may load its module.
   | leads_to_tested(ModuleId)  // That module is tested, and it matters how its cycle is entered.
   | between_path_uses(above: Size, below: Size)  // The nearest lines that use sys.path.
+  | read_whole(Reading)
 
 pub type Verdict = move_into(List<Code>) | stay(Hold)
 
@@ -34,6 +36,7 @@ pub data Evidence {
   hazards: Map<ImportId, Hazard>,
   tested: Map<ModuleId, ImportId>,   // The modules that a fallback depends on, by guarded import.
   ways_in: Map<ImportId, ModuleId>,  // The imports that may decide how a tested cycle is entered.
+  read_whole: Map<ModuleId, Reading>,
 }
 
 // What has to be true of an import that moves into these functions.
@@ -53,6 +56,7 @@ pub spec fn Evidence.allows(self, id: Int, functions: [Code]) -> Bool {
     and every module, _ in @tested { module != site.module }
     and every held, _ in @ways_in { held != id }
     and not is_between_path_uses(@project, site)
+    and (site.written.form is :whole or every module, _ in @read_whole { module != site.module })
 }
 
 spec fn is_between_path_uses(project: Project, site: Import) -> Bool {
@@ -89,6 +93,10 @@ pub fn Evidence.verdict(self, id: ImportId) -> Verdict {
     if @tested.get(@project.imports[id].module) is some(guard) { return :stay(:tested_by(guard)) }
     if @ways_in.get(id) is some(module) { return :stay(:leads_to_tested(module)) }
     if path_hold(@project, @project.imports[id]) is some(hold) { return :stay(hold) }
+    if @project.imports[id].written.form is :member(_)
+        and @read_whole.get(@project.imports[id].module) is some(reading) {
+      return :stay(:read_whole(reading))
+    }
   }
 
   verdict

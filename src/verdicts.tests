@@ -14,6 +14,7 @@ fn verdict(listing: Str) -> Text {
     hazards: Map(),
     tested: Map(),
     ways_in: Map(),
+    read_whole: Map(),
   }
 
   match evidence.verdict(project.modules[project.entry].imports[0]) {

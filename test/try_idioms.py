@@ -380,11 +380,11 @@ def whole_modules():
         "BODY [name for name in ['work'] if getattr(module, name, None)]",
     ]
     uses_work = "from heavy import work\ndef go():\n    work()"
-    offers = [uses_work, f"from tools import *\n# tools.py\nfrom base import *\n# base.py\n{uses_work}"]
-    for holder, reader, offer in product(holders, readers, offers):
+    files = f"# tools.py\nfrom base import *\n# base.py\n{uses_work}\n# ../libraries/fbx.py\n"
+    for holder, reader, offer in product(holders, readers, [uses_work, "from tools import *"]):
         show = reader.replace("BODY", "def show(module):\n    names =") + "\n    print('work' in names)"
-        mesh = f"# kit/mesh.py\nimport fbx\ndef convert():\n    fbx\n{offer}"
-        yield Program(f"{show}\n{holder}\n{mesh}\n# ../libraries/fbx.py\n", saves=("fbx",))
+        mesh = f"# kit/mesh.py\n{offer}\nimport fbx\ndef convert():\n    fbx"
+        yield Program(f"{show}\n{holder}\n{mesh}\n{files}", saves=("fbx",))
 
 
 def destinations():

@@ -1,0 +1,86 @@
+// Finds the modules that are read whole. Source can't tell which of their names are read, so none
+// of their `from` imports can move.
+import graph
+import ./names { Names }
+import ./outline { Reference, any_name }
+import ./project { Code, Import, Project }
+import ./routes { ModuleId }
+
+// A place that may read any name of a module.
+pub data Reading {
+  reader: ModuleId,
+  line: Size,
+  loaded_at: Size? = none,  // The line of the reader's import_module, if it gets the module so.
+}
+
+// Returns each such module, with the first place that reads it, by path and then by line.
+pub fn find(names: Names) -> Map<ModuleId, Reading> {
+  project = names.project
+  readings = (mentioned(names) + loaded_by_name(project)).sorted_by(((_, reading)) => {
+    (project.modules[reading.reader].path else panic("only a file has code"), reading.line)
+  })
+
+  var found = Map<ModuleId, Reading>()
+  for (module, reading) in readings {
+    if found.has(module) { continue }
+    for each in with_star_sources(names, module) { _ = found.get_or_insert(each, reading) }
+  }
+
+  found
+}
+
+fn mentioned(names: Names) -> List<(ModuleId, Reading)> {
+  var found = List<(ModuleId, Reading)>()
+  for reader, each in names.project.modules {
+    for scope in each.outline.scopes {
+      for reference in scope.references {
+        if not may_hand_on_module(reference) { continue }
+        for module in names.resolve(reader, reference).modules {
+          found.push((module, Reading { reader, line: reference.line }))
+        }
+      }
+    }
+  }
+
+  found
+}
+
+// A call is of a module's namesake, as after `from .read import read`. And `vars(kit)` doesn't
+// mention the modules that kit has imported.
+fn may_hand_on_module(reference: Reference) -> Bool {
+  not (reference.is_called or reference.is_stored)
+    and not reference.path.any(name => name == any_name or name == "__dict__")
+}
+
+fn loaded_by_name(project: Project) -> List<(ModuleId, Reading)> {
+  by_statement =
+    Set.of(project.imports.flat_map(site => if site.is_call() { [] } else { site.loads }))
+  var found = List<(ModuleId, Reading)>()
+  for site in project.imports {
+    if not site.is_call() { continue }
+    line = project.modules[site.module].outline.reflects_at else continue
+    for module in site.loads + own_modules_named(project, site) {
+      if site.from.is_empty() and (by_statement.has(module) or module == project.entry) { continue }
+      found.push((module, Reading { reader: site.module, line, loaded_at: site.written.line }))
+    }
+  }
+
+  found
+}
+
+// A call never loads its own module or that one's packages, but it may return them.
+fn own_modules_named(project: Project, site: Import) -> List<ModuleId> {
+  if site.written.form is :called { return [project.named_by(site)] }
+  if site.from.is_empty() { return [] }
+  project.lineage(project.modules[site.module].name).filter(id => {
+    project.modules[id].name.strip_prefix(site.from) is some(rest) and not rest.is_empty()
+  })
+}
+
+// A star import hands on all of a module's names, unless its __all__ chooses among them.
+fn with_star_sources(names: Names, start: ModuleId) -> Set<ModuleId> {
+  graph.reachable([start], module => names.star_sources(Code { module }).filter(source => {
+    found = names.project.modules[source].outline
+    found.exports_vary or not found.assigned.has("__all__")
+  }))
+}

@@ -409,6 +409,65 @@ def destinations():
         yield Program(f"{statement}\n{function.replace('USE', use)}\n# tools.py\n__work = int\n# __tools.py")
 
 
+def exits():
+    """What runs as Python exits still can, whatever the options. A callback beside it still takes its import."""
+    flush, method = "def flush():\n    USE\n", "    def NAME(self, *_):\n        USE\n"
+    store = f"class Store:\n{method.replace('NAME', 'save')}"
+    registrations = [
+        f"import atexit\n{flush}atexit.register(flush)",
+        f"import atexit\n@atexit.register\n{flush}",
+        f"import atexit as hooks\n{flush}hooks.register(flush)",
+        f"from atexit import register\n@register\n{flush}",
+        f"{flush}def start():\n    on_exit(flush)\nfrom atexit import register as on_exit\nstart()",
+        f"{flush}import hooks\n# hooks.py\nfrom atexit import *\nimport ui\nregister(ui.flush)",
+        f"import atexit\n{flush}on_exit = atexit.register\non_exit(flush)",
+    ]
+    hooks = [
+        f"{flush}atexit.register(lambda: flush())",
+        f"{flush}atexit.register(lambda job: job(), flush)",
+        f"import functools\n{flush}hook = functools.partial(flush)\natexit.register(hook)",
+        f"{flush}for hook in [flush]:\n    atexit.register(hook)",
+        f"{flush}JOBS = [flush]\n@atexit.register\ndef finish():\n    JOBS[0]()",
+        "def start():\n    def flush():\n        USE\n    atexit.register(flush)\nstart()",
+        "def start():\n    def flush():\n        USE\n    @atexit.register\n    def finish():\n        flush()\nstart()",
+        "def make():\n    def flush():\n        USE\n    return flush\natexit.register(make())",
+        "def logged(f):\n    def wrapper():\n        USE\n    return wrapper\n@atexit.register\n@logged\ndef flush():\n    pass",
+        f"{store}atexit.register(Store().save)",
+        f"{store}store = Store()\natexit.register(store.save)",
+        f"{store}    def __init__(self):\n        atexit.register(self.save)\n        dict(drop=on_drop)\nStore()",
+        f"{store}def finish(job):\n    job.save()\natexit.register(finish, [Store()][0])",
+        f"{store}jobs = [Store()]\n@atexit.register\ndef finish():\n    jobs[0].save()",
+        f"class Store:\n{method.replace('NAME', '__call__')}store = Store()\natexit.register(store)",
+        f"class Store:\n{method.replace('NAME', '__len__')}        return 0\n"
+        "store = Store()\n@atexit.register\ndef finish():\n    len(store)",
+        "import importlib\njob = importlib.import_module('job')\n@atexit.register\ndef finish():\n    job.flush()\n"
+        f"# job.py\nimport pool\n{flush}",
+    ]
+    close = method.replace("NAME", "close")
+    streams = [
+        f"import io\nclass Journal(io.StringIO):\n{close}",
+        f"import io as streams\nclass Journal(streams.RawIOBase):\n{method.replace('NAME', 'flush')}",
+        f"from io import BytesIO as Buffer\nclass Journal(Buffer):\n{close}",
+        f"from compat import Text\nclass Journal(Text):\n{close}",
+        f"import io\nBase = io.IOBase\nclass Journal(Base):\n{close}",
+        f"import io\nclass Base(io.StringIO):\n    pass\nclass Journal(Base):\n{close}",
+        f"import io\nclass Mixin:\n{close}class Journal(Mixin, io.StringIO):\n    pass\n",
+        f"import compat\nclass Journal(compat.StringIO):\n{close}",
+        f"import io\n{flush}class Journal(io.StringIO):\n{close.replace('USE', 'flush()')}",
+        f"import io\n{store}store = Store()\nclass Journal(io.StringIO):\n{close.replace('USE', 'store.save()')}",
+        f"{store}store = Store()\nclass Journal:\n    def __del__(self):\n        store.save()\n",
+    ]
+    cases = registrations + [f"import atexit\n{each}" for each in hooks] + [f"{each}kept = [Journal()]" for each in streams]
+
+    # Like concurrent.futures, pool can't be loaded once Python has begun to exit.
+    files = "# pool.py\nimport threading\nthreading._register_atexit(int)\n# fbx.py\n"
+    files += "# compat.py\nfrom io import *\nclass Text(TextIOBase):\n    pass\n"
+    for case, options in product(cases, [{"is_recorded": True}, {"after_startup": ("*",)}]):
+        ui = f"import pool\nimport fbx\ndef on_drop():\n    fbx\ndef on_sync():\n    pool\ndict(drop=on_drop)\n{case}"
+        source = f"import threading\nimport ui\n{files}# ui.py\n{ui}".replace("USE", "print(pool.__name__)")
+        yield Program(source, saves=("spare", "fbx"), **options)
+
+
 def values():
     """A name has the value that it had, however it's changed after startup."""
     changes = [
@@ -531,6 +590,7 @@ FAMILIES = [
     reads,
     whole_modules,
     destinations,
+    exits,
     values,
     search_paths,
     unseen_calls,

@@ -20,6 +20,7 @@
 14. No step in my plan saves less than the minimum that I gave.
 15. Without `--min-saving`, or with 0, the rules for a minimum change no answer.
 16. No `from` import moves out of a module that's read whole.
+17. No import moves into a function that I registered to run at exit.
 
 ## Other rules
 - Startup is the entry module's top level and every function that it may reach, callbacks and decorated functions included. `--after-startup` is taken at its word, unless a record lists the function.
@@ -35,6 +36,8 @@
 - It stays if its name is bound again or declared `global`, or if its module calls `globals()`, `eval` or `exec`.
 - It stays if a default value, a class body, an evaluated annotation or any main block needs it. A postponed or quoted annotation counts too, except on an undecorated function.
 - It stays if a function that uses it calls `locals()`, `vars()` or `dir()`, or is in a class that would mangle a `__name` in it. It stays if a class with a `__del__` may lead to a use of it, even from its constructor, since imports fail once Python is exiting.
+- All that's mentioned in the arguments of `atexit.register` counts as given to it, and so does what its own file assigns to a variable that's the first argument. That holds even if the call is never run, or is undone by `unregister`.
+- A registered function may lead to any method that it names, of any class. All code that runs at exit may lead to its decorators' wrappers, and to the special or named methods of `self` and of an object that it names, as after `store = Store()`. That leaves out the object's constructor.
 - For the rule on `sys.path`, any read or change is a mention, even in a class body, in a main block or on the import's own line. `from sys import path` itself isn't one, and a lambda's body is a function body.
 - A module that's the argument of `getattr` or `hasattr` is read whole, even if the name is spelled out. So is one that's only tested, as in `if fbx:`. `vars(kit)` and `globals()` don't mention the modules that they'd find.
 - A module that's read whole passes that on to each one that it star-imports, unless that one has a fixed `__all__`.

@@ -159,6 +159,21 @@ The rule may keep an import that nothing reads. In these cases a name can still 
 
 List such a name in its module's `__all__`, and its import stays.
 
+## Code that runs at exit
+
+Imports can fail once Python is exiting. So whatever the options, no import moves into these, or into what they may lead to, and no note suggests that:
+
+- A function that's given to `atexit.register`, by a call or as a decorator. If it calls `job.save()`, every method named save counts.
+- A class that has a `__del__`, or inherits from one of io's streams, such as `io.StringIO`. All of a stream's methods count.
+
+In a large program, that can hold many imports that were safe to move. An import can still move into code that runs at exit, or be first loaded there, in these cases:
+
+- The function is registered by a helper of yours or a library's, or by `weakref.finalize`. Or the class inherits its `__del__` from a library's class other than io's.
+- It's only reached through a variable, as in a list that's filled by `append`, or it's called by a library's base class, or by the `finally` of a suspended generator.
+- It has an import of its own, which only worked because startup had loaded that module.
+
+Mark the module that such code needs with `--side-effects`, and it stays loaded.
+
 ## What's proved
 
 The rules below are proved of what the planner found in your source, times, records and options. Finding it is only tested. If an import, a call or a read of a name was missed, a saving can be too high or too low, a marked module can be postponed, and following the plan can break your program. "What it can't see", below, and REVIEWS.md give the known cases.
@@ -180,6 +195,7 @@ What moves:
 - An import moves only if each read that was traced to it is inside a function that isn't startup code, and none is a decorator or a base class. The plan lists each of those functions.
 - No import moves if `sys.path` is mentioned both above and below it in its file, outside function bodies.
 - No `from` import moves out of a module that was found to be read whole.
+- No import moves into a function that was found able to run at exit.
 - Startup code includes the entry and its main block. It includes each module that startup code imports, each function that it calls or mentions by a name that was traced to it, and each class body that it defines.
 - If startup code mentions a class, other than as a type, that class's special methods such as `__init__` are startup code. So is each of its methods whose name startup code reads as an attribute of anything.
 - The only exceptions to those two are the functions and literals that `--after-startup` names, and the functions that a record doesn't list in a file that it shows loading.
@@ -200,7 +216,7 @@ Marked modules and fallbacks:
 - Finding the rest of the startup code, such as a decorated function, or a method that's called by a computed name or by a library's base class. Likewise the plain calls that `--after-startup` doesn't cover, such as a constructor's, and the uses that no dotted name spells out.
 - That there are no needless routes, uses or startup code, and that no import is held without need.
 - That a module's routes are in the order that Python follows them, which of them are sure to be followed, and that marked modules also finish loading in the same order. Likewise their order where a submodule calls its package's code, or the entry is imported and so runs again. An import in a function is taken to run as its module begins to load, if it runs at all.
-- That the program still works where a name is bound again, a submodule is read without being imported, or imports are circular. Likewise that an import does the same in the function that takes it, as it may not in a `__del__`.
+- That the program still works where a name is bound again, a submodule is read without being imported, or imports are circular. Likewise that an import does the same in the function that takes it, which includes finding the code that runs at exit.
 - That a fallback still happens. That also takes finding the imports that have one, what a tested module loads by calling its package's functions, the exceptions that have to give way, and the ways in to a cycle.
 - Reading `--min-saving`, which steps it leaves out or joins, the note on what that costs, and that no answer changes without it.
 - The plan's ranking, and its printing.

@@ -127,6 +127,8 @@ pub fn Advice.new(project: Project, marks: Marks, min_saving: Micros = 0) -> Adv
   uses = reads.find_uses(names)
   anchored = anchors.held_imports(names, running, routes, marked)
   risky = hazards.find(names, routes, uses, running.plugins)
+  whole = read_whole.find(names)
+  at_exit = startup.at_exit(names, whole.keys() + running.plugins)
   tested = guards.tested_modules(names, running, routes)
   in_cycles = tested_cycles.order_dependent(project, running, routes, tested)
   ways_in = load_order.first_routes(routes, in_cycles)
@@ -143,7 +145,8 @@ pub fn Advice.new(project: Project, marks: Marks, min_saving: Micros = 0) -> Adv
     hazards: risky,
     tested,
     ways_in,
-    read_whole: read_whole.find(names),
+    read_whole: whole,
+    at_exit,
   }
 
   Advice.from_evidence(evidence, routes, min_saving)

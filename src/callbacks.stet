@@ -10,13 +10,15 @@ pub fn in_the_way(advice: Advice) -> List<Text> {
   called = Set.of(startup.scopes().flat_map(code => project.scope(code).called))
 
   var found = Set<Text>()
-  for verdict in advice.verdicts {
+  for id, verdict in advice.verdicts {
     :stay(:needed(use)) = verdict else continue
+    if advice.evidence.use_at_exit(id) is not none { continue }
     chain = startup.chain_to(use.code)
 
     // A listed function runs whatever is named, so only what comes after it could help.
     last_listed = chain.find_last_where(code => startup.record.listed.has(code)) else 0
     for at in last_listed + 1..chain.size {
+      if advice.evidence.at_exit.has(chain[at]) { break }
       if is_callback(project, chain[at], chain[at - 1], called) {
         found.add(project.full_name(chain[at]))
         break

@@ -6,7 +6,7 @@ import ./outline { Reference, SelfCall, top_level }
 import ./project { Code }
 import ./routes { ModuleId }
 
-const constructor_names: List<Text> = ["__new__", "__init__", "__post_init__"]
+pub const constructor_names: List<Text> = ["__new__", "__init__", "__post_init__"]
 
 // `instance` is the class of the object that's being made, if that's the callee's `self`.
 data Call { callee: Code, instance: Code? }
@@ -152,18 +152,17 @@ fn bases_to_search(names: Names, class: Code, name: Text) -> List<Code> {
   searched
 }
 
-fn with_ancestors(names: Names, class: Code) -> Set<Code> {
+pub fn with_ancestors(names: Names, class: Code) -> Set<Code> {
   graph.reachable([class], each => bases(names, each).flat_map(base => base))
 }
 
-// What each base may stand for. An alias, as after `Base = Panel`, has its value for a base.
+// What each base may stand for.
 fn bases(names: Names, class: Code) -> List<List<Code>> {
-  scope = names.project.scope(class)
-  written = if scope.kind is :literal {
-    scope.references
-  } else {
-    scope.bases.filter_map(base => base)
-  }
+  written_bases(names, class).map(base => named_by(names, class.module, base))
+}
 
-  written.map(base => named_by(names, class.module, base))
+// An alias, as after `Base = Panel`, has its value for a base.
+pub fn written_bases(names: Names, class: Code) -> List<Reference> {
+  scope = names.project.scope(class)
+  if scope.kind is :literal { scope.references } else { scope.bases.filter_map(base => base) }
 }

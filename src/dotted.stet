@@ -21,6 +21,9 @@ pub fn is_within(name: Str, outer: Str) -> Bool {
 // Whether a class would mangle it.
 pub fn is_private(name: Str) -> Bool { name.starts_with("__") and not name.ends_with("__") }
 
+// As __init__ is.
+pub fn is_special(name: Str) -> Bool { name.starts_with("__") and name.ends_with("__") }
+
 // Returns the packages that a module is in, outermost first, and then the module.
 pub fn lineage(name: Str) -> List<Text> {
   var names = List<Text>()

@@ -65,6 +65,8 @@ fn hold_text(evidence: Evidence, id: ImportId, hold: Hold) -> Text {
     :needed(use) => use_text(evidence, use)
     :leads_to(anchor) =>
       "leads to {evidence.project.modules[anchor.module].name}, which {reason_text(anchor.reason)}"
+    :runs_at_exit(function) =>
+      "is used in {evidence.project.full_name(function)}, which may run as Python exits"
     :risks(hazard) => hazard_text(evidence.project, hazard)
     :tested_by(guard) => tested_text(evidence, guard)
     :leads_to_tested(module) => {
@@ -83,7 +85,6 @@ fn hold_text(evidence: Evidence, id: ImportId, hold: Hold) -> Text {
 fn hazard_text(project: Project, hazard: Hazard) -> Text {
   match hazard {
     :reads_locals(code) => "is used in {project.full_name(code)}, which reads its own locals"
-    :runs_at_exit(code) => "is used in {project.full_name(code)}, which may run as Python exits"
     :mangles(code) => "is used in {project.full_name(code)}, whose class would mangle its name"
     :is_assigned(code) => "copies a name that's assigned in {project.full_name(code)}"
     :replaces(id) => "leads to {project.modules[id].name}, whose name its package binds too"

@@ -6,11 +6,9 @@ import ./outline { any_name, top_level }
 import ./project { Code, Import, Project }
 import ./reads { Use }
 import ./routes { ImportId, ModuleId, Routes }
-import ./startup
 
 pub type Hazard =
   | reads_locals(Code)    // That function would find the name among its locals.
-  | runs_at_exit(Code)    // Imports no longer work by then.
   | mangles(Code)         // In that function's class, __x means _Class__x.
   | is_assigned(Code)     // That code assigns the name that it copies.
   | replaces(ModuleId)    // Loading that submodule replaces its package's name for something else.
@@ -24,7 +22,6 @@ pub fn find(
   plugins: [ModuleId],
 ) -> Map<ImportId, Hazard> {
   project = names.project
-  at_exit = startup.at_exit(names)
   assigned = assigned_members(names)
   var hazards = ways_to_namesakes(project, routes)
   for (id, plugin) in read_by_loaders(names, plugins) { hazards[id] = :offered_by(plugin) }
@@ -39,8 +36,6 @@ pub fn find(
     for use in uses[id] {
       if project.scope(use.code).reads_locals {
         hazards[id] = :reads_locals(use.code)
-      } else if at_exit.has(use.code) {
-        hazards[id] = :runs_at_exit(use.code)
       } else if has_private_name(site) and project.enclosing_class(use.code).scope != top_level {
         hazards[id] = :mangles(use.code)
       }

@@ -11,12 +11,13 @@ data Namespace { bindings: Map<Text, Bindings> = Map(), star_sources: List<Modul
 pub type Names { pub readonly project: Project, namespaces: List<List<Namespace>> }
 
 pub data Trace {
-  definitions: List<Code> = [],        // The functions, classes and literals that it may stand for.
-  modules: List<ModuleId> = [],        // The modules that it may stand for.
-  own_imports: List<ImportId> = [],    // The imports that bind its first name.
+  definitions: List<Code> = [],  // The functions, classes and literals that it may stand for.
+  modules: List<ModuleId> = [],  // The modules that it may stand for.
+  own_imports: List<ImportId> = [],  // The imports that bind its first name.
   other_imports: List<ImportId> = [],  // The imports that it goes through after those.
-  attributes: List<Text> = [],         // Its last names, which aren't a module's members.
-  unimported: List<ModuleId> = [],     // The submodules that it reads, which none of those loads.
+  attributes: List<Text> = [],  // Its last names, which aren't a module's members.
+  unimported: List<ModuleId> = [],  // The submodules that it reads, which none of those loads.
+  undefined: List<(ModuleId, Text)> = [],  // The names that it seeks in a module with no source.
 }
 
 pub fn Trace.imports(self) -> List<ImportId> { @own_imports + @other_imports }
@@ -125,6 +126,8 @@ fn Names.look_up(
   }
 
   bindings = namespace.bindings.get(name) else {
+    if @project.modules[module].path is none { found.undefined.push((module, name)) }
+
     // A module's __getattr__ may fetch the name from any object.
     found.attributes.extend(
       if namespace.bindings.has("__getattr__") { lookup.path[..] } else { rest }

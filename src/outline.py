@@ -3,9 +3,9 @@ import ast
 import re
 import symtable
 import warnings
-from dataclasses import dataclass, replace
+from dataclasses import dataclass, field, replace
 
-from stet import Form, Import, InvalidSource, Outline, Position, Reference, Role, Scope, ScopeKind, SelfCall
+from stet import Form, Import, Instance, InvalidSource, Outline, Position, Reference, Role, Scope, ScopeKind, SelfCall
 
 TOP_LEVEL = 0
 ANY_NAME = "*"
@@ -13,6 +13,7 @@ IMPORT_ERRORS = ("ImportError", "ModuleNotFoundError", "Exception", "BaseExcepti
 IMPORTERS = ("import_module", "__import__")
 MEMBER_LISTERS = frozenset(["getmembers", "getmembers_static", "__dict__"])
 REFLECTING_BUILTINS = frozenset(["vars", "dir", "getattr"])
+REGISTERS_AT_EXIT = re.compile(r"(.*\.)?atexit\.register$")
 SYS_PATH = re.compile(r"(os\.)?sys\.path(\.|$)")
 
 # Warnings about the source, such as for an invalid escape, aren't this tool's to print.
@@ -35,6 +36,7 @@ def outline(source: bytes) -> Outline:
     if renamed := reader.renamed_importers():
         reader = read(tree, table, renamed)
     symbols = table.get_symbols()
+    given = reader.given_to_atexit() if b"atexit" in source else new_scope()
     return Outline(
         reader.scopes,
         reader.imports,
@@ -45,14 +47,21 @@ def outline(source: bytes) -> Outline:
         exports_are_computed=reader.exports_are_computed,
         path_uses=reader.path_uses,
         reflects_at=min(reader.reflections, default=None),
+        instances=reader.instances,
+        exit_references=given.references + given.locals,
+        exit_attributes=given.attributes,
     )
 
 
 def read(tree, table, importers):
     reader = Reader(importers)
     reader.add_scope(ScopeKind.module, "", TOP_LEVEL, 1)
-    reader.walk(tree, Place(TOP_LEVEL, ((table, TOP_LEVEL),), nonlocal_imports(table)))
+    reader.walk(at(Place(TOP_LEVEL, ((table, TOP_LEVEL),), nonlocal_imports(table)), tree.body))
     return reader
+
+
+def new_scope(kind=ScopeKind.function, name="", parent=TOP_LEVEL, line=1, is_conditional=False, decorators=(), bases=()):
+    return Scope(kind, name, parent, line, is_conditional, [], [], [], [], [], [], False, False, False, [*decorators], [*bases])
 
 
 def nonlocal_imports(table):
@@ -80,6 +89,7 @@ class Place:
     is_type: bool = False
     class_name: str = ""
     self_name: str = "self"  # The first parameter of the method that it's in.
+    definitions: dict = field(default_factory=dict)  # What the enclosing functions define, with the scope of each.
 
     def mangle(self, name):
         prefix = self.class_name.lstrip("_")
@@ -94,8 +104,15 @@ class Place:
         class_name = node.name if isinstance(node, ast.ClassDef) else self.class_name
         tables = ((table, scope), *self.visible_tables())
         self_name = receiver(node) if isinstance(self.tables[0][0], symtable.Class) else self.self_name
+        defined = () if isinstance(node, ast.ClassDef) else table.get_children()
         return Place(
-            scope, tables, self.nonlocal_imports, has_fallback=self.has_fallback, class_name=class_name, self_name=self_name
+            scope,
+            tables,
+            self.nonlocal_imports,
+            has_fallback=self.has_fallback,
+            class_name=class_name,
+            self_name=self_name,
+            definitions=self.definitions | {each.get_name(): scope for each in defined},
         )
 
     def is_in_function(self):
@@ -146,6 +163,13 @@ class Place:
         is_stored = not isinstance(node.ctx, ast.Load)
         path = [self.mangle(root.id), *attributes]
         return Reference(owner, path, root.lineno, self.role, self.is_type, is_stored, is_called)
+
+    def local(self, node, is_called=False):
+        """The same for a local, if it may be a function or a class that's defined in a function."""
+        root, attributes = split_attributes(node)
+        if isinstance(root, ast.Name) and root.id in self.definitions and isinstance(node.ctx, ast.Load):
+            path = [root.id, *attributes]
+            return Reference(self.definitions[root.id], path, root.lineno, self.role, self.is_type, False, is_called)
 
 
 def split_attributes(node):
@@ -261,9 +285,12 @@ class Reader:
         self.reflections = []  # The lines that may read names that they don't spell out.
         self.plain_getattrs = set()  # The getattr of each call that does spell its name out.
         self.origins = {}  # The dotted names that each imported name may stand for, by owner and name.
+        self.instances = []
+        self.values = {}  # What each variable is assigned or loops over, with its place, by scope and name.
+        self.calls = []  # Each callee or decorator, with what it's given and its place.
 
-    def walk(self, tree, place):
-        stack = [at(place, tree.body)]
+    def walk(self, items):
+        stack = [iter(items)]
         while stack:
             if (item := next(stack[-1], None)) is None:
                 stack.pop()
@@ -279,12 +306,48 @@ class Reader:
             if site.alias and site.form == Form.member(name)
         }
 
+    def given_to_atexit(self):
+        """Returns a scope that has just the arguments of atexit.register in it."""
+        reader = Reader(self.importers)
+        reader.scopes.append(given := new_scope())
+        for callee, arguments, place in self.calls:
+            if not arguments or not any(self.is_atexit_register(*each) for each in self.with_values(callee, place)):
+                continue
+            if isinstance(first := arguments[0], ast.stmt):
+                given.references.append(Reference(place.tables[0][1], [first.name], first.lineno, place.role, False, False, False))
+            else:
+                items = [*self.with_values(first, place), *at(place, arguments[1:])]
+                reader.walk((node, replace(where, scope=0)) for node, where in items)
+        return given
+
+    def is_atexit_register(self, node, place):
+        reference = place.reference(node)
+        return reference and any(map(REGISTERS_AT_EXIT.match, self.full_names(reference)))
+
+    def with_values(self, node, place):
+        """An expression and all that this file's variables and lists may pass on to it, each with its place."""
+        found, stack = {}, [(node, place)]
+        while stack:
+            node, place = stack.pop()
+            if node in found:
+                continue
+            found[node] = place
+            match node:
+                case ast.Name(name):
+                    stack += [each for _, scope in place.tables for each in self.values.get((scope, name), ())]
+                case ast.List(items) | ast.Tuple(items):
+                    stack += at(place, items)
+        return found.items()
+
+    def full_names(self, reference):
+        """The dotted names that a reference may stand for, by this file's imports."""
+        root, *attributes = reference.path
+        return (".".join([each, *attributes]) for each in (root, *self.origins.get((reference.owner, root), ())))
+
     def add_scope(self, kind, name, parent, line, is_conditional=False, decorators=(), bases=()):
         if kind != ScopeKind.module and self.scopes[parent].name:
             name = f"{self.scopes[parent].name}.{name}"
-        self.scopes.append(
-            Scope(kind, name, parent, line, is_conditional, [], [], [], [], [], False, False, False, [*decorators], [*bases])
-        )
+        self.scopes.append(new_scope(kind, name, parent, line, is_conditional, decorators, bases))
         return len(self.scopes) - 1
 
     def add_import(self, place, node, level, module, form, name=None, alias=None):
@@ -298,17 +361,25 @@ class Reader:
 
     def add_reference(self, reference, node, place):
         self.scopes[place.scope].references.append(reference)
-        if place.is_in_function():
-            return
-        root, *attributes = reference.path
-        origins = (root, *self.origins.get((reference.owner, root), ()))
-        if any(SYS_PATH.match(".".join([each, *attributes])) for each in origins):
+        if not place.is_in_function() and any(map(SYS_PATH.match, self.full_names(reference))):
             self.path_uses.append(Position(node.lineno, node.col_offset))
+
+    def add_value(self, target, value, place):
+        if isinstance(target, ast.Name):
+            self.values.setdefault((place.tables[0][1], target.id), []).append((value, place))
+        if isinstance(value, ast.Call) and (name := last_name(target)):
+            is_local = isinstance(target, ast.Name) and place.owner(name) is None
+            if not is_local and (called := place.reference(value.func, is_called=True)):
+                self.instances.append(Instance(name, called))
 
     def visit_children(self, node, place):
         if isinstance(node, ast.stmt) and not place.is_conditional:
             place = replace(place, is_conditional=True)
         return at(place, ast.iter_child_nodes(node))
+
+    def visit_For(self, node, place):
+        self.add_value(node.target, node.iter, place)
+        return self.visit_children(node, place)
 
     def visit_Import(self, node, place):
         for each in node.names:
@@ -330,6 +401,8 @@ class Reader:
                 self.add_origin(place, each.asname or name, f"{source}.{name}")
             elif source == "sys":
                 self.add_origin(place, "path", "sys.path")
+            elif source == "atexit":
+                self.add_origin(place, "register", "atexit.register")
 
     def visit_Attribute(self, node, place):
         scope = self.scopes[place.scope]
@@ -345,6 +418,8 @@ class Reader:
                 scope.references.append(reference._replace(owner=place.tables[0][1], path=[root.id, *attributes]))
         else:
             scope.attributes.extend(attributes)
+            if local := place.local(node, node in self.callees):
+                scope.locals.append(local)
 
     visit_Name = visit_Attribute
 
@@ -367,6 +442,7 @@ class Reader:
         if called == "getattr" and len(node.args) > 1 and text_of(node.args[1]) not in (None, "__dict__"):
             self.plain_getattrs.add(node.func)
         arguments = node.args + [keyword.value for keyword in node.keywords]
+        self.calls.append((node.func, arguments, place))
         match node.func, node.args:
             case _ if called in IMPORTERS and arguments:
                 self.read_import_call(node, called, arguments, place)
@@ -488,6 +564,8 @@ class Reader:
         if node.value is None:
             return
 
+        for target in targets:
+            self.add_value(target, node.value, place)
         name = targets[0].id if len(targets) == 1 and isinstance(targets[0], ast.Name) else None
         if name == "__all__":
             self.read_exports(node.value, [node.value], place)
@@ -540,6 +618,7 @@ class Reader:
     def define(self, kind, node, place, bases=()):
         header = replace(place, role=Role.decorator)
         self.callees.update(node.decorator_list)
+        self.calls += [(each, [node], place) for each in node.decorator_list]
         yield from at(header, node.decorator_list)
         called = [each.func if isinstance(each, ast.Call) else each for each in node.decorator_list]
         decorators = map(header.reference, called)
@@ -565,6 +644,7 @@ class Reader:
         targets = [each for generator in node.generators for each in ast.walk(generator.target)]
         names = [each.id for each in targets if isinstance(each, ast.Name) and isinstance(each.ctx, ast.Store)]
         first = node.generators[0]
+        self.add_value(first.target, first.iter, place)
         yield first.iter, place
         rest = [child for child in ast.iter_child_nodes(node) if child is not first]
         yield from at(place.in_expression(names), [first.target, *first.ifs, *rest])

@@ -45,6 +45,7 @@ pub data Scope {
   line: Size = 1,
   is_conditional: Bool = false,  // It's defined inside another statement, such as an if.
   references: List<Reference> = [],  // These include those in its lambdas and comprehensions.
+  locals: List<Reference> = [],  // Its mentions of what it, or a function around it, defines.
   attributes: List<Text> = [],  // Those that it names outside its references. They may end in *.
   called: List<Text> = [],  // The last name in each of its calls, outside lambdas.
   called_locals: List<Text> = [],  // Those of them that are local names, and so have no Reference.
@@ -88,6 +89,9 @@ pub data Import {
   has_fallback: Bool,
 }
 
+// An assignment of a call to a global or an attribute, as in `store = Store()`.
+pub data Instance { name: Text, class: Reference }
+
 pub data Position { line: Size, column: Size }
 
 pub data Outline {
@@ -101,6 +105,11 @@ pub data Outline {
   path_uses: List<Position> = [],      // Its mentions of sys.path, outside function bodies.
   // The first line that uses getmembers, vars, dir, __dict__, or getattr with a computed name.
   reflects_at: Size? = none,
+  instances: List<Instance> = [],
+
+  // All that's mentioned in what it gives to atexit.register.
+  exit_references: List<Reference> = [],
+  exit_attributes: List<Text> = [],
 } where every id in 1..scopes.size { scopes[id].parent < id }
 
 // Whether a scope runs as its module is imported, with no call.

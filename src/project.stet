@@ -92,6 +92,15 @@ pub fn Project.scope(self, code: Code) -> read Scope {
   @modules[code.module].outline.scopes[code.scope]
 }
 
+pub fn Project.all_code(self) -> List<Code> {
+  var all = List<Code>()
+  for module, each in @modules {
+    for scope in 0..each.outline.scopes.size { all.push(Code { module, scope }) }
+  }
+
+  all
+}
+
 // Returns the module's top level if there's no such class.
 pub fn Project.enclosing_class(self, code: Code) -> Code {
   var at = code

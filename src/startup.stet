@@ -3,7 +3,7 @@
 // It errs toward "may". A function counts as soon as startup code mentions it, since whoever is
 // given a callback may call it at once. A method counts once its class is in use, and startup code
 // names that attribute of any object. A record of a real run corrects those guesses.
-part startup_rules, proofs/startup
+part exit_code, startup_rules, proofs/startup
 
 import glob
 import graph
@@ -85,21 +85,6 @@ pub fn Startup.while_loading(self, names: Names) -> Set<Code> {
   })
 
   explore(names, starts.map(code => (Fact.runs(code), code)), @postponed.union(Set.of([entry])))
-}
-
-// The code that may run as Python exits, which is all that a class with a __del__ leads to.
-pub fn at_exit(names: Names) -> Set<Code> {
-  var facts = List<(Fact, Code)>()
-  for module, each in names.project.modules {
-    for scope in 0..each.outline.scopes.size {
-      code = Code { module, scope }
-      if with_bases(names, code).any(class => names.members(class).has("__del__")) {
-        facts.push((:is_in_use(code), code))
-      }
-    }
-  }
-
-  explore(names, facts, Set())
 }
 
 // Returns all the code that these facts lead to.
@@ -538,8 +523,7 @@ fn Search.use_own_members(edit self, names: Names, holder: Code, is_open: Bool, 
     invariant every done in members[..at] { @tracks(names, holder, done) }
 
     spec before = self
-    is_special = member.starts_with("__") and member.ends_with("__")
-    if is_open or is_special or @is_named(member) {
+    if is_open or dotted.is_special(member) or @is_named(member) {
       @mention(names, names.trace(holder, [member]), cause)
     } else {
       @waiting.get_or_insert(member, []).push(holder)
@@ -602,13 +586,7 @@ fn with_bases(names: Names, code: Code) -> List<Code> {
 fn with_aliased_bases(names: Names, code: Code) -> List<Code> {
   graph
     .reachable([code], each => {
-      scope = names.project.scope(each)
-      bases = if scope.kind is :literal {
-        scope.references
-      } else {
-        scope.bases.filter_map(base => base)
-      }
-
+      bases = constructors.written_bases(names, each)
       bases.flat_map(base => names.resolve(each.module, base).definitions)
     })
     .keys()

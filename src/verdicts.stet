@@ -18,6 +18,7 @@ pub type Hold =
   | unused
   | needed(Use)
   | leads_to(Anchor)
+  | runs_at_exit(Code)  // That function uses it, and imports may no longer work by then.
   | risks(Hazard)
   | tested_by(ImportId)  // That guarded import may load its module.
   | leads_to_tested(ModuleId)  // That module is tested, and it matters how its cycle is entered.
@@ -37,6 +38,7 @@ pub data Evidence {
   tested: Map<ModuleId, ImportId>,   // The modules that a fallback depends on, by guarded import.
   ways_in: Map<ImportId, ModuleId>,  // The imports that may decide how a tested cycle is entered.
   read_whole: Map<ModuleId, Reading>,
+  at_exit: Set<Code>,  // All that may run as Python exits.
 }
 
 // What has to be true of an import that moves into these functions.
@@ -44,7 +46,7 @@ pub spec fn Evidence.allows(self, id: Int, functions: [Code]) -> Bool {
   site = @project.imports.get(id) else return false
   uses = @uses.get(id) else return false
   every use in uses {
-    can_wait(@project, @startup, use) and functions.has(use.code)
+    can_wait(@project, @startup, use) and functions.has(use.code) and not @at_exit.has(use.code)
   }
     and site.written.scope == top_level
     and not site.written.is_conditional
@@ -69,9 +71,9 @@ spec fn is_between_path_uses(project: Project, site: Import) -> Bool {
 pub fn Evidence.verdict(self, id: ImportId) -> Verdict {
   claim if result is :move_into(functions) { @allows(id, functions) }
 
-  // It never moves into startup code.
+  // It never moves into startup code, or into code that may run at exit.
   claim if result is :move_into(functions) {
-    every code in functions { not @startup.runs(code) }
+    every code in functions { not @startup.runs(code) and not @at_exit.has(code) }
   }
 
   // An import only stays for a reason.
@@ -89,6 +91,7 @@ pub fn Evidence.verdict(self, id: ImportId) -> Verdict {
 
   // These come last, so that they're only given as the reason when there's no other.
   if verdict is :move_into(_) {
+    if @use_at_exit(id) is some(code) { return :stay(:runs_at_exit(code)) }
     if @hazards.get(id) is some(hazard) { return :stay(:risks(hazard)) }
     if @tested.get(@project.imports[id].module) is some(guard) { return :stay(:tested_by(guard)) }
     if @ways_in.get(id) is some(module) { return :stay(:leads_to_tested(module)) }
@@ -100,6 +103,10 @@ pub fn Evidence.verdict(self, id: ImportId) -> Verdict {
   }
 
   verdict
+}
+
+pub fn Evidence.use_at_exit(self, id: ImportId) -> Code? {
+  @uses[id].last_where(use => @at_exit.has(use.code))?.code
 }
 
 fn by_uses(project: Project, startup: Startup, uses: [Use]) -> Verdict {

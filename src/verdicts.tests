@@ -15,6 +15,7 @@ fn verdict(listing: Str) -> Text {
     tested: Map(),
     ways_in: Map(),
     read_whole: Map(),
+    at_exit: Set(),
   }
 
   match evidence.verdict(project.modules[project.entry].imports[0]) {

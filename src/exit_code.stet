@@ -1,0 +1,147 @@
+// Finds the code that may run as Python exits, when imports may no longer work. No option or record
+// has a say in that.
+part of startup
+
+// `handed_on` has the modules that code may get hold of without naming them.
+pub fn at_exit(names: Names, handed_on: [ModuleId]) -> Set<Code> {
+  instances = instances_by_name(names)
+  var finalizers = ExitSearch { instances }, registered = ExitSearch { instances }
+  finalizers.add_finalizers(names)
+  registered.add_registered(names, handed_on)
+  finalizers.finish(names).union(registered.finish(names))
+}
+
+const stream_modules: List<Text> = ["io", "_io", "_pyio"]
+
+const stream_classes: List<Text> = [
+  "BufferedIOBase", "BufferedRWPair", "BufferedRandom", "BufferedReader", "BufferedWriter",
+  "BytesIO", "FileIO", "IOBase", "RawIOBase", "StringIO", "TextIOBase", "TextIOWrapper",
+]
+
+// Startup's search meets each object where it's made. This one begins once the objects exist.
+type ExitSearch {
+  instances: Map<Text, List<Code>>,  // The classes that each global or attribute may hold one of.
+  search: Search = Search { excluded: Set() },
+  met: Set<Code> = Set(),  // The classes that it has met an instance of.
+}
+
+fn instances_by_name(names: Names) -> Map<Text, List<Code>> {
+  var instances = Map<Text, List<Code>>()
+  for module, each in names.project.modules {
+    for instance in each.outline.instances {
+      classes = constructors.classes_called(names, module, instance.class)
+      instances.get_or_insert(instance.name, []).append(classes)
+    }
+  }
+
+  instances
+}
+
+// Adds each class that has a __del__.
+fn ExitSearch.add_finalizers(edit self, names: Names) {
+  for code in names.project.all_code() {
+    if with_bases(names, code).any(class => names.members(class).has("__del__"))
+        or is_stream(names, code) {
+      @search.add(:is_in_use(code), code)
+    }
+  }
+}
+
+// A stream inherits a __del__, which closes it.
+fn is_stream(names: Names, code: Code) -> Bool {
+  is_class(names, code) and constructors.with_ancestors(names, code).any(class => {
+    constructors.written_bases(names, class).any(base => {
+      names.resolve(class.module, base).undefined.any(((module, name)) => {
+        stream_modules.has(names.project.modules[module].name) and stream_classes.has(name)
+      })
+    })
+  })
+}
+
+// Adds all that's given to atexit.register.
+fn ExitSearch.add_registered(edit self, names: Names, handed_on: [ModuleId]) {
+  project = names.project
+  for module, each in project.modules {
+    cause = Code { module }
+    for attribute in each.outline.exit_attributes { @search.add(:is_named(attribute), cause) }
+    for reference in each.outline.exit_references {
+      @meet_variables(names, reference.path, cause)
+
+      // In `register(Store().save)`, the constructor has run long before.
+      classes = constructors.classes_called(names, module, reference)
+      for class in classes { @meet_instance(names, class, cause) }
+      if classes.is_empty() {
+        @search.mention(names, names.resolve(module, reference), cause)
+      }
+    }
+  }
+
+  // It may come by any object, so an attribute that it names may be anything's.
+  by_name = project.imports.flat_map(site => if site.is_call() { site.loads } else { [] })
+  modules = Set.of(handed_on + by_name).map(module => Code { module })
+  for holder in modules + project.all_code().filter(code => is_class(names, code)) {
+    for member in later_members(names, holder) {
+      @search.waiting.get_or_insert(member, []).push(holder)
+    }
+  }
+}
+
+fn ExitSearch.finish(edit self, names: Names) -> Set<Code> {
+  var found = Set<Code>()
+  while @search.queue.pop_front() is some((fact, cause)) {
+    @search.follow(names, fact, cause)
+    match fact {
+      :runs(code) => {
+        found.add(code)
+        @follow_earlier_work(names, code)
+      }
+      :is_named(attribute) => @meet_variables(names, [attribute], cause)
+      :is_in_use(_) | :is_open(_) => {}
+    }
+  }
+
+  found
+}
+
+// A function also leads to the objects that it names, to its own `self`, to the wrappers that its
+// decorators made, and to what was defined beside it in another function.
+fn ExitSearch.follow_earlier_work(edit self, names: Names, code: Code) {
+  scope = names.project.scope(code)
+  for reference in scope.references { @meet_variables(names, reference.path, code) }
+  if scope.kind is not :function { return }
+
+  class = names.project.enclosing_class(code)
+  if is_class(names, class) { @meet_instance(names, class, code) }
+  for reference in scope.decorators.filter_map(decorator => decorator) + scope.locals {
+    @search.mention(names, names.resolve(code.module, reference), code)
+  }
+}
+
+fn ExitSearch.meet_variables(edit self, names: Names, variables: [Text], cause: Code) {
+  for variable in variables {
+    classes = @instances.get(variable) else continue
+    for class in classes.filter(class => not @met.has(class)) {
+      @meet_instance(names, class, cause)
+    }
+  }
+}
+
+// An instance's special methods may run, and so may any other that's named.
+fn ExitSearch.meet_instance(edit self, names: Names, class: Code, cause: Code) {
+  if not @met.add(class) { return }
+  @search.in_use.push(class)
+  for holder in constructors.with_ancestors(names, class) {
+    for member in later_members(names, holder) {
+      if dotted.is_special(member) or @search.is_named(member) {
+        @search.mention(names, names.trace(holder, [member]), cause)
+      } else {
+        @search.waiting.get_or_insert(member, []).push(holder)
+      }
+    }
+  }
+}
+
+// The members that may run once an object has been made.
+fn later_members(names: Names, holder: Code) -> List<Text> {
+  names.members(holder).filter(member => not constructors.constructor_names.has(member))
+}

@@ -507,11 +507,11 @@ test "the entry is the file that's named, even if a package has the same name" w
   })
 }
 
-fn run_on(listing: Str, measured: Str, options: Str) -> CommandResult {
+fn run_on(listing: Str, measured: Str, options: Str, entry: Str = "app") -> CommandResult {
   var outcome = CommandResult {}
   scenarios.run(main, autostart: false, files: [("times", measured)], () => {
     for file in files_of(listing) { write_file("src/{file.path}", file.contents) }
-    outcome = run_command("src times --entry app {options}")
+    outcome = run_command("src times --entry {entry} {options}")
   })
 
   outcome
@@ -1913,4 +1913,40 @@ test "a note on other callbacks leaves out those that can't help, as they run at
   expect run_on(listing, "module,ms\ncloud,200\nmesh,50\nstore,80", "").stdout.contains(
     "Up to 50.000 ms more can be saved if these functions only run later: app.on_drop. Name"
   )
+}
+
+test "a script inside a package keeps its way to a marked module" with scenarios {
+  listing = """
+    # tool/__init__.py
+    import crash
+    # tool/mesh.py
+    FORMATS = \{}
+    # crash.py
+    print('crash reports on')
+    # audio.py
+    RATE = 48000
+    # tool/app.py
+    from tool import mesh
+    import audio
+    def open_model(path):
+        return mesh.FORMATS[path]
+    def open_sound(path):
+        return audio.RATE
+    """
+
+  stdout = """
+    Startup loads 5 modules in 133.000 ms.
+    Moving 1 import saves 30.000 ms, which leaves 103.000 ms.
+
+    Step 1: move 1 import to save 30.000 ms (30.000 ms so far)
+      [1] tool/app.py:2: import audio
+          into open_sound (line 5)
+      Kept out by [1]:
+           30.000 ms  audio
+
+    """
+
+  measured = "module,ms\ntool,1\ntool.mesh,100\ncrash,2\naudio,30"
+  expect run_on(listing, measured, "--side-effects crash", "tool/app.py")
+    == CommandResult { stdout }
 }

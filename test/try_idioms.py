@@ -33,7 +33,11 @@ def use():
 OBSERVE = """
 import sys
 sys.path.append("../libraries")
-exec(open(sys.argv[1]).read())
+if sys.argv[2:]:
+    import runpy
+    globals().update(runpy.run_module(sys.argv[2], run_name="__main__"))
+else:
+    exec(open(sys.argv[1]).read())
 print(sorted(sys.modules), file=open("../loaded", "w", buffering=1))
 print("started")
 if "later" in globals():
@@ -54,6 +58,7 @@ tracer.results().write_results()
 class Program:
     source: str  # The entry's source, and then each other file after a line such as "# ui.py".
     entry: str = "app.py"
+    is_module: bool = False  # It's run as by `python -m`, and not as a script.
     marked: tuple = ()  # These modules print as they load.
     times: str = "full"  # A CSV of every module, a "sparse" one of the slow modules, or a "log".
     after_startup: tuple = ()
@@ -72,7 +77,8 @@ def write(folder, program):
 
 
 def start(folder, program, *options):
-    command = [sys.executable, "-B", "-S", *options, "-c", OBSERVE, program.entry]
+    module = [program.entry.removesuffix(".py").replace("/", ".")] * program.is_module
+    command = [sys.executable, "-B", "-S", *options, "-c", OBSERVE, program.entry, *module]
     return subprocess.run(command, cwd=folder, capture_output=True, text=True)
 
 
@@ -225,6 +231,23 @@ def second_runs():
         ui = "\n".join(order).replace("import app", wrap(template, "import app"))
         app = "import ui\nimport tools\ndef later():\n    tools\n# tools.py\nimport second"
         yield Program(f"{app}\n# ui.py\n{ui}\n{MARKED}", marked=("first", "second"))
+
+
+def scripts():
+    """Marked modules load in the same order, whether an entry in a package is run as a script or by -m."""
+    ways_in = ["from tool import mesh", "import tool.mesh as mesh", "from tool.mesh import X as mesh", "import mesh"]
+    packages = ["import first", "import first\nimport second", "import second\nimport first"]
+    files = "# tool/mesh.py\nX = 1\n# mesh.py\nimport tool.mesh\n# ui.py\nimport second"
+    for way_in, package, is_module in product(ways_in, packages, [False, True]):
+        for at, lines in enumerate(permutations([way_in, "import ui", "import first"])):
+            app = "\n".join([*lines, "def use():\n    mesh, ui"])
+            source = f"{app}\n{files}\n# tool/__init__.py\n{package}\n{MARKED}"
+            entry = ["tool/app.py", "tool/bin/app.py"][at % 2]
+            yield Program(source, entry, is_module, marked=("first", "second"), times=["full", "log"][at // 3])
+
+    # The package is also the only one to load a submodule that the script reads.
+    app = "from tool import mesh\nimport kit\nkit.part\ndef use():\n    mesh"
+    yield Program(f"{app}\n{files}\n# tool/__init__.py\nimport kit.part\n# kit/__init__.py\n# kit/part.py\n{MARKED}", "tool/app.py")
 
 
 def measurements():
@@ -574,7 +597,7 @@ def plugins():
 def recorded():
     """Every eighth program of the other families is planned from a record too."""
     programs = [program for family in FAMILIES if family is not recorded for program in family()]
-    return [replace(program, is_recorded=True) for program in programs if not program.is_recorded][::8]
+    return [replace(program, is_recorded=True) for program in programs if not (program.is_recorded or program.is_module)][::8]
 
 
 FAMILIES = [
@@ -584,6 +607,7 @@ FAMILIES = [
     cycles,
     package_calls,
     second_runs,
+    scripts,
     measurements,
     startup_calls,
     constructors,

@@ -30,6 +30,7 @@
 - A listed function doesn't show that its file loaded, and doesn't keep that file from being saved. If the file has no route, what its startup code imports stays loaded.
 - If the source shows no call of a listed function, it may run while any module is loading, and a chain in `--explain` begins with it.
 - Other modules may reach the entry as `__main__`. If a package hides the entry's file, that's also its name in `--after-startup`.
+- If the entry is given as a file, the first route to a cycle or to a submodule that's read without being imported also stays for both ways to run it. That goes even for a file with relative imports.
 - A module that's marked by `--side-effects` "stays put": no import of it moves, and nor does an import that may be the first to lead to it. Its own imports may move.
 - A module isn't held for a call that it may make through a list of callbacks, even if the function imports a marked module. Only those with a route to that function stay.
 - An import stays if it's inside another statement, is a star import, is never used, is in `__all__`, or is read by another module, even one that startup doesn't load.

@@ -62,6 +62,8 @@ The example's CSV is made up. It has each module's own time, without what it imp
 
 `--side-effects`, `--after-startup`, `--ran` and `--library` can be repeated. It exits with 1 for a mistake in its inputs, 2 for a bad command line or an unreadable file, and 3 if output was lost.
 
+An entry that's given as a file, such as `tool/app.py`, may be run as a script or by `python -m`, so marked modules keep their order for both. Everything else goes by `-m`, which loads the entry's packages first. So their time is never counted as saved, and a guarded import doesn't test them. If you only use `-m`, give the module's name, and more may move.
+
 A pattern that's too wide doesn't cover what an imported module's top level, a class body or a decorator plainly calls. If that's a class, as in `MAIN = Window()`, its `__new__`, `__init__` and `__post_init__` run during startup, and so does what they plainly call, including methods on `self`. For a method that's called on any other object, as in `MAIN.show()` or `self.menu.fill()`, for a property, and for a call through a variable, `--after-startup` is taken at its word, unless a record lists the function.
 
 An import stays if its own file mentions `sys.path` both above it and below it, outside function bodies, by any name that the file imports it under. A folder may be on the path just for that import. If nothing else holds it, `--explain` says `comes between the uses of sys.path at app.py:3 and app.py:5`, with the nearest on each side.
@@ -205,7 +207,7 @@ Marked modules and fallbacks:
 
 - If you mark a library that your CSV lists, you only get a plan if startup has a route to it.
 - No import that itself loads a marked module moves.
-- If startup loads modules only by the routes, it loads the same marked modules after the plan's moves, and they begin to load in the same order. That holds whichever conditional imports are taken, and for a marked module that's reached through others.
+- If startup loads modules only by the routes, it loads the same marked modules after the plan's moves, and they begin to load in the same order. That holds whichever conditional imports are taken, and for a marked module that's reached through others. It holds for the routes that were found for a script, too.
 - No import moves out of a module that a guarded import has a route to, with two exceptions: the entry and its packages, and what they load through unconditional top-level imports alone.
 - If no import has a fallback, the rule for guarded imports makes none stay.
 
@@ -215,6 +217,7 @@ Marked modules and fallbacks:
 - Reading and joining records, and matching their lines to files and functions. Likewise finding the plugins, that a function which isn't listed can take an import, and that no answer changes without `--ran`.
 - Finding the rest of the startup code, such as a decorated function, or a method that's called by a computed name or by a library's base class. Likewise the plain calls that `--after-startup` doesn't cover, such as a constructor's, and the uses that no dotted name spells out.
 - That there are no needless routes, uses or startup code, and that no import is held without need.
+- Finding the routes of an entry that's run as a script.
 - That a module's routes are in the order that Python follows them, which of them are sure to be followed, and that marked modules also finish loading in the same order. Likewise their order where a submodule calls its package's code, or the entry is imported and so runs again. An import in a function is taken to run as its module begins to load, if it runs at all.
 - That the program still works where a name is bound again, a submodule is read without being imported, or imports are circular. Likewise that an import does the same in the function that takes it, which includes finding the code that runs at exit.
 - That a fallback still happens. That also takes finding the imports that have one, what a tested module loads by calling its package's functions, the exceptions that have to give way, and the ways in to a cycle.

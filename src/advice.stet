@@ -100,6 +100,11 @@ pub fn Advice.new(project: Project, marks: Marks, min_saving: Micros = 0) -> Adv
     }
   }
 
+  // They keep their order if the entry is run as a script, too.
+  claim if succeeds and loading.script_routes(project, result.evidence.startup) is some(other) {
+    runs.keeps_order(other, result.evidence.marked, result.plan.moved)
+  }
+
   // The rule for guarded imports holds nothing in a program that has none.
   claim if succeeds and project.imports.all(site => not site.written.has_fallback) {
     result.evidence.tested.is_empty() and result.evidence.ways_in.is_empty()
@@ -125,7 +130,8 @@ pub fn Advice.new(project: Project, marks: Marks, min_saving: Micros = 0) -> Adv
   }
 
   uses = reads.find_uses(names)
-  anchored = anchors.held_imports(names, running, routes, marked)
+  script = loading.script_routes(project, running)
+  anchored = anchors.held_imports(names, running, routes, script, marked)
   risky = hazards.find(names, routes, uses, running.plugins)
   whole = read_whole.find(names)
   at_exit = startup.at_exit(names, whole.keys() + running.plugins)

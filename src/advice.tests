@@ -1,4 +1,4 @@
-import ./samples { project_of }
+import ./samples { files_of, project_of }
 import ./timings
 
 const times = "module,ms\na,1\nb,1\nhooks,1\nheavy,1"
@@ -356,4 +356,21 @@ test "an import moves if sys.path is only used on one side of it, even on its ow
   line = each("sys.path; import a; import b", "import a; import b; sys.path\nsys.path")
   expect saved("{line}\ndef later(): a.f(), b.f()") == ["a", "b"]
   expect saved("import a; sys.path; import b; sys.path\ndef later(): a.f(), b.f()") == ["a"]
+}
+
+test "an entry that's given as a file keeps the first import of its own package" {
+  files = "# kit/__init__.py\nimport hooks\n# kit/a.py\n# kit/b.py\n# kit/app.py\n"
+  uses = "from kit import a, b\ndef later(): a.f(), b.f()"
+  (entry, above, expected) = each(
+    ("kit/app.py", "", "kit.b"),
+    ("./kit/app.py", "if x: import kit\n", "kit.b"),
+    ("kit/app.py", "from kit import VERSION\n", "kit.a kit.b"),
+    ("kit.app", "", "kit.a kit.b"),
+  )
+
+  measured = timings.parse("module,ms\nkit,1\nkit.a,1\nkit.b,1")
+  program = Project(files_of(files + above + uses), measured, entry)
+  steps = Advice(program, Marks { side_effects: ["hooks"] }).plan.steps
+  names = steps.flat_map(step => step.saved.map(id => program.modules[id].name))
+  expect names.sorted().join(" ") == expected
 }

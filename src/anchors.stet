@@ -46,19 +46,23 @@ pub spec fn keeps_marked(
   }
 }
 
-// Returns each import that has to stay for an anchor's sake.
+// Returns each import that has to stay for an anchor's sake. `script` has the routes when the entry
+// is run as a script, if they differ.
 pub fn held_imports(
   names: Names,
   startup: Startup,
   routes: Routes,
+  script: Routes?,
   marked: Set<ModuleId>,
 ) -> Map<ImportId, Anchor> {
   claim keeps_marked(routes, marked, result)
+  claim if script is some(other) { keeps_marked(other, marked, result) }
 
+  project = names.project
   var reasons = Map<ModuleId, Reason>(), held = Map<ImportId, Anchor>()
   for cycle in cycles.fragile(names, startup) {
     for id in cycle.imports {
-      held[id] = Anchor { module: names.project.imports[id].module, reason: :circular }
+      held[id] = Anchor { module: project.imports[id].module, reason: :circular }
     }
 
     // With only one way in, a cycle loads in the same order whenever that happens.
@@ -70,32 +74,44 @@ pub fn held_imports(
   for module in read_without_import(names, routes) { reasons[module] = :read_without_import }
 
   // Nothing can depend on the timing of a module that a log shows startup didn't load.
-  may_have_loaded = loading.may_have_loaded(names.project, startup, routes)
+  may_have_loaded = loading.may_have_loaded(project, startup, routes)
   reasons.retain((id, _) => may_have_loaded[id])
   for module in marked { reasons[module] = :side_effects }
 
-  roundabout = detours.added_to(routes, names.project, startup, reasons.keys())
-  for id, module in load_order.first_routes(roundabout, reasons.keys()) {
-    held[id] = anchor_at(reasons, module)
+  prove every module in marked { reasons.keys().has(module) }
+  if script is some(other) {
+    hold_first_routes(edit held, detours.added_to(other, project, startup, reasons.keys()), reasons)
+    hold_first_routes(edit held, other, reasons)
   }
 
-  prove every module in marked { reasons.keys().has(module) }
+  hold_first_routes(edit held, detours.added_to(routes, project, startup, reasons.keys()), reasons)
+  hold_first_routes(edit held, routes, reasons)
+  held
+}
+
+fn hold_first_routes(
+  edit held: Map<ImportId, Anchor>,
+  routes: Routes,
+  reasons: Map<ModuleId, Reason>,
+) {
+  claim every id, _ in old held { held.has(id) }
+  claim every marked: Set<ModuleId> {
+    if every module in marked { reasons.keys().has(module) } { keeps_marked(routes, marked, held) }
+  }
+
   first = load_order.first_routes(routes, reasons.keys())
   for id, module in first {
     invariant every done, _ in first { _rest.has(done) or held.has(done) }
 
-    held[id] = anchor_at(reasons, module)
+    held[id] = Anchor {
+      module,
+      reason: reasons.get(module) else panic("only anchors hold imports"),
+    }
   }
 
   prove every moved: Set<ImportId> {
     if every id in moved { not held.has(id) } { load_order.spares(moved, first) }
   }
-
-  held
-}
-
-fn anchor_at(reasons: Map<ModuleId, Reason>, module: ModuleId) -> Anchor {
-  Anchor { module, reason: reasons.get(module) else panic("only anchors hold imports") }
 }
 
 // After a plain `import a`, a.b only works because some other module has imported it.

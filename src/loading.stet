@@ -14,6 +14,12 @@ pub fn routes_of(project: Project, startup: Startup) -> Routes {
   Routes { roots: project.roots, links }
 }
 
+// The routes when the entry is run as a script, if it may be and they differ. No time is counted by
+// these.
+pub fn script_routes(project: Project, startup: Startup) -> Routes? {
+  routes_of(try project.as_script(), startup)
+}
+
 // Whether there's a link for each import that startup may run, and for each load that was seen in
 // the log, in a library's source or as a plugin. No move takes away one of those last three.
 pub spec fn has_every_route(routes: Routes, project: Project, startup: Startup) -> Bool {

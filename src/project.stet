@@ -39,6 +39,7 @@ pub type Project {
   pub readonly entry: ModuleId = 0,
   pub readonly roots: List<ModuleId> = [],  // What Python itself loads, which ends with the entry.
   pub readonly has_log: Bool,
+  is_entry_a_file: Bool = false,  // It was given as one, so it may be run as a script.
   ids: Map<Text, ModuleId> = Map(),
 }
 
@@ -68,6 +69,22 @@ pub fn Project.new(files: [SourceFile], timings: Timings, entry: Str) -> Project
     + project.lineage(project.modules[project.entry].name)
   project.add_seen_loads(timings)
   project
+}
+
+// The project as it is when its entry is run as a script, if that may differ. The entry's packages
+// then only load once something imports them.
+pub fn Project.as_script(self) -> Project? {
+  packages = @lineage(dotted.parent(@modules[@entry].name))
+  if not @is_entry_a_file or packages.is_empty() { return none }
+
+  var script = copy self
+  script.roots.retain(id => not packages.has(id))
+  for id in @modules[@entry].imports {
+    site = @imports[id]
+    script.imports[id].loads = @named_modules(site).filter(each => packages.has(each)) + site.loads
+  }
+
+  script
 }
 
 // A CSV may leave out any module. A log only leaves out one that import_module loads, so any other
@@ -142,6 +159,7 @@ fn module_name(path: Str) -> Text {
 fn Project.add_entry(edit self, files: [SourceFile], entry: Str) -> ModuleId? {
   name = module_name(entry)
   if files.first_where(file => file.path == entry) is some(file) {
+    @is_entry_a_file = true
     if @find(name) is some(id) and @modules[id].path == entry { return id }
 
     // A package hides it, so it has no other name.
@@ -257,16 +275,21 @@ fn Project.find_loads(edit self) {
 }
 
 fn Project.loads_of(self, site: Import) -> List<ModuleId> {
-  loads: List<ModuleId> = match site.written.form {
+  // A module's own packages are loaded before it, so its imports never load them.
+  @named_modules(site).filter(id => {
+    not dotted.is_within(@modules[site.module].name, @modules[id].name)
+  })
+}
+
+// What an import would load if nothing were loaded yet.
+fn Project.named_modules(self, site: Import) -> List<ModuleId> {
+  match site.written.form {
     :whole | :member(_) | :star if site.from == main_name => []  // It's running already.
     :whole | :called => @lineage(site.from)
     :member(name) => @with_members(site.from, [name])
     :star => @with_members(site.from, @exported_submodules(@named_by(site)))
     :computed => @completions(site.from)
   }
-
-  // A module's own packages are loaded before it, so its imports never load them.
-  loads.filter(id => not dotted.is_within(@modules[site.module].name, @modules[id].name))
 }
 
 // `from package import name` only loads a submodule if the package has nothing else of that name.

@@ -1950,3 +1950,49 @@ test "a script inside a package keeps its way to a marked module" with scenarios
   expect run_on(listing, measured, "--side-effects crash", "tool/app.py")
     == CommandResult { stdout }
 }
+
+test "files that startup never loads don't hide what the log shows" with scenarios {
+  listing = """
+    # app.py
+    import ui
+    import audio
+    def show():
+        return ui.TITLE
+    def open_sound(path):
+        return audio.RATE
+    # ui.py
+    import sdk
+    sdk.setup()
+    TITLE = 'Preview'
+    # audio.py
+    RATE = 48000
+    # report.py
+    import crash
+    # tool.py
+    import importlib
+    def load(name):
+        return importlib.import_module(name)
+    """
+
+  stdout = """
+    Startup loads 5 modules in 103.000 ms.
+    Moving 1 import saves 30.000 ms, which leaves 73.000 ms.
+
+    Step 1: move 1 import to save 30.000 ms (30.000 ms so far)
+      [1] app.py:2: import audio
+          into open_sound (line 5)
+      Kept out by [1]:
+           30.000 ms  audio
+
+    """
+
+  log = """
+    import time: self [us] | cumulative | imported package
+    import time:     20000 |      20000 |   sdk
+    import time:      3000 |       3000 |   crash
+    import time:     50000 |      73000 | ui
+    import time:     30000 |      30000 | audio
+    """
+
+  expect run_on(listing, log, "--side-effects crash") == CommandResult { stdout }
+}

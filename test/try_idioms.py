@@ -269,6 +269,28 @@ def measurements():
             yield Program(f"{first}\n{load.replace('NAME', 'plots')}\n{plots}", times=times)
 
 
+def unused_files():
+    """What only the log shows ui loading still loads, or isn't counted as saved, whatever else is in SOURCE."""
+    calls = ["import_module(name)", "import_module('jobs.report')", "import_module('jobs.' + name)", "__import__(name)"]
+    callers = [
+        "# tool.py\ndef load(name):\n    CALL",
+        "# tool.py\nname = 'report'\nCALL",
+        "def load(name):\n    CALL",
+        "import tool\n# tool.py\nif __name__ == '__main__':\n    CALL",
+    ]
+    sdk = "# ../libraries/sdk.py\ndef setup():\n    import NAME\n# ../libraries/hooks.py\nimport first"
+    rest = f"# ui.py\nimport sdk\nsdk.setup()\n{sdk}\n# jobs/report.py\nimport NAME\n# jobs/idle.py\n{MARKED}"
+    for call, caller, name in product(calls, callers, ["first", "hooks"]):
+        files = f"{caller.replace('CALL', call)}\n{rest}".replace("NAME", name)
+        yield Program(f"import ui\ndef later():\n    ui\n{files}", marked=("first",), times="log")
+        yield Program(f"import ui\nui.sdk\nimport {name}\ndef later():\n    {name}\n{files}", times="log")
+
+    # Here startup does make the call, but it loads another file.
+    for name, order in product(["first", "hooks"], permutations(["import ui", "import second", "__import__('jobs.' + 'idle')"])):
+        app = "\n".join([*order, "def later():\n    ui"])
+        yield Program(f"{app}\n{rest.replace('NAME', name)}", marked=("first", "second"), times="log")
+
+
 def startup_calls():
     """However startup comes to call CODE, what that uses isn't counted as saved."""
     definitions = [
@@ -609,6 +631,7 @@ FAMILIES = [
     second_runs,
     scripts,
     measurements,
+    unused_files,
     startup_calls,
     constructors,
     reads,

@@ -21,6 +21,7 @@
 15. Without `--min-saving`, or with 0, the rules for a minimum change no answer.
 16. No `from` import moves out of a module that's read whole.
 17. No import moves into a function that I registered to run at exit.
+18. A file that startup never loads can't make a plan drop a marked module that my log shows loading.
 
 ## Other rules
 - Startup is the entry module's top level and every function that it may reach, callbacks and decorated functions included. `--after-startup` is taken at its word, unless a record lists the function.
@@ -70,6 +71,7 @@
 - MS is digits with an optional point, so `.5` is accepted, and `+5`, `1e3` and `5.0000` aren't. Nor is one of 2^63 microseconds or more, which no times may add up to.
 - One log is enough to say that a module never loads, though a run on another platform may load it.
 - A module with no measured time counts as 0, but may still load. Only a log shows that it didn't, unless `import_module` may load it. `--library` then doesn't read it, and no route stays for its cycle or its readers. A record that shows it loading outranks the log.
+- A log puts the imports of a module that `import_module` loads down to its caller. So if startup may make such a call, that module's imports aren't counted against the file that the log shows loading them. If one leads to a marked module, the first route to that file still stays.
 - A module that a log lists twice has its longer time. A CSV may not list one twice.
 - A file that Python can't parse is an error if startup is known to load it, as when a record shows that, and otherwise a note.
 - An option that matches no module or function is an error.

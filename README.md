@@ -184,7 +184,7 @@ The proofs end at the plan, before it's printed, and don't rule out a refusal or
 
 Savings:
 
-- The routes include each import in startup code, and each load that was found in the log or in a library. Each plugin that was found has a route that no move takes away.
+- The routes include each import in startup code, and each load that was found in the log or in a library. A load in the log is only left out if startup code may call `import_module` for a module that imports it. Each plugin that was found has a route that no move takes away.
 - A module is counted as saved only if startup had a route to it, and has none after the plan's moves.
 - No module is counted twice, and a step's saving is the sum of its modules' measured times.
 - No saving is missed because several imports have to move together. If some group of the imports that were found able to move would leave no route to a module that takes time, the plan saves that module.
@@ -217,6 +217,7 @@ Marked modules and fallbacks:
 - Reading and joining records, and matching their lines to files and functions. Likewise finding the plugins, that a function which isn't listed can take an import, and that no answer changes without `--ran`.
 - Finding the rest of the startup code, such as a decorated function, or a method that's called by a computed name or by a library's base class. Likewise the plain calls that `--after-startup` doesn't cover, such as a constructor's, and the uses that no dotted name spells out.
 - That there are no needless routes, uses or startup code, and that no import is held without need.
+- That a marked module still loads where a load in the log was left out of the routes.
 - Finding the routes of an entry that's run as a script.
 - That a module's routes are in the order that Python follows them, which of them are sure to be followed, and that marked modules also finish loading in the same order. Likewise their order where a submodule calls its package's code, or the entry is imported and so runs again. An import in a function is taken to run as its module begins to load, if it runs at all.
 - That the program still works where a name is bound again, a submodule is read without being imported, or imports are circular. Likewise that an import does the same in the function that takes it, which includes finding the code that runs at exit.

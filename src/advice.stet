@@ -89,6 +89,9 @@ pub fn Advice.new(project: Project, marks: Marks, min_saving: Micros = 0) -> Adv
     }
   }
 
+  // Code that startup never runs takes away no route that the log shows.
+  claim if succeeds { result.evidence.startup.trusts_log(project) }
+
   // Each place that reads an imported name is among the uses of that import.
   claim if succeeds { reads.has_every_use(result.evidence.uses, Names(project)) }
 

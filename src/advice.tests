@@ -374,3 +374,11 @@ test "an entry that's given as a file keeps the first import of its own package"
   names = steps.flat_map(step => step.saved.map(id => program.modules[id].name))
   expect names.sorted().join(" ") == expected
 }
+
+test "a load in the log is only put down to a plugin if startup may load that plugin" {
+  files = "# ui.py\nsetup()\n# plugin.py\n{uses_a_and_b}"
+  listing = "import ui\nui.show()\ndef load(): import_module('plugin')\n"
+  measured = log(["  a", "ui", "b"])
+  expect saved(listing + uses_a_and_b + files, measured: measured) == ["b"]
+  expect saved("{listing}load()\n{uses_a_and_b}{files}", measured: measured) == ["a", "b"]
+}

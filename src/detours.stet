@@ -1,5 +1,5 @@
-// Finds the ways to a module that the routes leave out. They can't change what startup loads, but
-// they can change which import is the first to load it.
+// Finds the ways to a module that the routes leave out. They don't count toward what startup loads,
+// but they can change which import is the first to load it.
 import ./project { Project }
 import ./routes { Link, ModuleId, Routes }
 import ./startup { Startup }
@@ -14,6 +14,13 @@ pub fn added_to(routes: Routes, project: Project, startup: Startup, anchors: [Mo
     if not startup.runs(site.code()) { continue }
     for package in project.own_packages_reached(site) {
       if is_offering[package] { links[site.module].insert(0, Link { to: package }) }
+    }
+  }
+
+  // A load that the log may have misplaced may still be just where it's shown.
+  for id, module in project.modules {
+    for to in reverse module.seen_loading {
+      if startup.misplaced.has(to) { links[id].insert(0, Link { to }) }
     }
   }
 

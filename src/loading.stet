@@ -21,7 +21,8 @@ pub fn script_routes(project: Project, startup: Startup) -> Routes? {
 }
 
 // Whether there's a link for each import that startup may run, and for each load that was seen in
-// the log, in a library's source or as a plugin. No move takes away one of those last three.
+// the log, in a library's source or as a plugin. No move takes away one of those last three. The
+// exception is a load that the log may have put down to the wrong one of the project's modules.
 pub spec fn has_every_route(routes: Routes, project: Project, startup: Startup) -> Bool {
   routes.roots == project.roots
     and routes.links.size == project.modules.size
@@ -32,7 +33,10 @@ pub spec fn has_every_route(routes: Routes, project: Project, startup: Startup) 
 }
 
 spec fn has_every_link(links: [Link], project: Project, startup: Startup, module: Module) -> Bool {
-  (every to in module.seen_loading + (module.library_loads else []) { links.has(Link { to }) })
+  (every to in module.seen_loading {
+    links.has(Link { to }) or (module.path is not none and startup.misplaced.has(to))
+  })
+    and (every to in module.library_loads else [] { links.has(Link { to }) })
     and every id in module.imports { has_links_by(links, project, startup, id) }
 }
 
@@ -76,11 +80,12 @@ fn links_of(project: Project, startup: Startup, module: ModuleId) -> List<Link> 
   claim module != project.entry or has_plugins(result, startup)
 
   // What the log shows may load at once, but is only certain to have loaded by the module's end.
-  project.modules[module].other_loads().map(to => Link { to })
+  project.modules[module].other_loads(startup.misplaced).map(to => Link { to })
     + plugin_links(project, startup, module)
     + links_through_packages(project, startup, module)
     + written_links(project, startup, project.modules[module])
-    + project.modules[module].seen_loading.map(to => Link { to, is_certain: true })
+    + project.modules[module].logged_loads(startup.misplaced)
+      .map(to => Link { to, is_certain: true })
 }
 
 // A plugin may load as soon as any of the project's code runs, and is never certain to have yet.

@@ -6,13 +6,19 @@ import ./record { Record }
 import ./routes { ModuleId }
 
 // Returns the modules that have to stay loaded whatever moves. `running` is the startup code.
-pub fn find(project: Project, record: Record, running: Set<Code>) -> List<ModuleId> {
+pub fn find(
+  project: Project,
+  record: Record,
+  running: Set<Code>,
+  misplaced: Set<ModuleId>,
+) -> List<ModuleId> {
   claim if record.loaded.is_empty() { result.is_empty() }
 
   if record.loaded.is_empty() { return [] }
   successors = project.modules.map(module => {
     sites = module.imports.filter(id => running.has(project.imports[id].code()))
-    (module.other_loads() + sites.flat_map(id => project.imports[id].loads)).map(to => Int(to))
+    written = sites.flat_map(id => project.imports[id].loads)
+    (module.other_loads(misplaced) + written).map(to => Int(to))
   })
 
   loads = Graph.of_lists(successors)

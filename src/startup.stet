@@ -21,7 +21,8 @@ pub type Startup {
   pub readonly postponed: Set<Code>,  // What --after-startup or the record rules out.
   pub readonly overruled: Set<Code>,  // What --after-startup names, though the record lists it.
   pub readonly record: Record,
-  pub readonly plugins: List<ModuleId>,  // These load at some point, by no route in the source.
+  pub readonly plugins: List<ModuleId>,   // These load at some point, by no route in the source.
+  pub readonly misplaced: Set<ModuleId>,  // The log may put these down to the wrong module.
 }
 
 // A pattern for `after_startup` that matches nothing, and so is probably mistyped.
@@ -43,19 +44,24 @@ pub fn Startup.new(names: Names, after_startup: [Text], record: Record = Record 
     identical(result.record, record) and every code in record.listed { result.runs(code) }
   }
 
+  claim if succeeds { result.trusts_log(names.project) }
+
   // Only a record adds a plugin.
   claim if succeeds and record.loaded.is_empty() { result.plugins.is_empty() }
 
   named = matching(names.project, after_startup)
   search = Search.complete(names, record, left_out(names, named, record))
   spec finished = search
-  unrouted = plugins.find(names.project, record, Set.of(search.causes.keys()))
+  running = Set.of(search.causes.keys())
+  misplaced = names.project.misplaced_loads(running)
+  unrouted = plugins.find(names.project, record, running, misplaced)
   startup = Startup {
     causes: search.causes,
     postponed: search.excluded,
     overruled: named.intersection(record.listed),
     record,
     plugins: unrouted,
+    misplaced,
   }
 
   proof finds_all(names, finished, startup)

@@ -26,6 +26,12 @@ pub spec fn Startup.has_methods(self, names: Names) -> Bool {
   }
 }
 
+// Whether a load in the log is only doubted if startup itself may call import_module, for a module
+// that imports it.
+pub spec fn Startup.trusts_log(self, project: Project) -> Bool {
+  every id in @misplaced { project.may_import_by_call(id, Set.of(@scopes())) }
+}
+
 spec fn Startup.may_call(self, names: Names, holder: Code, member: Text) -> Bool {
   (any class: Code {
     @uses_class(names, class) and with_bases(names, class).has(holder)

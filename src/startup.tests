@@ -376,3 +376,8 @@ test "only a stream's own close runs at exit" {
   expect exiting("import kit.io\nclass A(io.FileIO):\n{close}class B{other}:\n{close}")
     == ["app.A.close"]
 }
+
+test "a pattern doesn't cover a nested function that's plainly called" {
+  setup = "def setup():\n  def inner(): pass\n  def on_drop(): pass\n  inner(), Button(on_drop)"
+  expect running("import ui\n# ui.py\n{setup}\nsetup()", ["ui.*"]) == ["ui.setup", "ui.setup.inner"]
+}

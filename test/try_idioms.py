@@ -370,6 +370,28 @@ def constructors():
         yield Program(f"import ui\n# fbx.py\n# ui.py\n{ui}", after_startup=("ui.*",), saves=("spare", "fbx"))
 
 
+def nested_calls():
+    """What's plainly called as a module loads isn't counted as saved, wherever it's defined."""
+    inner, window = "def inner():\n    USE\n", "class Window:\n    def __init__(self):\n        USE\n"
+    calls = [
+        f"{inner}inner()",
+        f"{inner}[inner() for _ in 'a']",
+        f"{inner}def outer():\n    inner()\nouter()",
+        f"{inner}def outer():\n    def middle():\n        inner()\n    middle()\nouter()",
+        f"{inner}class Settings:\n    size = inner()",
+        f"{inner}def show(size=inner()):\n    pass",
+        "def now(f):\n    USE\n@now\ndef show():\n    pass",
+        f"{window}Window()",
+        f"{window}class Main(Window):\n    pass\nMain()",
+        f"class Tool:\n{indent(window, '    ')}Tool.Window()",
+    ]
+    places = ["BODY", *ON_LOADING[3:5], "def setup():\n    def build():\n        BODY\n    build()\nsetup()"]
+    for call, place in product(calls, places):
+        body = wrap(place, f"def on_drop():\n    fbx\ndict(drop=on_drop)\n{call}").replace("USE", "heavy.work()")
+        ui = f"import heavy\nimport fbx\n{body}"
+        yield Program(f"import ui\n# fbx.py\n# ui.py\n{ui}", after_startup=("ui.*",), saves=("spare", "fbx"))
+
+
 def reads():
     """A name stays bound for each way to read it, wherever that is."""
     statements = [
@@ -634,6 +656,7 @@ FAMILIES = [
     unused_files,
     startup_calls,
     constructors,
+    nested_calls,
     reads,
     whole_modules,
     destinations,

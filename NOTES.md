@@ -58,7 +58,7 @@
 - A method may run once startup code has its class and names that attribute of anything. If the class has a library's base class, any of its methods may.
 - Functions that are only listed in a literal, such as `READERS = [png]`, don't run until startup code reads it. `--after-startup` can name the literal.
 - A list that's added with `+=`, and an enum's or a named tuple's values, count as read at once.
-- `--after-startup` doesn't cover a function that a decorator, a class body or an imported module's top level plainly calls. Nor does it cover the `__new__`, `__init__` and `__post_init__` of a class that they plainly call, its own or inherited, or what those plainly call in turn, even on `self`. It does cover a method that's called on any other object.
+- `--after-startup` doesn't cover a function that a decorator, a class body or an imported module's top level plainly calls, or that such a function plainly calls in turn, even if it's nested. Nor does it cover the `__new__`, `__init__` and `__post_init__` of a class that they plainly call, its own or inherited, or what those plainly call in turn, even on `self`. It does cover a method that's called on any other object.
 - A method's `self` is its first parameter, whatever that's named. `super().build()` and `Panel.build(self)` are calls on it too. A method that's overridden doesn't count, though with several bases it may.
 - `import_module("a." + x)` may load any known module that begins so. With no fixed start, it may load any of the project's own.
 - A name that a file imports `import_module` or `__import__` under counts as that function, in every rule.

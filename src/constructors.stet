@@ -2,7 +2,7 @@
 import graph
 import ./dotted
 import ./names { Names, is_class }
-import ./outline { Reference, SelfCall, top_level }
+import ./outline { Reference, SelfCall }
 import ./project { Code }
 import ./routes { ModuleId }
 
@@ -43,16 +43,24 @@ fn calls_in(names: Names, call: Call) -> List<Call> {
     return calls_of(targets, call.instance)
   }
 
-  globals = scope.references
-    .filter(reference => reference.is_called)
-    .flat_map(reference => named_by(names, code.module, reference))
-    .filter(callee => names.project.scope(callee).kind is not :literal)
-  var near = scope.called_locals.flat_map(name => local_definitions(names, code, name))
+  var globals = List<Code>(), near = List<Code>()
+  for body in names.project.with_class_bodies(code) {
+    globals.append(callees_of(names, code.module, names.project.scope(body).references))
+    near.append(callees_of(names, code.module, names.project.scope(body).locals))
+  }
+
   if call.instance is some(instance) {
     near.append(scope.self_calls.flat_map(each => methods_called(names, code, instance, each)))
   }
 
   calls_of(globals, none) + calls_of(near, call.instance)
+}
+
+fn callees_of(names: Names, module: ModuleId, references: [Reference]) -> List<Code> {
+  references
+    .filter(reference => reference.is_called)
+    .flat_map(reference => named_by(names, module, reference))
+    .filter(callee => names.project.scope(callee).kind is not :literal)
 }
 
 fn methods_called(names: Names, caller: Code, instance: Code, call: SelfCall) -> List<Code> {
@@ -76,17 +84,6 @@ fn methods_called(names: Names, caller: Code, instance: Code, call: SelfCall) ->
       })
     }
   }
-}
-
-// What a function, or one around it, defines under a name.
-fn local_definitions(names: Names, function: Code, name: Text) -> List<Code> {
-  var at = function
-  while at.scope != top_level {
-    if not is_class(names, at) and names.members(at).has(name) { return own(names, at, name) }
-    at.scope = names.project.scope(at).parent
-  }
-
-  []
 }
 
 fn named_by(names: Names, module: ModuleId, reference: Reference) -> List<Code> {
@@ -164,5 +161,5 @@ fn bases(names: Names, class: Code) -> List<List<Code>> {
 // An alias, as after `Base = Panel`, has its value for a base.
 pub fn written_bases(names: Names, class: Code) -> List<Reference> {
   scope = names.project.scope(class)
-  if scope.kind is :literal { scope.references } else { scope.bases.filter_map(base => base) }
+  if scope.kind is :literal { scope.references } else { scope.named_bases }
 }

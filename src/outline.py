@@ -60,8 +60,8 @@ def read(tree, table, importers):
     return reader
 
 
-def new_scope(kind=ScopeKind.function, name="", parent=TOP_LEVEL, line=1, is_conditional=False, decorators=(), bases=()):
-    return Scope(kind, name, parent, line, is_conditional, [], [], [], [], [], [], False, False, False, [*decorators], [*bases])
+def new_scope(kind=ScopeKind.function, name="", parent=TOP_LEVEL, line=1, is_conditional=False, decorators=()):
+    return Scope(kind, name, parent, line, is_conditional, [], [], [], [], [], False, False, False, [*decorators], [], [])
 
 
 def nonlocal_imports(table):
@@ -344,10 +344,10 @@ class Reader:
         root, *attributes = reference.path
         return (".".join([each, *attributes]) for each in (root, *self.origins.get((reference.owner, root), ())))
 
-    def add_scope(self, kind, name, parent, line, is_conditional=False, decorators=(), bases=()):
+    def add_scope(self, kind, name, parent, line, is_conditional=False, decorators=()):
         if kind != ScopeKind.module and self.scopes[parent].name:
             name = f"{self.scopes[parent].name}.{name}"
-        self.scopes.append(new_scope(kind, name, parent, line, is_conditional, decorators, bases))
+        self.scopes.append(new_scope(kind, name, parent, line, is_conditional, decorators))
         return len(self.scopes) - 1
 
     def add_import(self, place, node, level, module, form, name=None, alias=None):
@@ -484,8 +484,6 @@ class Reader:
         # A generic class may be given its types, as in Window[int]().
         self.callees.add(call.func.value if isinstance(call.func, ast.Subscript) else call.func)
         match call.func, call.args:
-            case ast.Name(name), _ if place.owner(name) is None:
-                scope.called_locals.append(name)
             case ast.Attribute(value, name), _ if place.is_self(value):
                 scope.self_calls.append(SelfCall.on_self(name))
             case ast.Attribute(ast.Call(ast.Name("super"), given), name), _:
@@ -604,7 +602,7 @@ class Reader:
     visit_AsyncFunctionDef = visit_FunctionDef
 
     def visit_ClassDef(self, node, place):
-        header, bases = replace(place, role=Role.base_class), []
+        header, bases, named_bases = replace(place, role=Role.base_class), [], []
         for base in node.bases:
             if isinstance(base, ast.Subscript):
                 yield base.slice, header
@@ -612,19 +610,21 @@ class Reader:
             bases.append(header.reference(base))
             if bases[-1] is None:
                 yield base, header
+            if named := bases[-1] or header.local(base):
+                named_bases.append(named)
         yield from at(header, node.keywords)
-        yield from self.define(ScopeKind.class_body, node, place, bases)
+        details = dict(bases=bases, named_bases=named_bases, tracks_subclasses=tracks_subclasses(node))
+        yield from self.define(ScopeKind.class_body, node, place, **details)
 
-    def define(self, kind, node, place, bases=()):
+    def define(self, kind, node, place, **details):
         header = replace(place, role=Role.decorator)
         self.callees.update(node.decorator_list)
         self.calls += [(each, [node], place) for each in node.decorator_list]
         yield from at(header, node.decorator_list)
         called = [each.func if isinstance(each, ast.Call) else each for each in node.decorator_list]
         decorators = map(header.reference, called)
-        scope = self.add_scope(kind, node.name, place.scope, node.lineno, place.is_conditional, decorators, bases)
-        if kind == ScopeKind.class_body and tracks_subclasses(node):
-            self.scopes[scope] = self.scopes[scope]._replace(tracks_subclasses=True)
+        scope = self.add_scope(kind, node.name, place.scope, node.lineno, place.is_conditional, decorators)
+        self.scopes[scope] = self.scopes[scope]._replace(**details)
         table = self.find_table(place.tables[0][0], node)
         yield from at(place.in_definition(node, table, scope), node.body)
 

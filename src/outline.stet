@@ -48,7 +48,6 @@ pub data Scope {
   locals: List<Reference> = [],  // Its mentions of what it, or a function around it, defines.
   attributes: List<Text> = [],  // Those that it names outside its references. They may end in *.
   called: List<Text> = [],  // The last name in each of its calls, outside lambdas.
-  called_locals: List<Text> = [],  // Those of them that are local names, and so have no Reference.
   self_calls: List<SelfCall> = [],
   reflects_on_self: Bool = false,   // It has a `getattr(self, name)`.
   reads_locals: Bool = false,       // It's a function that calls `locals()`, or the like.
@@ -57,6 +56,7 @@ pub data Scope {
   // An item is none unless a Reference names it. The parent's references leave out these bases.
   decorators: List<Reference?> = [],
   bases: List<Reference?> = [],
+  named_bases: List<Reference> = [],  // Those that have a name, even if it's a local's.
 }
 
 pub fn Scope.reads(self) -> List<Reference> {
@@ -117,6 +117,19 @@ pub fn Outline.runs_on_import(self, scope: ScopeId) -> Bool {
   var at = scope
   while @scopes[at].kind is :class_body { at = @scopes[at].parent }
   at == top_level
+}
+
+// Returns a scope, and the class bodies that run as it does.
+pub fn Outline.with_class_bodies(self, scope: ScopeId) -> List<ScopeId> {
+  var found = Set.of([scope])
+
+  // All that's inside a scope comes straight after it.
+  for id in scope + 1..@scopes.size {
+    if @scopes[id].parent < scope { break }
+    if @scopes[id].kind is :class_body and found.has(@scopes[id].parent) { found.add(id) }
+  }
+
+  found.keys()
 }
 
 pub data InvalidSource { line: Size?, reason: Text }

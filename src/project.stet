@@ -125,6 +125,11 @@ pub fn Project.all_code(self) -> List<Code> {
   all
 }
 
+// Returns some code, and the class bodies that run as it does.
+pub fn Project.with_class_bodies(self, code: Code) -> List<Code> {
+  @modules[code.module].outline.with_class_bodies(code.scope).map(scope => Code { ..code, scope })
+}
+
 // Returns the module's top level if there's no such class.
 pub fn Project.enclosing_class(self, code: Code) -> Code {
   var at = code

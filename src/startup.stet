@@ -150,15 +150,13 @@ fn matching(project: Project, patterns: [Text]) -> Set<Code> {
 // them.
 fn called_on_import(names: Names) -> Set<Code> {
   var callers = List<Code>(), called = Set<Code>(), classes = List<Code>()
-  for module, each in names.project.modules {
-    for scope in 0..each.outline.scopes.size {
-      if each.outline.runs_on_import(scope) { callers.push(Code { module, scope }) }
-    }
+  for module in 0..names.project.modules.size {
+    callers.append(names.project.with_class_bodies(Code { module }))
   }
 
   while callers.pop() is some(caller) {
     scope = names.project.scope(caller)
-    for reference in scope.references {
+    for reference in scope.references + scope.locals {
       if reference.role is :statement and caller == Code { module: names.project.entry } {
         continue
       }
@@ -169,7 +167,9 @@ fn called_on_import(names: Names) -> Set<Code> {
       }
 
       for code in names.resolve(caller.module, reference).definitions {
-        if names.project.scope(code).kind is :function and called.add(code) { callers.push(code) }
+        if names.project.scope(code).kind is :function and called.add(code) {
+          callers.append(names.project.with_class_bodies(code))
+        }
       }
     }
   }

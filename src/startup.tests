@@ -381,3 +381,8 @@ test "a pattern doesn't cover a nested function that's plainly called" {
   setup = "def setup():\n  def inner(): pass\n  def on_drop(): pass\n  inner(), Button(on_drop)"
   expect running("import ui\n# ui.py\n{setup}\nsetup()", ["ui.*"]) == ["ui.setup", "ui.setup.inner"]
 }
+
+test "a stream's base may be a local class" {
+  classes = "  class A(io.FileIO): pass\n  class B(A):\n    def close(self): pass"
+  expect exiting("def open_journal():\n{classes}") == ["app.open_journal.B.close"]
+}

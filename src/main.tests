@@ -1996,3 +1996,41 @@ test "files that startup never loads don't hide what the log shows" with scenari
 
   expect run_on(listing, log, "--side-effects crash") == CommandResult { stdout }
 }
+
+test "a module that still loads isn't listed as kept out" with scenarios {
+  listing = """
+    # app.py
+    import ui
+    TITLE = ui.TITLE
+    # heavy.py
+    FONTS = []
+    # mesh.py
+    import sys
+    ORDER = sys.byteorder
+    # ui.py
+    import heavy
+    import mesh
+    TITLE = 'Preview'
+    def on_drop(path):
+        return mesh.ORDER
+    def setup():
+        def inner():
+            return heavy.FONTS
+        inner()
+    setup()
+    """
+
+  stdout = """
+    Startup loads 5 modules in 155.000 ms.
+    Moving 1 import saves 50.000 ms, which leaves 105.000 ms.
+
+    Step 1: move 1 import to save 50.000 ms (50.000 ms so far)
+      [1] ui.py:2: import mesh
+          into on_drop (line 4)
+      Kept out by [1]:
+           50.000 ms  mesh
+
+    """
+
+  expect_plan(listing, ["ui,5", "heavy,100", "mesh,50"], stdout, "--after-startup ui.*")
+}

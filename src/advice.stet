@@ -44,6 +44,13 @@ pub type Advice {
   claim loading.has_every_route(@plan.routes, @evidence.project, @evidence.startup)
   claim @plan.times == @evidence.project.modules.map(module => module.micros else 0)
 
+  // What Python always has, such as sys, never counts as saved.
+  claim every step in @plan.steps {
+    every id in step.saved {
+      @evidence.project.modules.get(id) is some(module) and not module.is_built_in()
+    }
+  }
+
   // The marked modules that startup loads are the same after the plan's moves, and in the same
   // order.
   claim runs.keeps_order(@plan.routes, @evidence.marked, @plan.moved)

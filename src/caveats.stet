@@ -82,18 +82,12 @@ fn unread_libraries(advice: Advice) -> List<Text> {
   ]
 }
 
-// Python never loads these as modules of their own.
-const built_in: List<Text> = ["builtins", "os.path", "sys"]
-
 fn unmeasured(advice: Advice) -> List<Text> {
   project = advice.evidence.project
   var missing = List<Text>()
   for id, is_loaded in advice.plan.routes.loaded(Set()) {
     module = project.modules[id]
-    if is_loaded
-        and module.micros is none
-        and id != project.entry
-        and not built_in.has(module.name) {
+    if is_loaded and module.micros is none and id != project.entry and not module.is_built_in() {
       missing.push(module.name)
     }
   }

@@ -91,6 +91,9 @@ pub fn Project.as_script(self) -> Project? {
 // is for another platform, or isn't installed.
 pub fn Project.may_be_unlisted(self, site: Import) -> Bool { not @has_log or site.is_call() }
 
+// Python has these from its start, and never loads them as modules of their own.
+pub fn Module.is_built_in(self) -> Bool { @name is "builtins" | "os.path" | "sys" }
+
 // Whether it took time to load, and nothing shows what it imports, except perhaps the log.
 pub fn Module.is_unread(self) -> Bool {
   @micros is not none and @path is none and @library_loads is none

@@ -72,6 +72,7 @@
 - One log is enough to say that a module never loads, though a run on another platform may load it.
 - A module with no measured time counts as 0, but may still load. Only a log shows that it didn't, unless `import_module` may load it. `--library` then doesn't read it, and no route stays for its cycle or its readers. A record that shows it loading outranks the log.
 - A log puts the imports of a module that `import_module` loads down to its caller. So if startup may make such a call, that module's imports aren't counted against the file that the log shows loading them. If one leads to a marked module, the first route to that file still stays.
+- `sys`, `os.path` and `builtins` count as loaded if startup imports them, and never as saved. `os` is a module like any other.
 - A module that a log lists twice has its longer time. A CSV may not list one twice.
 - A file that Python can't parse is an error if startup is known to load it, as when a record shows that, and otherwise a note.
 - An option that matches no module or function is an error.

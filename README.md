@@ -186,6 +186,7 @@ Savings:
 
 - The routes include each import in startup code, and each load that was found in the log or in a library. A load in the log is only left out if startup code may call `import_module` for a module that imports it. Each plugin that was found has a route that no move takes away.
 - A module is counted as saved only if startup had a route to it, and has none after the plan's moves.
+- `sys`, `os.path` and `builtins` are never counted as saved.
 - No module is counted twice, and a step's saving is the sum of its modules' measured times.
 - No saving is missed because several imports have to move together. If some group of the imports that were found able to move would leave no route to a module that takes time, the plan saves that module.
 - With `--min-saving`, that's only proved for a module whose own time is at least the minimum. It's only tested that a step is kept when its saving adds up from smaller modules, as a library's often does.

@@ -204,6 +204,7 @@ pub fn Advice.first_unrouted(self, side_effects: [Text]) -> Text? {
 
 fn Advice.from_evidence(take evidence: Evidence, routes: Routes, min_saving: Micros) -> Advice {
   proved require loading.has_every_route(routes, evidence.project, evidence.startup)
+  proved require loading.keeps_built_ins(routes, evidence.project)
   proved require anchors.keeps_marked(routes, evidence.marked, evidence.anchored)
   proved require guards.covers_guards(evidence.tested, evidence.project, evidence.startup, routes)
   claim identical(result.evidence, evidence) and result.plan.min_saving == min_saving

@@ -382,3 +382,10 @@ test "a load in the log is only put down to a plugin if startup may load that pl
   expect saved(listing + uses_a_and_b + files, measured: measured) == ["b"]
   expect saved("{listing}load()\n{uses_a_and_b}{files}", measured: measured) == ["a", "b"]
 }
+
+test "a built-in module is never saved, even if it has a time" {
+  name = each("sys", "os.path", "builtins")
+  measured = "module,ms\na,1\n{name},5"
+  expect saved("import {name}\ndef later(): {name}.f()", measured: measured).is_empty()
+  expect not saved("{uses_a_and_b}# a.py\nimport {name}", measured: measured).has(name)
+}

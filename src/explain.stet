@@ -39,7 +39,7 @@ pub fn lines(advice: Advice) -> List<Text> {
 // For each module, something that loads it by a route that can't move.
 fn fixed_loaders(advice: Advice, is_loaded: [Bool]) -> Map<ModuleId, Text> {
   var loaders = Map<ModuleId, Text>()
-  for root in advice.plan.routes.roots { loaders[root] = "Python" }
+  for root in advice.evidence.project.roots { loaders[root] = "Python" }
   for from, links in advice.plan.routes.links {
     for link in links {
       can_move = link.by is some(id) and advice.verdicts[id] is :move_into(_)

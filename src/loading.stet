@@ -2,16 +2,38 @@
 import ./dotted
 import ./outline { top_level }
 import ./project { Code, Module, Project }
-import ./routes { ImportId, Link, ModuleId, Routes }
+import ./routes { ImportId, Link, ModuleId, Routes, loads_only_flagged }
 import ./startup { Startup }
 
 pub fn routes_of(project: Project, startup: Startup) -> Routes {
   claim has_every_route(result, project, startup)
+  claim keeps_built_ins(result, project)
 
   var links = List<List<Link>>()
   for module in 0..project.modules.size { links.push(links_of(project, startup, module)) }
 
-  Routes { roots: project.roots, links }
+  // A built-in module only counts as part of startup if something imports it, but no move saves it.
+  var routes = Routes { roots: project.roots, links }
+  spec before = routes
+  is_loaded = routes.loaded(Set())
+  for id, module in project.modules {
+    invariant routes.links == before.links and routes.is_closed(is_loaded, Set())
+    invariant has_every_root(routes, project)
+    invariant every done in 0..id {
+      if is_loaded[done] and project.modules[done].is_built_in() { routes.roots.has(done) }
+    }
+
+    if is_loaded[id] and module.is_built_in() { routes.roots.push(id) }
+  }
+
+  proof loads_only_flagged(routes, is_loaded, Set())
+  routes
+}
+
+pub spec fn keeps_built_ins(routes: Routes, project: Project) -> Bool {
+  every id, module in project.modules {
+    if module.is_built_in() and routes.loads(id, Set()) { routes.roots.has(id) }
+  }
 }
 
 // The routes when the entry is run as a script, if it may be and they differ. No time is counted by
@@ -24,12 +46,23 @@ pub fn script_routes(project: Project, startup: Startup) -> Routes? {
 // the log, in a library's source or as a plugin. No move takes away one of those last three. The
 // exception is a load that the log may have put down to the wrong one of the project's modules.
 pub spec fn has_every_route(routes: Routes, project: Project, startup: Startup) -> Bool {
-  routes.roots == project.roots
+  has_every_root(routes, project)
     and routes.links.size == project.modules.size
     and every id, module in project.modules {
       has_every_link(routes.links[id], project, startup, module)
         and (id != project.entry or has_plugins(routes.links[id], startup))
     }
+}
+
+// Whether it begins with the project's roots, and has no others but built-in modules.
+spec fn has_every_root(routes: Routes, project: Project) -> Bool {
+  project.roots.size <= routes.roots.size and every at, root in routes.roots {
+    if at < project.roots.size {
+      root == project.roots[at]
+    } else {
+      project.modules.get(root) is some(module) and module.is_built_in()
+    }
+  }
 }
 
 spec fn has_every_link(links: [Link], project: Project, startup: Startup, module: Module) -> Bool {

@@ -1,7 +1,7 @@
 # Notes
 
 ## Open questions
-1. With `--min-saving 5`, a step of 4 ms is too small, but a later step of 7 ms only saves that once the first has moved. Should both go? I took rule 6 to come first, so the small step's imports join the later one, which then saves 11 ms. The plan has no step below the minimum, but it moves an import that you may have expected to be left out.
+1. A plugin is loaded by a name with no fixed start, and its classes are listed. If one of your tests has `import mesh`, does an import statement load it? I took any statement in SOURCE to count, so it isn't read whole, and its `from` imports can move. Counting only the statements that the entry leads to would protect it, but would also hold the helpers that plugins import.
 
 ## Rules that must always hold
 1. A module is only counted as saved if nothing that's left in startup still loads it.
@@ -9,7 +9,7 @@
 3. An import that a top-level statement, a decorator or a base class needs is never deferred.
 4. A module that I marked as having side effects still loads during startup, in the same order among the marked ones. This has the limits that README.md gives under "What it can't see".
 5. My program still works after I follow the plan: every function that uses a moved import is listed.
-6. A saving isn't missed just because several imports have to move together. With `--min-saving`, that goes for a saving of at least the minimum.
+6. A saving isn't missed just because several imports have to move together. With `--min-saving`, that goes for a saving of at least the minimum: a small step that a later one needs joins it, and small steps aren't added together.
 7. If a guarded import failed because a module was missing, and my program fell back, it still falls back after I follow the plan. This has the limits that README.md gives under "Optional modules", such as a call inside a `try`, and computed error types.
 8. The rule for guarded imports changes nothing in the plan for a program that has none.
 9. If I mark a library that my CSV lists, I only get a plan if startup has a route to it.
@@ -43,7 +43,7 @@
 - For the rule on `sys.path`, any read or change is a mention, even in a class body, in a main block or on the import's own line. `from sys import path` itself isn't one, and a lambda's body is a function body.
 - A module that's the argument of `getattr` or `hasattr` is read whole, even if the name is spelled out. So is one that's only tested, as in `if fbx:`. `vars(kit)` and `globals()` don't mention the modules that they'd find.
 - A module that's read whole passes that on to each one that it star-imports, unless that one has a fixed `__all__`.
-- For the rule on reading whole, `import_module` may load the packages on the way to its module, and the calling module if the name fits. An import statement counts wherever it is, even in a file that startup doesn't load. `getmembers_static` counts as `getmembers`.
+- For the rule on reading whole, `import_module` may load the packages on the way to its module, and the calling module if the name fits. `getmembers_static` counts as `getmembers`.
 - `from a import x` stays if any code assigns `a.x`. The first route from a package to a submodule stays if the package binds that name to something else.
 - A star import of a module whose `__all__` is computed may read any of its names, and load any of its submodules.
 - After `import a.b` and `import a.c`, reading `a.f` counts as a use of both.
@@ -64,7 +64,7 @@
 - A name that a file imports `import_module` or `__import__` under counts as that function, in every rule.
 - The imports chosen are those in modules that stay loaded. Imports inside a saved module are left alone.
 - An import stays if startup only needs it for a module that the plan postpones, since rule 3 comes before rule 6. Planning again after following the plan finds that saving.
-- `--min-saving` judges each step by what it saves in the plan without the option. Small steps aren't added together to reach the minimum.
+- `--min-saving` judges each step by what it saves in the plan without the option.
 - A small step is only left out if that costs the plan less than the minimum, and takes no larger step below it. The last is tried first. One that can't be left out joins the first later step that needs it.
 - A step that stays doesn't count a module that a left-out import still loads, and doesn't move an import that only such a module needed.
 - With `--min-saving`, callbacks are only suggested if the plan would save at least that much more, with the same minimum for its steps.

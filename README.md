@@ -135,13 +135,15 @@ The rule has limits. In these cases a plan can still lose a fallback, or change 
 
 - The `try` only calls a function, and the import is written elsewhere, as in `try: load_fbx()`.
 - The import is in a function that only runs after startup, or in a library.
-- The handler's error types are computed, as by a variable or an alias.
+- The handler catches another error, such as OSError, or its types are computed, as by a variable or an alias.
 - `suppress` has been renamed, or `import_module` has been renamed by an assignment or in another file.
-- The handler ends with `raise` or `sys.exit(...)`. The error then comes at first use, without that handler's message.
+- The handler ends with `raise` or `sys.exit(...)`, even if it may return before that. The error then comes at first use, without that handler's message.
 - The fallback makes a later unconditional import of the same module work, as by adding to `sys.path`, or never gets that far.
-- Two imports lead into a library's circular imports or its package, and the plan changes which comes first. A guarded one may then fail differently, or no longer leave behind what the other needs. Mark that library with `--side-effects`.
+- Two imports lead into a library's circular imports or its package, and the plan changes which comes first. A guarded one may then fail differently, or no longer leave behind what the other needs.
 
-It can also keep an import that was safe to move, since it holds modules that are always installed too. `except Exception` around all of `main` guards each import that's written there.
+In any of those cases, mark the library that may be missing with `--side-effects`, and the imports that first lead to it stay.
+
+The rule can also keep an import that was safe to move, since it holds modules that are always installed too. `except Exception` around all of `main` guards each import that's written there.
 
 ## Modules that are read whole
 
@@ -178,7 +180,7 @@ Mark the module that such code needs with `--side-effects`, and it stays loaded.
 
 ## What's proved
 
-The rules below are proved of what the planner found in your source, times, records and options. Finding it is only tested. If an import, a call or a read of a name was missed, a saving can be too high or too low, a marked module can be postponed, and following the plan can break your program. "What it can't see", below, and REVIEWS.md give the known cases.
+The rules below are proved of what the planner found in your source, times, records and options. Finding it is only tested. If an import, a call or a read of a name was missed, a saving can be too high or too low, a marked module can be postponed, and following the plan can break your program. The limits above and "What it can't see", below, give the known cases.
 
 The proofs end at the plan, before it's printed, and don't rule out a refusal or a crash. A *route* is a chain of imports that was found, by which startup may load a module.
 
@@ -230,19 +232,50 @@ test/follow_plans.py also checks plans against Python: it generates programs, ed
 
 ## What it can't see
 
-A saving may be overstated, so measure again afterward. Reading source can miss:
+REVIEWS.md has an example of most of these.
 
-- A call that a library makes on a plain object, or a metaclass on a subclass of a computed base. Likewise one through `sys.modules`, a mangled name such as `_Reader__load`, or a `getattr` that doesn't look like a choice of method.
-- An import that's made by a library's function, by a compiled module, or by `import_module` under a name that an assignment or another file gave it.
+### A saving may be overstated
 
-A marked module may be postponed, or load out of order:
+Measure again afterward. Reading source can miss:
 
-- If a library imports it, the times are a CSV, and `--library` doesn't show that import. The planner only refuses a listed library that has no route at all. It still plans for one of SOURCE's own modules, a submodule of a marked package that has a route, a module that the CSV leaves out, and one that has another route.
+- A call that a library makes on a plain object, or a metaclass on a subclass of a computed base. Likewise one through `sys.modules`, a mangled name such as `_Reader__load`, or a `getattr` that doesn't look like a choice of method. `--ran` shows such calls.
+- The constructor of a class that's found by `getmembers`, or through a library's base class, as by `__subclasses__()`. Likewise a method that's found by `getmembers` or `vars`, one that a nested class inherits from one beside it, a `__subclasshook__`, and a module's `__getattr__` that's assigned. Use `--ran` for these too.
+- A nested function that runs as its module loads with no plain call, such as the inner function of `@register("a")`, if `--after-startup` matches it. Narrow the pattern.
+- A function that's run by `_thread.start_new_thread`, which a record leaves out. Start it with `threading`.
+- An import that's made by a library's function, by a compiled module, or by `import_module` under a name that an assignment or another file gave it. Give a log and `--library`. Even that misses what a star import of a library's package loads, and a compiled module's import of what was already loaded. Mark such a module with `--side-effects`, and it isn't counted.
+- A plugin that's loaded in an unseen way, and also has an import that can move. Mark the plugin.
+- The imports of a package in SOURCE that's a link to a folder. Plan from a copy that has the files.
+
+### A saving may be missed
+
+- A library that loads its parts lazily, as pydantic does, may be said to save almost nothing, above all with `--library`. Plan without that option too, or make the move and measure it.
+- A CSV's rows that have no route are left out of the totals, with no note, as `json.decoder` is if only `json` is imported. Give a log or `--library`.
+- With `--min-saving`, small steps aren't added together, even if they share a module. The last note says what they'd save, so try a lower minimum.
+
+### A marked module may be postponed, or load out of order
+
+- If a library imports it, the times are a CSV, and `--library` doesn't show that import. The planner only refuses a listed library that has no route at all. It still plans for one of SOURCE's own modules, a submodule of a marked package that has a route, a module that the CSV leaves out, and one that has another route, even under an `if` that isn't taken. Give a log.
+- If it's loaded by `pkgutil.resolve_name`, or by `import_module` under a name that isn't seen. Mark its loader too.
 - If a function imports it, and a module calls that function as it loads without importing its module, as through a list of callbacks. Mark the calling module too.
 
-Run your tests too. Code can depend on an import unseen:
+### A plan may break the program
 
-- By a name in a string, as with `mock.patch("app.numpy")`, `sys.modules["app"].numpy`, or `get_type_hints` on a quoted alias or on an undecorated function with postponed annotations.
-- By reading a submodule that only some other module imports, if the read goes through a variable, or the package has a conditional import of it that isn't taken.
-- By side effects that you didn't mark, or by state that has changed before the import runs.
+Run your tests. If a move breaks one, leave that import where it is, and mark its module with `--side-effects` or list its name in `__all__` before you plan again. Code can depend on an import unseen:
+
+- By a name in a string, as with `mock.patch("app.numpy")`, `sys.modules["app"].numpy`, a pickle of a class under the name that it's imported by, or `get_type_hints` on a quoted alias or on an undecorated function with postponed annotations.
+- By `eval(text, names)` where `names` is None, by `map(eval, …)`, or by a postponed annotation of a nested `singledispatch` function.
+- By reading a submodule that only some other module imports, if the read goes through a variable, or the package has a conditional import of it that isn't taken. With a CSV, the same goes for one that only a library loads, as `xmlrpc.client` does `urllib.parse`. Import the submodule where you read it.
+- By the order of a library's circular imports, even with `--library`. Mark that library.
+- By a package's name for both an object and a submodule, as with `config = Config()` beside config.py, if imports of both move. Rename one.
+- By side effects that you didn't mark, such as defining a subclass that `__subclasses__()` finds. Or by state that has changed before the import runs, such as `os.environ`, or a variable that reaches it through a second module.
 - By any other change to `sys.path`: one that a function or another file makes, or that's made through a variable. So if an import between two changes loads a module of yours, that module's own imports can still move.
+
+### A log may be refused or misread
+
+- It's refused if the program prints the words `import time:` to standard error. Delete those lines.
+- It's refused if two threads import at once, since Python then logs a negative time. Workers that are started by spawn can make it understate the saving. Measure with no threads or workers.
+- If the run is killed while a module is still loading, that module's imports may not move. End it by returning or by `sys.exit`.
+
+### A plan may be slow
+
+Hundreds of lookups by a computed name in a very large namespace, as by `globals()[name]` or `getattr(api, kind)`, can take minutes. Put the lookup in one function that the others call.

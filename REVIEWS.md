@@ -1,5 +1,7 @@
 # Reviews
 
+Bugs 1 and 9 have since been mended. So have 7 except for the generator, 8 except for the package's time, and the first two cases of 10. README.md gives the rest, and the known gaps, as limits.
+
 ## 2027-01-08, at 03940e1
 
 ### What I tried

@@ -35,7 +35,10 @@ fn mentioned(names: Names) -> List<(ModuleId, Reading)> {
     for scope in each.outline.scopes {
       for reference in scope.references {
         if not may_hand_on_module(reference) { continue }
-        for module in names.resolve(reader, reference).modules {
+        trace = names.resolve(reader, reference)
+        for module in trace.modules {
+          // After a package's `from .read import read`, that name is the function's.
+          if trace.definitions.any(code => code.module == module) { continue }
           found.push((module, Reading { reader, line: reference.line }))
         }
       }
@@ -45,8 +48,7 @@ fn mentioned(names: Names) -> List<(ModuleId, Reading)> {
   found
 }
 
-// A call is of a module's namesake, as after `from .read import read`. And `vars(kit)` doesn't
-// mention the modules that kit has imported.
+// A module can't be called, and `vars(kit)` doesn't mention the modules that kit has imported.
 fn may_hand_on_module(reference: Reference) -> Bool {
   not (reference.is_called or reference.is_stored)
     and not reference.path.any(name => name == any_name or name == "__dict__")

@@ -28,9 +28,10 @@ test "a mention counts in a file that startup doesn't load" {
   expect whole("", files + "# tool.py\nimport ui\nf(ui)") == ["ui"]
 }
 
-test "a call of a function isn't a mention of the submodule of its name" {
+test "a function isn't taken for the submodule of its name" {
   kit = "# kit/__init__.py\nfrom .read import read\n# kit/read.py\ndef read(): pass"
-  expect whole("import kit\nkit.read()", kit).is_empty()
+  use = each("kit.read()", "lambda: kit.read()", "Button(kit.read)")
+  expect whole("import kit\n{use}", kit).is_empty()
 }
 
 test "a module that's loaded by name is read whole if that file lists any names" {

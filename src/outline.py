@@ -104,7 +104,7 @@ class Place:
         class_name = node.name if isinstance(node, ast.ClassDef) else self.class_name
         tables = ((table, scope), *self.visible_tables())
         self_name = receiver(node) if isinstance(self.tables[0][0], symtable.Class) else self.self_name
-        defined = () if isinstance(node, ast.ClassDef) else table.get_children()
+        defined = {} if isinstance(node, ast.ClassDef) else {each.get_name(): scope for each in table.get_children()}
         return Place(
             scope,
             tables,
@@ -112,7 +112,7 @@ class Place:
             has_fallback=self.has_fallback,
             class_name=class_name,
             self_name=self_name,
-            definitions=self.definitions | {each.get_name(): scope for each in defined},
+            definitions=self.definitions | defined if defined else self.definitions,
         )
 
     def is_in_function(self):

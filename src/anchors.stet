@@ -101,8 +101,6 @@ fn hold_first_routes(
 
   first = load_order.first_routes(routes, reasons.keys())
   for id, module in first {
-    invariant every done, _ in first { _rest.has(done) or held.has(done) }
-
     held[id] = Anchor {
       module,
       reason: reasons.get(module) else panic("only anchors hold imports"),

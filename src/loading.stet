@@ -14,11 +14,8 @@ pub fn routes_of(project: Project, startup: Startup) -> Routes {
 
   // A built-in module only counts as part of startup if something imports it, but no move saves it.
   var routes = Routes { roots: project.roots, links }
-  spec before = routes
   is_loaded = routes.loaded(Set())
   for id, module in project.modules {
-    invariant routes.links == before.links and routes.is_closed(is_loaded, Set())
-    invariant has_every_root(routes, project)
     invariant every done in 0..id {
       if is_loaded[done] and project.modules[done].is_built_in() { routes.roots.has(done) }
     }

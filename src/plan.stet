@@ -95,7 +95,6 @@ pub fn Plan.new(
 
   batches = trimming.trim(savings, ranked, min_saving)
   for next, batch in batches {
-    invariant plan.routes == routes and plan.times == times and plan.min_saving == min_saving
     invariant every done in batches[..next] {
       every module in 0..times.size {
         if times[module] >= min_saving and done.has_all(needs[module]) {

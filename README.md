@@ -161,7 +161,7 @@ The rule may keep an import that nothing reads. In these cases a name can still 
 - The name has no fixed start, and an import statement loads the module too, even one in your tests. A relative name only has a fixed start with `__package__`.
 - The module comes from `sys.modules`, `pkgutil`, or another module's names, as by `getattr(kit, name)`.
 
-List such a name in its module's `__all__`, and its import stays.
+List such a name in its module's `__all__`, and its import stays. For a submodule, mark it with `--side-effects`.
 
 ## Code that runs at exit
 

@@ -232,8 +232,6 @@ test/follow_plans.py also checks plans against Python: it generates programs, ed
 
 ## What it can't see
 
-REVIEWS.md has an example of most of these.
-
 ### A saving may be overstated
 
 Measure again afterward. Reading source can miss:

@@ -29,9 +29,10 @@ const preview = """
   # converters/texture.py
   import numpy.linalg
   def convert(path): return numpy.linalg.norm(path)
+
   """
 
-const times = """
+const preview_times = """
   module,ms
   window,40
   converters,1
@@ -42,12 +43,32 @@ const times = """
   numpy.linalg,50.5
   """
 
-fn with_preview(scene: fn()) {
+// Runs the command on a listing's files, which go in src. If a path is listed twice, the last one
+// counts. The records are saved as ran0, ran1 and so on.
+fn run(
+  listing: Str,
+  times: Str,
+  options: Str = "",
+  entry: Str = "app",
+  records: [Text] = [],
+  source: Str = "src",
+) -> CommandResult {
+  var result = CommandResult {}
   scenarios.run(main, autostart: false, files: [("times", times)], () => {
-    for file in files_of(preview) { write_file("src/{file.path}", file.contents) }
-    scene()
+    for file in files_of(listing) { write_file("src/{file.path}", file.contents) }
+    var command = "{source} times --entry {entry} {options}"
+    for at, text in records {
+      write_file("ran{at}", text)
+      command.add(" --ran ran{at}")
+    }
+
+    result = run_command(command)
   })
+
+  result
 }
+
+fn csv(rows: [Str]) -> Text { "module,ms\n{rows.join("\n")}" }
 
 fn refused(exit_code: u8, message: Str) -> CommandResult {
   CommandResult { exit_code, stderr: "defer-imports: {message}\n" }
@@ -81,75 +102,67 @@ test "a ranked plan names each function, and the moves that each module needs" w
 
     """
 
-  with_preview(() => {
-    expect run_command("src times --entry app.py --after-startup app.open_*")
-      == CommandResult { stdout }
-  })
+  expect run(preview, preview_times, "--after-startup app.open_*", entry: "app.py")
+    == CommandResult { stdout }
 }
 
 test "a mistake in the inputs is reported, with no plan" with scenarios {
-  with_preview(() => {
-    expect run_command("nowhere times --entry app")
-      == refused(2, "\"nowhere\": no such file or folder")
-    expect run_command("src times --entry main") == refused(1, "--entry main isn't in src")
-    expect run_command("src times --entry app --after-startup app.close")
-      == refused(1, "--after-startup app.close matches no function")
-    write_file("times", "module,ms\n")
-    expect run_command("src times --entry app") == refused(1, "times: it has no load times")
-  })
+  expect run(preview, preview_times, source: "nowhere")
+    == refused(2, "\"nowhere\": no such file or folder")
+  expect run(preview, preview_times, entry: "main") == refused(1, "--entry main isn't in src")
+  expect run(preview, preview_times, "--after-startup app.close")
+    == refused(1, "--after-startup app.close matches no function")
+  expect run(preview, "module,ms\n") == refused(1, "times: it has no load times")
 }
 
 test "a file that Python can't parse only stops the plan if startup loads it" with scenarios {
-  with_preview(() => {
-    write_file("src/old.py", "x = = 1")
-    expect run_command("src times --entry app").exit_code == 0
-    write_file("src/window.py", "import_module(name)")
-    expect run_command("src times --entry app").stdout.contains("Skipped old.py:1")
-    write_file("src/window.py", "import old")
-    expect run_command("src times --entry app") == refused(1, "old.py:1: invalid syntax")
-  })
+  listing = preview + "# old.py\nx = = 1\n"
+  expect run(listing, preview_times).exit_code == 0
+  expect run(listing + "# window.py\nimport_module(name)", preview_times).stdout
+    .contains("Skipped old.py:1")
+  expect run(listing + "# window.py\nimport old", preview_times)
+    == refused(1, "old.py:1: invalid syntax")
 }
 
 test "a plan may be empty" with scenarios {
   stdout =
     "Startup loads 8 modules in 301.500 ms.\nNo import that can move would save any of that.\n"
-  with_preview(() => {
-    expect run_command("src times --entry app --side-effects converters --side-effects numpy")
-      == CommandResult { stdout }
-  })
+  expect run(preview, preview_times, "--side-effects converters --side-effects numpy")
+    == CommandResult { stdout }
 }
 
-test "a library's source shows a route that the times don't" with scenarios {
-  with_preview(() => {
-    write_file("src/window.py", "import plots\ndef show(on_drop): plots.figure()")
-    write_file("times", "{times}\nplots,5\nplots.axes,5")
-    write_file("site/plots/__init__.py", "from . import axes")
-    write_file("site/plots/axes.py", "def later(): import numpy.linalg")
-    expect run_command("src times --entry app --library site").stdout.contains("saves 230.500 ms")
+// The last file is left for a test to fill.
+const draws_plots = """
+  # window.py
+  import plots
+  def show(on_drop): plots.figure()
+  # ../site/plots/__init__.py
+  from . import axes
+  # ../site/plots/axes.py
 
-    write_file("site/plots/axes.py", "import numpy.linalg")
-    expect run_command("src times --entry app --library site").stdout.contains("saves 30.000 ms")
-    expect run_command("src times --entry app --library sight")
-      == refused(2, "\"sight\": no such file or folder")
-  })
+  """
+
+test "a library's source shows a route that the times don't" with scenarios {
+  listing = preview + draws_plots
+  times = "{preview_times}\nplots,5\nplots.axes,5"
+  expect run(listing + "def later(): import numpy.linalg", times, "--library site").stdout
+    .contains("saves 230.500 ms")
+  expect run(listing + "import numpy.linalg", times, "--library site").stdout
+    .contains("saves 30.000 ms")
+  expect run(listing + "import numpy.linalg", times, "--library sight")
+    == refused(2, "\"sight\": no such file or folder")
 }
 
 test "a library's source is followed through modules that have no measured time" with scenarios {
-  with_preview(() => {
-    write_file("src/window.py", "import plots\ndef show(on_drop): plots.figure()")
-    write_file("times", "{times}\nplots,5")
-    write_file("site/plots/__init__.py", "from . import axes")
-    write_file("site/plots/axes.py", "import numpy.linalg")
-    expect run_command("src times --entry app --library site").stdout.contains("saves 30.000 ms")
-  })
+  listing = preview + draws_plots + "import numpy.linalg"
+  expect run(listing, "{preview_times}\nplots,5", "--library site").stdout
+    .contains("saves 30.000 ms")
 }
 
 test "a row of times that names a library's file isn't taken for its module" with scenarios {
-  with_preview(() => {
-    write_file("times", "{times}\nplots/axes,5")
-    write_file("site/plots/axes.py", "")
-    expect run_command("src times --entry app --library site").stdout.contains("saves 230.500 ms")
-  })
+  listing = preview + "# ../site/plots/axes.py"
+  expect run(listing, "{preview_times}\nplots/axes,5", "--library site").stdout
+    .contains("saves 230.500 ms")
 }
 
 test "notes say what the planner couldn't see" with scenarios {
@@ -162,17 +175,11 @@ test "notes say what the planner couldn't see" with scenarios {
 
     """
 
-  with_preview(() => {
-    write_file("src/window.py", "import qt, theme")
-    write_file("src/old.py", "x = = 1")
-    write_file("src/__init__.py", "")
-    write_file("times", "{times}\nqt,5")
-    expect run_command("src times --entry app").stdout.cut_text("Notes:\n").1 == notes
-
-    write_file("src/old.py", "import_module(name)")
-    expect run_command("src times --entry old").stdout
-      .contains("- old.py:1 imports a computed name.")
-  })
+  listing = preview + "# window.py\nimport qt, theme\n# __init__.py\n# old.py\n"
+  times = "{preview_times}\nqt,5"
+  expect notes_of(run(listing + "x = = 1", times)) == notes
+  expect run(listing + "import_module(name)", times, entry: "old").stdout
+    .contains("- old.py:1 imports a computed name.")
 }
 
 test "--explain says why each remaining import stays" with scenarios {
@@ -201,24 +208,15 @@ test "--explain says why each remaining import stays" with scenarios {
 
     """
 
-  with_preview(() => {
-    write_file("src/app.py", app)
-    write_file("src/window.py", "import theme\ndef restyle(): theme.load()")
-    output = run_command("src times --entry app --side-effects hooks --explain").stdout
-    expect output.cut_text("\nNotes:").0.cut_text("Imports that stay:\n").1 == staying
-  })
-}
-
-// Plans the files of a listing, whose entry is app.py. Each time is a row of the CSV.
-fn expect_plan(listing: Str, rows: [Str], stdout: Str, options: Str = "") {
-  scenarios.run(main, autostart: false, files: [("times", "module,ms\n{rows.join("\n")}")], () => {
-    for file in files_of(listing) { write_file("src/{file.path}", file.contents) }
-    expect run_command("src times --entry app {options}") == CommandResult { stdout }
-  })
+  listing = "{preview}# app.py\n{app}\n# window.py\nimport theme\ndef restyle(): theme.load()"
+  output = run(listing, preview_times, "--side-effects hooks --explain").stdout
+  expect output.cut_text("\nNotes:").0.cut_text("Imports that stay:\n").1 == staying
 }
 
 const no_saving = "No import that can move would save any of that.\n"
+
 const uses_sdk = "import sdk\ndef convert(path):\n    return sdk.load(path)\n"
+
 const fbx_file = "# fbx.py\n{uses_sdk}"
 
 const offers_fbx = """
@@ -233,11 +231,8 @@ const offers_fbx = """
   """
 
 test "an optional converter keeps the import that its fallback depends on" with scenarios {
-  expect_plan(
-    offers_fbx + fbx_file,
-    ["fbx,5", "sdk,200"],
-    "Startup loads 3 modules in 205.000 ms.\n{no_saving}",
-  )
+  expect run(offers_fbx + fbx_file, csv(["fbx,5", "sdk,200"]))
+    == CommandResult { stdout: "Startup loads 3 modules in 205.000 ms.\n{no_saving}" }
 }
 
 test "--explain names the guarded import, even through another module" with scenarios {
@@ -257,7 +252,8 @@ test "--explain names the guarded import, even through another module" with scen
     """
 
   listing = "{offers_fbx}{fbx}# reader.py\n{uses_sdk}"
-  expect_plan(listing, ["fbx,5", "reader,7", "sdk,200"], stdout, "--explain")
+  expect run(listing, csv(["fbx,5", "reader,7", "sdk,200"]), "--explain")
+    == CommandResult { stdout }
 }
 
 test "--explain says when an import decides how a tested cycle is entered" with scenarios {
@@ -290,7 +286,7 @@ test "--explain says when an import decides how a tested cycle is entered" with 
 
     """
 
-  expect_plan(listing, ["fbx,5", "menu,7"], stdout, "--explain")
+  expect run(listing, csv(["fbx,5", "menu,7"]), "--explain") == CommandResult { stdout }
 }
 
 test "--explain says when a function can't take an import" with scenarios {
@@ -318,7 +314,7 @@ test "--explain says when a function can't take an import" with scenarios {
 
     """
 
-  expect_plan(listing, ["a,1", "b,1", "c,1"], stdout, "--explain")
+  expect run(listing, csv(["a,1", "b,1", "c,1"]), "--explain") == CommandResult { stdout }
 }
 
 test "a module that the entry always loads is planned in spite of a guard" with scenarios {
@@ -356,7 +352,7 @@ test "a module that the entry always loads is planned in spite of a guard" with 
 
     """
 
-  expect_plan(listing, ["fbx,5", "sdk,200", "units,2", "tables,40"], stdout)
+  expect run(listing, csv(["fbx,5", "sdk,200", "units,2", "tables,40"])) == CommandResult { stdout }
 }
 
 test "an import is guarded in a function that startup calls" with scenarios {
@@ -390,7 +386,7 @@ test "an import is guarded in a function that startup calls" with scenarios {
 
     """
 
-  expect_plan(listing + fbx_file, ["fbx,5", "sdk,200", "mesh,30"], stdout)
+  expect run(listing + fbx_file, csv(["fbx,5", "sdk,200", "mesh,30"])) == CommandResult { stdout }
 }
 
 test "suppress guards an import" with scenarios {
@@ -403,11 +399,8 @@ test "suppress guards an import" with scenarios {
 
     """
 
-  expect_plan(
-    listing + fbx_file,
-    ["contextlib,1", "fbx,5", "sdk,200"],
-    "Startup loads 4 modules in 206.000 ms.\n{no_saving}",
-  )
+  expect run(listing + fbx_file, csv(["contextlib,1", "fbx,5", "sdk,200"]))
+    == CommandResult { stdout: "Startup loads 4 modules in 206.000 ms.\n{no_saving}" }
 }
 
 test "a call of import_module can be guarded" with scenarios {
@@ -426,11 +419,8 @@ test "a call of import_module can be guarded" with scenarios {
 
     """
 
-  expect_plan(
-    listing + uses_sdk,
-    ["importlib,1", "formats,2", "formats.fbx,5", "sdk,200"],
-    "Startup loads 5 modules in 208.000 ms.\n{no_saving}",
-  )
+  expect run(listing + uses_sdk, csv(["importlib,1", "formats,2", "formats.fbx,5", "sdk,200"]))
+    == CommandResult { stdout: "Startup loads 5 modules in 208.000 ms.\n{no_saving}" }
 }
 
 test "a handler that exits is no fallback" with scenarios {
@@ -457,7 +447,7 @@ test "a handler that exits is no fallback" with scenarios {
 
     """
 
-  expect_plan(listing + fbx_file, ["fbx,5", "sdk,200"], stdout)
+  expect run(listing + fbx_file, csv(["fbx,5", "sdk,200"])) == CommandResult { stdout }
 }
 
 test "an import in the fallback itself isn't guarded" with scenarios {
@@ -488,7 +478,8 @@ test "an import in the fallback itself isn't guarded" with scenarios {
 
     """
 
-  expect_plan(listing + fbx_file, ["fbx,5", "sdk,200", "plain,3", "tables,40"], stdout)
+  expect run(listing + fbx_file, csv(["fbx,5", "sdk,200", "plain,3", "tables,40"]))
+    == CommandResult { stdout }
 }
 
 test "the entry is the file that's named, even if a package has the same name" with scenarios {
@@ -501,20 +492,7 @@ test "the entry is the file that's named, even if a package has the same name" w
     def later(): heavy.load()
     """
 
-  scenarios.run(main, autostart: false, files: [("times", "module,ms\nheavy,9")], () => {
-    for file in files_of(listing) { write_file("src/{file.path}", file.contents) }
-    expect run_command("src times --entry preview.py").stdout.contains(no_saving)
-  })
-}
-
-fn run_on(listing: Str, measured: Str, options: Str, entry: Str = "app") -> CommandResult {
-  var outcome = CommandResult {}
-  scenarios.run(main, autostart: false, files: [("times", measured)], () => {
-    for file in files_of(listing) { write_file("src/{file.path}", file.contents) }
-    outcome = run_command("src times --entry {entry} {options}")
-  })
-
-  outcome
+  expect run(listing, csv(["heavy,9"]), entry: "preview.py").stdout.contains(no_saving)
 }
 
 fn no_route_to(name: Str) -> CommandResult {
@@ -528,7 +506,7 @@ fn no_route_to(name: Str) -> CommandResult {
 const uses_viewer = "# app.py\nimport viewer\ndef open_model():\n    return viewer.show()\n"
 
 test "a marked library that the CSV lists is refused if it has no route" with scenarios {
-  expect run_on(uses_viewer, "module,ms\nviewer,40\ncrashhook,5\n", "--side-effects crashhook")
+  expect run(uses_viewer, "module,ms\nviewer,40\ncrashhook,5\n", "--side-effects crashhook")
     == no_route_to("crashhook")
 }
 
@@ -537,7 +515,7 @@ test "the first name that has no route is refused, even if only a module in it i
   rows = "module,ms\nviewer,40\nviewer.gl,1\naudit,5\ncrash.hook,5\n"
   for name in ["crash", "crash.hook", "viewer.gl"] {
     options = "--side-effects viewer --side-effects {name} --side-effects audit"
-    expect run_on(uses_viewer, rows, options) == no_route_to(name)
+    expect run(uses_viewer, rows, options) == no_route_to(name)
   }
 }
 
@@ -548,21 +526,21 @@ test "a log or --library shows the route to a marked library" with scenarios {
     ("module,ms\nviewer,40\ncrashhook,5\n", "--library src/site-packages"),
   )
 
-  expect run_on(listing, measured, "--side-effects crashhook {option}").stdout.contains(no_saving)
+  expect run(listing, measured, "--side-effects crashhook {option}").stdout.contains(no_saving)
 }
 
 test "a marked module needs no route if it isn't listed, or is a folder in SOURCE" with scenarios {
   listing = uses_viewer + "def report(): import crashhook\n# plugins/late.py"
   option = "--side-effects {each("crashhook", "plugins")}"
-  expect run_on(listing, "module,ms\nviewer,40\nplugins.late,5\n", option).stdout
+  expect run(listing, "module,ms\nviewer,40\nplugins.late,5\n", option).stdout
     .contains("saves 40.000 ms")
 }
 
 test "a plan isn't refused for a route that only a note's suggestion would remove" with scenarios {
   listing = uses_viewer + "def on_open():\n  import crashhook\n  viewer.show()\nButton(on_open)"
   rows = "module,ms\nviewer,40\ncrashhook,5\n"
-  expect run_on(listing, rows, "--side-effects crashhook").stdout.contains("Up to 40.000 ms more")
-  expect run_on(listing, rows, "--side-effects crashhook --after-startup app.on_open")
+  expect run(listing, rows, "--side-effects crashhook").stdout.contains("Up to 40.000 ms more")
+  expect run(listing, rows, "--side-effects crashhook --after-startup app.on_open")
     == no_route_to("crashhook")
 }
 
@@ -593,7 +571,8 @@ test "a marked package's submodule needs no route, and nor does a module in SOUR
     """
 
   rows = ["telemetry,3", "telemetry.upload,9", "viewer,40", "late_plugin,5"]
-  expect_plan(listing, rows, stdout, "--side-effects telemetry --side-effects late_plugin")
+  expect run(listing, csv(rows), "--side-effects telemetry --side-effects late_plugin")
+    == CommandResult { stdout }
 }
 
 test "a constructor that a top level calls keeps its imports, in spite of a pattern"
@@ -658,7 +637,7 @@ test "a constructor that a top level calls keeps its imports, in spite of a patt
     """
 
   rows = ["ui,1", "theme,30", "fonts,20", "fbx,50"]
-  expect_plan(listing, rows, stdout, "--after-startup {pattern}")
+  expect run(listing, csv(rows), "--after-startup {pattern}") == CommandResult { stdout }
 }
 
 test "an import stays between two uses of sys.path" with scenarios {
@@ -696,7 +675,8 @@ test "an import stays between two uses of sys.path" with scenarios {
 
     """
 
-  expect_plan(listing, ["fbxsdk,200", "wave_reader,15"], stdout, "--explain")
+  expect run(listing, csv(["fbxsdk,200", "wave_reader,15"]), "--explain")
+    == CommandResult { stdout }
 }
 
 test "sys.path may have another name, and a function's use of it doesn't count" with scenarios {
@@ -728,7 +708,7 @@ test "sys.path may have another name, and a function's use of it doesn't count" 
 
     """
 
-  expect_plan(listing, ["fbxsdk,200", "wave_reader,15"], stdout)
+  expect run(listing, csv(["fbxsdk,200", "wave_reader,15"])) == CommandResult { stdout }
 }
 
 test "a module isn't saved if import_module loads it under another name" with scenarios {
@@ -759,29 +739,7 @@ test "a module isn't saved if import_module loads it under another name" with sc
 
     """
 
-  expect_plan(listing, ["importlib,1", "mesh,10", "tables,40"], stdout)
-}
-
-// The records are saved as ran0, ran1 and so on.
-fn run_with_records(
-  listing: Str,
-  rows: [Str],
-  records: [Text],
-  options: Str = "",
-) -> CommandResult {
-  var result = CommandResult {}
-  scenarios.run(main, autostart: false, files: [("times", "module,ms\n{rows.join("\n")}")], () => {
-    for file in files_of(listing) { write_file("src/{file.path}", file.contents) }
-    var command = "src times --entry app {options}"
-    for at, text in records {
-      write_file("ran{at}", text)
-      command.add(" --ran ran{at}")
-    }
-
-    result = run_command(command)
-  })
-
-  result
+  expect run(listing, csv(["importlib,1", "mesh,10", "tables,40"])) == CommandResult { stdout }
 }
 
 test "a record tells methods of the same name apart, where it gives their class" with scenarios {
@@ -864,11 +822,9 @@ test "a record tells methods of the same name apart, where it gives their class"
 
     """
 
-  expect run_with_records(
-    listing,
-    ["layout,10", "fbx,80", "fonts,20", "labels,4", "timing,2"],
-    [ran],
-  ) == CommandResult { stdout }
+  expect run(listing, csv(["layout,10", "fbx,80", "fonts,20", "labels,4", "timing,2"]), records: [
+    ran,
+  ]) == CommandResult { stdout }
 }
 
 test "several records count as one" with scenarios {
@@ -934,23 +890,18 @@ test "several records count as one" with scenarios {
 
     """
 
-  expect run_with_records(listing, ["audio,30", "mesh,50", "wizard,20"], [first_use, reopen])
+  expect run(listing, csv(["audio,30", "mesh,50", "wizard,20"]), records: [first_use, reopen])
     == CommandResult { stdout }
 }
 
 test "each record has to be readable, and to show the entry loading" with scenarios {
-  message = "other: it doesn't show app.py loading. Give the output of python -m trace --listfuncs"
-  with_preview(() => {
-    write_file("ran", trace_of(["src/app.py"]))
-    write_file("other", trace_of([
-      each("/build/bake_app.py", "app.py open_model", ""),
-      "window.py",
-    ]))
-    expect run_command("src times --entry app --ran ran --ran other") == refused(1, message)
-    expect run_command("src times --entry app --ran other --ran ran") == refused(1, message)
-    expect run_command("src times --entry app --ran ran --ran lost")
-      == refused(2, "\"lost\": no such file or folder")
-  })
+  message = "it doesn't show app.py loading. Give the output of python -m trace --listfuncs"
+  ran = trace_of(["src/app.py"])
+  other = trace_of([each("/build/bake_app.py", "app.py open_model", ""), "window.py"])
+  expect run(preview, preview_times, records: [ran, other]) == refused(1, "ran1: {message}")
+  expect run(preview, preview_times, records: [other, ran]) == refused(1, "ran0: {message}")
+  expect run(preview, preview_times, "--ran ran0 --ran lost", records: [ran])
+    == refused(2, "\"lost\": no such file or folder")
 }
 
 test "a callback that didn't run takes an import, and one that ran holds its own" with scenarios {
@@ -1009,7 +960,7 @@ test "a callback that didn't run takes an import, and one that ran holds its own
 
     """
 
-  expect run_with_records(listing, ["ui,5", "mesh,50", "theme,30"], [ran], "--explain")
+  expect run(listing, csv(["ui,5", "mesh,50", "theme,30"]), "--explain", records: [ran])
     == CommandResult { stdout }
 }
 
@@ -1067,11 +1018,11 @@ test "a record from Windows lists methods that the source shows no call of" with
 
     """
 
-  expect run_with_records(
+  expect run(
     listing,
-    ["ui,1", "ui.console,2", "fonts,40", "tables,25"],
-    [ran],
+    csv(["ui,1", "ui.console,2", "fonts,40", "tables,25"]),
     "--explain",
+    records: [ran],
   ) == CommandResult { stdout }
 }
 
@@ -1134,11 +1085,11 @@ test "a record outranks --after-startup, and a note says so" with scenarios {
 
     """
 
-  expect run_with_records(
+  expect run(
     listing,
-    ["ui,1", "theme,30", "fonts,20", "fbx,50"],
-    [ran],
+    csv(["ui,1", "theme,30", "fonts,20", "fbx,50"]),
     "--after-startup ui.Window.*",
+    records: [ran],
   ) == CommandResult { stdout }
 }
 
@@ -1196,11 +1147,9 @@ test "a note names the files whose functions are still guessed" with scenarios {
 
     """
 
-  expect run_with_records(
-    listing,
-    ["paths,1", "registry,12", "archive,35", "tray,2", "icons,8"],
-    [ran],
-  ) == CommandResult { stdout }
+  expect run(listing, csv(["paths,1", "registry,12", "archive,35", "tray,2", "icons,8"]), records: [
+    ran,
+  ]) == CommandResult { stdout }
 }
 
 fn notes_of(result: CommandResult) -> Text { result.stdout.cut_text("Notes:\n").1 else "" }
@@ -1217,7 +1166,7 @@ test "the notes on a record come first, and give up to eight names" with scenari
 
     """
 
-  expect notes_of(run_with_records(listing, ["a,1"], [ran], "--after-startup app.*")) == notes
+  expect notes_of(run(listing, csv(["a,1"]), "--after-startup app.*", records: [ran])) == notes
 }
 
 test "a callback is only suggested if it isn't listed, and naming it could help" with scenarios {
@@ -1234,7 +1183,7 @@ test "a callback is only suggested if it isn't listed, and naming it could help"
     """
 
   ran = trace_of(["app.py", "tray.py on_paint", "tray.py fill"])
-  result = run_with_records(listing, ["tray,1", "fonts,2", "icons,4", "menus,8"], [ran])
+  result = run(listing, csv(["tray,1", "fonts,2", "icons,4", "menus,8"]), records: [ran])
   expect result.stdout.contains(
     "Up to 4.000 ms more can be saved if these functions only run later: tray.on_click. Name"
   )
@@ -1278,7 +1227,7 @@ test "a plugin stays loaded, along with what it needs" with scenarios {
 
     """
 
-  expect run_with_records(listing, ["pkgutil,1", "plugin,3", "tables,25", "audio,30"], [ran])
+  expect run(listing, csv(["pkgutil,1", "plugin,3", "tables,25", "audio,30"]), records: [ran])
     == CommandResult { stdout }
 }
 
@@ -1291,7 +1240,7 @@ test "a plugin keeps an import that its loader may read" with scenarios {
     def check(): convert()
     """
 
-  result = run_with_records(listing, ["fbx,5"], [trace_of(["app.py", "plugin.py"])], "--explain")
+  result = run(listing, csv(["fbx,5"]), "--explain", records: [trace_of(["app.py", "plugin.py"])])
   expect result.stdout.contains(
     "import convert\n      may be read as an attribute of plugin, by whatever loads it\n"
   )
@@ -1322,9 +1271,7 @@ const long_tail = """
       return 1
   """
 
-fn run_with_tail(options: Str) -> CommandResult {
-  run_with_records(long_tail, ["app,10", "mesh,50", "audio,5", "icons,0.4"], [], options)
-}
+const tail_times = "module,ms\napp,10\nmesh,50\naudio,5\nicons,0.4"
 
 test "a step that saves exactly the minimum stays, and a note gives the rest" with scenarios {
   stdout = """
@@ -1348,7 +1295,7 @@ test "a step that saves exactly the minimum stays, and a note gives the rest" wi
 
     """
 
-  expect run_with_tail("--min-saving 5") == CommandResult { stdout }
+  expect run(long_tail, tail_times, "--min-saving 5") == CommandResult { stdout }
 }
 
 test "a minimum may leave out every step" with scenarios {
@@ -1361,7 +1308,7 @@ test "a minimum may leave out every step" with scenarios {
 
     """
 
-  expect run_with_tail("--min-saving 100") == CommandResult { stdout }
+  expect run(long_tail, tail_times, "--min-saving 100") == CommandResult { stdout }
 }
 
 test "a minimum that every step meets changes nothing" with scenarios {
@@ -1389,7 +1336,8 @@ test "a minimum that every step meets changes nothing" with scenarios {
 
     """
 
-  expect run_with_tail(each("", "--min-saving 0", "--min-saving 0.25")) == CommandResult { stdout }
+  expect run(long_tail, tail_times, each("", "--min-saving 0", "--min-saving 0.25"))
+    == CommandResult { stdout }
 }
 
 test "the steps after one that's left out are numbered from 1" with scenarios {
@@ -1445,10 +1393,9 @@ test "the steps after one that's left out are numbered from 1" with scenarios {
 
     """
 
-  expect run_with_records(
+  expect run(
     listing,
-    ["app,10", "icons,4", "mesh,0.5", "scene,0.25", "geometry,6"],
-    [],
+    csv(["app,10", "icons,4", "mesh,0.5", "scene,0.25", "geometry,6"]),
     "--min-saving 5",
   ) == CommandResult { stdout }
 }
@@ -1493,12 +1440,12 @@ test "the note on a minimum comes last" with scenarios {
 
     """
 
-  expect run_with_records(listing, ["app,10", "mesh,50", "audio,1.5"], [], "--min-saving=2")
+  expect run(listing, csv(["app,10", "mesh,50", "audio,1.5"]), "--min-saving=2")
     == CommandResult { stdout }
 }
 
 test "a minimum that isn't a number of milliseconds is a bad command line" with scenarios {
-  result = run_with_tail("--min-saving {each("5ms", "-1", "0.0001", "")}")
+  result = run(long_tail, tail_times, "--min-saving {each("5ms", "-1", "0.0001", "")}")
   expect result.exit_code == 2 and result.stdout == "" and result.stderr.contains("--min-saving")
 }
 
@@ -1539,7 +1486,7 @@ test "a small step moves with a later one whose saving needs it" with scenarios 
     """
 
   rows = ["icons,4", "mesh,0.5", "scene,0.25", "geometry,6"]
-  expect run_with_records(listing, rows, [], "--min-saving 5") == CommandResult { stdout }
+  expect run(listing, csv(rows), "--min-saving 5") == CommandResult { stdout }
 }
 
 test "the note on libraries speaks of the steps that are printed" with scenarios {
@@ -1550,8 +1497,7 @@ test "the note on libraries speaks of the steps that are printed" with scenarios
 
     """
 
-  expect notes_of(run_with_records(listing, ["gui,9", "mesh,50", "icons,2"], [], "--min-saving 5"))
-    == notes
+  expect notes_of(run(listing, csv(["gui,9", "mesh,50", "icons,2"]), "--min-saving 5")) == notes
 }
 
 test "--explain lists the imports that a minimum leaves out" with scenarios {
@@ -1576,7 +1522,7 @@ test "--explain lists the imports that a minimum leaves out" with scenarios {
 
     """
 
-  expect run_with_tail("--min-saving 5.001 --explain") == CommandResult { stdout }
+  expect run(long_tail, tail_times, "--min-saving 5.001 --explain") == CommandResult { stdout }
 }
 
 test "a plan with no step anyway doesn't mention the minimum, or a smaller callback"
@@ -1600,8 +1546,7 @@ test "a plan with no step anyway doesn't mention the minimum, or a smaller callb
 
     """
 
-  expect run_with_records(listing, ["app,10", "icons,2"], [], "--min-saving 5")
-    == CommandResult { stdout }
+  expect run(listing, csv(["app,10", "icons,2"]), "--min-saving 5") == CommandResult { stdout }
 }
 
 test "a minimum only changes the reason of an import that would save too little" with scenarios {
@@ -1633,8 +1578,7 @@ test "a minimum only changes the reason of an import that would save too little"
     """
 
   options = "--explain --min-saving {minimum}"
-  expect run_with_records(listing, ["free,0", "ui,1", "fonts,9"], [], options)
-    == CommandResult { stdout }
+  expect run(listing, csv(["free,0", "ui,1", "fonts,9"]), options) == CommandResult { stdout }
 }
 
 test "the note on callbacks only counts the steps that would meet the minimum" with scenarios {
@@ -1646,7 +1590,7 @@ test "the note on callbacks only counts the steps that would meet the minimum" w
     """
 
   (minimum, more) = each(("3", "7.000"), ("4", "4.000"), ("5", ""))
-  notes = notes_of(run_with_records(listing, ["icons,3", "fonts,4"], [], "--min-saving {minimum}"))
+  notes = notes_of(run(listing, csv(["icons,3", "fonts,4"]), "--min-saving {minimum}"))
   expect if more == "" { notes == "" } else { notes.starts_with("  - Up to {more} ms more") }
 }
 
@@ -1668,8 +1612,8 @@ test "a callback isn't suggested for adding less than the minimum to a step" wit
     """
 
   rows = ["mesh,0", "scene,0", "icons,0", "geometry,6", "fonts,4"]
-  expect notes_of(run_with_records(listing, rows, [], "--min-saving 4")).contains("Up to 4.000 ms")
-  expect notes_of(run_with_records(listing, rows, [], "--min-saving 5")) == ""
+  expect notes_of(run(listing, csv(rows), "--min-saving 4")).contains("Up to 4.000 ms")
+  expect notes_of(run(listing, csv(rows), "--min-saving 5")) == ""
 }
 
 test "a module that's loaded by name and listed keeps its from imports" with scenarios {
@@ -1705,7 +1649,8 @@ test "a module that's loaded by name and listed keeps its from imports" with sce
 
     """
 
-  expect_plan(listing, ["importlib,1", "inspect,4", "mesh,5", "heavy,100", "tables,40"], stdout)
+  expect run(listing, csv(["importlib,1", "inspect,4", "mesh,5", "heavy,100", "tables,40"]))
+    == CommandResult { stdout }
 }
 
 test "a module that's handed on keeps its from imports" with scenarios {
@@ -1747,7 +1692,8 @@ test "a module that's handed on keeps its from imports" with scenarios {
 
     """
 
-  expect_plan(listing, ["config,1", "settings,2", "platforms,60", "ui,7", "heavy,30"], stdout)
+  expect run(listing, csv(["config,1", "settings,2", "platforms,60", "ui,7", "heavy,30"]))
+    == CommandResult { stdout }
 }
 
 test "a name with no fixed start only holds the modules that no statement loads" with scenarios {
@@ -1786,7 +1732,8 @@ test "a name with no fixed start only holds the modules that no statement loads"
 
     """
 
-  expect_plan(listing, ["importlib,1", "mesh,5", "meshlib,100", "ui,4", "sdk,20"], stdout)
+  expect run(listing, csv(["importlib,1", "mesh,5", "meshlib,100", "ui,4", "sdk,20"]))
+    == CommandResult { stdout }
 }
 
 test "--explain gives the place where a module is read whole" with scenarios {
@@ -1812,7 +1759,7 @@ test "--explain gives the place where a module is read whole" with scenarios {
 
     """
 
-  expect run_on(listing, "module,ms\na,1\nb,1", "--explain").stdout.contains(staying)
+  expect run(listing, "module,ms\na,1\nb,1", "--explain").stdout.contains(staying)
 }
 
 test "no import moves into what's registered to run at exit, even with a record" with scenarios {
@@ -1849,7 +1796,7 @@ test "no import moves into what's registered to run at exit, even with a record"
     """
 
   ran = trace_of(["app.py", "cloud.py", "mesh.py"])
-  expect run_with_records(listing, ["atexit,1", "cloud,200", "mesh,50"], [ran])
+  expect run(listing, csv(["atexit,1", "cloud,200", "mesh,50"]), records: [ran])
     == CommandResult { stdout }
 }
 
@@ -1879,7 +1826,8 @@ test "no note suggests moving an import into code that runs at exit" with scenar
 
     """
 
-  expect_plan(listing, ["atexit,1", "io,2", "cloud,200", "store,80"], stdout)
+  expect run(listing, csv(["atexit,1", "io,2", "cloud,200", "store,80"]))
+    == CommandResult { stdout }
 }
 
 test "no import moves into a stream's close, even with a record" with scenarios {
@@ -1891,7 +1839,7 @@ test "no import moves into a stream's close, even with a record" with scenarios 
     journal = Journal()
     """
 
-  result = run_with_records(listing, ["store,80"], [trace_of(["app.py"])], "--explain")
+  result = run(listing, csv(["store,80"]), "--explain", records: [trace_of(["app.py"])])
   expect result.stdout.contains(no_saving)
   expect result.stdout.contains("is used in app.Journal.close, which may run as Python exits\n")
 }
@@ -1910,7 +1858,7 @@ test "a note on other callbacks leaves out those that can't help, as they run at
     atexit.register(flush)
     """
 
-  expect run_on(listing, "module,ms\ncloud,200\nmesh,50\nstore,80", "").stdout.contains(
+  expect run(listing, "module,ms\ncloud,200\nmesh,50\nstore,80").stdout.contains(
     "Up to 50.000 ms more can be saved if these functions only run later: app.on_drop. Name"
   )
 }
@@ -1947,7 +1895,7 @@ test "a script inside a package keeps its way to a marked module" with scenarios
     """
 
   measured = "module,ms\ntool,1\ntool.mesh,100\ncrash,2\naudio,30"
-  expect run_on(listing, measured, "--side-effects crash", "tool/app.py")
+  expect run(listing, measured, "--side-effects crash", entry: "tool/app.py")
     == CommandResult { stdout }
 }
 
@@ -1994,7 +1942,7 @@ test "files that startup never loads don't hide what the log shows" with scenari
     import time:     30000 |      30000 | audio
     """
 
-  expect run_on(listing, log, "--side-effects crash") == CommandResult { stdout }
+  expect run(listing, log, "--side-effects crash") == CommandResult { stdout }
 }
 
 test "a module that still loads isn't listed as kept out" with scenarios {
@@ -2032,5 +1980,6 @@ test "a module that still loads isn't listed as kept out" with scenarios {
 
     """
 
-  expect_plan(listing, ["ui,5", "heavy,100", "mesh,50"], stdout, "--after-startup ui.*")
+  expect run(listing, csv(["ui,5", "heavy,100", "mesh,50"]), "--after-startup ui.*")
+    == CommandResult { stdout }
 }

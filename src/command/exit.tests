@@ -41,6 +41,55 @@ test "no import moves into what's registered to run at exit, even with a record"
     == CommandResult { stdout }
 }
 
+test "a registered function leads to the method that it names on another module's object"
+    with scenarios {
+  listing = """
+    # app.py
+    from atexit import register
+    import store
+    @register
+    def finish():
+        store.journal.save()
+    # store.py
+    import cloud
+    import mesh
+    class Journal:
+        def save(self):
+            return cloud.BUCKET
+        def replay(self):
+            return mesh.FORMATS
+    journal = Journal()
+    # cloud.py
+    BUCKET = 'stats'
+    # mesh.py
+    FORMATS = \{}
+    """
+
+  stdout = """
+    Startup loads 5 modules in 256.000 ms.
+    Moving 1 import saves 50.000 ms, which leaves 206.000 ms.
+
+    Step 1: move 1 import to save 50.000 ms (50.000 ms so far)
+      [1] store.py:2: import mesh
+          into Journal.replay (line 6)
+      Kept out by [1]:
+           50.000 ms  mesh
+
+    Imports that stay:
+      app.py:1: from atexit import register
+          is needed by a decorator, at app.py:3
+      app.py:2: import store
+          is used at app.py:5, in a function that startup may call: top level of app > app.finish
+      store.py:1: import cloud
+          is used in store.Journal.save, which may run as Python exits
+
+    """
+
+  rows = ["atexit,1", "store,5", "cloud,200", "mesh,50"]
+  expect run(listing, csv(rows), "--after-startup store.Journal.* --explain")
+    == CommandResult { stdout }
+}
+
 test "no import moves into a stream's close, even with a record" with scenarios {
   listing = """
     # app.py
@@ -53,6 +102,59 @@ test "no import moves into a stream's close, even with a record" with scenarios 
   result = run(listing, csv(["store,80"]), "--explain", records: [trace_of(["app.py"])])
   expect result.stdout.contains(no_saving)
   expect result.stdout.contains("is used in app.Journal.close, which may run as Python exits\n")
+}
+
+test "a base that's an alias or has a __del__ holds its subclass's imports" with scenarios {
+  listing = """
+    # app.py
+    import io
+    import cloud
+    import tables
+    import fonts
+    import mesh
+    Buffer = io.StringIO
+    class Journal(Buffer):
+        def close(self):
+            return cloud.BUCKET
+    class Plugin:
+        def __init_subclass__(cls):
+            cls()
+    Base = Plugin
+    class Reader(Base):
+        def __init__(self):
+            self.rows = tables.ROWS
+    class Scratch:
+        def __del__(self):
+            self.release()
+    class Atlas(Scratch):
+        def release(self):
+            return fonts.CACHE
+    def open_model(path):
+        return mesh.FORMATS[path]
+    # cloud.py
+    BUCKET = 'stats'
+    # tables.py
+    ROWS = []
+    # fonts.py
+    CACHE = \{}
+    # mesh.py
+    FORMATS = \{}
+    """
+
+  stdout = """
+    Startup loads 6 modules in 321.000 ms.
+    Moving 1 import saves 50.000 ms, which leaves 271.000 ms.
+
+    Step 1: move 1 import to save 50.000 ms (50.000 ms so far)
+      [1] app.py:5: import mesh
+          into open_model (line 23)
+      Kept out by [1]:
+           50.000 ms  mesh
+
+    """
+
+  rows = ["io,1", "cloud,200", "tables,40", "fonts,30", "mesh,50"]
+  expect run(listing, csv(rows)) == CommandResult { stdout }
 }
 
 test "no note suggests moving an import into code that runs at exit" with scenarios {

@@ -82,6 +82,55 @@ test "a marked package's submodule needs no route, and nor does a module in SOUR
     == CommandResult { stdout }
 }
 
+test "only the first routes stay, to a marked module and to a cycle" with scenarios {
+  listing = """
+    # app.py
+    import ui
+    import mesh
+    import units
+    import kit
+    SIZE = kit.SIZE
+    def show():
+        return ui.TITLE
+    def open_model(path):
+        return mesh.FORMATS[path]
+    def measure():
+        return units.TURN
+    # ui.py
+    import crash
+    TITLE = 'Preview'
+    # mesh.py
+    import crash
+    FORMATS = \{}
+    # crash.py
+    print('crash reports on')
+    # units.py
+    import maths
+    TURN = 2 * maths.PI
+    # maths.py
+    PI = 3
+    from kit import SIZE
+    # kit.py
+    from maths import PI
+    SIZE = PI
+    """
+
+  stdout = """
+    Startup loads 7 modules in 136.000 ms.
+    Moving 1 import saves 60.000 ms, which leaves 76.000 ms.
+
+    Step 1: move 1 import to save 60.000 ms (60.000 ms so far)
+      [1] app.py:2: import mesh
+          into open_model (line 8)
+      Kept out by [1]:
+           60.000 ms  mesh
+
+    """
+
+  rows = ["ui,40", "crash,2", "mesh,60", "units,30", "maths,1", "kit,3"]
+  expect run(listing, csv(rows), "--side-effects crash") == CommandResult { stdout }
+}
+
 test "a script inside a package keeps its way to a marked module" with scenarios {
   listing = """
     # tool/__init__.py

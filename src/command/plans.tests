@@ -72,6 +72,67 @@ test "--explain says why each remaining import stays" with scenarios {
   expect output.cut_text("\nNotes:").0.cut_text("Imports that stay:\n").1 == staying
 }
 
+test "--explain says what kind of statement needs an import" with scenarios {
+  listing = """
+    # app.py
+    import theme
+    import hooks
+    import widgets
+    import units
+    import fonts
+    import mesh
+    TITLE = theme.TITLE
+    class Window(widgets.Panel):
+        font = fonts.DEFAULT.upper()
+    @hooks.keep
+    def on_close():
+        pass
+    def open_model(path, scale=units.SCALE):
+        return mesh.FORMATS[path] * scale
+    # theme.py
+    TITLE = 'Preview'
+    # hooks.py
+    def keep(function):
+        return function
+    # widgets.py
+    class Panel:
+        pass
+    # units.py
+    SCALE = 1
+    # fonts.py
+    DEFAULT = 'mono'
+    # mesh.py
+    FORMATS = \{}
+    """
+
+  stdout = """
+    Startup loads 7 modules in 75.000 ms.
+    Moving 1 import saves 60.000 ms, which leaves 15.000 ms.
+
+    Step 1: move 1 import to save 60.000 ms (60.000 ms so far)
+      [1] app.py:6: import mesh
+          into open_model (line 13)
+      Kept out by [1]:
+           60.000 ms  mesh
+
+    Imports that stay:
+      app.py:1: import theme
+          is needed by a top-level statement, at app.py:7
+      app.py:2: import hooks
+          is needed by a decorator, at app.py:10
+      app.py:3: import widgets
+          is needed by a base class, at app.py:8
+      app.py:4: import units
+          is needed by a default value, at app.py:13
+      app.py:5: import fonts
+          is needed by a class body, at app.py:9
+
+    """
+
+  rows = ["theme,1", "hooks,2", "widgets,3", "units,4", "fonts,5", "mesh,60"]
+  expect run(listing, csv(rows), "--explain") == CommandResult { stdout }
+}
+
 test "--explain says when a function can't take an import" with scenarios {
   listing = """
     # app.py

@@ -67,6 +67,64 @@ test "a constructor that a top level calls keeps its imports, in spite of a patt
   expect run(listing, csv(rows), "--after-startup {pattern}") == CommandResult { stdout }
 }
 
+test "a constructor is followed through an alias, and not into a method that's overridden"
+    with scenarios {
+  listing = """
+    # app.py
+    import ui
+    WINDOW = ui.MAIN
+    # ui.py
+    import theme
+    import fonts
+    import layout
+    import fbx
+    class Panel:
+        def __init__(self):
+            self.colors = theme.COLORS
+            self.build()
+        def build(self):
+            return layout.GRID
+    Base = Panel
+    class Window(Base):
+        def __init__(self):
+            super().__init__()
+        def build(self):
+            return fonts.ALL
+        def on_drop(self):
+            return fbx.FORMATS
+    MAIN = Window()
+    # theme.py
+    COLORS = []
+    # fonts.py
+    ALL = []
+    # layout.py
+    GRID = 8
+    # fbx.py
+    FORMATS = \{}
+    """
+
+  stdout = """
+    Startup loads 6 modules in 165.000 ms.
+    Moving 2 imports saves 130.000 ms, which leaves 35.000 ms.
+
+    Step 1: move 1 import to save 100.000 ms (100.000 ms so far)
+      [1] ui.py:4: import fbx
+          into Window.on_drop (line 17)
+      Kept out by [1]:
+          100.000 ms  fbx
+
+    Step 2: move 1 import to save 30.000 ms (130.000 ms so far)
+      [2] ui.py:3: import layout
+          into Panel.build (line 9)
+      Kept out by [2]:
+           30.000 ms  layout
+
+    """
+
+  rows = ["ui,5", "theme,10", "fonts,20", "layout,30", "fbx,100"]
+  expect run(listing, csv(rows), "--after-startup ui.*") == CommandResult { stdout }
+}
+
 test "a module that still loads isn't listed as kept out" with scenarios {
   listing = """
     # app.py

@@ -122,6 +122,62 @@ test "a name with no fixed start only holds the modules that no statement loads"
     == CommandResult { stdout }
 }
 
+test "a star import passes on being read whole, unless __all__ is fixed" with scenarios {
+  listing = """
+    # app.py
+    import importlib
+    import inspect
+    module = importlib.import_module("mesh")
+    READERS = inspect.getmembers(module, inspect.isclass)
+    # mesh.py
+    from base import *
+    from extras import *
+    # base.py
+    from heavy import Reader
+    def default():
+        return Reader()
+    # extras.py
+    from tables import ROWS
+    __all__ = ["units"]
+    def units():
+        return ROWS
+    # heavy.py
+    class Reader:
+        pass
+    # tables.py
+    ROWS = []
+    """
+
+  stdout = """
+    Startup loads 8 modules in 155.000 ms.
+    Moving 1 import saves 40.000 ms, which leaves 115.000 ms.
+
+    Step 1: move 1 import to save 40.000 ms (40.000 ms so far)
+      [1] extras.py:1: from tables import ROWS
+          into units (line 3)
+      Kept out by [1]:
+           40.000 ms  tables
+
+    Imports that stay:
+      app.py:1: import importlib
+          is needed by a top-level statement, at app.py:3
+      app.py:2: import inspect
+          is needed by a top-level statement, at app.py:4
+      app.py:3: import_module("mesh")
+          is part of another statement
+      base.py:1: from heavy import Reader
+          may be needed where its module is read whole, at app.py:4, once it's loaded at app.py:3
+      mesh.py:1: from base import *
+          can't go in a function
+      mesh.py:2: from extras import *
+          can't go in a function
+
+    """
+
+  rows = ["importlib,1", "inspect,4", "mesh,5", "base,2", "extras,3", "heavy,100", "tables,40"]
+  expect run(listing, csv(rows), "--explain") == CommandResult { stdout }
+}
+
 test "--explain gives the place where a module is read whole" with scenarios {
   listing = """
     # app.py

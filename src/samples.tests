@@ -1,5 +1,7 @@
-// Builds small projects for the other tests.
+// Builds and plans small projects for the other tests.
+import ./advice { Advice, Marks }
 import ./project { Project, SourceFile }
+import ./record { Record }
 import ./timings { Timings }
 
 // Splits a listing in which each file begins with a line such as "# app.py".
@@ -29,4 +31,24 @@ pub fn trace_of(entries: [Str]) -> Text {
   })
 
   lines.join("")
+}
+
+pub const small_times = "module,ms\na,1\nb,1\nhooks,1\nkit,1\nheavy,1"
+
+// The modules that a plan saves. The listing begins with app.py's source. If there's a `ran`, the
+// record has those entries and shows app.py loading.
+pub fn saved(
+  listing: Str,
+  side_effects: [Text] = [],
+  measured: Str = small_times,
+  ran: [Str]? = none,
+) -> List<Text> {
+  program = project_of("# app.py\n{listing}", timings.parse(measured))
+  text = if ran is some(entries) { trace_of(["app.py"]) + trace_of(entries) } else { "" }
+  saved_by(Advice(program, Marks { side_effects, record: Record(program, text) }))
+}
+
+pub fn saved_by(advice: Advice) -> List<Text> {
+  ids = advice.plan.steps.flat_map(step => step.saved)
+  ids.map(id => advice.evidence.project.modules[id].name).sorted()
 }

@@ -15,7 +15,7 @@ import shutil
 from dataclasses import dataclass
 from pathlib import Path
 
-from programs import follow, import_of, python, run
+from programs import follow, import_of, python, run, steps_of
 
 PROGRAM_COUNT = int(os.environ.get("PROGRAM_COUNT", 60))
 MODULES = ["app", "ui", "kit", "kit.png", "tools", "kit.mesh", "kit.deep.obj", "codec", "maths", "hooks"]
@@ -228,10 +228,6 @@ def measure(folder):
     (folder / "times").write_text(log)
     times = sorted((int(own), name) for own, name in re.findall(r"(\d+) \| +\d+ \| +(\S+)", log))
     return {name: own for own, name in times}  # A module that's listed twice has its longer time.
-
-
-def steps_of(plan):
-    return [part for part in plan.split("\n\n") if part.startswith("Step")]
 
 
 def saving_of(step):

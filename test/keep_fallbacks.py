@@ -8,9 +8,8 @@ import ast
 import os
 import random
 from pathlib import Path
-from textwrap import indent
 
-from programs import follow, import_of, python, run
+from programs import follow, import_of, python, run, steps_of, wrap
 
 PROGRAM_COUNT = int(os.environ.get("PROGRAM_COUNT", 100))
 MODULES = ["app", "ui", "kit", "kit.png", "tools", "kit.fbx", "codec", "maths"]
@@ -72,12 +71,6 @@ print(found)
 """ % (MODULES, LIBRARIES)
 
 
-def wrap(template, number, *statements):
-    before, after = template.replace("#", str(number)).split("BODY")
-    start = before.rstrip(" ")
-    return start + indent("\n".join(statements), before[len(start) :]) + after
-
-
 def source_of(name, cycle_chance, rng):
     lines = ["import sys, contextlib, importlib", "sys, contextlib, importlib", "def work():\n    pass"]
     earlier, later = MODULES[1 : MODULES.index(name)], MODULES[MODULES.index(name) + 1 :]
@@ -95,15 +88,15 @@ def source_of(name, cycle_chance, rng):
             continue
         statement = rng.choice([statement, statement, f"importlib.import_module({target!r})"])
         if kind == "conditional":
-            lines.append(wrap(rng.choice(CONDITIONS), number, statement))
+            lines.append(wrap(rng.choice(CONDITIONS).replace("#", str(number)), statement))
         else:
             guard = f"{name}:{number}"
             body = [f"sys.tried.add({guard!r})", statement, f"sys.passed.add({guard!r})"]
             if last != target and name == "kit" and rng.random() < 0.7:
                 body[1] = f"from . import {last}"
-                lines.append(wrap(f"try:\n    BODY\nexcept ImportError:\n    {last} = None", number, *body))
+                lines.append(wrap(f"try:\n    BODY\nexcept ImportError:\n    {last} = None", *body))
             else:
-                lines.append(wrap(rng.choice(GUARDS), number, *body))
+                lines.append(wrap(rng.choice(GUARDS).replace("#", str(number)), *body))
     return "\n".join(lines) + "\n"
 
 
@@ -123,7 +116,7 @@ def check(seed, is_marked=False):
     plan = run(os.environ["PROGRAM"], ".", "../times", "--entry", "app", *options, folder=folder).stdout
 
     before, sources = observe(folder), {}
-    for step in [part for part in plan.split("\n\n") if part.startswith("Step")]:
+    for step in steps_of(plan):
         follow(step, folder, sources)
         after = observe(folder)
         for missing, (guards, broken) in before.items():

@@ -2,6 +2,7 @@
 import re
 import subprocess
 import sys
+from textwrap import indent
 
 
 def import_of(module, number, rng, function="work"):
@@ -15,6 +16,13 @@ def import_of(module, number, rng, function="work"):
     return rng.choice(forms + [(f"from {package} import {last}", f"{last}.{function}()")] * bool(package))
 
 
+def wrap(template, *statements):
+    """Puts the statements in place of the template's BODY, indented as that is."""
+    before, after = template.split("BODY")
+    above = before.rstrip(" ")
+    return above + indent("\n".join(statements), before[len(above) :]) + after
+
+
 def run(*command, folder):
     result = subprocess.run(command, cwd=folder, capture_output=True, text=True)
     assert result.returncode == 0, f"{folder}: {result.stderr}"
@@ -23,6 +31,10 @@ def run(*command, folder):
 
 def python(*arguments, folder):
     return run(sys.executable, "-B", "-S", *arguments, folder=folder)
+
+
+def steps_of(plan):
+    return [part for part in plan.split("\n\n") if part.startswith("Step")]
 
 
 def follow(step, folder, sources):

@@ -16,7 +16,7 @@ from itertools import permutations, product
 from pathlib import Path
 from textwrap import indent
 
-from programs import follow, python, run
+from programs import follow, python, run, wrap
 
 # Every program has these. The entry ends by importing control, which always has a saving to plan.
 COMMON = """
@@ -181,12 +181,6 @@ ON_LOADING = [
     "def now(f):\n    f()\n@now\ndef setup():\n    BODY",
     "import helper\nhelper.setup()\n# helper.py\ndef setup():\n    BODY",
 ]
-
-
-def wrap(template, body):
-    before, after = template.split("BODY")
-    above = before.rstrip(" ")
-    return above + indent(body, before[len(above) :]) + after
 
 
 def cycles():

@@ -36,7 +36,7 @@ def outline(source: bytes) -> Outline:
     if renamed := reader.renamed_importers():
         reader = read(tree, table, renamed)
     symbols = table.get_symbols()
-    given = reader.given_to_atexit() if b"atexit" in source else new_scope()
+    given = reader.given_to_atexit() if b"atexit" in source else Scope()
     return Outline(
         reader.scopes,
         reader.imports,
@@ -55,13 +55,8 @@ def outline(source: bytes) -> Outline:
 
 def read(tree, table, importers):
     reader = Reader(importers)
-    reader.add_scope(ScopeKind.module, "", TOP_LEVEL, 1)
     reader.walk(at(Place(TOP_LEVEL, ((table, TOP_LEVEL),), nonlocal_imports(table)), tree.body))
     return reader
-
-
-def new_scope(kind=ScopeKind.function, name="", parent=TOP_LEVEL, line=1, is_conditional=False, decorators=()):
-    return Scope(kind, name, parent, line, is_conditional, [], [], [], [], [], False, False, False, [*decorators], [], [])
 
 
 def nonlocal_imports(table):
@@ -162,14 +157,14 @@ class Place:
             return None
         is_stored = not isinstance(node.ctx, ast.Load)
         path = [self.mangle(root.id), *attributes]
-        return Reference(owner, path, root.lineno, self.role, self.is_type, is_stored, is_called)
+        return Reference(owner, path, root.lineno, self.role, is_type=self.is_type, is_stored=is_stored, is_called=is_called)
 
     def local(self, node, is_called=False):
         """The same for a local, if it may be a function or a class that's defined in a function."""
         root, attributes = split_attributes(node)
         if isinstance(root, ast.Name) and root.id in self.definitions and isinstance(node.ctx, ast.Load):
             path = [root.id, *attributes]
-            return Reference(self.definitions[root.id], path, root.lineno, self.role, self.is_type, False, is_called)
+            return Reference(self.definitions[root.id], path, root.lineno, self.role, is_type=self.is_type, is_called=is_called)
 
 
 def split_attributes(node):
@@ -278,7 +273,7 @@ class Reader:
 
     def __init__(self, importers):
         self.importers = importers  # Which of IMPORTERS a name stands for, by owner and name.
-        self.scopes, self.imports, self.exported, self.path_uses = [], [], [], []
+        self.scopes, self.imports, self.exported, self.path_uses = [Scope()], [], [], []
         self.postpones_annotations = self.exports_vary = self.exports_are_computed = False
         self.children = {}  # Each symbol table's own tables, by name and line.
         self.callees = set()  # The nodes that are called, outside lambdas.
@@ -309,12 +304,12 @@ class Reader:
     def given_to_atexit(self):
         """Returns a scope that has just the arguments of atexit.register in it."""
         reader = Reader(self.importers)
-        reader.scopes.append(given := new_scope())
+        reader.scopes[0] = given = Scope(kind=ScopeKind.function)
         for callee, arguments, place in self.calls:
             if not arguments or not any(self.is_atexit_register(*each) for each in self.with_values(callee, place)):
                 continue
             if isinstance(first := arguments[0], ast.stmt):
-                given.references.append(Reference(place.tables[0][1], [first.name], first.lineno, place.role, False, False, False))
+                given.references.append(Reference(place.tables[0][1], [first.name], first.lineno, place.role))
             else:
                 items = [*self.with_values(first, place), *at(place, arguments[1:])]
                 reader.walk((node, replace(where, scope=0)) for node, where in items)
@@ -344,10 +339,10 @@ class Reader:
         root, *attributes = reference.path
         return (".".join([each, *attributes]) for each in (root, *self.origins.get((reference.owner, root), ())))
 
-    def add_scope(self, kind, name, parent, line, is_conditional=False, decorators=()):
-        if kind != ScopeKind.module and self.scopes[parent].name:
-            name = f"{self.scopes[parent].name}.{name}"
-        self.scopes.append(new_scope(kind, name, parent, line, is_conditional, decorators))
+    def add_scope(self, kind, name, node, place, **details):
+        if outer := self.scopes[place.scope].name:
+            name = f"{outer}.{name}"
+        self.scopes.append(Scope(kind=kind, name=name, parent=place.scope, line=node.lineno, **details))
         return len(self.scopes) - 1
 
     def add_import(self, place, node, level, module, form, name=None, alias=None):
@@ -497,7 +492,7 @@ class Reader:
         self.exports_vary |= place.is_conditional or place.scope != TOP_LEVEL or not is_literal(node)
 
     def read_globals(self, node, place):
-        reference = Reference(TOP_LEVEL, [ANY_NAME], node.lineno, place.role, False, False, False)
+        reference = Reference(TOP_LEVEL, [ANY_NAME], node.lineno, place.role)
         self.scopes[place.scope].references.append(reference)
 
     def read_member(self, value, name, place, is_stored=False):
@@ -531,7 +526,7 @@ class Reader:
         place = replace(place, is_conditional=True)
         yield node.test, place
         if place.scope == TOP_LEVEL and is_main_test(node.test):
-            block = self.add_scope(ScopeKind.main_block, "", TOP_LEVEL, node.lineno)
+            block = self.add_scope(ScopeKind.main_block, "", node, place)
             yield from at(replace(place, scope=block), node.body)
         elif last_name(node.test) != "TYPE_CHECKING":
             yield from at(place, node.body)
@@ -572,7 +567,7 @@ class Reader:
         is_member = self.scopes[place.scope].kind in (ScopeKind.module, ScopeKind.class_body)
         # `+=` changes a list that may have other names.
         if name and is_member and is_literal(node.value) and not isinstance(node, ast.AugAssign):
-            literal = self.add_scope(ScopeKind.literal, name, place.scope, node.lineno, place.is_conditional)
+            literal = self.add_scope(ScopeKind.literal, name, node, place, is_conditional=place.is_conditional)
             place = replace(place, scope=literal)
         yield node.value, place
 
@@ -622,9 +617,8 @@ class Reader:
         self.calls += [(each, [node], place) for each in node.decorator_list]
         yield from at(header, node.decorator_list)
         called = [each.func if isinstance(each, ast.Call) else each for each in node.decorator_list]
-        decorators = map(header.reference, called)
-        scope = self.add_scope(kind, node.name, place.scope, node.lineno, place.is_conditional, decorators)
-        self.scopes[scope] = self.scopes[scope]._replace(**details)
+        details.update(is_conditional=place.is_conditional, decorators=[*map(header.reference, called)])
+        scope = self.add_scope(kind, node.name, node, place, **details)
         table = self.find_table(place.tables[0][0], node)
         yield from at(place.in_definition(node, table, scope), node.body)
 

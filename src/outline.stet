@@ -25,9 +25,9 @@ pub data Reference {
   path: NamePath,
   line: Size,
   role: Role,
-  is_type: Bool,    // It's used as a type, as by isinstance, so it makes no instance.
-  is_stored: Bool,  // Its last attribute is assigned or deleted.
-  is_called: Bool,  // It's called outside a lambda, or is a decorator.
+  is_type: Bool = false,    // It's used as a type, as by isinstance, so it makes no instance.
+  is_stored: Bool = false,  // Its last attribute is assigned or deleted.
+  is_called: Bool = false,  // It's called outside a lambda, or is a decorator.
 }
 
 pub fn Reference.last_name(self) -> Str { @path[@path.size - 1] }

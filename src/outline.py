@@ -33,20 +33,20 @@ def outline(source: bytes) -> Outline:
 
     reader = read(tree, table, {})
     # A function may call import_module by a name that's only imported further down.
-    if renamed := reader.renamed_importers():
+    if renamed := reader.imports.renamed_importers():
         reader = read(tree, table, renamed)
     symbols = table.get_symbols()
     given = reader.given_to_atexit() if b"atexit" in source else Scope()
     return Outline(
         reader.scopes,
-        reader.imports,
+        reader.imports.sites,
         assigned=[symbol.get_name() for symbol in symbols if symbol.is_assigned()],
         declared_global=[symbol.get_name() for symbol in symbols if symbol.is_declared_global()],
-        exported=reader.exported,
-        exports_vary=reader.exports_vary or reader.exports_are_computed,
-        exports_are_computed=reader.exports_are_computed,
+        exported=reader.exports.names,
+        exports_vary=reader.exports.vary or reader.exports.are_computed,
+        exports_are_computed=reader.exports.are_computed,
         path_uses=reader.path_uses,
-        reflects_at=min(reader.reflections, default=None),
+        reflects_at=min(reader.reflections.lines, default=None),
         instances=reader.instances,
         exit_references=given.references + given.locals,
         exit_attributes=given.attributes,
@@ -188,6 +188,18 @@ def text_of(node):
             return text
 
 
+def sole_name(targets):
+    """The variable that an assignment binds, if that's all that it does."""
+    match targets:
+        case [ast.Name(name)]:
+            return name
+
+
+def source_of(statement):
+    """What a `from` import names, as it's written."""
+    return "." * statement.level + (statement.module or "")
+
+
 def parameters(arguments):
     named = [*arguments.posonlyargs, *arguments.args, *arguments.kwonlyargs]
     return named + [each for each in (arguments.vararg, arguments.kwarg) if each]
@@ -268,19 +280,138 @@ def at(place, nodes):
     return ((node, place) for node in nodes if node is not None)
 
 
+class Imports:
+    """Gathers a file's import statements, and its calls of import_module and __import__."""
+
+    def __init__(self, importers):
+        self.sites = []
+        self.importers = importers  # Which of IMPORTERS a name stands for, by owner and name.
+        self.origins = {}  # The dotted names that each imported name may stand for, by owner and name.
+
+    def add(self, place, node, level, module, form, name=None, alias=None):
+        owner = place.owner(alias or name) if name else place.tables[0][1]
+        where = (place.scope, owner, node.lineno, node.col_offset)
+        self.sites.append(Import(*where, level, module, form, alias, place.is_conditional, place.has_fallback))
+
+    def add_origin(self, place, name, origin):
+        self.origins.setdefault((place.owner(name), name), set()).add(origin)
+
+    def add_whole(self, alias, place):
+        self.add(place, alias, 0, alias.name, Form.whole, alias.name.split(".")[0], alias.asname)
+        if alias.asname:
+            self.add_origin(place, alias.asname, alias.name)
+
+    def add_member(self, statement, alias, place):
+        form, name = (Form.star, None) if alias.name == "*" else (Form.member(alias.name), alias.name)
+        self.add(place, alias, statement.level, statement.module or "", form, name, alias.asname)
+        source = source_of(statement)
+        if name:
+            self.add_origin(place, alias.asname or name, f"{source}.{name}")
+        elif source == "sys":
+            self.add_origin(place, "path", "sys.path")
+        elif source == "atexit":
+            self.add_origin(place, "register", "atexit.register")
+
+    def add_call(self, node, importer, arguments, place):
+        name, *rest = arguments
+        start = fixed_start(name)
+        module = start.lstrip(".")
+        level = len(start) - len(module)
+        # __import__'s later arguments can name modules inside the first.
+        is_exact = module and start == text_of(name) and not (rest and importer == "__import__")
+        if level and not (rest and last_name(rest[0]) == "__package__"):
+            module, level, is_exact = "", 0, False
+        form = Form.called if is_exact else Form.computed
+        self.add(replace(place, is_conditional=True), node, level, module, form)
+
+    def renamed_importers(self):
+        return {
+            (site.owner, site.alias): name
+            for site in self.sites
+            for name in IMPORTERS
+            if site.alias and site.form == Form.member(name)
+        }
+
+    def callee_name(self, callee, place):
+        """A callee's last name, or its original one if it's an importer that was renamed."""
+        if self.importers and isinstance(callee, ast.Name):
+            return self.importers.get((place.owner(callee.id), callee.id), callee.id)
+        return last_name(callee)
+
+    def may_stand_for(self, pattern, reference):
+        """Whether a reference may stand for a dotted name that matches, by the imports so far."""
+        root, *attributes = reference.path
+        roots = (root, *self.origins.get((reference.owner, root), ()))
+        return any(pattern.match(".".join([each, *attributes])) for each in roots)
+
+
+class Exports:
+    """Works out what's in a file's __all__."""
+
+    def __init__(self):
+        self.names = []
+        self.vary = False  # It may have only some of them.
+        self.are_computed = False  # It may have others too.
+
+    def add(self, node, values, place):
+        """Takes in an assigned value, or a call such as __all__.extend(values)."""
+        self.names += names_in(node)
+        self.are_computed |= not all(map(spells_out_names, values))
+        self.vary |= place.is_conditional or place.scope != TOP_LEVEL or not is_literal(node)
+
+    def note_import(self, alias):
+        self.are_computed |= (alias.asname or alias.name.split(".")[0]) == "__all__"
+
+    def note_assignment(self, targets, value, place):
+        if sole_name(targets) == "__all__":
+            self.add(value, [value], place)
+        elif any(last_name(each) == "__all__" for target in targets for each in ast.walk(target)):
+            self.are_computed = True
+
+
+class Reflections:
+    """Finds the lines that may read names that they don't spell out, as getmembers does."""
+
+    def __init__(self):
+        self.lines = []
+        self.plain_getattrs = set()  # The getattr of each call that does spell its name out.
+
+    def note_import(self, statement, alias):
+        is_builtin = source_of(statement) == "builtins" and alias.name in REFLECTING_BUILTINS
+        if alias.asname and (alias.name in MEMBER_LISTERS or is_builtin):
+            self.lines.append(alias.lineno)
+
+    def note_getattr(self, call):
+        if len(call.args) > 1 and text_of(call.args[1]) not in (None, "__dict__"):
+            self.plain_getattrs.add(call.func)
+
+    def note_name(self, node, names, is_called, place):
+        if names[-1] in REFLECTING_BUILTINS:
+            reflects = self.is_builtin(node, is_called, place)
+        else:
+            reflects = not MEMBER_LISTERS.isdisjoint(names)
+        if reflects:
+            self.lines.append(node.lineno)
+
+    def is_builtin(self, node, is_called, place):
+        """Whether a name such as vars is the builtin, and is used to reflect."""
+        if node in self.plain_getattrs or place.is_type or not isinstance(node.ctx, ast.Load):
+            return False
+        if isinstance(node, ast.Attribute):
+            return last_name(node.value) == "builtins"
+        # `dir` is often a variable.
+        return place.owner(node.id) is not None and (is_called or not place.binds_global(node.id))
+
+
 class Reader:
     """Each visit_ method yields the nodes to visit next, so that deep source needs no recursion."""
 
     def __init__(self, importers):
-        self.importers = importers  # Which of IMPORTERS a name stands for, by owner and name.
-        self.scopes, self.imports, self.exported, self.path_uses = [Scope()], [], [], []
-        self.postpones_annotations = self.exports_vary = self.exports_are_computed = False
+        self.scopes, self.instances, self.path_uses = [Scope()], [], []
+        self.imports, self.exports, self.reflections = Imports(importers), Exports(), Reflections()
+        self.postpones_annotations = False
         self.children = {}  # Each symbol table's own tables, by name and line.
         self.callees = set()  # The nodes that are called, outside lambdas.
-        self.reflections = []  # The lines that may read names that they don't spell out.
-        self.plain_getattrs = set()  # The getattr of each call that does spell its name out.
-        self.origins = {}  # The dotted names that each imported name may stand for, by owner and name.
-        self.instances = []
         self.values = {}  # What each variable is assigned or loops over, with its place, by scope and name.
         self.calls = []  # Each callee or decorator, with what it's given and its place.
 
@@ -293,17 +424,9 @@ class Reader:
             visit = getattr(self, f"visit_{type(item[0]).__name__}", self.visit_children)
             stack.append(iter(visit(*item) or ()))
 
-    def renamed_importers(self):
-        return {
-            (site.owner, site.alias): name
-            for site in self.imports
-            for name in IMPORTERS
-            if site.alias and site.form == Form.member(name)
-        }
-
     def given_to_atexit(self):
         """Returns a scope that has just the arguments of atexit.register in it."""
-        reader = Reader(self.importers)
+        reader = Reader(self.imports.importers)
         reader.scopes[0] = given = Scope(kind=ScopeKind.function)
         for callee, arguments, place in self.calls:
             if not arguments or not any(self.is_atexit_register(*each) for each in self.with_values(callee, place)):
@@ -317,7 +440,7 @@ class Reader:
 
     def is_atexit_register(self, node, place):
         reference = place.reference(node)
-        return reference and any(map(REGISTERS_AT_EXIT.match, self.full_names(reference)))
+        return reference and self.imports.may_stand_for(REGISTERS_AT_EXIT, reference)
 
     def with_values(self, node, place):
         """An expression and all that this file's variables and lists may pass on to it, each with its place."""
@@ -334,29 +457,15 @@ class Reader:
                     stack += at(place, items)
         return found.items()
 
-    def full_names(self, reference):
-        """The dotted names that a reference may stand for, by this file's imports."""
-        root, *attributes = reference.path
-        return (".".join([each, *attributes]) for each in (root, *self.origins.get((reference.owner, root), ())))
-
     def add_scope(self, kind, name, node, place, **details):
         if outer := self.scopes[place.scope].name:
             name = f"{outer}.{name}"
         self.scopes.append(Scope(kind=kind, name=name, parent=place.scope, line=node.lineno, **details))
         return len(self.scopes) - 1
 
-    def add_import(self, place, node, level, module, form, name=None, alias=None):
-        owner = place.owner(alias or name) if name else place.tables[0][1]
-        self.exports_are_computed |= (alias or name) == "__all__"
-        where = (place.scope, owner, node.lineno, node.col_offset)
-        self.imports.append(Import(*where, level, module, form, alias, place.is_conditional, place.has_fallback))
-
-    def add_origin(self, place, name, origin):
-        self.origins.setdefault((place.owner(name), name), set()).add(origin)
-
     def add_reference(self, reference, node, place):
         self.scopes[place.scope].references.append(reference)
-        if not place.is_in_function() and any(map(SYS_PATH.match, self.full_names(reference))):
+        if not place.is_in_function() and self.imports.may_stand_for(SYS_PATH, reference):
             self.path_uses.append(Position(node.lineno, node.col_offset))
 
     def add_value(self, target, value, place):
@@ -377,89 +486,56 @@ class Reader:
         return self.visit_children(node, place)
 
     def visit_Import(self, node, place):
-        for each in node.names:
-            self.add_import(place, each, 0, each.name, Form.whole, each.name.split(".")[0], each.asname)
-            if each.asname:
-                self.add_origin(place, each.asname, each.name)
+        for alias in node.names:
+            self.imports.add_whole(alias, place)
+            self.exports.note_import(alias)
 
     def visit_ImportFrom(self, node, place):
         if node.module == "__future__":
             self.postpones_annotations |= any(each.name == "annotations" for each in node.names)
             return
-        for each in node.names:
-            form, name = (Form.star, None) if each.name == "*" else (Form.member(each.name), each.name)
-            self.add_import(place, each, node.level, node.module or "", form, name, each.asname)
-            source = "." * node.level + (node.module or "")
-            if each.asname and (name in MEMBER_LISTERS or (source == "builtins" and name in REFLECTING_BUILTINS)):
-                self.reflections.append(each.lineno)
-            if name:
-                self.add_origin(place, each.asname or name, f"{source}.{name}")
-            elif source == "sys":
-                self.add_origin(place, "path", "sys.path")
-            elif source == "atexit":
-                self.add_origin(place, "register", "atexit.register")
+        for alias in node.names:
+            self.imports.add_member(node, alias, place)
+            self.exports.note_import(alias)
+            self.reflections.note_import(node, alias)
 
     def visit_Attribute(self, node, place):
         scope = self.scopes[place.scope]
         root, attributes = split_attributes(node)
-        if self.is_reflection(node, attributes or [root.id], place):
-            self.reflections.append(node.lineno)
+        is_called = node in self.callees
+        self.reflections.note_name(node, attributes or [root.id], is_called, place)
         if not isinstance(root, ast.Name):
             scope.attributes.extend(attributes)
             yield root, place
-        elif isinstance(root.ctx, ast.Load) and (reference := place.reference(node, node in self.callees)):
+        elif isinstance(root.ctx, ast.Load) and (reference := place.reference(node, is_called)):
             self.add_reference(reference, node, place)
             if place.is_class_member(root.id) and attributes not in (["setter"], ["deleter"]):
                 scope.references.append(reference._replace(owner=place.tables[0][1], path=[root.id, *attributes]))
         else:
             scope.attributes.extend(attributes)
-            if local := place.local(node, node in self.callees):
+            if local := place.local(node, is_called):
                 scope.locals.append(local)
 
     visit_Name = visit_Attribute
 
-    def is_reflection(self, node, names, place):
-        if names[-1] not in REFLECTING_BUILTINS:
-            return not MEMBER_LISTERS.isdisjoint(names)
-        if node in self.plain_getattrs or place.is_type or not isinstance(node.ctx, ast.Load):
-            return False
-        if isinstance(node, ast.Attribute):
-            return last_name(node.value) == "builtins"
-        # `dir` is often a variable.
-        return place.owner(node.id) is not None and (node in self.callees or not place.binds_global(node.id))
-
     def visit_Call(self, node, place):
-        called = last_name(node.func)
-        if self.importers and isinstance(node.func, ast.Name):
-            called = self.importers.get((place.owner(called), called), called)
-        if not place.is_in_lambda:
-            self.read_callee(node, place)
-        if called == "getattr" and len(node.args) > 1 and text_of(node.args[1]) not in (None, "__dict__"):
-            self.plain_getattrs.add(node.func)
+        called = self.imports.callee_name(node.func, place)
         arguments = node.args + [keyword.value for keyword in node.keywords]
         self.calls.append((node.func, arguments, place))
+        if not place.is_in_lambda:
+            self.read_callee(node, place)
+        if called == "getattr":
+            self.reflections.note_getattr(node)
+
         match node.func, node.args:
             case _ if called in IMPORTERS and arguments:
-                self.read_import_call(node, called, arguments, place)
+                self.imports.add_call(node, called, arguments, place)
             case ast.Name("isinstance" | "issubclass"), [value, types]:
                 return [(value, place), (types, replace(place, is_type=True))]
-            case ast.Name("getattr" | "hasattr" | "setattr" | "delattr"), [value, name, *_]:
-                text = text_of(name) or ""
-                self.read_member(value, text if text.isidentifier() else ANY_NAME, place, called in ("setattr", "delattr"))
-                if called == "getattr" and not text:
-                    self.read_dispatch(value, name, place, is_called=False)
-            case ast.Call(ast.Name("getattr"), [value, name, *_]), _ if not text_of(name):
-                self.read_dispatch(value, name, place, is_called=True)
-            case (ast.Name("vars") | ast.Name("getmembers") | ast.Attribute(attr="getmembers")), [value, *_]:
-                self.read_member(value, ANY_NAME, place)
-            case (ast.Name("globals"), []) | (ast.Name("eval" | "exec"), [_] | [_, ast.Constant(None), *_]):
-                self.read_globals(node, place)
-            case ast.Name("vars" | "locals"), [] if place.tables[0][1] == TOP_LEVEL:
-                self.read_globals(node, place)
-            case ast.Name("vars" | "locals" | "dir"), [] if self.scopes[place.scope].kind == ScopeKind.function:
-                self.scopes[place.scope] = self.scopes[place.scope]._replace(reads_locals=True)
             case ast.Attribute(ast.Name("__all__")), _:
-                self.read_exports(node, arguments, place)
+                self.exports.add(node, arguments, place)
+            case _:
+                self.read_lookup(node, place)
         return self.visit_children(node, replace(place, is_type=False) if place.is_type else place)
 
     def visit_MatchClass(self, node, place):
@@ -486,10 +562,25 @@ class Reader:
             case function, [first, *_] if place.is_self(first) and (reference := place.reference(function)):
                 scope.self_calls.append(SelfCall.with_self(reference))
 
-    def read_exports(self, node, values, place):
-        self.exported += names_in(node)
-        self.exports_are_computed |= not all(map(spells_out_names, values))
-        self.exports_vary |= place.is_conditional or place.scope != TOP_LEVEL or not is_literal(node)
+    def read_lookup(self, call, place):
+        """Notes what a call such as getattr or globals may read, though no dotted name says so."""
+        match call.func, call.args:
+            case ast.Name("getattr" | "hasattr" | "setattr" | "delattr" as builtin), [value, name, *_]:
+                text = text_of(name) or ""
+                is_stored = builtin in ("setattr", "delattr")
+                self.read_member(value, text if text.isidentifier() else ANY_NAME, place, is_stored)
+                if builtin == "getattr" and not text:
+                    self.read_dispatch(value, name, place, is_called=False)
+            case ast.Call(ast.Name("getattr"), [value, name, *_]), _ if not text_of(name):
+                self.read_dispatch(value, name, place, is_called=True)
+            case (ast.Name("vars") | ast.Name("getmembers") | ast.Attribute(attr="getmembers")), [value, *_]:
+                self.read_member(value, ANY_NAME, place)
+            case (ast.Name("globals"), []) | (ast.Name("eval" | "exec"), [_] | [_, ast.Constant(None), *_]):
+                self.read_globals(call, place)
+            case ast.Name("vars" | "locals"), [] if place.tables[0][1] == TOP_LEVEL:
+                self.read_globals(call, place)
+            case ast.Name("vars" | "locals" | "dir"), [] if self.scopes[place.scope].kind == ScopeKind.function:
+                self.scopes[place.scope] = self.scopes[place.scope]._replace(reads_locals=True)
 
     def read_globals(self, node, place):
         reference = Reference(TOP_LEVEL, [ANY_NAME], node.lineno, place.role)
@@ -509,18 +600,6 @@ class Reader:
             self.scopes[place.scope] = scope._replace(reflects_on_self=True)
         elif start or is_called:
             scope.attributes.append(start + ANY_NAME)
-
-    def read_import_call(self, node, importer, arguments, place):
-        name, *rest = arguments
-        start = fixed_start(name)
-        module = start.lstrip(".")
-        level = len(start) - len(module)
-        # __import__'s later arguments can name modules inside the first.
-        is_exact = module and start == text_of(name) and not (rest and importer == "__import__")
-        if level and not (rest and last_name(rest[0]) == "__package__"):
-            module, level, is_exact = "", 0, False
-        form = Form.called if is_exact else Form.computed
-        self.add_import(replace(place, is_conditional=True), node, level, module, form)
 
     def visit_If(self, node, place):
         place = replace(place, is_conditional=True)
@@ -559,11 +638,8 @@ class Reader:
 
         for target in targets:
             self.add_value(target, node.value, place)
-        name = targets[0].id if len(targets) == 1 and isinstance(targets[0], ast.Name) else None
-        if name == "__all__":
-            self.read_exports(node.value, [node.value], place)
-        elif any(last_name(each) == "__all__" for target in targets for each in ast.walk(target)):
-            self.exports_are_computed = True
+        self.exports.note_assignment(targets, node.value, place)
+        name = sole_name(targets)
         is_member = self.scopes[place.scope].kind in (ScopeKind.module, ScopeKind.class_body)
         # `+=` changes a list that may have other names.
         if name and is_member and is_literal(node.value) and not isinstance(node, ast.AugAssign):

@@ -31,12 +31,13 @@ def outline(source: bytes) -> Outline:
     except (RecursionError, MemoryError):
         raise InvalidSource(None, "it's nested too deeply for Python's parser")
 
-    reader = read(tree, table, {})
+    names_atexit = b"atexit" in source
+    reader = read(tree, table, {}, names_atexit)
     # A function may call import_module by a name that's only imported further down.
     if renamed := reader.imports.renamed_importers():
-        reader = read(tree, table, renamed)
+        reader = read(tree, table, renamed, names_atexit)
     symbols = table.get_symbols()
-    given = reader.given_to_atexit() if b"atexit" in source else Scope()
+    exit_references, exit_attributes = reader.exit_hooks.given(reader.imports)
     return Outline(
         reader.scopes,
         reader.imports.sites,
@@ -45,16 +46,16 @@ def outline(source: bytes) -> Outline:
         exported=reader.exports.names,
         exports_vary=reader.exports.vary or reader.exports.are_computed,
         exports_are_computed=reader.exports.are_computed,
-        path_uses=reader.path_uses,
+        path_uses=reader.path_uses.positions,
         reflects_at=min(reader.reflections.lines, default=None),
         instances=reader.instances,
-        exit_references=given.references + given.locals,
-        exit_attributes=given.attributes,
+        exit_references=exit_references,
+        exit_attributes=exit_attributes,
     )
 
 
-def read(tree, table, importers):
-    reader = Reader(importers)
+def read(tree, table, importers, names_atexit):
+    reader = Reader(importers, names_atexit)
     reader.walk(at(Place(TOP_LEVEL, ((table, TOP_LEVEL),), nonlocal_imports(table)), tree.body))
     return reader
 
@@ -369,6 +370,18 @@ class Exports:
             self.are_computed = True
 
 
+class PathUses:
+    """Finds the mentions of sys.path outside function bodies."""
+
+    def __init__(self, imports):
+        self.imports = imports
+        self.positions = []
+
+    def note_reference(self, reference, node, place):
+        if not place.is_in_function() and self.imports.may_stand_for(SYS_PATH, reference):
+            self.positions.append(Position(node.lineno, node.col_offset))
+
+
 class Reflections:
     """Finds the lines that may read names that they don't spell out, as getmembers does."""
 
@@ -403,44 +416,55 @@ class Reflections:
         return place.owner(node.id) is not None and (is_called or not place.binds_global(node.id))
 
 
-class Reader:
-    """Each visit_ method yields the nodes to visit next, so that deep source needs no recursion."""
+class ExitHooks:
+    """Finds all that a file gives to atexit.register.
 
-    def __init__(self, importers):
-        self.scopes, self.instances, self.path_uses = [Scope()], [], []
-        self.imports, self.exports, self.reflections = Imports(importers), Exports(), Reflections()
-        self.postpones_annotations = False
-        self.children = {}  # Each symbol table's own tables, by name and line.
-        self.callees = set()  # The nodes that are called, outside lambdas.
-        self.values = {}  # What each variable is assigned or loops over, with its place, by scope and name.
+    A function may use a name that's imported or assigned further down, so it isn't known which calls
+    register until the whole file is read. Until then, this keeps what each argument and value mentions.
+    """
+
+    def __init__(self, is_possible):
+        self.is_possible = is_possible  # Most files never name atexit, and nothing is kept for those.
         self.calls = []  # Each callee or decorator, with what it's given and its place.
+        self.values = {}  # What each variable is assigned or loops over, with its place, by scope and name.
+        self.watched = set()  # The nodes of those arguments and values.
+        self.mentions = {}  # The references, locals and attributes that each of them added to its scope.
 
-    def walk(self, items):
-        stack = [iter(items)]
-        while stack:
-            if (item := next(stack[-1], None)) is None:
-                stack.pop()
-                continue
-            visit = getattr(self, f"visit_{type(item[0]).__name__}", self.visit_children)
-            stack.append(iter(visit(*item) or ()))
+    def note_call(self, callee, arguments, place):
+        if self.is_possible and arguments:
+            self.calls.append((callee, arguments, place))
+            self.watched.update(each for each in arguments if not isinstance(each, ast.stmt))
 
-    def given_to_atexit(self):
-        """Returns a scope that has just the arguments of atexit.register in it."""
-        reader = Reader(self.imports.importers)
-        reader.scopes[0] = given = Scope(kind=ScopeKind.function)
+    def note_value(self, target, value, place):
+        if self.is_possible and isinstance(target, ast.Name):
+            self.values.setdefault((place.tables[0][1], target.id), []).append((value, place))
+            self.watched.add(value)
+
+    def watch(self, visit, node, place, scope):
+        """Visits an expression, and keeps what that adds to its scope."""
+        references, local_names, attributes = len(scope.references), len(scope.locals), len(scope.attributes)
+        yield from visit(node, place) or ()
+        self.mentions[node] = scope.references[references:], scope.locals[local_names:], scope.attributes[attributes:]
+
+    def given(self, imports):
+        """Returns the references and the attributes in all that's registered."""
+        references, local_names, attributes = [], [], []
         for callee, arguments, place in self.calls:
-            if not arguments or not any(self.is_atexit_register(*each) for each in self.with_values(callee, place)):
+            if not self.may_register(callee, place, imports):
                 continue
-            if isinstance(first := arguments[0], ast.stmt):
-                given.references.append(Reference(place.tables[0][1], [first.name], first.lineno, place.role))
-            else:
-                items = [*self.with_values(first, place), *at(place, arguments[1:])]
-                reader.walk((node, replace(where, scope=0)) for node, where in items)
-        return given
+            first, *rest = arguments
+            if isinstance(first, ast.stmt):  # It's a decorated definition.
+                references.append(Reference(place.tables[0][1], [first.name], first.lineno, place.role))
+                continue
+            # A list's items aren't watched, but their mentions are among the list's.
+            for node in [*self.with_values(first, place), *rest]:
+                for found, more in zip((references, local_names, attributes), self.mentions.get(node, ())):
+                    found += more
+        return references + local_names, attributes
 
-    def is_atexit_register(self, node, place):
-        reference = place.reference(node)
-        return reference and self.imports.may_stand_for(REGISTERS_AT_EXIT, reference)
+    def may_register(self, callee, place, imports):
+        references = (where.reference(node) for node, where in self.with_values(callee, place).items())
+        return any(each and imports.may_stand_for(REGISTERS_AT_EXIT, each) for each in references)
 
     def with_values(self, node, place):
         """An expression and all that this file's variables and lists may pass on to it, each with its place."""
@@ -455,7 +479,38 @@ class Reader:
                     stack += [each for _, scope in place.tables for each in self.values.get((scope, name), ())]
                 case ast.List(items) | ast.Tuple(items):
                     stack += at(place, items)
-        return found.items()
+        return found
+
+
+class Reader:
+    """Walks a file, notes what each scope mentions, and hands what else it meets to the classes above.
+
+    Each visit_ method yields the nodes to visit next, so that deep source needs no recursion.
+    """
+
+    def __init__(self, importers, names_atexit):
+        self.scopes, self.instances = [Scope()], []
+        self.imports = Imports(importers)
+        self.exports = Exports()
+        self.path_uses = PathUses(self.imports)
+        self.reflections = Reflections()
+        self.exit_hooks = ExitHooks(names_atexit)
+        self.postpones_annotations = False
+        self.children = {}  # Each symbol table's own tables, by name and line.
+        self.callees = set()  # The nodes that are called, outside lambdas.
+
+    def walk(self, items):
+        stack = [iter(items)]
+        while stack:
+            if (item := next(stack[-1], None)) is None:
+                stack.pop()
+                continue
+            node, place = item
+            visit = getattr(self, f"visit_{type(node).__name__}", self.visit_children)
+            if node in self.exit_hooks.watched:
+                stack.append(self.exit_hooks.watch(visit, node, place, self.scopes[place.scope]))
+            else:
+                stack.append(iter(visit(node, place) or ()))
 
     def add_scope(self, kind, name, node, place, **details):
         if outer := self.scopes[place.scope].name:
@@ -465,12 +520,10 @@ class Reader:
 
     def add_reference(self, reference, node, place):
         self.scopes[place.scope].references.append(reference)
-        if not place.is_in_function() and self.imports.may_stand_for(SYS_PATH, reference):
-            self.path_uses.append(Position(node.lineno, node.col_offset))
+        self.path_uses.note_reference(reference, node, place)
 
     def add_value(self, target, value, place):
-        if isinstance(target, ast.Name):
-            self.values.setdefault((place.tables[0][1], target.id), []).append((value, place))
+        self.exit_hooks.note_value(target, value, place)
         if isinstance(value, ast.Call) and (name := last_name(target)):
             is_local = isinstance(target, ast.Name) and place.owner(name) is None
             if not is_local and (called := place.reference(value.func, is_called=True)):
@@ -480,6 +533,11 @@ class Reader:
         if isinstance(node, ast.stmt) and not place.is_conditional:
             place = replace(place, is_conditional=True)
         return at(place, ast.iter_child_nodes(node))
+
+    def visit_Constant(self, node, place):
+        """These nodes are common and have no children, so it's quicker not to look for any."""
+
+    visit_Load = visit_Store = visit_Constant
 
     def visit_For(self, node, place):
         self.add_value(node.target, node.iter, place)
@@ -521,7 +579,7 @@ class Reader:
     def visit_Call(self, node, place):
         called = self.imports.callee_name(node.func, place)
         arguments = node.args + [keyword.value for keyword in node.keywords]
-        self.calls.append((node.func, arguments, place))
+        self.exit_hooks.note_call(node.func, arguments, place)
         if not place.is_in_lambda:
             self.read_callee(node, place)
         if called == "getattr":
@@ -690,7 +748,8 @@ class Reader:
     def define(self, kind, node, place, **details):
         header = replace(place, role=Role.decorator)
         self.callees.update(node.decorator_list)
-        self.calls += [(each, [node], place) for each in node.decorator_list]
+        for each in node.decorator_list:
+            self.exit_hooks.note_call(each, [node], place)
         yield from at(header, node.decorator_list)
         called = [each.func if isinstance(each, ast.Call) else each for each in node.decorator_list]
         details.update(is_conditional=place.is_conditional, decorators=[*map(header.reference, called)])

@@ -3,7 +3,7 @@ import ast
 import re
 import symtable
 import warnings
-from dataclasses import dataclass, field, replace
+from typing import NamedTuple
 
 from stet import Form, Import, Instance, InvalidSource, Outline, Position, Reference, Role, Scope, ScopeKind, SelfCall
 
@@ -70,8 +70,7 @@ def nonlocal_imports(table):
     return frozenset(names)
 
 
-@dataclass(frozen=True)
-class Place:
+class Place(NamedTuple):
     """Where a node is in its file."""
 
     scope: int
@@ -85,7 +84,7 @@ class Place:
     is_type: bool = False
     class_name: str = ""
     self_name: str = "self"  # The first parameter of the method that it's in.
-    definitions: dict = field(default_factory=dict)  # What the enclosing functions define, with the scope of each.
+    definitions: dict = {}  # What the enclosing functions define, with the scope of each.
 
     def mangle(self, name):
         prefix = self.class_name.lstrip("_")
@@ -119,7 +118,7 @@ class Place:
 
     def in_expression(self, names):
         """Enters a lambda or a comprehension, whose tables can't be told apart within a line."""
-        return replace(self, tables=self.visible_tables(), shadowed=self.shadowed | set(names))
+        return self._replace(tables=self.visible_tables(), shadowed=self.shadowed | set(names))
 
     def owner(self, name):
         """The scope that binds a name, or None for a local that isn't imported."""
@@ -323,7 +322,7 @@ class Imports:
         if level and not (rest and last_name(rest[0]) == "__package__"):
             module, level, is_exact = "", 0, False
         form = Form.called if is_exact else Form.computed
-        self.add(replace(place, is_conditional=True), node, level, module, form)
+        self.add(place._replace(is_conditional=True), node, level, module, form)
 
     def renamed_importers(self):
         return {
@@ -531,7 +530,7 @@ class Reader:
 
     def visit_children(self, node, place):
         if isinstance(node, ast.stmt) and not place.is_conditional:
-            place = replace(place, is_conditional=True)
+            place = place._replace(is_conditional=True)
         return at(place, ast.iter_child_nodes(node))
 
     def visit_Constant(self, node, place):
@@ -589,12 +588,12 @@ class Reader:
             case _ if called in IMPORTERS and arguments:
                 self.imports.add_call(node, called, arguments, place)
             case ast.Name("isinstance" | "issubclass"), [value, types]:
-                return [(value, place), (types, replace(place, is_type=True))]
+                return [(value, place), (types, place._replace(is_type=True))]
             case ast.Attribute(ast.Name("__all__")), _:
                 self.exports.add(node, arguments, place)
             case _:
                 self.read_lookup(node, place)
-        return self.visit_children(node, replace(place, is_type=False) if place.is_type else place)
+        return self.visit_children(node, place._replace(is_type=False) if place.is_type else place)
 
     def visit_MatchClass(self, node, place):
         self.scopes[place.scope].attributes.extend(node.kwd_attrs)
@@ -660,28 +659,28 @@ class Reader:
             scope.attributes.append(start + ANY_NAME)
 
     def visit_If(self, node, place):
-        place = replace(place, is_conditional=True)
+        place = place._replace(is_conditional=True)
         yield node.test, place
         if place.scope == TOP_LEVEL and is_main_test(node.test):
             block = self.add_scope(ScopeKind.main_block, "", node, place)
-            yield from at(replace(place, scope=block), node.body)
+            yield from at(place._replace(scope=block), node.body)
         elif last_name(node.test) != "TYPE_CHECKING":
             yield from at(place, node.body)
         yield from at(place, node.orelse)
 
     def visit_Try(self, node, place):
-        place = replace(place, is_conditional=True)
-        yield from at(replace(place, has_fallback=True) if any(map(is_fallback, node.handlers)) else place, node.body)
+        place = place._replace(is_conditional=True)
+        yield from at(place._replace(has_fallback=True) if any(map(is_fallback, node.handlers)) else place, node.body)
         yield from at(place, node.handlers + node.orelse + node.finalbody)
 
     visit_TryStar = visit_Try
 
     def visit_With(self, node, place):
-        place = replace(place, is_conditional=True)
+        place = place._replace(is_conditional=True)
         for item in node.items:
             yield item, place
             if suppresses_import_error(item.context_expr):
-                place = replace(place, has_fallback=True)
+                place = place._replace(has_fallback=True)
         yield from at(place, node.body)
 
     def visit_Assign(self, node, place):
@@ -690,7 +689,7 @@ class Reader:
         if isinstance(node, ast.AugAssign) and isinstance(node.target, ast.Name):
             yield ast.copy_location(ast.Name(node.target.id, ast.Load()), node.target), place
         if isinstance(node, ast.AnnAssign) and self.scopes[place.scope].kind != ScopeKind.function:
-            yield from self.read_annotation(node.annotation, replace(place, role=Role.annotation, is_type=True))
+            yield from self.read_annotation(node.annotation, place._replace(role=Role.annotation, is_type=True))
         if node.value is None:
             return
 
@@ -702,7 +701,7 @@ class Reader:
         # `+=` changes a list that may have other names.
         if name and is_member and is_literal(node.value) and not isinstance(node, ast.AugAssign):
             literal = self.add_scope(ScopeKind.literal, name, node, place, is_conditional=place.is_conditional)
-            place = replace(place, scope=literal)
+            place = place._replace(scope=literal)
         yield node.value, place
 
     visit_AnnAssign = visit_AugAssign = visit_Assign
@@ -719,9 +718,9 @@ class Reader:
                 yield ast.increment_lineno(quoted, node.lineno - 1), place
 
     def visit_FunctionDef(self, node, place):
-        yield from at(replace(place, role=Role.default_value), defaults(node.args))
+        yield from at(place._replace(role=Role.default_value), defaults(node.args))
         annotations = [each.annotation for each in parameters(node.args)] + [node.returns]
-        for annotation, where in at(replace(place, role=Role.annotation, is_type=True), annotations):
+        for annotation, where in at(place._replace(role=Role.annotation, is_type=True), annotations):
             if node.decorator_list:
                 yield from self.read_annotation(annotation, where)
             elif not self.postpones_annotations:
@@ -731,7 +730,7 @@ class Reader:
     visit_AsyncFunctionDef = visit_FunctionDef
 
     def visit_ClassDef(self, node, place):
-        header, bases, named_bases = replace(place, role=Role.base_class), [], []
+        header, bases, named_bases = place._replace(role=Role.base_class), [], []
         for base in node.bases:
             if isinstance(base, ast.Subscript):
                 yield base.slice, header
@@ -746,7 +745,7 @@ class Reader:
         yield from self.define(ScopeKind.class_body, node, place, **details)
 
     def define(self, kind, node, place, **details):
-        header = replace(place, role=Role.decorator)
+        header = place._replace(role=Role.decorator)
         self.callees.update(node.decorator_list)
         for each in node.decorator_list:
             self.exit_hooks.note_call(each, [node], place)
@@ -767,7 +766,7 @@ class Reader:
     def visit_Lambda(self, node, place):
         yield from at(place, defaults(node.args))
         inside = place.in_expression(each.arg for each in parameters(node.args))
-        yield node.body, replace(inside, is_in_lambda=True)
+        yield node.body, inside._replace(is_in_lambda=True)
 
     def visit_ListComp(self, node, place):
         targets = [each for generator in node.generators for each in ast.walk(generator.target)]

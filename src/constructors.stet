@@ -1,28 +1,21 @@
 // Finds what a call of a class plainly runs: its constructor, and in turn what that calls.
 import graph
+import ./classes { constructor_names, look_up, look_up_after, with_ancestors }
 import ./dotted
 import ./names { Names, is_class }
 import ./outline { Reference, SelfCall }
 import ./project { Code }
 import ./routes { ModuleId }
 
-pub const constructor_names: List<Text> = ["__new__", "__init__", "__post_init__"]
-
 // `instance` is the class of the object that's being made, if that's the callee's `self`.
 data Call { callee: Code, instance: Code? }
 
-// The classes that a reference calls. `Window.create()` calls none.
-pub fn classes_called(names: Names, module: ModuleId, reference: Reference) -> List<Code> {
-  if not reference.is_called { return [] }
-  named_by(names, module, reference).filter(code => is_class(names, code))
-}
-
 // Returns all that calling these classes plainly runs, and the aliases that their bases go by.
-pub fn run_by(names: Names, classes: [Code]) -> List<Code> {
-  calls = graph.reachable(calls_of(classes, none), call => calls_in(names, call)).keys()
+pub fn run_by(names: Names, called: [Code]) -> List<Code> {
+  calls = graph.reachable(calls_of(called, none), call => calls_in(names, call)).keys()
   aliases = calls
     .filter(call => is_class(names, call.callee))
-    .flat_map(call => with_ancestors(names, call.callee).keys())
+    .flat_map(call => with_ancestors(names, call.callee, :exact).keys())
   calls.map(call => call.callee) + aliases
 }
 
@@ -59,7 +52,7 @@ fn calls_in(names: Names, call: Call) -> List<Call> {
 fn callees_of(names: Names, module: ModuleId, references: [Reference]) -> List<Code> {
   references
     .filter(reference => reference.is_called)
-    .flat_map(reference => named_by(names, module, reference))
+    .flat_map(reference => names.named_by(module, reference))
     .filter(callee => names.project.scope(callee).kind is not :literal)
 }
 
@@ -70,10 +63,10 @@ fn methods_called(names: Names, caller: Code, instance: Code, call: SelfCall) ->
     :on_self(name) =>
       look_up(names, [if dotted.is_private(name) { own_class } else { instance }], name)
     :on_super(name, none) => look_up_after(names, instance, own_class, name)
-    :on_super(name, some(class)) => named_by(names, caller.module, class)
+    :on_super(name, some(class)) => names.named_by(caller.module, class)
       .flat_map(passed => look_up_after(names, instance, passed, name))
     :with_self(reference) => {
-      family = with_ancestors(names, instance)
+      family = with_ancestors(names, instance, :exact)
       function_named_by(names, caller.module, reference).filter(callee => {
         holder = Code { ..callee, scope: names.project.scope(callee).parent }
         if is_class(names, holder) {
@@ -86,80 +79,9 @@ fn methods_called(names: Names, caller: Code, instance: Code, call: SelfCall) ->
   }
 }
 
-fn named_by(names: Names, module: ModuleId, reference: Reference) -> List<Code> {
-  at_end_of(names, Code { module, scope: reference.owner }, reference.path)
-}
-
 // The same, or the method that it takes from a class, as `Panel.build` does.
 fn function_named_by(names: Names, module: ModuleId, reference: Reference) -> List<Code> {
   holder = reference.path[..reference.path.size - 1]
-  classes = at_end_of(names, Code { module, scope: reference.owner }, holder)
-  named_by(names, module, reference) + look_up(names, classes, reference.last_name())
-}
-
-// What a whole dotted name stands for, even a nested class. A trace stops at the first definition.
-fn at_end_of(names: Names, within: Code, path: [Text]) -> List<Code> {
-  var passed = List<Code>(), found = List<Code>()
-  for at, name in path {
-    traced = names.trace(within, path[..=at]).definitions
-    found = traced.filter(code => not passed.has(code))
-      + found.flat_map(outer => own(names, outer, name)).filter(code => is_class(names, code))
-    passed = traced
-  }
-
-  found
-}
-
-fn own(names: Names, holder: Code, name: Text) -> List<Code> {
-  names.trace(holder, [name]).definitions
-}
-
-// Whether a class is sure to have a member of its own, which then hides any that it inherits.
-fn overrides(names: Names, class: Code, name: Text) -> Bool {
-  own(names, class, name).any(member => not names.project.scope(member).is_conditional)
-}
-
-// The members that these classes may have under a name, their own or inherited.
-fn look_up(names: Names, classes: [Code], name: Text) -> List<Code> {
-  holders = graph.reachable(classes, class => {
-    if overrides(names, class, name) { [] } else { bases_to_search(names, class, name) }
-  })
-
-  holders.keys().flat_map(holder => own(names, holder, name))
-}
-
-// What `super()` may find beyond a class. With several bases, that may be in a class beside it.
-fn look_up_after(names: Names, instance: Code, passed: Code, name: Text) -> List<Code> {
-  above = with_ancestors(names, passed)
-  beside = with_ancestors(names, instance)
-    .keys()
-    .filter(class => not above.has(class) and not with_ancestors(names, class).has(passed))
-  look_up(names, bases_to_search(names, passed, name), name)
-    + beside.flat_map(class => own(names, class, name))
-}
-
-// A class's bases, as far as the first that overrides the name.
-fn bases_to_search(names: Names, class: Code, name: Text) -> List<Code> {
-  var searched = List<Code>()
-  for base in bases(names, class) {
-    searched.extend(base)
-    if not base.is_empty() and base.all(each => overrides(names, each, name)) { break }
-  }
-
-  searched
-}
-
-pub fn with_ancestors(names: Names, class: Code) -> Set<Code> {
-  graph.reachable([class], each => bases(names, each).flat_map(base => base))
-}
-
-// What each base may stand for.
-fn bases(names: Names, class: Code) -> List<List<Code>> {
-  written_bases(names, class).map(base => named_by(names, class.module, base))
-}
-
-// An alias, as after `Base = Panel`, has its value for a base.
-pub fn written_bases(names: Names, class: Code) -> List<Reference> {
-  scope = names.project.scope(class)
-  if scope.kind is :literal { scope.references } else { scope.named_bases }
+  holders = names.at_end_of(Code { module, scope: reference.owner }, holder)
+  names.named_by(module, reference) + look_up(names, holders, reference.last_name())
 }

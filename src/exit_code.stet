@@ -11,13 +11,6 @@ pub fn at_exit(names: Names, handed_on: [ModuleId]) -> Set<Code> {
   finalizers.finish(names).union(registered.finish(names))
 }
 
-const stream_modules: List<Text> = ["io", "_io", "_pyio"]
-
-const stream_classes: List<Text> = [
-  "BufferedIOBase", "BufferedRWPair", "BufferedRandom", "BufferedReader", "BufferedWriter",
-  "BytesIO", "FileIO", "IOBase", "RawIOBase", "StringIO", "TextIOBase", "TextIOWrapper",
-]
-
 // Startup's search meets each object where it's made. This one begins once the objects exist.
 type ExitSearch {
   instances: Map<Text, List<Code>>,  // The classes that each global or attribute may hold one of.
@@ -29,8 +22,8 @@ fn instances_by_name(names: Names) -> Map<Text, List<Code>> {
   var instances = Map<Text, List<Code>>()
   for module, each in names.project.modules {
     for instance in each.outline.instances {
-      classes = constructors.classes_called(names, module, instance.class)
-      instances.get_or_insert(instance.name, []).append(classes)
+      made = classes.called_by(names, module, instance.class)
+      instances.get_or_insert(instance.name, []).append(made)
     }
   }
 
@@ -40,22 +33,8 @@ fn instances_by_name(names: Names) -> Map<Text, List<Code>> {
 // Adds each class that has a __del__.
 fn ExitSearch.add_finalizers(edit self, names: Names) {
   for code in names.project.all_code() {
-    if with_bases(names, code).any(class => names.members(class).has("__del__"))
-        or is_stream(names, code) {
-      @search.add(:is_in_use(code), code)
-    }
+    if classes.has_finalizer(names, code) { @search.add(:is_in_use(code), code) }
   }
-}
-
-// A stream inherits a __del__, which closes it.
-fn is_stream(names: Names, code: Code) -> Bool {
-  is_class(names, code) and constructors.with_ancestors(names, code).any(class => {
-    constructors.written_bases(names, class).any(base => {
-      names.resolve(class.module, base).undefined.any(((module, name)) => {
-        stream_modules.has(names.project.modules[module].name) and stream_classes.has(name)
-      })
-    })
-  })
 }
 
 // Adds all that's given to atexit.register.
@@ -68,9 +47,9 @@ fn ExitSearch.add_registered(edit self, names: Names, handed_on: [ModuleId]) {
       @meet_variables(names, reference.path, cause)
 
       // In `register(Store().save)`, the constructor has run long before.
-      classes = constructors.classes_called(names, module, reference)
-      for class in classes { @meet_instance(names, class, cause) }
-      if classes.is_empty() {
+      made = classes.called_by(names, module, reference)
+      for class in made { @meet_instance(names, class, cause) }
+      if made.is_empty() {
         @search.mention(names, names.resolve(module, reference), cause)
       }
     }
@@ -80,7 +59,7 @@ fn ExitSearch.add_registered(edit self, names: Names, handed_on: [ModuleId]) {
   by_name = project.imports.flat_map(site => if site.is_call() { site.loads } else { [] })
   modules = Set.of(handed_on + by_name).map(module => Code { module })
   for holder in modules + project.all_code().filter(code => is_class(names, code)) {
-    for member in later_members(names, holder) {
+    for member in classes.later_members(names, holder) {
       @search.waiting.get_or_insert(member, []).push(holder)
     }
   }
@@ -119,10 +98,8 @@ fn ExitSearch.follow_earlier_work(edit self, names: Names, code: Code) {
 
 fn ExitSearch.meet_variables(edit self, names: Names, variables: [Text], cause: Code) {
   for variable in variables {
-    classes = @instances.get(variable) else continue
-    for class in classes.filter(class => not @met.has(class)) {
-      @meet_instance(names, class, cause)
-    }
+    held = @instances.get(variable) else continue
+    for class in held.filter(class => not @met.has(class)) { @meet_instance(names, class, cause) }
   }
 }
 
@@ -130,8 +107,8 @@ fn ExitSearch.meet_variables(edit self, names: Names, variables: [Text], cause: 
 fn ExitSearch.meet_instance(edit self, names: Names, class: Code, cause: Code) {
   if not @met.add(class) { return }
   @search.in_use.push(class)
-  for holder in constructors.with_ancestors(names, class) {
-    for member in later_members(names, holder) {
+  for holder in with_ancestors(names, class, :exact) {
+    for member in classes.later_members(names, holder) {
       if dotted.is_special(member) or @search.is_named(member) {
         @search.mention(names, names.trace(holder, [member]), cause)
       } else {
@@ -139,9 +116,4 @@ fn ExitSearch.meet_instance(edit self, names: Names, class: Code, cause: Code) {
       }
     }
   }
-}
-
-// The members that may run once an object has been made.
-fn later_members(names: Names, holder: Code) -> List<Text> {
-  names.members(holder).filter(member => not constructors.constructor_names.has(member))
 }

@@ -1,4 +1,5 @@
 // Follows a dotted name through imports, to whatever it may stand for.
+import glob
 import ./dotted
 import ./outline { Reference, any_name, top_level }
 import ./project { Code, Import, Project }
@@ -96,6 +97,34 @@ pub fn Names.trace(
   }
 
   found
+}
+
+// What a scope itself has under a name.
+pub fn Names.own(self, holder: Code, name: Text) -> List<Code> {
+  @trace(holder, [name]).definitions
+}
+
+// What a whole dotted name stands for, even a nested class. A trace stops at the first definition.
+pub fn Names.at_end_of(self, within: Code, path: [Text]) -> List<Code> {
+  var passed = List<Code>(), found = List<Code>()
+  for at, name in path {
+    traced = @trace(within, path[..=at]).definitions
+    found = traced.filter(code => not passed.has(code))
+      + found.flat_map(outer => @own(outer, name)).filter(code => is_class(self, code))
+    passed = traced
+  }
+
+  found
+}
+
+pub fn Names.named_by(self, module: ModuleId, reference: Reference) -> List<Code> {
+  @at_end_of(Code { module, scope: reference.owner }, reference.path)
+}
+
+// Whether a reference is to one of these standard names, and not to the project's own.
+pub fn Names.is_among(self, standard: [Text], module: ModuleId, reference: Reference) -> Bool {
+  standard.any(pattern => glob.matches_wildcard(pattern, reference.last_name()))
+    and @resolve(module, reference).definitions.is_empty()
 }
 
 fn Names.namespace(self, code: Code) -> read Namespace { @namespaces[code.module][code.scope] }

@@ -5,7 +5,7 @@ import symtable
 import warnings
 from typing import NamedTuple
 
-from stet import Form, Import, Instance, InvalidSource, Outline, Position, Reference, Role, Scope, ScopeKind, SelfCall
+from stet import Base, Form, Import, Instance, InvalidSource, Outline, Position, Reference, Role, Scope, ScopeKind, SelfCall
 
 TOP_LEVEL = 0
 ANY_NAME = "*"
@@ -730,19 +730,18 @@ class Reader:
     visit_AsyncFunctionDef = visit_FunctionDef
 
     def visit_ClassDef(self, node, place):
-        header, bases, named_bases = place._replace(role=Role.base_class), [], []
+        header, bases = place._replace(role=Role.base_class), []
         for base in node.bases:
             if isinstance(base, ast.Subscript):
                 yield base.slice, header
                 base = base.value
-            bases.append(header.reference(base))
-            if bases[-1] is None:
+            if reference := header.reference(base):
+                bases.append(Base.traced(reference))
+            else:
                 yield base, header
-            if named := bases[-1] or header.local(base):
-                named_bases.append(named)
+                bases.append(Base.local(local) if (local := header.local(base)) else Base.unnamed)
         yield from at(header, node.keywords)
-        details = dict(bases=bases, named_bases=named_bases, tracks_subclasses=tracks_subclasses(node))
-        yield from self.define(ScopeKind.class_body, node, place, **details)
+        yield from self.define(ScopeKind.class_body, node, place, bases=bases, tracks_subclasses=tracks_subclasses(node))
 
     def define(self, kind, node, place, **details):
         header = place._replace(role=Role.decorator)

@@ -38,6 +38,12 @@ pub type SelfCall =
   | on_super(name: Text, class: Reference?)  // super().build(), or super(Window, self).build()
   | with_self(Reference)                     // Panel.build(self)
 
+// A class's base, as it's written.
+pub type Base =
+  | traced(Reference)  // A global or an imported name. The parent's references leave it out.
+  | local(Reference)   // Something that a function around the class defines.
+  | unnamed            // Any other expression.
+
 pub data Scope {
   kind: ScopeKind = :module,
   name: Text = "",  // As in Window.open.
@@ -53,19 +59,21 @@ pub data Scope {
   reads_locals: Bool = false,       // It's a function that calls `locals()`, or the like.
   tracks_subclasses: Bool = false,  // It has a metaclass or an `__init_subclass__`.
 
-  // An item is none unless a Reference names it. The parent's references leave out these bases.
-  decorators: List<Reference?> = [],
-  bases: List<Reference?> = [],
-  named_bases: List<Reference> = [],  // Those that have a name, even if it's a local's.
+  decorators: List<Reference?> = [],  // An item is none unless a Reference names it.
+  bases: List<Base> = [],
+}
+
+pub fn Scope.traced_bases(self) -> List<Reference> {
+  @bases.filter_map(base => if base is :traced(reference) { reference } else { none })
 }
 
 pub fn Scope.reads(self) -> List<Reference> {
   claim every reference in @references { result.has(reference) }
   claim every base in @bases {
-    if base is some(reference) { result.has(reference) }
+    if base is :traced(reference) { result.has(reference) }
   }
 
-  @bases.filter_map(base => base) + @references
+  @traced_bases() + @references
 }
 
 pub type Form =

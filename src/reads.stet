@@ -21,7 +21,7 @@ spec fn has_uses_in_module(uses: [List<Use>], names: Names, module: ModuleId) ->
 spec fn has_uses_in(uses: [List<Use>], names: Names, code: Code, scope: Scope) -> Bool {
   (every reference in scope.references { has_uses_by(uses, names, code, reference) })
     and every base in scope.bases {
-      if base is some(reference) { has_uses_by(uses, names, code, reference) }
+      if base is :traced(reference) { has_uses_by(uses, names, code, reference) }
     }
 }
 

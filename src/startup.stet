@@ -6,7 +6,7 @@
 part exit_code, startup_rules, proofs/startup
 
 import glob
-import graph
+import ./classes { has_unknown_base, inherits_from, with_ancestors }
 import ./constructors
 import ./dotted
 import ./names { Names, Trace, is_class }
@@ -149,7 +149,7 @@ fn matching(project: Project, patterns: [Text]) -> Set<Code> {
 // match by mistake. The entry's own statements are left out, since startup may end partway through
 // them.
 fn called_on_import(names: Names) -> Set<Code> {
-  var callers = List<Code>(), called = Set<Code>(), classes = List<Code>()
+  var callers = List<Code>(), called = Set<Code>(), made = List<Code>()
   for module in 0..names.project.modules.size {
     callers.append(names.project.with_class_bodies(Code { module }))
   }
@@ -161,7 +161,7 @@ fn called_on_import(names: Names) -> Set<Code> {
         continue
       }
 
-      classes.append(constructors.classes_called(names, caller.module, reference))
+      made.append(classes.called_by(names, caller.module, reference))
       if reference.role is not :decorator and not scope.called.has(reference.last_name()) {
         continue
       }
@@ -174,7 +174,7 @@ fn called_on_import(names: Names) -> Set<Code> {
     }
   }
 
-  called.extend(constructors.run_by(names, classes))
+  called.extend(constructors.run_by(names, made))
   called
 }
 
@@ -185,18 +185,13 @@ const inert_decorators: List<Text> = [
   "property", "runtime_checkable", "setter", "singledispatch", "staticmethod", "total_ordering",
 ]
 
-// Its base classes that call none of a subclass's ordinary methods.
-const inert_bases: List<Text> = [
-  "ABC", "Enum", "Exception", "Flag", "Generic", "IntEnum", "IntFlag", "NamedTuple", "Protocol",
-  "StrEnum", "TypedDict", "*Error", "*Warning", "dict", "int", "list", "object", "set", "str",
-  "tuple",
-]
-
 // These run when a subclass is defined, or a name is looked up in a module.
 const class_hooks: List<Text> = ["__class_getitem__", "__init_subclass__"]
+
 const module_hooks: List<Text> = ["__dir__", "__getattr__"]
 
 const enum_bases: List<Text> = ["Enum", "Flag"]
+
 const enum_hooks: List<Text> = ["_generate_next_value_", "_missing_"]
 
 type Fact =
@@ -293,7 +288,9 @@ fn Search.follow(edit self, names: Names, fact: Fact, cause: Code) {
       @in_use.push(code)
       @use_members(names, code, cause)
     }
-    :is_open(class) => for code in @in_use.filter(each => with_bases(names, each).has(class)) {
+    :is_open(class) => for code in @in_use.filter(
+      each => with_ancestors(names, each, :direct).has(class)
+    ) {
       spec before = self
       @use_members(names, code, cause)
       proof advances_twice(names, old self, before, self)
@@ -456,7 +453,9 @@ fn Search.define(edit self, names: Names, code: Code, parent: Code) {
 
   // Locals aren't traced, so what a function defines is taken to be used.
   is_handed_out = names.project.scope(parent).kind is :function
-    or not scope.decorators.all(decorator => is_among(inert_decorators, names, code, decorator))
+    or not scope.decorators.all(
+      decorator => decorator is some(named) and names.is_among(inert_decorators, code.module, named)
+    )
 
   match scope.kind {
     :module => panic("a module isn't inside another scope")
@@ -473,7 +472,7 @@ fn Search.define(edit self, names: Names, code: Code, parent: Code) {
     }
     :class_body => {
       @add(:runs(code), parent)
-      family = with_aliased_bases(names, code)
+      family = with_ancestors(names, code, :aliased)
       is_subclass = family.size > 1
       is_found = family.any(each => names.project.scope(each).tracks_subclasses)
         or (is_subclass and @known.has(:is_named("__subclasses__")))
@@ -501,7 +500,7 @@ fn Search.use_members(edit self, names: Names, code: Code, cause: Code) {
   for module in names.star_sources(code) { @add(:is_in_use(Code { module }), cause) }
 
   // A library's base class may call any method, as a toolkit calls paintEvent.
-  family = with_bases(names, code)
+  family = with_ancestors(names, code, :direct).keys()
   is_open = family.any(each => @known.has(:is_open(each)) or has_unknown_base(names, each))
   for at, holder in family {
     invariant every done in family[..at] { @tracks_members(names, done) }
@@ -519,7 +518,7 @@ fn Search.use_own_members(edit self, names: Names, holder: Code, is_open: Bool, 
   for base in names.project.scope(holder).bases {
     invariant @adds_to(old self)
 
-    if base is some(reference) {
+    if base is :traced(reference) {
       @mention(names, names.resolve(holder.module, reference), cause)
     }
   }
@@ -543,57 +542,4 @@ fn Search.use_own_members(edit self, names: Names, holder: Code, is_open: Bool, 
 
     proof advances_twice(names, old self, before, self)
   }
-}
-
-// Whether a class has a base whose name ends so, even by way of the project's own classes.
-fn inherits_from(endings: [Text], names: Names, code: Code) -> Bool {
-  with_bases(names, code).flat_map(class => names.project.scope(class).bases).any(base => {
-    base is some(reference) and endings.any(ending => reference.last_name().ends_with(ending))
-  })
-}
-
-// Whether a reference is to one of these standard names, and not to the project's own.
-fn is_among(standard: [Text], names: Names, code: Code, named: Reference?) -> Bool {
-  reference = named else return false
-  name = reference.last_name()
-  standard.any(pattern => glob.matches_wildcard(pattern, name))
-    and names.resolve(code.module, reference).definitions.is_empty()
-}
-
-fn base_classes(names: Names, code: Code, base: Reference?) -> List<Code> {
-  reference = base else return []
-  names.resolve(code.module, reference).definitions.filter(each => is_class(names, each))
-}
-
-fn has_unknown_base(names: Names, code: Code) -> Bool {
-  names.project.scope(code).bases.any(base => {
-    base_classes(names, code, base).is_empty() and not is_among(inert_bases, names, code, base)
-  })
-}
-
-// Returns a class, and all of the project's classes that it inherits from.
-fn with_bases(names: Names, code: Code) -> List<Code> {
-  claim result.has(code)
-
-  var family: List<Code> = [code], next = 0
-  while next < family.size {
-    class = family[next]
-    for base in names.project.scope(class).bases {
-      for each in base_classes(names, class, base) { family.push_unique(each) }
-    }
-
-    next += 1
-  }
-
-  family
-}
-
-// Returns those, and what a base stands for if it's an alias, as after `Base = Reader`.
-fn with_aliased_bases(names: Names, code: Code) -> List<Code> {
-  graph
-    .reachable([code], each => {
-      bases = constructors.written_bases(names, each)
-      bases.flat_map(base => names.resolve(each.module, base).definitions)
-    })
-    .keys()
 }

@@ -34,7 +34,7 @@ pub spec fn Startup.trusts_log(self, project: Project) -> Bool {
 
 spec fn Startup.may_call(self, names: Names, holder: Code, member: Text) -> Bool {
   (any class: Code {
-    @uses_class(names, class) and with_bases(names, class).has(holder)
+    @uses_class(names, class) and with_ancestors(names, class, :direct).has(holder)
   })
     and names.members(holder).has(member)
     and (is_dunder(member)

@@ -94,7 +94,9 @@ spec fn Search.has_followed(self, names: Names, code: Code) -> Bool {
 spec fn Search.is_settled(self, names: Names, fact: Fact) -> Bool {
   match fact {
     :runs(code) => @causes.has(code)
-    :is_in_use(class) => every holder in with_bases(names, class) { @tracks_members(names, holder) }
+    :is_in_use(class) => every holder in with_ancestors(names, class, :direct) {
+      @tracks_members(names, holder)
+    }
     :is_named(member) => member.ends_with(any_name) or not @waiting.has(member)
     :is_open(_) => true
   }
@@ -119,7 +121,7 @@ proof fn finds_method(names: Names, search: Search, startup: Startup, holder: Co
     or (search.known.has(:is_named(member)) and not member.ends_with(any_name))
   prove is_dunder(member) or search.is_settled(names, :is_named(member))
   prove every class: Code {
-    if startup.uses_class(names, class) and with_bases(names, class).has(holder) {
+    if startup.uses_class(names, class) and with_ancestors(names, class, :direct).has(holder) {
       search.tracks(names, holder, member)
     }
   } by {

@@ -349,7 +349,7 @@ fn Project.skippable_loads(self, site: Import) -> List<ModuleId> {
 
 // After `except ImportError: fbx = None` in a package, `from package import fbx` loads no module.
 pub fn Project.has_stand_in(self, package: ModuleId, submodule: ModuleId) -> Bool {
-  @has_namesake(package, submodule) or @with_star_sources(package).any(source => {
+  @has_namesake(package, submodule) or @name_sources(package).any(source => {
     found = @modules[source].outline
     found.assigned.has("__getattr__")
       or found.scopes.any(scope => scope.references.any(reference => reference.path == [any_name]))
@@ -359,7 +359,7 @@ pub fn Project.has_stand_in(self, package: ModuleId, submodule: ModuleId) -> Boo
 // Whether a package's source binds a submodule's name to something else.
 pub fn Project.has_namesake(self, package: ModuleId, submodule: ModuleId) -> Bool {
   name = dotted.last(@modules[submodule].name)
-  @with_star_sources(package).any(source => {
+  @name_sources(package).any(source => {
     found = @modules[source].outline
     found.assigned.has(name)
       or found.declared_global.has(name)
@@ -369,11 +369,22 @@ pub fn Project.has_namesake(self, package: ModuleId, submodule: ModuleId) -> Boo
   })
 }
 
-fn Project.with_star_sources(self, start: ModuleId) -> Set<ModuleId> {
+// The modules that a package may get one name from. Any __all__ may list it, so none is left out.
+fn Project.name_sources(self, package: ModuleId) -> Set<ModuleId> {
+  @with_star_sources(package, _ => true)
+}
+
+// Returns a module, and in turn each one that it star-imports and that `is_followed` accepts.
+pub fn Project.with_star_sources(
+  self,
+  start: ModuleId,
+  is_followed: fn(Outline) -> Bool,
+) -> Set<ModuleId> {
   graph.reachable([start], module => {
     @modules[module].imports
       .filter(id => @imports[id].written.form is :star)
       .map(id => @named_by(@imports[id]))
+      .filter(source => is_followed(@modules[source].outline))
   })
 }
 

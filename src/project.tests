@@ -51,3 +51,10 @@ test "a file is the entry in place of a plain folder of its name" {
   project = Project(files_of("# app.py\n# app/__main__.py"), Timings {}, each("app", "app.py"))
   expect project.roots.map(id => project.modules[id].path) == ["app.py"]
 }
+
+test "a star import may give a package a submodule's name, even if its source has an __all__" {
+  kit = "# kit/fbx.py\n# kit/__init__.py\nfrom stubs import *\n# stubs.py\nfbx = None\n"
+  project = project_of("# app.py\nfrom kit import fbx\n{kit}{each("", "__all__ = ['fbx']")}")
+  expect project.imports.flat_map(site => site.may_skip).map(id => project.modules[id].name)
+    == ["kit.fbx"]
+}

@@ -1,8 +1,7 @@
 // Finds the modules that are read whole. Source can't tell which of their names are read, so none
 // of their `from` imports can move.
-import graph
 import ./names { Names }
-import ./outline { Reference, any_name }
+import ./outline { Outline, Reference, any_name }
 import ./project { Code, Import, Project }
 import ./routes { ModuleId }
 
@@ -23,10 +22,17 @@ pub fn find(names: Names) -> Map<ModuleId, Reading> {
   var found = Map<ModuleId, Reading>()
   for (module, reading) in readings {
     if found.has(module) { continue }
-    for each in with_star_sources(names, module) { _ = found.get_or_insert(each, reading) }
+    for each in project.with_star_sources(module, offers_every_name) {
+      _ = found.get_or_insert(each, reading)
+    }
   }
 
   found
+}
+
+// A star import hands on all of a module's names, unless its __all__ chooses among them.
+fn offers_every_name(source: Outline) -> Bool {
+  source.exports_vary or not source.assigned.has("__all__")
 }
 
 fn mentioned(names: Names) -> List<(ModuleId, Reading)> {
@@ -77,12 +83,4 @@ fn own_modules_named(project: Project, site: Import) -> List<ModuleId> {
   project.lineage(project.modules[site.module].name).filter(id => {
     project.modules[id].name.strip_prefix(site.from) is some(rest) and not rest.is_empty()
   })
-}
-
-// A star import hands on all of a module's names, unless its __all__ chooses among them.
-fn with_star_sources(names: Names, start: ModuleId) -> Set<ModuleId> {
-  graph.reachable([start], module => names.star_sources(Code { module }).filter(source => {
-    found = names.project.modules[source].outline
-    found.exports_vary or not found.assigned.has("__all__")
-  }))
 }

@@ -1,7 +1,9 @@
 // Builds and plans small projects for the other tests.
 import ./advice { Advice, Marks }
+import ./names { Names }
 import ./project { Project, SourceFile }
 import ./record { Record }
+import ./startup { Startup }
 import ./timings { Timings }
 
 // Splits a listing in which each file begins with a line such as "# app.py".
@@ -51,4 +53,13 @@ pub fn saved(
 pub fn saved_by(advice: Advice) -> List<Text> {
   ids = advice.plan.steps.flat_map(step => step.saved)
   ids.map(id => advice.evidence.project.modules[id].name).sorted()
+}
+
+// The functions that may run during startup. The listing begins with app.py's source.
+pub fn running(listing: Str, after_startup: [Text] = [], ran: [Str] = []) -> List<Text> {
+  names = Names(project_of("# app.py\n{listing}"))
+  functions = Startup(names, after_startup, Record(names.project, trace_of(ran)))
+    .scopes()
+    .filter(code => names.project.scope(code).kind is :function)
+  functions.map(code => names.project.full_name(code)).sorted()
 }

@@ -7,10 +7,10 @@ part exit_code, startup_rules, proofs/startup
 
 import glob
 import ./classes { has_unknown_base, inherits_from, with_ancestors }
-import ./constructors
 import ./dotted
 import ./names { Names, Trace, is_class }
 import ./outline { Reference, Scope, any_name, top_level }
+import ./plain_calls
 import ./plugins
 import ./project { Code, Project }
 import ./record { Record }
@@ -74,7 +74,7 @@ fn left_out(names: Names, named: Set<Code>, record: Record) -> Set<Code> {
   claim every code in record.listed { not result.has(code) }
 
   later = named.difference(record.listed).union(Set.of(record.unlisted(names.project)))
-  if later.is_empty() { later } else { later.difference(called_on_import(names)) }
+  if later.is_empty() { later } else { later.difference(plain_calls.find(names)) }
 }
 
 pub fn Startup.runs(self, code: Code) -> Bool { @causes.has(code) }
@@ -143,39 +143,6 @@ fn matching(project: Project, patterns: [Text]) -> Set<Code> {
   }
 
   found
-}
-
-// The functions and constructors that loading a module plainly calls, which a wide pattern may
-// match by mistake. The entry's own statements are left out, since startup may end partway through
-// them.
-fn called_on_import(names: Names) -> Set<Code> {
-  var callers = List<Code>(), called = Set<Code>(), made = List<Code>()
-  for module in 0..names.project.modules.size {
-    callers.append(names.project.with_class_bodies(Code { module }))
-  }
-
-  while callers.pop() is some(caller) {
-    scope = names.project.scope(caller)
-    for reference in scope.references + scope.locals {
-      if reference.role is :statement and caller == Code { module: names.project.entry } {
-        continue
-      }
-
-      made.append(classes.called_by(names, caller.module, reference))
-      if reference.role is not :decorator and not scope.called.has(reference.last_name()) {
-        continue
-      }
-
-      for code in names.resolve(caller.module, reference).definitions {
-        if names.project.scope(code).kind is :function and called.add(code) {
-          callers.append(names.project.with_class_bodies(code))
-        }
-      }
-    }
-  }
-
-  called.extend(constructors.run_by(names, made))
-  called
 }
 
 // The standard library's decorators that don't call what they decorate.

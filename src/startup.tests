@@ -1,13 +1,4 @@
-import ./samples { project_of, trace_of }
-
-// The functions that may run during startup.
-fn running(listing: Str, after_startup: [Text] = [], ran: [Str] = []) -> List<Text> {
-  names = Names(project_of("# app.py\n{listing}"))
-  functions = Startup(names, after_startup, Record(names.project, trace_of(ran))).causes
-    .keys()
-    .filter(code => names.project.scope(code).kind is :function)
-  functions.map(code => names.project.full_name(code)).sorted()
-}
+import ./samples { project_of, running, trace_of }
 
 test "calls are followed across modules, and only the entry's main block runs" {
   listing = """
@@ -130,84 +121,6 @@ test "a library's function isn't taken for a method" {
   expect running("import json\nclass A:\n  def load(s): pass\njson.load(A())").is_empty()
 }
 
-test "a pattern doesn't cover what a decorator or an imported module's top level calls" {
-  listing = """
-    import kit
-    @kit.register
-    def png(): pass
-    kit.event_loop()
-    # kit.py
-    def register(f): pass
-    def event_loop(): pass
-    def read_table(): parse()
-    def parse(): pass
-    TABLE = read_table()
-    """
-
-  expect running(listing, ["*"]) == ["kit.parse", "kit.read_table", "kit.register"]
-}
-
-const window = """
-  class Window:
-      def __init__(self): self.build()
-      def build(self): pass
-      def show(self): pass
-
-  """
-
-test "a pattern doesn't cover a constructor, wherever it wouldn't cover a function" {
-  listing = each(
-    "import ui\n# ui.py\n{window}Window().show()",
-    "import ui\n# ui.py\n{window}Window[int]()",
-    "import ui\n@ui.Window\ndef f(): pass\n# ui.py\n{window}",
-    "import ui\nclass App: main = ui.Window()\n# ui.py\n{window}",
-  )
-
-  expect running(listing, ["*"]) == ["ui.Window.__init__", "ui.Window.build"]
-}
-
-test "a pattern covers a constructor that's only named, or that the entry's own statement calls" {
-  line = each(
-    "Window.show(other)",
-    "Button(Window)",
-    "Button(Window), qt.Window()",
-    "Button(lambda: Window())",
-    "@register(Window)\ndef f(): pass",
-    "if __name__ == '__main__': Window()",
-  )
-
-  expect running("import ui\nui.Window()\n# ui.py\n{window}{line}", ["ui.*"]).is_empty()
-}
-
-test "a pattern covers what a constructor only hands on, or calls on another object" {
-  line = each(
-    "Button(self.show)",
-    "Button(lambda: self.show())",
-    "Button(self.show), other.show()",
-    "self.child.show()",
-    "Menu.show(self)",
-    "super().show()",
-    "def later(): self.show()",
-  )
-
-  classes = "class Menu:\n  def show(w): pass\nclass A:\n  def show(self): pass\n"
-  constructor = "  def __init__(self):\n    {line}\nA()"
-  expect running("import ui\n# ui.py\n{classes}{constructor}", ["ui.*"]) == ["ui.A.__init__"]
-}
-
-test "a static method's first parameter is another object" {
-  methods = "  def __init__(s): s.attach(menu)\n  def show(s): pass\n"
-  static = "  @staticmethod\n  def attach(menu): menu.show()\n"
-  expect running("import ui\n# ui.py\nclass A:\n{methods}{static}A()", ["ui.*"])
-    == ["ui.A.__init__", "ui.A.attach"]
-}
-
-test "a constructor is found in a base that the class's own name hides" {
-  listing = "import ui\n# base.py\n{window}# ui.py\nfrom base import Window\n"
-  expect running(listing + "class Window(Window): pass\nWindow()", ["*"])
-    == ["base.Window.__init__", "base.Window.build"]
-}
-
 test "a call is followed through an import that binds a nonlocal name" {
   listing = """
     def main():
@@ -280,22 +193,6 @@ test "a function that isn't listed is only guessed if its file isn't shown loadi
   expect running(listing, ran: ["app.py"]) == ["ui.draw", "ui.show"]
   expect running(listing, ran: ["app.py", "ui.py show"]) == ["ui.draw", "ui.show"]
   expect running(listing, ran: ["app.py", "ui.py", "ui.py show"]) == ["ui.show"]
-}
-
-test "the plain calls that outrank a pattern outrank a record too" {
-  listing = """
-    import ui
-    # ui.py
-    def find(): pass
-    def unpack(): pass
-    class Tray:
-        def __init__(self): self.build()
-        def build(self): pass
-    if ON_WINDOWS: find(), Tray(), dict(zip=unpack)
-    """
-
-  expect running(listing, ran: ["app.py", "ui.py"])
-    == ["ui.Tray.__init__", "ui.Tray.build", "ui.find"]
 }
 
 test "a record doesn't rule out a literal" {
@@ -375,11 +272,6 @@ test "only a stream's own close runs at exit" {
   other = each("", "(io.UnsupportedOperation)", "(kit.io.StringIO)", "(StringIO)")
   expect exiting("import kit.io\nclass A(io.FileIO):\n{close}class B{other}:\n{close}")
     == ["app.A.close"]
-}
-
-test "a pattern doesn't cover a nested function that's plainly called" {
-  setup = "def setup():\n  def inner(): pass\n  def on_drop(): pass\n  inner(), Button(on_drop)"
-  expect running("import ui\n# ui.py\n{setup}\nsetup()", ["ui.*"]) == ["ui.setup", "ui.setup.inner"]
 }
 
 test "a stream's base may be a local class" {

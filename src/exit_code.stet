@@ -5,6 +5,9 @@ part of startup
 // `handed_on` has the modules that code may get hold of without naming them.
 pub fn at_exit(names: Names, handed_on: [ModuleId]) -> Set<Code> {
   instances = instances_by_name(names)
+
+  // A registered function's `job.save()` may be any class's method, but a finalizer's is only taken
+  // for one of an object that it was found to reach. One search for both would hold more imports.
   var finalizers = ExitSearch { instances }, registered = ExitSearch { instances }
   finalizers.add_finalizers(names)
   registered.add_registered(names, handed_on)
@@ -59,27 +62,20 @@ fn ExitSearch.add_registered(edit self, names: Names, handed_on: [ModuleId]) {
   by_name = project.imports.flat_map(site => if site.is_call() { site.loads } else { [] })
   modules = Set.of(handed_on + by_name).map(module => Code { module })
   for holder in modules + project.all_code().filter(code => is_class(names, code)) {
-    for member in classes.later_members(names, holder) {
-      @search.waiting.get_or_insert(member, []).push(holder)
-    }
+    @search.watch_members(names, holder)
   }
 }
 
 fn ExitSearch.finish(edit self, names: Names) -> Set<Code> {
-  var found = Set<Code>()
-  while @search.queue.pop_front() is some((fact, cause)) {
-    @search.follow(names, fact, cause)
+  while @search.follow_next(names) is some((fact, cause)) {
     match fact {
-      :runs(code) => {
-        found.add(code)
-        @follow_earlier_work(names, code)
-      }
+      :runs(code) => @follow_earlier_work(names, code)
       :is_named(attribute) => @meet_variables(names, [attribute], cause)
       :is_in_use(_) | :is_open(_) => {}
     }
   }
 
-  found
+  @search.found()
 }
 
 // A function also leads to the objects that it names, to its own `self`, to the wrappers that its
@@ -103,17 +99,6 @@ fn ExitSearch.meet_variables(edit self, names: Names, variables: [Text], cause: 
   }
 }
 
-// An instance's special methods may run, and so may any other that's named.
 fn ExitSearch.meet_instance(edit self, names: Names, class: Code, cause: Code) {
-  if not @met.add(class) { return }
-  @search.in_use.push(class)
-  for holder in with_ancestors(names, class, :exact) {
-    for member in classes.later_members(names, holder) {
-      if dotted.is_special(member) or @search.is_named(member) {
-        @search.mention(names, names.trace(holder, [member]), cause)
-      } else {
-        @search.waiting.get_or_insert(member, []).push(holder)
-      }
-    }
-  }
+  if @met.add(class) { @search.use_instance(names, class, cause) }
 }

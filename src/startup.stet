@@ -52,7 +52,7 @@ pub fn Startup.new(names: Names, after_startup: [Text], record: Record = Record 
   named = matching(names.project, after_startup)
   search = Search.complete(names, record, left_out(names, named, record))
   spec finished = search
-  running = Set.of(search.causes.keys())
+  running = search.found()
   misplaced = names.project.misplaced_loads(running)
   unrouted = plugins.find(names.project, record, running, misplaced)
   startup = Startup {
@@ -90,20 +90,9 @@ pub fn Startup.while_loading(self, names: Names) -> Set<Code> {
     (code.scope == top_level or @causes.get(code) == code) and code != entry
   })
 
-  explore(names, starts.map(code => (Fact.runs(code), code)), @postponed.union(Set.of([entry])))
-}
-
-// Returns all the code that these facts lead to.
-fn explore(names: Names, facts: [(Fact, Code)], take excluded: Set<Code>) -> Set<Code> {
-  var search = Search { excluded }
-  for (fact, cause) in facts {
-    invariant every other: Fact { search.is_pending(other) }
-
-    search.add(fact, cause)
-  }
-
-  while not search.queue.is_empty() { search.follow_next(names) }
-  Set.of(search.causes.keys())
+  var search = Search { excluded: @postponed.union(Set.of([entry])) }
+  search.start_from(names, starts)
+  search.found()
 }
 
 // Returns how startup reaches some code, beginning at a module's top level, or at a listed function
@@ -224,25 +213,35 @@ fn Search.start_from(edit self, names: Names, starts: [Code]) {
     invariant @has_followed_all(names) and identical(@excluded, old @excluded)
     invariant every code in starts { @will_run(code) }
 
-    @follow_next(names)
+    _ = @follow_next(names)
   }
 }
 
-fn Search.follow_next(edit self, names: Names) {
-  proved require @has_followed_all(names)
-  claim @has_followed_all(names) and identical(@excluded, old @excluded)
+// The code that it has found able to run.
+fn Search.found(self) -> Set<Code> { Set.of(@causes.keys()) }
+
+// Follows the next fact, if there is one, and returns it with the code that led to it.
+fn Search.follow_next(edit self, names: Names) -> (Fact, Code)? {
+  claim if (old self).has_followed_all(names) { @has_followed_all(names) }
+  claim identical(@excluded, old @excluded)
   claim every fact in old @known { @known.has(fact) }
 
-  (fact, cause) = @queue.pop_front() else return
+  (fact, cause) = try @queue.pop_front()
   if fact is :runs(code) { @causes[code] = cause }
   spec taken = self
   @follow(names, fact, cause)
-  prove every other: Fact {
-    other == fact or taken.is_pending(other) or taken.is_settled(names, other)
+  prove if (old self).has_followed_all(names) {
+    every other: Fact {
+      other == fact or taken.is_pending(other) or taken.is_settled(names, other)
+    }
   }
 
-  prove every code, _ in taken.causes { fact == :runs(code) or taken.has_followed(names, code) }
+  prove if (old self).has_followed_all(names) {
+    every code, _ in taken.causes { fact == :runs(code) or taken.has_followed(names, code) }
+  }
+
   proof keeps_its_ground(names, taken, self)
+  (fact, cause)
 }
 
 fn Search.follow(edit self, names: Names, fact: Fact, cause: Code) {
@@ -490,7 +489,48 @@ fn Search.use_own_members(edit self, names: Names, holder: Code, is_open: Bool, 
     }
   }
 
-  members = names.members(holder)
+  spec mentioned = self
+  @track_members(names, holder, names.members(holder), is_open, cause)
+  proof advances_twice(names, old self, mentioned, self)
+}
+
+// Follows an instance that was made before the search began. Its constructor has run, so only its
+// later members count, and a library's base class isn't taken to call them.
+fn Search.use_instance(edit self, names: Names, class: Code, cause: Code) {
+  @in_use.push(class)
+  for holder in with_ancestors(names, class, :exact) {
+    @track_members(
+      names,
+      holder,
+      classes.later_members(names, holder),
+      is_open: false,
+      cause: cause,
+    )
+  }
+}
+
+// Makes the later members of a class or a module wait to be named, though it isn't in use. This has
+// to come before any fact is followed, or a name that was already met would be missed.
+fn Search.watch_members(edit self, names: Names, holder: Code) {
+  for member in classes.later_members(names, holder) { @wait(holder, member) }
+}
+
+fn Search.wait(edit self, holder: Code, member: Text) {
+  @waiting.get_or_insert(member, []).push(holder)
+}
+
+// A member may run at once if it's a special one or has been named. Any other waits until it is.
+fn Search.track_members(
+  edit self,
+  names: Names,
+  holder: Code,
+  members: [Text],
+  is_open: Bool,
+  cause: Code,
+) {
+  claim @advances(names, old self)
+  claim every member in members { @tracks(names, holder, member) }
+
   for at, member in members {
     invariant every done in members[..at] { @tracks(names, holder, done) }
 
@@ -498,7 +538,7 @@ fn Search.use_own_members(edit self, names: Names, holder: Code, is_open: Bool, 
     if is_open or dotted.is_special(member) or @is_named(member) {
       @mention(names, names.trace(holder, [member]), cause)
     } else {
-      @waiting.get_or_insert(member, []).push(holder)
+      @wait(holder, member)
       prove @waits(holder, member)
     }
 

@@ -267,6 +267,13 @@ test "an object that another module made can be registered, or used by what is" 
   expect found.filter(name => name != "app.flush") == ["db.Store.__call__"]
 }
 
+test "only a registered function leads to a method of a class that it doesn't reach" {
+  store = "class Store:\n  def save(self): pass\n"
+  expect exiting(store + "@atexit.register\ndef bye(job): job.save()")
+    == ["app.Store.save", "app.bye"]
+  expect exiting(store + "class A:\n  def __del__(self): self.job.save()") == ["app.A.__del__"]
+}
+
 test "only a stream's own close runs at exit" {
   close = "  def close(self): super().close()\n"
   other = each("", "(io.UnsupportedOperation)", "(kit.io.StringIO)", "(StringIO)")

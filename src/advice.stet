@@ -1,11 +1,13 @@
 // Takes a project through each stage, from its names to a plan.
 import ./anchors
 import ./dotted
+import ./exit_code
 import ./guards
 import ./hazards
 import ./load_order
 import ./loading
 import ./names { Names }
+import ./patterns
 import ./plan { Micros, Plan }
 import ./project { Code, Project }
 import ./read_whole
@@ -82,7 +84,7 @@ pub fn Advice.new(project: Project, marks: Marks, min_saving: Micros = 0) -> Adv
   claim if succeeds { result.evidence.startup.has_methods(Names(project)) }
   claim if succeeds {
     every code in result.evidence.startup.postponed {
-      startup.is_named_by(marks.after_startup, project, code)
+      patterns.is_named_by(marks.after_startup, project, code)
         or marks.record.rules_out(project, code)
     }
   }
@@ -144,7 +146,7 @@ pub fn Advice.new(project: Project, marks: Marks, min_saving: Micros = 0) -> Adv
   anchored = anchors.held_imports(names, running, routes, script, marked)
   risky = hazards.find(names, routes, uses, running.plugins)
   whole = read_whole.find(names)
-  at_exit = startup.at_exit(names, whole.keys() + running.plugins)
+  at_exit = exit_code.find(names, whole.keys() + running.plugins)
   tested = guards.tested_modules(names, running, routes)
   in_cycles = tested_cycles.order_dependent(project, running, routes, tested)
   ways_in = load_order.first_routes(routes, in_cycles)

@@ -1,9 +1,13 @@
 // Finds the code that may run as Python exits, when imports may no longer work. No option or record
 // has a say in that.
-part of startup
+import ./classes
+import ./names { Names, is_class }
+import ./project { Code }
+import ./routes { ModuleId }
+import ./search { Search }
 
 // `handed_on` has the modules that code may get hold of without naming them.
-pub fn at_exit(names: Names, handed_on: [ModuleId]) -> Set<Code> {
+pub fn find(names: Names, handed_on: [ModuleId]) -> Set<Code> {
   instances = instances_by_name(names)
 
   // A registered function's `job.save()` may be any class's method, but a finalizer's is only taken
@@ -17,7 +21,7 @@ pub fn at_exit(names: Names, handed_on: [ModuleId]) -> Set<Code> {
 // Startup's search meets each object where it's made. This one begins once the objects exist.
 type ExitSearch {
   instances: Map<Text, List<Code>>,  // The classes that each global or attribute may hold one of.
-  search: Search = Search { excluded: Set() },
+  search: Search = Search(),
   met: Set<Code> = Set(),  // The classes that it has met an instance of.
 }
 

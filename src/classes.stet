@@ -17,12 +17,14 @@ pub type Following =
   | exact
 
 // Returns a class, and then all that it inherits from in the project, with any aliases on the way.
-pub fn with_ancestors(names: Names, class: Code, following: Following) -> Set<Code> {
+pub fn with_ancestors(names: Names, class: Code, following: Following) -> List<Code> {
   claim result.has(class)
 
-  graph.reachable([class], each => {
+  family = graph.reachable([class], each => {
     written_bases(names, each, following).flat_map(base => follow(names, each, base, following))
   })
+
+  family.keys()
 }
 
 fn written_bases(names: Names, class: Code, following: Following) -> List<Reference> {
@@ -120,7 +122,6 @@ pub fn look_up(names: Names, classes: [Code], name: Text) -> List<Code> {
 pub fn look_up_after(names: Names, instance: Code, passed: Code, name: Text) -> List<Code> {
   above = with_ancestors(names, passed, :exact)
   beside = with_ancestors(names, instance, :exact)
-    .keys()
     .filter(class => not above.has(class) and not with_ancestors(names, class, :exact).has(passed))
   look_up(names, bases_to_search(names, passed, name), name)
     + beside.flat_map(class => names.own(class, name))

@@ -5,7 +5,7 @@ fn ancestors(source: Str, following: Following) -> Text {
   names = Names(project_of("# app.py\n{source}"))
   class = names.project.all_code().last_where(code => is_class(names, code))
     else panic("the source has a class")
-  family = with_ancestors(names, class, following).keys()
+  family = with_ancestors(names, class, following)
   family[1..].map(code => names.project.scope(code).name).join(" ")
 }
 

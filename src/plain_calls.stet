@@ -24,7 +24,7 @@ pub fn find(names: Names) -> Set<Code> {
   calls = graph.reachable(calls_of(top_levels, :loading), call => calls_in(names, call))
   var found = Set.of(calls.map(call => call.callee))
   for class in found.keys().filter(code => is_class(names, code)) {
-    found.add_all(with_ancestors(names, class, :exact))
+    found.extend(with_ancestors(names, class, :exact))
   }
 
   found

@@ -360,13 +360,14 @@ fn Search.use_members(edit self, names: Names, code: Code, cause: Code) {
   for module in names.star_sources(code) { @add(:is_in_use(Code { module }), cause) }
 
   // A library's base class may call any method, as a toolkit calls paintEvent.
-  family = with_ancestors(names, code, :direct).keys()
+  family = with_ancestors(names, code, :direct)
   is_open = family.any(each => @known.has(:is_open(each)) or has_unknown_base(names, each))
   for at, holder in family {
-    invariant every done in family[..at] { @tracks_members(names, done) }
+    invariant @advances(names, old self) and @tracks_all(names, family[..at])
 
     spec before = self
     @use_own_members(names, holder, is_open, cause)
+    proof still_tracks_all(names, before, self, family[..at])
     proof advances_twice(names, old self, before, self)
   }
 }

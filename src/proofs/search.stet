@@ -40,6 +40,10 @@ spec fn Search.tracks_members(self, names: Names, holder: Code) -> Bool {
   every member in names.members(holder) { @tracks(names, holder, member) }
 }
 
+spec fn Search.tracks_all(self, names: Names, holders: [Code]) -> Bool {
+  every holder in holders { @tracks_members(names, holder) }
+}
+
 // A member only stops waiting once it's mentioned, and only starts to if it isn't named yet.
 spec fn Search.advances(self, names: Names, earlier: Search) -> Bool {
   @knows_more(earlier)
@@ -90,9 +94,7 @@ spec fn Search.has_followed(self, names: Names, code: Code) -> Bool {
 pub spec fn Search.is_settled(self, names: Names, fact: Fact) -> Bool {
   match fact {
     :runs(code) => @causes.has(code)
-    :is_in_use(class) => every holder in with_ancestors(names, class, :direct) {
-      @tracks_members(names, holder)
-    }
+    :is_in_use(class) => @tracks_all(names, with_ancestors(names, class, :direct))
     :is_named(member) => member.ends_with(any_name) or not @waiting.has(member)
     :is_open(_) => true
   }
@@ -112,6 +114,11 @@ proof fn still_tracks(names: Names, earlier: Search, search: Search, holder: Cod
   claim search.tracks(names, holder, member)
 }
 
+proof fn still_tracks_all(names: Names, earlier: Search, search: Search, holders: [Code]) {
+  require search.advances(names, earlier), earlier.tracks_all(names, holders)
+  claim search.tracks_all(names, holders)
+}
+
 proof fn keeps_its_ground(names: Names, earlier: Search, search: Search) {
   require search.advances(names, earlier)
   claim every code: Code {
@@ -120,6 +127,12 @@ proof fn keeps_its_ground(names: Names, earlier: Search, search: Search) {
 
   claim every fact in earlier.known {
     if earlier.is_settled(names, fact) { search.is_settled(names, fact) }
+  }
+
+  prove every holders: List<Code> {
+    if earlier.tracks_all(names, holders) { search.tracks_all(names, holders) }
+  } by {
+    still_tracks_all(names, earlier, search, holders)
   }
 }
 

@@ -141,12 +141,13 @@ pub fn Advice.new(project: Project, marks: Marks, min_saving: Micros = 0) -> Adv
     fail Refusal { message: "--side-effects {e.name} matches no module" }
   }
 
-  uses = reads.find_uses(names)
+  found = reads.find(names)
   script = loading.script_routes(project, running)
   anchored = anchors.held_imports(names, running, routes, script, marked)
-  risky = hazards.find(names, routes, uses, running.plugins)
+  risky = hazards.find(names, routes, found, running.plugins)
   whole = read_whole.find(names)
-  at_exit = exit_code.find(names, whole.keys() + running.plugins)
+  in_reach = found.loose_ends.modules_in_reach_at_exit(whole.keys(), running.plugins)
+  at_exit = exit_code.find(names, in_reach)
   tested = guards.tested_modules(names, running, routes)
   in_cycles = tested_cycles.order_dependent(project, running, routes, tested)
   ways_in = load_order.first_routes(routes, in_cycles)
@@ -157,7 +158,7 @@ pub fn Advice.new(project: Project, marks: Marks, min_saving: Micros = 0) -> Adv
   evidence = Evidence {
     project,
     startup: running,
-    uses,
+    uses: found.uses,
     marked,
     anchored,
     hazards: risky,

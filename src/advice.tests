@@ -366,6 +366,14 @@ test "an import doesn't move into code that may run as Python exits" {
   expect saved("{uses_a_and_b}class Scratch:\n  def read(s): b.f()\n  {cleanup}") == ["b"]
 }
 
+test "a module that only globals() finds may have its names read, but isn't called at exit" {
+  ui = "# ui.py\nimport a, b\ndef flush(): a.f()\ndef later(): b.f()"
+  app = "import atexit, ui\nui.X\ndef find(): return HOLDER\n@atexit.register\ndef bye(job): job.flush()\n"
+  rest = "def show(job): job.b\n{ui}"
+  expect saved(app.replace("HOLDER", "ui") + rest).is_empty()
+  expect saved(app.replace("HOLDER", "globals()") + rest) == ["a"]
+}
+
 test "an import doesn't move into a class that would mangle its name" {
   expect saved("from a import __f as f\nclass C:\n  def m(s): f()").is_empty()
   expect saved("from a import __f as f\ndef m(): f()") == ["a"]

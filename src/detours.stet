@@ -19,9 +19,7 @@ pub fn added_to(routes: Routes, project: Project, startup: Startup, anchors: [Mo
 
   // A load that the log may have misplaced may still be just where it's shown.
   for id, module in project.modules {
-    for to in reverse module.seen_loading {
-      if startup.misplaced.has(to) { links[id].insert(0, Link { to }) }
-    }
+    for to in reverse startup.log.doubted(module) { links[id].insert(0, Link { to }) }
   }
 
   // The entry runs as __main__, so an import of it by name runs it again.

@@ -6,15 +6,15 @@ import ./project { Code }
 import ./routes { ModuleId }
 import ./search { Search }
 
-// `handed_on` has the modules that code may get hold of without naming them.
-pub fn find(names: Names, handed_on: [ModuleId]) -> Set<Code> {
+// `in_reach` has the modules that code may get hold of without naming them.
+pub fn find(names: Names, in_reach: [ModuleId]) -> Set<Code> {
   instances = instances_by_name(names)
 
   // A registered function's `job.save()` may be any class's method, but a finalizer's is only taken
   // for one of an object that it was found to reach. One search for both would hold more imports.
   var finalizers = ExitSearch { instances }, registered = ExitSearch { instances }
   finalizers.add_finalizers(names)
-  registered.add_registered(names, handed_on)
+  registered.add_registered(names, in_reach)
   finalizers.finish(names).union(registered.finish(names))
 }
 
@@ -45,7 +45,7 @@ fn ExitSearch.add_finalizers(edit self, names: Names) {
 }
 
 // Adds all that's given to atexit.register.
-fn ExitSearch.add_registered(edit self, names: Names, handed_on: [ModuleId]) {
+fn ExitSearch.add_registered(edit self, names: Names, in_reach: [ModuleId]) {
   project = names.project
   for module, each in project.modules {
     cause = Code { module }
@@ -63,8 +63,7 @@ fn ExitSearch.add_registered(edit self, names: Names, handed_on: [ModuleId]) {
   }
 
   // It may come by any object, so an attribute that it names may be anything's.
-  by_name = project.imports.flat_map(site => if site.is_call() { site.loads } else { [] })
-  modules = Set.of(handed_on + by_name).map(module => Code { module })
+  modules = in_reach.map(module => Code { module })
   for holder in modules + project.all_code().filter(code => is_class(names, code)) {
     @search.watch_members(names, holder)
   }

@@ -4,7 +4,7 @@ import ./load_order
 import ./names { Names }
 import ./outline { any_name, top_level }
 import ./project { Code, Import, Project }
-import ./reads { Use }
+import ./reads { Reads }
 import ./routes { ImportId, ModuleId, Routes }
 
 pub type Hazard =
@@ -14,17 +14,19 @@ pub type Hazard =
   | replaces(ModuleId)    // Loading that submodule replaces its package's name for something else.
   | offered_by(ModuleId)  // Whatever loads that plugin may read the name from it.
 
-// `uses` has the uses of each import.
 pub fn find(
   names: Names,
   routes: Routes,
-  uses: [List<Use>],
+  found: Reads,
   plugins: [ModuleId],
 ) -> Map<ImportId, Hazard> {
   project = names.project
   assigned = assigned_members(names)
   var hazards = ways_to_namesakes(project, routes)
-  for (id, plugin) in read_by_loaders(names, plugins) { hazards[id] = :offered_by(plugin) }
+  for (id, plugin) in read_by_loaders(names, plugins, found.loose_ends.attributes) {
+    hazards[id] = :offered_by(plugin)
+  }
+
   for id, site in project.imports {
     if site.written.form is :member(name) {
       source = project.named_by(site)
@@ -33,7 +35,7 @@ pub fn find(
       }
     }
 
-    for use in uses[id] {
+    for use in found.uses[id] {
       if project.scope(use.code).reads_locals {
         hazards[id] = :reads_locals(use.code)
       } else if has_private_name(site) and project.enclosing_class(use.code).scope != top_level {
@@ -46,18 +48,11 @@ pub fn find(
 }
 
 // As after import_module, whoever is handed a plugin may read any attribute that's named anywhere.
-fn read_by_loaders(names: Names, plugins: [ModuleId]) -> List<(ImportId, ModuleId)> {
-  if plugins.is_empty() { return [] }
-  var attributes = Set<Text>()
-  for module, each in names.project.modules {
-    for scope in each.outline.scopes {
-      attributes.extend(scope.attributes)
-      for reference in scope.reads() {
-        attributes.extend(names.resolve(module, reference).attributes)
-      }
-    }
-  }
-
+fn read_by_loaders(
+  names: Names,
+  plugins: [ModuleId],
+  attributes: Set<Text>,
+) -> List<(ImportId, ModuleId)> {
   plugins.flat_map(module => {
     names.trace(Code { module }, [any_name])
       .imports()

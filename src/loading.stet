@@ -64,7 +64,7 @@ spec fn has_every_root(routes: Routes, project: Project) -> Bool {
 
 spec fn has_every_link(links: [Link], project: Project, startup: Startup, module: Module) -> Bool {
   (every to in module.seen_loading {
-    links.has(Link { to }) or (module.path is not none and startup.misplaced.has(to))
+    links.has(Link { to }) or (module.path is not none and startup.log.misplaced.has(to))
   })
     and (every to in module.library_loads else [] { links.has(Link { to }) })
     and every id in module.imports { has_links_by(links, project, startup, id) }
@@ -110,12 +110,11 @@ fn links_of(project: Project, startup: Startup, module: ModuleId) -> List<Link> 
   claim module != project.entry or has_plugins(result, startup)
 
   // What the log shows may load at once, but is only certain to have loaded by the module's end.
-  project.modules[module].other_loads(startup.misplaced).map(to => Link { to })
+  startup.log.fixed_loads(project.modules[module]).map(to => Link { to })
     + plugin_links(project, startup, module)
     + links_through_packages(project, startup, module)
     + written_links(project, startup, project.modules[module])
-    + project.modules[module].logged_loads(startup.misplaced)
-      .map(to => Link { to, is_certain: true })
+    + startup.log.believed(project.modules[module]).map(to => Link { to, is_certain: true })
 }
 
 // A plugin may load as soon as any of the project's code runs, and is never certain to have yet.

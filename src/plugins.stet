@@ -1,6 +1,7 @@
 // Finds the modules that a record says startup loads, though no route to them was found.
 import graph { Graph }
 import ./dotted
+import ./logged_loads { LoggedLoads }
 import ./project { Code, Project }
 import ./record { Record }
 import ./routes { ModuleId }
@@ -10,7 +11,7 @@ pub fn find(
   project: Project,
   record: Record,
   running: Set<Code>,
-  misplaced: Set<ModuleId>,
+  log: LoggedLoads,
 ) -> List<ModuleId> {
   claim if record.loaded.is_empty() { result.is_empty() }
 
@@ -18,7 +19,7 @@ pub fn find(
   successors = project.modules.map(module => {
     sites = module.imports.filter(id => running.has(project.imports[id].code()))
     written = sites.flat_map(id => project.imports[id].loads)
-    (module.other_loads(misplaced) + written).map(to => Int(to))
+    (log.fixed_loads(module) + written).map(to => Int(to))
   })
 
   loads = Graph.of_lists(successors)

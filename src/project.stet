@@ -99,15 +99,8 @@ pub fn Module.is_unread(self) -> Bool {
   @micros is not none and @path is none and @library_loads is none
 }
 
-// What the log shows it loading, without what may be another module's imports.
-pub fn Module.logged_loads(self, misplaced: Set<ModuleId>) -> List<ModuleId> {
-  @seen_loading.filter(id => @path is none or not misplaced.has(id))
-}
-
-// What it may load by no import of the project's.
-pub fn Module.other_loads(self, misplaced: Set<ModuleId> = Set()) -> List<ModuleId> {
-  @logged_loads(misplaced) + (@library_loads else [])
-}
+// All that it may load by no import of the project's, even where the log may be wrong.
+pub fn Module.unwritten_loads(self) -> List<ModuleId> { @seen_loading + (@library_loads else []) }
 
 pub fn Project.find(self, name: Str) -> ModuleId? { @ids.get(name) }
 
@@ -243,44 +236,6 @@ fn Project.add_seen_loads(edit self, timings: Timings) {
     for id in Set.of(seen.flat_map(each => @lineage(each))) {
       if not explained.has(id) { @modules[module].seen_loading.push(id) }
     }
-  }
-}
-
-// Python doesn't log a module that import_module loads, and puts its imports down to the caller.
-// This returns those imports, for the calls that the running code may make.
-pub fn Project.misplaced_loads(self, running: Set<Code>) -> Set<ModuleId> {
-  claim every id in result { @may_import_by_call(id, running) }
-
-  if not @has_log { return Set() }
-  calls = @imports.filter(site => site.is_call() and running.has(site.code()))
-  loaded_by_call = Set.of(calls.flat_map(site => site.loads))
-  prove every module in loaded_by_call { @may_load_by_call(module, running) }
-
-  var found = Set<ModuleId>()
-  for module in loaded_by_call {
-    invariant every loaded in found { @may_import_by_call(loaded, running) }
-
-    for id in @top_level_imports(module) {
-      invariant every loaded in found { @may_import_by_call(loaded, running) }
-
-      found.extend(@imports[id].loads)
-    }
-  }
-
-  found
-}
-
-pub spec fn Project.may_import_by_call(self, id: ModuleId, running: Set<Code>) -> Bool {
-  any module in 0..@modules.size {
-    @may_load_by_call(module, running) and any at in @modules[module].imports {
-      @imports.get(at) is some(site) and site.loads.has(id)
-    }
-  }
-}
-
-spec fn Project.may_load_by_call(self, module: Int, running: Set<Code>) -> Bool {
-  any site in @imports {
-    site.is_call() and running.has(site.code()) and any loaded in site.loads { loaded == module }
   }
 }
 

@@ -1,4 +1,5 @@
 // Finds the places that read each imported name.
+import ./loose_ends { LooseEnds }
 import ./names { Names }
 import ./outline { Reference, Role, Scope, any_name }
 import ./project { Code, Import, Project }
@@ -36,11 +37,16 @@ spec fn is_listed(uses: [List<Use>], id: ImportId, use: Use) -> Bool {
   id < uses.size and uses[id].has(use)
 }
 
-// Returns the uses of each import, in all the source, whether or not startup loads it.
-pub fn find_uses(names: Names) -> List<List<Use>> {
-  claim has_every_use(result, names)
+pub data Reads {
+  uses: List<List<Use>>,  // For each import.
+  loose_ends: LooseEnds,
+}
 
-  var uses = List.filled(names.project.imports.size, List<Use>()), loose = LooseEnds {}
+// This covers all the source, whether or not startup loads it.
+pub fn find(names: Names) -> Reads {
+  claim has_every_use(result.uses, names)
+
+  var uses = List.filled(names.project.imports.size, List<Use>()), loose = LooseEnds(names.project)
   for module, each in names.project.modules {
     invariant every done in 0..module { has_uses_in_module(uses, names, done) }
 
@@ -56,12 +62,8 @@ pub fn find_uses(names: Names) -> List<List<Use>> {
   }
 
   add_unwritten_reads(edit uses, loose, names)
-  uses
+  Reads { uses, loose_ends: loose }
 }
-
-// What the source's reads leave open: modules that are handed on, and attributes of unknown
-// objects.
-data LooseEnds { modules: Map<ModuleId, Use> = Map(), attributes: Set<Text> = Set() }
 
 spec fn has_more(uses: [List<Use>], earlier: [List<Use>]) -> Bool {
   uses.size == earlier.size and every id in 0..uses.size {
@@ -84,7 +86,7 @@ fn add_reads(
 ) {
   claim has_more(uses, old uses) and has_uses_in(uses, names, code, scope)
 
-  loose.attributes.extend(scope.attributes)
+  loose.add_scope(scope)
   reads = scope.reads()
   for at, reference in reads {
     invariant every done in reads[..at] { has_uses_by(uses, names, code, done) }
@@ -93,27 +95,18 @@ fn add_reads(
     trace = names.resolve(code.module, reference)
     add_use(edit uses, trace.own_imports, Use { ..use, is_direct: true })
     add_use(edit uses, trace.other_imports, use)
-    loose.attributes.extend(trace.attributes)
-    for value in trace.modules { loose.modules[value] = use }
+    loose.add_read(trace, use)
   }
 }
 
 // Adds the uses that no dotted name spells out.
-fn add_unwritten_reads(edit uses: List<List<Use>>, take loose: LooseEnds, names: Names) {
+fn add_unwritten_reads(edit uses: List<List<Use>>, loose: LooseEnds, names: Names) {
   claim has_more(uses, old uses)
 
   project = names.project
-  var used_as_values = take loose.modules
-  for site in project.imports {
-    if site.written.form is :called | :computed {
-      for module in site.loads {
-        used_as_values[module] = Use { code: site.code(), line: site.written.line }
-      }
-    }
-  }
 
   // Whoever is handed a module may read any attribute that's named anywhere.
-  for module, use in used_as_values {
+  for module, use in loose.modules_in_reach() {
     invariant has_more(uses, old uses)
 
     for member in names.members(Code { module }).filter(name => loose.attributes.has(name)) {

@@ -226,7 +226,7 @@ fn Search.run_imports(edit self, project: Project, code: Code) {
   }
 
   if code.scope == top_level {
-    for loaded in module.other_loads() { @add(:runs(Code { module: loaded }), code) }
+    for loaded in module.unwritten_loads() { @add(:runs(Code { module: loaded }), code) }
   }
 }
 

@@ -3,6 +3,7 @@
 part proofs/startup
 
 import ./classes { with_ancestors }
+import ./logged_loads { LoggedLoads, may_import_by_call }
 import ./names { Names }
 import ./outline { any_name, top_level }
 import ./patterns { is_named_by }
@@ -19,8 +20,8 @@ pub type Startup {
   pub readonly postponed: Set<Code>,  // What --after-startup or the record rules out.
   pub readonly overruled: Set<Code>,  // What --after-startup names, though the record lists it.
   pub readonly record: Record,
-  pub readonly plugins: List<ModuleId>,   // These load at some point, by no route in the source.
-  pub readonly misplaced: Set<ModuleId>,  // The log may put these down to the wrong module.
+  pub readonly plugins: List<ModuleId>,  // These load at some point, by no route in the source.
+  pub readonly log: LoggedLoads,
 }
 
 // `after_startup` has wildcard patterns for the functions that the user says only run later.
@@ -48,15 +49,15 @@ pub fn Startup.new(names: Names, after_startup: [Text], record: Record = Record 
   searched = Search.complete(names, record, left_out(names, named, record))
   spec finished = searched
   running = searched.found()
-  misplaced = names.project.misplaced_loads(running)
-  unrouted = plugins.find(names.project, record, running, misplaced)
+  log = LoggedLoads(names.project, running)
+  unrouted = plugins.find(names.project, record, running, log)
   startup = Startup {
     causes: searched.causes,
     postponed: searched.excluded,
     overruled: named.intersection(record.listed),
     record,
     plugins: unrouted,
-    misplaced,
+    log,
   }
 
   proof finds_all(names, finished, startup)
@@ -128,7 +129,7 @@ pub spec fn Startup.has_methods(self, names: Names) -> Bool {
 // Whether a load in the log is only doubted if startup itself may call import_module, for a module
 // that imports it.
 pub spec fn Startup.trusts_log(self, project: Project) -> Bool {
-  every id in @misplaced { project.may_import_by_call(id, Set.of(@scopes())) }
+  every id in @log.misplaced { may_import_by_call(project, id, Set.of(@scopes())) }
 }
 
 spec fn Startup.may_call(self, names: Names, holder: Code, member: Text) -> Bool {

@@ -8,7 +8,7 @@ fn verdict(listing: Str) -> Text {
   evidence = Evidence {
     project,
     startup: Startup(names, []),
-    uses: reads.find_uses(names),
+    uses: reads.find(names).uses,
     marked: Set(),
     anchored: Map(),
     hazards: Map(),

@@ -79,14 +79,28 @@ pub fn held_imports(
   for module in marked { reasons[module] = :side_effects }
 
   prove every module in marked { reasons.keys().has(module) }
-  if script is some(other) {
-    hold_first_routes(edit held, detours.added_to(other, project, startup, reasons.keys()), reasons)
-    hold_first_routes(edit held, other, reasons)
+
+  // If an import is held twice, the last reason is the one that's given.
+  if script is some(other) { hold_first_ways(edit held, other, project, startup, reasons) }
+  hold_first_ways(edit held, routes, project, startup, reasons)
+  held
+}
+
+// A detour may be taken or not, so this holds what comes first with the detours, and without them.
+fn hold_first_ways(
+  edit held: Map<ImportId, Anchor>,
+  routes: Routes,
+  project: Project,
+  startup: Startup,
+  reasons: Map<ModuleId, Reason>,
+) {
+  claim every id, _ in old held { held.has(id) }
+  claim every marked: Set<ModuleId> {
+    if every module in marked { reasons.keys().has(module) } { keeps_marked(routes, marked, held) }
   }
 
   hold_first_routes(edit held, detours.added_to(routes, project, startup, reasons.keys()), reasons)
   hold_first_routes(edit held, routes, reasons)
-  held
 }
 
 fn hold_first_routes(
@@ -128,7 +142,7 @@ fn read_without_import(names: Names, routes: Routes) -> List<ModuleId> {
   fixed = routes.graph_of(link => link.by is none)
   unimported.keys().filter(id => {
     module = project.modules[id]
-    packages = project.lineage(dotted.parent(module.name)).map(package => Int(package))
+    packages = project.packages_of(module.name).map(package => Int(package))
 
     // allow(slow-guard): a module is in only a few packages.
     module.name != "os.path" and not fixed.reached(packages)[id]

@@ -75,7 +75,7 @@ fn runs_on_import(project: Project, site: Import) -> Bool {
 // Whether something may be read from the imported module while it's only partly loaded.
 fn is_read_early(names: Names, startup: Startup, id: ImportId) -> Bool {
   site = names.project.imports[id]
-  if site.written.form is :star | :called | :computed { return true }
+  if site.written.form is :star or site.is_call() { return true }
   if site.written.form is :member(name) and not is_always_submodule(names, site, name) {
     return true
   }

@@ -1,5 +1,4 @@
 // Gathers the routes by which a project's startup loads its modules.
-import ./dotted
 import ./outline { top_level }
 import ./project { Code, Module, Project }
 import ./routes { ImportId, Link, ModuleId, Routes, loads_only_flagged }
@@ -146,7 +145,7 @@ fn written_links(project: Project, startup: Startup, module: Module) -> List<Lin
 // A module has no link to its own packages, but it may call their functions, which may import.
 fn links_through_packages(project: Project, startup: Startup, module: ModuleId) -> List<Link> {
   var links = List<Link>()
-  for package in project.lineage(dotted.parent(project.modules[module].name)) {
+  for package in project.packages_of(project.modules[module].name) {
     for id in project.modules[package].imports {
       site = project.imports[id]
       if project.scope(site.code()).kind is :function and startup.runs(site.code()) {

@@ -1,6 +1,5 @@
 // Finds the modules that a record says startup loads, though no route to them was found.
 import graph { Graph }
-import ./dotted
 import ./logged_loads { LoggedLoads }
 import ./project { Code, Project }
 import ./record { Record }
@@ -25,7 +24,7 @@ pub fn find(
   loads = Graph.of_lists(successors)
   has_route = loads.reached(project.roots.map(id => Int(id)))
   unrouted = record.loaded.keys().filter(id => not has_route[id])
-  var plugins = Set.of(outermost(loads, unrouted).flat_map(id => with_packages(project, id)))
+  var plugins = Set.of(outermost(loads, unrouted).flat_map(id => project.with_packages(id)))
 
   // A file that loaded before the record began may have listed functions, and still have no route.
   is_loaded = loads.extend_reached(has_route, plugins.map(id => Int(id)))
@@ -34,11 +33,6 @@ pub fn find(
   }
 
   plugins.keys().filter(id => not project.roots.has(id))
-}
-
-// Python loads a module's packages before it.
-pub fn with_packages(project: Project, module: ModuleId) -> List<ModuleId> {
-  project.lineage(dotted.parent(project.modules[module].name)) + [module]
 }
 
 // Leaves out the modules that another of them has a route to, since that route may move. Any module

@@ -74,7 +74,7 @@ pub fn Project.new(files: [SourceFile], timings: Timings, entry: Str) -> Project
 // The project as it is when its entry is run as a script, if that may differ. The entry's packages
 // then only load once something imports them.
 pub fn Project.as_script(self) -> Project? {
-  packages = @lineage(dotted.parent(@modules[@entry].name))
+  packages = @packages_of(@modules[@entry].name)
   if not @is_entry_a_file or packages.is_empty() { return none }
 
   var script = copy self
@@ -186,6 +186,14 @@ pub fn Project.lineage(self, name: Str) -> List<ModuleId> {
   dotted.lineage(name).filter_map(each => @find(each))
 }
 
+// The packages that a module is in, outermost first.
+pub fn Project.packages_of(self, name: Str) -> List<ModuleId> { @lineage(dotted.parent(name)) }
+
+// Python loads a module's packages before it.
+pub fn Project.with_packages(self, module: ModuleId) -> List<ModuleId> {
+  @packages_of(@modules[module].name) + [module]
+}
+
 // Adds a module and the packages that it's in, unless they're there already.
 fn Project.add_module(edit self, name: Str) -> ModuleId {
   for each in dotted.lineage(name) {
@@ -241,7 +249,7 @@ fn Project.add_seen_loads(edit self, timings: Timings) {
 
 // The packages around an import's module that it takes a name from, or gives the module a hold of.
 pub fn Project.own_packages_reached(self, site: Import) -> List<ModuleId> {
-  @lineage(dotted.parent(@modules[site.module].name)).filter(id => {
+  @packages_of(@modules[site.module].name).filter(id => {
     package = @modules[id].name
     match site.written.form {
       :member(_) | :star => site.from == package
@@ -358,7 +366,7 @@ fn Project.with_members(self, package: Str, members: [Text]) -> List<ModuleId> {
 
 // What an import of a computed name may load. With no fixed start, that's any of the project's own.
 fn Project.completions(self, start: Str) -> List<ModuleId> {
-  var found = Set.of(@lineage(dotted.parent(start)))
+  var found = Set.of(@packages_of(start))
   for module in @modules {
     is_match = if start.is_empty() {
       module.path is not none

@@ -9,7 +9,6 @@ import ./classes { has_unknown_base, inherits_from, with_ancestors }
 import ./dotted
 import ./names { Names, Trace, is_class }
 import ./outline { any_name, top_level }
-import ./plugins
 import ./project { Code, Project }
 import ./record { Record }
 import ./startup_rules {
@@ -82,7 +81,7 @@ pub fn Search.complete(names: Names, record: Record, excluded: Set<Code>) -> Sea
   prove every root in names.project.roots { search.will_run(Code { module: root }) }
 
   // The record comes last, so that a chain follows the source's calls wherever there are any.
-  shown = record.loaded.keys().flat_map(module => plugins.with_packages(names.project, module))
+  shown = record.loaded.keys().flat_map(module => names.project.with_packages(module))
   search.start_from(names, shown.map(module => Code { module }))
   search.start_from(names, record.listed.keys())
 
@@ -219,9 +218,7 @@ fn Search.run_imports(edit self, project: Project, code: Code) {
       invariant every done in site.loads[..count] { @will_run(Code { module: done }) }
 
       @add(:runs(Code { module: loaded }), code)
-      if site.written.form is :called | :computed {
-        @add(:is_in_use(Code { module: loaded }), code)
-      }
+      if site.is_call() { @add(:is_in_use(Code { module: loaded }), code) }
     }
   }
 

@@ -1,7 +1,6 @@
 // Finds the circular imports in which a fallback depends on the order of loading. A guarded import
 // of a module that's partly loaded succeeds, and one that fails leaves behind what had finished.
 import graph { Graph }
-import ./dotted
 import ./project { Project }
 import ./routes { ImportId, ModuleId, Routes }
 import ./startup { Startup }
@@ -48,7 +47,7 @@ fn cycles(project: Project, routes: Routes, tested: Map<ModuleId, ImportId>) -> 
   successors = List.filled_by(project.modules.size, id => {
     module = project.modules[id]
     if module.path is none { return List<Int>() }
-    packages = project.lineage(dotted.parent(module.name)).filter(package => tested.has(package))
+    packages = project.packages_of(module.name).filter(package => tested.has(package))
     (routes.links[id].map(link => link.to) + packages).map(to => Int(to))
   })
 

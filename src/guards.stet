@@ -69,6 +69,8 @@ spec fn is_required(project: Project, module: Int) -> Bool {
   any length: Length { is_required_within(project, module, length.imports) }
 }
 
+// A plain `any length: Int` only covers 64 bits, so a proof couldn't always add one more import to
+// a chain. The Int in a `spec data` has no limit.
 spec data Length { imports: Int }
 
 spec fn is_required_within(project: Project, module: Int, length: Int) -> Bool {

@@ -1,8 +1,7 @@
 // Decides which of the log's loads to believe.
 //
 // Python doesn't log a module that import_module loads, and puts its imports down to the caller. So
-// if startup may make such a call, a load that's shown under one of the project's files is in
-// doubt.
+// if startup may make such a call, a load that's shown under a file in SOURCE is in doubt.
 // - It's no route from that file, since moving the real import would keep the module out.
 // - It may still be just where it's shown, so it counts toward the order of loading, as a detour.
 // - The search for startup code follows it too, since the doubts aren't known until that has ended.

@@ -1,6 +1,5 @@
-// Finds the code that loading a module plainly calls. A wide pattern may match that code by
-// mistake, so this is what outranks --after-startup. It also outranks a record that doesn't list
-// it.
+// Finds the code that loading a module plainly calls. A wide pattern may match it by mistake, so
+// this is what outranks --after-startup. It also outranks a record that doesn't list it.
 import graph
 import ./classes { constructor_names, look_up, look_up_after, with_ancestors }
 import ./dotted

@@ -66,6 +66,9 @@ pub fn Plan.new(
 ) -> Plan {
   claim result.routes == routes and result.times == times and result.min_saving == min_saving
   claim every id in result.moved { movable.has(id) }
+
+  // A proof knows nothing about a call that doesn't return, and a set can run out of room. The next
+  // claim makes this call, so callers are told that it returns, and needn't search for why.
   claim Set.of(movable) returns _
 
   // If moving every movable import would keep out a module that takes time, and at least the
@@ -136,8 +139,10 @@ fn Plan.add_step(edit self, moves: [ImportId]) {
         == (@routes.loads(module, old @moved) and not @routes.loads(module, @moved))
     })
 
-  // No module that's out comes back, and the moves are made if they'd keep out a large enough one.
+  // As in `new`, this is for the call in the next claim.
   claim with_moves(old @moved, moves) returns _
+
+  // No module that's out comes back, and the moves are made if they'd keep out a large enough one.
   claim every module in 0..@times.size {
     if @routes.loads(module, @moved) {
       @routes.loads(module, old @moved)

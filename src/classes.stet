@@ -20,32 +20,45 @@ pub type Following =
 pub fn with_ancestors(names: Names, class: Code, following: Following) -> List<Code> {
   claim result.has(class)
 
-  family = graph.reachable([class], each => {
-    written_bases(names, each, following).flat_map(base => follow(names, each, base, following))
-  })
+  // This runs many times for each class. Families are small, so a list is quicker than a set.
+  var family: List<Code> = [class], next = 0
+  while next < family.size {
+    each = family[next]
+    for base in written_bases(names, each, following) {
+      for found in follow(names, each, base, following) { family.push_unique(found) }
+    }
 
-  family.keys()
+    next += 1
+  }
+
+  family
 }
 
-fn written_bases(names: Names, class: Code, following: Following) -> List<Reference> {
+fn written_bases(names: Names, class: Code, following: Following) -> List<read Reference> {
   scope = names.project.scope(class)
-  if following is :direct { return scope.traced_bases() }
+  var written = List<read Reference>()
+  for base in scope.bases {
+    match base {
+      :traced(reference) => written.push(reference)
+      :local(reference) => if following is not :direct { written.push(reference) }
+      :unnamed => {}
+    }
+  }
 
   // An alias has its value for a base.
-  if scope.kind is :literal { return scope.references }
-  scope.bases.filter_map(base => match base {
-    :traced(reference) | :local(reference) => reference
-    :unnamed => none
-  })
+  if scope.kind is :literal and following is not :direct {
+    for reference in scope.references { written.push(reference) }
+  }
+
+  written
 }
 
 // What one of a class's bases may stand for.
 fn follow(names: Names, class: Code, base: Reference, following: Following) -> List<Code> {
-  match following {
-    :direct => names.resolve(class.module, base).definitions.filter(each => is_class(names, each))
-    :aliased => names.resolve(class.module, base).definitions
-    :exact => names.named_by(class.module, base)
-  }
+  if following is :exact { return names.named_by(class.module, base) }
+  var found = names.resolve(class.module, base).definitions
+  if following is :direct { found.retain(each => is_class(names, each)) }
+  found
 }
 
 // Whether a class has a base whose name ends so, even by way of the project's own classes.

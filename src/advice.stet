@@ -205,16 +205,26 @@ pub fn Advice.first_unrouted(self, side_effects: [Text]) -> Text? {
   })
 }
 
+spec fn spares_startup(verdict: Verdict, running: Startup) -> Bool {
+  if verdict is :move_into(functions) {
+    every code in functions { not running.runs(code) }
+  } else {
+    true
+  }
+}
+
 fn Advice.from_evidence(take evidence: Evidence, routes: Routes, min_saving: Micros) -> Advice {
   proved require loading.has_every_route(routes, evidence.project, evidence.startup)
   proved require loading.keeps_built_ins(routes, evidence.project)
   proved require anchors.keeps_marked(routes, evidence.marked, evidence.anchored)
   proved require guards.covers_guards(evidence.tested, evidence.project, evidence.startup, routes)
   claim identical(result.evidence, evidence) and result.plan.min_saving == min_saving
+  claim every verdict in result.verdicts { spares_startup(verdict, evidence.startup) }
 
   var decided = List<Verdict>(), movable = List<ImportId>()
   for next in 0..evidence.project.imports.size {
     invariant decided.size == next
+    invariant every done in decided { spares_startup(done, evidence.startup) }
     invariant every id in 0..next { decided[id] == evidence.verdict(id) }
     invariant every id in 0..next { movable.has(id) or decided[id] is :stay(_) }
     invariant every id in movable {

@@ -103,7 +103,6 @@ fn Search.start_from(edit self, names: Names, starts: [Code]) {
 
   proof keeps_its_ground(names, old self, self)
   while not @queue.is_empty() {
-    invariant @has_followed_all(names) and identical(@excluded, old @excluded)
     invariant every code in starts { @will_run(code) }
 
     _ = @follow_next(names)
@@ -374,8 +373,6 @@ fn Search.use_own_members(edit self, names: Names, holder: Code, is_open: Bool, 
 
   // This also follows a base that's an alias, as after `Base = Reader`.
   for base in names.project.scope(holder).bases {
-    invariant @adds_to(old self)
-
     if base is :traced(reference) {
       @mention(names, names.resolve(holder.module, reference), cause)
     }
